@@ -1,0 +1,20 @@
+# Notes
+
+## Open questions
+- **What if a spray used a product whose label nobody has entered?** It really happened, so it's
+  recorded. Nobody knows its intervals or ingredients, so until a manager enters the label, no crew
+  is cleared for that field and no plan is approved there for that season.
+- **What if only part of a field was sprayed?** It counts as if the whole field was, at the rate
+  that the treated acres got. To track blocks apart, make each one a field.
+- **Does an approved plan reserve its share of a limit?** No. Only logged sprays count, so two plans
+  that each fit can together go over. Products that go on together should be checked as one mix.
+
+## Rules that must always hold
+1. No crew is cleared for a field until the reentry and preharvest intervals of every spray on it
+   have passed.
+2. When a crew is refused, I'm told why, and the earliest time that really is safe.
+3. No plan is approved that would take an ingredient over its seasonal limit on that field,
+   whichever products the ingredient came in.
+4. A spray that really happened is recorded, however late or far over a limit, and is never lost.
+5. Every dispatch that a spray has made unsafe is flagged, whichever was entered first.
+6. Only managers set label figures and limits, and send out crews. Nobody gets in without a token.
