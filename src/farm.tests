@@ -1,0 +1,20 @@
+// Helpers for the scenes, which run the real server on a simulated network, disk and clock. Each
+// scene starts on 2027-03-01, just after 09:00 UTC.
+import json
+import server/scenarios { TestClient, as_user }
+import ./main
+
+const owner_token = "the-owner's-long-token"
+
+pub fn with_server(scene: fn()) {
+  scenarios.run(main.main, settings: ["OWNER_TOKEN={owner_token}"], scene)
+}
+
+pub fn owner() -> TestClient {
+  as_user("owner").with_header("authorization", "Bearer {owner_token}")
+}
+
+// Returns the new field's path.
+pub fn add_field(name: Str) -> Text {
+  "/fields/{owner().post("/fields", json.object().put("name", name).finish()).text_at("id")}"
+}

@@ -1,0 +1,38 @@
+// The routes for the farm's fields.
+import error
+import json { Json }
+import server/http { Created, Reply, Request, Response, SignedIn }
+import server/verbs { Verbs }
+import ./names { Name }
+import ./paging { Page, Wanted }
+import ./state { database, Field }
+
+pub fn add_routes(edit router: http.Router<Text>) {
+  router.write("POST /fields", add)
+  router.read("GET /fields", list)
+}
+
+data NewField is Json { name: Name }
+data FieldView is Json { id: Text, name: Text }
+
+fn add(caller: SignedIn<Text>, request: Request, new: NewField) -> Response {
+  database.write(request, caller, (state, tx) => {
+    id = tx.new_id()
+    field = Field { name: new.name }
+    if state.fields.has_conflict(id, field) {
+      fail error.conflict("a field already has that name", code: "name_taken")
+    }
+
+    state.fields.insert(id, field)
+    Created(FieldView { id, name: new.name }).respond()
+  })
+}
+
+fn list(_: SignedIn<Text>, request: Request, wanted: Wanted) -> Page<FieldView> {
+  database.read(request, state => {
+    page = state.fields.all()
+      .page(wanted.from, wanted.limit, (id, field) => { FieldView { id, name: field.name } })
+
+    Page { items: page.items, next: page.next }
+  })
+}
