@@ -1,8 +1,14 @@
-// Who is calling.
+// Who is calling. The owner's token is a setting, and the others are issued by managers.
+import codec
 import keys { Keys }
 import settings
 import server/auth
 import server/http
+import ./state { database, Role }
+
+// A handler takes one of these first, to say who may call it.
+pub type Worker = http.SignedIn<Text>
+pub type Manager = http.Staff<Text>
 
 pub fn read_owner_token() -> keys.Key {
   token = Keys.get("OWNER_TOKEN") else fail settings.invalid("OWNER_TOKEN", "is required")
@@ -18,5 +24,11 @@ pub fn sign_in(request: http.SignInRequest, owner_token: keys.Key) -> auth.SignI
     return auth.key_unavailable(e)
   }
 
-  auth.by_proof(owner, 0)
+  if owner is not none { return auth.by_proof(owner, Role.manager.rank) }
+
+  auth.by_hash(request.bearer(), hash => {
+    (id, person) =
+      database.state().people.find(it => it.token_hash, codec.hex(hash)) else return :unknown
+    :found(id, person.role.rank)
+  })
 }

@@ -14,6 +14,15 @@ pub fn owner() -> TestClient {
   as_user("owner").with_header("authorization", "Bearer {owner_token}")
 }
 
+// Has the owner issue a token, and returns its holder with their id.
+pub fn hire(name: Str, role: Str) -> (TestClient, Text) {
+  reply = owner().post("/people", json.object().put("name", name).put("role", role).finish())
+  (
+    as_user(name).with_header("authorization", "Bearer {reply.text_at("token")}"),
+    reply.text_at("id"),
+  )
+}
+
 // Returns the new field's path.
 pub fn add_field(name: Str) -> Text {
   "/fields/{owner().post("/fields", json.object().put("name", name).finish()).text_at("id")}"

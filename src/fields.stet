@@ -1,8 +1,9 @@
 // The routes for the farm's fields.
 import error
 import json { Json }
-import server/http { Created, Reply, Request, Response, SignedIn }
+import server/http { Created, Reply, Request, Response }
 import server/verbs { Verbs }
+import ./access { Worker }
 import ./names { Name }
 import ./paging { Page, Wanted }
 import ./state { database, Field }
@@ -15,7 +16,8 @@ pub fn add_routes(edit router: http.Router<Text>) {
 data NewField is Json { name: Name }
 data FieldView is Json { id: Text, name: Text }
 
-fn add(caller: SignedIn<Text>, request: Request, new: NewField) -> Response {
+// Applicators may add a field too, so that a missing one never keeps a spray out of the log.
+fn add(caller: Worker, request: Request, new: NewField) -> Response {
   database.write(request, caller, (state, tx) => {
     id = tx.new_id()
     field = Field { name: new.name }
@@ -28,7 +30,7 @@ fn add(caller: SignedIn<Text>, request: Request, new: NewField) -> Response {
   })
 }
 
-fn list(_: SignedIn<Text>, request: Request, wanted: Wanted) -> Page<FieldView> {
+fn list(_: Worker, request: Request, wanted: Wanted) -> Page<FieldView> {
   database.read(request, state => {
     page = state.fields.all()
       .page(wanted.from, wanted.limit, (id, field) => { FieldView { id, name: field.name } })

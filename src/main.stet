@@ -9,9 +9,11 @@ import server/http
 import server/saved_state
 import ./access
 import ./fields
-import ./state { database }
+import ./people
+import ./state { database, Role }
 
 fn add_routes(edit router: http.Router<Text>) {
+  people.add_routes(edit router)
   fields.add_routes(edit router)
   router.health("/healthz", () => true)
 }
@@ -21,7 +23,7 @@ fn main() {
   host = settings.host("HOST") else "127.0.0.1"
   port = settings.port("PORT") else 8080
   owner_token = access.read_owner_token()
-  http_config = http.Config { max_body: 65_536 }
+  http_config = http.Config { max_body: 65_536, staff_role: Role.manager.rank }
 
   // Check the settings first, since opening the data may upgrade it, and that can't be undone.
   http_config.validate(host)

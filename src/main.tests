@@ -1,6 +1,8 @@
 // Scenes about the whole server.
+import server/access_test { Customer }
+import server/request_search
 import server/scenarios { anonymous, kill, start }
-import ./farm { add_field, owner, with_server }
+import ./farm { add_field, hire, owner, with_server }
 
 with scenarios
 
@@ -18,4 +20,31 @@ test "a field survives a crash" {
     start([])
     expect owner().get("/fields").text_at("items.0.name") == "North"
   })
+}
+
+// The next two tests find each route by themselves. A server has one farm, whose people share
+// everything, so they're about roles and revoked tokens.
+fn set_up_people(name: Str) -> Customer {
+  (manager, _) = hire("{name} manager", "manager")
+  (applicator, _) = hire("{name} applicator", "applicator")
+  (leaver, leaver_id) = hire("{name} leaver", "manager")
+  _ = manager.delete("/people/{leaver_id}/token")
+  _ = add_field("{name} field")
+  Customer {
+    people: [manager, applicator],
+    refused: [
+      (applicator, "POST PUT PATCH DELETE /* except /fields"),
+      (leaver, "/* except /healthz"),
+    ],
+  }
+}
+
+test "each route refuses those who may not use it" {
+  set_time_limit(5m)
+  access_test.run(with_server, set_up_people, [:shared("/*")])
+}
+
+test "no sequence of requests breaks a rule" (seed: request_search.Seed) {
+  set_time_limit(5m)
+  request_search.run(with_server, seed, set_up_people)
 }

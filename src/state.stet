@@ -1,7 +1,27 @@
 // The stored data, and the rules that every change to it has to pass.
+import error
+import json { Json }
 import server/saved_state { Tx }
 import server/store
 import ./names { Name }
+
+// A manager may do all that an applicator may. `rank` is the role's number in the server library.
+pub table Role | rank: Int {
+  applicator   | 1
+  manager      | 2
+}
+
+pub Role is Json
+
+// Someone whose token is revoked keeps their row, since the records name them by its id.
+pub data Person { name: Name, role: Role, token_hash: Text? }
+pub data PersonIndexes { token_hash: store.Index<Text> }
+
+pub PersonIndexes is store.Indexes<Text, Person> {
+  fn add_keys(edit self, _id: Text, person: Person) {
+    if person.token_hash is some(hash) { @token_hash.add_unique(hash) }
+  }
+}
 
 pub data Field { name: Name }
 pub data FieldIndexes { name: store.Index<Text> }
@@ -12,6 +32,8 @@ pub FieldIndexes is store.Indexes<Text, Field> {
 }
 
 pub type State {
+  pub people: store.Table<Text, Person, store.InMemory, PersonIndexes> = store.Table(),
+
   pub fields: store.Table<Text, Field, store.InMemory, FieldIndexes> = store.Table(),
 }
 
@@ -20,9 +42,23 @@ pub State is store.Tables
 pub const database = saved_state.Database<State>.new()
 
 pub State is saved_state.Stored {
+  // A token may be revoked while a request that used it is still running.
+  fn check_caller(self, user: saved_state.AppUser, _now: Moment) {
+    hash = user.key_hash else return
+    if @people.find(it => it.token_hash, hash) is none {
+      fail error.new(401, code: "token_revoked")
+    }
+  }
+
   fn rules(before: State, after: State, edit tx: Tx) {
     // A new table won't compile until it's listed here.
-    State { fields } = after
+    State { people, fields } = after
+    by_manager = tx.role >= Role.manager.rank
+
+    tx.guard_rule(
+      "only a manager issues or revokes a token",
+      by_manager or people.all_changes(before.people, (_, _, _) => false),
+    )
 
     tx.guard_rule("a field is kept as it was added", fields.all_old_rows(before.fields, _ => false))
   }

@@ -1,0 +1,31 @@
+// These tests break each rule in `State.rules` on purpose. The routes never do, so nothing else
+// would notice if a rule were weakened or removed.
+
+const al = Person { name: "Al", role: :applicator, token_hash: "hash" }
+
+fn sample_farm() -> State {
+  var state = State {}
+  state.people.insert("al", al)
+  state.fields.insert("north", Field { name: "North" })
+  state
+}
+
+// Returns whether the rules let someone in this role make this edit to the sample farm.
+fn is_allowed(role: Role, make_edit: fn(edit State)) -> Bool {
+  before = sample_farm()
+  var after = copy before, tx = saved_state.fake_tx("someone", Moment.epoch(), role.rank)
+  make_edit(edit after)
+  saved_state.run_rules(before, after, edit tx)
+  tx.broken_rule is none
+}
+
+test "only a manager issues or revokes a token" {
+  role = each(Role.all)
+  promoted = Person { ..al, role: :manager }
+  expect is_allowed(role, state => state.people.put("al", promoted)) == (role is :manager)
+}
+
+test "a field is kept as it was added" {
+  expect is_allowed(:applicator, state => state.fields.insert("hill", Field { name: "Hill" }))
+  expect not is_allowed(:manager, state => state.fields.remove("north"))
+}
