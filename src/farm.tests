@@ -27,3 +27,8 @@ pub fn hire(name: Str, role: Str) -> (TestClient, Text) {
 pub fn add_field(name: Str) -> Text {
   "/fields/{owner().post("/fields", json.object().put("name", name).finish()).text_at("id")}"
 }
+
+pub fn add_ingredient(name: Str, limit: Str) {
+  body = "\{\"name\":\"{name}\",\"limit_lb_per_acre\":{limit}}"
+  expect owner().post("/ingredients", body).status() == 201
+}

@@ -9,12 +9,14 @@ import server/http
 import server/saved_state
 import ./access
 import ./fields
+import ./ingredients
 import ./people
 import ./state { database, Role }
 
 fn add_routes(edit router: http.Router<Text>) {
   people.add_routes(edit router)
   fields.add_routes(edit router)
+  ingredients.add_routes(edit router)
   router.health("/healthz", () => true)
 }
 

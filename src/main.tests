@@ -2,7 +2,7 @@
 import server/access_test { Customer }
 import server/request_search
 import server/scenarios { anonymous, kill, start }
-import ./farm { add_field, hire, owner, with_server }
+import ./farm { add_field, add_ingredient, hire, owner, with_server }
 
 with scenarios
 
@@ -30,6 +30,8 @@ fn set_up_people(name: Str) -> Customer {
   (leaver, leaver_id) = hire("{name} leaver", "manager")
   _ = manager.delete("/people/{leaver_id}/token")
   _ = add_field("{name} field")
+  add_ingredient(name, "10")
+  _ = manager.put("/ingredients/{name}/limit", `{"limit_lb_per_acre":5}`)
   Customer {
     people: [manager, applicator],
     refused: [

@@ -3,6 +3,7 @@ import error
 import json { Json }
 import server/saved_state { Tx }
 import server/store
+import ./amounts { SeasonLimit }
 import ./names { Name }
 
 // A manager may do all that an applicator may. `rank` is the role's number in the server library.
@@ -31,10 +32,13 @@ pub FieldIndexes is store.Indexes<Text, Field> {
   fn add_keys(edit self, _id: Text, field: Field) { @name.add_unique(names.key_of(field.name)) }
 }
 
+pub data Ingredient { name: Name, limit: SeasonLimit }
+
 pub type State {
   pub people: store.Table<Text, Person, store.InMemory, PersonIndexes> = store.Table(),
 
   pub fields: store.Table<Text, Field, store.InMemory, FieldIndexes> = store.Table(),
+  pub ingredients: store.Table<Text, Ingredient> = store.Table(),  // by the key of its name
 }
 
 pub State is store.Tables
@@ -52,7 +56,7 @@ pub State is saved_state.Stored {
 
   fn rules(before: State, after: State, edit tx: Tx) {
     // A new table won't compile until it's listed here.
-    State { people, fields } = after
+    State { people, fields, ingredients } = after
     by_manager = tx.role >= Role.manager.rank
 
     tx.guard_rule(
@@ -61,5 +65,10 @@ pub State is saved_state.Stored {
     )
 
     tx.guard_rule("a field is kept as it was added", fields.all_old_rows(before.fields, _ => false))
+
+    tx.guard_rule(
+      "only a manager sets a limit, and nobody removes one",
+      ingredients.all_changes(before.ingredients, (_, _, new) => by_manager and new is not none),
+    )
   }
 }

@@ -2,11 +2,13 @@
 // would notice if a rule were weakened or removed.
 
 const al = Person { name: "Al", role: :applicator, token_hash: "hash" }
+const captan = Ingredient { name: "Captan", limit: 32 }
 
 fn sample_farm() -> State {
   var state = State {}
   state.people.insert("al", al)
   state.fields.insert("north", Field { name: "North" })
+  state.ingredients.insert("captan", captan)
   state
 }
 
@@ -28,4 +30,11 @@ test "only a manager issues or revokes a token" {
 test "a field is kept as it was added" {
   expect is_allowed(:applicator, state => state.fields.insert("hill", Field { name: "Hill" }))
   expect not is_allowed(:manager, state => state.fields.remove("north"))
+}
+
+test "only a manager sets a limit, and nobody removes one" {
+  role = each(Role.all)
+  raised = Ingredient { ..captan, limit: 64 }
+  expect is_allowed(role, state => state.ingredients.put("captan", raised)) == (role is :manager)
+  expect not is_allowed(role, state => state.ingredients.remove("captan"))
 }

@@ -1,0 +1,27 @@
+import server/scenarios
+import ./farm { add_ingredient, owner, with_server }
+
+with scenarios
+
+test "an ingredient has one limit, however its name is typed" {
+  with_server(() => {
+    add_ingredient("Captan", "32")
+    again = owner().post("/ingredients", `{"name":"CAPTAN ","limit_lb_per_acre":64}`)
+    expect again.text_at("error") == "name_taken"
+
+    expect owner().put("/ingredients/captan/limit", `{"limit_lb_per_acre":0.047}`).status() == 200
+    expect owner().get("/ingredients").json_at("items")
+      == `[{"name":"Captan","limit_lb_per_acre":0.047000}]`
+  })
+}
+
+test "a limit needs a known ingredient, and an amount that's kept exactly" {
+  with_server(() => {
+    add_ingredient("Captan", "32")
+    expect owner().put("/ingredients/captn/limit", `{"limit_lb_per_acre":1}`).status() == 404
+    for bad in ["-1", "0.0000001", "1e30", "null"] {
+      expect owner().put("/ingredients/captan/limit", "\{\"limit_lb_per_acre\":{bad}}").status()
+        == 400
+    }
+  })
+}
