@@ -32,3 +32,8 @@ pub fn add_ingredient(name: Str, limit: Str) {
   body = "\{\"name\":\"{name}\",\"limit_lb_per_acre\":{limit}}"
   expect owner().post("/ingredients", body).status() == 201
 }
+
+pub const captan_label = """
+  \{"name":"Captan 80 WDG","concentration_unit":"percent","reentry_hours":24,"preharvest_days":3,
+  "ingredients":[\{"name":"captan","concentration":80}]}
+  """

@@ -11,12 +11,14 @@ import ./access
 import ./fields
 import ./ingredients
 import ./people
+import ./products
 import ./state { database, Role }
 
 fn add_routes(edit router: http.Router<Text>) {
   people.add_routes(edit router)
   fields.add_routes(edit router)
   ingredients.add_routes(edit router)
+  products.add_routes(edit router)
   router.health("/healthz", () => true)
 }
 

@@ -2,7 +2,7 @@
 import server/access_test { Customer }
 import server/request_search
 import server/scenarios { anonymous, kill, start }
-import ./farm { add_field, add_ingredient, hire, owner, with_server }
+import ./farm { add_field, add_ingredient, captan_label, hire, owner, with_server }
 
 with scenarios
 
@@ -32,6 +32,7 @@ fn set_up_people(name: Str) -> Customer {
   _ = add_field("{name} field")
   add_ingredient(name, "10")
   _ = manager.put("/ingredients/{name}/limit", `{"limit_lb_per_acre":5}`)
+  _ = manager.post("/products", captan_label.replace("captan", name).replace("Captan", name))
   Customer {
     people: [manager, applicator],
     refused: [

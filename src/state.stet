@@ -4,6 +4,7 @@ import json { Json }
 import server/saved_state { Tx }
 import server/store
 import ./amounts { SeasonLimit }
+import ./labels { Label }
 import ./names { Name }
 
 // A manager may do all that an applicator may. `rank` is the role's number in the server library.
@@ -39,9 +40,15 @@ pub type State {
 
   pub fields: store.Table<Text, Field, store.InMemory, FieldIndexes> = store.Table(),
   pub ingredients: store.Table<Text, Ingredient> = store.Table(),  // by the key of its name
+  pub labels: store.Table<Text, Label> = store.Table(),  // by the key of the product's name
 }
 
 pub State is store.Tables
+
+// Returns an ingredient that a label lists.
+pub fn State.ingredient(self, key: Str) -> Ingredient {
+  @ingredients.get(key) else panic("a label lists only known ingredients")
+}
 
 pub const database = saved_state.Database<State>.new()
 
@@ -56,7 +63,7 @@ pub State is saved_state.Stored {
 
   fn rules(before: State, after: State, edit tx: Tx) {
     // A new table won't compile until it's listed here.
-    State { people, fields, ingredients } = after
+    State { people, fields, ingredients, labels } = after
     by_manager = tx.role >= Role.manager.rank
 
     tx.guard_rule(
@@ -69,6 +76,20 @@ pub State is saved_state.Stored {
     tx.guard_rule(
       "only a manager sets a limit, and nobody removes one",
       ingredients.all_changes(before.ingredients, (_, _, new) => by_manager and new is not none),
+    )
+
+    tx.guard_rule(
+      "only a manager enters a label, and nobody removes one",
+      labels.all_changes(before.labels, (_, _, new) => by_manager and new is not none),
+    )
+
+    tx.guard_rule(
+      "a label lists only known ingredients",
+      labels.all_new_values(
+        before.labels,
+        label => label.actives,
+        actives => { actives.all(active => ingredients.has(active.ingredient)) },
+      ),
     )
   }
 }

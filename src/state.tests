@@ -1,14 +1,24 @@
 // These tests break each rule in `State.rules` on purpose. The routes never do, so nothing else
 // would notice if a rule were weakened or removed.
+import ./labels { Active }
 
 const al = Person { name: "Al", role: :applicator, token_hash: "hash" }
 const captan = Ingredient { name: "Captan", limit: 32 }
+
+const label = Label {
+  name: "Captan 80",
+  concentration_unit: :percent,
+  actives: [Active { ingredient: "captan", concentration: 80 }],
+  reentry_hours: 24,
+  preharvest_days: 3,
+}
 
 fn sample_farm() -> State {
   var state = State {}
   state.people.insert("al", al)
   state.fields.insert("north", Field { name: "North" })
   state.ingredients.insert("captan", captan)
+  state.labels.insert("captan 80", label)
   state
 }
 
@@ -37,4 +47,15 @@ test "only a manager sets a limit, and nobody removes one" {
   raised = Ingredient { ..captan, limit: 64 }
   expect is_allowed(role, state => state.ingredients.put("captan", raised)) == (role is :manager)
   expect not is_allowed(role, state => state.ingredients.remove("captan"))
+}
+
+test "only a manager enters a label, and nobody removes one" {
+  role = each(Role.all)
+  expect is_allowed(role, state => state.labels.insert("another", label)) == (role is :manager)
+  expect not is_allowed(role, state => state.labels.remove("captan 80"))
+}
+
+test "a label lists only known ingredients" {
+  misspelled = Label { ..label, actives: [Active { ingredient: "captn", concentration: 80 }] }
+  expect not is_allowed(:manager, state => state.labels.insert("another", misspelled))
 }

@@ -1,0 +1,18 @@
+// The figures on a product's label.
+import ./amounts { Concentration, ConcentrationUnit }
+import ./names { Name }
+
+// Ten years is far longer than any label's interval.
+pub type Hours = Int where 0 <= it <= 87_600
+pub type Days = Int where 0 <= it <= 3_650
+
+// `ingredient` is the key of an ingredient's name, which is what joins up different products.
+pub data Active { ingredient: Text, concentration: Concentration }
+
+pub data Label {
+  name: Name,
+  concentration_unit: ConcentrationUnit,
+  actives: List<Active>,
+  reentry_hours: Hours,
+  preharvest_days: Days,
+}
