@@ -12,3 +12,8 @@ pub ConcentrationUnit is Json
 
 pub type Figure = Decimal(4)
 pub type Concentration = Figure where 0 < it <= 100
+
+// How much of a product goes on each acre.
+pub type Rate = Figure where 0 < it <= 100_000
+pub type RateUnit = lb | oz | gal | qt | pt | fl_oz
+pub RateUnit is Json

@@ -37,3 +37,14 @@ pub const captan_label = """
   \{"name":"Captan 80 WDG","concentration_unit":"percent","reentry_hours":24,"preharvest_days":3,
   "ingredients":[\{"name":"captan","concentration":80}]}
   """
+
+// Writes out a time in 2027, such as "03-01T08:00", as the server does.
+pub fn at(time: Str) -> Text { "2027-{time}:00.000Z" }
+
+pub fn portion(name: Str, rate: Str, unit: Str) -> Text {
+  "\{\"name\":\"{name}\",\"rate_per_acre\":{rate},\"unit\":\"{unit}\"}"
+}
+
+pub fn spray(start: Str, end: Str, portions: [Text]) -> Text {
+  "\{\"starts_at\":\"{at(start)}\",\"ends_at\":\"{at(end)}\",\"products\":[{portions.join(",")}]}"
+}

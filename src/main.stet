@@ -12,6 +12,7 @@ import ./fields
 import ./ingredients
 import ./people
 import ./products
+import ./sprays
 import ./state { database, Role }
 
 fn add_routes(edit router: http.Router<Text>) {
@@ -19,6 +20,7 @@ fn add_routes(edit router: http.Router<Text>) {
   fields.add_routes(edit router)
   ingredients.add_routes(edit router)
   products.add_routes(edit router)
+  sprays.add_routes(edit router)
   router.health("/healthz", () => true)
 }
 

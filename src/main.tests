@@ -1,8 +1,9 @@
 // Scenes about the whole server.
+import tasks
 import server/access_test { Customer }
 import server/request_search
-import server/scenarios { anonymous, kill, start }
-import ./farm { add_field, add_ingredient, captan_label, hire, owner, with_server }
+import server/scenarios { Reply, anonymous, kill, start }
+import ./farm { add_field, add_ingredient, captan_label, hire, owner, portion, spray, with_server }
 
 with scenarios
 
@@ -22,6 +23,28 @@ test "a field survives a crash" {
   })
 }
 
+fn log_spray(field: Str, number: Int) -> Reply {
+  body = spray("03-01T06:00", "03-01T08:00", [portion("Captan 80 WDG", "2", "lb")])
+  owner().with_header("idempotency-key", "key-{number}").post("{field}/sprays", body)
+}
+
+// This runs many times, each with a different fault inside `simulate`: a crash, a power loss, a
+// full disk or a failed sync.
+test "whatever fails, an acknowledged spray is kept and a retry doesn't log it twice" {
+  with_server(() => {
+    north = add_field("North")
+    replies = simulate(() => tasks.map_index(3, number => log_spray(north, number)))
+    log = owner().get("{north}/sprays")
+    for reply in replies {
+      if reply.end is :status(201) { expect log.contains(reply.text_at("id")) }
+    }
+
+    retries = tasks.map_index(3, number => log_spray(north, number))
+    expect retries.all(reply => reply.status() == 201)
+    expect owner().get("{north}/sprays").int_at("items.size") == 3
+  })
+}
+
 // The next two tests find each route by themselves. A server has one farm, whose people share
 // everything, so they're about roles and revoked tokens.
 fn set_up_people(name: Str) -> Customer {
@@ -29,14 +52,16 @@ fn set_up_people(name: Str) -> Customer {
   (applicator, _) = hire("{name} applicator", "applicator")
   (leaver, leaver_id) = hire("{name} leaver", "manager")
   _ = manager.delete("/people/{leaver_id}/token")
-  _ = add_field("{name} field")
+  field = add_field("{name} field")
   add_ingredient(name, "10")
   _ = manager.put("/ingredients/{name}/limit", `{"limit_lb_per_acre":5}`)
   _ = manager.post("/products", captan_label.replace("captan", name).replace("Captan", name))
+  mix = [portion("{name} 80 WDG", "2", "lb")]
+  _ = applicator.post("{field}/sprays", spray("02-01T06:00", "02-01T08:00", mix))
   Customer {
     people: [manager, applicator],
     refused: [
-      (applicator, "POST PUT PATCH DELETE /* except /fields"),
+      (applicator, "POST PUT PATCH DELETE /* except /fields /fields/:field/sprays"),
       (leaver, "/* except /healthz"),
     ],
   }

@@ -4,6 +4,7 @@ import json { Json }
 import server/saved_state { Tx }
 import server/store
 import ./amounts { SeasonLimit }
+import ./applications { Period, Portion }
 import ./labels { Label }
 import ./names { Name }
 
@@ -35,12 +36,15 @@ pub FieldIndexes is store.Indexes<Text, Field> {
 
 pub data Ingredient { name: Name, limit: SeasonLimit }
 
+pub data Spray { period: Period, mix: List<Portion>, logged_by: Text, logged_at: Moment }
+
 pub type State {
   pub people: store.Table<Text, Person, store.InMemory, PersonIndexes> = store.Table(),
 
   pub fields: store.Table<Text, Field, store.InMemory, FieldIndexes> = store.Table(),
   pub ingredients: store.Table<Text, Ingredient> = store.Table(),  // by the key of its name
   pub labels: store.Table<Text, Label> = store.Table(),  // by the key of the product's name
+  pub sprays: store.Table<(Text, Text), Spray> = store.Table(),  // by field and id
 }
 
 pub State is store.Tables
@@ -63,7 +67,7 @@ pub State is saved_state.Stored {
 
   fn rules(before: State, after: State, edit tx: Tx) {
     // A new table won't compile until it's listed here.
-    State { people, fields, ingredients, labels } = after
+    State { people, fields, ingredients, labels, sprays } = after
     by_manager = tx.role >= Role.manager.rank
 
     tx.guard_rule(
@@ -90,6 +94,11 @@ pub State is saved_state.Stored {
         label => label.actives,
         actives => { actives.all(active => ingredients.has(active.ingredient)) },
       ),
+    )
+
+    tx.guard_rule(
+      "a logged spray is never changed or removed",
+      sprays.all_old_rows(before.sprays, _ => false),
     )
   }
 }

@@ -13,12 +13,20 @@ const label = Label {
   preharvest_days: 3,
 }
 
+const spray = Spray {
+  period: Period { starts_at: Moment.epoch(), ends_at: Moment.epoch() + 1h },
+  mix: [Portion { product: "captan 80", name: "Captan 80", rate: 5, unit: :lb }],
+  logged_by: "al",
+  logged_at: Moment.epoch() + 1h,
+}
+
 fn sample_farm() -> State {
   var state = State {}
   state.people.insert("al", al)
   state.fields.insert("north", Field { name: "North" })
   state.ingredients.insert("captan", captan)
   state.labels.insert("captan 80", label)
+  state.sprays.insert(("north", "1"), spray)
   state
 }
 
@@ -58,4 +66,13 @@ test "only a manager enters a label, and nobody removes one" {
 test "a label lists only known ingredients" {
   misspelled = Label { ..label, actives: [Active { ingredient: "captn", concentration: 80 }] }
   expect not is_allowed(:manager, state => state.labels.insert("another", misspelled))
+}
+
+test "a logged spray is never changed or removed" {
+  expect is_allowed(:applicator, state => state.sprays.insert(("north", "2"), spray))
+  expect not is_allowed(:manager, state => state.sprays.remove(("north", "1")))
+  expect not is_allowed(:manager, state => state.sprays.put(("north", "1"), Spray {
+    ..spray,
+    mix: [],
+  }))
 }

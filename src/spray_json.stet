@@ -1,0 +1,37 @@
+// How a spray is written in requests and replies.
+import error
+import json { Json }
+import ./amounts { Rate, RateUnit }
+import ./applications { Period, Portion }
+import ./names { Name }
+
+pub data PortionJson { name: Name, rate_per_acre: Rate, unit: RateUnit }
+pub PortionJson is Json
+
+pub type Mix = List<PortionJson> where 1 <= it.size <= 20, "needs 1 to 20 products"
+
+pub data SprayJson { starts_at: Moment, ends_at: Moment, products: Mix }
+pub SprayJson is Json
+
+pub fn SprayJson.period(self) -> Period {
+  if @ends_at < @starts_at {
+    fail error.with_field(error.bad_request("can't be before starts_at"), "ends_at")
+  }
+
+  Period { starts_at: @starts_at, ends_at: @ends_at }
+}
+
+pub fn SprayJson.mix(self) -> List<Portion> {
+  @products.map(given => {
+    Portion {
+      product: names.key_of(given.name),
+      name: given.name,
+      rate: given.rate_per_acre,
+      unit: given.unit,
+    }
+  })
+}
+
+pub fn portion_view(portion: Portion) -> PortionJson {
+  PortionJson { name: portion.name, rate_per_acre: portion.rate, unit: portion.unit }
+}

@@ -1,0 +1,66 @@
+// The routes for each field's log of finished sprays.
+import error
+import json { Json }
+import server/http { Created, Reply, Request, Response }
+import server/verbs { Verbs }
+import ./access { Worker }
+import ./paging { Page, Wanted }
+import ./spray_json { PortionJson, SprayJson }
+import ./state { database, Spray }
+
+pub fn add_routes(edit router: http.Router<Text>) {
+  router.write("POST /fields/:field/sprays", log)
+  router.read("GET /fields/:field/sprays", list)
+}
+
+// A spray that has just ended may be logged from a device whose clock is this far ahead.
+const clock_allowance = 1h
+
+data SprayView is Json {
+  id: Text,
+  starts_at: Moment,
+  ends_at: Moment,
+  products: List<PortionJson>,
+  logged_by: Text,
+  logged_at: Moment,
+}
+
+fn view(id: Str, spray: Spray) -> SprayView {
+  SprayView {
+    id,
+    starts_at: spray.period.starts_at,
+    ends_at: spray.period.ends_at,
+    products: spray.mix.map(portion => spray_json.portion_view(portion)),
+    logged_by: spray.logged_by,
+    logged_at: spray.logged_at,
+  }
+}
+
+// Only what can't have happened is refused. Nothing about a label, a limit or a crew may keep a
+// spray out of the log, since a missing spray would let a crew in.
+fn log(caller: Worker, request: Request, field: Str, given: SprayJson) -> Response {
+  period = given.period()
+  database.write(request, caller, (state, tx) => {
+    _ = error.found(state.fields.get(field))
+    if period.ends_at > tx.now + clock_allowance {
+      early =
+        error.bad_request("is in the future: log a spray once it's finished", code: "not_finished")
+      fail error.with_field(early, "ends_at")
+    }
+
+    tx.allow_when_full()
+    id = tx.new_id()
+    spray = Spray { period, mix: given.mix(), logged_by: tx.user_id, logged_at: tx.now }
+    state.sprays.insert((field, id), spray)
+    Created(view(id, spray)).respond()
+  })
+}
+
+fn list(_: Worker, request: Request, field: Str, wanted: Wanted) -> Page<SprayView> {
+  database.read(request, state => {
+    _ = error.found(state.fields.get(field))
+    newest_first = state.sprays.all().under(field).reversed()
+    page = newest_first.page(wanted.from, wanted.limit, ((_, id), spray) => view(id, spray))
+    Page { items: page.items, next: page.next }
+  })
+}
