@@ -16,3 +16,8 @@ pub data Label {
   reentry_hours: Hours,
   preharvest_days: Days,
 }
+
+pub fn Label.reentry(self) -> Duration { @reentry_hours * 1h }
+
+// A day is a full 24 hours, so an evening's spray isn't picked early on the last morning.
+pub fn Label.preharvest(self) -> Duration { @preharvest_days * 24h }

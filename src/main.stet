@@ -8,6 +8,7 @@ import server/config
 import server/http
 import server/saved_state
 import ./access
+import ./clearance
 import ./fields
 import ./ingredients
 import ./people
@@ -21,6 +22,7 @@ fn add_routes(edit router: http.Router<Text>) {
   ingredients.add_routes(edit router)
   products.add_routes(edit router)
   sprays.add_routes(edit router)
+  clearance.add_routes(edit router)
   router.health("/healthz", () => true)
 }
 

@@ -4,7 +4,7 @@ import json { Json }
 import server/saved_state { Tx }
 import server/store
 import ./amounts { SeasonLimit }
-import ./applications { Period, Portion }
+import ./applications { Application, Period, Portion }
 import ./labels { Label }
 import ./names { Name }
 
@@ -52,6 +52,28 @@ pub State is store.Tables
 // Returns an ingredient that a label lists.
 pub fn State.ingredient(self, key: Str) -> Ingredient {
   @ingredients.get(key) else panic("a label lists only known ingredients")
+}
+
+// Returns each product of each spray on the field. Labels are looked up now and not when a spray is
+// logged, so one that's entered later covers the sprays before it.
+pub fn State.applications_on(self, field: Str) -> List<Application> {
+  var found = List<Application>()
+  for row in @sprays.all().under(field) {
+    (_, id) = row.key()
+    spray = row.value()
+    found.append(@applications_of(id, spray.period, spray.mix))
+  }
+
+  found
+}
+
+pub fn State.applications_of(
+  self,
+  spray: Str,
+  period: Period,
+  mix: [Portion],
+) -> List<Application> {
+  mix.map(portion => Application { spray, period, portion, label: @labels.get(portion.product) })
 }
 
 pub const database = saved_state.Database<State>.new()

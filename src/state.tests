@@ -1,31 +1,19 @@
 // These tests break each rule in `State.rules` on purpose. The routes never do, so nothing else
 // would notice if a rule were weakened or removed.
 import ./labels { Active }
+import ./samples { captan_80, five_pounds, hour, hours }
 
 const al = Person { name: "Al", role: :applicator, token_hash: "hash" }
 const captan = Ingredient { name: "Captan", limit: 32 }
 
-const label = Label {
-  name: "Captan 80",
-  concentration_unit: :percent,
-  actives: [Active { ingredient: "captan", concentration: 80 }],
-  reentry_hours: 24,
-  preharvest_days: 3,
-}
-
-const spray = Spray {
-  period: Period { starts_at: Moment.epoch(), ends_at: Moment.epoch() + 1h },
-  mix: [Portion { product: "captan 80", name: "Captan 80", rate: 5, unit: :lb }],
-  logged_by: "al",
-  logged_at: Moment.epoch() + 1h,
-}
+const spray = Spray { period: hours(0, 1), mix: [five_pounds], logged_by: "al", logged_at: hour(1) }
 
 fn sample_farm() -> State {
   var state = State {}
   state.people.insert("al", al)
   state.fields.insert("north", Field { name: "North" })
   state.ingredients.insert("captan", captan)
-  state.labels.insert("captan 80", label)
+  state.labels.insert("captan 80", captan_80)
   state.sprays.insert(("north", "1"), spray)
   state
 }
@@ -59,12 +47,12 @@ test "only a manager sets a limit, and nobody removes one" {
 
 test "only a manager enters a label, and nobody removes one" {
   role = each(Role.all)
-  expect is_allowed(role, state => state.labels.insert("another", label)) == (role is :manager)
+  expect is_allowed(role, state => state.labels.insert("another", captan_80)) == (role is :manager)
   expect not is_allowed(role, state => state.labels.remove("captan 80"))
 }
 
 test "a label lists only known ingredients" {
-  misspelled = Label { ..label, actives: [Active { ingredient: "captn", concentration: 80 }] }
+  misspelled = Label { ..captan_80, actives: [Active { ingredient: "captn", concentration: 80 }] }
   expect not is_allowed(:manager, state => state.labels.insert("another", misspelled))
 }
 

@@ -1,0 +1,85 @@
+// When a field is safe for pickers. Both of a label's intervals run from the end of the spray.
+import json { Json }
+import ./applications { Application }
+
+// The claims state the rule with this. It's written apart from the code, so that a slip there
+// fails the proof.
+pub spec fn has_worn_off(application: Application, at: Moment) -> Bool {
+  label = application.label else return false
+  waited = at.micros() - application.period.ends_at.micros()
+  waited >= label.reentry_hours * 3_600_000_000 and waited >= label.preharvest_days * 86_400_000_000
+}
+
+pub type Cause = reentry | preharvest | label_missing
+pub Cause is Json
+
+// One reason to keep a crew out. With no label, nobody can say until when.
+pub data Hold { spray: Text, product: Text, cause: Cause, until: Moment? }
+pub Hold is Json { writes_null = true }
+
+// Whether the hold tells the truth about this application, to a crew that would go in at `at`.
+spec fn explains(hold: Hold, application: Application, at: Moment) -> Bool {
+  if hold.spray != application.spray or hold.product != application.portion.name { return false }
+  label = application.label else return hold.cause is :label_missing and hold.until is none
+  until = hold.until else return false
+  wait = until.micros() - application.period.ends_at.micros()
+  at < until and match hold.cause {
+    :reentry => wait == label.reentry_hours * 3_600_000_000
+    :preharvest => wait == label.preharvest_days * 86_400_000_000
+    :label_missing => false
+  }
+}
+
+fn holds_from(application: Application, at: Moment) -> List<Hold> {
+  claim result.is_empty() == has_worn_off(application, at)
+  claim every hold in result { explains(hold, application, at) }
+
+  (spray, product) = (application.spray, application.portion.name)
+  label =
+    application.label else return [Hold { spray, product, cause: :label_missing, until: none }]
+  reentry = application.period.ends_at + label.reentry()
+  harvest = application.period.ends_at + label.preharvest()
+  var found = List<Hold>()
+  if at < reentry {
+    found.push(Hold { spray, product, cause: :reentry, until: reentry })
+  }
+
+  if at < harvest {
+    found.push(Hold { spray, product, cause: :preharvest, until: harvest })
+  }
+
+  found
+}
+
+// Returns all that stands in the way of a crew that would go in at `at`.
+pub fn holds(applications: [Application], at: Moment) -> List<Hold> {
+  claim result.is_empty() == every application in applications { has_worn_off(application, at) }
+  claim every hold in result {
+    any application in applications { explains(hold, application, at) }
+  }
+
+  var found = List<Hold>()
+  for application in applications { found.append(holds_from(application, at)) }
+  found
+}
+
+// Returns the first time, from `from` on, at which nothing holds a crew back. That's none while a
+// label is missing.
+pub fn earliest_safe_time(applications: [Application], from: Moment) -> Moment? {
+  claim (result is none) == any application in applications { application.label is none }
+  claim if result is some(safe) {
+    safe >= from and every application in applications { has_worn_off(application, safe) }
+  }
+
+  claim if result is some(safe) and safe > from {
+    any application in applications { not has_worn_off(application, safe - 1us) }
+  }
+
+  var safe = from
+  for application in applications {
+    label = try application.label
+    safe = max(safe, application.period.ends_at + max(label.reentry(), label.preharvest()))
+  }
+
+  safe
+}

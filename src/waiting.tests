@@ -1,0 +1,37 @@
+import ./labels { Label }
+import ./samples { applied, captan_80, hour, hours }
+
+fn causes(applications: [Application], at: Moment) -> List<Cause> {
+  holds(applications, at).map(hold => hold.cause)
+}
+
+test "each interval runs from the end of the spray, and is over at its last instant" {
+  field = [applied(captan_80, hours(-2, 0))]
+  expect causes(field, hour(24) - 1us) == [:reentry, :preharvest]
+  expect causes(field, hour(24)) == [:preharvest]
+  expect causes(field, hour(72) - 1us) == [:preharvest]
+  expect causes(field, hour(72)) == []
+  expect earliest_safe_time(field, hour(1)) == hour(72)
+}
+
+test "reentry holds a crew even if the fruit may be picked the same day" {
+  field = [applied(Label { ..captan_80, preharvest_days: 0 }, hours(0, 0))]
+  expect causes(field, hour(1)) == [:reentry]
+  expect earliest_safe_time(field, hour(1)) == hour(24)
+}
+
+test "an older spray with a longer interval decides, in whichever order they were logged" {
+  long = applied(Label { ..captan_80, preharvest_days: 77 }, hours(0, 0))
+  short = applied(captan_80, hours(500, 501))
+  expect earliest_safe_time(each([long, short], [short, long]), hour(502)) == hour(77 * 24)
+}
+
+test "a field with no sprays is safe at once" {
+  expect holds([], hour(5)) == [] and earliest_safe_time([], hour(5)) == hour(5)
+}
+
+test "a spray with no label never wears off" {
+  field = [applied(captan_80, hours(0, 0)), applied(none, hours(0, 0))]
+  expect causes(field, hour(1_000_000)) == [:label_missing]
+  expect earliest_safe_time(field, hour(1_000_000)) is none
+}
