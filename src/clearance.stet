@@ -6,6 +6,7 @@ import server/verbs { Verbs }
 import ./access { Worker }
 import ./state { database, State }
 import ./waiting { Hold }
+import ./applications { Application }
 
 pub fn add_routes(edit router: http.Router<Text>) {
   router.read("GET /fields/:field/clearance", show)
@@ -14,7 +15,32 @@ pub fn add_routes(edit router: http.Router<Text>) {
 pub data Clearance { cleared: Bool, earliest_safe_at: Moment?, holds: List<Hold> }
 pub Clearance is Json { writes_null = true }
 
+pub spec fn is_safe(state: State, field: Str, at: Moment) -> Bool {
+  every application: Application {
+    if state.has_logged(field, application) { waiting.has_worn_off(application, at) }
+  }
+}
+
 pub fn of_field(state: State, field: Str, at: Moment) -> Clearance {
+  claim result.cleared == is_safe(state, field, at)
+  claim if result.earliest_safe_at is some(safe) { safe >= at and is_safe(state, field, safe) }
+  claim if result.earliest_safe_at is some(safe) {
+    every sooner: Moment {
+      if at <= sooner < safe { not is_safe(state, field, sooner) }
+    }
+  }
+
+  claim (result.earliest_safe_at is none) == any application: Application {
+    state.has_logged(field, application) and application.label is none
+  }
+
+  claim result.cleared == result.holds.is_empty()
+  claim every hold in result.holds {
+    any application: Application {
+      state.has_logged(field, application) and waiting.explains(hold, application, at)
+    }
+  }
+
   applications = state.applications_on(field)
   holds = waiting.holds(applications, at)
   Clearance {

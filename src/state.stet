@@ -54,17 +54,24 @@ pub fn State.ingredient(self, key: Str) -> Ingredient {
   @ingredients.get(key) else panic("a label lists only known ingredients")
 }
 
+// Whether this is a product of a spray in the field's log, with the label that's stored for it.
+pub spec fn State.has_logged(self, field: Str, application: Application) -> Bool {
+  @sprays.row((field, application.spray)) is some(spray)
+    and application.period == spray.period
+    and spray.mix.has(application.portion)
+    and application.label == @labels.row(application.portion.product)
+}
+
 // Returns each product of each spray on the field. Labels are looked up now and not when a spray is
 // logged, so one that's entered later covers the sprays before it.
 pub fn State.applications_on(self, field: Str) -> List<Application> {
-  var found = List<Application>()
-  for row in @sprays.all().under(field) {
-    (_, id) = row.key()
-    spray = row.value()
-    found.append(@applications_of(id, spray.period, spray.mix))
+  claim every application in result { @has_logged(field, application) }
+  claim every application: Application {
+    if @has_logged(field, application) { result.has(application) }
   }
 
-  found
+  rows = @sprays.all().under(field).to_list()
+  rows.flat_map((((_, id), spray)) => @applications_of(id, spray.period, spray.mix))
 }
 
 pub fn State.applications_of(
@@ -73,6 +80,14 @@ pub fn State.applications_of(
   period: Period,
   mix: [Portion],
 ) -> List<Application> {
+  claim every application: Application {
+    result.has(application)
+      == (application.spray == spray
+        and application.period == period
+        and mix.has(application.portion)
+        and application.label == @labels.row(application.portion.product))
+  }
+
   mix.map(portion => Application { spray, period, portion, label: @labels.get(portion.product) })
 }
 

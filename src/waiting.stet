@@ -18,7 +18,7 @@ pub data Hold { spray: Text, product: Text, cause: Cause, until: Moment? }
 pub Hold is Json { writes_null = true }
 
 // Whether the hold tells the truth about this application, to a crew that would go in at `at`.
-spec fn explains(hold: Hold, application: Application, at: Moment) -> Bool {
+pub spec fn explains(hold: Hold, application: Application, at: Moment) -> Bool {
   if hold.spray != application.spray or hold.product != application.portion.name { return false }
   label = application.label else return hold.cause is :label_missing and hold.until is none
   until = hold.until else return false
