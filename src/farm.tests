@@ -1,7 +1,7 @@
 // Helpers for the scenes, which run the real server on a simulated network, disk and clock. Each
 // scene starts on 2027-03-01, just after 09:00 UTC.
 import json
-import server/scenarios { TestClient, as_user }
+import server/scenarios { Reply, TestClient, as_user }
 import ./main
 
 const owner_token = "the-owner's-long-token"
@@ -47,4 +47,22 @@ pub fn portion(name: Str, rate: Str, unit: Str) -> Text {
 
 pub fn spray(start: Str, end: Str, portions: [Text]) -> Text {
   "\{\"starts_at\":\"{at(start)}\",\"ends_at\":\"{at(end)}\",\"products\":[{portions.join(",")}]}"
+}
+
+pub fn crew(start: Str, end: Str) -> Text {
+  json.object().put("crew", "Blue").put("starts_at", at(start)).put("ends_at", at(end)).finish()
+}
+
+// Enters captan with a limit of 32 lb, its label and a field, and returns the field's path.
+pub fn set_up_captan() -> Text {
+  add_ingredient("Captan", "32")
+  expect owner().post("/products", captan_label).status() == 201
+  add_field("North")
+}
+
+pub fn log_captan(field: Str, start: Str, end: Str, pounds: Str = "5") -> Reply {
+  reply =
+    owner().post("{field}/sprays", spray(start, end, [portion("Captan 80 WDG", pounds, "lb")]))
+  expect reply.status() == 201
+  reply
 }

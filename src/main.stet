@@ -9,6 +9,7 @@ import server/http
 import server/saved_state
 import ./access
 import ./clearance
+import ./dispatches
 import ./fields
 import ./ingredients
 import ./people
@@ -23,6 +24,7 @@ fn add_routes(edit router: http.Router<Text>) {
   products.add_routes(edit router)
   sprays.add_routes(edit router)
   clearance.add_routes(edit router)
+  dispatches.add_routes(edit router)
   router.health("/healthz", () => true)
 }
 

@@ -3,7 +3,9 @@ import tasks
 import server/access_test { Customer }
 import server/request_search
 import server/scenarios { Reply, anonymous, kill, start }
-import ./farm { add_field, add_ingredient, captan_label, hire, owner, portion, spray, with_server }
+import ./farm {
+  add_field, add_ingredient, captan_label, crew, hire, owner, portion, spray, with_server,
+}
 
 with scenarios
 
@@ -58,6 +60,7 @@ fn set_up_people(name: Str) -> Customer {
   _ = manager.post("/products", captan_label.replace("captan", name).replace("Captan", name))
   mix = [portion("{name} 80 WDG", "2", "lb")]
   _ = applicator.post("{field}/sprays", spray("02-01T06:00", "02-01T08:00", mix))
+  _ = manager.post("{field}/dispatches", crew("03-02T08:00", "03-02T17:00"))
   Customer {
     people: [manager, applicator],
     refused: [

@@ -7,6 +7,7 @@ import ./amounts { SeasonLimit }
 import ./applications { Application, Period, Portion }
 import ./labels { Label }
 import ./names { Name }
+import ./waiting
 
 // A manager may do all that an applicator may. `rank` is the role's number in the server library.
 pub table Role | rank: Int {
@@ -38,6 +39,8 @@ pub data Ingredient { name: Name, limit: SeasonLimit }
 
 pub data Spray { period: Period, mix: List<Portion>, logged_by: Text, logged_at: Moment }
 
+pub data Dispatch { crew: Name, period: Period, sent_by: Text, sent_at: Moment }
+
 pub type State {
   pub people: store.Table<Text, Person, store.InMemory, PersonIndexes> = store.Table(),
 
@@ -45,6 +48,7 @@ pub type State {
   pub ingredients: store.Table<Text, Ingredient> = store.Table(),  // by the key of its name
   pub labels: store.Table<Text, Label> = store.Table(),  // by the key of the product's name
   pub sprays: store.Table<(Text, Text), Spray> = store.Table(),  // by field and id
+  pub dispatches: store.Table<(Text, Text), Dispatch> = store.Table(),  // by field and id
 }
 
 pub State is store.Tables
@@ -104,7 +108,7 @@ pub State is saved_state.Stored {
 
   fn rules(before: State, after: State, edit tx: Tx) {
     // A new table won't compile until it's listed here.
-    State { people, fields, ingredients, labels, sprays } = after
+    State { people, fields, ingredients, labels, sprays, dispatches } = after
     by_manager = tx.role >= Role.manager.rank
 
     tx.guard_rule(
@@ -137,5 +141,22 @@ pub State is saved_state.Stored {
       "a logged spray is never changed or removed",
       sprays.all_old_rows(before.sprays, _ => false),
     )
+
+    tx.guard_rule(
+      "only a manager sends a crew, and a dispatch is never changed or removed",
+      dispatches.all_changes(before.dispatches, (_, earlier, _) => by_manager and earlier is none),
+    )
+
+    crews_are_cleared = dispatches.all_changes(before.dispatches, ((field, _), earlier, new) => {
+      match (earlier, new) {
+        (none, some(dispatch)) =>
+          waiting.holds(after.applications_on(field), dispatch.period.starts_at).is_empty()
+        else => true
+      }
+    })
+
+    kept_crews_are_cleared =
+      tx.keeps_rule("a crew is sent only once every spray has worn off", crews_are_cleared)
+    proved require kept_crews_are_cleared
   }
 }

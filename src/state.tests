@@ -15,6 +15,7 @@ fn sample_farm() -> State {
   state.ingredients.insert("captan", captan)
   state.labels.insert("captan 80", captan_80)
   state.sprays.insert(("north", "1"), spray)
+  state.dispatches.insert(("north", "1"), crew_at(100))
   state
 }
 
@@ -63,4 +64,21 @@ test "a logged spray is never changed or removed" {
     ..spray,
     mix: [],
   }))
+}
+
+fn crew_at(start: Int) -> Dispatch {
+  Dispatch { crew: "Blue", period: hours(start, start + 8), sent_by: "meg", sent_at: hour(2) }
+}
+
+test "only a manager sends a crew, and a dispatch is never changed or removed" {
+  role = each(Role.all)
+  expect is_allowed(role, state => state.dispatches.insert(("north", "2"), crew_at(100)))
+    == (role is :manager)
+  expect not is_allowed(role, state => state.dispatches.put(("north", "1"), crew_at(2)))
+  expect not is_allowed(role, state => state.dispatches.remove(("north", "1")))
+}
+
+test "a crew is sent only once every spray has worn off" {
+  expect is_allowed(:manager, state => state.dispatches.insert(("north", "2"), crew_at(73)))
+  expect not is_allowed(:manager, state => state.dispatches.insert(("north", "2"), crew_at(72)))
 }
