@@ -7,7 +7,7 @@ test "a sprayed field is held until its label is entered, and then until its int
   with_server(() => {
     (north, hill) = (add_field("North"), add_field("Hill"))
     body = spray("03-01T06:00", "03-01T08:00", [portion("captan 80 wdg", "2.5", "lb")])
-    id = owner().post("{north}/sprays", body).text_at("id")
+    id = owner().post("{north}/sprays", body).text_at("spray.id")
     expect owner().get("{hill}/clearance").json_at("cleared") == "true"
 
     unknown = owner().get("{north}/clearance?at=2030-01-01T00:00:00Z")

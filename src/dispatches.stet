@@ -4,19 +4,20 @@ import json { Json }
 import server/http { Created, Reply, Request, Response }
 import server/verbs { Verbs }
 import ./access { Manager, Worker }
-import ./applications { Period }
+import ./applications { Application, Period }
 import ./clearance { Clearance }
 import ./names { Name }
 import ./paging { Page, Wanted }
-import ./state { database, Dispatch }
+import ./state { database, Dispatch, State }
 import ./waiting { Hold }
 
 pub fn add_routes(edit router: http.Router<Text>) {
   router.write("POST /fields/:field/dispatches", send)
   router.read("GET /fields/:field/dispatches", list)
+  router.read("GET /unsafe-dispatches", list_unsafe)
 }
 
-data DispatchView is Json {
+pub data DispatchView {
   id: Text,
   field: Text,
   crew: Text,
@@ -24,9 +25,15 @@ data DispatchView is Json {
   ends_at: Moment,
   sent_by: Text,
   sent_at: Moment,
+  unsafe: Bool,
+  flags: List<Hold>,
 }
 
-fn view(field: Str, id: Str, dispatch: Dispatch) -> DispatchView {
+pub DispatchView is Json
+
+// Flags are worked out each time and never stored, so they can't fall behind the log or the labels.
+fn view(field: Str, id: Str, dispatch: Dispatch, applications: [Application]) -> DispatchView {
+  flags = waiting.flags(applications, dispatch.period)
   DispatchView {
     id,
     field,
@@ -35,7 +42,21 @@ fn view(field: Str, id: Str, dispatch: Dispatch) -> DispatchView {
     ends_at: dispatch.period.ends_at,
     sent_by: dispatch.sent_by,
     sent_at: dispatch.sent_at,
+    unsafe: not flags.is_empty(),
+    flags,
   }
+}
+
+// Returns the field's dispatches that these applications make unsafe, with just their flags.
+pub fn made_unsafe_by(state: State, field: Str, applications: [Application]) -> List<DispatchView> {
+  var found = List<DispatchView>()
+  for row in state.dispatches.all().under(field) {
+    (_, id) = row.key()
+    dispatch = view(field, id, row.value(), applications)
+    if dispatch.unsafe { found.push(dispatch) }
+  }
+
+  found
 }
 
 data Refusal { error: Text, message: Text, earliest_safe_at: Moment?, holds: List<Hold> }
@@ -77,16 +98,35 @@ fn send(caller: Manager, request: Request, field: Str, new: NewDispatch) -> Resp
     period = Period { starts_at, ends_at: new.ends_at }
     dispatch = Dispatch { crew: new.crew, period, sent_by: tx.user_id, sent_at: tx.now }
     state.dispatches.insert((field, id), dispatch)
-    Created(view(field, id, dispatch)).respond()
+    Created(view(field, id, dispatch, state.applications_on(field))).respond()
   })
 }
 
 fn list(_: Worker, request: Request, field: Str, wanted: Wanted) -> Page<DispatchView> {
   database.read(request, state => {
     _ = error.found(state.fields.get(field))
+    applications = state.applications_on(field)
     newest_first = state.dispatches.all().under(field).reversed()
-    page =
-      newest_first.page(wanted.from, wanted.limit, ((_, id), dispatch) => view(field, id, dispatch))
+    page = newest_first.page(
+      wanted.from,
+      wanted.limit,
+      ((_, id), dispatch) => view(field, id, dispatch, applications),
+    )
+    Page { items: page.items, next: page.next }
+  })
+}
+
+// This covers the whole farm, with the latest visits first.
+fn list_unsafe(_: Worker, request: Request, wanted: Wanted) -> Page<DispatchView> {
+  database.read(request, state => {
+    var by_field = Map<Text, List<Application>>()
+    latest_first = state.dispatches.all_by(it => it.starts_at).reversed()
+    page = latest_first.page<DispatchView>(wanted.from, wanted.limit, ((field, id), dispatch) => {
+      applications = by_field.get_or_insert_by(field, () => state.applications_on(field))
+      shown = view(field, id, dispatch, applications)
+      if shown.unsafe { shown } else { none }
+    })
+
     Page { items: page.items, next: page.next }
   })
 }

@@ -1,12 +1,16 @@
-import server/scenarios
-import ./farm { add_field, at, crew, log_captan, owner, portion, set_up_captan, spray, with_server }
+import tasks
+import server/scenarios { day, wait }
+import ./farm {
+  add_field, add_ingredient, at, captan_label, crew, log_captan, owner, portion, set_up_captan,
+  spray, with_server,
+}
 
 with scenarios
 
 test "a crew is refused with the causes and the earliest safe time, and cleared for that time" {
   with_server(() => {
     north = set_up_captan()
-    id = log_captan(north, "03-01T06:00", "03-01T08:00").text_at("id")
+    id = log_captan(north, "03-01T06:00", "03-01T08:00").text_at("spray.id")
 
     refused = owner().post("{north}/dispatches", crew("03-02T09:00", "03-02T17:00"))
     expect refused.status() == 409 and refused.text_at("error") == "not_cleared"
@@ -59,5 +63,63 @@ test "a dispatch needs a known field, and an end after its start" {
     expect owner().post("{north}/dispatches", crew("03-02T08:00", "03-02T08:00")).status() == 400
     expect owner().post("/fields/nowhere/dispatches", crew("03-02T08:00", "03-02T09:00")).status()
       == 404
+  })
+}
+
+test "a spray that's logged late flags the crews it exposed, and no others" {
+  with_server(() => {
+    (north, hill) = (set_up_captan(), add_field("Hill"))
+    ids = ["03-02", "03-04", "03-06", "03-07"].map(date => {
+      owner().post("{north}/dispatches", crew("{date}T08:00", "{date}T17:00")).text_at("id")
+    })
+
+    _ = owner().post("{hill}/dispatches", crew("03-04T08:00", "03-04T17:00"))
+    wait(10 * day)
+    expect owner().get("/unsafe-dispatches").int_at("items.size") == 0
+
+    receipt = log_captan(north, "03-03T18:00", "03-03T20:00")
+    expect receipt.int_at("unsafe_dispatches.size") == 2
+    expect receipt.text_at("unsafe_dispatches.0.id") == ids[1]
+
+    first = owner().get("/unsafe-dispatches?limit=1")
+    expect first.text_at("items.0.id") == ids[2]
+    expect first.text_at("items.0.flags.0.spray") == receipt.text_at("spray.id")
+    second = owner().get("/unsafe-dispatches?from={first.text_at("next")}")
+    expect second.int_at("items.size") == 1 and second.text_at("items.0.id") == ids[1]
+
+    listed = owner().get("{north}/dispatches")
+    expect [0, 1, 2, 3].map(i => listed.json_at("items.{i}.unsafe"))
+      == ["false", "true", "true", "false"]
+  })
+}
+
+test "a spray with no label flags every later crew, until its label says which were safe" {
+  with_server(() => {
+    north = add_field("North")
+    for date in ["03-02", "04-02"] {
+      _ = owner().post("{north}/dispatches", crew("{date}T08:00", "{date}T17:00"))
+    }
+
+    expect log_captan(north, "03-01T06:00", "03-01T08:00").int_at("unsafe_dispatches.size") == 2
+    add_ingredient("Captan", "32")
+    _ = owner().post("/products", captan_label)
+    flagged = owner().get("/unsafe-dispatches")
+    expect flagged.int_at("items.size") == 1
+    expect flagged.text_at("items.0.starts_at") == at("03-02T08:00")
+  })
+}
+
+test "when a spray and crews race, each crew is either refused or flagged" {
+  with_server(() => {
+    north = set_up_captan()
+    replies = simulate(only: [], () => tasks.map_index(3, i => {
+      if i == 1 { return log_captan(north, "03-01T06:00", "03-01T08:00") }
+      owner().post("{north}/dispatches", crew("03-02T08:00", "03-02T17:00"))
+    }))
+
+    cleared = [0, 2].count(i => replies[i].status() == 201)
+    expect cleared + [0, 2].count(i => replies[i].status() == 409) == 2
+    expect replies[1].int_at("unsafe_dispatches.size") == cleared
+    expect owner().get("/unsafe-dispatches").int_at("items.size") == cleared
   })
 }

@@ -38,7 +38,7 @@ test "whatever fails, an acknowledged spray is kept and a retry doesn't log it t
     replies = simulate(() => tasks.map_index(3, number => log_spray(north, number)))
     log = owner().get("{north}/sprays")
     for reply in replies {
-      if reply.end is :status(201) { expect log.contains(reply.text_at("id")) }
+      if reply.end is :status(201) { expect log.contains(reply.text_at("spray.id")) }
     }
 
     retries = tasks.map_index(3, number => log_spray(north, number))

@@ -4,6 +4,7 @@ import json { Json }
 import server/http { Created, Reply, Request, Response }
 import server/verbs { Verbs }
 import ./access { Worker }
+import ./dispatches { DispatchView }
 import ./paging { Page, Wanted }
 import ./spray_json { PortionJson, SprayJson }
 import ./state { database, Spray }
@@ -36,6 +37,8 @@ fn view(id: Str, spray: Spray) -> SprayView {
   }
 }
 
+data Receipt is Json { spray: SprayView, unsafe_dispatches: List<DispatchView> }
+
 // Only what can't have happened is refused. Nothing about a label, a limit or a crew may keep a
 // spray out of the log, since a missing spray would let a crew in.
 fn log(caller: Worker, request: Request, field: Str, given: SprayJson) -> Response {
@@ -52,7 +55,14 @@ fn log(caller: Worker, request: Request, field: Str, given: SprayJson) -> Respon
     id = tx.new_id()
     spray = Spray { period, mix: given.mix(), logged_by: tx.user_id, logged_at: tx.now }
     state.sprays.insert((field, id), spray)
-    Created(view(id, spray)).respond()
+
+    applications = state.applications_of(id, period, spray.mix)
+    receipt = Receipt {
+      spray: view(id, spray),
+      unsafe_dispatches: dispatches.made_unsafe_by(state, field, applications),
+    }
+
+    Created(receipt).respond()
   })
 }
 

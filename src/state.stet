@@ -40,15 +40,27 @@ pub data Ingredient { name: Name, limit: SeasonLimit }
 pub data Spray { period: Period, mix: List<Portion>, logged_by: Text, logged_at: Moment }
 
 pub data Dispatch { crew: Name, period: Period, sent_by: Text, sent_at: Moment }
+pub data DispatchIndexes { starts_at: store.Index<Moment> }
+
+pub DispatchIndexes is store.Indexes<(Text, Text), Dispatch> {
+  fn add_keys(edit self, _key: (Text, Text), dispatch: Dispatch) {
+    @starts_at.add(dispatch.period.starts_at)
+  }
+}
 
 pub type State {
   pub people: store.Table<Text, Person, store.InMemory, PersonIndexes> = store.Table(),
 
   pub fields: store.Table<Text, Field, store.InMemory, FieldIndexes> = store.Table(),
-  pub ingredients: store.Table<Text, Ingredient> = store.Table(),  // by the key of its name
-  pub labels: store.Table<Text, Label> = store.Table(),  // by the key of the product's name
-  pub sprays: store.Table<(Text, Text), Spray> = store.Table(),  // by field and id
-  pub dispatches: store.Table<(Text, Text), Dispatch> = store.Table(),  // by field and id
+
+  // These two are keyed by `names.key_of` their names.
+  pub ingredients: store.Table<Text, Ingredient> = store.Table(),
+  pub labels: store.Table<Text, Label> = store.Table(),
+
+  // These two are keyed by field and id.
+  pub sprays: store.Table<(Text, Text), Spray> = store.Table(),
+  pub dispatches: store.Table<(Text, Text), Dispatch, store.InMemory, DispatchIndexes> =
+    store.Table(),
 }
 
 pub State is store.Tables

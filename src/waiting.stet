@@ -1,6 +1,6 @@
 // When a field is safe for pickers. Both of a label's intervals run from the end of the spray.
 import json { Json }
-import ./applications { Application }
+import ./applications { Application, Period }
 
 // The claims state the rule with this. It's written apart from the code, so that a slip there
 // fails the proof.
@@ -82,4 +82,36 @@ pub fn earliest_safe_time(applications: [Application], from: Moment) -> Moment? 
   }
 
   safe
+}
+
+// Returns what makes a crew's visit unsafe, now that it has been cleared. A spray that starts once
+// the crew has left can't touch them or their fruit.
+pub fn flags(applications: [Application], visit: Period) -> List<Hold> {
+  claim result.is_empty() == every application in applications {
+    application.period.starts_at >= visit.ends_at or has_worn_off(application, visit.starts_at)
+  }
+
+  claim every flag in result {
+    any application in applications { explains(flag, application, visit.starts_at) }
+  }
+
+  // The harm: a crew with no flag is in the field while a spray is going on or hasn't worn off.
+  claim if result.is_empty() {
+    every application in applications {
+      every instant: Moment {
+        if visit.starts_at <= instant < visit.ends_at and instant >= application.period.starts_at {
+          instant >= application.period.ends_at and has_worn_off(application, instant)
+        }
+      }
+    }
+  }
+
+  var found = List<Hold>()
+  for application in applications {
+    if application.period.starts_at < visit.ends_at {
+      found.append(holds_from(application, visit.starts_at))
+    }
+  }
+
+  found
 }

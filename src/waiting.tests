@@ -35,3 +35,17 @@ test "a spray with no label never wears off" {
   expect causes(field, hour(1_000_000)) == [:label_missing]
   expect earliest_safe_time(field, hour(1_000_000)) is none
 }
+
+test "a visit is flagged if it meets any time from a spray's start until it wears off" {
+  field = [applied(captan_80, hours(10, 12))]
+  for visit in [hours(2, 11), hours(2, 100), hours(11, 12), hours(50, 58), hours(83, 90)] {
+    expect not flags(field, visit).is_empty()
+  }
+
+  for visit in [hours(2, 10), hours(84, 90)] { expect flags(field, visit).is_empty() }
+}
+
+test "a spray with no intervals still flags a crew that was there while it went on" {
+  field = [applied(Label { ..captan_80, reentry_hours: 0, preharvest_days: 0 }, hours(10, 10))]
+  expect not flags(field, hours(8, 16)).is_empty()
+}
