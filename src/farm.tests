@@ -6,8 +6,13 @@ import ./main
 
 const owner_token = "the-owner's-long-token"
 
-pub fn with_server(scene: fn()) {
-  scenarios.run(main.main, settings: ["OWNER_TOKEN={owner_token}"], scene)
+pub fn with_server(scene: fn()) { with_settings([], scene) }
+
+pub fn with_settings(more: [Str], scene: fn()) {
+  token = "OWNER_TOKEN={owner_token}"
+  var settings: List<Str> = [token]
+  settings.extend(more)
+  scenarios.run(main.main, settings: settings, scene)
 }
 
 pub fn owner() -> TestClient {

@@ -14,8 +14,10 @@ import ./fields
 import ./ingredients
 import ./people
 import ./products
+import ./seasons { Calendar }
 import ./sprays
 import ./state { database, Role }
+import ./usage
 
 fn add_routes(edit router: http.Router<Text>) {
   people.add_routes(edit router)
@@ -25,6 +27,7 @@ fn add_routes(edit router: http.Router<Text>) {
   sprays.add_routes(edit router)
   clearance.add_routes(edit router)
   dispatches.add_routes(edit router)
+  usage.add_routes(edit router)
   router.health("/healthz", () => true)
 }
 
@@ -33,11 +36,12 @@ fn main() {
   host = settings.host("HOST") else "127.0.0.1"
   port = settings.port("PORT") else 8080
   owner_token = access.read_owner_token()
+  calendar = Calendar { first_month: settings.int("SEASON_START_MONTH", 1, 12) else 1 }
   http_config = http.Config { max_body: 65_536, staff_role: Role.manager.rank }
 
   // Check the settings first, since opening the data may upgrade it, and that can't be undone.
   http_config.validate(host)
-  with saved_state.Store = database.open() {
+  with saved_state.Store = database.open(), settings.Given = settings.give(calendar) {
     cores.each(config.core_count(port), _ => {
       http.serve(
         host,

@@ -1,13 +1,16 @@
 // The routes for each field's log of finished sprays.
 import error
 import json { Json }
+import settings
 import server/http { Created, Reply, Request, Response }
 import server/verbs { Verbs }
 import ./access { Worker }
 import ./dispatches { DispatchView }
 import ./paging { Page, Wanted }
+import ./seasons { Calendar }
 import ./spray_json { PortionJson, SprayJson }
 import ./state { database, Spray }
+import ./usage { Usage }
 
 pub fn add_routes(edit router: http.Router<Text>) {
   router.write("POST /fields/:field/sprays", log)
@@ -37,11 +40,12 @@ fn view(id: Str, spray: Spray) -> SprayView {
   }
 }
 
-data Receipt is Json { spray: SprayView, unsafe_dispatches: List<DispatchView> }
+data Receipt is Json { spray: SprayView, unsafe_dispatches: List<DispatchView>, usage: Usage }
 
 // Only what can't have happened is refused. Nothing about a label, a limit or a crew may keep a
 // spray out of the log, since a missing spray would let a crew in.
 fn log(caller: Worker, request: Request, field: Str, given: SprayJson) -> Response {
+  calendar = settings.Given<Calendar>.get()
   period = given.period()
   database.write(request, caller, (state, tx) => {
     _ = error.found(state.fields.get(field))
@@ -60,6 +64,7 @@ fn log(caller: Worker, request: Request, field: Str, given: SprayJson) -> Respon
     receipt = Receipt {
       spray: view(id, spray),
       unsafe_dispatches: dispatches.made_unsafe_by(state, field, applications),
+      usage: usage.of_field(state, field, calendar, calendar.season_of(period.ends_at)),
     }
 
     Created(receipt).respond()

@@ -1,0 +1,19 @@
+// A season is twelve months from midnight UTC on the first of a month. It's named by the year in
+// which it begins.
+import time
+
+pub data Calendar { first_month: time.Month }
+
+pub fn Calendar.season_of(self, at: Moment) -> Int {
+  date = time.date(at)
+  if date.month >= @first_month { Int(date.year) } else { Int(date.year) - 1 }
+}
+
+test "a season turns over at the start of its first month" {
+  for first_month in [1, 7] {
+    calendar = Calendar { first_month }
+    turn = (time.Date.of(2027, first_month, 1) else panic("that's a date")).start_of_day()
+    expect calendar.season_of(turn - 1us) == 2026 and calendar.season_of(turn) == 2027
+    expect calendar.season_of(turn + 364 * 24h) == 2027
+  }
+}
