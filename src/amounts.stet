@@ -48,7 +48,7 @@ pub spec fn exact_dose(rate: Rate, unit: RateUnit, concentration: Concentration)
 
 // Returns how much of an ingredient goes on each acre.
 pub fn dose(rate: Rate, unit: RateUnit, concentration: Concentration) -> Specks {
-  claim result == exact_dose(rate, unit, concentration)
+  claim result == exact_dose(rate, unit, concentration) and result > 0
 
   rate.units * concentration.units * unit.specks
 }

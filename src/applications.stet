@@ -14,4 +14,5 @@ pub data Period { starts_at: Moment, ends_at: Moment } where starts_at <= ends_a
 pub data Portion { product: Text, name: Name, rate: Rate, unit: RateUnit }
 
 // One product of one spray, with its label as it stands now. The rules work on lists of these.
-pub data Application { spray: Text, period: Period, portion: Portion, label: Label? }
+// `spray` is its id in the log, so a plan has none.
+pub data Application { spray: Text?, period: Period, portion: Portion, label: Label? }

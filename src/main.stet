@@ -13,6 +13,7 @@ import ./dispatches
 import ./fields
 import ./ingredients
 import ./people
+import ./plans
 import ./products
 import ./seasons { Calendar }
 import ./sprays
@@ -28,6 +29,7 @@ fn add_routes(edit router: http.Router<Text>) {
   clearance.add_routes(edit router)
   dispatches.add_routes(edit router)
   usage.add_routes(edit router)
+  plans.add_routes(edit router)
   router.health("/healthz", () => true)
 }
 

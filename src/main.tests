@@ -57,14 +57,26 @@ fn set_up_people(name: Str) -> Customer {
   field = add_field("{name} field")
   add_ingredient(name, "10")
   _ = manager.put("/ingredients/{name}/limit", `{"limit_lb_per_acre":5}`)
-  _ = manager.post("/products", captan_label.replace("captan", name).replace("Captan", name))
+  label = captan_label.replace("captan", name).replace("Captan", name)
+  _ = manager.post("/products", label)
   mix = [portion("{name} 80 WDG", "2", "lb")]
   _ = applicator.post("{field}/sprays", spray("02-01T06:00", "02-01T08:00", mix))
   _ = manager.post("{field}/dispatches", crew("03-02T08:00", "03-02T17:00"))
+  _ = applicator.post("{field}/plan-checks", spray("04-01T06:00", "04-01T08:00", mix))
+  liquid = label.replace("WDG", "L").replace("percent", "lb_per_gal")
+  _ = manager.post("/products", liquid)
+  for unit in ["gal", "qt", "pt", "fl_oz"] {
+    liquid_mix = [portion("{name} 80 L", "0.01", unit)]
+    _ = applicator.post("{field}/plan-checks", spray("04-01T06:00", "04-01T08:00", liquid_mix))
+  }
+
   Customer {
     people: [manager, applicator],
     refused: [
-      (applicator, "POST PUT PATCH DELETE /* except /fields /fields/:field/sprays"),
+      (
+        applicator,
+        "POST PUT PATCH DELETE /* except /fields /fields/:field/sprays /fields/:field/plan-checks",
+      ),
       (leaver, "/* except /healthz"),
     ],
   }

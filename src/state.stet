@@ -72,7 +72,8 @@ pub fn State.ingredient(self, key: Str) -> Ingredient {
 
 // Whether this is a product of a spray in the field's log, with the label that's stored for it.
 pub spec fn State.has_logged(self, field: Str, application: Application) -> Bool {
-  @sprays.row((field, application.spray)) is some(spray)
+  application.spray is some(id)
+    and @sprays.row((field, id)) is some(spray)
     and application.period == spray.period
     and spray.mix.has(application.portion)
     and application.label == @labels.row(application.portion.product)
@@ -92,7 +93,7 @@ pub fn State.applications_on(self, field: Str) -> List<Application> {
 
 pub fn State.applications_of(
   self,
-  spray: Str,
+  spray: Text?,
   period: Period,
   mix: [Portion],
 ) -> List<Application> {

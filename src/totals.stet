@@ -30,10 +30,15 @@ pub spec fn total_of(applications: [Application], ingredient: Str) -> Int {
 }
 
 pub type Totals { by_ingredient: Map<Text, Specks> }
+  claim every _, specks in @by_ingredient { specks > 0 }
 
 pub fn Totals.of(self, ingredient: Str) -> Specks { @by_ingredient.get(ingredient) else 0 }
 
-pub fn Totals.ingredients(self) -> List<Text> { @by_ingredient.keys() }
+pub fn Totals.ingredients(self) -> List<Text> {
+  claim every ingredient: Text { result.has(ingredient) == (@of(ingredient) > 0) }
+
+  @by_ingredient.keys()
+}
 
 fn Totals.add(edit self, application: Application) {
   claim every ingredient: Text {

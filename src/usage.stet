@@ -47,14 +47,14 @@ pub fn ingredient_use(ingredient: Ingredient, used: Specks) -> IngredientUse {
 
 pub type Gap = label_missing | unit_mismatch
 
-// A product that's missing from the totals. In a plan, it has no `spray`.
+// A product that's missing from the totals.
 pub data Uncounted { spray: Text?, product: Text, cause: Gap }
-pub Uncounted is Json
+pub Uncounted is Json { writes_null = true }
 
 pub fn uncounted(applications: [Application]) -> List<Uncounted> {
   applications.filter(application => not totals.is_countable(application)).map(application => {
     Uncounted {
-      spray: if application.spray != "" { application.spray } else { none },
+      spray: application.spray,
       product: application.portion.name,
       cause: if application.label is none { :label_missing } else { :unit_mismatch },
     }

@@ -14,7 +14,7 @@ pub type Cause = reentry | preharvest | label_missing
 pub Cause is Json
 
 // One reason to keep a crew out. With no label, nobody can say until when.
-pub data Hold { spray: Text, product: Text, cause: Cause, until: Moment? }
+pub data Hold { spray: Text?, product: Text, cause: Cause, until: Moment? }
 pub Hold is Json { writes_null = true }
 
 // Whether the hold tells the truth about this application, to a crew that would go in at `at`.

@@ -1,0 +1,116 @@
+// The route that checks a planned spray against the seasonal limits. It saves nothing.
+import error
+import json { Json }
+import settings
+import server/http { Request, Response }
+import server/verbs { Verbs }
+import ./access { Worker }
+import ./amounts { Pounds }
+import ./applications { Application }
+import ./dispatches { DispatchView }
+import ./seasons { Calendar }
+import ./spray_json { SprayJson }
+import ./state { database, State }
+import ./totals { total_of }
+import ./usage { IngredientUse, Uncounted }
+
+pub fn add_routes(edit router: http.Router<Text>) {
+  router.read("POST /fields/:field/plan-checks", check_plan)
+}
+
+data PlannedUse is Json { so_far: IngredientUse, planned_lb_per_acre: Pounds, fits: Bool }
+
+data Verdict { approved: Bool, ingredients: List<PlannedUse>, uncounted: List<Uncounted> }
+
+spec fn is_within_limit(state: State, ingredient: Str, specks: Int) -> Bool {
+  state.ingredients.row(ingredient) is some(row) and specks <= amounts.in_specks(row.limit)
+}
+
+// `logged` is what the field has had in the plan's season.
+fn judge(state: State, logged: [Application], planned: [Application]) -> Verdict {
+  // A plan is approved just when all can be counted, and each ingredient that it adds fits.
+  claim result.approved
+    == (logged.all(one => totals.is_countable(one))
+      and planned.all(one => totals.is_countable(one))
+      and every ingredient: Text {
+        if total_of(planned, ingredient) > 0 {
+          is_within_limit(
+            state,
+            ingredient,
+            total_of(logged, ingredient) + total_of(planned, ingredient),
+          )
+        }
+      })
+
+  // The harm: carrying out an approved plan takes a field over a limit that it was within.
+  claim every ingredient: Text {
+    if result.approved and is_within_limit(state, ingredient, total_of(logged, ingredient)) {
+      is_within_limit(state, ingredient, total_of(logged + planned, ingredient))
+    }
+  }
+
+  (used, added) = (totals.add_up(logged), totals.add_up(planned))
+  ingredients = added.ingredients().map(key => {
+    ingredient = state.ingredient(key)
+    PlannedUse {
+      so_far: usage.ingredient_use(ingredient, used.of(key)),
+      planned_lb_per_acre: amounts.in_pounds(added.of(key), :up),
+      fits: used.of(key) + added.of(key) <= amounts.in_specks(ingredient.limit),
+    }
+  })
+
+  uncounted = usage.uncounted(logged) + usage.uncounted(planned)
+  Verdict {
+    approved: uncounted.is_empty() and ingredients.all(one => one.fits),
+    ingredients,
+    uncounted,
+  }
+}
+
+type Refusal = over_limit | cannot_count
+
+data Answer is Json {
+  approved: Bool,
+  error: Refusal?,
+  season: Int,
+  ingredients: List<PlannedUse>,
+  uncounted: List<Uncounted>,
+  dispatches_at_risk: List<DispatchView>,
+}
+
+fn check_plan(_: Worker, request: Request, field: Str, given: SprayJson) -> Response {
+  calendar = settings.Given<Calendar>.get()
+  period = given.period()
+
+  // With last year's date by mistake, a plan would be checked against the wrong season.
+  if period.ends_at < Clock.now() {
+    fail error.with_field(
+      error.bad_request("is in the past: log a spray that's finished"),
+      "ends_at",
+    )
+  }
+
+  database.read(request, state => {
+    _ = error.found(state.fields.get(field))
+    season = calendar.season_of(period.ends_at)
+    planned = state.applications_of(none, period, given.mix())
+    Verdict { approved, ingredients, uncounted } =
+      judge(state, usage.in_season(state.applications_on(field), calendar, season), planned)
+    answer = Answer {
+      approved,
+      error: if approved {
+        none
+      } else if uncounted.is_empty() {
+        :over_limit
+      } else {
+        :cannot_count
+      },
+      season,
+      ingredients,
+      uncounted,
+      dispatches_at_risk: dispatches.made_unsafe_by(state, field, planned),
+    }
+
+    http.json(if approved { 200 } else { 409 }, json.encode(answer))
+  })
+}
