@@ -8,6 +8,9 @@
   that the treated acres got. To track blocks apart, make each one a field.
 - **Does an approved plan reserve its share of a limit?** No. Only logged sprays count, so two plans
   that each fit can together go over. Products that go on together should be checked as one mix.
+- **What about a spray that was logged by mistake?** The brief doesn't say, and a slip would close a
+  field or use up a limit for good. So a manager may void one, with a reason. It stays in the log,
+  and no longer holds a crew, flags a dispatch or counts toward a limit.
 
 ## Rules that must always hold
 1. No crew is cleared for a field until the reentry and preharvest intervals of every spray on it

@@ -4,17 +4,18 @@ import json { Json }
 import settings
 import server/http { Created, Reply, Request, Response }
 import server/verbs { Verbs }
-import ./access { Worker }
+import ./access { Manager, Worker }
 import ./dispatches { DispatchView }
 import ./paging { Page, Wanted }
 import ./seasons { Calendar }
 import ./spray_json { PortionJson, SprayJson }
-import ./state { database, Spray }
+import ./state { database, Correction, Reason, Spray }
 import ./usage { Usage }
 
 pub fn add_routes(edit router: http.Router<Text>) {
   router.write("POST /fields/:field/sprays", log)
   router.read("GET /fields/:field/sprays", list)
+  router.write("POST /fields/:field/sprays/:id/void", void)
 }
 
 // A spray that has just ended may be logged from a device whose clock is this far ahead.
@@ -27,6 +28,7 @@ data SprayView is Json {
   products: List<PortionJson>,
   logged_by: Text,
   logged_at: Moment,
+  voided: Correction?,
 }
 
 fn view(id: Str, spray: Spray) -> SprayView {
@@ -37,6 +39,7 @@ fn view(id: Str, spray: Spray) -> SprayView {
     products: spray.mix.map(portion => spray_json.portion_view(portion)),
     logged_by: spray.logged_by,
     logged_at: spray.logged_at,
+    voided: spray.voided,
   }
 }
 
@@ -77,5 +80,20 @@ fn list(_: Worker, request: Request, field: Str, wanted: Wanted) -> Page<SprayVi
     newest_first = state.sprays.all().under(field).reversed()
     page = newest_first.page(wanted.from, wanted.limit, ((_, id), spray) => view(id, spray))
     Page { items: page.items, next: page.next }
+  })
+}
+
+data Why is Json { reason: Reason }
+
+fn void(caller: Manager, request: Request, field: Str, id: Str, why: Why) -> Response {
+  database.write(request, caller, (state, tx) => {
+    var spray = error.found(state.sprays.get((field, id)))
+    if spray.voided is not none {
+      fail error.conflict("it's void already", code: "already_void")
+    }
+
+    spray.voided = Correction { by: tx.user_id, at: tx.now, reason: why.reason }
+    state.sprays.put((field, id), spray)
+    http.json_of(200, view(id, spray))
   })
 }

@@ -1,5 +1,7 @@
 import server/scenarios
-import ./farm { add_field, hire, owner, portion, spray, with_server }
+import ./farm {
+  add_field, crew, hire, log_captan, owner, portion, set_up_captan, spray, with_server,
+}
 
 with scenarios
 
@@ -45,5 +47,26 @@ test "a spray that can't have happened is refused" {
     expect owner().post("/fields/nowhere/sprays", spray("03-01T06:00", "03-01T08:00", mix)).status()
       == 404
     expect owner().get("{north}/sprays").int_at("items.size") == 0
+  })
+}
+
+test "a manager can void a mistaken spray, which stays in the log and counts for nothing" {
+  with_server(() => {
+    north = set_up_captan()
+    (al, _) = hire("Al", "applicator")
+    _ = owner().post("{north}/dispatches", crew("03-02T08:00", "03-02T17:00"))
+    _ = log_captan(north, "02-01T06:00", "02-01T08:00")
+    id = log_captan(north, "03-01T06:00", "03-01T08:00", pounds: "50").text_at("spray.id")
+
+    (path, why) = ("{north}/sprays/{id}/void", `{"reason":"That was on Hill."}`)
+    expect al.post(path, why).status() == 403
+    expect owner().post(path, `{"reason":" "}`).status() == 400
+    expect owner().get("/unsafe-dispatches").int_at("items.size") == 1
+    expect owner().post(path, why).status() == 200 and owner().post(path, why).status() == 409
+
+    expect al.get("{north}/sprays").text_at("items.0.voided.reason") == "That was on Hill."
+    expect al.get("{north}/clearance").json_at("cleared") == "true"
+    expect al.get("{north}/usage").json_at("ingredients.0.used_lb_per_acre") == "4.000000"
+    expect al.get("/unsafe-dispatches").int_at("items.size") == 0
   })
 }

@@ -37,7 +37,21 @@ pub FieldIndexes is store.Indexes<Text, Field> {
 
 pub data Ingredient { name: Name, limit: SeasonLimit }
 
-pub data Spray { period: Period, mix: List<Portion>, logged_by: Text, logged_at: Moment }
+pub type Reason = Text where not it.is_blank() and it.size <= 2_000, "needs 1 to 2,000 bytes"
+
+// Who put a mistake right, when and why.
+pub data Correction { by: Text, at: Moment, reason: Reason }
+pub Correction is Json
+
+// A spray that's voided didn't happen as it was logged. It stays in the log, and counts for
+// nothing.
+pub data Spray {
+  period: Period,
+  mix: List<Portion>,
+  logged_by: Text,
+  logged_at: Moment,
+  voided: Correction? = none,
+}
 
 pub data Dispatch { crew: Name, period: Period, sent_by: Text, sent_at: Moment }
 pub data DispatchIndexes { starts_at: store.Index<Moment> }
@@ -70,17 +84,19 @@ pub fn State.ingredient(self, key: Str) -> Ingredient {
   @ingredients.get(key) else panic("a label lists only known ingredients")
 }
 
-// Whether this is a product of a spray in the field's log, with the label that's stored for it.
+// Whether this is a product of an unvoided spray in the field's log, with the label that's stored
+// for it.
 pub spec fn State.has_logged(self, field: Str, application: Application) -> Bool {
   application.spray is some(id)
     and @sprays.row((field, id)) is some(spray)
+    and spray.voided is none
     and application.period == spray.period
     and spray.mix.has(application.portion)
     and application.label == @labels.row(application.portion.product)
 }
 
-// Returns each product of each spray on the field. Labels are looked up now and not when a spray is
-// logged, so one that's entered later covers the sprays before it.
+// Returns each product of each unvoided spray on the field. Labels are looked up now and not when a
+// spray is logged, so one that's entered later covers the sprays before it.
 pub fn State.applications_on(self, field: Str) -> List<Application> {
   claim every application in result { @has_logged(field, application) }
   claim every application: Application {
@@ -88,7 +104,9 @@ pub fn State.applications_on(self, field: Str) -> List<Application> {
   }
 
   rows = @sprays.all().under(field).to_list()
-  rows.flat_map((((_, id), spray)) => @applications_of(id, spray.period, spray.mix))
+  rows.flat_map((((_, id), spray)) => {
+    if spray.voided is none { @applications_of(id, spray.period, spray.mix) } else { [] }
+  })
 }
 
 pub fn State.applications_of(
@@ -150,10 +168,13 @@ pub State is saved_state.Stored {
       ),
     )
 
-    tx.guard_rule(
-      "a logged spray is never changed or removed",
-      sprays.all_old_rows(before.sprays, _ => false),
-    )
+    sprays_are_kept = sprays.all_changes(before.sprays, (_, earlier, new) => match (earlier, new) {
+      (none, some(spray)) => spray.voided is none
+      (some(logged), some(spray)) => by_manager and logged == Spray { ..spray, voided: none }
+      (_, none) => false
+    })
+
+    tx.guard_rule("a logged spray is kept as it is, unless a manager voids it", sprays_are_kept)
 
     tx.guard_rule(
       "only a manager sends a crew, and a dispatch is never changed or removed",

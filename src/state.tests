@@ -57,7 +57,11 @@ test "a label lists only known ingredients" {
   expect not is_allowed(:manager, state => state.labels.insert("another", misspelled))
 }
 
-test "a logged spray is never changed or removed" {
+test "a logged spray is kept as it is, unless a manager voids it" {
+  role = each(Role.all)
+  voided = Spray { ..spray, voided: Correction { by: "meg", at: hour(2), reason: "wrong field" } }
+  expect is_allowed(role, state => state.sprays.put(("north", "1"), voided)) == (role is :manager)
+  expect not is_allowed(role, state => state.sprays.insert(("north", "2"), voided))
   expect is_allowed(:applicator, state => state.sprays.insert(("north", "2"), spray))
   expect not is_allowed(:manager, state => state.sprays.remove(("north", "1")))
   expect not is_allowed(:manager, state => state.sprays.put(("north", "1"), Spray {
