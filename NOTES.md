@@ -11,6 +11,9 @@
 - **What about a spray that was logged by mistake?** The brief doesn't say, and a slip would close a
   field or use up a limit for good. So a manager may void one, with a reason. It stays in the log,
   and no longer holds a crew, flags a dispatch or counts toward a limit.
+- **Does a change to a label reach sprays that are already logged?** Yes, whether it lengthens a
+  wait or shortens it, since it's taken to correct a misreading. It needs a manager and a reason,
+  and the old figures are kept. If the maker really has changed the label, enter a new product.
 
 ## Rules that must always hold
 1. No crew is cleared for a field until the reentry and preharvest intervals of every spray on it

@@ -59,6 +59,7 @@ fn set_up_people(name: Str) -> Customer {
   _ = manager.put("/ingredients/{name}/limit", `{"limit_lb_per_acre":5}`)
   label = captan_label.replace("captan", name).replace("Captan", name)
   _ = manager.post("/products", label)
+  _ = manager.post("/label-corrections", "\{\"label\":{label},\"reason\":\"checked\"}")
   mix = [portion("{name} 80 WDG", "2", "lb")]
   _ = applicator.post("{field}/sprays", spray("02-01T06:00", "02-01T08:00", mix))
   _ = manager.post("{field}/dispatches", crew("03-02T08:00", "03-02T17:00"))

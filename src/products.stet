@@ -8,11 +8,13 @@ import ./amounts { Concentration, ConcentrationUnit }
 import ./labels { Active, Days, Hours, Label }
 import ./names { Name }
 import ./paging { Page, Wanted }
-import ./state { database, State }
+import ./state { database, Correction, OldLabel, Reason, State }
 
 pub fn add_routes(edit router: http.Router<Text>) {
   router.write("POST /products", add)
   router.read("GET /products", list)
+  router.write("POST /label-corrections", correct)
+  router.read("GET /label-corrections", list_corrections)
 }
 
 data ActiveJson { name: Name, concentration: Concentration }
@@ -27,19 +29,20 @@ data LabelJson is Json {
   preharvest_days: Days,
 }
 
-// An ingredient has to be known already, so that a misspelled one can't escape its limit.
-fn read_label(state: State, given: LabelJson) -> Label {
+// An ingredient has to be known already, so that a misspelled one can't escape its limit. `path`
+// is where the label is in the request.
+fn read_label(state: State, given: LabelJson, path: Str = "") -> Label {
   var actives = List<Active>()
   for at, active in given.ingredients {
     key = names.key_of(active.name)
     if not state.ingredients.has(key) {
       unknown =
         error.bad_request("add this ingredient and its limit first", code: "unknown_ingredient")
-      fail error.with_field(unknown, "ingredients[{at}].name")
+      fail error.with_field(unknown, "{path}ingredients[{at}].name")
     }
 
     if actives.any(earlier => earlier.ingredient == key) {
-      fail error.with_field(error.bad_request("is listed twice"), "ingredients[{at}].name")
+      fail error.with_field(error.bad_request("is listed twice"), "{path}ingredients[{at}].name")
     }
 
     actives.push(Active { ingredient: key, concentration: active.concentration })
@@ -85,6 +88,36 @@ fn add(caller: Manager, request: Request, new: LabelJson) -> Response {
 fn list(_: Worker, request: Request, wanted: Wanted) -> Page<LabelJson> {
   database.read(request, state => {
     page = state.labels.all().page(wanted.from, wanted.limit, (_, label) => view(state, label))
+    Page { items: page.items, next: page.next }
+  })
+}
+
+data NewCorrection is Json { label: LabelJson, reason: Reason }
+
+// A correction says what the label has said all along, so it applies to sprays already logged.
+fn correct(caller: Manager, request: Request, new: NewCorrection) -> Response {
+  database.write(request, caller, (state, tx) => {
+    key = names.key_of(new.label.name)
+    replaced = OldLabel {
+      label: error.found(state.labels.get(key)),
+      correction: Correction { by: tx.user_id, at: tx.now, reason: new.reason },
+    }
+
+    label = read_label(state, new.label, "label.")
+    state.old_labels.insert((key, tx.new_id()), replaced)
+    state.labels.put(key, label)
+    http.json_of(200, view(state, label))
+  })
+}
+
+data CorrectionView is Json { replaced: LabelJson, correction: Correction }
+
+fn list_corrections(_: Worker, request: Request, wanted: Wanted) -> Page<CorrectionView> {
+  database.read(request, state => {
+    page = state.old_labels.all().page(wanted.from, wanted.limit, (_, row) => {
+      CorrectionView { replaced: view(state, row.label), correction: row.correction }
+    })
+
     Page { items: page.items, next: page.next }
   })
 }

@@ -1,5 +1,7 @@
 import server/scenarios
-import ./farm { add_ingredient, captan_label, owner, with_server }
+import ./farm {
+  add_ingredient, at, captan_label, crew, log_captan, owner, set_up_captan, with_server,
+}
 
 with scenarios
 
@@ -39,5 +41,37 @@ test "a label with a missing or impossible figure is refused" {
     ] {
       expect owner().post("/products", captan_label.replace(good, bad)).status() == 400
     }
+  })
+}
+
+fn correction(label: Str) -> Text { "\{\"label\":{label},\"reason\":\"misread\"}" }
+
+test "a correction applies to sprays already logged, and flags crews that it makes unsafe" {
+  with_server(() => {
+    north = set_up_captan()
+    _ = log_captan(north, "03-01T06:00", "03-01T08:00")
+    expect owner().post("{north}/dispatches", crew("03-05T08:00", "03-05T17:00")).status() == 201
+
+    corrected = captan_label.replace(`days":3`, `days":30`).replace(":80", ":50")
+    expect owner().post("/label-corrections", correction(corrected)).status() == 200
+    expect owner().get("/unsafe-dispatches").text_at("items.0.flags.0.until") == at("03-31T08:00")
+    expect owner().get("{north}/usage").json_at("ingredients.0.used_lb_per_acre") == "2.500000"
+
+    history = owner().get("/label-corrections")
+    expect history.int_at("items.0.replaced.preharvest_days") == 3
+    expect history.text_at("items.0.correction.by") == "owner"
+  })
+}
+
+test "a correction needs a known product, and known ingredients" {
+  with_server(() => {
+    _ = set_up_captan()
+    expect owner()
+        .post("/label-corrections", correction(captan_label.replace("WDG", "WP")))
+        .status()
+      == 404
+    refused =
+      owner().post("/label-corrections", correction(captan_label.replace("captan", "captn")))
+    expect refused.text_at("field") == "label.ingredients[0].name"
   })
 }

@@ -43,6 +43,9 @@ pub type Reason = Text where not it.is_blank() and it.size <= 2_000, "needs 1 to
 pub data Correction { by: Text, at: Moment, reason: Reason }
 pub Correction is Json
 
+// The figures that a label had before it was corrected.
+pub data OldLabel { label: Label, correction: Correction }
+
 // A spray that's voided didn't happen as it was logged. It stays in the log, and counts for
 // nothing.
 pub data Spray {
@@ -70,6 +73,9 @@ pub type State {
   // These two are keyed by `names.key_of` their names.
   pub ingredients: store.Table<Text, Ingredient> = store.Table(),
   pub labels: store.Table<Text, Label> = store.Table(),
+
+  // This is keyed by the label's key and an id.
+  pub old_labels: store.Table<(Text, Text), OldLabel> = store.Table(),
 
   // These two are keyed by field and id.
   pub sprays: store.Table<(Text, Text), Spray> = store.Table(),
@@ -139,7 +145,7 @@ pub State is saved_state.Stored {
 
   fn rules(before: State, after: State, edit tx: Tx) {
     // A new table won't compile until it's listed here.
-    State { people, fields, ingredients, labels, sprays, dispatches } = after
+    State { people, fields, ingredients, labels, old_labels, sprays, dispatches } = after
     by_manager = tx.role >= Role.manager.rank
 
     tx.guard_rule(
@@ -166,6 +172,15 @@ pub State is saved_state.Stored {
         label => label.actives,
         actives => { actives.all(active => ingredients.has(active.ingredient)) },
       ),
+    )
+
+    has_history = labels.all_changes(before.labels, (key, earlier, _) => {
+      earlier is none or old_labels.count_under(key) > before.old_labels.count_under(key)
+    })
+
+    tx.guard_rule(
+      "a corrected label's old figures are kept",
+      has_history and old_labels.all_old_rows(before.old_labels, _ => false),
     )
 
     sprays_are_kept = sprays.all_changes(before.sprays, (_, earlier, new) => match (earlier, new) {

@@ -8,12 +8,16 @@ const captan = Ingredient { name: "Captan", limit: 32 }
 
 const spray = Spray { period: hours(0, 1), mix: [five_pounds], logged_by: "al", logged_at: hour(1) }
 
+const correction = Correction { by: "meg", at: hour(2), reason: "a slip" }
+const old_label = OldLabel { label: captan_80, correction }
+
 fn sample_farm() -> State {
   var state = State {}
   state.people.insert("al", al)
   state.fields.insert("north", Field { name: "North" })
   state.ingredients.insert("captan", captan)
   state.labels.insert("captan 80", captan_80)
+  state.old_labels.insert(("captan 80", "1"), old_label)
   state.sprays.insert(("north", "1"), spray)
   state.dispatches.insert(("north", "1"), crew_at(100))
   state
@@ -57,9 +61,19 @@ test "a label lists only known ingredients" {
   expect not is_allowed(:manager, state => state.labels.insert("another", misspelled))
 }
 
+test "a corrected label's old figures are kept" {
+  shortened = Label { ..captan_80, preharvest_days: 0 }
+  expect not is_allowed(:manager, state => state.labels.put("captan 80", shortened))
+  expect not is_allowed(:manager, state => state.old_labels.remove(("captan 80", "1")))
+  expect is_allowed(:manager, state => {
+    state.labels.put("captan 80", shortened)
+    state.old_labels.insert(("captan 80", "2"), old_label)
+  })
+}
+
 test "a logged spray is kept as it is, unless a manager voids it" {
   role = each(Role.all)
-  voided = Spray { ..spray, voided: Correction { by: "meg", at: hour(2), reason: "wrong field" } }
+  voided = Spray { ..spray, voided: correction }
   expect is_allowed(role, state => state.sprays.put(("north", "1"), voided)) == (role is :manager)
   expect not is_allowed(role, state => state.sprays.insert(("north", "2"), voided))
   expect is_allowed(:applicator, state => state.sprays.insert(("north", "2"), spray))
