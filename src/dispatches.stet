@@ -8,12 +8,13 @@ import ./applications { Application, Period }
 import ./clearance { Clearance }
 import ./names { Name }
 import ./paging { Page, Wanted }
-import ./state { database, Dispatch, State }
+import ./state { database, CallOff, Dispatch, State }
 import ./waiting { Hold }
 
 pub fn add_routes(edit router: http.Router<Text>) {
   router.write("POST /fields/:field/dispatches", send)
   router.read("GET /fields/:field/dispatches", list)
+  router.write("POST /fields/:field/dispatches/:id/call-off", call_off)
   router.read("GET /unsafe-dispatches", list_unsafe)
 }
 
@@ -25,6 +26,7 @@ pub data DispatchView {
   ends_at: Moment,
   sent_by: Text,
   sent_at: Moment,
+  called_off: CallOff?,
   unsafe: Bool,
   flags: List<Hold>,
 }
@@ -33,7 +35,12 @@ pub DispatchView is Json
 
 // Flags are worked out each time and never stored, so they can't fall behind the log or the labels.
 fn view(field: Str, id: Str, dispatch: Dispatch, applications: [Application]) -> DispatchView {
-  flags = waiting.flags(applications, dispatch.period)
+  flags: List<Hold> = if dispatch.visit() is some(visit) {
+    waiting.flags(applications, visit)
+  } else {
+    []
+  }
+
   DispatchView {
     id,
     field,
@@ -42,6 +49,7 @@ fn view(field: Str, id: Str, dispatch: Dispatch, applications: [Application]) ->
     ends_at: dispatch.period.ends_at,
     sent_by: dispatch.sent_by,
     sent_at: dispatch.sent_at,
+    called_off: dispatch.called_off,
     unsafe: not flags.is_empty(),
     flags,
   }
@@ -99,6 +107,20 @@ fn send(caller: Manager, request: Request, field: Str, new: NewDispatch) -> Resp
     dispatch = Dispatch { crew: new.crew, period, sent_by: tx.user_id, sent_at: tx.now }
     state.dispatches.insert((field, id), dispatch)
     Created(view(field, id, dispatch, state.applications_on(field))).respond()
+  })
+}
+
+// This records that the crew won't go in, or has just come out.
+fn call_off(caller: Manager, request: Request, field: Str, id: Str) -> Response {
+  database.write(request, caller, (state, tx) => {
+    var dispatch = error.found(state.dispatches.get((field, id)))
+    if dispatch.called_off is not none or dispatch.period.ends_at <= tx.now {
+      fail error.conflict("that dispatch is over already", code: "already_over")
+    }
+
+    dispatch.called_off = CallOff { by: tx.user_id, at: tx.now }
+    state.dispatches.put((field, id), dispatch)
+    http.json_of(200, view(field, id, dispatch, state.applications_on(field)))
   })
 }
 

@@ -123,3 +123,33 @@ test "when a spray and crews race, each crew is either refused or flagged" {
     expect owner().get("/unsafe-dispatches").int_at("items.size") == cleared
   })
 }
+
+fn send_crew(field: Str, start: Str, end: Str) -> Text {
+  "{field}/dispatches/{owner().post("{field}/dispatches", crew(start, end)).text_at("id")}"
+}
+
+test "calling a crew off clears its flag only if it never went in" {
+  with_server(() => {
+    north = set_up_captan()
+    gone = send_crew(north, "03-01T07:00", "03-01T08:00")
+    picking = send_crew(north, "03-01T08:00", "03-01T17:00")
+    due = send_crew(north, "03-02T08:00", "03-02T17:00")
+    expect log_captan(north, "03-01T05:00", "03-01T06:00").int_at("unsafe_dispatches.size") == 3
+
+    expect owner().post("{gone}/call-off", "").status() == 409
+    expect owner().post("{picking}/call-off", "").json_at("unsafe") == "true"
+    expect owner().post("{due}/call-off", "").json_at("unsafe") == "false"
+    expect owner().post("{due}/call-off", "").status() == 409
+    expect owner().get("/unsafe-dispatches").int_at("items.size") == 2
+  })
+}
+
+test "a crew that came out early isn't flagged by a later spray" {
+  with_server(() => {
+    north = set_up_captan()
+    _ = owner().post("{send_crew(north, "03-01T08:00", "03-01T17:00")}/call-off", "")
+    wait(4h)
+    expect log_captan(north, "03-01T10:00", "03-01T12:00").int_at("unsafe_dispatches.size") == 0
+    expect log_captan(north, "03-01T08:30", "03-01T12:00").int_at("unsafe_dispatches.size") == 1
+  })
+}

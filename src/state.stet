@@ -56,7 +56,31 @@ pub data Spray {
   voided: Correction? = none,
 }
 
-pub data Dispatch { crew: Name, period: Period, sent_by: Text, sent_at: Moment }
+pub data CallOff { by: Text, at: Moment }
+pub CallOff is Json
+
+pub data Dispatch {
+  crew: Name,
+  period: Period,
+  sent_by: Text,
+  sent_at: Moment,
+  called_off: CallOff? = none,
+}
+
+// Returns the time that the crew is in the field, or none if it was called off before it went in.
+pub fn Dispatch.visit(self) -> Period? {
+  // Calling a crew off never hides time that it has already spent there.
+  claim every instant: Moment {
+    (result is some(visit) and visit.starts_at <= instant < visit.ends_at)
+      == (@period.starts_at <= instant < @period.ends_at
+        and not (@called_off is some(off) and off.at <= instant))
+  }
+
+  off = @called_off else return @period
+  if off.at <= @period.starts_at { return none }
+  Period { ..@period, ends_at: min(@period.ends_at, off.at) }
+}
+
 pub data DispatchIndexes { starts_at: store.Index<Moment> }
 
 pub DispatchIndexes is store.Indexes<(Text, Text), Dispatch> {
@@ -191,9 +215,18 @@ pub State is saved_state.Stored {
 
     tx.guard_rule("a logged spray is kept as it is, unless a manager voids it", sprays_are_kept)
 
+    dispatches_are_kept = dispatches.all_changes(before.dispatches, (_, earlier, new) => {
+      by_manager and match (earlier, new) {
+        (none, _) => true
+        (some(sent), some(dispatch)) =>
+          sent == Dispatch { ..dispatch, called_off: none } and dispatch.called_off?.at == tx.now
+        (_, none) => false
+      }
+    })
+
     tx.guard_rule(
-      "only a manager sends a crew, and a dispatch is never changed or removed",
-      dispatches.all_changes(before.dispatches, (_, earlier, _) => by_manager and earlier is none),
+      "only a manager sends a crew or calls it off, and its dispatch is kept",
+      dispatches_are_kept,
     )
 
     crews_are_cleared = dispatches.all_changes(before.dispatches, ((field, _), earlier, new) => {

@@ -88,12 +88,19 @@ fn crew_at(start: Int) -> Dispatch {
   Dispatch { crew: "Blue", period: hours(start, start + 8), sent_by: "meg", sent_at: hour(2) }
 }
 
-test "only a manager sends a crew, and a dispatch is never changed or removed" {
+test "only a manager sends a crew or calls it off, and its dispatch is kept" {
   role = each(Role.all)
   expect is_allowed(role, state => state.dispatches.insert(("north", "2"), crew_at(100)))
     == (role is :manager)
   expect not is_allowed(role, state => state.dispatches.put(("north", "1"), crew_at(2)))
   expect not is_allowed(role, state => state.dispatches.remove(("north", "1")))
+
+  // A call-off is dated now, which here is hour 0.
+  for when in [-1, 0] {
+    called_off = Dispatch { ..crew_at(100), called_off: CallOff { by: "meg", at: hour(when) } }
+    expect is_allowed(role, state => state.dispatches.put(("north", "1"), called_off))
+      == (role is :manager and when == 0)
+  }
 }
 
 test "a crew is sent only once every spray has worn off" {
