@@ -138,13 +138,22 @@ fn list(_: Worker, request: Request, field: Str, wanted: Wanted) -> Page<Dispatc
   })
 }
 
-// This covers the whole farm, with the latest visits first.
-fn list_unsafe(_: Worker, request: Request, wanted: Wanted) -> Page<DispatchView> {
+// `ends_after` leaves out visits that were over by then.
+data Recent is http.Query { ends_after: Moment? }
+
+// This covers the whole farm. It goes field by field, since the applications of all fields together
+// may not fit in one request's memory.
+fn list_unsafe(_: Worker, request: Request, recent: Recent, wanted: Wanted) -> Page<DispatchView> {
   database.read(request, state => {
-    var by_field = Map<Text, List<Application>>()
-    latest_first = state.dispatches.all_by(it => it.starts_at).reversed()
-    page = latest_first.page<DispatchView>(wanted.from, wanted.limit, ((field, id), dispatch) => {
-      applications = by_field.get_or_insert_by(field, () => state.applications_on(field))
+    var loaded_field: Text? = none, applications = List<Application>()
+    rows = state.dispatches.all().reversed()
+    page = rows.page<DispatchView>(wanted.from, wanted.limit, ((field, id), dispatch) => {
+      if recent.ends_after is some(since) and dispatch.period.ends_at <= since { return none }
+      if loaded_field != field {
+        applications = state.applications_on(field)
+        loaded_field = field
+      }
+
       shown = view(field, id, dispatch, applications)
       if shown.unsafe { shown } else { none }
     })

@@ -87,6 +87,9 @@ test "a spray that's logged late flags the crews it exposed, and no others" {
     second = owner().get("/unsafe-dispatches?from={first.text_at("next")}")
     expect second.int_at("items.size") == 1 and second.text_at("items.0.id") == ids[1]
 
+    recent = owner().get("/unsafe-dispatches?ends_after={at("03-04T17:00")}")
+    expect recent.int_at("items.size") == 1 and recent.text_at("items.0.id") == ids[2]
+
     listed = owner().get("{north}/dispatches")
     expect [0, 1, 2, 3].map(i => listed.json_at("items.{i}.unsafe"))
       == ["false", "true", "true", "false"]

@@ -81,14 +81,6 @@ pub fn Dispatch.visit(self) -> Period? {
   Period { ..@period, ends_at: min(@period.ends_at, off.at) }
 }
 
-pub data DispatchIndexes { starts_at: store.Index<Moment> }
-
-pub DispatchIndexes is store.Indexes<(Text, Text), Dispatch> {
-  fn add_keys(edit self, _key: (Text, Text), dispatch: Dispatch) {
-    @starts_at.add(dispatch.period.starts_at)
-  }
-}
-
 pub type State {
   pub people: store.Table<Text, Person, store.InMemory, PersonIndexes> = store.Table(),
 
@@ -103,8 +95,7 @@ pub type State {
 
   // These two are keyed by field and id.
   pub sprays: store.Table<(Text, Text), Spray> = store.Table(),
-  pub dispatches: store.Table<(Text, Text), Dispatch, store.InMemory, DispatchIndexes> =
-    store.Table(),
+  pub dispatches: store.Table<(Text, Text), Dispatch> = store.Table(),
 }
 
 pub State is store.Tables
