@@ -24,3 +24,24 @@
 4. A spray that really happened is recorded, however late or far over a limit, and is never lost.
 5. Every dispatch that a spray has made unsafe is flagged, whichever was entered first.
 6. Only managers set label figures and limits, and send out crews. Nobody gets in without a token.
+
+## Other rules
+- Both intervals run from the end of a spray, and a day is 24 hours. A crew may go in at the very
+  instant that the last one ends.
+- A dispatch may be dated in the past, but it's still held by every spray in the log, even a later
+  one. Only finished sprays are logged, so one that's still going on holds nobody until then.
+- A spray is refused only if it's malformed, its field is unknown, or it ends more than an hour in
+  the future. Applicators may add a field so that they can log it.
+- A logged rate whose unit doesn't suit the label, such as gallons of a powder, still holds crews.
+  It can't be counted, so no plan is approved for that field and season until it's put right.
+- A spray or a plan counts in the season in which it ends. A plan that ends in the past is refused.
+- A plan may reach a limit exactly. An ingredient that's over its limit doesn't stop a plan that
+  adds none of it. A crew at risk is a warning on a plan, and doesn't refuse it.
+- Each ingredient has one limit for all fields and seasons, and needs it before a label can list it.
+- Flags follow the log and the labels as they stand, so voiding a spray or correcting a label can
+  add or lift one. Nothing else dismisses the flag of a crew that went in.
+- Names of fields, ingredients and products are unique, ignoring case and spaces at either end.
+  Nothing is renamed or deleted.
+- Everyone with a token can read everything.
+- A name has at most 200 bytes, a label 20 ingredients and a mix 20 products. An interval is at most
+  3,650 days, a concentration 100, a rate 100,000 and a limit 1,000,000.

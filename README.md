@@ -1,0 +1,89 @@
+# Spray and Harvest Clearance
+
+An HTTP service for one fruit farm. It logs sprays, keeps picking crews out of a field until every
+waiting period has passed, and tracks seasonal limits by active ingredient across products.
+
+## Running it
+
+    stet build
+    export OWNER_TOKEN=$(python3 -c 'import secrets; print(secrets.token_hex(16))')
+    tmp/main &
+
+| Setting | Meaning |
+|-|-|
+| `OWNER_TOKEN` | Required, 16 bytes or more. It signs in as the manager `owner`, who issues the other tokens |
+| `SEASON_START_MONTH` | A season is twelve months from midnight UTC on the first of this month. The default is 1 |
+| `DATA` | The data's folder, `data` by default |
+| `HOST`, `PORT`, `HOSTS` | Where it listens, 127.0.0.1:8080 by default, and the host names that it answers to |
+
+Enter a label and a field, log a spray, and try to send a crew:
+
+    api() { curl -s "127.0.0.1:8080$1" -H "Authorization: Bearer $OWNER_TOKEN" ${2:+--json "$2"}; echo; }
+    api /ingredients '{"name": "Captan", "limit_lb_per_acre": 32}'
+    api /products '{"name": "Captan 80", "reentry_hours": 24, "preharvest_days": 3,
+      "concentration_unit": "percent", "ingredients": [{"name": "Captan", "concentration": 80}]}'
+    field=$(api /fields '{"name": "North"}' | cut -d'"' -f4)
+    api /fields/$field/sprays '{"starts_at": "2026-08-01T06:00:00Z", "ends_at": "2026-08-01T08:00:00Z",
+      "products": [{"name": "Captan 80", "rate_per_acre": 5, "unit": "lb"}]}'
+    api /fields/$field/dispatches '{"crew": "Blue",
+      "starts_at": "2026-08-03T07:00:00Z", "ends_at": "2026-08-03T15:00:00Z"}'
+
+The crew is refused with 409:
+
+    {"error":"not_cleared","message":"the field isn't safe to pick until 2026-08-04T08:00:00.000Z",
+     "earliest_safe_at":"2026-08-04T08:00:00.000Z",
+     "holds":[{"spray":"…","product":"Captan 80","cause":"preharvest","until":"2026-08-04T08:00:00.000Z"}]}
+
+## Routes
+
+All but `GET /healthz` need `Authorization: Bearer TOKEN`. Those marked M are for managers only.
+
+| Route | | Body, and what it does |
+|-|-|-|
+| `POST /people` | M | `name`, `role` (`manager` or `applicator`). Returns their `token`, once |
+| `DELETE /people/:id/token` | M | Revokes it |
+| `POST /ingredients` | M | `name`, `limit_lb_per_acre` |
+| `PUT /ingredients/:name/limit` | M | `limit_lb_per_acre` |
+| `POST /products` | M | A label, as above |
+| `POST /label-corrections` | M | `label`, `reason`. Replaces a label's figures, for logged sprays too |
+| `POST /fields` | | `name` |
+| `POST /fields/:id/plan-checks` | | A spray, as above. Answers 200, or 409 with `over_limit` or `cannot_count`, and warns of `dispatches_at_risk` |
+| `POST /fields/:id/sprays` | | A finished spray. Returns the `spray`, the `unsafe_dispatches` that it causes, and the season's `usage` |
+| `POST /fields/:id/sprays/:id/void` | M | `reason`. For a spray that was logged by mistake |
+| `POST /fields/:id/dispatches` | M | `crew`, `starts_at` (now if left out), `ends_at`. Answers 201, or 409 with `not_cleared` |
+| `POST /fields/:id/dispatches/:id/call-off` | M | Records that the crew won't go in, or has just come out |
+| `GET /fields/:id/clearance?at=` | | Whether a crew would be cleared, and if not, why and from when |
+| `GET /fields/:id/usage?season=` | | Each ingredient's use and what's left. A season is named by the year in which it begins |
+| `GET /unsafe-dispatches?ends_after=` | | The farm's flagged dispatches, field by field |
+
+`GET` also lists `/people`, `/ingredients`, `/products`, `/label-corrections`, `/fields`, and a
+field's `sprays` and `dispatches`. A list has `items` and `next`, and takes `?limit=` (up to 200) and
+`?from=NEXT`. Send a write with an `Idempotency-Key` header to make retrying it safe for a day.
+
+Times are RFC 3339. A dry product's `concentration_unit` is `percent`, and its rates are in `lb` or
+`oz`. A liquid's is `lb_per_gal`, and its rates are in US `gal`, `qt`, `pt` or `fl_oz`. Rates and
+concentrations have up to four decimal places, and limits six.
+
+## What's proved
+
+These take the store's word for how it keeps rows. A voided spray counts in none of them.
+
+- A field is cleared exactly when both intervals have passed for every spray in its log.
+- No route can save a new dispatch for a time at which its field isn't cleared.
+- A refusal has at least one cause, and each is true of a logged spray. Its earliest safe time is
+  safe, and no time between the one asked for and that is. It has none only if a label is missing.
+- Given a field's sprays, a crew's visit is flagged exactly when one of them starts before the crew
+  leaves and hasn't worn off when it goes in. Calling a crew off hides no time before the call.
+- Given the season's sprays, a plan is approved exactly when all can be counted and each ingredient
+  that it adds stays within its limit, summed across products and units with no rounding.
+
+## What's only tested, or checked at run time
+
+- **Tested, partly against a plain model:** that the routes read requests and write replies
+  faithfully, that names are matched, that the right sprays are handed to the last two proofs (the
+  right field and season, each counted once), and that flagged dispatches reach the lists.
+- **Tested:** that late, unlabeled and over-limit sprays are recorded, and that an acknowledged one
+  survives crashes, power cuts and disk faults. Also who may call each route, and a spray that races
+  with dispatches.
+- **Checked on every change:** only managers change tokens, limits, labels and dispatches, or void a
+  spray. No spray or dispatch is removed or rewritten, and a corrected label gets a row of history.
