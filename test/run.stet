@@ -57,7 +57,7 @@ fn enter_labels(api: web.Client) {
     label = Label {
       name: long_name("product", i),
       concentration_unit: "lb_per_gal",
-      ingredients: actives,
+      ingredients: copy actives,
       reentry_hours: 87_600,
       preharvest_days: 3_650,
     }
