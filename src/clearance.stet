@@ -35,10 +35,17 @@ pub fn of_field(state: State, field: Str, at: Moment) -> Clearance {
   }
 
   claim result.cleared == result.holds.is_empty()
-  claim every hold in result.holds {
-    any application: Application {
+
+  // Each cause is true, and none is left out.
+  claim every hold: Hold {
+    result.holds.has(hold) == any application: Application {
       state.has_logged(field, application) and waiting.explains(hold, application, at)
     }
+  }
+
+  // The harm: someone waits out every cause that they were given, and the field still isn't safe.
+  claim every later: Moment {
+    if later >= at and waiting.are_over(result.holds, later) { is_safe(state, field, later) }
   }
 
   applications = state.applications_on(field)

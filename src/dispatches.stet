@@ -99,15 +99,25 @@ fn send(caller: Manager, request: Request, field: Str, new: NewDispatch) -> Resp
       fail error.with_field(error.bad_request("has to be after the crew goes in"), "ends_at")
     }
 
-    found = clearance.of_field(state, field, starts_at)
-    if not found.cleared { return refuse(found) }
-
-    id = tx.new_id()
     period = Period { starts_at, ends_at: new.ends_at }
     dispatch = Dispatch { crew: new.crew, period, sent_by: tx.user_id, sent_at: tx.now }
-    state.dispatches.insert((field, id), dispatch)
-    Created(view(field, id, dispatch, state.applications_on(field))).respond()
+    send_if_safe(edit state, field, tx.new_id(), dispatch)
   })
+}
+
+fn send_if_safe(edit state: State, field: Str, id: Str, dispatch: Dispatch) -> Response {
+  // The store's rule would also hold if every crew were refused.
+  claim if clearance.is_safe(old state, field, dispatch.period.starts_at) {
+    result.status == 201 and state.dispatches.row((field, id)) == dispatch
+  } else {
+    result.status == 409 and identical(state, old state)
+  }
+
+  found = clearance.of_field(state, field, dispatch.period.starts_at)
+  if not found.cleared { return refuse(found) }
+
+  state.dispatches.insert((field, id), dispatch)
+  http.json_of(201, view(field, id, dispatch, state.applications_on(field)))
 }
 
 // This records that the crew won't go in, or has just come out.

@@ -25,6 +25,42 @@ test "a crew is refused with the causes and the earliest safe time, and cleared 
   })
 }
 
+test "a refusal gives every cause, of every product of every spray" {
+  with_server(() => {
+    north = set_up_captan()
+    first = log_captan(north, "02-27T06:00", "02-27T08:00").text_at("spray.id")
+    mix = [portion("Captan 80 WDG", "1", "lb"), portion("Mystery", "1", "pt")]
+    second =
+      owner().post("{north}/sprays", spray("03-01T06:00", "03-01T08:00", mix)).text_at("spray.id")
+
+    refused = owner().post("{north}/dispatches", crew("03-01T10:00", "03-01T17:00"))
+    holds = List.filled_by(refused.int_at("holds.size"), i => {
+      ["spray", "product", "cause"].map(part => refused.text_at("holds.{i}.{part}")).join(", ")
+    })
+
+    expect holds == [
+      "{first}, Captan 80 WDG, preharvest",
+      "{second}, Captan 80 WDG, reentry",
+      "{second}, Captan 80 WDG, preharvest",
+      "{second}, Mystery, label_missing",
+    ]
+  })
+}
+
+test "the earliest safe time isn't rounded down to one that would be refused" {
+  with_server(() => {
+    north = set_up_captan()
+    body = spray("03-01T06:00", "03-01T08:00", [portion("Captan 80 WDG", "1", "lb")])
+    _ = owner().post("{north}/sprays", body.replace("08:00:00.000Z", "09:00:00.000001+01:00"))
+
+    too_soon = crew("03-04T08:00", "03-04T17:00")
+    safe = owner().post("{north}/dispatches", too_soon).text_at("earliest_safe_at")
+    expect safe == "2027-03-04T08:00:00.000001Z"
+    expect owner().post("{north}/dispatches", too_soon.replace(at("03-04T08:00"), safe)).status()
+      == 201
+  })
+}
+
 test "a crew with no start goes in now, and a spray holds only its own field" {
   with_server(() => {
     (north, hill) = (set_up_captan(), add_field("Hill"))

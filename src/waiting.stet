@@ -30,9 +30,16 @@ pub spec fn explains(hold: Hold, application: Application, at: Moment) -> Bool {
   }
 }
 
+pub spec fn are_over(found: [Hold], at: Moment) -> Bool {
+  every hold in found { hold.until is some(until) and until <= at }
+}
+
 fn holds_from(application: Application, at: Moment) -> List<Hold> {
   claim result.is_empty() == has_worn_off(application, at)
-  claim every hold in result { explains(hold, application, at) }
+  claim every hold: Hold { result.has(hold) == explains(hold, application, at) }
+  claim every later: Moment {
+    if later >= at and are_over(result, later) { has_worn_off(application, later) }
+  }
 
   (spray, product) = (application.spray, application.portion.name)
   label =
@@ -54,8 +61,14 @@ fn holds_from(application: Application, at: Moment) -> List<Hold> {
 // Returns all that stands in the way of a crew that would go in at `at`.
 pub fn holds(applications: [Application], at: Moment) -> List<Hold> {
   claim result.is_empty() == every application in applications { has_worn_off(application, at) }
-  claim every hold in result {
-    any application in applications { explains(hold, application, at) }
+  claim every hold: Hold {
+    result.has(hold) == any application in applications { explains(hold, application, at) }
+  }
+
+  claim every later: Moment {
+    if later >= at and are_over(result, later) {
+      every application in applications { has_worn_off(application, later) }
+    }
   }
 
   var found = List<Hold>()
