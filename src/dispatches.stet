@@ -33,8 +33,29 @@ pub data DispatchView {
 
 pub DispatchView is Json
 
+pub spec fn is_exposed(dispatch: Dispatch, applications: [Application]) -> Bool {
+  visit = dispatch.visit() else return false
+  any application in applications { waiting.exposes(application, visit) }
+}
+
+// Whether the view has the dispatch's crew and times, and exactly the flags that these applications
+// give it.
+pub spec fn shows(shown: DispatchView, dispatch: Dispatch, applications: [Application]) -> Bool {
+  shown.crew == dispatch.crew
+    and shown.starts_at == dispatch.period.starts_at
+    and shown.ends_at == dispatch.period.ends_at
+    and shown.unsafe == is_exposed(dispatch, applications)
+    and every flag: Hold {
+      shown.flags.has(flag)
+        == (dispatch.visit() is some(visit)
+          and any application in applications { waiting.is_flag_for(flag, application, visit) })
+    }
+}
+
 // Flags are worked out each time and never stored, so they can't fall behind the log or the labels.
 fn view(field: Str, id: Str, dispatch: Dispatch, applications: [Application]) -> DispatchView {
+  claim result.field == field and result.id == id and shows(result, dispatch, applications)
+
   flags: List<Hold> = if dispatch.visit() is some(visit) {
     waiting.flags(applications, visit)
   } else {
@@ -57,8 +78,28 @@ fn view(field: Str, id: Str, dispatch: Dispatch, applications: [Application]) ->
 
 // Returns the field's dispatches that these applications make unsafe, with just their flags.
 pub fn made_unsafe_by(state: State, field: Str, applications: [Application]) -> List<DispatchView> {
+  claim every shown in result {
+    shown.field == field
+      and shown.unsafe
+      and state.dispatches.row((field, shown.id)) is some(dispatch)
+      and shows(shown, dispatch, applications)
+  }
+
+  claim every id: Text {
+    if state.dispatches.row((field, id)) is some(dispatch) and is_exposed(dispatch, applications) {
+      any shown in result { shown.id == id }
+    }
+  }
+
   var found = List<DispatchView>()
   for row in state.dispatches.all().under(field) {
+    invariant every id: Text {
+      if state.dispatches.row((field, id)) is some(dispatch)
+          and is_exposed(dispatch, applications) {
+        _rest.rows_left().has((field, id)) or any shown in found { shown.id == id }
+      }
+    }
+
     (_, id) = row.key()
     dispatch = view(field, id, row.value(), applications)
     if dispatch.unsafe { found.push(dispatch) }

@@ -97,15 +97,21 @@ pub fn earliest_safe_time(applications: [Application], from: Moment) -> Moment? 
   safe
 }
 
-// Returns what makes a crew's visit unsafe, now that it has been cleared. A spray that starts once
-// the crew has left can't touch them or their fruit.
-pub fn flags(applications: [Application], visit: Period) -> List<Hold> {
-  claim result.is_empty() == every application in applications {
-    application.period.starts_at >= visit.ends_at or has_worn_off(application, visit.starts_at)
-  }
+// A spray that starts once the crew has left can't touch them or their fruit.
+pub spec fn exposes(application: Application, visit: Period) -> Bool {
+  application.period.starts_at < visit.ends_at and not has_worn_off(application, visit.starts_at)
+}
 
-  claim every flag in result {
-    any application in applications { explains(flag, application, visit.starts_at) }
+// Whether the flag tells the truth about this application, to the crew of this visit.
+pub spec fn is_flag_for(flag: Hold, application: Application, visit: Period) -> Bool {
+  exposes(application, visit) and explains(flag, application, visit.starts_at)
+}
+
+// Returns what makes a crew's visit unsafe, now that it has been cleared.
+pub fn flags(applications: [Application], visit: Period) -> List<Hold> {
+  claim result.is_empty() == every application in applications { not exposes(application, visit) }
+  claim every flag: Hold {
+    result.has(flag) == any application in applications { is_flag_for(flag, application, visit) }
   }
 
   // The harm: a crew with no flag is in the field while a spray is going on or hasn't worn off.

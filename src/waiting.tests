@@ -45,6 +45,19 @@ test "a visit is flagged if it meets any time from a spray's start until it wear
   for visit in [hours(2, 10), hours(84, 90)] { expect flags(field, visit).is_empty() }
 }
 
+test "a visit's flags name each spray that exposed it, and none that began once it was over" {
+  field = [("worn off", -80), ("before", 0), ("during", 12), ("after", 16)].map(
+    ((spray, start)) => {
+      Application {
+        ..applied(Label { ..captan_80, reentry_hours: 0 }, hours(start, start + 1)),
+        spray,
+      }
+    }
+  )
+
+  expect flags(field, hours(8, 16)).filter_map(flag => flag.spray) == ["before", "during", "during"]
+}
+
 test "a spray with no intervals still flags a crew that was there while it went on" {
   field = [applied(Label { ..captan_80, reentry_hours: 0, preharvest_days: 0 }, hours(10, 10))]
   expect not flags(field, hours(8, 16)).is_empty()
