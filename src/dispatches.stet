@@ -175,16 +175,57 @@ fn call_off(caller: Manager, request: Request, field: Str, id: Str) -> Response 
   })
 }
 
+// Whether a spray in the field's log has made the dispatch unsafe. Nothing here depends on which of
+// them was entered first.
+spec fn is_unsafe(state: State, field: Str, dispatch: Dispatch) -> Bool {
+  visit = dispatch.visit() else return false
+  any application: Application {
+    state.has_logged(field, application) and waiting.exposes(application, visit)
+  }
+}
+
+// Whether the view has exactly the flags that its own field's log gives the dispatch.
+spec fn matches_log(state: State, shown: DispatchView, dispatch: Dispatch) -> Bool {
+  shown.unsafe == is_unsafe(state, shown.field, dispatch) and every flag: Hold {
+    shown.flags.has(flag)
+      == (dispatch.visit() is some(visit) and any application: Application {
+        state.has_logged(shown.field, application) and waiting.is_flag_for(flag, application, visit)
+      })
+  }
+}
+
+// Shows stored dispatches, and holds the log of just the field that it has reached. The
+// applications of all fields together may not fit in one request's memory.
+type Viewer { state: read State, field: Text? = none, applications: List<Application> = [] }
+  claim if @field is some(field) {
+    every application: Application {
+      @applications.has(application) == @state.has_logged(field, application)
+    }
+  }
+
+fn Viewer.show(edit self, field: Str, id: Str, dispatch: Dispatch) -> DispatchView {
+  claim result.field == field and result.id == id and matches_log(@state, result, dispatch)
+  claim identical(@state, old @state)
+
+  if @field != field {
+    @applications = @state.applications_on(field)
+    @field = field
+  }
+
+  view(field, id, dispatch, @applications)
+}
+
 fn list(_: Worker, request: Request, field: Str, wanted: Wanted) -> Page<DispatchView> {
   database.read(request, state => {
     _ = error.found(state.fields.get(field))
-    applications = state.applications_on(field)
+    var viewer = Viewer { state }
     newest_first = state.dispatches.all().under(field).reversed()
     page = newest_first.page(
       wanted.from,
       wanted.limit,
-      ((_, id), dispatch) => view(field, id, dispatch, applications),
+      ((_, id), dispatch) => viewer.show(field, id, dispatch),
     )
+
     Page { items: page.items, next: page.next }
   })
 }
@@ -192,21 +233,35 @@ fn list(_: Worker, request: Request, field: Str, wanted: Wanted) -> Page<Dispatc
 // `ends_after` leaves out visits that were over by then.
 data Recent is http.Query { ends_after: Moment? }
 
-// This covers the whole farm. It goes field by field, since the applications of all fields together
-// may not fit in one request's memory.
+// Returns the dispatch's view if it belongs on the farm's list.
+fn Viewer.show_if_unsafe(
+  edit self,
+  field: Str,
+  id: Str,
+  dispatch: Dispatch,
+  recent: Recent,
+) -> DispatchView? {
+  claim (result is not none)
+    == (is_unsafe(@state, field, dispatch)
+      and not (recent.ends_after is some(since) and dispatch.period.ends_at <= since))
+  claim if result is some(shown) {
+    shown.field == field and shown.id == id and matches_log(@state, shown, dispatch)
+  }
+
+  claim identical(@state, old @state)
+
+  if recent.ends_after is some(since) and dispatch.period.ends_at <= since { return none }
+  shown = @show(field, id, dispatch)
+  if shown.unsafe { shown } else { none }
+}
+
+// This covers the whole farm, field by field.
 fn list_unsafe(_: Worker, request: Request, recent: Recent, wanted: Wanted) -> Page<DispatchView> {
   database.read(request, state => {
-    var loaded_field: Text? = none, applications = List<Application>()
+    var viewer = Viewer { state }
     rows = state.dispatches.all().reversed()
     page = rows.page<DispatchView>(wanted.from, wanted.limit, ((field, id), dispatch) => {
-      if recent.ends_after is some(since) and dispatch.period.ends_at <= since { return none }
-      if loaded_field != field {
-        applications = state.applications_on(field)
-        loaded_field = field
-      }
-
-      shown = view(field, id, dispatch, applications)
-      if shown.unsafe { shown } else { none }
+      viewer.show_if_unsafe(field, id, dispatch, recent)
     })
 
     Page { items: page.items, next: page.next }

@@ -1,8 +1,8 @@
 import tasks
 import server/scenarios { day, wait }
 import ./farm {
-  add_field, add_ingredient, at, captan_label, crew, log_captan, owner, portion, set_up_captan,
-  spray, with_server,
+  add_field, add_ingredient, at, captan_label, crew, log_captan, owner, portion, read_list,
+  set_up_captan, spray, with_server,
 }
 
 with scenarios
@@ -131,6 +131,33 @@ test "a spray that's logged late flags the crews it exposed, and no others" {
       == ["false", "true", "true", "false"]
   })
 }
+
+test "the lists reach every flagged crew past a full page, each by its own field's log" {
+  with_server(() => {
+    fields = [set_up_captan(), add_field("Hill"), add_field("Creek")]
+    var exposed = List<Text>()
+    for i in 0..120 {
+      // Only North and Creek are sprayed, and every fourth crew comes once it has worn off.
+      date = if i % 4 == 0 { "03-09" } else { "03-02" }
+      sent = owner().post("{fields[i % 3]}/dispatches", crew("{date}T08:00", "{date}T17:00"))
+      if i % 3 != 1 and i % 4 != 0 { exposed.push(sent.text_at("id")) }
+    }
+
+    for i in [0, 2] { _ = log_captan(fields[i], "03-01T06:00", "03-01T08:00") }
+
+    expect exposed.size == 60 and owner().get("/unsafe-dispatches").int_at("items.size") == 50
+    for limit in [1, 30, 50, 60] {
+      listed = read_list<Listed>("/unsafe-dispatches", limit)
+      expect listed.map(one => one.id).sorted() == exposed
+    }
+
+    by_field = fields.flat_map(field => read_list<Listed>("{field}/dispatches", limit: 7))
+    expect by_field.size == 120
+    expect by_field.filter(one => one.unsafe).map(one => one.id).sorted() == exposed
+  })
+}
+
+data Listed is Json { id: Text, unsafe: Bool }
 
 test "a spray with no label flags every later crew, until its label says which were safe" {
   with_server(() => {

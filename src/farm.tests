@@ -1,6 +1,6 @@
 // Helpers for the scenes, which run the real server on a simulated network, disk and clock. Each
 // scene starts on 2027-03-01, just after 09:00 UTC.
-import json
+import json { Json }
 import server/scenarios { Reply, TestClient, as_user }
 import ./main
 
@@ -70,4 +70,15 @@ pub fn log_captan(field: Str, start: Str, end: Str, pounds: Str = "5") -> Reply 
     owner().post("{field}/sprays", spray(start, end, [portion("Captan 80 WDG", pounds, "lb")]))
   expect reply.status() == 201
   reply
+}
+
+// Returns the items of all of a list's pages.
+pub fn read_list<T: Json + Copy + Owned>(path: Str, limit: Int) -> List<T> {
+  var items = List<T>(), from = ""
+  loop {
+    page = owner().get("{path}?limit={limit}&from={from}")
+    items.append(json.decode<List<T>>(page.json_at("items")))
+    if page.json_at("next") == "null" { return items }
+    from = page.text_at("next")
+  }
 }
