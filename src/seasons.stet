@@ -4,7 +4,15 @@ import time
 
 pub data Calendar { first_month: time.Month }
 
+// Whether the time falls in one of the season's twelve months.
+pub spec fn Calendar.is_in(self, season: Int, at: Moment) -> Bool {
+  date = time.date(at)
+  0 <= (date.year - season) * 12 + date.month - @first_month < 12
+}
+
 pub fn Calendar.season_of(self, at: Moment) -> Int {
+  claim every season: Int { (result == season) == @is_in(season, at) }
+
   date = time.date(at)
   if date.month >= @first_month { Int(date.year) } else { Int(date.year) - 1 }
 }

@@ -116,6 +116,32 @@ pub spec fn State.has_logged(self, field: Str, application: Application) -> Bool
     and application.label == @labels.row(application.portion.product)
 }
 
+// Returns the field's log: each of its sprays once, under its key.
+pub fn State.sprays_on(self, field: Str) -> List<((Text, Text), Spray)> {
+  claim identical(result, @sprays.entries().filter(row => row.0.0 == field))
+
+  rows = @sprays.all().under(field).to_list()
+  spec all = @sprays.entries()
+  spec own = all.filter(row => row.0.0 == field)
+  prove every row in rows { own.has(row) }
+  prove every row in own { rows.has(row) }
+  prove all.strictly_sorted((a, b) => a.0 < b.0)
+  prove own.strictly_sorted((a, b) => a.0 < b.0)
+  prove rows.strictly_sorted((a, b) => a.0 < b.0)
+  proof same_members_sorted(rows, own, (a, b) => a.0 < b.0)
+  rows
+}
+
+// One application for each entry of the mix, so two that are equal both count.
+pub spec fn State.in_mix(self, spray: Text?, period: Period, mix: [Portion]) -> List<Application> {
+  mix.map(portion => Application { spray, period, portion, label: @labels.row(portion.product) })
+}
+
+pub spec fn State.in_row(self, row: ((Text, Text), Spray)) -> List<Application> {
+  ((_, id), spray) = row
+  if spray.voided is none { @in_mix(id, spray.period, spray.mix) } else { [] }
+}
+
 // Returns each product of each unvoided spray on the field. Labels are looked up now and not when a
 // spray is logged, so one that's entered later covers the sprays before it.
 pub fn State.applications_on(self, field: Str) -> List<Application> {
@@ -124,7 +150,13 @@ pub fn State.applications_on(self, field: Str) -> List<Application> {
     if @has_logged(field, application) { result.has(application) }
   }
 
-  rows = @sprays.all().under(field).to_list()
+  // Totals also need each to be there the right number of times.
+  claim identical(
+    result,
+    @sprays.entries().filter(row => row.0.0 == field).flat_map(row => @in_row(row)),
+  )
+
+  rows = @sprays_on(field)
   rows.flat_map((((_, id), spray)) => {
     if spray.voided is none { @applications_of(id, spray.period, spray.mix) } else { [] }
   })
@@ -143,6 +175,8 @@ pub fn State.applications_of(
         and mix.has(application.portion)
         and application.label == @labels.row(application.portion.product))
   }
+
+  claim identical(result, @in_mix(spray, period, mix))
 
   mix.map(portion => Application { spray, period, portion, label: @labels.get(portion.product) })
 }

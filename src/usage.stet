@@ -20,6 +20,8 @@ pub fn in_season(
   calendar: Calendar,
   season: Int,
 ) -> List<Application> {
+  claim identical(result, applications.filter(one => calendar.is_in(season, one.period.ends_at)))
+
   applications.filter(application => calendar.season_of(application.period.ends_at) == season)
 }
 

@@ -22,6 +22,17 @@ test "a spray that goes over a limit is recorded, and says so" {
   })
 }
 
+test "equal entries of a mix each count, and so do equal sprays" {
+  with_server(() => {
+    north = set_up_captan()
+    five_pounds = portion("Captan 80 WDG", "5", "lb")
+    body = spray("03-01T06:00", "03-01T08:00", [five_pounds, five_pounds])
+    for _ in 0..2 { expect owner().post("{north}/sprays", body).status() == 201 }
+
+    expect owner().get("{north}/usage").json_at("ingredients.0.used_lb_per_acre") == "16.000000"
+  })
+}
+
 test "what can't be counted is recorded, and listed beside the totals" {
   with_server(() => {
     north = set_up_captan()
