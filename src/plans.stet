@@ -6,7 +6,7 @@ import server/http { Request, Response }
 import server/verbs { Verbs }
 import ./access { Worker }
 import ./amounts { Pounds }
-import ./applications { Application }
+import ./applications { Application, Period, Portion }
 import ./dispatches { DispatchView }
 import ./seasons { Calendar }
 import ./spray_json { SprayJson }
@@ -41,6 +41,10 @@ fn judge(state: State, logged: [Application], planned: [Application]) -> Verdict
           )
         }
       })
+
+  claim result.uncounted.is_empty()
+    == (logged.all(one => totals.is_countable(one))
+      and planned.all(one => totals.is_countable(one)))
 
   // The harm: carrying out an approved plan takes a field over a limit that it was within.
   claim every ingredient: Text {
@@ -92,25 +96,67 @@ fn check_plan(_: Worker, request: Request, field: Str, given: SprayJson) -> Resp
 
   database.read(request, state => {
     _ = error.found(state.fields.get(field))
-    season = calendar.season_of(period.ends_at)
-    planned = state.applications_of(none, period, given.mix())
-    Verdict { approved, ingredients, uncounted } =
-      judge(state, usage.in_season(state.applications_on(field), calendar, season), planned)
-    answer = Answer {
-      approved,
-      error: if approved {
-        none
-      } else if uncounted.is_empty() {
-        :over_limit
-      } else {
-        :cannot_count
-      },
-      season,
-      ingredients,
-      uncounted,
-      dispatches_at_risk: dispatches.made_unsafe_by(state, field, planned),
-    }
-
-    http.json(if approved { 200 } else { 409 }, json.encode(answer))
+    check_against_log(state, field, calendar, period, given.mix()).response()
   })
+}
+
+// Whether the plan, and all that the field has had in the season, can be added up.
+spec fn can_count(
+  state: State,
+  field: Str,
+  calendar: Calendar,
+  season: Int,
+  planned: [Application],
+) -> Bool {
+  planned.all(one => totals.is_countable(one)) and every one: Application {
+    if state.has_logged(field, one) and calendar.is_in(season, one.period.ends_at) {
+      totals.is_countable(one)
+    }
+  }
+}
+
+fn check_against_log(
+  state: State,
+  field: Str,
+  calendar: Calendar,
+  period: Period,
+  mix: [Portion],
+) -> Answer {
+  // This is `judge`'s rule again, in terms of what's stored and not of the lists that it's handed.
+  spec plan = state.in_mix(none, period, mix)
+  claim calendar.is_in(result.season, period.ends_at)
+  claim result.approved
+    == (can_count(state, field, calendar, result.season, plan) and every ingredient: Text {
+      if total_of(plan, ingredient) > 0 {
+        is_within_limit(
+          state,
+          ingredient,
+          usage.season_total(state, field, calendar, result.season, ingredient)
+            + total_of(plan, ingredient),
+        )
+      }
+    })
+
+  claim (result.error is none) == result.approved
+  claim (result.error == :cannot_count)
+    == not can_count(state, field, calendar, result.season, plan)
+
+  season = calendar.season_of(period.ends_at)
+  planned = state.applications_of(none, period, mix)
+  Verdict { approved, ingredients, uncounted } =
+    judge(state, usage.in_season(state, field, calendar, season), planned)
+  Answer {
+    approved,
+    error: if approved { none } else if uncounted.is_empty() { :over_limit } else { :cannot_count },
+    season,
+    ingredients,
+    uncounted,
+    dispatches_at_risk: dispatches.made_unsafe_by(state, field, planned),
+  }
+}
+
+fn Answer.response(self) -> Response {
+  claim (result.status == 200) == @approved
+
+  http.json(if @approved { 200 } else { 409 }, json.encode(self))
 }

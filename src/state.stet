@@ -7,6 +7,7 @@ import ./amounts { SeasonLimit }
 import ./applications { Application, Period, Portion }
 import ./labels { Label }
 import ./names { Name }
+import ./totals { total_of }
 import ./waiting
 
 // A manager may do all that an applicator may. `rank` is the role's number in the server library.
@@ -156,7 +157,15 @@ pub fn State.applications_on(self, field: Str) -> List<Application> {
     @sprays.entries().filter(row => row.0.0 == field).flat_map(row => @in_row(row)),
   )
 
-  rows = @sprays_on(field)
+  @applications_in(@sprays_on(field))
+}
+
+pub fn State.applications_in(self, rows: [((Text, Text), Spray)]) -> List<Application> {
+  claim identical(result, rows.flat_map(row => @in_row(row)))
+  claim every ingredient: Text {
+    total_of(result, ingredient) == rows.sum(row => total_of(@in_row(row), ingredient))
+  }
+
   rows.flat_map((((_, id), spray)) => {
     if spray.voided is none { @applications_of(id, spray.period, spray.mix) } else { [] }
   })

@@ -9,20 +9,82 @@ import ./access { Worker }
 import ./amounts { Pounds, Specks }
 import ./applications { Application }
 import ./seasons { Calendar }
-import ./state { database, Ingredient, State }
-import ./totals
+import ./state { database, Ingredient, Spray, State }
+import ./totals { total_of }
 
 pub fn add_routes(edit router: http.Router<Text>) { router.read("GET /fields/:field/usage", show) }
 
 // A spray counts in the season in which it ended, whenever it was logged.
-pub fn in_season(
-  applications: [Application],
+pub spec fn counts(
+  row: ((Text, Text), Spray),
+  field: Str,
   calendar: Calendar,
   season: Int,
-) -> List<Application> {
-  claim identical(result, applications.filter(one => calendar.is_in(season, one.period.ends_at)))
+) -> Bool {
+  ((sprayed, _), spray) = row
+  sprayed == field and spray.voided is none and calendar.is_in(season, spray.period.ends_at)
+}
 
-  applications.filter(application => calendar.season_of(application.period.ends_at) == season)
+// How much of an ingredient the field has had in a season, as a sum over the whole stored log.
+pub spec fn season_total(
+  state: State,
+  field: Str,
+  calendar: Calendar,
+  season: Int,
+  ingredient: Str,
+) -> Int {
+  state.sprays.entries().sum(row => {
+    if counts(row, field, calendar, season) { total_of(state.in_row(row), ingredient) } else { 0 }
+  })
+}
+
+// Returns what the field has had in a season.
+pub fn in_season(state: State, field: Str, calendar: Calendar, season: Int) -> List<Application> {
+  claim every application in result {
+    state.has_logged(field, application) and calendar.is_in(season, application.period.ends_at)
+  }
+
+  claim every application: Application {
+    if state.has_logged(field, application) and calendar.is_in(season, application.period.ends_at) {
+      result.has(application)
+    }
+  }
+
+  claim every ingredient: Text {
+    total_of(result, ingredient) == season_total(state, field, calendar, season, ingredient)
+  }
+
+  rows = state.sprays_on(field)
+    .filter(((_, spray)) => calendar.season_of(spray.period.ends_at) == season)
+  found = state.applications_in(rows)
+  spec all = state.sprays.entries()
+  prove identical(
+    rows,
+    all.filter(row => row.0.0 == field).filter(row => calendar.is_in(season, row.1.period.ends_at)),
+  )
+  prove every row in rows {
+    row.0.0 == field
+      and state.sprays.row(row.0) == row.1
+      and calendar.is_in(season, row.1.period.ends_at)
+  }
+
+  prove every application: Application {
+    if state.has_logged(field, application) and calendar.is_in(season, application.period.ends_at) {
+      found.has(application)
+    }
+  } by {
+    if application.spray is some(id) and state.sprays.row((field, id)) is some(spray) {
+      prove rows.has(((field, id), spray))
+      prove state.in_row(((field, id), spray)).has(application)
+    }
+  }
+
+  prove every ingredient: Text {
+    rows.sum(row => total_of(state.in_row(row), ingredient))
+      == season_total(state, field, calendar, season, ingredient)
+  }
+
+  found
 }
 
 pub data IngredientUse {
@@ -67,7 +129,7 @@ pub data Usage { season: Int, ingredients: List<IngredientUse>, uncounted: List<
 pub Usage is Json
 
 pub fn of_field(state: State, field: Str, calendar: Calendar, season: Int) -> Usage {
-  logged = in_season(state.applications_on(field), calendar, season)
+  logged = in_season(state, field, calendar, season)
   used = totals.add_up(logged)
   Usage {
     season,
