@@ -32,6 +32,9 @@
   one. Only finished sprays are logged, so one that's still going on holds nobody until then.
 - A spray is refused only if it's malformed, its field is unknown, or it ends more than an hour in
   the future. Applicators may add a field so that they can log it.
+- A spray is saved before its receipt is worked out. If the receipt's flags or usage would take too
+  much time or memory, that part is `null`, which means unknown, and the spray is still logged. A
+  repeated request gets the same spray, with its receipt as things stand by then.
 - A logged rate whose unit doesn't suit the label, such as gallons of a powder, still holds crews.
   It can't be counted, so no plan is approved for that field and season until it's put right.
 - A spray or a plan counts in the season in which it ends. A plan that ends in the past is refused.

@@ -1,15 +1,17 @@
 // The routes for each field's log of finished sprays.
 import error
-import json { Json }
+import json { Json, RawJson }
 import settings
+import tasks
 import server/http { Created, Reply, Request, Response }
+import server/saved_state
 import server/verbs { Verbs }
 import ./access { Manager, Worker }
 import ./dispatches { DispatchView }
 import ./paging { Page, Wanted }
 import ./seasons { Calendar }
 import ./spray_json { PortionJson, SprayJson }
-import ./state { database, Correction, Reason, Spray }
+import ./state { database, Correction, Reason, Spray, State }
 import ./usage { Usage }
 
 pub fn add_routes(edit router: http.Router<Text>) {
@@ -43,35 +45,78 @@ fn view(id: Str, spray: Spray) -> SprayView {
   }
 }
 
-data Receipt is Json { spray: SprayView, unsafe_dispatches: List<DispatchView>, usage: Usage }
+// A part that couldn't be worked out is null, so that it can't be taken for an empty list.
+data Receipt is Json { spray: SprayView, unsafe_dispatches: RawJson, usage: RawJson }
+
+fn null() -> RawJson { json.encode_raw<Int?>(none) }
+
+// The change that saves the spray reads nothing of the field's history. The receipt comes after it,
+// so no failure or limit there can keep a spray out of the log.
+fn log(caller: Worker, request: Request, field: Str, given: SprayJson) -> Response {
+  // Nobody is told that a spray was refused once it has been saved.
+  claim if saved_state.Database<State>.write returned _ { succeeds }
+
+  period = given.period()
+  saved = database.write(request, caller, (state, tx) => {
+    id = tx.new_id()
+    spray = Spray { period, mix: given.mix(), logged_by: tx.user_id, logged_at: tx.now }
+    record(edit state, field, id, spray)
+    tx.allow_when_full()
+    Created(Receipt { spray: view(id, spray), unsafe_dispatches: null(), usage: null() }).respond()
+  })
+
+  id = spray_id_in(saved) else return saved
+  response = Created(receipt_for(request, field, id)).respond()
+  if saved.is_repeat { response.as_repeat() } else { response }
+}
 
 // Only what can't have happened is refused. Nothing about a label, a limit or a crew may keep a
 // spray out of the log, since a missing spray would let a crew in.
-fn log(caller: Worker, request: Request, field: Str, given: SprayJson) -> Response {
+fn record(edit state: State, field: Str, id: Str, spray: Spray) {
+  claim succeeds
+    == ((old state).fields.row(field) is not none and spray.period.ends_at <= spray.logged_at + 1h)
+  claim if succeeds { state.sprays.row((field, id)) == spray }
+
+  _ = error.found(state.fields.get(field))
+  if spray.period.ends_at > spray.logged_at + clock_allowance {
+    early =
+      error.bad_request("is in the future: log a spray once it's finished", code: "not_finished")
+    fail error.with_field(early, "ends_at")
+  }
+
+  state.sprays.insert((field, id), spray)
+}
+
+// A repeated request doesn't run the change again, so only its response says which spray it was.
+fn spray_id_in(saved: Response) -> Text? {
+  receipt = json.parse(try saved.bytes()) catch _ { return none }
+  receipt.at("spray").at("id").as_text()
+}
+
+fn receipt_for(request: Request, field: Str, id: Str) -> Receipt {
   calendar = settings.Given<Calendar>.get()
-  period = given.period()
-  database.write(request, caller, (state, tx) => {
-    _ = error.found(state.fields.get(field))
-    if period.ends_at > tx.now + clock_allowance {
-      early =
-        error.bad_request("is in the future: log a spray once it's finished", code: "not_finished")
-      fail error.with_field(early, "ends_at")
-    }
+  spray = database.state().sprays.get((field, id)) else panic("a logged spray is never removed")
+  Receipt {
+    spray: view(id, spray),
+    unsafe_dispatches: read_or_null(request, state => {
+      applications = state.applications_in([((field, id), spray)])
+      json.encode_raw(dispatches.made_unsafe_by(state, field, applications))
+    }),
+    usage: read_or_null(request, state => {
+      season = calendar.season_of(spray.period.ends_at)
+      json.encode_raw(usage.of_field(state, field, calendar, season))
+    }),
+  }
+}
 
-    tx.allow_when_full()
-    id = tx.new_id()
-    spray = Spray { period, mix: given.mix(), logged_by: tx.user_id, logged_at: tx.now }
-    state.sprays.insert((field, id), spray)
+// These are well inside the request's own limits, so that it's left to send its reply.
+const part_limits = tasks.Limits { cpu: :total(2s), memory: 128 << 20 }
 
-    applications = state.applications_of(id, period, spray.mix)
-    receipt = Receipt {
-      spray: view(id, spray),
-      unsafe_dispatches: dispatches.made_unsafe_by(state, field, applications),
-      usage: usage.of_field(state, field, calendar, calendar.season_of(period.ends_at)),
-    }
-
-    Created(receipt).respond()
-  })
+fn read_or_null(request: Request, part: pure fn(State) -> RawJson) -> RawJson {
+  tasks.isolated(limits: part_limits, () => database.read(request, part)) catch e {
+    Log.line("a spray is logged, but part of its receipt is left out: {e}")
+    null()
+  }
 }
 
 fn list(_: Worker, request: Request, field: Str, wanted: Wanted) -> Page<SprayView> {

@@ -31,6 +31,27 @@ test "a spray is logged however late, or from a clock that's a little fast" {
   })
 }
 
+test "a repeated request gets the same spray, with its receipt as things now stand" {
+  with_server(() => {
+    north = set_up_captan()
+    _ = owner().post("{north}/dispatches", crew("03-02T08:00", "03-02T17:00"))
+    body = spray("03-01T06:00", "03-01T08:00", [portion("Captan 80 WDG", "5", "lb")])
+    phone = owner().with_header("idempotency-key", "first")
+    first = phone.post("{north}/sprays", body)
+    again = phone.post("{north}/sprays", body)
+    expect again.status() == 201 and again.body == first.body
+    expect again.contains("x-already-done") and not first.contains("x-already-done")
+    expect again.int_at("unsafe_dispatches.size") == 1
+    expect phone.post("{north}/sprays", body.replace(":5,", ":6,")).status() == 409
+
+    _ = owner().post("{north}/sprays/{first.text_at("spray.id")}/void", `{"reason":"a slip"}`)
+    voided = phone.post("{north}/sprays", body)
+    expect voided.text_at("spray.voided.reason") == "a slip"
+    expect voided.int_at("unsafe_dispatches.size") == 0
+    expect owner().get("{north}/sprays").int_at("items.size") == 1
+  })
+}
+
 test "a spray that can't have happened is refused" {
   with_server(() => {
     north = add_field("North")

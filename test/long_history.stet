@@ -1,0 +1,82 @@
+// Logs sprays through the built server, on fields that have a long history of the largest mixes.
+// That history is put straight into the store, since sending it would take many minutes.
+import exec
+import json { Json }
+import tasks
+import web
+import server/rules
+import server/saved_state
+import /src/applications { Period, Portion }
+import /src/state { database, Field, Spray }
+import ./largest { Crew, Saved, Use, most }
+
+const at = Moment.from_seconds(1_590_000_000)  // in May 2020
+const year = 8_766h
+
+// "old" has been sprayed for 50 years. "flooded" has more in one season than a request can add up.
+const seasons = 50
+const sprays_a_season = 20
+const flood = 10_000
+const at_once = 4
+
+data Receipt is Json { spray: Saved, unsafe_dispatches: List<Saved>?, usage: largest.Usage? }
+data Log is Json { items: List<Saved> }
+
+fn add_history(field: Str, count: Int, ends_at: Moment) {
+  mix = List.filled_by(most, i => {
+    name = largest.long_name("product", i)
+    Portion { product: copy name, name, rate: 100_000, unit: :gal }
+  })
+
+  period = Period { starts_at: ends_at, ends_at }
+  database.change(rules.no_caller(), (state, tx) => {
+    state.fields.put(field, Field { name: field })
+    for _ in 0..count {
+      spray = Spray { period, mix, logged_by: "owner", logged_at: tx.now }
+      state.sprays.insert((field, tx.new_id()), spray)
+    }
+  })
+}
+
+fn fill_store() {
+  with saved_state.Store = database.open() {
+    database.upkeep().run(() => {
+      for ago in 0..seasons { add_history("old", sprays_a_season, at - ago * year) }
+      for _ in 0..flood / 1_000 { add_history("flooded", 1_000, at) }
+    })
+  }
+}
+
+fn check_newest(api: web.Client, field: Str, receipts: [Receipt]) {
+  newest = api.get_json<Log>("/fields/{field}/sprays?limit={receipts.size}").items
+  if not receipts.all(receipt => newest.has(receipt.spray)) { panic("a spray is lost") }
+}
+
+fn main() {
+  fill_store()
+  var server = largest.start()
+  api = largest.client()
+  largest.enter_labels(api)
+
+  // The history has worn off by then, but a spray that's logged 100 days later won't have.
+  later = at + 10 * year + 24h
+  crew = Crew { crew: "Blue", starts_at: later, ends_at: later + 8h }
+  sent = api.post_json<Saved>("/fields/old/dispatches", json.encode(crew))
+
+  spray = largest.spray(at + 100 * 24h)
+  old = api.post_json<Receipt>("/fields/old/sprays", spray)
+  if old.unsafe_dispatches != [sent] { panic("the crew wasn't flagged") }
+  if old.usage != largest.usage_after(sprays_a_season + 1) { panic("the usage is wrong") }
+
+  flooded = tasks.map_index(at_once, _ => api.post_json<Receipt>("/fields/flooded/sprays", spray))
+  for receipt in flooded {
+    if receipt.unsafe_dispatches != [] { panic("the flags were given up with the usage") }
+    if receipt.usage is not none { panic("this no longer tests a receipt that can't be made") }
+  }
+
+  _ = exec.stop(server, :kill, 0s)
+  server = largest.start()
+  check_newest(api, "old", [old])
+  check_newest(api, "flooded", flooded)
+  if exec.stop(server, :term, 10s) is not :exited(0) { panic("the server didn't stop cleanly") }
+}
