@@ -204,6 +204,8 @@ pub State is saved_state.Stored {
   fn rules(before: State, after: State, edit tx: Tx) {
     // A new table won't compile until it's listed here.
     State { people, fields, ingredients, labels, old_labels, sprays, dispatches } = after
+
+    // A proof doesn't know the caller's role, so these rules are only checked.
     by_manager = tx.role >= Role.manager.rank
 
     tx.guard_rule(
@@ -211,46 +213,69 @@ pub State is saved_state.Stored {
       by_manager or people.all_changes(before.people, (_, _, _) => false),
     )
 
-    tx.guard_rule("a field is kept as it was added", fields.all_old_rows(before.fields, _ => false))
-
     tx.guard_rule(
-      "only a manager sets a limit, and nobody removes one",
-      ingredients.all_changes(before.ingredients, (_, _, new) => by_manager and new is not none),
+      "only a manager sets a limit",
+      by_manager or ingredients.all_changes(before.ingredients, (_, _, _) => false),
     )
 
     tx.guard_rule(
-      "only a manager enters a label, and nobody removes one",
-      labels.all_changes(before.labels, (_, _, new) => by_manager and new is not none),
+      "only a manager enters a label",
+      by_manager or labels.all_changes(before.labels, (_, _, _) => false),
     )
 
     tx.guard_rule(
-      "a label lists only known ingredients",
-      labels.all_new_values(
-        before.labels,
-        label => label.actives,
-        actives => { actives.all(active => ingredients.has(active.ingredient)) },
-      ),
+      "only a manager voids a spray",
+      by_manager or sprays.all_old_rows(before.sprays, _ => false),
     )
+
+    tx.guard_rule(
+      "only a manager sends a crew or calls it off",
+      by_manager or dispatches.all_changes(before.dispatches, (_, _, _) => false),
+    )
+
+    kept_fields = tx.keeps_rule(
+      "a field is kept as it was added",
+      fields.all_old_rows(before.fields, _ => false),
+    )
+    proved require kept_fields
+
+    figures_stay = ingredients.all_changes(before.ingredients, (_, _, new) => new is not none)
+      and labels.all_changes(before.labels, (_, _, new) => new is not none)
+    kept_figures = tx.keeps_rule("nobody removes a limit or a label", figures_stay)
+    proved require kept_figures
+
+    actives_are_known = labels.all_new_values(
+      before.labels,
+      label => label.actives,
+      actives => { actives.all(active => ingredients.has(active.ingredient)) },
+    )
+
+    kept_actives_are_known =
+      tx.keeps_rule("a label lists only known ingredients", actives_are_known)
+    proved require kept_actives_are_known
 
     has_history = labels.all_changes(before.labels, (key, earlier, _) => {
       earlier is none or old_labels.count_under(key) > before.old_labels.count_under(key)
     })
 
-    tx.guard_rule(
+    kept_history = tx.keeps_rule(
       "a corrected label's old figures are kept",
       has_history and old_labels.all_old_rows(before.old_labels, _ => false),
     )
+    proved require kept_history
 
     sprays_are_kept = sprays.all_changes(before.sprays, (_, earlier, new) => match (earlier, new) {
       (none, some(spray)) => spray.voided is none
-      (some(logged), some(spray)) => by_manager and logged == Spray { ..spray, voided: none }
+      (some(logged), some(spray)) => logged == Spray { ..spray, voided: none }
       (_, none) => false
     })
 
-    tx.guard_rule("a logged spray is kept as it is, unless a manager voids it", sprays_are_kept)
+    kept_sprays =
+      tx.keeps_rule("a logged spray is kept as it is, but for being voided", sprays_are_kept)
+    proved require kept_sprays
 
     dispatches_are_kept = dispatches.all_changes(before.dispatches, (_, earlier, new) => {
-      by_manager and match (earlier, new) {
+      match (earlier, new) {
         (none, _) => true
         (some(sent), some(dispatch)) =>
           sent == Dispatch { ..dispatch, called_off: none } and dispatch.called_off?.at == tx.now
@@ -258,10 +283,9 @@ pub State is saved_state.Stored {
       }
     })
 
-    tx.guard_rule(
-      "only a manager sends a crew or calls it off, and its dispatch is kept",
-      dispatches_are_kept,
-    )
+    kept_dispatches =
+      tx.keeps_rule("a dispatch is kept as it is, but for being called off", dispatches_are_kept)
+    proved require kept_dispatches
 
     crews_are_cleared = dispatches.all_changes(before.dispatches, ((field, _), earlier, new) => {
       match (earlier, new) {

@@ -19,7 +19,9 @@ fn sample_farm() -> State {
   state.labels.insert("captan 80", captan_80)
   state.old_labels.insert(("captan 80", "1"), old_label)
   state.sprays.insert(("north", "1"), spray)
+  state.sprays.insert(("north", "void"), Spray { ..spray, voided: correction })
   state.dispatches.insert(("north", "1"), crew_at(100))
+  state.dispatches.insert(("north", "off"), called_off_at(-1))
   state
 }
 
@@ -84,8 +86,20 @@ test "a logged spray is kept as it is, unless a manager voids it" {
   }))
 }
 
+test "a void can't be undone, or rewritten" {
+  voided = each(none, some(Correction { ..correction, by: "someone else" }))
+  expect not is_allowed(:manager, state => state.sprays.put(("north", "void"), Spray {
+    ..spray,
+    voided,
+  }))
+}
+
 fn crew_at(start: Int) -> Dispatch {
   Dispatch { crew: "Blue", period: hours(start, start + 8), sent_by: "meg", sent_at: hour(2) }
+}
+
+fn called_off_at(when: Int) -> Dispatch {
+  Dispatch { ..crew_at(100), called_off: CallOff { by: "meg", at: hour(when) } }
 }
 
 test "only a manager sends a crew or calls it off, and its dispatch is kept" {
@@ -97,10 +111,14 @@ test "only a manager sends a crew or calls it off, and its dispatch is kept" {
 
   // A call-off is dated now, which here is hour 0.
   for when in [-1, 0] {
-    called_off = Dispatch { ..crew_at(100), called_off: CallOff { by: "meg", at: hour(when) } }
-    expect is_allowed(role, state => state.dispatches.put(("north", "1"), called_off))
+    expect is_allowed(role, state => state.dispatches.put(("north", "1"), called_off_at(when)))
       == (role is :manager and when == 0)
   }
+}
+
+test "a call-off can't be undone, or moved" {
+  dispatch = each(crew_at(100), called_off_at(0))
+  expect not is_allowed(:manager, state => state.dispatches.put(("north", "off"), dispatch))
 }
 
 test "a crew is sent only once every spray has worn off" {

@@ -30,7 +30,7 @@ fn add_history(field: Str, count: Int, ends_at: Moment) {
 
   period = Period { starts_at: ends_at, ends_at }
   database.change(rules.no_caller(), (state, tx) => {
-    state.fields.put(field, Field { name: field })
+    if not state.fields.has(field) { state.fields.insert(field, Field { name: field }) }
     for _ in 0..count {
       spray = Spray { period, mix, logged_by: "owner", logged_at: tx.now }
       state.sprays.insert((field, tx.new_id()), spray)
