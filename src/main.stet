@@ -21,6 +21,20 @@ import ./state { database, Role }
 import ./usage
 
 fn add_routes(edit router: http.Router<Text>) {
+  // Nobody gets in without a token.
+  claim before http.Router.adds(_, route, _) {
+    route.entry is :credential | :staff or route.text == "GET /healthz"
+  }
+
+  // All that an applicator may save is a field or a spray.
+  claim before http.Router.adds(_, route, _) {
+    if route.writes {
+      route.entry is :staff
+        or route.text == "POST /fields"
+        or route.text == "POST /fields/:field/sprays"
+    }
+  }
+
   people.add_routes(edit router)
   fields.add_routes(edit router)
   ingredients.add_routes(edit router)

@@ -16,6 +16,13 @@ test "nobody gets in without a token" {
   })
 }
 
+test "the server won't start with an owner's token that's missing or short enough to guess" {
+  scenarios.run(main, autostart: false, () => {
+    ended = scenarios.run_command(each("", "OWNER_TOKEN=", "OWNER_TOKEN=fifteen-letters"))
+    expect ended.exit_code == 2 and ended.stderr.contains("OWNER_TOKEN")
+  })
+}
+
 test "a field survives a crash" {
   with_server(() => {
     _ = add_field("North")

@@ -1,3 +1,4 @@
+import tasks
 import server/scenarios
 import ./farm { hire, owner, with_server }
 
@@ -21,5 +22,21 @@ test "a revoked token stops working, and its holder stays on the list" {
     expect al.get("/fields").status() == 401
     expect owner().get("/people").json_at("items.0.has_token") == "false"
     expect owner().delete("/people/nobody/token").status() == 404
+  })
+}
+
+test "a request that's under way when its token is revoked saves nothing afterwards" {
+  with_server(() => {
+    (al, id) = hire("Al", "applicator")
+    replies = simulate(only: [], () => tasks.map_index(4, i => {
+      if i > 0 { return al.post("/fields", "\{\"name\":\"Field {i}\"}") }
+      expect owner().delete("/people/{id}/token").status() == 204
+      owner().get("/fields")
+    }))
+
+    saved = replies[1..].count(reply => reply.status() == 201)
+    expect saved + replies[1..].count(reply => reply.status() == 401) == 3
+    expect replies[0].int_at("items.size") == saved
+    expect owner().get("/fields").int_at("items.size") == saved
   })
 }
