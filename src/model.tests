@@ -1,138 +1,364 @@
 // Runs generated days on a farm through the real server, and compares each answer with a plain
 // model. The model counts in whole hours and pounds, and calls none of the server's code. This
-// covers what the proofs leave out: the routes, the choice of season, and counting each spray once.
-import json
+// covers what the proofs leave out: the routes, the JSON, the names and the pages.
+import json { Json }
+import random
 import time
-import server/scenarios { Reply, wait }
-import ./farm { add_field, add_ingredient, owner, portion, with_settings }
+import server/scenarios { power_loss, start, wait }
+import ./farm { add_field, add_ingredient, owner, portion, read_list, with_settings }
 
-// `captan` and `sulfur` are pounds in each unit, and `wait` is the longer interval in hours.
-table Product | unit: Str | captan: Int | sulfur: Int | wait: Int {
-  dust        | "lb"      | 1           | 0           | 30
-  duo         | "gal"     | 2           | 3           | 48
-  brimstone   | "gal"     | 0           | 4           | 4
+type Chemical = captan | sulfur
+
+table Product | unit: Str {
+  dust        | "lb"
+  duo         | "gal"
+  brimstone   | "gal"
 }
 
-const labels = [
-  `{"name":"Dust","concentration_unit":"percent","reentry_hours":30,"preharvest_days":1,"ingredients":[{"name":"captan","concentration":100}]}`,
-  `{"name":"Duo","concentration_unit":"lb_per_gal","reentry_hours":12,"preharvest_days":2,"ingredients":[{"name":"Sulfur","concentration":3},{"name":"Captan","concentration":2}]}`,
-  `{"name":"Brimstone","concentration_unit":"lb_per_gal","reentry_hours":4,"preharvest_days":0,"ingredients":[{"name":"sulfur","concentration":4}]}`,
-]
-
-const limit = 12
+// The figures that a manager may enter for a product. `captan` and `sulfur` are pounds in each
+// unit. A label that has the wrong unit makes its product uncountable.
+table Label      | product: Product | unit: Str | reentry: Int | days: Int | captan: Int | sulfur: Int {
+  dust           | :dust            | "lb"      | 30           | 1         | 1           | 0
+  sulfur_dust    | :dust            | "lb"      | 60           | 0         | 0           | 1
+  wet_dust       | :dust            | "gal"     | 30           | 1         | 1           | 0
+  duo            | :duo             | "gal"     | 12           | 2         | 2           | 3
+  instant_duo    | :duo             | "gal"     | 0            | 0         | 3           | 1
+  brimstone      | :brimstone       | "gal"     | 4            | 0         | 0           | 4
+  slow_brimstone | :brimstone       | "gal"     | 4            | 3         | 0           | 2
+}
 
 // Hours count from 09:00 on the first day of a season.
 const season_start = -9
+const first_limit = 12
+const page_size = 2
 
 type Plot = Int where 0 <= it <= 1
 type Small = Int where 1 <= it <= 4
 type Hour = Int where -20 <= it <= 50
+type Limit = Int where 0 <= it <= 24
 data Tank { first: Product, second: Product?, rate: Small }
 
+// `void` and `call_off` count back from the latest spray or crew.
 type Step =
   | log(Plot, Tank, Hour, Small)
   | plan(Plot, Tank)
   | send(Plot, Hour, Small)
-  | void_latest
+  | void(Small)
+  | call_off(Small)
+  | enter(Label)
+  | set_limit(Chemical, Limit)
   | pass(Small)
+  | lose_power
 
 type Steps = List<Step> where it.size <= 25
 
-data Sprayed { id: Text, plot: Plot, tank: Tank, start: Int, end: Int }
-data Sent { id: Text, plot: Plot, start: Int, end: Int }
+// The parts of the server's replies that the model knows.
+data Hold is Json { spray: Text?, product: Text, cause: Text, until: Moment? }
+data Refusal is Json { earliest_safe_at: Moment?, holds: List<Hold> }
+data CrewSeen is Json { id: Text, unsafe: Bool, flags: List<Hold> }
+data SpraySeen is Json { id: Text, voided: json.RawJson? }
+data Use { name: Text, used_lb_per_acre: F64, left_lb_per_acre: F64, over_limit: Bool }
+data Uncounted { spray: Text?, product: Text }
+data Usage is Json { ingredients: List<Use>, uncounted: List<Uncounted> }
+data Receipt is Json { spray: SpraySeen, unsafe_dispatches: List<CrewSeen>, usage: Usage }
+data Verdict is Json { approved: Bool, error: Text?, dispatches_at_risk: List<CrewSeen> }
+
+// A plan has no id.
+data Sprayed { id: Text?, plot: Plot, tank: Tank, start: Int, end: Int, is_void: Bool = false }
+data Sent { id: Text, plot: Plot, start: Int, end: Int, is_called_off: Bool = false }
+
+type Model {
+  paths: List<Text>,
+  now: Int = 0,
+  labels: List<Label> = [],  // all that were entered, in order
+  limits: List<Int> = [first_limit, first_limit],
+  sprays: List<Sprayed> = [],
+  crews: List<Sent> = [],
+}
+
+fn moment(hour: Int) -> Moment {
+  (time.parse("2027-03-01T09:00:00Z") else panic("that's a time")) + hour * 1h
+}
 
 fn Tank.products(self) -> List<Product> {
   if @second is some(second) { [@first, second] } else { [@first] }
 }
 
-fn Tank.captan(self) -> Int { @products().sum(product => product.captan * @rate) }
-
-fn Tank.sulfur(self) -> Int { @products().sum(product => product.sulfur * @rate) }
-
-fn Sprayed.holds_at(self, hour: Int) -> Bool {
-  @tank.products().any(product => hour < @end + product.wait)
+fn Label.pounds_of(self, chemical: Chemical) -> Int {
+  if chemical is :captan { @captan } else { @sulfur }
 }
 
-fn Sprayed.exposes(self, sent: Sent) -> Bool {
-  for hour in sent.start..sent.end {
-    if @plot == sent.plot and @start <= hour and @holds_at(hour) { return true }
+fn Model.label(self, product: Product) -> Label? {
+  @labels.filter(label => label.product == product).last()
+}
+
+fn Model.sprays_on(self, plot: Plot) -> List<Sprayed> {
+  @sprays.filter(one => one.plot == plot and not one.is_void)
+}
+
+// Returns what's still to wear off from these sprays at this hour.
+fn Model.holds(self, sprays: [Sprayed], hour: Int) -> List<Hold> {
+  var found = List<Hold>()
+  for one in sprays {
+    for product in one.tank.products() {
+      unknown = Hold { spray: one.id, product: product.name, cause: "label_missing", until: none }
+      label = @label(product) else {
+        found.push(unknown)
+        continue
+      }
+
+      for (cause, length) in [("reentry", label.reentry), ("preharvest", label.days * 24)] {
+        until = one.end + length
+        if hour < until { found.push(Hold { ..unknown, cause, until: moment(until) }) }
+      }
+    }
   }
 
-  false
+  found
 }
 
-fn stamp(hour: Int) -> Text {
-  "{(time.parse("2027-03-01T09:00:00Z") else panic("that's a time")) + hour * 1h}"
+fn Model.refusal(self, plot: Plot, hour: Int) -> Refusal {
+  sprays = @sprays_on(plot)
+  holds = @holds(sprays, hour)
+  if holds.any(hold => hold.until is none) { return Refusal { earliest_safe_at: none, holds } }
+
+  var safe = hour
+  while not @holds(sprays, safe).is_empty() { safe += 1 }
+
+  Refusal { earliest_safe_at: moment(safe), holds }
 }
 
-fn body(tank: Tank, start: Int, end: Int) -> Text {
-  mix = tank.products().map(product => portion(product.name, "{tank.rate}", product.unit))
-  "\{\"starts_at\":\"{stamp(start)}\",\"ends_at\":\"{stamp(end)}\",\"products\":[{mix.join(",")}]}"
+// A spray flags a crew with whatever held the field in the first hour that they shared.
+fn Model.seen(self, sent: Sent, sprays: [Sprayed]) -> CrewSeen {
+  flags = sprays.flat_map(one => {
+    for hour in sent.start..sent.end {
+      if one.plot == sent.plot and one.start <= hour { return @holds([one], hour) }
+    }
+
+    []
+  })
+
+  CrewSeen { id: sent.id, unsafe: not flags.is_empty(), flags }
 }
 
-fn ids_in(reply: Reply, list: Str) -> List<Text> {
-  List.filled_by(reply.int_at("{list}.size"), i => reply.text_at("{list}.{i}.id")).sorted()
+fn Model.exposed_by(self, sprays: [Sprayed]) -> List<CrewSeen> {
+  @crews.map(sent => @seen(sent, sprays)).filter(crew => crew.unsafe)
 }
 
-type Model { paths: List<Text>, now: Int = 0, sprays: List<Sprayed> = [], crews: List<Sent> = [] }
-
-fn Model.log(edit self, plot: Plot, tank: Tank, start: Int, end: Int) {
-  reply = owner().post("{@paths[plot]}/sprays", body(tank, start, end))
-  sprayed = Sprayed { id: reply.text_at("spray.id"), plot, tank, start, end }
-  exposed = @crews.filter(sent => sprayed.exposes(sent))
-  expect ids_in(reply, "unsafe_dispatches") == exposed.map(sent => sent.id).sorted()
-  @sprays.push(sprayed)
+fn Model.season_on(self, plot: Plot, hour: Int) -> List<Sprayed> {
+  @sprays_on(plot).filter(one => (one.end >= season_start) == (hour >= season_start))
 }
 
-fn Model.plan(self, plot: Plot, tank: Tank) {
-  season = @sprays.filter(one => one.plot == plot and one.end >= season_start)
-  fits = (tank.captan() == 0 or season.sum(one => one.tank.captan()) + tank.captan() <= limit)
-    and (tank.sulfur() == 0 or season.sum(one => one.tank.sulfur()) + tank.sulfur() <= limit)
-  reply = owner().post("{@paths[plot]}/plan-checks", body(tank, @now + 1, @now + 2))
-  expect reply.status() == if fits { 200 } else { 409 }
+fn Model.total(self, sprays: [Sprayed], chemical: Chemical) -> Int {
+  sprays.sum(one => one.tank.products().sum(product => {
+    label = @label(product) else return 0
+    if label.unit == product.unit { label.pounds_of(chemical) * one.tank.rate } else { 0 }
+  }))
 }
 
-fn Model.send(edit self, plot: Plot, start: Int, end: Int) {
-  var safe = start
-  while @sprays.any(one => one.plot == plot and one.holds_at(safe)) { safe += 1 }
+fn Model.usage(self, sprays: [Sprayed]) -> Usage {
+  ingredients = Chemical.all.filter(chemical => @total(sprays, chemical) > 0).map(chemical => {
+    (used, limit) = (@total(sprays, chemical), @limits[Int(chemical)])
+    Use {
+      name: chemical.name,
+      used_lb_per_acre: F64(used),
+      left_lb_per_acre: F64(max(limit - used, 0)),
+      over_limit: used > limit,
+    }
+  })
 
-  crew = json.object().put("crew", "Blue").put("starts_at", stamp(start)).put("ends_at", stamp(end))
-  reply = owner().post("{@paths[plot]}/dispatches", crew.finish())
-  if safe == start {
-    @crews.push(Sent { id: reply.text_at("id"), plot, start, end })
+  uncounted = sprays.flat_map(one => {
+    unsuited = one.tank.products().filter(product => @label(product)?.unit != product.unit)
+    unsuited.map(product => Uncounted { spray: one.id, product: product.name })
+  })
+
+  Usage { ingredients, uncounted }
+}
+
+// The rest takes each step on the server too, and compares.
+
+fn Sprayed.body(self) -> Text {
+  mix = @tank.products().map(product => portion(product.name, "{@tank.rate}", product.unit))
+  times = "\"starts_at\":\"{moment(@start)}\",\"ends_at\":\"{moment(@end)}\""
+  "\{{times},\"products\":[{mix.join(",")}]}"
+}
+
+fn Model.log(edit self, take sprayed: Sprayed) {
+  reply = owner().post("{@paths[sprayed.plot]}/sprays", sprayed.body())
+  expect reply.status() == 201
+  receipt = json.decode<Receipt>(reply.body)
+  logged = Sprayed { ..sprayed, id: receipt.spray.id }
+  @sprays.push(logged)
+  expect receipt.unsafe_dispatches == @exposed_by([logged])
+  expect receipt.usage == @usage(@season_on(logged.plot, logged.end))
+}
+
+fn Model.plan(self, planned: Sprayed) {
+  season = @season_on(planned.plot, planned.end) + [planned]
+  is_over = Chemical.all.any(chemical => {
+    @total([planned], chemical) > 0 and @total(season, chemical) > @limits[Int(chemical)]
+  })
+
+  error: Text? = if not @usage(season).uncounted.is_empty() {
+    "cannot_count"
+  } else if is_over {
+    "over_limit"
   } else {
-    expect reply.status() == 409 and reply.text_at("earliest_safe_at") == stamp(safe)
+    none
   }
+
+  reply = owner().post("{@paths[planned.plot]}/plan-checks", planned.body())
+  expect reply.status() == if error is none { 200 } else { 409 }
+  expect json.decode<Verdict>(reply.body)
+    == Verdict { approved: error is none, error, dispatches_at_risk: @exposed_by([planned]) }
+}
+
+fn Model.send(edit self, plot: Plot, from: Int, to: Int) {
+  crew = json.object().put("crew", "Blue").put("starts_at", moment(from)).put("ends_at", moment(to))
+  reply = owner().post("{@paths[plot]}/dispatches", crew.finish())
+  refusal = @refusal(plot, from)
+  if refusal.holds.is_empty() {
+    expect reply.status() == 201 and reply.json_at("unsafe") == "false"
+    @crews.push(Sent { id: reply.text_at("id"), plot, start: from, end: to })
+  } else {
+    expect reply.status() == 409 and json.decode<Refusal>(reply.body) == refusal
+  }
+}
+
+fn Model.void(edit self, back: Int) {
+  if @sprays.is_empty() { return }
+  edit one = @sprays[(-back).floor_mod(@sprays.size)]
+  path = "{@paths[one.plot]}/sprays/{one.id else panic("it was logged")}/void"
+  expect owner().post(path, `{"reason":"a slip"}`).status() == if one.is_void { 409 } else { 200 }
+  one.is_void = true
+}
+
+fn Model.call_off(edit self, back: Int) {
+  if @crews.is_empty() { return }
+  at = (-back).floor_mod(@crews.size)
+  sent = @crews[at]
+  reply = owner().post("{@paths[sent.plot]}/dispatches/{sent.id}/call-off", "")
+  if sent.is_called_off or sent.end <= @now {
+    expect reply.status() == 409
+    return
+  }
+
+  // The server's clock is just past the hour, so a crew that's in has been there for some of it.
+  @crews[at] = Sent { ..sent, end: max(sent.start, @now + 1), is_called_off: true }
+  expect json.decode<CrewSeen>(reply.body) == @seen(@crews[at], @sprays_on(sent.plot))
+}
+
+// Names are typed in capitals here, and in small letters everywhere else.
+fn Model.enter(edit self, label: Label) {
+  (unit, scale) = if label.unit == "lb" { ("percent", 100) } else { ("lb_per_gal", 1) }
+  actives = Chemical.all.reversed()
+    .filter(chemical => label.pounds_of(chemical) > 0)
+    .map(chemical => {
+      name = chemical.name.upper_ascii()
+      "\{\"name\":\"{name}\",\"concentration\":{label.pounds_of(chemical) * scale}}"
+    })
+
+  body = """
+    \{"name":"{label.product.name.upper_ascii()}","concentration_unit":"{unit}",
+    "reentry_hours":{label.reentry},"preharvest_days":{label.days},
+    "ingredients":[{actives.join(",")}]}
+    """
+  if @label(label.product) is none {
+    expect owner().post("/products", body).status() == 201
+  } else {
+    correction = "\{\"label\":{body},\"reason\":\"misread\"}"
+    expect owner().post("/label-corrections", correction).status() == 200
+  }
+
+  @labels.push(label)
 }
 
 fn Model.run(edit self, step: Step) {
   match step {
-    :log(plot, tank, ago, length) => @log(plot, tank, @now - ago.abs() - length, @now - ago.abs())
-    :plan(plot, tank) => @plan(plot, tank)
+    :log(plot, tank, ago, length) => {
+      end = @now - ago.abs()
+      @log(Sprayed { id: none, plot, tank, start: end - length, end })
+    }
+    :plan(plot, tank) => @plan(Sprayed { id: none, plot, tank, start: @now + 1, end: @now + 2 })
     :send(plot, ahead, length) => @send(plot, @now + ahead, @now + ahead + 3 * length)
-    :void_latest => if @sprays.pop() is some(one) {
-      expect owner().post("{@paths[one.plot]}/sprays/{one.id}/void", `{"reason":"a slip"}`).status()
-        == 200
+    :void(back) => @void(back)
+    :call_off(back) => @call_off(back)
+    :enter(label) => @enter(label)
+    :set_limit(chemical, limit) => {
+      body = "\{\"limit_lb_per_acre\":{limit}}"
+      expect owner().put("/ingredients/{chemical.name}/limit", body).status() == 200
+      @limits[Int(chemical)] = limit
     }
     :pass(length) => {
       wait(length * 6h)
       @now += length * 6
     }
+    :lose_power => {
+      power_loss()
+      start([])
+    }
+  }
+
+  expect read_list<CrewSeen>("/unsafe-dispatches", page_size).sorted_by(crew => crew.id[..])
+    == @exposed_by(@sprays.filter(one => not one.is_void))
+}
+
+fn Model.compare_field(self, plot: Plot) {
+  path = @paths[plot]
+  sprays = read_list<SpraySeen>("{path}/sprays", page_size).reversed()
+  expect sprays.map(one => (some(one.id), one.voided is not none))
+    == @sprays.filter(one => one.plot == plot).map(one => (one.id, one.is_void))
+  expect read_list<CrewSeen>("{path}/dispatches", page_size).reversed()
+    == @crews.filter(sent => sent.plot == plot).map(sent => @seen(sent, @sprays_on(plot)))
+
+  clearance = owner().get("{path}/clearance?at={moment(@now)}")
+  refusal = @refusal(plot, @now)
+  expect json.decode<Refusal>(clearance.body) == refusal
+  expect clearance.json_at("cleared") == "{refusal.holds.is_empty()}"
+
+  for (season, hour) in [(2026, season_start - 1), (2027, season_start)] {
+    expect json.decode<Usage>(owner().get("{path}/usage?season={season}").body)
+      == @usage(@season_on(plot, hour))
   }
 }
 
-test "the server agrees with a plain model" (steps: Steps) with scenarios {
-  set_time_limit(5m)
+fn run_farm(labels: [Label], steps: [Step]) {
   with_settings(["SEASON_START_MONTH=3"], () => {
-    for name in ["Captan", "Sulfur"] { add_ingredient(name, "{limit}") }
-    for label in labels { expect owner().post("/products", label).status() == 201 }
+    for chemical in Chemical.all { add_ingredient(chemical.name, "{first_limit}") }
 
     var model = Model { paths: [add_field("North"), add_field("Hill")] }
-    for step in steps {
-      model.run(step)
-      exposed = model.crews.filter(sent => model.sprays.any(one => one.exposes(sent)))
-      expect ids_in(owner().get("/unsafe-dispatches"), "items")
-        == exposed.map(sent => sent.id).sorted()
-    }
+    for label in labels { model.enter(label) }
+    for step in steps { model.run(step) }
+    for plot in [0, 1] { model.compare_field(plot) }
   })
+}
+
+with scenarios
+
+test "the server agrees with a plain model" (steps: Steps, knows_brimstone: Bool) {
+  set_time_limit(5m)
+  run_farm(if knows_brimstone { [:dust, :duo, :brimstone] } else { [:dust, :duo] }, steps)
+}
+
+// Generated runs are short, so few of them fill a page or use up a limit.
+test "the server agrees with a plain model through a busy week" (seed: u32) {
+  set_time_limit(5m)
+  var rng = random.new(seed), steps = List<Step>()
+  for _ in 0..80 {
+    (plot, small, hour) = (rng.below(2), 1 + rng.below(4), rng.below(71) - 20)
+    second = Product.all.get(rng.below(6))
+    tank = Tank { first: Product.all[rng.below(3)], second, rate: 1 + rng.below(4) }
+    steps.push(match rng.below(20) {
+      0..=2 => :log(plot, tank, hour, small)
+      3..=5 => :plan(plot, tank)
+      6..=11 => :send(plot, hour, small)
+      12 => :void(small)
+      13 | 14 => :call_off(small)
+      15 | 16 => :enter(Label.all[rng.below(Label.all.size)])
+      17 => :set_limit(Chemical.all[rng.below(2)], rng.below(25))
+      else => :pass(small)
+    })
+  }
+
+  run_farm([:dust, :duo], steps + [:lose_power])
 }
