@@ -157,7 +157,18 @@ pub fn State.applications_on(self, field: Str) -> List<Application> {
     @sprays.entries().filter(row => row.0.0 == field).flat_map(row => @in_row(row)),
   )
 
-  @applications_in(@sprays_on(field))
+  rows = @sprays_on(field)
+  found = @applications_in(rows)
+  prove every application: Application {
+    if @has_logged(field, application) { found.has(application) }
+  } by {
+    if application.spray is some(id) and @sprays.row((field, id)) is some(spray) {
+      prove rows.has(((field, id), spray))
+      prove @in_row(((field, id), spray)).has(application)
+    }
+  }
+
+  found
 }
 
 pub fn State.applications_in(self, rows: [((Text, Text), Spray)]) -> List<Application> {
