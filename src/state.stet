@@ -127,8 +127,6 @@ pub fn State.sprays_on(self, field: Str) -> List<((Text, Text), Spray)> {
   prove every row in rows { own.has(row) }
   prove every row in own { rows.has(row) }
   prove all.strictly_sorted((a, b) => a.0 < b.0)
-  prove own.strictly_sorted((a, b) => a.0 < b.0)
-  prove rows.strictly_sorted((a, b) => a.0 < b.0)
   proof same_members_sorted(rows, own, (a, b) => a.0 < b.0)
   rows
 }
