@@ -53,7 +53,8 @@ fn null() -> RawJson { json.encode_raw<Int?>(none) }
 // The change that saves the spray reads nothing of the field's history. The receipt comes after it,
 // so no failure or limit there can keep a spray out of the log.
 fn log(caller: Worker, request: Request, field: Str, given: SprayJson) -> Response {
-  // Nobody is told that a spray was refused once it has been saved.
+  // There's no receipt without the write, and no failure after it is passed on as a refusal.
+  claim if succeeds { saved_state.Database<State>.write returned _ }
   claim if saved_state.Database<State>.write returned _ { succeeds }
 
   period = given.period()
