@@ -9,10 +9,12 @@ pub type Days = Int where 0 <= it <= 3_650
 // `ingredient` is the key of an ingredient's name, which is what joins up different products.
 pub data Active { ingredient: Text, concentration: Concentration }
 
+// Each application has a copy of its label. `actives` is shared among those, or a field's long log
+// wouldn't fit in a request's memory.
 pub data Label {
   name: Name,
   concentration_unit: ConcentrationUnit,
-  actives: List<Active>,
+  actives: Frozen<List<Active>>,
   reentry_hours: Hours,
   preharvest_days: Days,
 }

@@ -51,7 +51,7 @@ fn read_label(state: State, given: LabelJson, path: Str = "") -> Label {
   Label {
     name: given.name,
     concentration_unit: given.concentration_unit,
-    actives,
+    actives: Frozen.of(actives),
     reentry_hours: given.reentry_hours,
     preharvest_days: given.preharvest_days,
   }

@@ -9,12 +9,14 @@ pub fn hours(start: Int, end: Int) -> Period {
   Period { starts_at: hour(start), ends_at: hour(end) }
 }
 
-pub const captan_80 = Label {
-  name: "Captan 80",
-  concentration_unit: :percent,
-  actives: [Active { ingredient: "captan", concentration: 80 }],
-  reentry_hours: 24,
-  preharvest_days: 3,
+pub fn captan_80() -> Label {
+  Label {
+    name: "Captan 80",
+    concentration_unit: :percent,
+    actives: Frozen.of([Active { ingredient: "captan", concentration: 80 }]),
+    reentry_hours: 24,
+    preharvest_days: 3,
+  }
 }
 
 pub const five_pounds = Portion { product: "captan 80", name: "Captan 80", rate: 5, unit: :lb }

@@ -9,15 +9,15 @@ const captan = Ingredient { name: "Captan", limit: 32 }
 const spray = Spray { period: hours(0, 1), mix: [five_pounds], logged_by: "al", logged_at: hour(1) }
 
 const correction = Correction { by: "meg", at: hour(2), reason: "a slip" }
-const old_label = OldLabel { label: captan_80, correction }
+fn old_label() -> OldLabel { OldLabel { label: captan_80(), correction } }
 
 fn sample_farm() -> State {
   var state = State {}
   state.people.insert("al", al)
   state.fields.insert("north", Field { name: "North" })
   state.ingredients.insert("captan", captan)
-  state.labels.insert("captan 80", captan_80)
-  state.old_labels.insert(("captan 80", "1"), old_label)
+  state.labels.insert("captan 80", captan_80())
+  state.old_labels.insert(("captan 80", "1"), old_label())
   state.sprays.insert(("north", "1"), spray)
   state.sprays.insert(("north", "void"), Spray { ..spray, voided: correction })
   state.dispatches.insert(("north", "1"), crew_at(100))
@@ -54,22 +54,27 @@ test "only a manager sets a limit, and nobody removes one" {
 
 test "only a manager enters a label, and nobody removes one" {
   role = each(Role.all)
-  expect is_allowed(role, state => state.labels.insert("another", captan_80)) == (role is :manager)
+  expect is_allowed(role, state => state.labels.insert("another", captan_80()))
+    == (role is :manager)
   expect not is_allowed(role, state => state.labels.remove("captan 80"))
 }
 
 test "a label lists only known ingredients" {
-  misspelled = Label { ..captan_80, actives: [Active { ingredient: "captn", concentration: 80 }] }
+  misspelled = Label {
+    ..captan_80(),
+    actives: Frozen.of([Active { ingredient: "captn", concentration: 80 }]),
+  }
+
   expect not is_allowed(:manager, state => state.labels.insert("another", misspelled))
 }
 
 test "a corrected label's old figures are kept" {
-  shortened = Label { ..captan_80, preharvest_days: 0 }
+  shortened = Label { ..captan_80(), preharvest_days: 0 }
   expect not is_allowed(:manager, state => state.labels.put("captan 80", shortened))
   expect not is_allowed(:manager, state => state.old_labels.remove(("captan 80", "1")))
   expect is_allowed(:manager, state => {
     state.labels.put("captan 80", shortened)
-    state.old_labels.insert(("captan 80", "2"), old_label)
+    state.old_labels.insert(("captan 80", "2"), old_label())
   })
 }
 

@@ -6,7 +6,7 @@ fn causes(applications: [Application], at: Moment) -> List<Cause> {
 }
 
 test "each interval runs from the end of the spray, and is over at its last instant" {
-  field = [applied(captan_80, hours(-2, 0))]
+  field = [applied(captan_80(), hours(-2, 0))]
   expect causes(field, hour(24) - 1us) == [:reentry, :preharvest]
   expect causes(field, hour(24)) == [:preharvest]
   expect causes(field, hour(72) - 1us) == [:preharvest]
@@ -15,14 +15,14 @@ test "each interval runs from the end of the spray, and is over at its last inst
 }
 
 test "reentry holds a crew even if the fruit may be picked the same day" {
-  field = [applied(Label { ..captan_80, preharvest_days: 0 }, hours(0, 0))]
+  field = [applied(Label { ..captan_80(), preharvest_days: 0 }, hours(0, 0))]
   expect causes(field, hour(1)) == [:reentry]
   expect earliest_safe_time(field, hour(1)) == hour(24)
 }
 
 test "an older spray with a longer interval decides, in whichever order they were logged" {
-  long = applied(Label { ..captan_80, preharvest_days: 77 }, hours(0, 0))
-  short = applied(captan_80, hours(500, 501))
+  long = applied(Label { ..captan_80(), preharvest_days: 77 }, hours(0, 0))
+  short = applied(captan_80(), hours(500, 501))
   expect earliest_safe_time(each([long, short], [short, long]), hour(502)) == hour(77 * 24)
 }
 
@@ -31,13 +31,13 @@ test "a field with no sprays is safe at once" {
 }
 
 test "a spray with no label never wears off" {
-  field = [applied(captan_80, hours(0, 0)), applied(none, hours(0, 0))]
+  field = [applied(captan_80(), hours(0, 0)), applied(none, hours(0, 0))]
   expect causes(field, hour(1_000_000)) == [:label_missing]
   expect earliest_safe_time(field, hour(1_000_000)) is none
 }
 
 test "a visit is flagged if it meets any time from a spray's start until it wears off" {
-  field = [applied(captan_80, hours(10, 12))]
+  field = [applied(captan_80(), hours(10, 12))]
   for visit in [hours(2, 11), hours(2, 100), hours(11, 12), hours(50, 58), hours(83, 90)] {
     expect not flags(field, visit).is_empty()
   }
@@ -49,7 +49,7 @@ test "a visit's flags name each spray that exposed it, and none that began once 
   field = [("worn off", -80), ("before", 0), ("during", 12), ("after", 16)].map(
     ((spray, start)) => {
       Application {
-        ..applied(Label { ..captan_80, reentry_hours: 0 }, hours(start, start + 1)),
+        ..applied(Label { ..captan_80(), reentry_hours: 0 }, hours(start, start + 1)),
         spray,
       }
     }
@@ -59,6 +59,6 @@ test "a visit's flags name each spray that exposed it, and none that began once 
 }
 
 test "a spray with no intervals still flags a crew that was there while it went on" {
-  field = [applied(Label { ..captan_80, reentry_hours: 0, preharvest_days: 0 }, hours(10, 10))]
+  field = [applied(Label { ..captan_80(), reentry_hours: 0, preharvest_days: 0 }, hours(10, 10))]
   expect not flags(field, hours(8, 16)).is_empty()
 }

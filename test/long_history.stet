@@ -15,12 +15,12 @@ const year = 8_766h
 
 // "old" has been sprayed for 50 years. "flooded" has more in one season than a request can add up.
 const seasons = 50
-const sprays_a_season = 20
+const sprays_a_season = 100
 const flood = 10_000
 const at_once = 4
 
 data Receipt is Json { spray: Saved, unsafe_dispatches: List<Saved>?, usage: largest.Usage? }
-data Log is Json { items: List<Saved> }
+data Page is Json { items: List<Saved> }
 
 fn add_history(field: Str, count: Int, ends_at: Moment) {
   mix = List.filled_by(most, i => {
@@ -48,7 +48,7 @@ fn fill_store() {
 }
 
 fn check_newest(api: web.Client, field: Str, receipts: [Receipt]) {
-  newest = api.get_json<Log>("/fields/{field}/sprays?limit={receipts.size}").items
+  newest = api.get_json<Page>("/fields/{field}/sprays?limit={receipts.size}").items
   if not receipts.all(receipt => newest.has(receipt.spray)) { panic("a spray is lost") }
 }
 
@@ -67,6 +67,8 @@ fn main() {
   old = api.post_json<Receipt>("/fields/old/sprays", spray)
   if old.unsafe_dispatches != [sent] { panic("the crew wasn't flagged") }
   if old.usage != largest.usage_after(sprays_a_season + 1) { panic("the usage is wrong") }
+  flagged = api.get_json<Page>("/unsafe-dispatches").items
+  if flagged != [sent] { panic("the crew isn't on the farm's list") }
 
   flooded = tasks.map_index(at_once, _ => api.post_json<Receipt>("/fields/flooded/sprays", spray))
   for receipt in flooded {
