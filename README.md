@@ -48,7 +48,7 @@ All but `GET /healthz` need `Authorization: Bearer TOKEN`. Those marked M are fo
 | `POST /label-corrections` | M | `label`, `reason`. Replaces a label's figures, for logged sprays too |
 | `POST /fields` | | `name` |
 | `POST /fields/:id/plan-checks` | | A spray, as above. Answers 200, or 409 with `over_limit` or `cannot_count`, and warns of `dispatches_at_risk` |
-| `POST /fields/:id/sprays` | | A finished spray. Returns the `spray`, the `unsafe_dispatches` that it causes, and the season's `usage` |
+| `POST /fields/:id/sprays` | | A finished spray. Returns the `spray`, the `unsafe_dispatches` that it causes, and the season's `usage`. Either of the last two is `null` if it couldn't be worked out |
 | `POST /fields/:id/sprays/:id/void` | M | `reason`. For a spray that was logged by mistake |
 | `POST /fields/:id/dispatches` | M | `crew`, `starts_at` (now if left out), `ends_at`. Answers 201, or 409 with `not_cleared` |
 | `POST /fields/:id/dispatches/:id/call-off` | M | Records that the crew won't go in, or has just come out |
@@ -66,24 +66,48 @@ concentrations have up to four decimal places, and limits six.
 
 ## What's proved
 
-These take the store's word for how it keeps rows. A voided spray counts in none of them.
+These take the store's word for how it keeps rows, and the library's for dates and for who counts as
+signed in. They're about calls that finish within the limits below. A voided spray holds, flags and
+counts for nothing in them. The numbers are those of the rules in NOTES.md.
 
-- A field is cleared exactly when both intervals have passed for every spray in its log.
-- No route can save a new dispatch for a time at which its field isn't cleared.
-- A refusal has at least one cause, and each is true of a logged spray. Its earliest safe time is
-  safe, and no time between the one asked for and that is. It has none only if a label is missing.
-- Given a field's sprays, a crew's visit is flagged exactly when one of them starts before the crew
-  leaves and hasn't worn off when it goes in. Calling a crew off hides no time before the call.
-- Given the season's sprays, a plan is approved exactly when all can be counted and each ingredient
-  that it adds stays within its limit, summed across products and units with no rounding.
+1. A field is cleared exactly when both intervals have passed for every spray in its log. A crew is
+   then sent, and otherwise gets 409. No route can save a new dispatch for a time at which its field
+   isn't cleared.
+2. A refusal's causes are exactly the intervals still running and the labels missing, for every
+   product of every spray in the log. Once they're all over, the field is safe. Its earliest safe
+   time is safe, and no time between the one asked for and that is. It has none only if a label is
+   missing. Copying those into the reply is only tested.
+3. A plan is approved exactly when it and the field's season can all be counted, and each ingredient
+   that it adds stays within its limit. The total is taken over the stored log: every entry of every
+   mix that ended on that field in the plan's season, once each, across products and units and with
+   no rounding. The figures that are shown beside the verdict are only tested.
+4. Recording a spray fails only if its field is unknown or it ends over an hour in the future, and
+   otherwise stores it whole. Once the store has taken it, no failure in the receipt is passed on as
+   a refusal. No route removes or rewrites a spray, a dispatch, a field or a label's history, but
+   for voiding a spray or calling a crew off, once. That a spray reaches the disk is only tested.
+5. A listed dispatch is flagged exactly when a spray in its own field's log starts before the crew
+   leaves and hasn't worn off when it goes in. Its flags are exactly those sprays' causes. Each
+   dispatch that the farm's list looks at is kept exactly if it's flagged and passes `ends_after`.
+   Given a spray or a plan, the search for crews that it exposes finds all of the field's and no
+   others. Calling a crew off hides no time before the call. That a list's pages reach every
+   dispatch, and that a receipt's search is given the right spray, are only tested.
+6. Every route but `/healthz` asks for a token. Every route that saves asks for a manager's, except
+   those that add a field and log a spray. Matching a token to its holder is only tested.
 
 ## What's only tested, or checked at run time
 
-- **Tested, partly against a plain model:** that the routes read requests and write replies
-  faithfully, that names are matched, that the right sprays are handed to the last two proofs (the
-  right field and season, each counted once), and that flagged dispatches reach the lists.
-- **Tested:** that late, unlabeled and over-limit sprays are recorded, and that an acknowledged one
-  survives crashes, power cuts and disk faults. Also who may call each route, and a spray that races
-  with dispatches.
+- **Tested against a plain model:** that the routes read requests and write replies faithfully, that
+  names are matched, and that pages miss nothing. It compares each hold, flag, verdict and season's
+  usage, through late sprays and labels, voids, call-offs, corrections, new limits and power cuts.
+- **Tested:** that an acknowledged spray survives crashes, power cuts and disk faults, and that one
+  is logged on a field with 10,000 of the largest sprays. Also who may call each route, a token
+  that's revoked during a request, and a spray that races with dispatches.
 - **Checked on every change:** only managers change tokens, limits, labels and dispatches, or void a
-  spray. No spray or dispatch is removed or rewritten, and a corrected label gets a row of history.
+  spray.
+- **Neither:** that a spray may use the store's reserve when memory or the disk is nearly full. A
+  disk that takes no writes at all gives 507, and the spray has to be sent again.
+
+A request that needs a field's whole log has to fit it in 256 MiB. That holds 5,000 sprays of the
+largest size, each of 20 products with 20 ingredients, but not 10,000. Past that, sprays are still
+logged, but the field's clearance and dispatches get an error, so no crew is sent. So does the farm's
+unsafe list when it reaches a dispatch to that field.
