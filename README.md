@@ -81,10 +81,11 @@ counts for nothing in them. The numbers are those of the rules in NOTES.md.
    that it adds stays within its limit. The total is taken over the stored log: every entry of every
    mix that ended on that field in the plan's season, once each, across products and units and with
    no rounding. The figures that are shown beside the verdict are only tested.
-4. Recording a spray fails only if its field is unknown or it ends over an hour in the future, and
-   otherwise stores it whole. Once the store has taken it, no failure in the receipt is passed on as
-   a refusal. No route removes or rewrites a spray, a dispatch, a field or a label's history, but
-   for voiding a spray or calling a crew off, once. That a spray reaches the disk is only tested.
+4. Recording a well-formed spray fails only if its field is unknown or it ends over an hour in the
+   future, and otherwise stores it whole. Once the store has taken it, no failure in the receipt is
+   passed on as a refusal. No route removes or rewrites a spray, a dispatch, a field or a label's
+   history, but for voiding a spray or calling a crew off, once. That a spray reaches the disk is
+   only tested.
 5. A listed dispatch is flagged exactly when a spray in its own field's log starts before the crew
    leaves and hasn't worn off when it goes in. Its flags are exactly those sprays' causes. Each
    dispatch that the farm's list looks at is kept exactly if it's flagged and passes `ends_after`.
@@ -105,7 +106,8 @@ counts for nothing in them. The numbers are those of the rules in NOTES.md.
 - **Checked on every change:** only managers change tokens, limits, labels and dispatches, or void a
   spray.
 - **Neither:** that a spray may use the store's reserve when memory or the disk is nearly full. A
-  disk that takes no writes at all gives 507, and the spray has to be sent again.
+  disk that takes no writes at all gives 507, and the spray has to be sent again. Nor does any test
+  run a receipt into its time limit, though one runs it out of memory.
 
 A request that needs a field's whole log has to fit it in 256 MiB. That holds 5,000 sprays of the
 largest size, each of 20 products with 20 ingredients, but not 10,000. Past that, sprays are still
