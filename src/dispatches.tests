@@ -219,3 +219,36 @@ test "a crew that came out early isn't flagged by a later spray" {
     expect log_captan(north, "03-01T08:30", "03-01T12:00").int_at("unsafe_dispatches.size") == 1
   })
 }
+
+test "a repeated dispatch isn't cleared once a spray holds its field" {
+  with_server(() => {
+    north = set_up_captan()
+    phone = owner().with_header("idempotency-key", "blue")
+    body = crew("03-02T08:00", "03-02T17:00")
+    first = phone.post("{north}/dispatches", body)
+    again = phone.post("{north}/dispatches", body)
+    expect again.status() == 201 and again.body == first.body and again.contains("x-already-done")
+
+    _ = log_captan(north, "03-01T06:00", "03-01T08:00")
+    held = phone.post("{north}/dispatches", body)
+    expect held.status() == 409 and held.contains("x-already-done")
+    expect held.text_at("earliest_safe_at") == at("03-04T08:00")
+    expect held.text_at("dispatch.id") == first.text_at("id")
+    expect held.json_at("dispatch.unsafe") == "true"
+    expect owner().get("{north}/dispatches").int_at("items.size") == 1
+  })
+}
+
+test "a repeated call-off shows the flags of a spray that was logged since" {
+  with_server(() => {
+    north = set_up_captan()
+    path = "{send_crew(north, "03-01T08:00", "03-01T17:00")}/call-off"
+    phone = owner().with_header("idempotency-key", "blue")
+    expect phone.post(path, "").json_at("unsafe") == "false"
+
+    _ = log_captan(north, "03-01T05:00", "03-01T06:00")
+    again = phone.post(path, "")
+    expect again.status() == 200 and again.contains("x-already-done")
+    expect again.json_at("unsafe") == "true"
+  })
+}
