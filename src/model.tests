@@ -4,7 +4,7 @@
 import json { Json }
 import random
 import time
-import server/scenarios { power_loss, start, wait }
+import server/scenarios { Reply, power_loss, start, wait }
 import ./farm { add_field, add_ingredient, owner, portion, read_list, with_settings }
 
 type Chemical = captan | sulfur
@@ -38,13 +38,14 @@ type Hour = Int where -20 <= it <= 50
 type Limit = Int where 0 <= it <= 24
 data Tank { first: Product, second: Product?, rate: Small }
 
-// `void` and `call_off` count back from the latest spray or crew.
+// `void`, `call_off` and `repeat` count back from the latest spray, crew or write.
 type Step =
   | log(Plot, Tank, Hour, Small)
   | plan(Plot, Tank)
   | send(Plot, Hour, Small)
   | void(Small)
   | call_off(Small)
+  | repeat(Small)
   | enter(Label)
   | set_limit(Chemical, Limit)
   | pass(Small)
@@ -67,6 +68,10 @@ data Verdict is Json { approved: Bool, error: Text?, dispatches_at_risk: List<Cr
 data Sprayed { id: Text?, plot: Plot, tank: Tank, start: Int, end: Int, is_void: Bool = false }
 data Sent { id: Text, plot: Plot, start: Int, end: Int, is_called_off: Bool = false }
 
+// A write whose reply tells of safety. `did` has the position of its spray or crew.
+type Deed = logged(Int) | sent(Int) | called_off(Int)
+data Write { key: Text, path: Text, body: Text, hour: Int, did: Deed }
+
 type Model {
   paths: List<Text>,
   now: Int = 0,
@@ -74,6 +79,7 @@ type Model {
   limits: List<Int> = [first_limit, first_limit],
   sprays: List<Sprayed> = [],
   crews: List<Sent> = [],
+  writes: List<Write> = [],  // those that were saved
 }
 
 fn moment(hour: Int) -> Moment {
@@ -183,14 +189,30 @@ fn Sprayed.body(self) -> Text {
   "\{{times},\"products\":[{mix.join(",")}]}"
 }
 
-fn Model.log(edit self, take sprayed: Sprayed) {
-  reply = owner().post("{@paths[sprayed.plot]}/sprays", sprayed.body())
+fn Write.post(self) -> Reply {
+  owner().with_header("idempotency-key", @key).post(@path, @body)
+}
+
+fn Model.write(edit self, path: Str, body: Str, did: Deed) -> Reply {
+  write = Write { key: "write-{@writes.size}", path, body, hour: @now, did }
+  reply = write.post()
+  if reply.status() < 300 { @writes.push(write) }
+  reply
+}
+
+fn Model.compare_receipt(self, reply: Reply, logged: Sprayed) {
   expect reply.status() == 201
   receipt = json.decode<Receipt>(reply.body)
-  logged = Sprayed { ..sprayed, id: receipt.spray.id }
-  @sprays.push(logged)
-  expect receipt.unsafe_dispatches == @exposed_by([logged])
+  expect receipt.spray.id == logged.id
+  expect receipt.unsafe_dispatches == if logged.is_void { [] } else { @exposed_by([logged]) }
   expect receipt.usage == @usage(@season_on(logged.plot, logged.end))
+}
+
+fn Model.log(edit self, take sprayed: Sprayed) {
+  reply = @write("{@paths[sprayed.plot]}/sprays", sprayed.body(), :logged(@sprays.size))
+  logged = Sprayed { ..sprayed, id: reply.text_at("spray.id") }
+  @sprays.push(logged)
+  @compare_receipt(reply, logged)
 }
 
 fn Model.plan(self, planned: Sprayed) {
@@ -215,7 +237,7 @@ fn Model.plan(self, planned: Sprayed) {
 
 fn Model.send(edit self, plot: Plot, from: Int, to: Int) {
   crew = json.object().put("crew", "Blue").put("starts_at", moment(from)).put("ends_at", moment(to))
-  reply = owner().post("{@paths[plot]}/dispatches", crew.finish())
+  reply = @write("{@paths[plot]}/dispatches", crew.finish(), :sent(@crews.size))
   refusal = @refusal(plot, from)
   if refusal.holds.is_empty() {
     expect reply.status() == 201 and reply.json_at("unsafe") == "false"
@@ -237,7 +259,7 @@ fn Model.call_off(edit self, back: Int) {
   if @crews.is_empty() { return }
   at = (-back).floor_mod(@crews.size)
   sent = @crews[at]
-  reply = owner().post("{@paths[sent.plot]}/dispatches/{sent.id}/call-off", "")
+  reply = @write("{@paths[sent.plot]}/dispatches/{sent.id}/call-off", "", :called_off(at))
   if sent.is_called_off or sent.end <= @now {
     expect reply.status() == 409
     return
@@ -246,6 +268,32 @@ fn Model.call_off(edit self, back: Int) {
   // The server's clock is just past the hour, so a crew that's in has been there for some of it.
   @crews[at] = Sent { ..sent, end: max(sent.start, @now + 1), is_called_off: true }
   expect json.decode<CrewSeen>(reply.body) == @seen(@crews[at], @sprays_on(sent.plot))
+}
+
+// A repeat saves nothing, and tells of things as they stand and not as they first did.
+fn Model.repeat(self, back: Int) {
+  recent = @writes.filter(write => @now - write.hour < 24)  // A key lasts for a day.
+  if recent.is_empty() { return }
+  write = recent[(-back).floor_mod(recent.size)]
+  reply = write.post()
+  expect reply.contains("x-already-done")
+  match write.did {
+    :logged(at) => @compare_receipt(reply, @sprays[at])
+    :sent(at) => {
+      sent = @crews[at]
+      (seen, refusal) = (@seen(sent, @sprays_on(sent.plot)), @refusal(sent.plot, sent.start))
+      if refusal.holds.is_empty() {
+        expect reply.status() == 201 and json.decode<CrewSeen>(reply.body) == seen
+      } else {
+        expect reply.status() == 409 and json.decode<Refusal>(reply.body) == refusal
+        expect json.decode<CrewSeen>(reply.json_at("dispatch")) == seen
+      }
+    }
+    :called_off(at) => {
+      expect reply.status() == 200
+      expect json.decode<CrewSeen>(reply.body) == @seen(@crews[at], @sprays_on(@crews[at].plot))
+    }
+  }
 }
 
 // Names are typed in capitals here, and in small letters everywhere else.
@@ -283,6 +331,7 @@ fn Model.run(edit self, step: Step) {
     :send(plot, ahead, length) => @send(plot, @now + ahead, @now + ahead + 3 * length)
     :void(back) => @void(back)
     :call_off(back) => @call_off(back)
+    :repeat(back) => @repeat(back)
     :enter(label) => @enter(label)
     :set_limit(chemical, limit) => {
       body = "\{\"limit_lb_per_acre\":{limit}}"
@@ -344,11 +393,11 @@ test "the server agrees with a plain model" (steps: Steps, knows_brimstone: Bool
 test "the server agrees with a plain model through a busy week" (seed: u32) {
   set_time_limit(5m)
   var rng = random.new(seed), steps = List<Step>()
-  for _ in 0..80 {
+  for _ in 0..100 {
     (plot, small, hour) = (rng.below(2), 1 + rng.below(4), rng.below(71) - 20)
     second = Product.all.get(rng.below(6))
     tank = Tank { first: Product.all[rng.below(3)], second, rate: 1 + rng.below(4) }
-    steps.push(match rng.below(20) {
+    steps.push(match rng.below(25) {
       0..=2 => :log(plot, tank, hour, small)
       3..=5 => :plan(plot, tank)
       6..=11 => :send(plot, hour, small)
@@ -356,6 +405,7 @@ test "the server agrees with a plain model through a busy week" (seed: u32) {
       13 | 14 => :call_off(small)
       15 | 16 => :enter(Label.all[rng.below(Label.all.size)])
       17 => :set_limit(Chemical.all[rng.below(2)], rng.below(25))
+      18..=22 => :repeat(small)
       else => :pass(small)
     })
   }
