@@ -35,6 +35,9 @@
 - A spray is saved before its receipt is worked out. If the receipt's flags or usage would take too
   much time or memory, that part is `null`, which means unknown, and the spray is still logged. A
   repeated request gets the same spray, with its receipt as things stand by then.
+- A repeated dispatch is cleared only if a new one for that time would be. Otherwise it gets 409,
+  with the `dispatch` that its first try saved, which stands until it's called off. A repeated
+  call-off gets its flags as things stand by then.
 - A logged rate whose unit doesn't suit the label, such as gallons of a powder, still holds crews.
   It can't be counted, so no plan is approved for that field and season until it's put right.
 - A spray or a plan counts in the season in which it ends. A plan that ends in the past is refused.

@@ -108,10 +108,18 @@ pub fn made_unsafe_by(state: State, field: Str, applications: [Application]) -> 
   found
 }
 
-data Refusal { error: Text, message: Text, earliest_safe_at: Moment?, holds: List<Hold> }
+// Only the refusal of a repeated request has `dispatch`, which is what its first try saved.
+data Refusal {
+  error: Text,
+  message: Text,
+  earliest_safe_at: Moment?,
+  holds: List<Hold>,
+  dispatch: DispatchView??,
+}
+
 Refusal is Json { writes_null = true }
 
-fn refuse(found: Clearance) -> Response {
+fn refuse(found: Clearance, dispatch: DispatchView?? = none) -> Response {
   message = if found.earliest_safe_at is some(safe) {
     "the field isn't safe to pick until {safe}"
   } else {
@@ -123,6 +131,7 @@ fn refuse(found: Clearance) -> Response {
     message,
     earliest_safe_at: found.earliest_safe_at,
     holds: found.holds,
+    dispatch,
   }
 
   http.json(409, json.encode(refusal))
@@ -133,7 +142,7 @@ data NewDispatch is Json { crew: Name, starts_at: Moment?, ends_at: Moment }
 
 // The check is in the same change as the save, so no spray can be logged between them.
 fn send(caller: Manager, request: Request, field: Str, new: NewDispatch) -> Response {
-  database.write(request, caller, (state, tx) => {
+  saved = database.write(request, caller, (state, tx) => {
     _ = error.found(state.fields.get(field))
     starts_at: Moment = new.starts_at else tx.now
     if new.ends_at <= starts_at {
@@ -143,6 +152,15 @@ fn send(caller: Manager, request: Request, field: Str, new: NewDispatch) -> Resp
     period = Period { starts_at, ends_at: new.ends_at }
     dispatch = Dispatch { crew: new.crew, period, sent_by: tx.user_id, sent_at: tx.now }
     send_if_safe(edit state, field, tx.new_id(), dispatch)
+  })
+
+  if not saved.is_repeat { return saved }
+
+  // The stored response says that the crew is cleared, but a spray may have been logged since.
+  id = json.parse(saved.bytes() else panic("a dispatch has no secret")).at("id").text()
+  database.read(request, state => {
+    dispatch = state.dispatches.get((field, id)) else panic("a dispatch is never removed")
+    confirm_if_safe(state, field, id, dispatch)
   })
 }
 
@@ -161,9 +179,24 @@ fn send_if_safe(edit state: State, field: Str, id: Str, dispatch: Dispatch) -> R
   http.json_of(201, view(field, id, dispatch, state.applications_on(field)))
 }
 
-// This records that the crew won't go in, or has just come out.
+// Answers a repeated request, whose dispatch is saved already.
+fn confirm_if_safe(state: State, field: Str, id: Str, dispatch: Dispatch) -> Response {
+  claim result.status
+    == if clearance.is_safe(state, field, dispatch.period.starts_at) { 201 } else { 409 }
+
+  shown = view(field, id, dispatch, state.applications_on(field))
+  found = clearance.of_field(state, field, dispatch.period.starts_at)
+  if not found.cleared {
+    return refuse(found, some(shown)).header("x-already-done", "1")
+  }
+
+  http.json_of(201, shown).as_repeat()
+}
+
+// This records that the crew won't go in, or has just come out. Its flags are read after the
+// change, so that a repeat gets them as they stand.
 fn call_off(caller: Manager, request: Request, field: Str, id: Str) -> Response {
-  database.write(request, caller, (state, tx) => {
+  saved = database.write(request, caller, (state, tx) => {
     var dispatch = error.found(state.dispatches.get((field, id)))
     if dispatch.called_off is not none or dispatch.period.ends_at <= tx.now {
       fail error.conflict("that dispatch is over already", code: "already_over")
@@ -171,8 +204,15 @@ fn call_off(caller: Manager, request: Request, field: Str, id: Str) -> Response 
 
     dispatch.called_off = CallOff { by: tx.user_id, at: tx.now }
     state.dispatches.put((field, id), dispatch)
+    http.empty(204)
+  })
+
+  response = database.read(request, state => {
+    dispatch = state.dispatches.get((field, id)) else panic("a dispatch is never removed")
     http.json_of(200, view(field, id, dispatch, state.applications_on(field)))
   })
+
+  if saved.is_repeat { response.as_repeat() } else { response }
 }
 
 // Whether a spray in the field's log has made the dispatch unsafe. Nothing here depends on which of
