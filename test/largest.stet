@@ -31,22 +31,25 @@ pub data Use { used_lb_per_acre: F64, over_limit: Bool }
 pub data Usage { ingredients: List<Use> }
 pub Usage is Json
 
-pub fn start() -> exec.Child {
+// With no `memory`, it may use all of the machine's.
+pub fn start(memory: Str? = none) -> exec.Child {
   program = settings.program("PROGRAM") else panic("PROGRAM isn't set")
-  options = exec.Start {
-    output: :pipe,
-    overrides: exec.any_environment(),
-    env: [exec.Variable { name: "OWNER_TOKEN", value: token }],
+  var env: List<exec.Variable> = [exec.Variable { name: "OWNER_TOKEN", value: token }]
+  if memory is some(limit) {
+    env.push(exec.Variable { name: "STET_MEMORY", value: limit })
   }
 
+  options = exec.Start { output: :pipe, overrides: exec.any_environment(), env }
   :started(server) = exec.start(program, options) else panic("the server didn't start")
   if Exec.stream(server, :output)?.next() is none { panic("the server didn't start") }
   server
 }
 
-pub fn client() -> web.Client {
+pub fn client() -> web.Client { client_with(token) }
+
+pub fn client_with(bearer: Str) -> web.Client {
   url = settings.url("URL") else panic("URL isn't set")
-  web.Client { site: web.site(url), auth: web.bearer_from_secret(Text(token), url) }
+  web.Client { site: web.site(url), auth: web.bearer_from_secret(Text(bearer), url) }
 }
 
 pub fn long_name(kind: Str, number: Int) -> Text { "{kind} {number} ".pad_end(200, 'x') }
