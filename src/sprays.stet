@@ -48,7 +48,10 @@ fn view(id: Str, spray: Spray) -> SprayView {
 // A part that couldn't be worked out is null, so that it can't be taken for an empty list.
 data Receipt is Json { spray: SprayView, unsafe_dispatches: RawJson, usage: RawJson }
 
-fn null() -> RawJson { json.encode_raw<Int?>(none) }
+// A repeated request doesn't run the change again, so only this response says which spray it was.
+// It has nothing more, since the store keeps only short responses when memory is short.
+data Saved is Json { spray: SprayId }
+data SprayId { id: Text }
 
 // The change that saves the spray reads nothing of the field's history. The receipt comes after it,
 // so no failure or limit there can keep a spray out of the log.
@@ -63,11 +66,10 @@ fn log(caller: Worker, request: Request, field: Str, given: SprayJson) -> Respon
     spray = Spray { period, mix: given.mix(), logged_by: tx.user_id, logged_at: tx.now }
     record(edit state, field, id, spray)
     tx.allow_when_full()
-    Created(Receipt { spray: view(id, spray), unsafe_dispatches: null(), usage: null() }).respond()
+    Created(Saved { spray: SprayId { id } }).respond()
   })
 
-  id = spray_id_in(saved) else return saved
-  response = Created(receipt_for(request, field, id)).respond()
+  response = Created(receipt_for(request, field, spray_id_in(saved))).respond()
   if saved.is_repeat { response.as_repeat() } else { response }
 }
 
@@ -88,10 +90,10 @@ fn record(edit state: State, field: Str, id: Str, spray: Spray) {
   state.sprays.insert((field, id), spray)
 }
 
-// A repeated request doesn't run the change again, so only its response says which spray it was.
-fn spray_id_in(saved: Response) -> Text? {
-  receipt = json.parse(try saved.bytes()) catch _ { return none }
-  receipt.at("spray").at("id").as_text()
+fn spray_id_in(response: Response) -> Text {
+  body = response.bytes() else panic("a spray's response has no secret")
+  saved = json.decode<Saved>(body) catch _ { panic("the change responds with a Saved") }
+  saved.spray.id
 }
 
 fn receipt_for(request: Request, field: Str, id: Str) -> Receipt {
@@ -116,7 +118,7 @@ const part_limits = tasks.Limits { cpu: :total(2s), memory: 128 << 20 }
 fn read_or_null(request: Request, part: pure fn(State) -> RawJson) -> RawJson {
   tasks.isolated(limits: part_limits, () => database.read(request, part)) catch e {
     Log.line("a spray is logged, but part of its receipt is left out: {e}")
-    null()
+    json.encode_raw<Int?>(none)
   }
 }
 
