@@ -19,11 +19,11 @@ fn post(api: web.Client, path: Url, body: Str, headers: [(Str, Str)] = []) -> we
 
 // Logs the largest sprays until one is refused for lack of room. Some are repeated on the way,
 // since the store keeps only short responses once memory is half full.
-fn fill(api: web.Client, fields: [Text]) {
+fn fill(api: web.Client, fields: [Text], round: Int) {
   spray = largest.spray(at)
   for i in 0..50_000 {
     path: Url = "/fields/{fields[i % fields.size]}/sprays"
-    key = "spray-{i}"
+    key = "spray-{round}-{i}"
     first = post(api, path, spray, [("idempotency-key", key)])
     if first.status == 507 { return }
     if first.status != 201 { panic("a spray got {first.status}") }
@@ -33,6 +33,19 @@ fn fill(api: web.Client, fields: [Text]) {
   }
 
   panic("memory never ran short")
+}
+
+const small_spray = """
+  \{"starts_at":"2020-05-01T06:00:00Z","ends_at":"2020-05-01T08:00:00Z",
+  "products":[\{"name":"Captan 80","rate_per_acre":5,"unit":"lb"}]}
+  """
+
+// All that it takes to log a spray has to fit in the store's reserve.
+fn log_on_new_field(api: web.Client, name: Str) {
+  added = post(api, "/fields", json.object().put("name", name).finish())
+  if added.status != 201 { panic("a new field got {added.status}") }
+  logged = post(api, "/fields/{added.parse_json<Saved>().id}/sprays", small_spray)
+  if logged.status != 201 { panic("a small spray got {logged.status}") }
 }
 
 fn main() {
@@ -45,6 +58,12 @@ fn main() {
     al.post_json<Saved>("/fields", json.object().put("name", "Field {i}").finish()).id
   })
 
-  fill(al, fields)
+  // Memory that's freed may make a little room, so one round could pass by luck.
+  for round in 0..10 {
+    fill(al, fields, round)
+    log_on_new_field(al, "New {round}")
+  }
+
+  _ = owner.request("/people/{hired.id}/token", web.Request { method: "DELETE" })
   if exec.stop(server, :term, 10s) is not :exited(0) { panic("the server didn't stop cleanly") }
 }
