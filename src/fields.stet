@@ -26,6 +26,7 @@ fn add(caller: Worker, request: Request, new: NewField) -> Response {
     }
 
     state.fields.insert(id, field)
+    tx.allow_when_full()
     Created(FieldView { id, name: new.name }).respond()
   })
 }
