@@ -13,14 +13,15 @@ import ./largest { Crew, Saved, Use, most }
 const at = Moment.from_seconds(1_590_000_000)  // in May 2020
 const year = 8_766h
 
-// "old" has been sprayed for 50 years. "flooded" has more in one season than a request can add up.
+// "old" has been sprayed for 50 years. "flooded" has more in one season than a request can hold.
 const seasons = 50
 const sprays_a_season = 100
-const flood = 10_000
+const flood = 30_000
 const at_once = 4
 
 data Receipt is Json { spray: Saved, unsafe_dispatches: List<Saved>?, usage: largest.Usage? }
-data Page is Json { items: List<Saved> }
+data Page is Json { items: List<Saved>, next: Text? }
+data Clearance is Json { cleared: Bool }
 
 fn add_history(field: Str, count: Int, ends_at: Moment) {
   mix = List.filled_by(most, i => {
@@ -52,6 +53,18 @@ fn check_newest(api: web.Client, field: Str, receipts: [Receipt]) {
   if not receipts.all(receipt => newest.has(receipt.spray)) { panic("a spray is lost") }
 }
 
+fn void_all(api: web.Client, field: Str) {
+  var from = ""
+  loop {
+    page = api.get_json<Page>("/fields/{field}/sprays?limit=200&from={from}")
+    _ = tasks.map(page.items, spray => {
+      api.post_json<Saved>("/fields/{field}/sprays/{spray.id}/void", `{"reason":"a flood"}`)
+    })
+
+    from = page.next else return
+  }
+}
+
 fn main() {
   fill_store()
   var server = largest.start()
@@ -80,5 +93,10 @@ fn main() {
   server = largest.start()
   check_newest(api, "old", [old])
   check_newest(api, "flooded", flooded)
+
+  void_all(api, "flooded")
+  if not api.get_json<Clearance>("/fields/flooded/clearance").cleared { panic("it's still held") }
+  _ = api.post_json<Saved>("/fields/flooded/dispatches", json.encode(crew))
+  if api.get_json<Page>("/unsafe-dispatches").items != [sent] { panic("the farm's list is wrong") }
   if exec.stop(server, :term, 10s) is not :exited(0) { panic("the server didn't stop cleanly") }
 }
