@@ -1,7 +1,11 @@
 // These tests break each rule in `State.rules` on purpose. The routes never do, so nothing else
 // would notice if a rule were weakened or removed.
+import tasks
+import ./clearance
 import ./labels { Active }
 import ./samples { captan_80, five_pounds, hour, hours }
+import ./seasons { Calendar }
+import ./usage
 
 const al = Person { name: "Al", role: :applicator, token_hash: "hash" }
 const captan = Ingredient { name: "Captan", limit: 32 }
@@ -129,4 +133,25 @@ test "a call-off can't be undone, or moved" {
 test "a crew is sent only once every spray has worn off" {
   expect is_allowed(:manager, state => state.dispatches.insert(("north", "2"), crew_at(73)))
   expect not is_allowed(:manager, state => state.dispatches.insert(("north", "2"), crew_at(72)))
+}
+
+// This one isn't about `State.rules`. Nothing is ever deleted, so voiding is the only way back from
+// a log that has outgrown a request.
+test "voided sprays take none of a reader's memory" {
+  plain = sample_farm()
+  var flooded = copy plain
+  for i in 0..5_000 {
+    flooded.sprays.insert(("north", "void {i}"), Spray { ..spray, voided: correction })
+  }
+
+  expect tasks.isolated(limits: tasks.Limits { memory: 256 << 10 }, () => answers(flooded))
+    == answers(plain)
+}
+
+fn answers(state: State) -> (List<Application>, clearance.Clearance, usage.Usage) {
+  (
+    state.applications_on("north"),
+    clearance.of_field(state, "north", hour(2)),
+    usage.of_field(state, "north", Calendar { first_month: 1 }, 1970),
+  )
 }
