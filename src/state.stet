@@ -57,6 +57,15 @@ pub data Spray {
   voided: Correction? = none,
 }
 
+// Voided sprays aren't in this, so they cost nothing when a field's log is read.
+pub data SprayIndexes { field: store.Index<Text> }
+
+pub SprayIndexes is store.Indexes<(Text, Text), Spray> {
+  fn add_keys(edit self, key: (Text, Text), spray: Spray) {
+    if spray.voided is none { @field.add(key.0) }
+  }
+}
+
 pub data CallOff { by: Text, at: Moment }
 pub CallOff is Json
 
@@ -95,7 +104,7 @@ pub type State {
   pub old_labels: store.Table<(Text, Text), OldLabel> = store.Table(),
 
   // These two are keyed by field and id.
-  pub sprays: store.Table<(Text, Text), Spray> = store.Table(),
+  pub sprays: store.Table<(Text, Text), Spray, store.InMemory, SprayIndexes> = store.Table(),
   pub dispatches: store.Table<(Text, Text), Dispatch> = store.Table(),
 }
 
@@ -117,13 +126,17 @@ pub spec fn State.has_logged(self, field: Str, application: Application) -> Bool
     and application.label == @labels.row(application.portion.product)
 }
 
-// Returns the field's log: each of its sprays once, under its key.
-pub fn State.sprays_on(self, field: Str) -> List<((Text, Text), Spray)> {
-  claim identical(result, @sprays.entries().filter(row => row.0.0 == field))
+pub spec fn stands_on(row: ((Text, Text), Spray), field: Str) -> Bool {
+  row.0.0 == field and row.1.voided is none
+}
 
-  rows = @sprays.all().under(field).to_list()
+// Returns the field's log: each of its unvoided sprays once, under its key.
+pub fn State.sprays_on(self, field: Str) -> List<((Text, Text), Spray)> {
+  claim identical(result, @sprays.entries().filter(row => stands_on(row, field)))
+
+  rows = @sprays.all_with_key(it => it.field, field).to_list()
   spec all = @sprays.entries()
-  spec own = all.filter(row => row.0.0 == field)
+  spec own = all.filter(row => stands_on(row, field))
   prove every row in rows { own.has(row) }
   prove every row in own { rows.has(row) }
   prove all.strictly_sorted((a, b) => a.0 < b.0)
@@ -152,7 +165,7 @@ pub fn State.applications_on(self, field: Str) -> List<Application> {
   // Totals also need each to be there the right number of times.
   claim identical(
     result,
-    @sprays.entries().filter(row => row.0.0 == field).flat_map(row => @in_row(row)),
+    @sprays.entries().filter(row => stands_on(row, field)).flat_map(row => @in_row(row)),
   )
 
   rows = @sprays_on(field)

@@ -9,7 +9,7 @@ import ./access { Worker }
 import ./amounts { Pounds, Specks }
 import ./applications { Application }
 import ./seasons { Calendar }
-import ./state { database, Ingredient, Spray, State }
+import ./state { database, Ingredient, Spray, State, stands_on }
 import ./totals { total_of }
 
 pub fn add_routes(edit router: http.Router<Text>) { router.read("GET /fields/:field/usage", show) }
@@ -21,8 +21,7 @@ pub spec fn counts(
   calendar: Calendar,
   season: Int,
 ) -> Bool {
-  ((sprayed, _), spray) = row
-  sprayed == field and spray.voided is none and calendar.is_in(season, spray.period.ends_at)
+  stands_on(row, field) and calendar.is_in(season, row.1.period.ends_at)
 }
 
 // How much of an ingredient the field has had in a season, as a sum over the whole stored log.
@@ -60,7 +59,9 @@ pub fn in_season(state: State, field: Str, calendar: Calendar, season: Int) -> L
   spec all = state.sprays.entries()
   prove identical(
     rows,
-    all.filter(row => row.0.0 == field).filter(row => calendar.is_in(season, row.1.period.ends_at)),
+    all
+      .filter(row => stands_on(row, field))
+      .filter(row => calendar.is_in(season, row.1.period.ends_at)),
   )
   prove every row in rows {
     row.0.0 == field
