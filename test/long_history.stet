@@ -13,7 +13,7 @@ import ./largest { Crew, Saved, Use, most }
 const at = Moment.from_seconds(1_590_000_000)  // in May 2020
 const year = 8_766h
 
-// "old" has been sprayed for 50 years. "flooded" has more in one season than a request can hold.
+// The field "old" has been sprayed for 50 years. The flooded one has more than a request can hold.
 const seasons = 50
 const sprays_a_season = 100
 const flood = 30_000
@@ -39,11 +39,11 @@ fn add_history(field: Str, count: Int, ends_at: Moment) {
   })
 }
 
-fn fill_store() {
+fn fill_store(flooded: Str) {
   with saved_state.Store = database.open() {
     database.upkeep().run(() => {
       for ago in 0..seasons { add_history("old", sprays_a_season, at - ago * year) }
-      for _ in 0..flood / 1_000 { add_history("flooded", 1_000, at) }
+      for _ in 0..flood / 1_000 { add_history(flooded, 1_000, at) }
     })
   }
 }
@@ -66,10 +66,15 @@ fn void_all(api: web.Client, field: Str) {
 }
 
 fn main() {
-  fill_store()
   var server = largest.start()
   api = largest.client()
   largest.enter_labels(api)
+  flooded = api.post_json<Saved>("/fields", `{"name":"Flooded"}`).id
+  tomorrow = Crew { crew: "Red", starts_at: Clock.now() + 24h, ends_at: Clock.now() + 32h }
+  due = api.post_json<Saved>("/fields/{flooded}/dispatches", json.encode(tomorrow))
+  _ = exec.stop(server, :term, 10s)
+  fill_store(flooded)
+  server = largest.start()
 
   // The history has worn off by then, but a spray that's logged 100 days later won't have.
   later = at + 10 * year + 24h
@@ -80,11 +85,16 @@ fn main() {
   old = api.post_json<Receipt>("/fields/old/sprays", spray)
   if old.unsafe_dispatches != [sent] { panic("the crew wasn't flagged") }
   if old.usage != largest.usage_after(sprays_a_season + 1) { panic("the usage is wrong") }
-  flagged = api.get_json<Page>("/unsafe-dispatches").items
-  if flagged != [sent] { panic("the crew isn't on the farm's list") }
 
-  flooded = tasks.map_index(at_once, _ => api.post_json<Receipt>("/fields/flooded/sprays", spray))
-  for receipt in flooded {
+  // The crew's flags can't be worked out, but it's called off all the same.
+  call_off: Url = "/fields/{flooded}/dispatches/{due.id}/call-off"
+  statuses =
+    List.filled_by(2, _ => api.send(call_off, web.Request { method: "POST" }).status() else 0)
+  if statuses != [500, 409] { panic("the crew wasn't called off") }
+
+  receipts =
+    tasks.map_index(at_once, _ => api.post_json<Receipt>("/fields/{flooded}/sprays", spray))
+  for receipt in receipts {
     if receipt.unsafe_dispatches != [] { panic("the flags were given up with the usage") }
     if receipt.usage is not none { panic("this no longer tests a receipt that can't be made") }
   }
@@ -92,11 +102,13 @@ fn main() {
   _ = exec.stop(server, :kill, 0s)
   server = largest.start()
   check_newest(api, "old", [old])
-  check_newest(api, "flooded", flooded)
+  check_newest(api, flooded, receipts)
 
-  void_all(api, "flooded")
-  if not api.get_json<Clearance>("/fields/flooded/clearance").cleared { panic("it's still held") }
-  _ = api.post_json<Saved>("/fields/flooded/dispatches", json.encode(crew))
-  if api.get_json<Page>("/unsafe-dispatches").items != [sent] { panic("the farm's list is wrong") }
+  void_all(api, flooded)
+  if not api.get_json<Clearance>("/fields/{flooded}/clearance").cleared { panic("it's still held") }
+  _ = api.post_json<Saved>("/fields/{flooded}/dispatches", json.encode(crew))
+  flagged = api.get_json<Page>("/unsafe-dispatches").items
+  if flagged != [sent] { panic("the crew isn't on the farm's list") }
+
   if exec.stop(server, :term, 10s) is not :exited(0) { panic("the server didn't stop cleanly") }
 }

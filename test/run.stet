@@ -1,13 +1,25 @@
 // Runs the built server on real sockets and files, with the largest labels and mixes that it takes.
 import exec
 import json { Json }
+import web
 import ./largest { Crew, Saved, Usage, long_name }
 
 const sprays = 200
 const crews = 100
 
 data Receipt is Json { spray: Saved, unsafe_dispatches: List<Saved> }
+data Page is Json { items: List<Saved>, next: Text? }
 data Clearance is Json { cleared: Bool, earliest_safe_at: Moment? }
+
+// These crews have so many flags that each page ends well short of its limit.
+fn list_unsafe(api: web.Client) -> List<Saved> {
+  var listed = List<Saved>(), from = ""
+  loop {
+    page = api.get_json<Page>("/unsafe-dispatches?from={from}")
+    listed.extend(page.items)
+    from = page.next else return listed
+  }
+}
 
 fn main() {
   var server = largest.start()
@@ -16,10 +28,10 @@ fn main() {
   field = api.post_json<Saved>("/fields", `{"name":"North"}`).id
 
   at = Moment.from_seconds(1_590_000_000)  // in May 2020
-  for i in 0..crews {
+  sent = List.filled_by(crews, i => {
     crew = Crew { crew: long_name("crew", i), starts_at: at + i * 1h, ends_at: at + (i + 1) * 1h }
-    _ = api.post_json<Saved>("/fields/{field}/dispatches", json.encode(crew))
-  }
+    api.post_json<Saved>("/fields/{field}/dispatches", json.encode(crew))
+  })
 
   spray = largest.spray(at)
   for _ in 0..sprays {
@@ -38,6 +50,6 @@ fn main() {
     panic("the field isn't held")
   }
 
-  _ = api.get_json<json.RawJson>("/unsafe-dispatches")
+  if list_unsafe(api) != sent.reversed() { panic("the farm's list missed a crew") }
   if exec.stop(server, :term, 10s) is not :exited(0) { panic("the server didn't stop cleanly") }
 }
