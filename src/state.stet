@@ -86,6 +86,9 @@ pub fn Dispatch.visit(self) -> Period? {
         and not (@called_off is some(off) and off.at <= instant))
   }
 
+  // A crew that never went in has no visit, not even an empty one, which a spray could flag.
+  claim (result is none) == (@called_off is some(early) and early.at <= @period.starts_at)
+
   off = @called_off else return @period
   if off.at <= @period.starts_at { return none }
   Period { ..@period, ends_at: min(@period.ends_at, off.at) }
@@ -261,6 +264,17 @@ pub State is saved_state.Stored {
     )
     proved require kept_fields
 
+    // A spray that's filed under any other key would hold no crew.
+    fields_are_known = sprays.all_changes(before.sprays, ((field, _), earlier, _) => {
+      earlier is not none or fields.has(field)
+    })
+      and dispatches.all_changes(before.dispatches, ((field, _), earlier, _) => {
+        earlier is not none or fields.has(field)
+      })
+
+    kept_fields_are_known = tx.keeps_rule("a spray or a crew is on a known field", fields_are_known)
+    proved require kept_fields_are_known
+
     figures_stay = ingredients.all_changes(before.ingredients, (_, _, new) => new is not none)
       and labels.all_changes(before.labels, (_, _, new) => new is not none)
     kept_figures = tx.keeps_rule("nobody removes a limit or a label", figures_stay)
@@ -280,9 +294,13 @@ pub State is saved_state.Stored {
       earlier is none or old_labels.count_under(key) > before.old_labels.count_under(key)
     })
 
+    history_is_true = old_labels.all_changes(before.old_labels, ((key, _), _, new) => {
+      new?.label == before.labels.get(key)
+    })
+
     kept_history = tx.keeps_rule(
       "a corrected label's old figures are kept",
-      has_history and old_labels.all_old_rows(before.old_labels, _ => false),
+      has_history and history_is_true and old_labels.all_old_rows(before.old_labels, _ => false),
     )
     proved require kept_history
 
@@ -298,7 +316,7 @@ pub State is saved_state.Stored {
 
     dispatches_are_kept = dispatches.all_changes(before.dispatches, (_, earlier, new) => {
       match (earlier, new) {
-        (none, _) => true
+        (none, some(dispatch)) => dispatch.called_off is none
         (some(sent), some(dispatch)) =>
           sent == Dispatch { ..dispatch, called_off: none } and dispatch.called_off?.at == tx.now
         (_, none) => false

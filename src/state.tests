@@ -76,10 +76,12 @@ test "a corrected label's old figures are kept" {
   shortened = Label { ..captan_80(), preharvest_days: 0 }
   expect not is_allowed(:manager, state => state.labels.put("captan 80", shortened))
   expect not is_allowed(:manager, state => state.old_labels.remove(("captan 80", "1")))
-  expect is_allowed(:manager, state => {
-    state.labels.put("captan 80", shortened)
-    state.old_labels.insert(("captan 80", "2"), old_label())
-  })
+  for kept in [captan_80(), shortened] {
+    expect is_allowed(:manager, state => {
+      state.labels.put("captan 80", shortened)
+      state.old_labels.insert(("captan 80", "2"), OldLabel { label: kept, correction })
+    }) == (kept == captan_80())
+  }
 }
 
 test "a logged spray is kept as it is, unless a manager voids it" {
@@ -128,6 +130,18 @@ test "only a manager sends a crew or calls it off, and its dispatch is kept" {
 test "a call-off can't be undone, or moved" {
   dispatch = each(crew_at(100), called_off_at(0))
   expect not is_allowed(:manager, state => state.dispatches.put(("north", "off"), dispatch))
+}
+
+test "a dispatch isn't saved as called off already, which would hide its crew from every flag" {
+  expect not is_allowed(
+    :manager,
+    state => state.dispatches.insert(("north", "2"), called_off_at(0)),
+  )
+}
+
+test "a spray or a crew is on a known field" {
+  expect not is_allowed(:manager, state => state.sprays.insert(("North", "2"), spray))
+  expect not is_allowed(:manager, state => state.dispatches.insert(("North", "2"), crew_at(100)))
 }
 
 test "a crew is sent only once every spray has worn off" {
