@@ -58,7 +58,7 @@ data SprayId { id: Text }
 fn log(caller: Worker, request: Request, field: Str, given: SprayJson) -> Response {
   // There's no receipt without the write, and no failure after it is passed on as a refusal.
   claim if succeeds { saved_state.Database<State>.write returned _ }
-  claim if saved_state.Database<State>.write returned _ { succeeds }
+  claim if saved_state.Database<State>.write returned _ { succeeds and result.status == 201 }
 
   period = given.period()
   saved = database.write(request, caller, (state, tx) => {
