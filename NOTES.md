@@ -14,6 +14,20 @@
 - **Does a change to a label reach sprays that are already logged?** Yes, whether it lengthens a
   wait or shortens it, since it's taken to correct a misreading. It needs a manager and a reason,
   and the old figures are kept. If the maker really has changed the label, enter a new product.
+- **Should a field's log have a cap?** It has none, since a spray is always recorded. So anyone with
+  a token can log some 10,000 huge sprays on one field, which stops that field's answers and the
+  farm's unsafe list until a manager voids them. A cap would stop that, but could refuse a real one.
+- **Should applicators be able to add fields?** They can, so that a missing one never blocks a log.
+  But "North  Block", with two spaces, is then a field apart from "North Block", and a spray that's
+  logged on one holds no crew on the other. The alternative is that only managers add them.
+- **Should a spray that's under way hold crews?** It doesn't, since the brief logs finished ones, so
+  a crew can be cleared while the sprayer is in the field, and is flagged afterwards. Holding it
+  would need applicators to log a start as well.
+- **Should the tokens that a manager issued end with their own?** They don't, and the list of people
+  doesn't say who issued each. So check that list when a manager leaves.
+- **Should the season's first month be stored?** It's a setting, so a restart that leaves it out
+  goes back to January, regroups the log, and may approve a plan that's over the real season's
+  limit. If it were stored, changing it would need a route.
 
 ## Rules that must always hold
 1. No crew is cleared for a field until the reentry and preharvest intervals of every spray on it

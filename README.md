@@ -58,7 +58,8 @@ All but `GET /healthz` need `Authorization: Bearer TOKEN`. Those marked M are fo
 
 `GET` also lists `/people`, `/ingredients`, `/products`, `/label-corrections`, `/fields`, and a
 field's `sprays` and `dispatches`. A list has `items` and `next`, and takes `?limit=` (up to 200) and
-`?from=NEXT`. Send a write with an `Idempotency-Key` header to make retrying it safe for a day.
+`?from=NEXT`. A page of large items may end short of its limit, so read on until `next` is `null`.
+Send a write with an `Idempotency-Key` header to make retrying it safe for a day.
 
 Times are RFC 3339. A dry product's `concentration_unit` is `percent`, and its rates are in `lb` or
 `oz`. A liquid's is `lb_per_gal`, and its rates are in US `gal`, `qt`, `pt` or `fl_oz`. Rates and
@@ -72,7 +73,8 @@ counts for nothing in them. The numbers are those of the rules in NOTES.md.
 
 1. A field is cleared exactly when both intervals have passed for every spray in its log. A crew is
    then sent, and otherwise gets 409. No route can save a new dispatch for a time at which its field
-   isn't cleared.
+   isn't cleared. A dispatch that's saved already is confirmed exactly when its field is still
+   cleared. That a repeated request is answered that way is only tested.
 2. A refusal's causes are exactly the intervals still running and the labels missing, for every
    product of every spray in the log. Once they're all over, the field is safe. Its earliest safe
    time is safe, and no time between the one asked for and that is. It has none only if a label is
@@ -82,34 +84,41 @@ counts for nothing in them. The numbers are those of the rules in NOTES.md.
    mix that ended on that field in the plan's season, once each, across products and units and with
    no rounding. The figures that are shown beside the verdict are only tested.
 4. Recording a well-formed spray fails only if its field is unknown or it ends over an hour in the
-   future, and otherwise stores it whole. Once the store has taken it, no failure in the receipt is
-   passed on as a refusal. No route removes or rewrites a spray, a dispatch, a field or a label's
-   history, but for voiding a spray or calling a crew off, once. That a spray reaches the disk is
-   only tested.
+   future, and otherwise stores it whole. Once the store has taken it, the answer is 201, whatever
+   fails in the receipt. No route removes or rewrites a spray, a dispatch, a field or a label's
+   history, but for voiding a spray or calling a crew off, once. None saves a spray or a dispatch on
+   an unknown field, or corrects a label without keeping its old figures. That the route records
+   the spray that it was sent, refuses it for nothing else, and gets it to the disk is only tested.
 5. A listed dispatch is flagged exactly when a spray in its own field's log starts before the crew
    leaves and hasn't worn off when it goes in. Its flags are exactly those sprays' causes. Each
    dispatch that the farm's list looks at is kept exactly if it's flagged and passes `ends_after`.
    Given a spray or a plan, the search for crews that it exposes finds all of the field's and no
-   others. Calling a crew off hides no time before the call. That a list's pages reach every
-   dispatch, and that a receipt's search is given the right spray, are only tested.
-6. Every route but `/healthz` asks for a token. Every route that saves asks for a manager's, except
-   those that add a field and log a spray. Matching a token to its holder is only tested.
+   others. Calling a crew off hides no time before the call, and one that never went in isn't
+   flagged. That a list's pages reach every dispatch, and that a receipt's search is given the right
+   spray, are only tested.
+6. Every route but `/healthz` asks for a token. Every route that saves is for staff only, except
+   those that add a field and log a spray. That staff means managers, and matching a token to its
+   holder, are only tested.
 
 ## What's only tested, or checked at run time
 
 - **Tested against a plain model:** that the routes read requests and write replies faithfully, that
   names are matched, and that pages miss nothing. It compares each hold, flag, verdict and season's
-  usage, through late sprays and labels, voids, call-offs, corrections, new limits and power cuts.
+  usage, through late sprays and labels, voids, call-offs, corrections, new limits, repeated
+  requests and power cuts.
 - **Tested:** that an acknowledged spray survives crashes, power cuts and disk faults, and that one
-  is logged on a field with 10,000 of the largest sprays. Also who may call each route, a token
-  that's revoked during a request, and a spray that races with dispatches.
+  is logged on a field with 30,000 of the largest sprays. That a small spray and its new field are
+  saved when memory is nearly full, though a very large mix then gets 507. Also who may call each
+  route, a token that's revoked during a request, and a spray that races with dispatches.
 - **Checked on every change:** only managers change tokens, limits, labels and dispatches, or void a
   spray.
-- **Neither:** that a spray may use the store's reserve when memory or the disk is nearly full. A
+- **Neither:** that a spray may use the store's reserve when the disk is nearly full. A
   disk that takes no writes at all gives 507, and the spray has to be sent again. Nor does any test
   run a receipt into its time limit, though one runs it out of memory.
 
 A request that needs a field's whole log has to fit it in 256 MiB. That holds 5,000 sprays of the
 largest size, each of 20 products with 20 ingredients, but not 10,000. Past that, sprays are still
-logged, but the field's clearance and dispatches get an error, so no crew is sent. So does the farm's
-unsafe list when it reaches a dispatch to that field.
+logged, but the field's clearance and dispatches get an error, so no crew is sent. So does the
+farm's unsafe list when it reaches a dispatch to that field, though each other field's own list
+still works. A call-off there is saved, and answered with 500. Voided sprays take no room, so
+voiding the excess puts all of that right.
