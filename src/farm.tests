@@ -1,19 +1,23 @@
 // Helpers for the scenes, which run the real server on a simulated network, disk and clock. Each
 // scene starts on 2027-03-01, just after 09:00 UTC.
 import json { Json }
-import server/scenarios { Reply, TestClient, as_user }
+import server/scenarios { Reply, TestClient, as_user, day, move_clock }
 import ./main
 
 const owner_token = "the-owner's-long-token"
 
 pub fn with_server(scene: fn()) { with_settings([], scene) }
 
-pub fn with_settings(more: [Str], scene: fn()) {
+pub fn with_settings(more: [Str], scene: fn()) { with_files(more, [], scene) }
+
+pub fn with_files(more: [Str], files: [(Str, [u8])], scene: fn()) {
   token = "OWNER_TOKEN={owner_token}"
   var settings: List<Str> = [token]
   settings.extend(more)
-  scenarios.run(main.main, settings: settings, scene)
+  scenarios.run(main.main, settings: settings, files: files, scene)
 }
+
+pub fn go_back_to_january_6() { move_clock(-54 * day) }
 
 pub fn owner() -> TestClient {
   as_user("owner").with_header("authorization", "Bearer {owner_token}")

@@ -1,0 +1,60 @@
+// Scenes on a store that an earlier build wrote. That build took names that only look different,
+// and didn't keep the season's first month. Don't write the files again with a later one.
+import json { Json }
+import server/scenarios
+import ./farm {
+  at, captan_label, go_back_to_january_6, log_captan, owner, portion, read_list, spray, with_files,
+}
+
+with scenarios
+
+const store_files = embed "../test/old_data/"  // The journal's trailing zeros are cut off.
+
+fn with_old_data(scene: fn()) {
+  named = store_files.map(((name, bytes)) => ("data/{name}", bytes))
+  with_files([], named.map(((path, bytes)) => (path[..], bytes)), () => {
+    go_back_to_january_6()
+    scene()
+  })
+}
+
+data Field is Json { id: Text, name: Text }
+data Ingredient is Json { name: Text, limit_lb_per_acre: F64 }
+
+fn limits() -> List<(Text, F64)> {
+  read_list<Ingredient>("/ingredients", 50).map(one => (one.name, one.limit_lb_per_acre))
+}
+
+test "fields that were stored as twins stay apart, with their sprays" {
+  with_old_data(() => {
+    fields = read_list<Field>("/fields", 50)
+    expect fields.map(field => field.name) == ["North Block", "North  Block", "\u{200b}"]
+
+    paths = fields.map(field => "/fields/{field.id}")
+    expect paths.map(path => owner().get("{path}/sprays").int_at("items.size")) == [0, 1, 0]
+    expect paths.map(path => {
+      owner().get("{path}/clearance?at={at("01-07T07:00")}").json_at("cleared")
+    }) == ["true", "false", "true"]
+
+    expect paths.map(path => {
+      log_captan(path, "01-06T06:00", "01-06T08:00").json_at("usage.ingredients.0.used_lb_per_acre")
+    }) == ["4.000000", "8.000000", "4.000000"]
+  })
+}
+
+test "ingredients that were stored as twins stay apart, with their limits" {
+  with_old_data(() => {
+    expect limits()
+      == [("Captan", 32), ("Copper  hydroxide", 9), ("Copper hydroxide", 6), ("\u{200b}", 1)]
+
+    for name in ["copper%20%20hydroxide", "%E2%80%8B"] {
+      expect owner().put("/ingredients/{name}/limit", `{"limit_lb_per_acre":7}`).status() == 200
+    }
+
+    expect limits()
+      == [("Captan", 32), ("Copper  hydroxide", 7), ("Copper hydroxide", 6), ("\u{200b}", 7)]
+
+    label = captan_label.replace("Captan", "Copper").replace("captan", "COPPER  HYDROXIDE")
+    expect owner().post("/products", label).text_at("ingredients.0.name") == "Copper  hydroxide"
+  })
+}
