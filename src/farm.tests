@@ -32,15 +32,18 @@ pub fn hire(name: Str, role: Str) -> (TestClient, Text) {
   )
 }
 
-// Returns the new field's path.
-pub fn add_field(name: Str) -> Text {
-  "/fields/{owner().post("/fields", json.object().put("name", name).finish()).text_at("id")}"
+pub fn post_field(by: TestClient, name: Str) -> Reply {
+  by.post("/fields", json.object().put("name", name).finish())
 }
 
-pub fn add_ingredient(name: Str, limit: Str) {
-  body = "\{\"name\":\"{name}\",\"limit_lb_per_acre\":{limit}}"
-  expect owner().post("/ingredients", body).status() == 201
+// Returns the new field's path.
+pub fn add_field(name: Str) -> Text { "/fields/{post_field(owner(), name).text_at("id")}" }
+
+pub fn post_ingredient(name: Str, limit: Str) -> Reply {
+  owner().post("/ingredients", "\{\"name\":{json.quote(name)},\"limit_lb_per_acre\":{limit}}")
 }
+
+pub fn add_ingredient(name: Str, limit: Str) { expect post_ingredient(name, limit).status() == 201 }
 
 pub const captan_label = """
   \{"name":"Captan 80 WDG","concentration_unit":"percent","reentry_hours":24,"preharvest_days":3,
@@ -63,10 +66,10 @@ pub fn crew(start: Str, end: Str) -> Text {
 }
 
 // Enters captan with a limit of 32 lb, its label and a field, and returns the field's path.
-pub fn set_up_captan() -> Text {
+pub fn set_up_captan(field: Str = "North") -> Text {
   add_ingredient("Captan", "32")
   expect owner().post("/products", captan_label).status() == 201
-  add_field("North")
+  add_field(field)
 }
 
 pub fn log_captan(field: Str, start: Str, end: Str, pounds: Str = "5") -> Reply {

@@ -1,5 +1,8 @@
 import server/scenarios
-import ./farm { add_field, owner, with_server }
+import ./farm {
+  add_field, at, crew, go_back_to_january_6, hire, owner, portion, post_field, set_up_captan, spray,
+  with_server,
+}
 
 with scenarios
 
@@ -19,5 +22,39 @@ test "two fields can't share a name, however it's typed" {
     _ = add_field("North")
     expect owner().post("/fields", `{"name":" north"}`).text_at("error") == "name_taken"
     expect owner().post("/fields", `{"name":" "}`).status() == 400
+  })
+}
+
+test "a name that only looks different leads to the real field, whose spray then holds its crew" {
+  with_server(() => {
+    go_back_to_january_6()
+    north = set_up_captan("North Block")
+    (al, _) = hire("Al", "applicator")
+    for name in ["North  Block", "northblock", "North\u{a0}Block", "North\u{200b} Block"] {
+      refused = post_field(al, name)
+      expect refused.status() == 409 and refused.text_at("error") == "name_taken"
+      expect "/fields/{refused.text_at("existing.id")}" == north
+      expect refused.text_at("existing.name") == "North Block"
+    }
+
+    expect owner().get("/fields").int_at("items.size") == 1
+
+    body = spray("01-05T06:00", "01-05T08:00", [portion("Captan 80 WDG", "5", "lb")])
+    expect al.post("{north}/sprays", body).status() == 201
+    held = owner().post("{north}/dispatches", crew("01-07T07:00", "01-07T15:00"))
+    expect held.status() == 409 and held.text_at("earliest_safe_at") == at("01-08T08:00")
+  })
+}
+
+test "any other difference makes another field" {
+  with_server(() => {
+    _ = set_up_captan("North Block")
+    for name in ["North-Block", "Block 1-2", "Block 12", "Captan"] {
+      expect post_field(owner(), name).status() == 201
+    }
+
+    refused = post_field(owner(), "Block 1 2")
+    expect refused.status() == 409 and refused.text_at("existing.name") == "Block 12"
+    expect post_field(owner(), "\u{200b}").status() == 400
   })
 }

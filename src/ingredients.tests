@@ -1,5 +1,5 @@
 import server/scenarios
-import ./farm { add_ingredient, owner, with_server }
+import ./farm { add_ingredient, owner, post_ingredient, with_server }
 
 with scenarios
 
@@ -23,5 +23,16 @@ test "a limit needs a known ingredient, and an amount that's kept exactly" {
       expect owner().put("/ingredients/captan/limit", "\{\"limit_lb_per_acre\":{bad}}").status()
         == 400
     }
+  })
+}
+
+test "a name that only looks different doesn't give an ingredient a second limit" {
+  with_server(() => {
+    add_ingredient("Copper hydroxide", "6")
+    refused = post_ingredient("Copper  hydroxide", "9")
+    expect refused.status() == 409 and refused.text_at("error") == "name_taken"
+    expect refused.json_at("existing") == `{"name":"Copper hydroxide"}`
+    expect owner().get("/ingredients").json_at("items")
+      == `[{"name":"Copper hydroxide","limit_lb_per_acre":6.000000}]`
   })
 }

@@ -3,7 +3,8 @@
 import json { Json }
 import server/scenarios
 import ./farm {
-  at, captan_label, go_back_to_january_6, log_captan, owner, portion, read_list, spray, with_files,
+  at, captan_label, go_back_to_january_6, log_captan, owner, portion, post_field, post_ingredient,
+  read_list, spray, with_files,
 }
 
 with scenarios
@@ -56,5 +57,26 @@ test "ingredients that were stored as twins stay apart, with their limits" {
 
     label = captan_label.replace("Captan", "Copper").replace("captan", "COPPER  HYDROXIDE")
     expect owner().post("/products", label).text_at("ingredients.0.name") == "Copper  hydroxide"
+  })
+}
+
+test "a name that's like two stored twins leads to the one that's spaced as it is" {
+  with_old_data(() => {
+    for (typed, stored) in [("NORTH  BLOCK", "North  Block"), (" north block", "North Block")] {
+      refused = post_field(owner(), typed)
+      expect refused.status() == 409 and refused.text_at("existing.name") == stored
+    }
+
+    either = post_field(owner(), "NorthBlock")
+    expect either.status() == 409
+    expect read_list<Field>("/fields", 50)[..2].has(json.decode<Field>(either.json_at("existing")))
+
+    for name in ["Copper hydroxide", "Copper  hydroxide"] {
+      expect post_ingredient(name.upper_ascii(), "1").text_at("existing.name") == name
+    }
+
+    // These are blank, and not the twins of the blank names that are stored.
+    expect post_field(owner(), "\u{200b}").status() == 400
+    expect post_ingredient("\u{200b}", "1").status() == 400
   })
 }
