@@ -10,5 +10,16 @@ fn is_name(text: Str) -> Bool {
 // Two names mean the same thing if they have the same key, as "Captan" and " captan" do.
 pub fn key_of(name: Str) -> Text { unicode.name_key(name) }
 
+fn is_space_or_invisible(c: Char) -> Bool {
+  c.is_space() or c is '\u{ad}' | '\u{200b}'..='\u{200d}' | '\u{2060}' | '\u{feff}'
+}
+
+// Names with the same bare key only look different, as "North Block" and "northblock" do. It's for
+// refusing a new field or ingredient, and not for finding one, since older rows may share it.
+pub fn bare_key_of(name: Str) -> Text {
+  // These go first, since one may stand between a letter and its accent.
+  key_of(unicode.split_where(name, c => is_space_or_invisible(c)).join(""))
+}
+
 expect key_of(" Captan ") == key_of("CAPTAN")
 expect ["", "  ", "a\nb", "a".repeat(201)].all(text => Name.of(text) is none)

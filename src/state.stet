@@ -29,14 +29,25 @@ pub PersonIndexes is store.Indexes<Text, Person> {
 }
 
 pub data Field { name: Name }
-pub data FieldIndexes { name: store.Index<Text> }
+pub data FieldIndexes { name: store.Index<Text>, bare_name: store.Index<Text> }
 
 pub FieldIndexes is store.Indexes<Text, Field> {
   // With two fields of one name, a spray could be logged on one and a crew sent to the other.
-  fn add_keys(edit self, _id: Text, field: Field) { @name.add_unique(names.key_of(field.name)) }
+  // Older rows may share a bare name, so a unique index of those would keep the store from opening.
+  fn add_keys(edit self, _id: Text, field: Field) {
+    @name.add_unique(names.key_of(field.name))
+    @bare_name.add(names.bare_key_of(field.name))
+  }
 }
 
 pub data Ingredient { name: Name, limit: SeasonLimit }
+pub data IngredientIndexes { bare_name: store.Index<Text> }
+
+pub IngredientIndexes is store.Indexes<Text, Ingredient> {
+  fn add_keys(edit self, _key: Text, ingredient: Ingredient) {
+    @bare_name.add(names.bare_key_of(ingredient.name))
+  }
+}
 
 pub type Reason = Text where not it.is_blank() and it.size <= 2_000, "needs 1 to 2,000 bytes"
 
@@ -100,7 +111,7 @@ pub type State {
   pub fields: store.Table<Text, Field, store.InMemory, FieldIndexes> = store.Table(),
 
   // These two are keyed by `names.key_of` their names.
-  pub ingredients: store.Table<Text, Ingredient> = store.Table(),
+  pub ingredients: store.Table<Text, Ingredient, store.InMemory, IngredientIndexes> = store.Table(),
   pub labels: store.Table<Text, Label> = store.Table(),
 
   // This is keyed by the label's key and an id.
@@ -263,6 +274,27 @@ pub State is saved_state.Stored {
       fields.all_old_rows(before.fields, _ => false),
     )
     proved require kept_fields
+
+    names_differ = fields.all_new_values(
+      before.fields,
+      field => field.name,
+      name => {
+        fields.count_by(it => it.bare_name, names.bare_key_of(name)) <= 1
+      },
+    )
+      and ingredients.all_new_values(
+        before.ingredients,
+        ingredient => ingredient.name,
+        name => {
+          ingredients.count_by(it => it.bare_name, names.bare_key_of(name)) <= 1
+        },
+      )
+
+    kept_names_differ = tx.keeps_rule(
+      "no field or ingredient is given a name that looks like another's",
+      names_differ,
+    )
+    proved require kept_names_differ
 
     // A spray that's filed under any other key would hold no crew.
     fields_are_known = sprays.all_changes(before.sprays, ((field, _), earlier, _) => {

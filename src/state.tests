@@ -49,6 +49,15 @@ test "a field is kept as it was added" {
   expect not is_allowed(:manager, state => state.fields.remove("north"))
 }
 
+test "no field or ingredient is given a name that looks like another's" {
+  expect not is_allowed(:manager, state => state.fields.insert("twin", Field { name: "Nor th" }))
+
+  for (name, is_new) in [("Cap tan", false), ("Cap-tan", true)] {
+    another = Ingredient { ..captan, name }
+    expect is_allowed(:manager, state => state.ingredients.insert("another", another)) == is_new
+  }
+}
+
 test "only a manager sets a limit, and nobody removes one" {
   role = each(Role.all)
   raised = Ingredient { ..captan, limit: 64 }
