@@ -17,9 +17,6 @@
 - **Should a field's log have a cap?** It has none, since a spray is always recorded. So anyone with
   a token can log some 10,000 huge sprays on one field, which stops that field's answers and the
   farm's unsafe list until a manager voids them. A cap would stop that, but could refuse a real one.
-- **Should applicators be able to add fields?** They can, so that a missing one never blocks a log.
-  But "North  Block", with two spaces, is then a field apart from "North Block", and a spray that's
-  logged on one holds no crew on the other. The alternative is that only managers add them.
 - **Should a spray that's under way hold crews?** It doesn't, since the brief logs finished ones, so
   a crew can be cleared while the sprayer is in the field, and is flagged afterwards. Holding it
   would need applicators to log a start as well.
@@ -38,6 +35,9 @@
 4. A spray that really happened is recorded, however late or far over a limit, and is never lost.
 5. Every dispatch that a spray has made unsafe is flagged, whichever was entered first.
 6. Only managers set label figures and limits, and send out crews. Nobody gets in without a token.
+7. Nobody can add a field or an ingredient whose name differs from an existing one's only by case,
+   spacing or the invisible characters U+00AD, U+200B to U+200D, U+2060 and U+FEFF.
+8. Data from an earlier build still opens, with every field, ingredient and spray intact.
 
 ## Other rules
 - Both intervals run from the end of a spray, and a day is 24 hours. A crew may go in at the very
@@ -60,8 +60,11 @@
 - Each ingredient has one limit for all fields and seasons, and needs it before a label can list it.
 - Flags follow the log and the labels as they stand, so voiding a spray or correcting a label can
   add or lift one. Nothing else dismisses the flag of a crew that went in.
-- Names of fields, ingredients and products are unique, ignoring case and spaces at either end.
-  Nothing is renamed or deleted.
+- Product names are unique, ignoring case and spaces at either end. A spray finds its product that
+  way, and a label or a route its ingredient. Nothing is renamed or deleted.
+- If a new name is taken by several stored twins, `existing` is the one that differs from it only in
+  case and outer spaces, or else any of them.
+- A name with a tab, a line break or another control character gets 400, even if it looks taken.
 - Everyone with a token can read everything.
 - A name has at most 200 bytes, a label 20 ingredients and a mix 20 products. An interval is at most
   3,650 days, a concentration 100, a rate 100,000 and a limit 1,000,000.

@@ -61,6 +61,13 @@ field's `sprays` and `dispatches`. A list has `items` and `next`, and takes `?li
 `?from=NEXT`. A page of large items may end short of its limit, so read on until `next` is `null`.
 Send a write with an `Idempotency-Key` header to make retrying it safe for a day.
 
+A new field's name is taken if it matches another field's once case, every kind of space and the
+invisible characters U+00AD, U+200B to U+200D, U+2060 and U+FEFF are ignored, and the same goes for
+ingredients. The answer is 409 `name_taken`, and `existing` has that field's `id` and `name`, or that
+ingredient's `name`. A name with nothing else in it gets 400. Names are kept and shown as typed, and
+twins that were stored before this rule stay apart. **A misspelling or an abbreviation still adds a
+separate field,** whose sprays hold no crew on the real one, so look in `GET /fields` first.
+
 Times are RFC 3339. A dry product's `concentration_unit` is `percent`, and its rates are in `lb` or
 `oz`. A liquid's is `lb_per_gal`, and its rates are in US `gal`, `qt`, `pt` or `fl_oz`. Rates and
 concentrations have up to four decimal places, and limits six.
@@ -99,6 +106,9 @@ counts for nothing in them. The numbers are those of the rules in NOTES.md.
 6. Every route but `/healthz` asks for a token. Every route that saves is for staff only, except
    those that add a field and log a spray. That staff means managers, and matching a token to its
    holder, are only tested.
+7. No route can add a field or an ingredient whose name, once it's stripped of case, spaces and the
+   invisible characters, is the same as another's of its kind. The stripping itself is only tested,
+   on every character. So are the replies, and that every other name is accepted.
 
 ## What's only tested, or checked at run time
 
@@ -110,6 +120,7 @@ counts for nothing in them. The numbers are those of the rules in NOTES.md.
   is logged on a field with 30,000 of the largest sprays. That a small spray and its new field are
   saved when memory is nearly full, though a very large mix then gets 507. Also who may call each
   route, a token that's revoked during a request, and a spray that races with dispatches.
+- **Tested on a store that an earlier build wrote:** that it opens, and its twins work as they did.
 - **Checked on every change:** only managers change tokens, limits, labels and dispatches, or void a
   spray.
 - **Neither:** that a spray may use the store's reserve when the disk is nearly full. A

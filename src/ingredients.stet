@@ -5,9 +5,9 @@ import server/http { Created, Reply, Request, Response, WithSlashes }
 import server/verbs { Verbs }
 import ./access { Manager, Worker }
 import ./amounts { SeasonLimit }
-import ./names { Name }
+import ./names { Name, VisibleName }
 import ./paging { Page, Wanted }
-import ./state { database, Ingredient }
+import ./state { database, Ingredient, State }
 
 pub fn add_routes(edit router: http.Router<Text>) {
   router.write("POST /ingredients", add)
@@ -21,15 +21,31 @@ fn view(ingredient: Ingredient) -> IngredientJson {
   IngredientJson { name: ingredient.name, limit_lb_per_acre: ingredient.limit }
 }
 
-fn add(caller: Manager, request: Request, new: IngredientJson) -> Response {
+data NewIngredient is Json { name: VisibleName, limit_lb_per_acre: SeasonLimit }
+data Existing { name: Text }
+data Taken is Json { error: Text = "name_taken", message: Text, existing: Existing }
+
+// Of older ingredients that are twins, this prefers the one that's spaced as the name is.
+fn named_like(state: State, name: Str) -> Ingredient? {
+  if state.ingredients.get(names.key_of(name)) is some(found) { return found }
+  for row in state.ingredients.all_with_key(it => it.bare_name, names.bare_key_of(name)) {
+    return row.value()
+  }
+
+  none
+}
+
+fn add(caller: Manager, request: Request, new: NewIngredient) -> Response {
   database.write(request, caller, (state, _) => {
-    key = names.key_of(new.name)
-    if state.ingredients.has(key) {
-      fail error.conflict("an ingredient already has that name", code: "name_taken")
+    if named_like(state, new.name) is some(found) {
+      existing = Existing { name: found.name }
+      taken = Taken { message: "an ingredient already has that name", existing }
+      return http.json(409, json.encode(taken))
     }
 
-    state.ingredients.insert(key, Ingredient { name: new.name, limit: new.limit_lb_per_acre })
-    Created(new).respond()
+    ingredient = Ingredient { name: new.name, limit: new.limit_lb_per_acre }
+    state.ingredients.insert(names.key_of(new.name), ingredient)
+    Created(view(ingredient)).respond()
   })
 }
 

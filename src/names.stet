@@ -7,6 +7,9 @@ fn is_name(text: Str) -> Bool {
   text.size <= 200 and unicode.trim(text) != "" and not text.chars.any(c => c.is_unsafe_to_print())
 }
 
+// A new field or ingredient needs one of these. An older one's name may be wholly invisible.
+pub type VisibleName = Name where bare_key_of(it) != "", "must not be blank"
+
 // Two names mean the same thing if they have the same key, as "Captan" and " captan" do.
 pub fn key_of(name: Str) -> Text { unicode.name_key(name) }
 
@@ -19,6 +22,11 @@ fn is_space_or_invisible(c: Char) -> Bool {
 pub fn bare_key_of(name: Str) -> Text {
   // These go first, since one may stand between a letter and its accent.
   key_of(unicode.split_where(name, c => is_space_or_invisible(c)).join(""))
+}
+
+// Whether a new name is taken by one that's there.
+pub spec fn look_alike(a: Str, b: Str) -> Bool {
+  key_of(a) == key_of(b) or bare_key_of(a) == bare_key_of(b)
 }
 
 expect key_of(" Captan ") == key_of("CAPTAN")

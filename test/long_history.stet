@@ -7,13 +7,13 @@ import web
 import server/rules
 import server/saved_state
 import /src/applications { Period, Portion }
-import /src/state { database, Field, Spray }
+import /src/state { database, Spray }
 import ./largest { Crew, Saved, Use, most }
 
 const at = Moment.from_seconds(1_590_000_000)  // in May 2020
 const year = 8_766h
 
-// The field "old" has been sprayed for 50 years. The flooded one has more than a request can hold.
+// The aged field has been sprayed for 50 years. The flooded one has more than a request can hold.
 const seasons = 50
 const sprays_a_season = 100
 const flood = 30_000
@@ -31,7 +31,7 @@ fn add_history(field: Str, count: Int, ends_at: Moment) {
 
   period = Period { starts_at: ends_at, ends_at }
   database.change(rules.no_caller(), (state, tx) => {
-    if not state.fields.has(field) { state.fields.insert(field, Field { name: field }) }
+    if not state.fields.has(field) { panic("the field wasn't added") }
     for _ in 0..count {
       spray = Spray { period, mix, logged_by: "owner", logged_at: tx.now }
       state.sprays.insert((field, tx.new_id()), spray)
@@ -39,10 +39,10 @@ fn add_history(field: Str, count: Int, ends_at: Moment) {
   })
 }
 
-fn fill_store(flooded: Str) {
+fn fill_store(aged: Str, flooded: Str) {
   with saved_state.Store = database.open() {
     database.upkeep().run(() => {
-      for ago in 0..seasons { add_history("old", sprays_a_season, at - ago * year) }
+      for ago in 0..seasons { add_history(aged, sprays_a_season, at - ago * year) }
       for _ in 0..flood / 1_000 { add_history(flooded, 1_000, at) }
     })
   }
@@ -69,20 +69,21 @@ fn main() {
   var server = largest.start()
   api = largest.client()
   largest.enter_labels(api)
+  aged = api.post_json<Saved>("/fields", `{"name":"Aged"}`).id
   flooded = api.post_json<Saved>("/fields", `{"name":"Flooded"}`).id
   tomorrow = Crew { crew: "Red", starts_at: Clock.now() + 24h, ends_at: Clock.now() + 32h }
   due = api.post_json<Saved>("/fields/{flooded}/dispatches", json.encode(tomorrow))
   _ = exec.stop(server, :term, 10s)
-  fill_store(flooded)
+  fill_store(aged, flooded)
   server = largest.start()
 
   // The history has worn off by then, but a spray that's logged 100 days later won't have.
   later = at + 10 * year + 24h
   crew = Crew { crew: "Blue", starts_at: later, ends_at: later + 8h }
-  sent = api.post_json<Saved>("/fields/old/dispatches", json.encode(crew))
+  sent = api.post_json<Saved>("/fields/{aged}/dispatches", json.encode(crew))
 
   spray = largest.spray(at + 100 * 24h)
-  old = api.post_json<Receipt>("/fields/old/sprays", spray)
+  old = api.post_json<Receipt>("/fields/{aged}/sprays", spray)
   if old.unsafe_dispatches != [sent] { panic("the crew wasn't flagged") }
   if old.usage != largest.usage_after(sprays_a_season + 1) { panic("the usage is wrong") }
 
@@ -101,7 +102,7 @@ fn main() {
 
   _ = exec.stop(server, :kill, 0s)
   server = largest.start()
-  check_newest(api, "old", [old])
+  check_newest(api, aged, [old])
   check_newest(api, flooded, receipts)
 
   void_all(api, flooded)
