@@ -17,6 +17,11 @@ pub fn with_files(more: [Str], files: [(Str, [u8])], scene: fn()) {
   scenarios.run(main.main, settings: settings, files: files, scene)
 }
 
+// A scene's variables last from one start to the next, and an empty one counts as not set.
+pub fn restart(first_month: Int?) {
+  scenarios.start(["SEASON_START_MONTH={first_month.map(month => "{month}") else ""}"])
+}
+
 pub fn go_back_to_january_6() { move_clock(-54 * day) }
 
 pub fn owner() -> TestClient {

@@ -4,7 +4,7 @@ import json { Json }
 import server/scenarios
 import ./farm {
   at, captan_label, go_back_to_january_6, log_captan, owner, portion, post_field, post_ingredient,
-  read_list, spray, with_files,
+  read_list, restart, spray, with_files,
 }
 
 with scenarios
@@ -78,5 +78,18 @@ test "a name that's like two stored twins leads to the one that's spaced as it i
     // These are blank, and not the twins of the blank names that are stored.
     expect post_field(owner(), "\u{200b}").status() == 400
     expect post_ingredient("\u{200b}", "1").status() == 400
+  })
+}
+
+test "the season starts in January until a start is given a month, which is then kept" {
+  with_old_data(() => {
+    usage = "/fields/{read_list<Field>("/fields", 50)[1].id}/usage"
+    expect owner().get(usage).int_at("first_month") == 1
+
+    restart(7)
+    restart(none)
+    used = owner().get(usage)
+    expect used.int_at("season") == 2026 and used.int_at("first_month") == 7
+    expect used.json_at("ingredients.0.used_lb_per_acre") == "4.000000"
   })
 }

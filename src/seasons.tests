@@ -1,0 +1,72 @@
+// Scenes about keeping the season's first month from one start to the next.
+import server/scenarios { Reply, anonymous, kill, run_command }
+import ./farm {
+  add_field, go_back_to_january_6, owner, portion, restart, set_up_captan, spray, with_server,
+  with_settings,
+}
+
+with scenarios
+
+fn captan_on(day: Str, pounds: Str) -> Text {
+  spray("{day}T06:00", "{day}T08:00", [portion("Captan 80 WDG", pounds, "lb")])
+}
+
+fn plan(field: Str, day: Str, pounds: Str) -> Reply {
+  owner().post("{field}/plan-checks", captan_on(day, pounds))
+}
+
+fn season_in(reply: Reply) -> (Int, Int) { (reply.int_at("season"), reply.int_at("first_month")) }
+
+// The season starts in July, and the field had 30 of its 32 lb in December.
+fn with_december_spray(scene: fn(Text)) {
+  with_settings(["SEASON_START_MONTH=7"], () => {
+    go_back_to_january_6()
+    north = set_up_captan("North Block")
+    body = captan_on("12-01", "37.5").replace("2027", "2026")
+    expect owner().post("{north}/sprays", body).status() == 201
+    scene(north)
+  })
+}
+
+test "a restart without the setting still refuses a plan that's over the season's limit" {
+  with_december_spray(north => {
+    restart(none)
+    refused = plan(north, "03-01", "5")
+    expect refused.status() == 409 and refused.text_at("error") == "over_limit"
+    expect season_in(refused) == (2026, 7)
+    expect refused.json_at("ingredients.0.so_far.used_lb_per_acre") == "30.000000"
+    expect plan(north, "03-01", "2.5").status() == 200
+    expect plan(north, "07-01", "5").status() == 200
+  })
+}
+
+test "a start's month is kept before any call is answered, and a bad one changes nothing" {
+  with_december_spray(north => {
+    restart(1)
+    approved = plan(north, "03-01", "5")
+    expect approved.status() == 200 and season_in(approved) == (2027, 1)
+
+    restart(7)
+    expect anonymous().get("/healthz").status() == 200
+    kill()
+
+    ended = run_command("SEASON_START_MONTH={each("13", "0", "July")}")
+    expect ended.exit_code == 2 and ended.stderr.contains("SEASON_START_MONTH")
+
+    restart(none)
+    refused = plan(north, "03-01", "5")
+    expect refused.status() == 409 and season_in(refused) == (2026, 7)
+  })
+}
+
+test "a new farm's season starts in January until a start is given a month" {
+  with_server(() => {
+    north = add_field("North")
+    expect season_in(owner().get("{north}/usage")) == (2027, 1)
+
+    restart(7)
+    restart(none)
+    expect season_in(owner().get("{north}/usage")) == (2026, 7)
+    expect owner().post("{north}/sprays", captan_on("03-01", "5")).int_at("usage.first_month") == 7
+  })
+}
