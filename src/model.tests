@@ -5,7 +5,7 @@ import json { Json }
 import random
 import time
 import server/scenarios { Reply, power_loss, start, wait }
-import ./farm { add_field, add_ingredient, owner, portion, read_list, with_settings }
+import ./farm { add_field, add_ingredient, owner, portion, read_list, restart, with_settings }
 
 type Chemical = captan | sulfur
 
@@ -27,8 +27,6 @@ table Label      | product: Product | unit: Str | reentry: Int | days: Int | cap
   slow_brimstone | :brimstone       | "gal"     | 4            | 3         | 0           | 2
 }
 
-// Hours count from 09:00 on the first day of a season.
-const season_start = -9
 const first_limit = 12
 const page_size = 2
 
@@ -50,6 +48,7 @@ type Step =
   | set_limit(Chemical, Limit)
   | pass(Small)
   | lose_power
+  | restart(time.Month?)
 
 type Steps = List<Step> where it.size <= 25
 
@@ -60,9 +59,15 @@ data CrewSeen is Json { id: Text, unsafe: Bool, flags: List<Hold> }
 data SpraySeen is Json { id: Text, voided: json.RawJson? }
 data Use { name: Text, used_lb_per_acre: F64, left_lb_per_acre: F64, over_limit: Bool }
 data Uncounted { spray: Text?, product: Text }
-data Usage is Json { ingredients: List<Use>, uncounted: List<Uncounted> }
+data Usage is Json { season: Int, ingredients: List<Use>, uncounted: List<Uncounted> }
 data Receipt is Json { spray: SpraySeen, unsafe_dispatches: List<CrewSeen>, usage: Usage }
-data Verdict is Json { approved: Bool, error: Text?, dispatches_at_risk: List<CrewSeen> }
+
+data Verdict is Json {
+  approved: Bool,
+  error: Text?,
+  season: Int,
+  dispatches_at_risk: List<CrewSeen>,
+}
 
 // A plan has no id.
 data Sprayed { id: Text?, plot: Plot, tank: Tank, start: Int, end: Int, is_void: Bool = false }
@@ -75,13 +80,15 @@ data Write { key: Text, path: Text, body: Text, hour: Int, did: Deed }
 type Model {
   paths: List<Text>,
   now: Int = 0,
-  labels: List<Label> = [],  // all that were entered, in order
+  first_month: time.Month = 3,  // the last one that a start was given
+  labels: List<Label> = [],     // all that were entered, in order
   limits: List<Int> = [first_limit, first_limit],
   sprays: List<Sprayed> = [],
   crews: List<Sent> = [],
   writes: List<Write> = [],  // those that were saved
 }
 
+// Hours count from 09:00 on the first day of a season that starts in March.
 fn moment(hour: Int) -> Moment {
   (time.parse("2027-03-01T09:00:00Z") else panic("that's a time")) + hour * 1h
 }
@@ -151,8 +158,14 @@ fn Model.exposed_by(self, sprays: [Sprayed]) -> List<CrewSeen> {
   @crews.map(sent => @seen(sent, sprays)).filter(crew => crew.unsafe)
 }
 
-fn Model.season_on(self, plot: Plot, hour: Int) -> List<Sprayed> {
-  @sprays_on(plot).filter(one => (one.end >= season_start) == (hour >= season_start))
+// Every hour of a run is within a year of the start of season 2027.
+fn Model.season_at(self, hour: Int) -> Int {
+  turn = time.Date.of(2027, @first_month, 1) else panic("that's a date")
+  if moment(hour) >= turn.start_of_day() { 2027 } else { 2026 }
+}
+
+fn Model.season_on(self, plot: Plot, season: Int) -> List<Sprayed> {
+  @sprays_on(plot).filter(one => @season_at(one.end) == season)
 }
 
 fn Model.total(self, sprays: [Sprayed], chemical: Chemical) -> Int {
@@ -162,7 +175,7 @@ fn Model.total(self, sprays: [Sprayed], chemical: Chemical) -> Int {
   }))
 }
 
-fn Model.usage(self, sprays: [Sprayed]) -> Usage {
+fn Model.usage(self, season: Int, sprays: [Sprayed]) -> Usage {
   ingredients = Chemical.all.filter(chemical => @total(sprays, chemical) > 0).map(chemical => {
     (used, limit) = (@total(sprays, chemical), @limits[Int(chemical)])
     Use {
@@ -178,7 +191,7 @@ fn Model.usage(self, sprays: [Sprayed]) -> Usage {
     unsuited.map(product => Uncounted { spray: one.id, product: product.name })
   })
 
-  Usage { ingredients, uncounted }
+  Usage { season, ingredients, uncounted }
 }
 
 // The rest takes each step on the server too, and compares.
@@ -205,7 +218,8 @@ fn Model.compare_receipt(self, reply: Reply, logged: Sprayed) {
   receipt = json.decode<Receipt>(reply.body)
   expect receipt.spray.id == logged.id
   expect receipt.unsafe_dispatches == if logged.is_void { [] } else { @exposed_by([logged]) }
-  expect receipt.usage == @usage(@season_on(logged.plot, logged.end))
+  season = @season_at(logged.end)
+  expect receipt.usage == @usage(season, @season_on(logged.plot, season))
 }
 
 fn Model.log(edit self, take sprayed: Sprayed) {
@@ -216,12 +230,13 @@ fn Model.log(edit self, take sprayed: Sprayed) {
 }
 
 fn Model.plan(self, planned: Sprayed) {
-  season = @season_on(planned.plot, planned.end) + [planned]
+  season = @season_at(planned.end)
+  sprays = @season_on(planned.plot, season) + [planned]
   is_over = Chemical.all.any(chemical => {
-    @total([planned], chemical) > 0 and @total(season, chemical) > @limits[Int(chemical)]
+    @total([planned], chemical) > 0 and @total(sprays, chemical) > @limits[Int(chemical)]
   })
 
-  error: Text? = if not @usage(season).uncounted.is_empty() {
+  error: Text? = if not @usage(season, sprays).uncounted.is_empty() {
     "cannot_count"
   } else if is_over {
     "over_limit"
@@ -231,8 +246,12 @@ fn Model.plan(self, planned: Sprayed) {
 
   reply = owner().post("{@paths[planned.plot]}/plan-checks", planned.body())
   expect reply.status() == if error is none { 200 } else { 409 }
-  expect json.decode<Verdict>(reply.body)
-    == Verdict { approved: error is none, error, dispatches_at_risk: @exposed_by([planned]) }
+  expect json.decode<Verdict>(reply.body) == Verdict {
+    approved: error is none,
+    error,
+    season,
+    dispatches_at_risk: @exposed_by([planned]),
+  }
 }
 
 fn Model.send(edit self, plot: Plot, from: Int, to: Int) {
@@ -346,6 +365,10 @@ fn Model.run(edit self, step: Step) {
       power_loss()
       start([])
     }
+    :restart(given) => {
+      restart(given)
+      if given is some(month) { @first_month = month }
+    }
   }
 
   expect read_list<CrewSeen>("/unsafe-dispatches", page_size).sorted_by(crew => crew.id[..])
@@ -365,9 +388,9 @@ fn Model.compare_field(self, plot: Plot) {
   expect json.decode<Refusal>(clearance.body) == refusal
   expect clearance.json_at("cleared") == "{refusal.holds.is_empty()}"
 
-  for (season, hour) in [(2026, season_start - 1), (2027, season_start)] {
+  for season in [2026, 2027] {
     expect json.decode<Usage>(owner().get("{path}/usage?season={season}").body)
-      == @usage(@season_on(plot, hour))
+      == @usage(season, @season_on(plot, season))
   }
 }
 
@@ -397,7 +420,7 @@ test "the server agrees with a plain model through a busy week" (seed: u32) {
     (plot, small, hour) = (rng.below(2), 1 + rng.below(4), rng.below(71) - 20)
     second = Product.all.get(rng.below(6))
     tank = Tank { first: Product.all[rng.below(3)], second, rate: 1 + rng.below(4) }
-    steps.push(match rng.below(25) {
+    steps.push(match rng.below(26) {
       0..=2 => :log(plot, tank, hour, small)
       3..=5 => :plan(plot, tank)
       6..=11 => :send(plot, hour, small)
@@ -406,6 +429,7 @@ test "the server agrees with a plain model through a busy week" (seed: u32) {
       15 | 16 => :enter(Label.all[rng.below(Label.all.size)])
       17 => :set_limit(Chemical.all[rng.below(2)], rng.below(25))
       18..=22 => :repeat(small)
+      23 => :restart(time.Month.of(rng.below(18)))  // A third of these have no month.
       else => :pass(small)
     })
   }

@@ -1,5 +1,5 @@
 // Scenes about keeping the season's first month from one start to the next.
-import server/scenarios { Reply, anonymous, kill, run_command }
+import server/scenarios { Reply, anonymous, kill, power_loss, run_command }
 import ./farm {
   add_field, go_back_to_january_6, owner, portion, restart, set_up_captan, spray, with_server,
   with_settings,
@@ -68,5 +68,22 @@ test "a new farm's season starts in January until a start is given a month" {
     restart(none)
     expect season_in(owner().get("{north}/usage")) == (2026, 7)
     expect owner().post("{north}/sprays", captan_on("03-01", "5")).int_at("usage.first_month") == 7
+  })
+}
+
+test "whatever fails during a start, a server that answers has kept its month" {
+  given = each(none, some(1), some(7))
+  with_december_spray(north => {
+    before = simulate(() => {
+      restart(given)
+      plan(north, "03-01", "5")
+    })
+
+    status = if given == 1 { 200 } else { 409 }
+    if before.end is :status(answered) { expect answered == status }
+
+    power_loss()
+    restart(none)
+    expect plan(north, "03-01", "5").status() == status
   })
 }
