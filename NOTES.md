@@ -22,9 +22,6 @@
   would need applicators to log a start as well.
 - **Should the tokens that a manager issued end with their own?** They don't, and the list of people
   doesn't say who issued each. So check that list when a manager leaves.
-- **Should the season's first month be stored?** It's a setting, so a restart that leaves it out
-  goes back to January, regroups the log, and may approve a plan that's over the real season's
-  limit. If it were stored, changing it would need a route.
 
 ## Rules that must always hold
 1. No crew is cleared for a field until the reentry and preharvest intervals of every spray on it
@@ -37,7 +34,8 @@
 6. Only managers set label figures and limits, and send out crews. Nobody gets in without a token.
 7. Nobody can add a field or an ingredient whose name differs from an existing one's only by case,
    spacing or the invisible characters U+00AD, U+200B to U+200D, U+2060 and U+FEFF.
-8. Data from an earlier build still opens, with every field, ingredient and spray intact.
+8. A restart never moves the season's boundary unless it's given a different month.
+9. Data from an earlier build still opens, with every field, ingredient and spray intact.
 
 ## Other rules
 - Both intervals run from the end of a spray, and a day is 24 hours. A crew may go in at the very
@@ -55,6 +53,7 @@
 - A logged rate whose unit doesn't suit the label, such as gallons of a powder, still holds crews.
   It can't be counted, so no plan is approved for that field and season until it's put right.
 - A spray or a plan counts in the season in which it ends. A plan that ends in the past is refused.
+- A new first month regroups the whole log, past seasons too. A start that can't save it fails.
 - A plan may reach a limit exactly. An ingredient that's over its limit doesn't stop a plan that
   adds none of it. A crew at risk is a warning on a plan, and doesn't refuse it.
 - Each ingredient has one limit for all fields and seasons, and needs it before a label can list it.

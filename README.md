@@ -12,9 +12,13 @@ waiting period has passed, and tracks seasonal limits by active ingredient acros
 | Setting | Meaning |
 |-|-|
 | `OWNER_TOKEN` | Required, 16 bytes or more. It signs in as the manager `owner`, who issues the other tokens |
-| `SEASON_START_MONTH` | A season is twelve months from midnight UTC on the first of this month. The default is 1 |
+| `SEASON_START_MONTH` | A season is twelve months from midnight UTC on the first of this month. It's kept with the data, and a start with another is the only way to change it. A start without it uses the kept month, or 1 if none was ever kept |
 | `DATA` | The data's folder, `data` by default |
 | `HOST`, `PORT`, `HOSTS` | Where it listens, 127.0.0.1:8080 by default, and the host names that it answers to |
+
+If the data is from a build that didn't keep the month, give it at the first start. Once a month
+other than 1 is kept, such a build refuses the data. A field's usage, a receipt's `usage` and a
+plan's answer have `first_month` beside `season`, to show which is in force.
 
 Enter a label and a field, log a spray, and try to send a crew:
 
@@ -89,7 +93,8 @@ counts for nothing in them. The numbers are those of the rules in NOTES.md.
 3. A plan is approved exactly when it and the field's season can all be counted, and each ingredient
    that it adds stays within its limit. The total is taken over the stored log: every entry of every
    mix that ended on that field in the plan's season, once each, across products and units and with
-   no rounding. The figures that are shown beside the verdict are only tested.
+   no rounding. Seasons go by the stored first month. The figures that are shown beside the verdict
+   are only tested.
 4. Recording a well-formed spray fails only if its field is unknown or it ends over an hour in the
    future, and otherwise stores it whole. Once the store has taken it, the answer is 201, whatever
    fails in the receipt. No route removes or rewrites a spray, a dispatch, a field or a label's
@@ -109,17 +114,20 @@ counts for nothing in them. The numbers are those of the rules in NOTES.md.
 7. No route can add a field or an ingredient whose name, once it's stripped of case, spaces and the
    invisible characters, is the same as another's of its kind. The stripping itself is only tested,
    on every character. So are the replies, and that every other name is accepted.
+8. No change that's made for a caller alters the stored first month. That a start keeps the month
+   that it's given before it answers, and otherwise leaves it alone, is only tested.
 
 ## What's only tested, or checked at run time
 
 - **Tested against a plain model:** that the routes read requests and write replies faithfully, that
   names are matched, and that pages miss nothing. It compares each hold, flag, verdict and season's
   usage, through late sprays and labels, voids, call-offs, corrections, new limits, repeated
-  requests and power cuts.
+  requests, power cuts, and restarts with any first month or none.
 - **Tested:** that an acknowledged spray survives crashes, power cuts and disk faults, and that one
   is logged on a field with 30,000 of the largest sprays. That a small spray and its new field are
   saved when memory is nearly full, though a very large mix then gets 507. Also who may call each
   route, a token that's revoked during a request, and a spray that races with dispatches.
+- **Tested under faults:** that a start keeps its month through crashes, power cuts and a bad disk.
 - **Tested on a store that an earlier build wrote:** that it opens, and its twins work as they did.
 - **Checked on every change:** only managers change tokens, limits, labels and dispatches, or void a
   spray.

@@ -4,8 +4,10 @@
 import cores
 import settings
 import system
+import time
 import server/config
 import server/http
+import server/rules
 import server/saved_state
 import ./access
 import ./clearance
@@ -15,7 +17,6 @@ import ./ingredients
 import ./people
 import ./plans
 import ./products
-import ./seasons { Calendar }
 import ./sprays
 import ./state { database, Role }
 import ./usage
@@ -47,17 +48,26 @@ fn add_routes(edit router: http.Router<Text>) {
   router.health("/healthz", () => true)
 }
 
+// If the month can't be saved the start fails, since the next one would go back to the old month.
+fn keep_first_month(month: time.Month) {
+  database.change(rules.no_caller(), (state, tx) => {
+    state.calendar.first_month = month
+    tx.allow_when_full()
+  })
+}
+
 fn main() {
   system.private_file_modes()  // so that this machine's other users can't read what it saves
   host = settings.host("HOST") else "127.0.0.1"
   port = settings.port("PORT") else 8080
   owner_token = access.read_owner_token()
-  calendar = Calendar { first_month: settings.int("SEASON_START_MONTH", 1, 12) else 1 }
+  first_month = settings.int("SEASON_START_MONTH", 1, 12)
   http_config = http.Config { max_body: 65_536, staff_role: Role.manager.rank }
 
   // Check the settings first, since opening the data may upgrade it, and that can't be undone.
   http_config.validate(host)
-  with saved_state.Store = database.open(), settings.Given = settings.give(calendar) {
+  with saved_state.Store = database.open() {
+    if first_month is some(month) { keep_first_month(month) }
     cores.each(config.core_count(port), _ => {
       http.serve(
         host,

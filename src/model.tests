@@ -59,13 +59,21 @@ data CrewSeen is Json { id: Text, unsafe: Bool, flags: List<Hold> }
 data SpraySeen is Json { id: Text, voided: json.RawJson? }
 data Use { name: Text, used_lb_per_acre: F64, left_lb_per_acre: F64, over_limit: Bool }
 data Uncounted { spray: Text?, product: Text }
-data Usage is Json { season: Int, ingredients: List<Use>, uncounted: List<Uncounted> }
+
+data Usage is Json {
+  season: Int,
+  first_month: Int,
+  ingredients: List<Use>,
+  uncounted: List<Uncounted>,
+}
+
 data Receipt is Json { spray: SpraySeen, unsafe_dispatches: List<CrewSeen>, usage: Usage }
 
 data Verdict is Json {
   approved: Bool,
   error: Text?,
   season: Int,
+  first_month: Int,
   dispatches_at_risk: List<CrewSeen>,
 }
 
@@ -191,7 +199,7 @@ fn Model.usage(self, season: Int, sprays: [Sprayed]) -> Usage {
     unsuited.map(product => Uncounted { spray: one.id, product: product.name })
   })
 
-  Usage { season, ingredients, uncounted }
+  Usage { season, first_month: @first_month, ingredients, uncounted }
 }
 
 // The rest takes each step on the server too, and compares.
@@ -250,6 +258,7 @@ fn Model.plan(self, planned: Sprayed) {
     approved: error is none,
     error,
     season,
+    first_month: @first_month,
     dispatches_at_risk: @exposed_by([planned]),
   }
 }

@@ -1,14 +1,12 @@
 // The route that checks a planned spray against the seasonal limits. It saves nothing.
 import error
 import json { Json }
-import settings
 import server/http { Request, Response }
 import server/verbs { Verbs }
 import ./access { Worker }
 import ./amounts { Pounds }
 import ./applications { Application, Period, Portion }
 import ./dispatches { DispatchView }
-import ./seasons { Calendar }
 import ./spray_json { SprayJson }
 import ./state { database, State }
 import ./totals { total_of }
@@ -77,13 +75,13 @@ data Answer is Json {
   approved: Bool,
   error: Refusal?,
   season: Int,
+  first_month: Int,
   ingredients: List<PlannedUse>,
   uncounted: List<Uncounted>,
   dispatches_at_risk: List<DispatchView>,
 }
 
 fn check_plan(_: Worker, request: Request, field: Str, given: SprayJson) -> Response {
-  calendar = settings.Given<Calendar>.get()
   period = given.period()
 
   // With last year's date by mistake, a plan would be checked against the wrong season.
@@ -96,59 +94,46 @@ fn check_plan(_: Worker, request: Request, field: Str, given: SprayJson) -> Resp
 
   database.read(request, state => {
     _ = error.found(state.fields.get(field))
-    check_against_log(state, field, calendar, period, given.mix()).response()
+    check_against_log(state, field, period, given.mix()).response()
   })
 }
 
 // Whether the plan, and all that the field has had in the season, can be added up.
-spec fn can_count(
-  state: State,
-  field: Str,
-  calendar: Calendar,
-  season: Int,
-  planned: [Application],
-) -> Bool {
+spec fn can_count(state: State, field: Str, season: Int, planned: [Application]) -> Bool {
   planned.all(one => totals.is_countable(one)) and every one: Application {
-    if state.has_logged(field, one) and calendar.is_in(season, one.period.ends_at) {
+    if state.has_logged(field, one) and state.calendar.is_in(season, one.period.ends_at) {
       totals.is_countable(one)
     }
   }
 }
 
-fn check_against_log(
-  state: State,
-  field: Str,
-  calendar: Calendar,
-  period: Period,
-  mix: [Portion],
-) -> Answer {
+fn check_against_log(state: State, field: Str, period: Period, mix: [Portion]) -> Answer {
   // This is `judge`'s rule again, in terms of what's stored and not of the lists that it's handed.
   spec plan = state.in_mix(none, period, mix)
-  claim calendar.is_in(result.season, period.ends_at)
+  claim state.calendar.is_in(result.season, period.ends_at)
   claim result.approved
-    == (can_count(state, field, calendar, result.season, plan) and every ingredient: Text {
+    == (can_count(state, field, result.season, plan) and every ingredient: Text {
       if total_of(plan, ingredient) > 0 {
         is_within_limit(
           state,
           ingredient,
-          usage.season_total(state, field, calendar, result.season, ingredient)
-            + total_of(plan, ingredient),
+          usage.season_total(state, field, result.season, ingredient) + total_of(plan, ingredient),
         )
       }
     })
 
   claim (result.error is none) == result.approved
-  claim (result.error == :cannot_count)
-    == not can_count(state, field, calendar, result.season, plan)
+  claim (result.error == :cannot_count) == not can_count(state, field, result.season, plan)
 
-  season = calendar.season_of(period.ends_at)
+  season = state.calendar.season_of(period.ends_at)
   planned = state.applications_of(none, period, mix)
   Verdict { approved, ingredients, uncounted } =
-    judge(state, usage.in_season(state, field, calendar, season), planned)
+    judge(state, usage.in_season(state, field, season), planned)
   Answer {
     approved,
     error: if approved { none } else if uncounted.is_empty() { :over_limit } else { :cannot_count },
     season,
+    first_month: state.calendar.first_month,
     ingredients,
     uncounted,
     dispatches_at_risk: dispatches.made_unsafe_by(state, field, planned),

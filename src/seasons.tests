@@ -1,5 +1,5 @@
 // Scenes about keeping the season's first month from one start to the next.
-import server/scenarios { Reply, anonymous, kill, power_loss, run_command }
+import server/scenarios { Reply, anonymous, kill, power_loss, run_command, set_disk_fault }
 import ./farm {
   add_field, go_back_to_january_6, owner, portion, restart, set_up_captan, spray, with_server,
   with_settings,
@@ -85,5 +85,25 @@ test "whatever fails during a start, a server that answers has kept its month" {
     power_loss()
     restart(none)
     expect plan(north, "03-01", "5").status() == status
+  })
+}
+
+test "a full disk doesn't stop a start that's given the month that is kept" {
+  with_december_spray(north => {
+    set_disk_fault(:full, optional: true)
+    restart(7)
+    expect season_in(plan(north, "03-01", "5")) == (2026, 7)
+  })
+}
+
+test "a start with no room to save a new month fails, and changes nothing" {
+  with_december_spray(north => {
+    kill()
+    set_disk_fault(:full)
+    expect run_command("SEASON_START_MONTH=1").exit_code == 1
+
+    set_disk_fault(:ok)
+    restart(none)
+    expect season_in(plan(north, "03-01", "5")) == (2026, 7)
   })
 }

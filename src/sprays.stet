@@ -1,7 +1,6 @@
 // The routes for each field's log of finished sprays.
 import error
 import json { Json, RawJson }
-import settings
 import tasks
 import server/http { Created, Reply, Request, Response }
 import server/saved_state
@@ -9,7 +8,6 @@ import server/verbs { Verbs }
 import ./access { Manager, Worker }
 import ./dispatches { DispatchView }
 import ./paging { Page, Wanted }
-import ./seasons { Calendar }
 import ./spray_json { PortionJson, SprayJson }
 import ./state { database, Correction, Reason, Spray, State }
 import ./usage { Usage }
@@ -97,7 +95,6 @@ fn spray_id_in(response: Response) -> Text {
 }
 
 fn receipt_for(request: Request, field: Str, id: Str) -> Receipt {
-  calendar = settings.Given<Calendar>.get()
   spray = database.state().sprays.get((field, id)) else panic("a logged spray is never removed")
   Receipt {
     spray: view(id, spray),
@@ -106,8 +103,8 @@ fn receipt_for(request: Request, field: Str, id: Str) -> Receipt {
       json.encode_raw(dispatches.made_unsafe_by(state, field, applications))
     }),
     usage: read_or_null(request, state => {
-      season = calendar.season_of(spray.period.ends_at)
-      json.encode_raw(usage.of_field(state, field, calendar, season))
+      season = state.calendar.season_of(spray.period.ends_at)
+      json.encode_raw(usage.of_field(state, field, season))
     }),
   }
 }

@@ -7,6 +7,7 @@ import ./amounts { SeasonLimit }
 import ./applications { Application, Period, Portion }
 import ./labels { Label }
 import ./names { Name }
+import ./seasons { Calendar }
 import ./totals { total_of }
 import ./waiting
 
@@ -120,6 +121,8 @@ pub type State {
   // These two are keyed by field and id.
   pub sprays: store.Table<(Text, Text), Spray, store.InMemory, SprayIndexes> = store.Table(),
   pub dispatches: store.Table<(Text, Text), Dispatch> = store.Table(),
+
+  pub calendar: Calendar = Calendar { first_month: 1 },
 }
 
 pub State is store.Tables
@@ -239,7 +242,7 @@ pub State is saved_state.Stored {
 
   fn rules(before: State, after: State, edit tx: Tx) {
     // A new table won't compile until it's listed here.
-    State { people, fields, ingredients, labels, old_labels, sprays, dispatches } = after
+    State { people, fields, ingredients, labels, old_labels, sprays, dispatches, calendar } = after
 
     // A proof doesn't know the caller's role, so these rules are only checked.
     by_manager = tx.role >= Role.manager.rank
@@ -268,6 +271,13 @@ pub State is saved_state.Stored {
       "only a manager sends a crew or calls it off",
       by_manager or dispatches.all_changes(before.dispatches, (_, _, _) => false),
     )
+
+    // The change that `main` makes as it starts is the only one with no caller.
+    kept_calendar = tx.keeps_rule(
+      "no caller moves the season's boundary",
+      calendar == before.calendar or tx.user_id == "",
+    )
+    proved require kept_calendar
 
     kept_fields = tx.keeps_rule(
       "a field is kept as it was added",

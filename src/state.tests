@@ -4,7 +4,6 @@ import tasks
 import ./clearance
 import ./labels { Active }
 import ./samples { captan_80, five_pounds, hour, hours }
-import ./seasons { Calendar }
 import ./usage
 
 const al = Person { name: "Al", role: :applicator, token_hash: "hash" }
@@ -42,6 +41,10 @@ test "only a manager issues or revokes a token" {
   role = each(Role.all)
   promoted = Person { ..al, role: :manager }
   expect is_allowed(role, state => state.people.put("al", promoted)) == (role is :manager)
+}
+
+test "no caller moves the season's boundary" {
+  expect not is_allowed(each(Role.all), state => { state.calendar.first_month = 7 })
 }
 
 test "a field is kept as it was added" {
@@ -175,6 +178,6 @@ fn answers(state: State) -> (List<Application>, clearance.Clearance, usage.Usage
   (
     state.applications_on("north"),
     clearance.of_field(state, "north", hour(2)),
-    usage.of_field(state, "north", Calendar { first_month: 1 }, 1970),
+    usage.of_field(state, "north", 1970),
   )
 }

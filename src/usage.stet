@@ -1,76 +1,66 @@
 // The route that says how much of each ingredient a field has had in a season.
 import error
 import json { Json }
-import settings
 import time
 import server/http { Request }
 import server/verbs { Verbs }
 import ./access { Worker }
 import ./amounts { Pounds, Specks }
 import ./applications { Application }
-import ./seasons { Calendar }
 import ./state { database, Ingredient, Spray, State, stands_on }
 import ./totals { total_of }
 
 pub fn add_routes(edit router: http.Router<Text>) { router.read("GET /fields/:field/usage", show) }
 
 // A spray counts in the season in which it ended, whenever it was logged.
-pub spec fn counts(
-  row: ((Text, Text), Spray),
-  field: Str,
-  calendar: Calendar,
-  season: Int,
-) -> Bool {
-  stands_on(row, field) and calendar.is_in(season, row.1.period.ends_at)
+pub spec fn counts(state: State, row: ((Text, Text), Spray), field: Str, season: Int) -> Bool {
+  stands_on(row, field) and state.calendar.is_in(season, row.1.period.ends_at)
 }
 
 // How much of an ingredient the field has had in a season, as a sum over the whole stored log.
-pub spec fn season_total(
-  state: State,
-  field: Str,
-  calendar: Calendar,
-  season: Int,
-  ingredient: Str,
-) -> Int {
+pub spec fn season_total(state: State, field: Str, season: Int, ingredient: Str) -> Int {
   state.sprays.entries().sum(row => {
-    if counts(row, field, calendar, season) { total_of(state.in_row(row), ingredient) } else { 0 }
+    if counts(state, row, field, season) { total_of(state.in_row(row), ingredient) } else { 0 }
   })
 }
 
 // Returns what the field has had in a season.
-pub fn in_season(state: State, field: Str, calendar: Calendar, season: Int) -> List<Application> {
+pub fn in_season(state: State, field: Str, season: Int) -> List<Application> {
   claim every application in result {
-    state.has_logged(field, application) and calendar.is_in(season, application.period.ends_at)
+    state.has_logged(field, application)
+      and state.calendar.is_in(season, application.period.ends_at)
   }
 
   claim every application: Application {
-    if state.has_logged(field, application) and calendar.is_in(season, application.period.ends_at) {
+    if state.has_logged(field, application)
+        and state.calendar.is_in(season, application.period.ends_at) {
       result.has(application)
     }
   }
 
   claim every ingredient: Text {
-    total_of(result, ingredient) == season_total(state, field, calendar, season, ingredient)
+    total_of(result, ingredient) == season_total(state, field, season, ingredient)
   }
 
   rows = state.sprays_on(field)
-    .filter(((_, spray)) => calendar.season_of(spray.period.ends_at) == season)
+    .filter(((_, spray)) => state.calendar.season_of(spray.period.ends_at) == season)
   found = state.applications_in(rows)
   spec all = state.sprays.entries()
   prove identical(
     rows,
     all
       .filter(row => stands_on(row, field))
-      .filter(row => calendar.is_in(season, row.1.period.ends_at)),
+      .filter(row => state.calendar.is_in(season, row.1.period.ends_at)),
   )
   prove every row in rows {
     row.0.0 == field
       and state.sprays.row(row.0) == row.1
-      and calendar.is_in(season, row.1.period.ends_at)
+      and state.calendar.is_in(season, row.1.period.ends_at)
   }
 
   prove every application: Application {
-    if state.has_logged(field, application) and calendar.is_in(season, application.period.ends_at) {
+    if state.has_logged(field, application)
+        and state.calendar.is_in(season, application.period.ends_at) {
       found.has(application)
     }
   } by {
@@ -82,7 +72,7 @@ pub fn in_season(state: State, field: Str, calendar: Calendar, season: Int) -> L
 
   prove every ingredient: Text {
     rows.sum(row => total_of(state.in_row(row), ingredient))
-      == season_total(state, field, calendar, season, ingredient)
+      == season_total(state, field, season, ingredient)
   }
 
   found
@@ -126,14 +116,21 @@ pub fn uncounted(applications: [Application]) -> List<Uncounted> {
   })
 }
 
-pub data Usage { season: Int, ingredients: List<IngredientUse>, uncounted: List<Uncounted> }
+pub data Usage {
+  season: Int,
+  first_month: Int,
+  ingredients: List<IngredientUse>,
+  uncounted: List<Uncounted>,
+}
+
 pub Usage is Json
 
-pub fn of_field(state: State, field: Str, calendar: Calendar, season: Int) -> Usage {
-  logged = in_season(state, field, calendar, season)
+pub fn of_field(state: State, field: Str, season: Int) -> Usage {
+  logged = in_season(state, field, season)
   used = totals.add_up(logged)
   Usage {
     season,
+    first_month: state.calendar.first_month,
     ingredients: used.ingredients()
       .sorted()
       .map(key => ingredient_use(state.ingredient(key), used.of(key))),
@@ -144,10 +141,10 @@ pub fn of_field(state: State, field: Str, calendar: Calendar, season: Int) -> Us
 data When is http.Query { season: time.Year? }
 
 fn show(_: Worker, request: Request, field: Str, when: When) -> Usage {
-  calendar = settings.Given<Calendar>.get()
-  season: Int = when.season else calendar.season_of(Clock.now())
+  now = Clock.now()
   database.read(request, state => {
     _ = error.found(state.fields.get(field))
-    of_field(state, field, calendar, season)
+    season: Int = when.season else state.calendar.season_of(now)
+    of_field(state, field, season)
   })
 }
