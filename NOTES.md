@@ -1,27 +1,7 @@
 # Notes
 
 ## Open questions
-- **What if a spray used a product whose label nobody has entered?** It really happened, so it's
-  recorded. Nobody knows its intervals or ingredients, so until a manager enters the label, no crew
-  is cleared for that field and no plan is approved there for that season.
-- **What if only part of a field was sprayed?** It counts as if the whole field was, at the rate
-  that the treated acres got. To track blocks apart, make each one a field.
-- **Does an approved plan reserve its share of a limit?** No. Only logged sprays count, so two plans
-  that each fit can together go over. Products that go on together should be checked as one mix.
-- **What about a spray that was logged by mistake?** The brief doesn't say, and a slip would close a
-  field or use up a limit for good. So a manager may void one, with a reason. It stays in the log,
-  and no longer holds a crew, flags a dispatch or counts toward a limit.
-- **Does a change to a label reach sprays that are already logged?** Yes, whether it lengthens a
-  wait or shortens it, since it's taken to correct a misreading. It needs a manager and a reason,
-  and the old figures are kept. If the maker really has changed the label, enter a new product.
-- **Should a field's log have a cap?** It has none, since a spray is always recorded. So anyone with
-  a token can log some 10,000 huge sprays on one field, which stops that field's answers and the
-  farm's unsafe list until a manager voids them. A cap would stop that, but could refuse a real one.
-- **Should a spray that's under way hold crews?** It doesn't, since the brief logs finished ones, so
-  a crew can be cleared while the sprayer is in the field, and is flagged afterwards. Holding it
-  would need applicators to log a start as well.
-- **Should the tokens that a manager issued end with their own?** They don't, and the list of people
-  doesn't say who issued each. So check that list when a manager leaves.
+None.
 
 ## Rules that must always hold
 1. No crew is cleared for a field until the reentry and preharvest intervals of every spray on it
@@ -41,9 +21,23 @@
 - Both intervals run from the end of a spray, and a day is 24 hours. A crew may go in at the very
   instant that the last one ends.
 - A dispatch may be dated in the past, but it's still held by every spray in the log, even a later
-  one. Only finished sprays are logged, so one that's still going on holds nobody until then.
+  one.
+- Only logged sprays hold crews or count. So a crew can be cleared while a spray is under way, and is
+  flagged once it's logged. An approved plan reserves nothing, so two that each fit can together go
+  over, and products that go on together should be checked as one mix.
+- A spray on part of a field counts as if the whole field had it, at the rate that the treated acres
+  got. To track blocks apart, make each one a field.
 - A spray is refused only if it's malformed, its field is unknown, or it ends more than an hour in
   the future. Applicators may add a field so that they can log it.
+- A field's log has no cap, even though some 10,000 huge sprays stop that field's answers and the
+  farm's unsafe list until a manager voids them.
+- A spray of a product that has no label is recorded. Until a manager enters the label, no crew is
+  cleared for that field, and no plan is approved there for that season.
+- A manager may void a spray that was logged by mistake, with a reason. It stays in the log, and no
+  longer holds a crew, flags a dispatch or counts toward a limit.
+- A label's correction reaches sprays that are already logged, whether it lengthens a wait or
+  shortens it. It needs a manager and a reason, and the old figures are kept. If the maker really
+  has changed the label, enter a new product.
 - A spray is saved before its receipt is worked out. If the receipt's flags or usage would take too
   much time or memory, that part is `null`, which means unknown, and the spray is still logged. A
   repeated request gets the same spray, with its receipt as things stand by then.
@@ -65,5 +59,7 @@
   case and outer spaces, or else any of them.
 - A name with a tab, a line break or another control character gets 400, even if it looks taken.
 - Everyone with a token can read everything.
+- A token outlives that of the manager who issued it, and the list of people doesn't say who issued
+  each. So check that list when a manager leaves.
 - A name has at most 200 bytes, a label 20 ingredients and a mix 20 products. An interval is at most
   3,650 days, a concentration 100, a rate 100,000 and a limit 1,000,000.
