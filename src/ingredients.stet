@@ -27,6 +27,13 @@ data Taken is Json { error: Text = "name_taken", message: Text, existing: Existi
 
 // Of older ingredients that are twins, this prefers the one that's spaced as the name is.
 fn named_like(state: State, name: Str) -> Ingredient? {
+  claim every key: Text {
+    if state.ingredients.row(key) is some(row)
+        and names.bare_key_of(row.name) == names.bare_key_of(name) {
+      result is not none
+    }
+  }
+
   if state.ingredients.get(names.key_of(name)) is some(found) { return found }
   for row in state.ingredients.all_with_key(it => it.bare_name, names.bare_key_of(name)) {
     return row.value()

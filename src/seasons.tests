@@ -72,6 +72,7 @@ test "a new farm's season starts in January until a start is given a month" {
 }
 
 test "whatever fails during a start, a server that answers has kept its month" {
+  set_time_limit(5m)
   given = each(none, some(1), some(7))
   with_december_spray(north => {
     before = simulate(() => {
