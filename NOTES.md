@@ -7,30 +7,42 @@ None.
 1. No crew is cleared for a field until the reentry and preharvest intervals of every spray on it
    have passed.
 2. When a crew is refused, I'm told why, and the earliest time that really is safe.
-3. No plan is approved that would take an ingredient over its seasonal limit on that field,
-   whichever products the ingredient came in.
+3. No plan or booking is approved that, with the field's logged sprays and open bookings, would take
+   an ingredient over its seasonal limit, whichever products the ingredient came in.
 4. A spray that really happened is recorded, however late or far over a limit, and is never lost.
-5. Every dispatch that a spray has made unsafe is flagged, whichever was entered first.
+5. Every dispatch that a spray has made unsafe, or that an open booking would now hold, is flagged,
+   whichever was entered first.
 6. Only managers set label figures and limits, and send out crews. Nobody gets in without a token.
 7. Nobody can add a field or an ingredient whose name differs from an existing one's only by case,
    spacing or the invisible characters U+00AD, U+200B to U+200D, U+2060 and U+FEFF.
 8. A restart never moves the season's boundary unless it's given a different month.
 9. Data from an earlier build still opens, with every field, ingredient and spray intact.
+10. Of a crew and an open booking that clash, whichever is asked for second is refused.
+11. A booking stays open until its spray is in the log, or a manager or whoever booked it cancels it.
+    It's then kept, never reopens, and holds and reserves nothing.
 
 ## Other rules
 - Both intervals run from the end of a spray, and a day is 24 hours. A crew may go in at the very
   instant that the last one ends.
 - A dispatch may be dated in the past, but it's still held by every spray in the log, even a later
   one.
-- Only logged sprays hold crews or count. So a crew can be cleared while a spray is under way, and is
-  flagged once it's logged. An approved plan reserves nothing, so two that each fit can together go
-  over, and products that go on together should be checked as one mix.
+- Only logged sprays and open bookings hold crews or count. So a crew can be cleared while a spray
+  that wasn't booked is under way, and is flagged once it's logged. A plan check reserves nothing.
+- A booking that's past its end doesn't hold a visit that was over by its start, so such a visit
+  can still have an earliest safe time. If no visit fits before it there's none, even where that
+  booking isn't among the `holds`.
+- A repeated booking gets 201 and `approved`, since it was approved once, whatever has happened
+  since. Its `booking`, `dispatches_at_risk` and figures are as things stand by then. As in the first
+  answer, `so_far` leaves out the booking's own share, and so also the spray that closed it.
+- A booking that's past its end can still be cancelled. Someone who may not cancel a booking gets
+  403 even if it isn't open.
 - A spray on part of a field counts as if the whole field had it, at the rate that the treated acres
   got. To track blocks apart, make each one a field.
 - A spray is refused only if it's malformed, its field is unknown, or it ends more than an hour in
   the future. Applicators may add a field so that they can log it.
 - A field's log has no cap, even though some 10,000 huge sprays stop that field's answers and the
-  farm's unsafe list until a manager voids them.
+  farm's unsafe list until a manager voids them. Nor have its open bookings, which share that room
+  until they're closed.
 - A spray of a product that has no label is recorded. Until a manager enters the label, no crew is
   cleared for that field, and no plan is approved there for that season.
 - A manager may void a spray that was logged by mistake, with a reason. It stays in the log, and no
@@ -45,11 +57,14 @@ None.
   with the `dispatch` that its first try saved, which stands until it's called off. A repeated
   call-off gets its flags as things stand by then.
 - A logged rate whose unit doesn't suit the label, such as gallons of a powder, still holds crews.
-  It can't be counted, so no plan is approved for that field and season until it's put right.
-- A spray or a plan counts in the season in which it ends. A plan that ends in the past is refused.
-- A new first month regroups the whole log, past seasons too. A start that can't save it fails.
+  It can't be counted, so no plan is approved for that field and season until it's put right. The
+  same goes for an open booking, once its label is corrected to another unit.
+- A spray, a plan or a booking counts in the season in which it ends. A plan or a booking that ends
+  in the past is refused, but one may have started already.
+- A new first month regroups the open bookings and the whole log, past seasons too. A start that
+  can't save it fails.
 - A plan may reach a limit exactly. An ingredient that's over its limit doesn't stop a plan that
-  adds none of it. A crew at risk is a warning on a plan, and doesn't refuse it.
+  adds none of it. A crew at risk is only a warning on a plan check, but refuses a booking.
 - Each ingredient has one limit for all fields and seasons, and needs it before a label can list it.
 - Flags follow the log and the labels as they stand, so voiding a spray or correcting a label can
   add or lift one. Nothing else dismisses the flag of a crew that went in.
