@@ -1,4 +1,4 @@
-// What's put on a field, and when. A planned spray and a finished one are both made of these.
+// What's put on a field, and when. Planned, booked and finished sprays are all made of these.
 import ./amounts { Rate, RateUnit }
 import ./labels { Label }
 import ./names { Name }
@@ -13,6 +13,16 @@ pub data Period { starts_at: Moment, ends_at: Moment } where starts_at <= ends_a
 // it yet.
 pub data Portion { product: Text, name: Name, rate: Rate, unit: RateUnit }
 
+// A logged spray and a booking each have an id. A plan isn't saved, so it has none.
+pub type Source = plan | spray(Text) | booking(Text)
+
+pub fn Source.spray_id(self) -> Text? {
+  if self is :spray(id) { id } else { none }
+}
+
+pub fn Source.booking_id(self) -> Text? {
+  if self is :booking(id) { id } else { none }
+}
+
 // One product of one spray, with its label as it stands now. The rules work on lists of these.
-// `spray` is its id in the log, so a plan has none.
-pub data Application { spray: Text?, period: Period, portion: Portion, label: Label? }
+pub data Application { source: Source, period: Period, portion: Portion, label: Label? }

@@ -19,6 +19,7 @@ test "a sprayed field is held until its label is entered, and then until its int
     held = owner().get("{north}/clearance")
     expect held.text_at("earliest_safe_at") == at("03-04T08:00")
     expect held.text_at("holds.0.spray") == id and held.text_at("holds.0.cause") == "reentry"
+    expect held.json_at("holds.0.booking") == "null"
     expect held.text_at("holds.0.until") == at("03-02T08:00")
     expect held.text_at("holds.1.cause") == "preharvest"
 

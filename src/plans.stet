@@ -109,7 +109,7 @@ spec fn can_count(state: State, field: Str, season: Int, planned: [Application])
 
 fn check_against_log(state: State, field: Str, period: Period, mix: [Portion]) -> Answer {
   // This is `judge`'s rule again, in terms of what's stored and not of the lists that it's handed.
-  spec plan = state.in_mix(none, period, mix)
+  spec plan = state.in_mix(:plan, period, mix)
   claim state.calendar.is_in(result.season, period.ends_at)
   claim result.approved
     == (can_count(state, field, result.season, plan) and every ingredient: Text {
@@ -126,7 +126,7 @@ fn check_against_log(state: State, field: Str, period: Period, mix: [Portion]) -
   claim (result.error == :cannot_count) == not can_count(state, field, result.season, plan)
 
   season = state.calendar.season_of(period.ends_at)
-  planned = state.applications_of(none, period, mix)
+  planned = state.applications_of(:plan, period, mix)
   Verdict { approved, ingredients, uncounted } =
     judge(state, usage.in_season(state, field, season), planned)
   Answer {

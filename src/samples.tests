@@ -22,5 +22,5 @@ pub fn captan_80() -> Label {
 pub const five_pounds = Portion { product: "captan 80", name: "Captan 80", rate: 5, unit: :lb }
 
 pub fn applied(label: Label?, period: Period) -> Application {
-  Application { spray: "1", period, portion: five_pounds, label }
+  Application { source: :spray("1"), period, portion: five_pounds, label }
 }

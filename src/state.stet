@@ -4,7 +4,7 @@ import json { Json }
 import server/saved_state { Tx }
 import server/store
 import ./amounts { SeasonLimit }
-import ./applications { Application, Period, Portion }
+import ./applications { Application, Period, Portion, Source }
 import ./labels { Label }
 import ./names { Name }
 import ./seasons { Calendar }
@@ -135,7 +135,7 @@ pub fn State.ingredient(self, key: Str) -> Ingredient {
 // Whether this is a product of an unvoided spray in the field's log, with the label that's stored
 // for it.
 pub spec fn State.has_logged(self, field: Str, application: Application) -> Bool {
-  application.spray is some(id)
+  application.source is :spray(id)
     and @sprays.row((field, id)) is some(spray)
     and spray.voided is none
     and application.period == spray.period
@@ -162,13 +162,18 @@ pub fn State.sprays_on(self, field: Str) -> List<((Text, Text), Spray)> {
 }
 
 // One application for each entry of the mix, so two that are equal both count.
-pub spec fn State.in_mix(self, spray: Text?, period: Period, mix: [Portion]) -> List<Application> {
-  mix.map(portion => Application { spray, period, portion, label: @labels.row(portion.product) })
+pub spec fn State.in_mix(
+  self,
+  source: Source,
+  period: Period,
+  mix: [Portion],
+) -> List<Application> {
+  mix.map(portion => Application { source, period, portion, label: @labels.row(portion.product) })
 }
 
 pub spec fn State.in_row(self, row: ((Text, Text), Spray)) -> List<Application> {
   ((_, id), spray) = row
-  if spray.voided is none { @in_mix(id, spray.period, spray.mix) } else { [] }
+  if spray.voided is none { @in_mix(:spray(id), spray.period, spray.mix) } else { [] }
 }
 
 // Returns each product of each unvoided spray on the field. Labels are looked up now and not when a
@@ -190,7 +195,7 @@ pub fn State.applications_on(self, field: Str) -> List<Application> {
   prove every application: Application {
     if @has_logged(field, application) { found.has(application) }
   } by {
-    if application.spray is some(id) and @sprays.row((field, id)) is some(spray) {
+    if application.source is :spray(id) and @sprays.row((field, id)) is some(spray) {
       prove rows.has(((field, id), spray))
       prove @in_row(((field, id), spray)).has(application)
     }
@@ -206,27 +211,27 @@ pub fn State.applications_in(self, rows: [((Text, Text), Spray)]) -> List<Applic
   }
 
   rows.flat_map((((_, id), spray)) => {
-    if spray.voided is none { @applications_of(id, spray.period, spray.mix) } else { [] }
+    if spray.voided is none { @applications_of(:spray(id), spray.period, spray.mix) } else { [] }
   })
 }
 
 pub fn State.applications_of(
   self,
-  spray: Text?,
+  source: Source,
   period: Period,
   mix: [Portion],
 ) -> List<Application> {
   claim every application: Application {
     result.has(application)
-      == (application.spray == spray
+      == (application.source == source
         and application.period == period
         and mix.has(application.portion)
         and application.label == @labels.row(application.portion.product))
   }
 
-  claim identical(result, @in_mix(spray, period, mix))
+  claim identical(result, @in_mix(source, period, mix))
 
-  mix.map(portion => Application { spray, period, portion, label: @labels.get(portion.product) })
+  mix.map(portion => Application { source, period, portion, label: @labels.get(portion.product) })
 }
 
 pub const database = saved_state.Database<State>.new()

@@ -64,7 +64,7 @@ pub fn in_season(state: State, field: Str, season: Int) -> List<Application> {
       found.has(application)
     }
   } by {
-    if application.spray is some(id) and state.sprays.row((field, id)) is some(spray) {
+    if application.source is :spray(id) and state.sprays.row((field, id)) is some(spray) {
       prove rows.has(((field, id), spray))
       prove state.in_row(((field, id), spray)).has(application)
     }
@@ -103,13 +103,14 @@ pub fn ingredient_use(ingredient: Ingredient, used: Specks) -> IngredientUse {
 pub type Gap = label_missing | unit_mismatch
 
 // A product that's missing from the totals.
-pub data Uncounted { spray: Text?, product: Text, cause: Gap }
+pub data Uncounted { spray: Text?, booking: Text?, product: Text, cause: Gap }
 pub Uncounted is Json { writes_null = true }
 
 pub fn uncounted(applications: [Application]) -> List<Uncounted> {
   applications.filter(application => not totals.is_countable(application)).map(application => {
     Uncounted {
-      spray: application.spray,
+      spray: application.source.spray_id(),
+      booking: application.source.booking_id(),
       product: application.portion.name,
       cause: if application.label is none { :label_missing } else { :unit_mismatch },
     }

@@ -42,6 +42,7 @@ test "what can't be counted is recorded, and listed beside the totals" {
     expect receipt.text_at("usage.uncounted.0.cause") == "unit_mismatch"
     expect receipt.text_at("usage.uncounted.1.cause") == "label_missing"
     expect receipt.text_at("usage.uncounted.1.spray") == receipt.text_at("spray.id")
+    expect receipt.json_at("usage.uncounted.1.booking") == "null"
   })
 }
 

@@ -1,6 +1,6 @@
 // When a field is safe for pickers. Both of a label's intervals run from the end of the spray.
 import json { Json }
-import ./applications { Application, Period }
+import ./applications { Application, Period, Source }
 
 // The claims state the rule with this. It's written apart from the code, so that a slip there
 // fails the proof.
@@ -14,12 +14,23 @@ pub type Cause = reentry | preharvest | label_missing
 pub Cause is Json
 
 // One reason to keep a crew out. With no label, nobody can say until when.
-pub data Hold { spray: Text?, product: Text, cause: Cause, until: Moment? }
+pub data Hold { spray: Text?, booking: Text?, product: Text, cause: Cause, until: Moment? }
 pub Hold is Json { writes_null = true }
+
+spec fn names_source(hold: Hold, source: Source) -> Bool {
+  match source {
+    :plan => hold.spray is none and hold.booking is none
+    :spray(id) => hold.spray == id and hold.booking is none
+    :booking(id) => hold.spray is none and hold.booking == id
+  }
+}
 
 // Whether the hold tells the truth about this application, to a crew that would go in at `at`.
 pub spec fn explains(hold: Hold, application: Application, at: Moment) -> Bool {
-  if hold.spray != application.spray or hold.product != application.portion.name { return false }
+  if not names_source(hold, application.source) or hold.product != application.portion.name {
+    return false
+  }
+
   label = application.label else return hold.cause is :label_missing and hold.until is none
   until = hold.until else return false
   wait = until.micros() - application.period.ends_at.micros()
@@ -41,18 +52,19 @@ fn holds_from(application: Application, at: Moment) -> List<Hold> {
     if later >= at and are_over(result, later) { has_worn_off(application, later) }
   }
 
-  (spray, product) = (application.spray, application.portion.name)
-  label =
-    application.label else return [Hold { spray, product, cause: :label_missing, until: none }]
+  (spray, booking) = (application.source.spray_id(), application.source.booking_id())
+  product = application.portion.name
+  label = application.label
+    else return [Hold { spray, booking, product, cause: :label_missing, until: none }]
   reentry = application.period.ends_at + label.reentry()
   harvest = application.period.ends_at + label.preharvest()
   var found = List<Hold>()
   if at < reentry {
-    found.push(Hold { spray, product, cause: :reentry, until: reentry })
+    found.push(Hold { spray, booking, product, cause: :reentry, until: reentry })
   }
 
   if at < harvest {
-    found.push(Hold { spray, product, cause: :preharvest, until: harvest })
+    found.push(Hold { spray, booking, product, cause: :preharvest, until: harvest })
   }
 
   found

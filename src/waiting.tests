@@ -50,7 +50,7 @@ test "a visit's flags name each spray that exposed it, and none that began once 
     ((spray, start)) => {
       Application {
         ..applied(Label { ..captan_80(), reentry_hours: 0 }, hours(start, start + 1)),
-        spray,
+        source: :spray(spray),
       }
     }
   )
