@@ -38,6 +38,15 @@ pub spec fn is_exposed(dispatch: Dispatch, applications: [Application]) -> Bool 
   any application in applications { waiting.exposes(application, visit) }
 }
 
+// Whether these applications make none of the field's dispatches unsafe.
+pub spec fn spares_crews(state: State, field: Str, applications: [Application]) -> Bool {
+  every id: Text {
+    if state.dispatches.row((field, id)) is some(dispatch) {
+      not is_exposed(dispatch, applications)
+    }
+  }
+}
+
 // Whether the view has the dispatch's crew and times, and exactly the flags that these applications
 // give it.
 pub spec fn shows(shown: DispatchView, dispatch: Dispatch, applications: [Application]) -> Bool {

@@ -10,6 +10,7 @@ import server/http
 import server/rules
 import server/saved_state
 import ./access
+import ./bookings
 import ./clearance
 import ./dispatches
 import ./fields
@@ -27,12 +28,13 @@ fn add_routes(edit router: http.Router<Text>) {
     route.entry is :credential | :staff or route.text == "GET /healthz"
   }
 
-  // All that an applicator may save is a field or a spray.
+  // All that an applicator may save is a field, a spray or a booking.
   claim before http.Router.adds(_, route, _) {
     if route.writes {
       route.entry is :staff
         or route.text == "POST /fields"
         or route.text == "POST /fields/:field/sprays"
+        or route.text == "POST /fields/:field/bookings"
     }
   }
 
@@ -45,6 +47,7 @@ fn add_routes(edit router: http.Router<Text>) {
   dispatches.add_routes(edit router)
   usage.add_routes(edit router)
   plans.add_routes(edit router)
+  bookings.add_routes(edit router)
   router.health("/healthz", () => true)
 }
 

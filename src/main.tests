@@ -54,6 +54,13 @@ test "whatever fails, an acknowledged spray is kept and a retry doesn't log it t
   })
 }
 
+const open_to_applicators: List<Text> = [
+  "/fields",
+  "/fields/:field/sprays",
+  "/fields/:field/plan-checks",
+  "/fields/:field/bookings",
+]
+
 // The next two tests find each route by themselves. A server has one farm, whose people share
 // everything, so they're about roles and revoked tokens.
 fn set_up_people(name: Str) -> Customer {
@@ -71,20 +78,20 @@ fn set_up_people(name: Str) -> Customer {
   _ = applicator.post("{field}/sprays", spray("02-01T06:00", "02-01T08:00", mix))
   _ = manager.post("{field}/dispatches", crew("03-02T08:00", "03-02T17:00"))
   _ = applicator.post("{field}/plan-checks", spray("04-01T06:00", "04-01T08:00", mix))
+  _ = applicator.post("{field}/bookings", spray("04-01T06:00", "04-01T08:00", mix))
   liquid = label.replace("WDG", "L").replace("percent", "lb_per_gal")
   _ = manager.post("/products", liquid)
   for unit in ["gal", "qt", "pt", "fl_oz"] {
     liquid_mix = [portion("{name} 80 L", "0.01", unit)]
-    _ = applicator.post("{field}/plan-checks", spray("04-01T06:00", "04-01T08:00", liquid_mix))
+    for route in ["plan-checks", "bookings"] {
+      _ = applicator.post("{field}/{route}", spray("04-01T06:00", "04-01T08:00", liquid_mix))
+    }
   }
 
   Customer {
     people: [manager, applicator],
     refused: [
-      (
-        applicator,
-        "POST PUT PATCH DELETE /* except /fields /fields/:field/sprays /fields/:field/plan-checks",
-      ),
+      (applicator, "POST PUT PATCH DELETE /* except {open_to_applicators.join(" ")}"),
       (leaver, "/* except /healthz"),
     ],
   }

@@ -1,4 +1,5 @@
-// The route that checks a planned spray against the seasonal limits. It saves nothing.
+// The route that checks a planned spray against the seasonal limits. It saves nothing. A
+// booking is judged here too.
 import error
 import json { Json }
 import server/http { Request, Response }
@@ -16,7 +17,7 @@ pub fn add_routes(edit router: http.Router<Text>) {
   router.read("POST /fields/:field/plan-checks", check_plan)
 }
 
-data PlannedUse is Json { so_far: IngredientUse, planned_lb_per_acre: Pounds, fits: Bool }
+pub data PlannedUse { so_far: IngredientUse, planned_lb_per_acre: Pounds, fits: Bool }
 
 data Verdict { approved: Bool, ingredients: List<PlannedUse>, uncounted: List<Uncounted> }
 
@@ -69,9 +70,10 @@ fn judge(state: State, logged: [Application], planned: [Application]) -> Verdict
   }
 }
 
-type Refusal = over_limit | cannot_count
+// Only a booking is refused for a crew.
+pub type Refusal = over_limit | cannot_count | crew_at_risk
 
-data Answer is Json {
+pub data Answer {
   approved: Bool,
   error: Refusal?,
   season: Int,
@@ -81,17 +83,21 @@ data Answer is Json {
   dispatches_at_risk: List<DispatchView>,
 }
 
-fn check_plan(_: Worker, request: Request, field: Str, given: SprayJson) -> Response {
-  period = given.period()
+pub Answer is Json
 
-  // With last year's date by mistake, a plan would be checked against the wrong season.
-  if period.ends_at < Clock.now() {
+// With last year's date by mistake, a plan would be checked against the wrong season.
+pub fn refuse_if_past(period: Period, now: Moment) {
+  if period.ends_at < now {
     fail error.with_field(
       error.bad_request("is in the past: log a spray that's finished"),
       "ends_at",
     )
   }
+}
 
+fn check_plan(_: Worker, request: Request, field: Str, given: SprayJson) -> Response {
+  period = given.period()
+  refuse_if_past(period, Clock.now())
   database.read(request, state => {
     _ = error.found(state.fields.get(field))
     check_against_log(state, field, period, given.mix()).response()
@@ -107,7 +113,7 @@ spec fn can_count(state: State, field: Str, season: Int, planned: [Application])
   }
 }
 
-fn check_against_log(state: State, field: Str, period: Period, mix: [Portion]) -> Answer {
+pub fn check_against_log(state: State, field: Str, period: Period, mix: [Portion]) -> Answer {
   // This is `judge`'s rule again, in terms of what's stored and not of the lists that it's handed.
   spec plan = state.in_mix(:plan, period, mix)
   claim state.calendar.is_in(result.season, period.ends_at)
@@ -140,7 +146,24 @@ fn check_against_log(state: State, field: Str, period: Period, mix: [Portion]) -
   }
 }
 
-fn Answer.response(self) -> Response {
+// A booking is judged as its plan is, except that a crew at risk refuses it.
+pub fn check_booking(state: State, field: Str, period: Period, mix: [Portion]) -> Answer {
+  spec as_plan = check_against_log(state, field, period, mix)
+  claim result.approved
+    == (as_plan.approved
+      and dispatches.spares_crews(state, field, state.in_mix(:plan, period, mix)))
+  claim if as_plan.approved and not result.approved {
+    result.error == :crew_at_risk
+  } else {
+    result.error == as_plan.error
+  }
+
+  answer = check_against_log(state, field, period, mix)
+  if not answer.approved or answer.dispatches_at_risk.is_empty() { return answer }
+  Answer { ..answer, approved: false, error: :crew_at_risk }
+}
+
+pub fn Answer.response(self) -> Response {
   claim (result.status == 200) == @approved
 
   http.json(if @approved { 200 } else { 409 }, json.encode(self))

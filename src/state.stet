@@ -78,6 +78,29 @@ pub SprayIndexes is store.Indexes<(Text, Text), Spray> {
   }
 }
 
+// A booking that's done has the id of the spray that closed it.
+pub type Status = open | done(Text) | cancelled(Correction)
+
+pub data Booking {
+  period: Period,
+  mix: List<Portion>,
+  booked_by: Text,
+  booked_at: Moment,
+  status: Status = :open,
+}
+
+// Only open bookings are in these, so closed ones cost nothing when a field is judged.
+pub data BookingIndexes { field: store.Index<Text>, start: store.Index<(Moment, Text)> }
+
+pub BookingIndexes is store.Indexes<(Text, Text), Booking> {
+  fn add_keys(edit self, key: (Text, Text), booking: Booking) {
+    if booking.status is :open {
+      @field.add(key.0)
+      @start.add((booking.period.starts_at, key.1))
+    }
+  }
+}
+
 pub data CallOff { by: Text, at: Moment }
 pub CallOff is Json
 
@@ -118,9 +141,10 @@ pub type State {
   // This is keyed by the label's key and an id.
   pub old_labels: store.Table<(Text, Text), OldLabel> = store.Table(),
 
-  // These two are keyed by field and id.
+  // These three are keyed by field and id.
   pub sprays: store.Table<(Text, Text), Spray, store.InMemory, SprayIndexes> = store.Table(),
   pub dispatches: store.Table<(Text, Text), Dispatch> = store.Table(),
+  pub bookings: store.Table<(Text, Text), Booking, store.InMemory, BookingIndexes> = store.Table(),
 
   pub calendar: Calendar = Calendar { first_month: 1 },
 }
@@ -247,7 +271,17 @@ pub State is saved_state.Stored {
 
   fn rules(before: State, after: State, edit tx: Tx) {
     // A new table won't compile until it's listed here.
-    State { people, fields, ingredients, labels, old_labels, sprays, dispatches, calendar } = after
+    State {
+      people,
+      fields,
+      ingredients,
+      labels,
+      old_labels,
+      sprays,
+      dispatches,
+      bookings,
+      calendar,
+    } = after
 
     // A proof doesn't know the caller's role, so these rules are only checked.
     by_manager = tx.role >= Role.manager.rank
@@ -318,8 +352,12 @@ pub State is saved_state.Stored {
       and dispatches.all_changes(before.dispatches, ((field, _), earlier, _) => {
         earlier is not none or fields.has(field)
       })
+      and bookings.all_changes(before.bookings, ((field, _), earlier, _) => {
+        earlier is not none or fields.has(field)
+      })
 
-    kept_fields_are_known = tx.keeps_rule("a spray or a crew is on a known field", fields_are_known)
+    kept_fields_are_known =
+      tx.keeps_rule("a spray, a crew or a booking is on a known field", fields_are_known)
     proved require kept_fields_are_known
 
     figures_stay = ingredients.all_changes(before.ingredients, (_, _, new) => new is not none)
@@ -373,6 +411,18 @@ pub State is saved_state.Stored {
     kept_dispatches =
       tx.keeps_rule("a dispatch is kept as it is, but for being called off", dispatches_are_kept)
     proved require kept_dispatches
+
+    bookings_are_kept = bookings.all_changes(before.bookings, (_, earlier, new) => {
+      match (earlier, new) {
+        (none, some(booking)) => booking.status is :open and booking.booked_by == tx.user_id
+        (some(booked), some(booking)) => booked == Booking { ..booking, status: :open }
+        (_, none) => false
+      }
+    })
+
+    kept_bookings =
+      tx.keeps_rule("a booking is kept as it is, but for being closed", bookings_are_kept)
+    proved require kept_bookings
 
     crews_are_cleared = dispatches.all_changes(before.dispatches, ((field, _), earlier, new) => {
       match (earlier, new) {

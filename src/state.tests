@@ -11,6 +11,13 @@ const captan = Ingredient { name: "Captan", limit: 32 }
 
 const spray = Spray { period: hours(0, 1), mix: [five_pounds], logged_by: "al", logged_at: hour(1) }
 
+const booking = Booking {
+  period: hours(200, 202),
+  mix: [five_pounds],
+  booked_by: "someone",
+  booked_at: hour(0),
+}
+
 const correction = Correction { by: "meg", at: hour(2), reason: "a slip" }
 fn old_label() -> OldLabel { OldLabel { label: captan_80(), correction } }
 
@@ -25,6 +32,13 @@ fn sample_farm() -> State {
   state.sprays.insert(("north", "void"), Spray { ..spray, voided: correction })
   state.dispatches.insert(("north", "1"), crew_at(100))
   state.dispatches.insert(("north", "off"), called_off_at(-1))
+  state.bookings.insert(("north", "1"), booking)
+  state.bookings.insert(("north", "done"), Booking { ..booking, status: :done("1") })
+  state.bookings.insert(("north", "cancelled"), Booking {
+    ..booking,
+    status: :cancelled(correction),
+  })
+
   state
 }
 
@@ -151,7 +165,27 @@ test "a dispatch isn't saved as called off already, which would hide its crew fr
   )
 }
 
-test "a spray or a crew is on a known field" {
+test "a booking is saved open and in its caller's name, and isn't removed or rewritten" {
+  expect is_allowed(:applicator, state => state.bookings.insert(("north", "2"), booking))
+  for bad in [Booking { ..booking, booked_by: "al" }, Booking { ..booking, status: :done("1") }] {
+    expect not is_allowed(:manager, state => state.bookings.insert(("north", "2"), bad))
+  }
+
+  moved = Booking { ..booking, period: hours(300, 302) }
+  expect not is_allowed(:manager, state => state.bookings.put(("north", "1"), moved))
+  expect not is_allowed(
+    :manager,
+    state => state.bookings.remove(("north", each("1", "done", "cancelled"))),
+  )
+}
+
+test "a booking never reopens" {
+  id = each("done", "cancelled")
+  expect not is_allowed(:manager, state => state.bookings.put(("north", id), booking))
+}
+
+test "a spray, a crew or a booking is on a known field" {
+  expect not is_allowed(:manager, state => state.bookings.insert(("North", "2"), booking))
   expect not is_allowed(:manager, state => state.sprays.insert(("North", "2"), spray))
   expect not is_allowed(:manager, state => state.dispatches.insert(("North", "2"), crew_at(100)))
 }

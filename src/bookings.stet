@@ -1,0 +1,121 @@
+// The routes for booking sprays. While it's open, a booking reserves its share of each limit and
+// keeps crews out.
+import error
+import format
+import json { Json }
+import server/http { Created, Reply, Request, Response }
+import server/verbs { Verbs }
+import ./access { Worker }
+import ./paging { Page, Wanted }
+import ./plans { Answer }
+import ./spray_json { PortionJson, SprayJson }
+import ./state { database, Booking, Correction, State }
+
+pub fn add_routes(edit router: http.Router<Text>) {
+  router.write("POST /fields/:field/bookings", book)
+  router.read("GET /fields/:field/bookings", list)
+  router.read("GET /open-bookings", list_open)
+}
+
+type StatusName = open | done | cancelled
+
+data BookingView is Json {
+  id: Text,
+  field: Text,
+  starts_at: Moment,
+  ends_at: Moment,
+  products: List<PortionJson>,
+  booked_by: Text,
+  booked_at: Moment,
+  status: StatusName,
+  spray: Text? = none,
+  cancelled: Correction? = none,
+}
+
+fn view(field: Str, id: Str, booking: Booking) -> BookingView {
+  shown = BookingView {
+    id,
+    field,
+    starts_at: booking.period.starts_at,
+    ends_at: booking.period.ends_at,
+    products: booking.mix.map(portion => spray_json.portion_view(portion)),
+    booked_by: booking.booked_by,
+    booked_at: booking.booked_at,
+    status: :open,
+  }
+
+  match booking.status {
+    :open => shown
+    :done(spray) => BookingView { ..shown, status: :done, spray }
+    :cancelled(cancelled) => BookingView { ..shown, status: :cancelled, cancelled }
+  }
+}
+
+// This tells a repeated request which booking it was. It has nothing more, since the store keeps
+// only short responses when memory is short.
+data Saved is Json { id: Text }
+
+data Booked is Json { answer: format.Flat<Answer>, booking: BookingView }
+
+// The check is in the same change as the save, so no spray, crew or other booking can come between
+// them. The clock is read there too, so a repeat isn't refused once its booking has ended.
+fn book(caller: Worker, request: Request, field: Str, given: SprayJson) -> Response {
+  period = given.period()
+  saved = database.write(request, caller, (state, tx) => {
+    plans.refuse_if_past(period, tx.now)
+    _ = error.found(state.fields.get(field))
+    booking = Booking { period, mix: given.mix(), booked_by: tx.user_id, booked_at: tx.now }
+    book_if_approved(edit state, field, tx.new_id(), booking)
+  })
+
+  if saved.status != 201 { return saved }
+
+  id = json.decode<Saved>(saved.bytes() else panic("a booking has no secret")).id
+  response = database.read(request, state => Created(confirm(state, field, id)).respond())
+  if saved.is_repeat { response.as_repeat() } else { response }
+}
+
+fn book_if_approved(edit state: State, field: Str, id: Str, booking: Booking) -> Response {
+  claim if plans.check_booking(old state, field, booking.period, booking.mix).approved {
+    result.status == 201 and state.bookings.row((field, id)) == booking
+  } else {
+    result.status == 409 and identical(state, old state)
+  }
+
+  answer = plans.check_booking(state, field, booking.period, booking.mix)
+  if not answer.approved { return answer.response() }
+
+  state.bookings.insert((field, id), booking)
+  http.json_of(201, Saved { id })
+}
+
+// Answers for a booking that's saved. It was approved then, whatever its figures have come to
+// since.
+fn confirm(state: State, field: Str, id: Str) -> Booked {
+  booking = state.bookings.get((field, id)) else panic("a booking is never removed")
+  figures = plans.check_against_log(state, field, booking.period, booking.mix)
+  answer = Answer { ..figures, approved: true, error: none }
+  Booked { answer: format.Flat(answer), booking: view(field, id, booking) }
+}
+
+fn list(_: Worker, request: Request, field: Str, wanted: Wanted) -> Page<BookingView> {
+  database.read(request, state => {
+    _ = error.found(state.fields.get(field))
+    newest_first = state.bookings.all().under(field).reversed()
+    page =
+      newest_first.page(wanted.from, wanted.limit, ((_, id), booking) => view(field, id, booking))
+    Page { items: page.items, next: page.next }
+  })
+}
+
+fn list_open(_: Worker, request: Request, wanted: Wanted) -> Page<BookingView> {
+  database.read(request, state => {
+    earliest_first = state.bookings.all_by(it => it.start)
+    page = earliest_first.page(
+      wanted.from,
+      wanted.limit,
+      ((field, id), booking) => view(field, id, booking),
+    )
+    Page { items: page.items, next: page.next }
+  })
+}

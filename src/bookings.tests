@@ -1,0 +1,103 @@
+import server/scenarios { TestClient, move_clock, wait }
+import ./farm {
+  add_field, at, crew, go_back_to_january_6, hire, owner, portion, read_list, set_up_captan, spray,
+  with_server,
+}
+
+with scenarios
+
+// `field` is the path of North, and Al and Bo are applicators.
+data Farm { field: Text, al: TestClient, al_id: Text, bo: TestClient }
+
+// Each scene starts just after noon on January 6.
+fn with_farm(scene: fn(Farm)) {
+  with_server(() => {
+    go_back_to_january_6()
+    move_clock(3h)
+    ((al, al_id), (bo, _)) = (hire("Al", "applicator"), hire("Bo", "applicator"))
+    scene(Farm { field: set_up_captan(), al, al_id, bo })
+  })
+}
+
+fn captan(start: Str, end: Str, pounds: Str = "5") -> Text {
+  spray(start, end, [portion("Captan 80 WDG", pounds, "lb")])
+}
+
+fn captan_on(day: Str, pounds: Str = "5") -> Text { captan("{day}T06:00", "{day}T08:00", pounds) }
+
+fn Farm.book(self, body: Str) -> scenarios.Reply { @al.post("{@field}/bookings", body) }
+fn Farm.plan(self, body: Str) -> scenarios.Reply { @al.post("{@field}/plan-checks", body) }
+
+fn Farm.send(self, start: Str, end: Str) -> scenarios.Reply {
+  owner().post("{@field}/dispatches", crew(start, end))
+}
+
+fn is_refused(reply: scenarios.Reply, code: Str) -> Bool {
+  reply.status() == 409 and reply.text_at("error") == code
+}
+
+fn listed(path: Str) -> List<Text> { read_list<Saved>(path, limit: 2).map(one => one.id) }
+
+test "a booking is answered as its plan check is, with the booking added" {
+  with_farm(farm => {
+    planned = farm.plan(captan_on("01-10"))
+    booked = farm.book(captan_on("01-10"))
+    expect booked.status() == 201
+    expect booked.body == "{planned.body.trim_suffix("}")},\"booking\":{booked.json_at("booking")}}"
+
+    shown = json.decode<BookingView>(booked.json_at("booking"))
+    expect "/fields/{shown.field}" == farm.field and shown.status is :open
+    expect "{shown.starts_at} {shown.ends_at}" == "{at("01-10T06:00")} {at("01-10T08:00")}"
+    expect shown.products == [PortionJson { name: "Captan 80 WDG", rate_per_acre: 5, unit: :lb }]
+    expect shown.booked_by == farm.al_id and "{shown.booked_at}".starts_with("2027-01-06T12:00")
+    expect farm.bo.get("{farm.field}/bookings").json_at("items.0") == booked.json_at("booking")
+  })
+}
+
+test "a field lists its bookings newest first, and the farm its open ones by their start" {
+  with_farm(farm => {
+    hill = Farm { ..farm, field: add_field("Hill") }
+    late = farm.book(captan_on("01-20")).text_at("booking.id")
+    between = hill.book(captan_on("01-15")).text_at("booking.id")
+    early = farm.book(captan("01-10T06:00", "01-30T08:00")).text_at("booking.id")
+    tied = farm.book(captan_on("01-15")).text_at("booking.id")
+    expect listed("{farm.field}/bookings") == [tied, early, late]
+    expect listed("/open-bookings") == [early, between, tied, late]
+    expect farm.al.get("/fields/nowhere/bookings").status() == 404
+    expect farm.al.post("/fields/nowhere/bookings", captan_on("01-10")).status() == 404
+  })
+}
+
+test "a crew at risk refuses a booking that would otherwise pass, and a refusal saves nothing" {
+  with_farm(farm => {
+    sent = farm.send("01-12T07:00", "01-12T15:00").text_at("id")
+    refused = farm.book(captan_on("01-10"))
+    expect is_refused(refused, "crew_at_risk") and refused.json_at("approved") == "false"
+    expect refused.text_at("dispatches_at_risk.0.id") == sent
+
+    warned = farm.plan(captan_on("01-10"))
+    expect warned.status() == 200
+    expect warned.json_at("dispatches_at_risk") == refused.json_at("dispatches_at_risk")
+
+    expect is_refused(farm.book(captan_on("01-10", "45")), "over_limit")
+    expect is_refused(farm.book(captan_on("01-10").replace("Captan", "Mystery")), "cannot_count")
+    expect farm.book(captan_on("01-05")).status() == 400
+    expect listed("{farm.field}/bookings") == []
+
+    _ = owner().post("{farm.field}/dispatches/{sent}/call-off", "")
+    expect farm.book(captan_on("01-10")).status() == 201
+  })
+}
+
+test "a repeated request gets the same booking, even once that has ended" {
+  with_farm(farm => {
+    phone = Farm { ..farm, al: farm.al.with_header("idempotency-key", "first") }
+    body = captan("01-06T13:00", "01-06T14:00", "25")
+    first = phone.book(body)
+    wait(each(0h, 3h))
+    again = phone.book(body)
+    expect again.status() == 201 and again.body == first.body
+    expect again.contains("x-already-done") and not first.contains("x-already-done")
+    expect listed("{farm.field}/bookings").size == 1
+  })
+}
