@@ -6,6 +6,7 @@ import json { Json }
 import server/http { Created, Reply, Request, Response }
 import server/verbs { Verbs }
 import ./access { Worker }
+import ./dispatches
 import ./paging { Page, Wanted }
 import ./plans { Answer }
 import ./spray_json { PortionJson, SprayJson }
@@ -93,8 +94,23 @@ fn book_if_approved(edit state: State, field: Str, id: Str, booking: Booking) ->
 // since.
 fn confirm(state: State, field: Str, id: Str) -> Booked {
   booking = state.bookings.get((field, id)) else panic("a booking is never removed")
-  figures = plans.check_against_log(state, field, booking.period, booking.mix)
-  answer = Answer { ..figures, approved: true, error: none }
+
+  // The figures count the booking as planned, so it mustn't be in `so_far` too.
+  var without = copy state
+
+  // allow(lost-edit): the copy is only for working out the figures.
+  without.bookings.remove((field, id))
+  if booking.status is :done(spray) { without.sprays.remove((field, spray)) }
+
+  answer = Answer {
+    ..plans.check_against_field(without, field, booking.period, booking.mix),
+    approved: true,
+    error: none,
+    dispatches_at_risk: dispatches.made_unsafe_by(state, field, state.booked_in([
+      ((field, id), booking),
+    ])),
+  }
+
   Booked { answer: format.Flat(answer), booking: view(field, id, booking) }
 }
 

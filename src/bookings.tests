@@ -1,7 +1,8 @@
+import tasks
 import server/scenarios { TestClient, move_clock, wait }
 import ./farm {
-  add_field, at, crew, go_back_to_january_6, hire, owner, portion, read_list, set_up_captan, spray,
-  with_server,
+  add_field, at, captan_label, log_captan, restart, crew, go_back_to_january_6, hire, owner,
+  portion, read_list, set_up_captan, spray, with_server,
 }
 
 with scenarios
@@ -99,5 +100,83 @@ test "a repeated request gets the same booking, even once that has ended" {
     expect again.status() == 201 and again.body == first.body
     expect again.contains("x-already-done") and not first.contains("x-already-done")
     expect listed("{farm.field}/bookings").size == 1
+  })
+}
+
+data Pounds is Json { used_lb_per_acre: F64, booked_lb_per_acre: F64, left_lb_per_acre: F64 }
+
+// Returns what's used, booked and left.
+fn pounds_at(reply: scenarios.Reply, path: Str) -> (F64, F64, F64) {
+  shown = json.decode<Pounds>(reply.json_at(path))
+  (shown.used_lb_per_acre, shown.booked_lb_per_acre, shown.left_lb_per_acre)
+}
+
+fn Farm.usage(self) -> scenarios.Reply { @al.get("{@field}/usage") }
+fn Farm.pounds(self) -> (F64, F64, F64) { pounds_at(@usage(), "ingredients.0") }
+
+fn correct_label(label: Str) {
+  correction = "\{\"label\":{label},\"reason\":\"misread\"}"
+  expect owner().post("/label-corrections", correction).status() == 200
+}
+
+test "a booking reserves its share of its season's limit, and outlasts a lower limit" {
+  with_farm(farm => {
+    first = farm.book(captan_on("01-20", "25"))
+    expect first.status() == 201 and first.text_at("booking.status") == "open"
+    expect farm.pounds() == (0, 20, 12)
+    expect is_refused(farm.book(captan_on("01-10", "20")), "over_limit")
+    expect is_refused(farm.plan(captan_on("01-10", "20")), "over_limit")
+
+    second = farm.book(captan_on("01-10", "15"))
+    expect second.status() == 201 and pounds_at(second, "ingredients.0.so_far") == (0, 20, 12)
+    next_year = farm.book(captan_on("01-10", "25").replace("2027", "2028"))
+    expect next_year.status() == 201 and farm.pounds() == (0, 32, 0)
+    in_order = [second, first, next_year].map(reply => reply.text_at("booking.id"))
+    expect listed("/open-bookings") == in_order
+
+    _ = owner().put("/ingredients/captan/limit", `{"limit_lb_per_acre":30}`)
+    expect listed("/open-bookings") == in_order and farm.pounds() == (0, 32, 0)
+    expect farm.usage().json_at("ingredients.0.over_limit") == "false"
+  })
+}
+
+test "what's booked is rounded up, and what's left is worked out before any rounding" {
+  with_farm(farm => {
+    correct_label(captan_label.replace(":80", ":0.4"))
+    _ = log_captan(farm.field, "01-05T06:00", "01-05T08:00", pounds: "0.0001")
+    _ = farm.book(captan_on("01-10", "0.0001"))
+    expect farm.pounds() == (0.000001, 0.000001, 31.999999)
+    expect farm.usage().int_at("ingredients.size") == 1
+  })
+}
+
+test "a new first month regroups the open bookings" {
+  with_farm(farm => {
+    _ = farm.book(captan_on("08-10", "25"))
+    _ = farm.book(captan_on("01-10", "25").replace("2027", "2028"))
+    restart(7)
+    expect pounds_at(farm.al.get("{farm.field}/usage?season=2027"), "ingredients.0") == (0, 40, 0)
+    expect farm.book(captan_on("01-10", "40")).status() == 201
+  })
+}
+
+test "a booking that a correction has made uncountable stops its season's plans" {
+  with_farm(farm => {
+    id = farm.book(captan_on("01-10")).text_at("booking.id")
+    correct_label(captan_label.replace("percent", "lb_per_gal"))
+    refused = farm.book(captan_on("01-20").replace(`"lb"`, `"fl_oz"`))
+    expect is_refused(refused, "cannot_count") and refused.int_at("uncounted.size") == 1
+    expect refused.text_at("uncounted.0.booking") == id
+      and refused.json_at("uncounted.0.spray") == "null"
+    expect farm.usage().json_at("uncounted") == refused.json_at("uncounted")
+  })
+}
+
+test "of two bookings that race for one limit, exactly one is saved" {
+  with_farm(farm => {
+    days = ["01-10", "01-20"]
+    replies = simulate(only: [], () => tasks.map_index(2, i => farm.book(captan_on(days[i], "25"))))
+    expect replies.map(reply => reply.status()).sorted() == [201, 409]
+    expect farm.pounds() == (0, 20, 12)
   })
 }

@@ -25,44 +25,54 @@ spec fn is_within_limit(state: State, ingredient: Str, specks: Int) -> Bool {
   state.ingredients.row(ingredient) is some(row) and specks <= amounts.in_specks(row.limit)
 }
 
-// `logged` is what the field has had in the plan's season.
-fn judge(state: State, logged: [Application], planned: [Application]) -> Verdict {
+spec fn are_countable(applications: [Application]) -> Bool {
+  applications.all(one => totals.is_countable(one))
+}
+
+// `logged` is what the field has had in the plan's season, and `booked` what's still to come in it.
+fn judge(
+  state: State,
+  logged: [Application],
+  booked: [Application],
+  planned: [Application],
+) -> Verdict {
   // A plan is approved just when all can be counted, and each ingredient that it adds fits.
+  spec all_count = are_countable(logged) and are_countable(booked) and are_countable(planned)
   claim result.approved
-    == (logged.all(one => totals.is_countable(one))
-      and planned.all(one => totals.is_countable(one))
-      and every ingredient: Text {
-        if total_of(planned, ingredient) > 0 {
-          is_within_limit(
-            state,
-            ingredient,
-            total_of(logged, ingredient) + total_of(planned, ingredient),
-          )
-        }
-      })
+    == (all_count and every ingredient: Text {
+      if total_of(planned, ingredient) > 0 {
+        is_within_limit(
+          state,
+          ingredient,
+          total_of(logged, ingredient)
+            + total_of(booked, ingredient)
+            + total_of(planned, ingredient),
+        )
+      }
+    })
 
-  claim result.uncounted.is_empty()
-    == (logged.all(one => totals.is_countable(one))
-      and planned.all(one => totals.is_countable(one)))
+  claim result.uncounted.is_empty() == all_count
 
-  // The harm: carrying out an approved plan takes a field over a limit that it was within.
+  // The harm: carrying out the bookings and an approved plan takes a field over a limit that it
+  // would have stayed within.
   claim every ingredient: Text {
-    if result.approved and is_within_limit(state, ingredient, total_of(logged, ingredient)) {
-      is_within_limit(state, ingredient, total_of(logged + planned, ingredient))
+    if result.approved
+        and is_within_limit(state, ingredient, total_of(logged + booked, ingredient)) {
+      is_within_limit(state, ingredient, total_of(logged + booked + planned, ingredient))
     }
   }
 
-  (used, added) = (totals.add_up(logged), totals.add_up(planned))
+  (used, reserved, added) = (totals.add_up(logged), totals.add_up(booked), totals.add_up(planned))
   ingredients = added.ingredients().map(key => {
     ingredient = state.ingredient(key)
     PlannedUse {
-      so_far: usage.ingredient_use(ingredient, used.of(key)),
+      so_far: usage.ingredient_use(ingredient, used.of(key), reserved.of(key)),
       planned_lb_per_acre: amounts.in_pounds(added.of(key), :up),
-      fits: used.of(key) + added.of(key) <= amounts.in_specks(ingredient.limit),
+      fits: used.of(key) + reserved.of(key) + added.of(key) <= amounts.in_specks(ingredient.limit),
     }
   })
 
-  uncounted = usage.uncounted(logged) + usage.uncounted(planned)
+  uncounted = usage.uncounted(logged) + usage.uncounted(booked) + usage.uncounted(planned)
   Verdict {
     approved: uncounted.is_empty() and ingredients.all(one => one.fits),
     ingredients,
@@ -100,20 +110,21 @@ fn check_plan(_: Worker, request: Request, field: Str, given: SprayJson) -> Resp
   refuse_if_past(period, Clock.now())
   database.read(request, state => {
     _ = error.found(state.fields.get(field))
-    check_against_log(state, field, period, given.mix()).response()
+    check_against_field(state, field, period, given.mix()).response()
   })
 }
 
-// Whether the plan, and all that the field has had in the season, can be added up.
+// Whether the plan, and all that the field has had or booked in the season, can be added up.
 spec fn can_count(state: State, field: Str, season: Int, planned: [Application]) -> Bool {
   planned.all(one => totals.is_countable(one)) and every one: Application {
-    if state.has_logged(field, one) and state.calendar.is_in(season, one.period.ends_at) {
+    if (state.has_logged(field, one) or state.has_booked(field, one))
+        and state.calendar.is_in(season, one.period.ends_at) {
       totals.is_countable(one)
     }
   }
 }
 
-pub fn check_against_log(state: State, field: Str, period: Period, mix: [Portion]) -> Answer {
+pub fn check_against_field(state: State, field: Str, period: Period, mix: [Portion]) -> Answer {
   // This is `judge`'s rule again, in terms of what's stored and not of the lists that it's handed.
   spec plan = state.in_mix(:plan, period, mix)
   claim state.calendar.is_in(result.season, period.ends_at)
@@ -123,7 +134,9 @@ pub fn check_against_log(state: State, field: Str, period: Period, mix: [Portion
         is_within_limit(
           state,
           ingredient,
-          usage.season_total(state, field, result.season, ingredient) + total_of(plan, ingredient),
+          usage.season_total(state, field, result.season, ingredient)
+            + usage.booked_total(state, field, result.season, ingredient)
+            + total_of(plan, ingredient),
         )
       }
     })
@@ -133,8 +146,9 @@ pub fn check_against_log(state: State, field: Str, period: Period, mix: [Portion
 
   season = state.calendar.season_of(period.ends_at)
   planned = state.applications_of(:plan, period, mix)
-  Verdict { approved, ingredients, uncounted } =
-    judge(state, usage.in_season(state, field, season), planned)
+  logged = usage.in_season(state, field, season)
+  booked = usage.booked_in_season(state, field, season)
+  Verdict { approved, ingredients, uncounted } = judge(state, logged, booked, planned)
   Answer {
     approved,
     error: if approved { none } else if uncounted.is_empty() { :over_limit } else { :cannot_count },
@@ -148,7 +162,7 @@ pub fn check_against_log(state: State, field: Str, period: Period, mix: [Portion
 
 // A booking is judged as its plan is, except that a crew at risk refuses it.
 pub fn check_booking(state: State, field: Str, period: Period, mix: [Portion]) -> Answer {
-  spec as_plan = check_against_log(state, field, period, mix)
+  spec as_plan = check_against_field(state, field, period, mix)
   claim result.approved
     == (as_plan.approved
       and dispatches.spares_crews(state, field, state.in_mix(:plan, period, mix)))
@@ -158,7 +172,7 @@ pub fn check_booking(state: State, field: Str, period: Period, mix: [Portion]) -
     result.error == as_plan.error
   }
 
-  answer = check_against_log(state, field, period, mix)
+  answer = check_against_field(state, field, period, mix)
   if not answer.approved or answer.dispatches_at_risk.is_empty() { return answer }
   Answer { ..answer, approved: false, error: :crew_at_risk }
 }

@@ -239,6 +239,76 @@ pub fn State.applications_in(self, rows: [((Text, Text), Spray)]) -> List<Applic
   })
 }
 
+// Whether this is a product of one of the field's open bookings, with the label that's stored for
+// it.
+pub spec fn State.has_booked(self, field: Str, application: Application) -> Bool {
+  application.source is :booking(id)
+    and @bookings.row((field, id)) is some(booking)
+    and booking.status is :open
+    and application.period == booking.period
+    and booking.mix.has(application.portion)
+    and application.label == @labels.row(application.portion.product)
+}
+
+pub spec fn is_open_on(row: ((Text, Text), Booking), field: Str) -> Bool {
+  row.0.0 == field and row.1.status is :open
+}
+
+// Returns each of the field's open bookings once, under its key.
+pub fn State.bookings_on(self, field: Str) -> List<((Text, Text), Booking)> {
+  claim identical(result, @bookings.entries().filter(row => is_open_on(row, field)))
+
+  rows = @bookings.all_with_key(it => it.field, field).to_list()
+  spec all = @bookings.entries()
+  spec own = all.filter(row => is_open_on(row, field))
+  prove every row in rows { own.has(row) }
+  prove every row in own { rows.has(row) }
+  prove all.strictly_sorted((a, b) => a.0 < b.0)
+  proof same_members_sorted(rows, own, (a, b) => a.0 < b.0)
+  rows
+}
+
+pub spec fn State.in_booking(self, row: ((Text, Text), Booking)) -> List<Application> {
+  ((_, id), booking) = row
+  if booking.status is :open { @in_mix(:booking(id), booking.period, booking.mix) } else { [] }
+}
+
+// Returns each product of each open booking on the field, with its label as it stands now.
+pub fn State.booked_on(self, field: Str) -> List<Application> {
+  claim every application in result { @has_booked(field, application) }
+  claim every application: Application {
+    if @has_booked(field, application) { result.has(application) }
+  }
+
+  rows = @bookings_on(field)
+  found = @booked_in(rows)
+  prove every application: Application {
+    if @has_booked(field, application) { found.has(application) }
+  } by {
+    if application.source is :booking(id) and @bookings.row((field, id)) is some(booking) {
+      prove rows.has(((field, id), booking))
+      prove @in_booking(((field, id), booking)).has(application)
+    }
+  }
+
+  found
+}
+
+pub fn State.booked_in(self, rows: [((Text, Text), Booking)]) -> List<Application> {
+  claim identical(result, rows.flat_map(row => @in_booking(row)))
+  claim every ingredient: Text {
+    total_of(result, ingredient) == rows.sum(row => total_of(@in_booking(row), ingredient))
+  }
+
+  rows.flat_map((((_, id), booking)) => {
+    if booking.status is :open {
+      @applications_of(:booking(id), booking.period, booking.mix)
+    } else {
+      []
+    }
+  })
+}
+
 pub fn State.applications_of(
   self,
   source: Source,

@@ -1,4 +1,4 @@
-// The route that says how much of each ingredient a field has had in a season.
+// The route that says how much of each ingredient a field has had, or has booked, in a season.
 import error
 import json { Json }
 import time
@@ -7,7 +7,7 @@ import server/verbs { Verbs }
 import ./access { Worker }
 import ./amounts { Pounds, Specks }
 import ./applications { Application }
-import ./state { database, Ingredient, Spray, State, stands_on }
+import ./state { database, Booking, Ingredient, Spray, State, is_open_on, stands_on }
 import ./totals { total_of }
 
 pub fn add_routes(edit router: http.Router<Text>) { router.read("GET /fields/:field/usage", show) }
@@ -78,24 +78,97 @@ pub fn in_season(state: State, field: Str, season: Int) -> List<Application> {
   found
 }
 
+// An open booking counts in the season in which it's to end, even once that time has passed.
+pub spec fn reserves(state: State, row: ((Text, Text), Booking), field: Str, season: Int) -> Bool {
+  is_open_on(row, field) and state.calendar.is_in(season, row.1.period.ends_at)
+}
+
+// How much of an ingredient the field has booked in a season, as a sum over all stored bookings.
+pub spec fn booked_total(state: State, field: Str, season: Int, ingredient: Str) -> Int {
+  state.bookings.entries().sum(row => {
+    if reserves(state, row, field, season) {
+      total_of(state.in_booking(row), ingredient)
+    } else {
+      0
+    }
+  })
+}
+
+// Returns what the field's open bookings would add to a season.
+pub fn booked_in_season(state: State, field: Str, season: Int) -> List<Application> {
+  claim every application in result {
+    state.has_booked(field, application)
+      and state.calendar.is_in(season, application.period.ends_at)
+  }
+
+  claim every application: Application {
+    if state.has_booked(field, application)
+        and state.calendar.is_in(season, application.period.ends_at) {
+      result.has(application)
+    }
+  }
+
+  claim every ingredient: Text {
+    total_of(result, ingredient) == booked_total(state, field, season, ingredient)
+  }
+
+  rows = state.bookings_on(field)
+    .filter(((_, booking)) => state.calendar.season_of(booking.period.ends_at) == season)
+  found = state.booked_in(rows)
+  spec all = state.bookings.entries()
+  prove identical(
+    rows,
+    all
+      .filter(row => is_open_on(row, field))
+      .filter(row => state.calendar.is_in(season, row.1.period.ends_at)),
+  )
+  prove every row in rows {
+    row.0.0 == field
+      and state.bookings.row(row.0) == row.1
+      and state.calendar.is_in(season, row.1.period.ends_at)
+  }
+
+  prove every application: Application {
+    if state.has_booked(field, application)
+        and state.calendar.is_in(season, application.period.ends_at) {
+      found.has(application)
+    }
+  } by {
+    if application.source is :booking(id) and state.bookings.row((field, id)) is some(booking) {
+      prove rows.has(((field, id), booking))
+      prove state.in_booking(((field, id), booking)).has(application)
+    }
+  }
+
+  prove every ingredient: Text {
+    rows.sum(row => total_of(state.in_booking(row), ingredient))
+      == booked_total(state, field, season, ingredient)
+  }
+
+  found
+}
+
 pub data IngredientUse {
   name: Text,
   limit_lb_per_acre: Pounds,
   used_lb_per_acre: Pounds,
+  booked_lb_per_acre: Pounds,
   left_lb_per_acre: Pounds,
   over_limit: Bool,
 }
 
 pub IngredientUse is Json
 
-// What's used is rounded up and what's left down, so that what's shown as left always fits.
-pub fn ingredient_use(ingredient: Ingredient, used: Specks) -> IngredientUse {
+// What's used or booked is rounded up and what's left down, so what's shown as left always fits.
+pub fn ingredient_use(ingredient: Ingredient, used: Specks, booked: Specks) -> IngredientUse {
   limit = amounts.in_specks(ingredient.limit)
+  taken = used + booked
   IngredientUse {
     name: ingredient.name,
     limit_lb_per_acre: ingredient.limit,
     used_lb_per_acre: amounts.in_pounds(used, :up),
-    left_lb_per_acre: if used > limit { 0 } else { amounts.in_pounds(limit - used, :down) },
+    booked_lb_per_acre: amounts.in_pounds(booked, :up),
+    left_lb_per_acre: if taken > limit { 0 } else { amounts.in_pounds(limit - taken, :down) },
     over_limit: used > limit,
   }
 }
@@ -127,15 +200,16 @@ pub data Usage {
 pub Usage is Json
 
 pub fn of_field(state: State, field: Str, season: Int) -> Usage {
-  logged = in_season(state, field, season)
-  used = totals.add_up(logged)
+  (logged, booked) = (in_season(state, field, season), booked_in_season(state, field, season))
+  (used, reserved) = (totals.add_up(logged), totals.add_up(booked))
+  keys = Set.of(used.ingredients() + reserved.ingredients()).keys().sorted()
   Usage {
     season,
     first_month: state.calendar.first_month,
-    ingredients: used.ingredients()
-      .sorted()
-      .map(key => ingredient_use(state.ingredient(key), used.of(key))),
-    uncounted: uncounted(logged),
+    ingredients: keys.map(
+      key => ingredient_use(state.ingredient(key), used.of(key), reserved.of(key))
+    ),
+    uncounted: uncounted(logged) + uncounted(booked),
   }
 }
 
