@@ -9,6 +9,8 @@ const end_of_time = Moment.from_seconds(300_000_000_000)
 
 pub data Period { starts_at: Moment, ends_at: Moment } where starts_at <= ends_at < end_of_time
 
+pub fn Period.length(self) -> Duration { @ends_at - @starts_at }
+
 // One of the products in a tank. `product` is the key of `name`, and there may be no label under
 // it yet.
 pub data Portion { product: Text, name: Name, rate: Rate, unit: RateUnit }

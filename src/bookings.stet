@@ -66,24 +66,31 @@ fn book(caller: Worker, request: Request, field: Str, given: SprayJson) -> Respo
     plans.refuse_if_past(period, tx.now)
     _ = error.found(state.fields.get(field))
     booking = Booking { period, mix: given.mix(), booked_by: tx.user_id, booked_at: tx.now }
-    book_if_approved(edit state, field, tx.new_id(), booking)
+    book_if_approved(edit state, field, tx.new_id(), booking, tx.now)
   })
 
   if saved.status != 201 { return saved }
 
   id = json.decode<Saved>(saved.bytes() else panic("a booking has no secret")).id
-  response = database.read(request, state => Created(confirm(state, field, id)).respond())
+  now = Clock.now()
+  response = database.read(request, state => Created(confirm(state, field, id, now)).respond())
   if saved.is_repeat { response.as_repeat() } else { response }
 }
 
-fn book_if_approved(edit state: State, field: Str, id: Str, booking: Booking) -> Response {
-  claim if plans.check_booking(old state, field, booking.period, booking.mix).approved {
+fn book_if_approved(
+  edit state: State,
+  field: Str,
+  id: Str,
+  booking: Booking,
+  now: Moment,
+) -> Response {
+  claim if plans.check_booking(old state, field, booking.period, booking.mix, now).approved {
     result.status == 201 and state.bookings.row((field, id)) == booking
   } else {
     result.status == 409 and identical(state, old state)
   }
 
-  answer = plans.check_booking(state, field, booking.period, booking.mix)
+  answer = plans.check_booking(state, field, booking.period, booking.mix, now)
   if not answer.approved { return answer.response() }
 
   state.bookings.insert((field, id), booking)
@@ -92,7 +99,7 @@ fn book_if_approved(edit state: State, field: Str, id: Str, booking: Booking) ->
 
 // Answers for a booking that's saved. It was approved then, whatever its figures have come to
 // since.
-fn confirm(state: State, field: Str, id: Str) -> Booked {
+fn confirm(state: State, field: Str, id: Str, now: Moment) -> Booked {
   booking = state.bookings.get((field, id)) else panic("a booking is never removed")
 
   // The figures count the booking as planned, so it mustn't be in `so_far` too.
@@ -102,13 +109,12 @@ fn confirm(state: State, field: Str, id: Str) -> Booked {
   without.bookings.remove((field, id))
   if booking.status is :done(spray) { without.sprays.remove((field, spray)) }
 
+  still_booked = state.booked_in([((field, id), booking)])
   answer = Answer {
-    ..plans.check_against_field(without, field, booking.period, booking.mix),
+    ..plans.check_against_field(without, field, booking.period, booking.mix, now),
     approved: true,
     error: none,
-    dispatches_at_risk: dispatches.made_unsafe_by(state, field, state.booked_in([
-      ((field, id), booking),
-    ])),
+    dispatches_at_risk: dispatches.made_unsafe_by(state, field, still_booked, now),
   }
 
   Booked { answer: format.Flat(answer), booking: view(field, id, booking) }

@@ -180,3 +180,105 @@ test "of two bookings that race for one limit, exactly one is saved" {
     expect farm.pounds() == (0, 20, 12)
   })
 }
+
+fn hold(booking: Str, cause: Str, until: Str?) -> Text {
+  time = until.map(end => json.quote(at(end))) else "null"
+  source = "\"spray\":null,\"booking\":\"{booking}\""
+  "\{{source},\"product\":\"Captan 80 WDG\",\"cause\":\"{cause}\",\"until\":{time}}"
+}
+
+fn holds_of_january_10(booking: Str) -> Text {
+  "[{hold(booking, "reentry", "01-11T08:00")},{hold(booking, "preharvest", "01-13T08:00")}]"
+}
+
+fn Farm.clearance(self, start: Str, end: Str? = none) -> scenarios.Reply {
+  until = end.map(time => "&until={at(time)}") else ""
+  @al.get("{@field}/clearance?at={at(start)}{until}")
+}
+
+test "a crew may finish ahead of a booking, which holds the field from its very start" {
+  with_farm(farm => {
+    id = farm.book(captan_on("01-10")).text_at("booking.id")
+    ahead = farm.send("01-09T22:00", "01-10T06:00")
+    expect ahead.status() == 201 and ahead.json_at("unsafe") == "false"
+
+    refused = farm.send("01-09T22:00", "01-10T06:01")
+    expect is_refused(refused, "not_cleared")
+      and refused.json_at("holds") == holds_of_january_10(id)
+    expect refused.text_at("earliest_safe_at") == at("01-13T08:00")
+
+    expect farm.clearance("01-10T05:59").json_at("cleared") == "true"
+    expect farm.al.get("{farm.field}/clearance?at=2027-01-10T05:59:59.999999Z").json_at("cleared")
+      == "true"
+    expect farm.clearance("01-10T06:00").json_at("cleared") == "false"
+    expect farm.clearance("01-10T05:59", "01-10T07:00").json_at("cleared") == "false"
+    for until in ["01-10T05:58", "01-10T05:59"] {
+      expect farm.clearance("01-10T05:59", until).status() == 400
+    }
+  })
+}
+
+test "the earliest safe time is between two bookings if the visit fits there" {
+  with_farm(farm => {
+    first = farm.book(captan_on("01-10")).text_at("booking.id")
+    _ = farm.book(captan_on("01-14"))
+    for (end, safe, safe_end) in [
+      ("01-12T05:00", "01-13T08:00", "01-14T06:00"),
+      ("01-12T06:00", "01-17T08:00", "01-18T07:00"),
+    ] {
+      refused = farm.send("01-11T07:00", end)
+      expect refused.status() == 409 and refused.text_at("earliest_safe_at") == at(safe)
+      expect refused.json_at("holds") == holds_of_january_10(first)
+      expect farm.send(safe, safe_end).status() == 201
+    }
+  })
+}
+
+test "a repeated dispatch isn't cleared once a booking is past its end" {
+  with_farm(farm => {
+    id = farm.book(captan("01-06T13:00", "01-06T14:00")).text_at("booking.id")
+    phone = owner().with_header("idempotency-key", "blue")
+    body = crew("02-01T07:00", "02-01T15:00")
+    expect phone.post("{farm.field}/dispatches", body).status() == 201
+
+    wait(3h)
+    held = phone.post("{farm.field}/dispatches", body)
+    expect held.status() == 409 and held.text_at("message").contains("hasn't been logged")
+    expect held.json_at("dispatch.flags") == "[{hold(id, "not_logged", none)}]"
+
+    called_off = owner().post("{farm.field}/dispatches/{held.text_at("dispatch.id")}/call-off", "")
+    expect called_off.json_at("unsafe") == "false"
+  })
+}
+
+test "a repeated booking warns of a crew that a correction has since put at risk" {
+  with_farm(farm => {
+    phone = Farm { ..farm, al: farm.al.with_header("idempotency-key", "first") }
+    _ = phone.book(captan_on("01-10"))
+    sent = farm.send("01-13T08:00", "01-13T16:00").text_at("id")
+    correct_label(captan_label.replace(`days":3`, `days":5`))
+    again = phone.book(captan_on("01-10"))
+    expect again.status() == 201 and again.text_at("dispatches_at_risk.0.id") == sent
+  })
+}
+
+test "a booking on the last day that can be written holds even the longest visit" {
+  with_farm(farm => {
+    expect farm.book(captan_on("12-31").replace("2027", "9999")).status() == 201
+    held = farm.al.get("{farm.field}/clearance?at=0001-01-01T00:00:00Z&until=9999-12-31T23:00:00Z")
+    expect held.json_at("cleared") == "false"
+    expect held.text_at("earliest_safe_at") == "+010000-01-03T08:00:00.000Z"
+    expect farm.send("01-10T07:00", "01-10T15:00").status() == 201
+  })
+}
+
+test "of a booking and a crew that race for one field, exactly one is saved" {
+  with_farm(farm => {
+    replies = simulate(only: [], () => tasks.map_index(2, i => {
+      if i == 0 { farm.book(captan_on("01-10")) } else { farm.send("01-10T07:00", "01-10T15:00") }
+    }))
+
+    expect replies.map(reply => reply.status()).sorted() == [201, 409]
+    expect listed("/open-bookings").size + listed("{farm.field}/dispatches").size == 1
+  })
+}

@@ -33,40 +33,67 @@ pub data DispatchView {
 
 pub DispatchView is Json
 
-pub spec fn is_exposed(dispatch: Dispatch, applications: [Application]) -> Bool {
+pub spec fn is_exposed(dispatch: Dispatch, applications: [Application], now: Moment) -> Bool {
   visit = dispatch.visit() else return false
-  any application in applications { waiting.exposes(application, visit) }
+  any application in applications { waiting.exposes(application, visit, now) }
 }
 
 // Whether these applications make none of the field's dispatches unsafe.
-pub spec fn spares_crews(state: State, field: Str, applications: [Application]) -> Bool {
+pub spec fn spares_crews(
+  state: State,
+  field: Str,
+  applications: [Application],
+  now: Moment,
+) -> Bool {
   every id: Text {
     if state.dispatches.row((field, id)) is some(dispatch) {
-      not is_exposed(dispatch, applications)
+      not is_exposed(dispatch, applications, now)
     }
   }
 }
 
 // Whether the view has the dispatch's crew and times, and exactly the flags that these applications
 // give it.
-pub spec fn shows(shown: DispatchView, dispatch: Dispatch, applications: [Application]) -> Bool {
+pub spec fn shows(
+  shown: DispatchView,
+  dispatch: Dispatch,
+  applications: [Application],
+  now: Moment,
+) -> Bool {
   shown.crew == dispatch.crew
     and shown.starts_at == dispatch.period.starts_at
     and shown.ends_at == dispatch.period.ends_at
-    and shown.unsafe == is_exposed(dispatch, applications)
+    and shown.unsafe == is_exposed(dispatch, applications, now)
     and every flag: Hold {
       shown.flags.has(flag)
-        == (dispatch.visit() is some(visit)
-          and any application in applications { waiting.is_flag_for(flag, application, visit) })
+        == (dispatch.visit() is some(visit) and any application in applications {
+          waiting.is_flag_for(flag, application, visit, now)
+        })
     }
 }
 
-// Flags are worked out each time and never stored, so they can't fall behind the log or the labels.
-fn view(field: Str, id: Str, dispatch: Dispatch, applications: [Application]) -> DispatchView {
-  claim result.field == field and result.id == id and shows(result, dispatch, applications)
+// Returns all that can flag a crew on the field.
+fn logged_and_booked(state: State, field: Str) -> List<Application> {
+  claim every application: Application {
+    result.has(application) == state.has_logged_or_booked(field, application)
+  }
+
+  state.applications_on(field) + state.booked_on(field)
+}
+
+// Flags are worked out each time and never stored, so they can't fall behind the log, the bookings,
+// the labels or the clock.
+fn view(
+  field: Str,
+  id: Str,
+  dispatch: Dispatch,
+  applications: [Application],
+  now: Moment,
+) -> DispatchView {
+  claim result.field == field and result.id == id and shows(result, dispatch, applications, now)
 
   flags: List<Hold> = if dispatch.visit() is some(visit) {
-    waiting.flags(applications, visit)
+    waiting.flags(applications, visit, now)
   } else {
     []
   }
@@ -86,16 +113,22 @@ fn view(field: Str, id: Str, dispatch: Dispatch, applications: [Application]) ->
 }
 
 // Returns the field's dispatches that these applications make unsafe, with just their flags.
-pub fn made_unsafe_by(state: State, field: Str, applications: [Application]) -> List<DispatchView> {
+pub fn made_unsafe_by(
+  state: State,
+  field: Str,
+  applications: [Application],
+  now: Moment,
+) -> List<DispatchView> {
   claim every shown in result {
     shown.field == field
       and shown.unsafe
       and state.dispatches.row((field, shown.id)) is some(dispatch)
-      and shows(shown, dispatch, applications)
+      and shows(shown, dispatch, applications, now)
   }
 
   claim every id: Text {
-    if state.dispatches.row((field, id)) is some(dispatch) and is_exposed(dispatch, applications) {
+    if state.dispatches.row((field, id)) is some(dispatch)
+        and is_exposed(dispatch, applications, now) {
       any shown in result { shown.id == id }
     }
   }
@@ -104,13 +137,13 @@ pub fn made_unsafe_by(state: State, field: Str, applications: [Application]) -> 
   for row in state.dispatches.all().under(field) {
     invariant every id: Text {
       if state.dispatches.row((field, id)) is some(dispatch)
-          and is_exposed(dispatch, applications) {
+          and is_exposed(dispatch, applications, now) {
         _rest.rows_left().has((field, id)) or any shown in found { shown.id == id }
       }
     }
 
     (_, id) = row.key()
-    dispatch = view(field, id, row.value(), applications)
+    dispatch = view(field, id, row.value(), applications, now)
     if dispatch.unsafe { found.push(dispatch) }
   }
 
@@ -131,8 +164,10 @@ Refusal is Json { writes_null = true }
 fn refuse(found: Clearance, dispatch: DispatchView?? = none) -> Response {
   message = if found.earliest_safe_at is some(safe) {
     "the field isn't safe to pick until {safe}"
-  } else {
+  } else if found.holds.any(hold => hold.cause is :label_missing) {
     "a product that was sprayed here has no label, so no time is known to be safe"
+  } else {
+    "a spray that was booked here hasn't been logged, so no time is known to be safe"
   }
 
   refusal = Refusal {
@@ -149,7 +184,7 @@ fn refuse(found: Clearance, dispatch: DispatchView?? = none) -> Response {
 // With no `starts_at`, the crew goes in now.
 data NewDispatch is Json { crew: Name, starts_at: Moment?, ends_at: Moment }
 
-// The check is in the same change as the save, so no spray can be logged between them.
+// The check is in the same change as the save, so no spray is logged or booked between them.
 fn send(caller: Manager, request: Request, field: Str, new: NewDispatch) -> Response {
   saved = database.write(request, caller, (state, tx) => {
     _ = error.found(state.fields.get(field))
@@ -160,41 +195,65 @@ fn send(caller: Manager, request: Request, field: Str, new: NewDispatch) -> Resp
 
     period = Period { starts_at, ends_at: new.ends_at }
     dispatch = Dispatch { crew: new.crew, period, sent_by: tx.user_id, sent_at: tx.now }
-    send_if_safe(edit state, field, tx.new_id(), dispatch)
+    send_if_safe(edit state, field, tx.new_id(), dispatch, tx.now)
   })
 
   if not saved.is_repeat { return saved }
 
-  // The stored response says that the crew is cleared, but a spray may have been logged since.
+  // The stored response says that the crew is cleared, but something may have come to hold it
+  // since.
   id = json.parse(saved.bytes() else panic("a dispatch has no secret")).at("id").text()
+  now = Clock.now()
   database.read(request, state => {
     dispatch = state.dispatches.get((field, id)) else panic("a dispatch is never removed")
-    confirm_if_safe(state, field, id, dispatch)
+    confirm_if_safe(state, field, id, dispatch, now)
   })
 }
 
-fn send_if_safe(edit state: State, field: Str, id: Str, dispatch: Dispatch) -> Response {
+fn send_if_safe(
+  edit state: State,
+  field: Str,
+  id: Str,
+  dispatch: Dispatch,
+  now: Moment,
+) -> Response {
   // The store's rule would also hold if every crew were refused.
-  claim if clearance.is_safe(old state, field, dispatch.period.starts_at) {
+  claim if clearance.is_clear(
+    old state,
+    field,
+    dispatch.period.starts_at,
+    dispatch.period.length(),
+    now,
+  ) {
     result.status == 201 and state.dispatches.row((field, id)) == dispatch
   } else {
     result.status == 409 and identical(state, old state)
   }
 
-  found = clearance.of_field(state, field, dispatch.period.starts_at)
+  found = clearance.of_field(state, field, dispatch.period, now)
   if not found.cleared { return refuse(found) }
 
   state.dispatches.insert((field, id), dispatch)
-  http.json_of(201, view(field, id, dispatch, state.applications_on(field)))
+  http.json_of(201, view(field, id, dispatch, logged_and_booked(state, field), now))
 }
 
 // Answers a repeated request, whose dispatch is saved already.
-fn confirm_if_safe(state: State, field: Str, id: Str, dispatch: Dispatch) -> Response {
+fn confirm_if_safe(state: State, field: Str, id: Str, dispatch: Dispatch, now: Moment) -> Response {
   claim result.status
-    == if clearance.is_safe(state, field, dispatch.period.starts_at) { 201 } else { 409 }
+    == if clearance.is_clear(
+      state,
+      field,
+      dispatch.period.starts_at,
+      dispatch.period.length(),
+      now,
+    ) {
+      201
+    } else {
+      409
+    }
 
-  shown = view(field, id, dispatch, state.applications_on(field))
-  found = clearance.of_field(state, field, dispatch.period.starts_at)
+  shown = view(field, id, dispatch, logged_and_booked(state, field), now)
+  found = clearance.of_field(state, field, dispatch.period, now)
   if not found.cleared {
     return refuse(found, some(shown)).header("x-already-done", "1")
   }
@@ -216,58 +275,66 @@ fn call_off(caller: Manager, request: Request, field: Str, id: Str) -> Response 
     http.empty(204)
   })
 
+  now = Clock.now()
   response = database.read(request, state => {
     dispatch = state.dispatches.get((field, id)) else panic("a dispatch is never removed")
-    http.json_of(200, view(field, id, dispatch, state.applications_on(field)))
+    http.json_of(200, view(field, id, dispatch, logged_and_booked(state, field), now))
   })
 
   if saved.is_repeat { response.as_repeat() } else { response }
 }
 
-// Whether a spray in the field's log has made the dispatch unsafe. Nothing here depends on which of
-// them was entered first.
-spec fn is_unsafe(state: State, field: Str, dispatch: Dispatch) -> Bool {
+// Whether a logged spray or an open booking has made the dispatch unsafe. Nothing here depends on
+// which of them was entered first.
+spec fn is_unsafe(state: State, field: Str, dispatch: Dispatch, now: Moment) -> Bool {
   visit = dispatch.visit() else return false
   any application: Application {
-    state.has_logged(field, application) and waiting.exposes(application, visit)
+    state.has_logged_or_booked(field, application) and waiting.exposes(application, visit, now)
   }
 }
 
-// Whether the view has exactly the flags that its own field's log gives the dispatch.
-spec fn matches_log(state: State, shown: DispatchView, dispatch: Dispatch) -> Bool {
-  shown.unsafe == is_unsafe(state, shown.field, dispatch) and every flag: Hold {
+// Whether the view has exactly the flags that its own field's log and bookings give the dispatch.
+spec fn matches_field(state: State, shown: DispatchView, dispatch: Dispatch, now: Moment) -> Bool {
+  shown.unsafe == is_unsafe(state, shown.field, dispatch, now) and every flag: Hold {
     shown.flags.has(flag)
       == (dispatch.visit() is some(visit) and any application: Application {
-        state.has_logged(shown.field, application) and waiting.is_flag_for(flag, application, visit)
+        state.has_logged_or_booked(shown.field, application)
+          and waiting.is_flag_for(flag, application, visit, now)
       })
   }
 }
 
 // Shows stored dispatches, and holds the log of just the field that it has reached. The
 // applications of all fields together may not fit in one request's memory.
-type Viewer { state: read State, field: Text? = none, applications: List<Application> = [] }
+type Viewer {
+  state: read State,
+  now: Moment,
+  field: Text? = none,
+  applications: List<Application> = [],
+}
   claim if @field is some(field) {
     every application: Application {
-      @applications.has(application) == @state.has_logged(field, application)
+      @applications.has(application) == @state.has_logged_or_booked(field, application)
     }
   }
 
 fn Viewer.show(edit self, field: Str, id: Str, dispatch: Dispatch) -> DispatchView {
-  claim result.field == field and result.id == id and matches_log(@state, result, dispatch)
-  claim identical(@state, old @state)
+  claim result.field == field and result.id == id and matches_field(@state, result, dispatch, @now)
+  claim identical(@state, old @state) and @now == old @now
 
   if @field != field {
-    @applications = @state.applications_on(field)
+    @applications = logged_and_booked(@state, field)
     @field = field
   }
 
-  view(field, id, dispatch, @applications)
+  view(field, id, dispatch, @applications, @now)
 }
 
 fn list(_: Worker, request: Request, field: Str, wanted: Wanted) -> Page<DispatchView> {
+  now = Clock.now()
   database.read(request, state => {
     _ = error.found(state.fields.get(field))
-    var viewer = Viewer { state }
+    var viewer = Viewer { state, now }
     newest_first = state.dispatches.all().under(field).reversed()
     page = newest_first.page(
       wanted.from,
@@ -291,13 +358,13 @@ fn Viewer.show_if_unsafe(
   recent: Recent,
 ) -> DispatchView? {
   claim (result is not none)
-    == (is_unsafe(@state, field, dispatch)
+    == (is_unsafe(@state, field, dispatch, @now)
       and not (recent.ends_after is some(since) and dispatch.period.ends_at <= since))
   claim if result is some(shown) {
-    shown.field == field and shown.id == id and matches_log(@state, shown, dispatch)
+    shown.field == field and shown.id == id and matches_field(@state, shown, dispatch, @now)
   }
 
-  claim identical(@state, old @state)
+  claim identical(@state, old @state) and @now == old @now
 
   if recent.ends_after is some(since) and dispatch.period.ends_at <= since { return none }
   shown = @show(field, id, dispatch)
@@ -306,8 +373,9 @@ fn Viewer.show_if_unsafe(
 
 // This covers the whole farm, field by field.
 fn list_unsafe(_: Worker, request: Request, recent: Recent, wanted: Wanted) -> Page<DispatchView> {
+  now = Clock.now()
   database.read(request, state => {
-    var viewer = Viewer { state }
+    var viewer = Viewer { state, now }
     rows = state.dispatches.all().reversed()
     page = rows.page<DispatchView>(wanted.from, wanted.limit, ((field, id), dispatch) => {
       viewer.show_if_unsafe(field, id, dispatch, recent)

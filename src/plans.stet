@@ -107,24 +107,30 @@ pub fn refuse_if_past(period: Period, now: Moment) {
 
 fn check_plan(_: Worker, request: Request, field: Str, given: SprayJson) -> Response {
   period = given.period()
-  refuse_if_past(period, Clock.now())
+  now = Clock.now()
+  refuse_if_past(period, now)
   database.read(request, state => {
     _ = error.found(state.fields.get(field))
-    check_against_field(state, field, period, given.mix()).response()
+    check_against_field(state, field, period, given.mix(), now).response()
   })
 }
 
 // Whether the plan, and all that the field has had or booked in the season, can be added up.
 spec fn can_count(state: State, field: Str, season: Int, planned: [Application]) -> Bool {
   planned.all(one => totals.is_countable(one)) and every one: Application {
-    if (state.has_logged(field, one) or state.has_booked(field, one))
-        and state.calendar.is_in(season, one.period.ends_at) {
+    if state.has_logged_or_booked(field, one) and state.calendar.is_in(season, one.period.ends_at) {
       totals.is_countable(one)
     }
   }
 }
 
-pub fn check_against_field(state: State, field: Str, period: Period, mix: [Portion]) -> Answer {
+pub fn check_against_field(
+  state: State,
+  field: Str,
+  period: Period,
+  mix: [Portion],
+  now: Moment,
+) -> Answer {
   // This is `judge`'s rule again, in terms of what's stored and not of the lists that it's handed.
   spec plan = state.in_mix(:plan, period, mix)
   claim state.calendar.is_in(result.season, period.ends_at)
@@ -156,23 +162,29 @@ pub fn check_against_field(state: State, field: Str, period: Period, mix: [Porti
     first_month: state.calendar.first_month,
     ingredients,
     uncounted,
-    dispatches_at_risk: dispatches.made_unsafe_by(state, field, planned),
+    dispatches_at_risk: dispatches.made_unsafe_by(state, field, planned, now),
   }
 }
 
 // A booking is judged as its plan is, except that a crew at risk refuses it.
-pub fn check_booking(state: State, field: Str, period: Period, mix: [Portion]) -> Answer {
-  spec as_plan = check_against_field(state, field, period, mix)
+pub fn check_booking(
+  state: State,
+  field: Str,
+  period: Period,
+  mix: [Portion],
+  now: Moment,
+) -> Answer {
+  spec as_plan = check_against_field(state, field, period, mix, now)
   claim result.approved
     == (as_plan.approved
-      and dispatches.spares_crews(state, field, state.in_mix(:plan, period, mix)))
+      and dispatches.spares_crews(state, field, state.in_mix(:plan, period, mix), now))
   claim if as_plan.approved and not result.approved {
     result.error == :crew_at_risk
   } else {
     result.error == as_plan.error
   }
 
-  answer = check_against_field(state, field, period, mix)
+  answer = check_against_field(state, field, period, mix, now)
   if not answer.approved or answer.dispatches_at_risk.is_empty() { return answer }
   Answer { ..answer, approved: false, error: :crew_at_risk }
 }

@@ -96,11 +96,12 @@ fn spray_id_in(response: Response) -> Text {
 
 fn receipt_for(request: Request, field: Str, id: Str) -> Receipt {
   spray = database.state().sprays.get((field, id)) else panic("a logged spray is never removed")
+  now = Clock.now()
   Receipt {
     spray: view(id, spray),
     unsafe_dispatches: read_or_null(request, state => {
       applications = state.applications_in([((field, id), spray)])
-      json.encode_raw(dispatches.made_unsafe_by(state, field, applications))
+      json.encode_raw(dispatches.made_unsafe_by(state, field, applications, now))
     }),
     usage: read_or_null(request, state => {
       season = state.calendar.season_of(spray.period.ends_at)

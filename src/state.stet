@@ -250,6 +250,10 @@ pub spec fn State.has_booked(self, field: Str, application: Application) -> Bool
     and application.label == @labels.row(application.portion.product)
 }
 
+pub spec fn State.has_logged_or_booked(self, field: Str, application: Application) -> Bool {
+  @has_logged(field, application) or @has_booked(field, application)
+}
+
 pub spec fn is_open_on(row: ((Text, Text), Booking), field: Str) -> Bool {
   row.0.0 == field and row.1.status is :open
 }
@@ -505,5 +509,17 @@ pub State is saved_state.Stored {
     kept_crews_are_cleared =
       tx.keeps_rule("a crew is sent only once every spray has worn off", crews_are_cleared)
     proved require kept_crews_are_cleared
+
+    crews_avoid_bookings = dispatches.all_changes(before.dispatches, ((field, _), earlier, new) => {
+      match (earlier, new) {
+        (none, some(dispatch)) =>
+          waiting.flags(after.booked_on(field), dispatch.period, tx.now).is_empty()
+        else => true
+      }
+    })
+
+    kept_crews_avoid_bookings =
+      tx.keeps_rule("no crew is sent that an open booking holds", crews_avoid_bookings)
+    proved require kept_crews_avoid_bookings
   }
 }

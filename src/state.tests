@@ -195,6 +195,13 @@ test "a crew is sent only once every spray has worn off" {
   expect not is_allowed(:manager, state => state.dispatches.insert(("north", "2"), crew_at(72)))
 }
 
+test "no crew is sent that an open booking holds" {
+  for (start, is_clear) in [(192, true), (193, false), (273, false), (274, true)] {
+    expect is_allowed(:manager, state => state.dispatches.insert(("north", "2"), crew_at(start)))
+      == is_clear
+  }
+}
+
 // This one isn't about `State.rules`. Nothing is ever deleted, so voiding is the only way back from
 // a log that has outgrown a request.
 test "voided sprays take none of a reader's memory" {
@@ -211,7 +218,7 @@ test "voided sprays take none of a reader's memory" {
 fn answers(state: State) -> (List<Application>, clearance.Clearance, usage.Usage) {
   (
     state.applications_on("north"),
-    clearance.of_field(state, "north", hour(2)),
+    clearance.of_field(state, "north", hours(2, 3), hour(2)),
     usage.of_field(state, "north", 1970),
   )
 }

@@ -39,10 +39,10 @@ test "a spray with no label never wears off" {
 test "a visit is flagged if it meets any time from a spray's start until it wears off" {
   field = [applied(captan_80(), hours(10, 12))]
   for visit in [hours(2, 11), hours(2, 100), hours(11, 12), hours(50, 58), hours(83, 90)] {
-    expect not flags(field, visit).is_empty()
+    expect not flags(field, visit, hour(500)).is_empty()
   }
 
-  for visit in [hours(2, 10), hours(84, 90)] { expect flags(field, visit).is_empty() }
+  for visit in [hours(2, 10), hours(84, 90)] { expect flags(field, visit, hour(500)).is_empty() }
 }
 
 test "a visit's flags name each spray that exposed it, and none that began once it was over" {
@@ -55,10 +55,34 @@ test "a visit's flags name each spray that exposed it, and none that began once 
     }
   )
 
-  expect flags(field, hours(8, 16)).filter_map(flag => flag.spray) == ["before", "during", "during"]
+  expect flags(field, hours(8, 16), hour(500)).filter_map(flag => flag.spray)
+    == ["before", "during", "during"]
 }
 
 test "a spray with no intervals still flags a crew that was there while it went on" {
   field = [applied(Label { ..captan_80(), reentry_hours: 0, preharvest_days: 0 }, hours(10, 10))]
-  expect not flags(field, hours(8, 16)).is_empty()
+  expect not flags(field, hours(8, 16), hour(500)).is_empty()
+}
+
+fn booked(label: Label, period: Period) -> Application {
+  Application { ..applied(label, period), source: :booking("1") }
+}
+
+test "a visit fits in the first gap that's long enough, in whichever order sprays were booked" {
+  (first, second) = (booked(captan_80(), hours(0, 2)), booked(captan_80(), hours(80, 82)))
+  within_first = booked(Label { ..captan_80(), preharvest_days: 0 }, hours(5, 6))
+  field = each([first, within_first, second], [second, within_first, first])
+  expect first_gap(field, hour(-6), 6h, hour(0)) == hour(-6)
+  expect first_gap(field, hour(-5), 6h, hour(0)) == hour(74)
+  expect first_gap(field, hour(-5), 6h + 1us, hour(0)) == hour(154)
+}
+
+test "once a booking's end has passed, it holds every crew that leaves after its start" {
+  field = [booked(captan_80(), hours(10, 12))]
+  expect flags(field, hours(900, 908), hour(12)) == []
+
+  past = hour(12) + 1us
+  expect flags(field, hours(900, 908), past).map(flag => flag.cause) == [:not_logged]
+  expect flags(field, hours(2, 10), past) == [] and first_gap(field, hour(2), 8h, past) == hour(2)
+  expect first_gap(field, hour(3), 8h, past) is none
 }
