@@ -10,11 +10,12 @@ import ./dispatches
 import ./paging { Page, Wanted }
 import ./plans { Answer }
 import ./spray_json { PortionJson, SprayJson }
-import ./state { database, Booking, Correction, State }
+import ./state { database, Booking, Correction, Reason, Role, State }
 
 pub fn add_routes(edit router: http.Router<Text>) {
   router.write("POST /fields/:field/bookings", book)
   router.read("GET /fields/:field/bookings", list)
+  router.write("POST /fields/:field/bookings/:id/cancel", cancel)
   router.read("GET /open-bookings", list_open)
 }
 
@@ -139,5 +140,21 @@ fn list_open(_: Worker, request: Request, wanted: Wanted) -> Page<BookingView> {
       ((field, id), booking) => view(field, id, booking),
     )
     Page { items: page.items, next: page.next }
+  })
+}
+
+data Why is Json { reason: Reason }
+
+fn cancel(caller: Worker, request: Request, field: Str, id: Str, why: Why) -> Response {
+  database.write(request, caller, (state, tx) => {
+    var booking = error.found(state.bookings.get((field, id)))
+    if tx.role < Role.manager.rank and tx.user_id != booking.booked_by { fail error.forbidden() }
+    if booking.status is not :open {
+      fail error.conflict("that booking isn't open", code: "not_open")
+    }
+
+    booking.status = :cancelled(Correction { by: tx.user_id, at: tx.now, reason: why.reason })
+    state.bookings.put((field, id), booking)
+    http.json_of(200, view(field, id, booking))
   })
 }

@@ -282,3 +282,48 @@ test "of a booking and a crew that race for one field, exactly one is saved" {
     expect listed("/open-bookings").size + listed("{farm.field}/dispatches").size == 1
   })
 }
+
+fn Farm.cancel(self, by: TestClient, id: Str) -> scenarios.Reply {
+  by.post("{@field}/bookings/{id}/cancel", `{"reason":"Rain."}`)
+}
+
+test "whoever booked it may cancel a booking, which is kept and holds and reserves nothing" {
+  with_farm(farm => {
+    phone = Farm { ..farm, al: farm.al.with_header("idempotency-key", "first") }
+    id = phone.book(captan_on("01-10")).text_at("booking.id")
+    expect farm.cancel(farm.bo, id).status() == 403
+    expect Farm { ..farm, field: add_field("Hill") }.cancel(farm.al, id).status() == 404
+    expect farm.al.post("{farm.field}/bookings/{id}/cancel", `{"reason":" "}`).status() == 400
+
+    cancelled = farm.cancel(farm.al, id)
+    expect cancelled.status() == 200 and cancelled.text_at("status") == "cancelled"
+    expect cancelled.text_at("cancelled.by") == farm.al_id
+    expect cancelled.text_at("cancelled.at").starts_with("2027-01-06T12:00")
+    expect cancelled.text_at("cancelled.reason") == "Rain."
+    expect is_refused(farm.cancel(owner(), id), "not_open")
+    expect farm.cancel(farm.bo, id).status() == 403
+
+    expect farm.usage().int_at("ingredients.size") == 0 and listed("/open-bookings") == []
+    expect farm.send("01-10T07:00", "01-10T15:00").status() == 201
+
+    again = phone.book(captan_on("01-10"))
+    expect again.status() == 201 and again.json_at("booking") == cancelled.body
+    expect again.int_at("dispatches_at_risk.size") == 0
+    expect listed("{farm.field}/bookings") == [id]
+  })
+}
+
+test "a label's correction reaches a booking, whose flag lasts until a manager cancels it" {
+  with_farm(farm => {
+    id = farm.book(captan_on("01-10")).text_at("booking.id")
+    sent = farm.send("01-13T08:00", "01-13T16:00").text_at("id")
+    correct_label(captan_label.replace(`days":3`, `days":5`).replace(":80", ":50"))
+    if each(false, true) { restart(none) }
+
+    expect listed("/unsafe-dispatches") == [sent] and farm.pounds() == (0, 2.5, 29.5)
+    expect owner().get("/unsafe-dispatches").json_at("items.0.flags")
+      == "[{hold(id, "preharvest", "01-15T08:00")}]"
+
+    expect farm.cancel(owner(), id).status() == 200 and listed("/unsafe-dispatches") == []
+  })
+}

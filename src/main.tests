@@ -59,6 +59,7 @@ const open_to_applicators: List<Text> = [
   "/fields/:field/sprays",
   "/fields/:field/plan-checks",
   "/fields/:field/bookings",
+  "/fields/:field/bookings/:id/cancel",
 ]
 
 // The next two tests find each route by themselves. A server has one farm, whose people share

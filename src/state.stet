@@ -385,6 +385,13 @@ pub State is saved_state.Stored {
       by_manager or dispatches.all_changes(before.dispatches, (_, _, _) => false),
     )
 
+    tx.guard_rule(
+      "only a manager or whoever booked it cancels a booking",
+      by_manager or bookings.all_changes(before.bookings, (_, earlier, new) => {
+        new?.status is not some(:cancelled(_)) or earlier?.booked_by == tx.user_id
+      }),
+    )
+
     // The change that `main` makes as it starts is the only one with no caller.
     kept_calendar = tx.keeps_rule(
       "no caller moves the season's boundary",

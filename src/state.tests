@@ -33,6 +33,7 @@ fn sample_farm() -> State {
   state.dispatches.insert(("north", "1"), crew_at(100))
   state.dispatches.insert(("north", "off"), called_off_at(-1))
   state.bookings.insert(("north", "1"), booking)
+  state.bookings.insert(("north", "al's"), Booking { ..booking, booked_by: "al" })
   state.bookings.insert(("north", "done"), Booking { ..booking, status: :done("1") })
   state.bookings.insert(("north", "cancelled"), Booking {
     ..booking,
@@ -179,6 +180,15 @@ test "a booking is saved open and in its caller's name, and isn't removed or rew
   )
 }
 
+test "only a manager or whoever booked it cancels a booking" {
+  role = each(Role.all)
+  cancelled = Booking { ..booking, status: :cancelled(correction) }
+  expect is_allowed(role, state => state.bookings.put(("north", "1"), cancelled))
+
+  als = Booking { ..cancelled, booked_by: "al" }
+  expect is_allowed(role, state => state.bookings.put(("north", "al's"), als)) == (role is :manager)
+}
+
 test "a booking never reopens" {
   id = each("done", "cancelled")
   expect not is_allowed(:manager, state => state.bookings.put(("north", id), booking))
@@ -204,11 +214,15 @@ test "no crew is sent that an open booking holds" {
 
 // This one isn't about `State.rules`. Nothing is ever deleted, so voiding is the only way back from
 // a log that has outgrown a request.
-test "voided sprays take none of a reader's memory" {
+test "voided sprays and cancelled bookings take none of a reader's memory" {
   plain = sample_farm()
   var flooded = copy plain
   for i in 0..5_000 {
     flooded.sprays.insert(("north", "void {i}"), Spray { ..spray, voided: correction })
+    flooded.bookings.insert(("north", "off {i}"), Booking {
+      ..booking,
+      status: :cancelled(correction),
+    })
   }
 
   expect tasks.isolated(limits: tasks.Limits { memory: 256 << 10 }, () => answers(flooded))
