@@ -158,3 +158,22 @@ fn cancel(caller: Worker, request: Request, field: Str, id: Str, why: Why) -> Re
     http.json_of(200, view(field, id, booking))
   })
 }
+
+// Marks the booking as done by this spray, if it's an open one of the field's.
+pub fn close(edit state: State, field: Str, id: Str, spray: Str) {
+  claim if (old state).bookings.row((field, id)) is some(booked) and booked.status is :open {
+    state.bookings.row((field, id)) == Booking { ..booked, status: :done(spray) }
+      and state.bookings.differs_only_at((old state).bookings, (field, id))
+  } else {
+    identical(state, old state)
+  }
+
+  var booking = state.bookings.get((field, id)) else return
+  if booking.status is not :open { return }
+  booking.status = :done(spray)
+  state.bookings.put((field, id), booking)
+}
+
+pub fn was_closed_by(state: State, field: Str, id: Str, spray: Str) -> Bool {
+  state.bookings.get((field, id))?.status is some(:done(closer)) and closer == spray
+}

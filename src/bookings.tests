@@ -1,4 +1,6 @@
+import sim
 import tasks
+import time
 import server/scenarios { TestClient, move_clock, wait }
 import ./farm {
   add_field, at, captan_label, log_captan, restart, crew, go_back_to_january_6, hire, owner,
@@ -10,11 +12,13 @@ with scenarios
 // `field` is the path of North, and Al and Bo are applicators.
 data Farm { field: Text, al: TestClient, al_id: Text, bo: TestClient }
 
-// Each scene starts just after noon on January 6.
+fn set_clock(to: Str) {
+  move_clock((time.parse(at(to)) else panic("that's a time")) - Clock.now())
+}
+
 fn with_farm(scene: fn(Farm)) {
   with_server(() => {
-    go_back_to_january_6()
-    move_clock(3h)
+    set_clock("01-06T12:00")
     ((al, al_id), (bo, _)) = (hire("Al", "applicator"), hire("Bo", "applicator"))
     scene(Farm { field: set_up_captan(), al, al_id, bo })
   })
@@ -182,9 +186,9 @@ test "of two bookings that race for one limit, exactly one is saved" {
 }
 
 fn hold(booking: Str, cause: Str, until: Str?) -> Text {
-  time = until.map(end => json.quote(at(end))) else "null"
+  shown = until.map(end => json.quote(at(end))) else "null"
   source = "\"spray\":null,\"booking\":\"{booking}\""
-  "\{{source},\"product\":\"Captan 80 WDG\",\"cause\":\"{cause}\",\"until\":{time}}"
+  "\{{source},\"product\":\"Captan 80 WDG\",\"cause\":\"{cause}\",\"until\":{shown}}"
 }
 
 fn holds_of_january_10(booking: Str) -> Text {
@@ -192,7 +196,7 @@ fn holds_of_january_10(booking: Str) -> Text {
 }
 
 fn Farm.clearance(self, start: Str, end: Str? = none) -> scenarios.Reply {
-  until = end.map(time => "&until={at(time)}") else ""
+  until = end.map(given => "&until={at(given)}") else ""
   @al.get("{@field}/clearance?at={at(start)}{until}")
 }
 
@@ -325,5 +329,97 @@ test "a label's correction reaches a booking, whose flag lasts until a manager c
       == "[{hold(id, "preharvest", "01-15T08:00")}]"
 
     expect farm.cancel(owner(), id).status() == 200 and listed("/unsafe-dispatches") == []
+  })
+}
+
+fn naming(booking: Str, body: Str) -> Text {
+  "{body.trim_suffix("}")},\"booking\":{json.quote(booking)}}"
+}
+
+test "a booking that's past its end holds every crew until its spray is logged" {
+  sim.set_max_delay(0ms)  // so that a request can arrive at the booking's very end
+  with_farm(farm => {
+    id = farm.book(captan("01-06T13:00", "01-06T14:00")).text_at("booking.id")
+    set_clock("01-06T14:00")
+    sent = farm.send("02-01T07:00", "02-01T15:00")
+    expect sent.status() == 201 and sent.text_at("sent_at") == at("01-06T14:00")
+
+    set_clock("01-06T14:01")
+    refused = farm.send("02-01T07:00", "02-01T15:00")
+    expect refused.status() == 409 and refused.json_at("earliest_safe_at") == "null"
+    expect refused.json_at("holds") == "[{hold(id, "not_logged", none)}]"
+    expect owner().get("/unsafe-dispatches").json_at("items.0.flags") == refused.json_at("holds")
+    expect farm.pounds() == (0, 4, 28)
+
+    set_clock("01-06T16:00")
+    phone = farm.bo.with_header("idempotency-key", "done")
+    body = naming(id, captan("01-06T14:00", "01-06T16:00", "6"))
+    receipt = phone.post("{farm.field}/sprays", body)
+    expect receipt.status() == 201 and receipt.json_at("booking_closed") == "true"
+    expect pounds_at(receipt, "usage.ingredients.0") == (4.8, 0, 27.2)
+    expect phone.post("{farm.field}/sprays", body).body == receipt.body
+
+    done = farm.al.get("{farm.field}/bookings")
+    expect done.text_at("items.0.status") == "done"
+    expect done.text_at("items.0.spray") == receipt.text_at("spray.id")
+    expect listed("/unsafe-dispatches") == []
+    expect farm.clearance("01-06T16:00").text_at("earliest_safe_at") == at("01-09T16:00")
+    expect is_refused(farm.cancel(farm.al, id), "not_open")
+
+    void = "{farm.field}/sprays/{receipt.text_at("spray.id")}/void"
+    expect owner().post(void, `{"reason":"a slip"}`).status() == 200
+    expect farm.al.get("{farm.field}/bookings").body == done.body
+  })
+}
+
+test "a spray that names anything but an open booking of its field is logged, and closes none" {
+  with_farm(farm => {
+    cancelled = farm.book(captan_on("01-10")).text_at("booking.id")
+    _ = farm.cancel(farm.al, cancelled)
+    on_hill =
+      Farm { ..farm, field: add_field("Hill") }.book(captan_on("01-10")).text_at("booking.id")
+    ids: List<Text> = [cancelled, "nonsense", on_hill, "", "\u{0}", "x".repeat(60_000)]
+    for id in ids {
+      receipt = farm.al.post("{farm.field}/sprays", naming(id, captan_on("01-05")))
+      expect receipt.status() == 201 and receipt.json_at("booking_closed") == "false"
+    }
+
+    expect log_captan(farm.field, "01-05T06:00", "01-05T08:00").json_at("booking_closed") == "false"
+    expect listed("{farm.field}/sprays").size == ids.size + 1
+    expect listed("/open-bookings") == [on_hill]
+    expect farm.al.get("{farm.field}/bookings").text_at("items.0.status") == "cancelled"
+  })
+}
+
+test "a repeated booking doesn't count its share twice once it's done" {
+  with_farm(farm => {
+    phone = Farm { ..farm, al: farm.al.with_header("idempotency-key", "first") }
+    body = captan("01-06T12:00", "01-06T12:30", "25")
+    first = phone.book(body)
+    _ = farm.al.post("{farm.field}/sprays", naming(first.text_at("booking.id"), body))
+    again = phone.book(body)
+    expect again.status() == 201 and again.text_at("booking.status") == "done"
+    expect again.json_at("ingredients") == first.json_at("ingredients")
+  })
+}
+
+test "when two sprays and a cancel race for one booking, exactly one closes it" {
+  with_farm(farm => {
+    id = farm.book(captan_on("01-10")).text_at("booking.id")
+    has_closed = simulate(only: [], () => tasks.map_index(3, i => {
+      if i == 1 { return farm.cancel(farm.al, id).status() == 200 }
+      receipt = farm.bo.post("{farm.field}/sprays", naming(id, captan_on("01-06")))
+      receipt.json_at("booking_closed") == "true"
+    }))
+
+    expect has_closed.sorted() == [false, false, true] and listed("{farm.field}/sprays").size == 2
+  })
+}
+
+test "only a spray may name a booking, and not under a misspelled name" {
+  with_farm(farm => {
+    body = naming("1", captan("01-06T12:00", "01-06T12:30"))
+    expect farm.plan(body).status() == 400 and farm.book(body).status() == 400
+    expect farm.al.post("{farm.field}/sprays", body.replace("booking", "bokking")).status() == 400
   })
 }

@@ -1,11 +1,13 @@
 // The routes for each field's log of finished sprays.
 import error
+import format
 import json { Json, RawJson }
 import tasks
 import server/http { Created, Reply, Request, Response }
 import server/saved_state
 import server/verbs { Verbs }
 import ./access { Manager, Worker }
+import ./bookings
 import ./dispatches { DispatchView }
 import ./paging { Page, Wanted }
 import ./spray_json { PortionJson, SprayJson }
@@ -44,30 +46,40 @@ fn view(id: Str, spray: Spray) -> SprayView {
 }
 
 // A part that couldn't be worked out is null, so that it can't be taken for an empty list.
-data Receipt is Json { spray: SprayView, unsafe_dispatches: RawJson, usage: RawJson }
+data Receipt is Json {
+  spray: SprayView,
+  booking_closed: Bool,
+  unsafe_dispatches: RawJson,
+  usage: RawJson,
+}
 
 // A repeated request doesn't run the change again, so only this response says which spray it was.
 // It has nothing more, since the store keeps only short responses when memory is short.
 data Saved is Json { spray: SprayId }
 data SprayId { id: Text }
 
+// `booking` may be any text, since a wrong one mustn't keep a spray out of the log.
+data NewSpray is Json { spray: format.Flat<SprayJson>, booking: Text? }
+
 // The change that saves the spray reads nothing of the field's history. The receipt comes after it,
 // so no failure or limit there can keep a spray out of the log.
-fn log(caller: Worker, request: Request, field: Str, given: SprayJson) -> Response {
+fn log(caller: Worker, request: Request, field: Str, new: NewSpray) -> Response {
   // There's no receipt without the write, and no failure after it is passed on as a refusal.
   claim if succeeds { saved_state.Database<State>.write returned _ }
   claim if saved_state.Database<State>.write returned _ { succeeds and result.status == 201 }
 
+  given = new.spray.value
   period = given.period()
   saved = database.write(request, caller, (state, tx) => {
     id = tx.new_id()
     spray = Spray { period, mix: given.mix(), logged_by: tx.user_id, logged_at: tx.now }
     record(edit state, field, id, spray)
+    if new.booking is some(booking) { bookings.close(edit state, field, booking, id) }
     tx.allow_when_full()
     Created(Saved { spray: SprayId { id } }).respond()
   })
 
-  response = Created(receipt_for(request, field, spray_id_in(saved))).respond()
+  response = Created(receipt_for(request, field, spray_id_in(saved), new.booking)).respond()
   if saved.is_repeat { response.as_repeat() } else { response }
 }
 
@@ -94,11 +106,13 @@ fn spray_id_in(response: Response) -> Text {
   saved.spray.id
 }
 
-fn receipt_for(request: Request, field: Str, id: Str) -> Receipt {
+fn receipt_for(request: Request, field: Str, id: Str, booking: Text?) -> Receipt {
   spray = database.state().sprays.get((field, id)) else panic("a logged spray is never removed")
   now = Clock.now()
   Receipt {
     spray: view(id, spray),
+    booking_closed: booking is some(named)
+      and bookings.was_closed_by(database.state(), field, named, id),
     unsafe_dispatches: read_or_null(request, state => {
       applications = state.applications_in([((field, id), spray)])
       json.encode_raw(dispatches.made_unsafe_by(state, field, applications, now))

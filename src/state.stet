@@ -505,6 +505,17 @@ pub State is saved_state.Stored {
       tx.keeps_rule("a booking is kept as it is, but for being closed", bookings_are_kept)
     proved require kept_bookings
 
+    done_are_logged = bookings.all_changes(before.bookings, ((field, _), _, new) => {
+      match new?.status {
+        some(:done(spray)) => sprays.has((field, spray)) and not before.sprays.has((field, spray))
+        else => true
+      }
+    })
+
+    kept_done_are_logged =
+      tx.keeps_rule("a booking is done only as its spray is logged", done_are_logged)
+    proved require kept_done_are_logged
+
     crews_are_cleared = dispatches.all_changes(before.dispatches, ((field, _), earlier, new) => {
       match (earlier, new) {
         (none, some(dispatch)) =>

@@ -189,6 +189,15 @@ test "only a manager or whoever booked it cancels a booking" {
   expect is_allowed(role, state => state.bookings.put(("north", "al's"), als)) == (role is :manager)
 }
 
+test "a booking is done only as its spray is logged" {
+  for named in ["1", "2", "3"] {
+    expect is_allowed(:applicator, state => {
+      state.sprays.insert(("north", "2"), spray)
+      state.bookings.put(("north", "1"), Booking { ..booking, status: :done(named) })
+    }) == (named == "2")
+  }
+}
+
 test "a booking never reopens" {
   id = each("done", "cancelled")
   expect not is_allowed(:manager, state => state.bookings.put(("north", id), booking))
