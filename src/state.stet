@@ -7,6 +7,7 @@ import ./amounts { SeasonLimit }
 import ./applications { Application, Period, Portion, Source }
 import ./labels { Label }
 import ./names { Name }
+import ./plans
 import ./seasons { Calendar }
 import ./totals { total_of }
 import ./waiting
@@ -539,5 +540,20 @@ pub State is saved_state.Stored {
     kept_crews_avoid_bookings =
       tx.keeps_rule("no crew is sent that an open booking holds", crews_avoid_bookings)
     proved require kept_crews_avoid_bookings
+
+    bookings_are_approved = bookings.all_changes(before.bookings, ((field, _), earlier, new) => {
+      match (earlier, new) {
+        (none, some(booking)) => plans.check_booking(
+          before, field, booking.period, booking.mix, tx.now,
+        ).approved
+          // Two could each fit, but not together.
+          and bookings.size() == before.bookings.size() + 1
+        else => true
+      }
+    })
+
+    kept_bookings_are_approved =
+      tx.keeps_rule("a booking is saved only if it's approved", bookings_are_approved)
+    proved require kept_bookings_are_approved
   }
 }

@@ -221,6 +221,21 @@ test "no crew is sent that an open booking holds" {
   }
 }
 
+test "a booking is saved only if it's approved" {
+  // The sample farm has 20 lb left, and a crew from hour 100.
+  all_left = Booking { ..booking, mix: List.filled(5, five_pounds) }
+  too_much = Booking { ..booking, mix: List.filled(6, five_pounds) }
+  too_soon = Booking { ..booking, period: hours(90, 92) }
+  for new in [all_left, too_much, too_soon] {
+    expect is_allowed(:manager, state => state.bookings.insert(("north", "2"), new))
+      == (new == all_left)
+  }
+
+  expect not is_allowed(:manager, state => {
+    for id in ["2", "3"] { state.bookings.insert(("north", id), all_left) }
+  })
+}
+
 // This one isn't about `State.rules`. Nothing is ever deleted, so voiding is the only way back from
 // a log that has outgrown a request.
 test "voided sprays and cancelled bookings take none of a reader's memory" {
