@@ -36,10 +36,14 @@ type Hour = Int where -20 <= it <= 50
 type Limit = Int where 0 <= it <= 24
 data Tank { first: Product, second: Product?, rate: Small }
 
-// `void`, `call_off` and `repeat` count back from the latest spray, crew or write.
+// `void`, `call_off` and `repeat` count back from the latest spray, crew or write, and `cancel` and
+// `finish` from the latest booking. `finish` logs a spray that names it, on either field.
 type Step =
   | log(Plot, Tank, Hour, Small)
   | plan(Plot, Tank)
+  | book(Plot, Tank, Hour, Small)
+  | cancel(Small)
+  | finish(Small, Plot, Tank)
   | send(Plot, Hour, Small)
   | void(Small)
   | call_off(Small)
@@ -53,12 +57,21 @@ type Step =
 type Steps = List<Step> where it.size <= 25
 
 // The parts of the server's replies that the model knows.
-data Hold is Json { spray: Text?, product: Text, cause: Text, until: Moment? }
+data Hold is Json { spray: Text?, booking: Text?, product: Text, cause: Text, until: Moment? }
 data Refusal is Json { earliest_safe_at: Moment?, holds: List<Hold> }
 data CrewSeen is Json { id: Text, unsafe: Bool, flags: List<Hold> }
 data SpraySeen is Json { id: Text, voided: json.RawJson? }
-data Use { name: Text, used_lb_per_acre: F64, left_lb_per_acre: F64, over_limit: Bool }
-data Uncounted { spray: Text?, product: Text }
+data BookingSeen is Json { id: Text, status: Text, spray: Text? }
+
+data Use {
+  name: Text,
+  used_lb_per_acre: F64,
+  booked_lb_per_acre: F64,
+  left_lb_per_acre: F64,
+  over_limit: Bool,
+}
+
+data Uncounted { spray: Text?, booking: Text?, product: Text }
 
 data Usage is Json {
   season: Int,
@@ -67,7 +80,12 @@ data Usage is Json {
   uncounted: List<Uncounted>,
 }
 
-data Receipt is Json { spray: SpraySeen, unsafe_dispatches: List<CrewSeen>, usage: Usage }
+data Receipt is Json {
+  spray: SpraySeen,
+  booking_closed: Bool,
+  unsafe_dispatches: List<CrewSeen>,
+  usage: Usage,
+}
 
 data Verdict is Json {
   approved: Bool,
@@ -77,12 +95,30 @@ data Verdict is Json {
   dispatches_at_risk: List<CrewSeen>,
 }
 
-// A plan has no id.
-data Sprayed { id: Text?, plot: Plot, tank: Tank, start: Int, end: Int, is_void: Bool = false }
-data Sent { id: Text, plot: Plot, start: Int, end: Int, is_called_off: Bool = false }
+// A logged spray has an `id`, a booked one a `booking`, and a plan neither.
+data Sprayed {
+  id: Text?,
+  booking: Text? = none,
+  plot: Plot,
+  tank: Tank,
+  start: Int,
+  end: Int,
+  is_void: Bool = false,
+}
 
-// A write whose reply tells of safety. `did` has the position of its spray or crew.
-type Deed = logged(Int) | sent(Int) | called_off(Int)
+data Booked { planned: Sprayed, seen: BookingSeen }
+
+data Sent {
+  id: Text,
+  plot: Plot,
+  start: Int,
+  end: Int,
+  asked_end: Int,
+  is_called_off: Bool = false,
+}
+
+// A write whose reply tells of safety. `did` has the position of its spray, booking or crew.
+type Deed = logged(Int) | booked(Int) | sent(Int) | called_off(Int)
 data Write { key: Text, path: Text, body: Text, hour: Int, did: Deed }
 
 type Model {
@@ -92,6 +128,7 @@ type Model {
   labels: List<Label> = [],     // all that were entered, in order
   limits: List<Int> = [first_limit, first_limit],
   sprays: List<Sprayed> = [],
+  bookings: List<Booked> = [],
   crews: List<Sent> = [],
   writes: List<Write> = [],  // those that were saved
 }
@@ -117,12 +154,32 @@ fn Model.sprays_on(self, plot: Plot) -> List<Sprayed> {
   @sprays.filter(one => one.plot == plot and not one.is_void)
 }
 
+fn Model.open(self) -> List<Sprayed> {
+  @bookings.filter(one => one.seen.status == "open").map(one => one.planned)
+}
+
+fn Model.open_on(self, plot: Plot) -> List<Sprayed> { @open().filter(one => one.plot == plot) }
+fn Model.all_on(self, plot: Plot) -> List<Sprayed> { @sprays_on(plot) + @open_on(plot) }
+
 // Returns what's still to wear off from these sprays at this hour.
 fn Model.holds(self, sprays: [Sprayed], hour: Int) -> List<Hold> {
   var found = List<Hold>()
   for one in sprays {
     for product in one.tank.products() {
-      unknown = Hold { spray: one.id, product: product.name, cause: "label_missing", until: none }
+      unknown = Hold {
+        spray: one.id,
+        booking: one.booking,
+        product: product.name,
+        cause: "label_missing",
+        until: none,
+      }
+
+      // The server's clock is just past the hour.
+      if one.booking is not none and one.end <= @now {
+        found.push(Hold { ..unknown, cause: "not_logged" })
+        continue
+      }
+
       label = @label(product) else {
         found.push(unknown)
         continue
@@ -138,15 +195,23 @@ fn Model.holds(self, sprays: [Sprayed], hour: Int) -> List<Hold> {
   found
 }
 
-fn Model.refusal(self, plot: Plot, hour: Int) -> Refusal {
-  sprays = @sprays_on(plot)
-  holds = @holds(sprays, hour)
-  if holds.any(hold => hold.until is none) { return Refusal { earliest_safe_at: none, holds } }
+fn Model.holds_on(self, plot: Plot, from: Int, to: Int) -> List<Hold> {
+  @holds(@sprays_on(plot) + @open_on(plot).filter(one => one.start < to), from)
+}
 
-  var safe = hour
-  while not @holds(sprays, safe).is_empty() { safe += 1 }
+// Tries each hour in turn, until the visit is cleared or meets a hold that never ends.
+fn Model.refusal(self, plot: Plot, from: Int, to: Int) -> Refusal {
+  holds = @holds_on(plot, from, to)
+  var delay = 0
+  loop {
+    found = @holds_on(plot, from + delay, to + delay)
+    if found.is_empty() {
+      return Refusal { earliest_safe_at: moment(from + delay), holds }
+    }
 
-  Refusal { earliest_safe_at: moment(safe), holds }
+    if found.any(hold => hold.until is none) { return Refusal { earliest_safe_at: none, holds } }
+    delay += 1
+  }
 }
 
 // A spray flags a crew with whatever held the field in the first hour that they shared.
@@ -173,7 +238,7 @@ fn Model.season_at(self, hour: Int) -> Int {
 }
 
 fn Model.season_on(self, plot: Plot, season: Int) -> List<Sprayed> {
-  @sprays_on(plot).filter(one => @season_at(one.end) == season)
+  @all_on(plot).filter(one => @season_at(one.end) == season)
 }
 
 fn Model.total(self, sprays: [Sprayed], chemical: Chemical) -> Int {
@@ -185,18 +250,25 @@ fn Model.total(self, sprays: [Sprayed], chemical: Chemical) -> Int {
 
 fn Model.usage(self, season: Int, sprays: [Sprayed]) -> Usage {
   ingredients = Chemical.all.filter(chemical => @total(sprays, chemical) > 0).map(chemical => {
-    (used, limit) = (@total(sprays, chemical), @limits[Int(chemical)])
+    used = @total(sprays.filter(one => one.booking is none), chemical)
+    booked = @total(sprays.filter(one => one.booking is not none), chemical)
+    limit = @limits[Int(chemical)]
     Use {
       name: chemical.name,
       used_lb_per_acre: F64(used),
-      left_lb_per_acre: F64(max(limit - used, 0)),
+      booked_lb_per_acre: F64(booked),
+      left_lb_per_acre: F64(max(limit - used - booked, 0)),
       over_limit: used > limit,
     }
   })
 
   uncounted = sprays.flat_map(one => {
     unsuited = one.tank.products().filter(product => @label(product)?.unit != product.unit)
-    unsuited.map(product => Uncounted { spray: one.id, product: product.name })
+    unsuited.map(product => Uncounted {
+      spray: one.id,
+      booking: one.booking,
+      product: product.name,
+    })
   })
 
   Usage { season, first_month: @first_month, ingredients, uncounted }
@@ -204,10 +276,11 @@ fn Model.usage(self, season: Int, sprays: [Sprayed]) -> Usage {
 
 // The rest takes each step on the server too, and compares.
 
-fn Sprayed.body(self) -> Text {
+fn Sprayed.body(self, named: Text? = none) -> Text {
   mix = @tank.products().map(product => portion(product.name, "{@tank.rate}", product.unit))
   times = "\"starts_at\":\"{moment(@start)}\",\"ends_at\":\"{moment(@end)}\""
-  "\{{times},\"products\":[{mix.join(",")}]}"
+  booking = named.map(id => ",\"booking\":\"{id}\"") else ""
+  "\{{times}{booking},\"products\":[{mix.join(",")}]}"
 }
 
 fn Write.post(self) -> Reply {
@@ -225,19 +298,26 @@ fn Model.compare_receipt(self, reply: Reply, logged: Sprayed) {
   expect reply.status() == 201
   receipt = json.decode<Receipt>(reply.body)
   expect receipt.spray.id == logged.id
+  expect receipt.booking_closed == @bookings.any(one => one.seen.spray == logged.id)
   expect receipt.unsafe_dispatches == if logged.is_void { [] } else { @exposed_by([logged]) }
   season = @season_at(logged.end)
   expect receipt.usage == @usage(season, @season_on(logged.plot, season))
 }
 
-fn Model.log(edit self, take sprayed: Sprayed) {
-  reply = @write("{@paths[sprayed.plot]}/sprays", sprayed.body(), :logged(@sprays.size))
+fn Model.log(edit self, take sprayed: Sprayed, named: Text? = none) {
+  reply = @write("{@paths[sprayed.plot]}/sprays", sprayed.body(named), :logged(@sprays.size))
   logged = Sprayed { ..sprayed, id: reply.text_at("spray.id") }
   @sprays.push(logged)
+  for edit one in @bookings {
+    if one.seen.id == named and one.planned.plot == logged.plot and one.seen.status == "open" {
+      one.seen = BookingSeen { ..one.seen, status: "done", spray: logged.id }
+    }
+  }
+
   @compare_receipt(reply, logged)
 }
 
-fn Model.plan(self, planned: Sprayed) {
+fn Model.verdict(self, planned: Sprayed) -> Verdict {
   season = @season_at(planned.end)
   sprays = @season_on(planned.plot, season) + [planned]
   is_over = Chemical.all.any(chemical => {
@@ -252,9 +332,7 @@ fn Model.plan(self, planned: Sprayed) {
     none
   }
 
-  reply = owner().post("{@paths[planned.plot]}/plan-checks", planned.body())
-  expect reply.status() == if error is none { 200 } else { 409 }
-  expect json.decode<Verdict>(reply.body) == Verdict {
+  Verdict {
     approved: error is none,
     error,
     season,
@@ -263,13 +341,49 @@ fn Model.plan(self, planned: Sprayed) {
   }
 }
 
+fn Model.plan(self, planned: Sprayed) {
+  verdict = @verdict(planned)
+  reply = owner().post("{@paths[planned.plot]}/plan-checks", planned.body())
+  expect reply.status() == if verdict.approved { 200 } else { 409 }
+  expect json.decode<Verdict>(reply.body) == verdict
+}
+
+fn Model.book(edit self, planned: Sprayed) {
+  reply = @write("{@paths[planned.plot]}/bookings", planned.body(), :booked(@bookings.size))
+  if planned.end <= @now {
+    expect reply.status() == 400
+    return
+  }
+
+  var verdict = @verdict(planned)
+  if verdict.approved and not verdict.dispatches_at_risk.is_empty() {
+    verdict = Verdict { ..verdict, approved: false, error: "crew_at_risk" }
+  }
+
+  expect reply.status() == if verdict.approved { 201 } else { 409 }
+  expect json.decode<Verdict>(reply.body) == verdict
+  if verdict.approved {
+    seen = BookingSeen { id: reply.text_at("booking.id"), status: "open", spray: none }
+    @bookings.push(Booked { planned: Sprayed { ..planned, booking: seen.id }, seen })
+  }
+}
+
+fn Model.cancel(edit self, back: Int) {
+  if @bookings.is_empty() { return }
+  edit one = @bookings[(-back).floor_mod(@bookings.size)]
+  path = "{@paths[one.planned.plot]}/bookings/{one.seen.id}/cancel"
+  is_open = one.seen.status == "open"
+  expect owner().post(path, `{"reason":"rain"}`).status() == if is_open { 200 } else { 409 }
+  if is_open { one.seen.status = "cancelled" }
+}
+
 fn Model.send(edit self, plot: Plot, from: Int, to: Int) {
   crew = json.object().put("crew", "Blue").put("starts_at", moment(from)).put("ends_at", moment(to))
   reply = @write("{@paths[plot]}/dispatches", crew.finish(), :sent(@crews.size))
-  refusal = @refusal(plot, from)
+  refusal = @refusal(plot, from, to)
   if refusal.holds.is_empty() {
     expect reply.status() == 201 and reply.json_at("unsafe") == "false"
-    @crews.push(Sent { id: reply.text_at("id"), plot, start: from, end: to })
+    @crews.push(Sent { id: reply.text_at("id"), plot, start: from, end: to, asked_end: to })
   } else {
     expect reply.status() == 409 and json.decode<Refusal>(reply.body) == refusal
   }
@@ -295,7 +409,7 @@ fn Model.call_off(edit self, back: Int) {
 
   // The server's clock is just past the hour, so a crew that's in has been there for some of it.
   @crews[at] = Sent { ..sent, end: max(sent.start, @now + 1), is_called_off: true }
-  expect json.decode<CrewSeen>(reply.body) == @seen(@crews[at], @sprays_on(sent.plot))
+  expect json.decode<CrewSeen>(reply.body) == @seen(@crews[at], @all_on(sent.plot))
 }
 
 // A repeat saves nothing, and tells of things as they stand and not as they first did.
@@ -307,9 +421,16 @@ fn Model.repeat(self, back: Int) {
   expect reply.contains("x-already-done")
   match write.did {
     :logged(at) => @compare_receipt(reply, @sprays[at])
+    :booked(at) => {
+      Booked { planned, seen } = @bookings[at]
+      expect reply.status() == 201 and json.decode<BookingSeen>(reply.json_at("booking")) == seen
+      expect json.decode<Verdict>(reply.body).dispatches_at_risk
+        == if seen.status == "open" { @exposed_by([planned]) } else { [] }
+    }
     :sent(at) => {
       sent = @crews[at]
-      (seen, refusal) = (@seen(sent, @sprays_on(sent.plot)), @refusal(sent.plot, sent.start))
+      (seen, refusal) =
+        (@seen(sent, @all_on(sent.plot)), @refusal(sent.plot, sent.start, sent.asked_end))
       if refusal.holds.is_empty() {
         expect reply.status() == 201 and json.decode<CrewSeen>(reply.body) == seen
       } else {
@@ -319,7 +440,7 @@ fn Model.repeat(self, back: Int) {
     }
     :called_off(at) => {
       expect reply.status() == 200
-      expect json.decode<CrewSeen>(reply.body) == @seen(@crews[at], @sprays_on(@crews[at].plot))
+      expect json.decode<CrewSeen>(reply.body) == @seen(@crews[at], @all_on(@crews[at].plot))
     }
   }
 }
@@ -356,6 +477,13 @@ fn Model.run(edit self, step: Step) {
       @log(Sprayed { id: none, plot, tank, start: end - length, end })
     }
     :plan(plot, tank) => @plan(Sprayed { id: none, plot, tank, start: @now + 1, end: @now + 2 })
+    :book(plot, tank, ahead, length) =>
+      @book(Sprayed { id: none, plot, tank, start: @now + ahead, end: @now + ahead + length })
+    :cancel(back) => @cancel(back)
+    :finish(back, plot, tank) => {
+      named = @bookings.get(@bookings.size - back)?.seen.id
+      @log(Sprayed { id: none, plot, tank, start: @now - 1, end: @now }, named)
+    }
     :send(plot, ahead, length) => @send(plot, @now + ahead, @now + ahead + 3 * length)
     :void(back) => @void(back)
     :call_off(back) => @call_off(back)
@@ -381,7 +509,9 @@ fn Model.run(edit self, step: Step) {
   }
 
   expect read_list<CrewSeen>("/unsafe-dispatches", page_size).sorted_by(crew => crew.id[..])
-    == @exposed_by(@sprays.filter(one => not one.is_void))
+    == @exposed_by(@sprays.filter(one => not one.is_void) + @open())
+  expect read_list<BookingSeen>("/open-bookings", page_size).map(one => some(one.id))
+    == @open().sorted_by(one => one.start).map(one => one.booking)
 }
 
 fn Model.compare_field(self, plot: Plot) {
@@ -390,12 +520,17 @@ fn Model.compare_field(self, plot: Plot) {
   expect sprays.map(one => (some(one.id), one.voided is not none))
     == @sprays.filter(one => one.plot == plot).map(one => (one.id, one.is_void))
   expect read_list<CrewSeen>("{path}/dispatches", page_size).reversed()
-    == @crews.filter(sent => sent.plot == plot).map(sent => @seen(sent, @sprays_on(plot)))
+    == @crews.filter(sent => sent.plot == plot).map(sent => @seen(sent, @all_on(plot)))
+  expect read_list<BookingSeen>("{path}/bookings", page_size).reversed()
+    == @bookings.filter(one => one.planned.plot == plot).map(one => one.seen)
 
-  clearance = owner().get("{path}/clearance?at={moment(@now)}")
-  refusal = @refusal(plot, @now)
-  expect json.decode<Refusal>(clearance.body) == refusal
-  expect clearance.json_at("cleared") == "{refusal.holds.is_empty()}"
+  // Sprays start on the hour, so an instant is held by just what holds the hour that it begins.
+  for (length, until) in [(1, ""), (9, "&until={moment(@now + 9)}")] {
+    clearance = owner().get("{path}/clearance?at={moment(@now)}{until}")
+    refusal = @refusal(plot, @now, @now + length)
+    expect json.decode<Refusal>(clearance.body) == refusal
+    expect clearance.json_at("cleared") == "{refusal.holds.is_empty()}"
+  }
 
   for season in [2026, 2027] {
     expect json.decode<Usage>(owner().get("{path}/usage?season={season}").body)
@@ -422,14 +557,14 @@ test "the server agrees with a plain model" (steps: Steps, knows_brimstone: Bool
 }
 
 // Generated runs are short, so few of them fill a page or use up a limit.
-test "the server agrees with a plain model through a busy week" (seed: u32) {
+test "the server agrees with a plain model through a busy week" (seed: u32, books: Bool) {
   set_time_limit(5m)
   var rng = random.new(seed), steps = List<Step>()
   for _ in 0..100 {
     (plot, small, hour) = (rng.below(2), 1 + rng.below(4), rng.below(71) - 20)
     second = Product.all.get(rng.below(6))
     tank = Tank { first: Product.all[rng.below(3)], second, rate: 1 + rng.below(4) }
-    steps.push(match rng.below(26) {
+    steps.push(match rng.below(if books { 40 } else { 26 }) {
       0..=2 => :log(plot, tank, hour, small)
       3..=5 => :plan(plot, tank)
       6..=11 => :send(plot, hour, small)
@@ -439,6 +574,9 @@ test "the server agrees with a plain model through a busy week" (seed: u32) {
       17 => :set_limit(Chemical.all[rng.below(2)], rng.below(25))
       18..=22 => :repeat(small)
       23 => :restart(time.Month.of(rng.below(18)))  // A third of these have no month.
+      26..=33 => :book(plot, tank, hour, small)
+      34..=37 => :cancel(small)
+      38 | 39 => :finish(small, plot, tank)
       else => :pass(small)
     })
   }
