@@ -423,3 +423,14 @@ test "only a spray may name a booking, and not under a misspelled name" {
     expect farm.al.post("{farm.field}/sprays", body.replace("booking", "bokking")).status() == 400
   })
 }
+
+test "whatever fails, a booking is done exactly if its spray is in the log" {
+  set_time_limit(5m)
+  with_farm(farm => {
+    id = farm.book(captan_on("01-10")).text_at("booking.id")
+    reply = simulate(() => farm.al.post("{farm.field}/sprays", naming(id, captan_on("01-06"))))
+    booking = read_list<BookingView>("{farm.field}/bookings", limit: 1)[0]
+    expect booking.spray == listed("{farm.field}/sprays").first()
+    if reply.end is :status(201) { expect booking.status is :done }
+  })
+}

@@ -1,5 +1,5 @@
-// Scenes on a store that an earlier build wrote. That build took names that only look different,
-// and didn't keep the season's first month. Don't write the files again with a later one.
+// Scenes on stores that earlier builds wrote. The first took names that only look different, and
+// didn't keep the season's first month. Neither had bookings. Don't write the files again.
 import json { Json }
 import server/scenarios
 import ./farm {
@@ -10,9 +10,12 @@ import ./farm {
 with scenarios
 
 const store_files = embed "../test/old_data/"  // The journal's trailing zeros are cut off.
+const files_before_bookings = embed "../test/before_bookings/"
 
-fn with_old_data(scene: fn()) {
-  named = store_files.map(((name, bytes)) => ("data/{name}", bytes))
+fn with_old_data(scene: fn()) { with_store(store_files, scene) }
+
+fn with_store(files: [(Str, [u8])], scene: fn()) {
+  named = files.map(((name, bytes)) => ("data/{name}", bytes))
   with_files([], named.map(((path, bytes)) => (path[..], bytes)), () => {
     go_back_to_january_6()
     scene()
@@ -91,5 +94,24 @@ test "the season starts in January until a start is given a month, which is then
     used = owner().get(usage)
     expect used.int_at("season") == 2026 and used.int_at("first_month") == 7
     expect used.json_at("ingredients.0.used_lb_per_acre") == "4.000000"
+  })
+}
+
+test "a store from before bookings opens with none, and can take one" {
+  with_store(files_before_bookings, () => {
+    north = "/fields/{read_list<Field>("/fields", 50)[0].id}"
+    expect owner().get("{north}/bookings").int_at("items.size") == 0
+    expect owner().get("/open-bookings").int_at("items.size") == 0
+    expect owner().get("/unsafe-dispatches").json_at("items.0.flags.0.booking") == "null"
+
+    used = owner().get("{north}/usage")
+    expect used.int_at("first_month") == 7
+    expect used.json_at("ingredients.0.used_lb_per_acre") == "4.000000"
+    expect used.json_at("ingredients.0.booked_lb_per_acre") == "0.000000"
+
+    body = spray("01-10T06:00", "01-10T08:00", [portion("Captan 80 WDG", "5", "lb")])
+    expect owner().post("{north}/bookings", body).status() == 201
+    restart(none)
+    expect owner().get("{north}/usage").json_at("ingredients.0.left_lb_per_acre") == "24.000000"
   })
 }

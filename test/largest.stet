@@ -27,6 +27,9 @@ pub Crew is Json
 pub data Saved { id: Text }
 pub Saved is Json
 
+pub data Booked { booking: Saved }
+pub Booked is Json
+
 pub data Use { used_lb_per_acre: F64, over_limit: Bool }
 pub data Usage { ingredients: List<Use> }
 pub Usage is Json
@@ -74,13 +77,16 @@ pub fn enter_labels(api: web.Client) {
   }
 }
 
-pub fn spray(at: Moment) -> Text {
+pub fn spray(at: Moment, rate_per_acre: Int = 100_000) -> Text {
   products = List.filled_by(most, i => {
-    Portion { name: long_name("product", i), rate_per_acre: 100_000, unit: "gal" }
+    Portion { name: long_name("product", i), rate_per_acre, unit: "gal" }
   })
 
   json.encode(Spray { starts_at: at, ends_at: at, products })
 }
+
+// The mix is as long, but its rates are low enough to be approved.
+pub fn booking(at: Moment) -> Text { spray(at, rate_per_acre: 1) }
 
 // Returns the usage of a season that has had this many of those sprays.
 pub fn usage_after(sprays: Int) -> Usage {

@@ -87,6 +87,11 @@ fn main() {
   if old.unsafe_dispatches != [sent] { panic("the crew wasn't flagged") }
   if old.usage != largest.usage_after(sprays_a_season + 1) { panic("the usage is wrong") }
 
+  _ = api.post_json<largest.Booked>(
+    "/fields/{aged}/bookings",
+    largest.booking(Clock.now() + 20 * year),
+  )
+
   // The crew's flags can't be worked out, but it's called off all the same.
   call_off: Url = "/fields/{flooded}/dispatches/{due.id}/call-off"
   statuses =

@@ -10,6 +10,7 @@ const at = Moment.from_seconds(1_590_000_000)  // in May 2020
 const field_count = 1_000
 
 data Hired is Json { id: Text, token: Text }
+data Receipt is Json { booking_closed: Bool }
 
 fn post(api: web.Client, path: Url, body: Str, headers: [(Str, Str)] = []) -> web.Response {
   request = web.Request { method: "POST", headers, body: :bytes("application/json", body) }
@@ -48,6 +49,14 @@ fn log_on_new_field(api: web.Client, name: Str) {
   if logged.status != 201 { panic("a small spray got {logged.status}") }
 }
 
+// Closing a booking rewrites its large row, which mustn't cost a small spray its place.
+fn log_booked(api: web.Client, field: Str, booking: Str) {
+  body: Text = "{small_spray.trim_suffix("}")},\"booking\":\"{booking}\"}"
+  if not api.post_json<Receipt>("/fields/{field}/sprays", body).booking_closed {
+    panic("the booking is still open")
+  }
+}
+
 fn main() {
   var server = largest.start(memory: "128M")
   owner = largest.client()
@@ -58,10 +67,16 @@ fn main() {
     al.post_json<Saved>("/fields", json.object().put("name", "Field {i}").finish()).id
   })
 
+  plan = largest.booking(Clock.now() + 24h)
+  bookings = fields[..10].map(
+    field => al.post_json<largest.Booked>("/fields/{field}/bookings", plan).booking.id
+  )
+
   // Memory that's freed may make a little room, so one round could pass by luck.
-  for round in 0..10 {
+  for round, booking in bookings {
     fill(al, fields, round)
     log_on_new_field(al, "New {round}")
+    log_booked(al, fields[round], booking)
   }
 
   _ = owner.request("/people/{hired.id}/token", web.Request { method: "DELETE" })

@@ -6,18 +6,37 @@ import ./largest { Crew, Saved, Usage, long_name }
 
 const sprays = 200
 const crews = 100
+const bookings = 100
 
 data Receipt is Json { spray: Saved, unsafe_dispatches: List<Saved> }
 data Page is Json { items: List<Saved>, next: Text? }
 data Clearance is Json { cleared: Bool, earliest_safe_at: Moment? }
 
-// These crews have so many flags that each page ends well short of its limit.
-fn list_unsafe(api: web.Client) -> List<Saved> {
+// These items are so large that a page may end well short of its limit.
+fn list_all(api: web.Client, list: Str) -> List<Saved> {
   var listed = List<Saved>(), from = ""
   loop {
-    page = api.get_json<Page>("/unsafe-dispatches?from={from}")
+    page = api.get_json<Page>("/{list}?from={from}")
     listed.extend(page.items)
     from = page.next else return listed
+  }
+}
+
+fn book_a_field(api: web.Client) {
+  field = api.post_json<Saved>("/fields", `{"name":"Hill"}`).id
+  last = Clock.now() + 1_000h
+  booked = List.filled_by(bookings, i => {
+    api.post_json<largest.Booked>(
+      "/fields/{field}/bookings",
+      largest.booking(last - i * 1h),
+    ).booking
+  })
+
+  if list_all(api, "open-bookings") != booked.reversed() { panic("the open list missed a booking") }
+
+  clearance = api.get_json<Clearance>("/fields/{field}/clearance?at={last - (bookings - 1) * 1h}")
+  if clearance != Clearance { cleared: false, earliest_safe_at: last + 87_600h } {
+    panic("the bookings don't hold the field")
   }
 }
 
@@ -50,6 +69,10 @@ fn main() {
     panic("the field isn't held")
   }
 
-  if list_unsafe(api) != sent.reversed() { panic("the farm's list missed a crew") }
+  if list_all(api, "unsafe-dispatches") != sent.reversed() {
+    panic("the farm's list missed a crew")
+  }
+
+  book_a_field(api)
   if exec.stop(server, :term, 10s) is not :exited(0) { panic("the server didn't stop cleanly") }
 }
