@@ -1,7 +1,8 @@
 # Spray and Harvest Clearance
 
 An HTTP service for one fruit farm. It logs sprays, keeps picking crews out of a field until every
-waiting period has passed, and tracks seasonal limits by active ingredient across products.
+waiting period has passed, and tracks seasonal limits by active ingredient across products. A spray
+that's booked ahead reserves its share of those limits, and keeps crews out too.
 
 ## Running it
 
@@ -18,7 +19,8 @@ waiting period has passed, and tracks seasonal limits by active ingredient acros
 
 If the data is from a build that didn't keep the month, give it at the first start. Once a month
 other than 1 is kept, such a build refuses the data. A field's usage, a receipt's `usage` and a
-plan's answer have `first_month` beside `season`, to show which is in force.
+plan's answer have `first_month` beside `season`, to show which is in force. Data from before
+bookings opens with none, and once one is saved, those builds refuse it.
 
 Enter a label and a field, log a spray, and try to send a crew:
 
@@ -36,7 +38,8 @@ The crew is refused with 409:
 
     {"error":"not_cleared","message":"the field isn't safe to pick until 2026-08-04T08:00:00.000Z",
      "earliest_safe_at":"2026-08-04T08:00:00.000Z",
-     "holds":[{"spray":"…","product":"Captan 80","cause":"preharvest","until":"2026-08-04T08:00:00.000Z"}]}
+     "holds":[{"spray":"…","booking":null,"product":"Captan 80","cause":"preharvest",
+               "until":"2026-08-04T08:00:00.000Z"}]}
 
 ## Routes
 
@@ -49,21 +52,32 @@ All but `GET /healthz` need `Authorization: Bearer TOKEN`. Those marked M are fo
 | `POST /ingredients` | M | `name`, `limit_lb_per_acre` |
 | `PUT /ingredients/:name/limit` | M | `limit_lb_per_acre` |
 | `POST /products` | M | A label, as above |
-| `POST /label-corrections` | M | `label`, `reason`. Replaces a label's figures, for logged sprays too |
+| `POST /label-corrections` | M | `label`, `reason`. Replaces a label's figures, for logged sprays and open bookings too |
 | `POST /fields` | | `name` |
 | `POST /fields/:id/plan-checks` | | A spray, as above. Answers 200, or 409 with `over_limit` or `cannot_count`, and warns of `dispatches_at_risk` |
-| `POST /fields/:id/sprays` | | A finished spray. Returns the `spray`, the `unsafe_dispatches` that it causes, and the season's `usage`. Either of the last two is `null` if it couldn't be worked out |
+| `POST /fields/:id/bookings` | | A plan. Answers as a plan check does, but with 201 and the `booking`, or with 409 `crew_at_risk` where that would only warn |
+| `POST /fields/:id/bookings/:id/cancel` | | `reason`. For a manager or whoever booked it. Returns the booking, or 409 with `not_open` |
+| `POST /fields/:id/sprays` | | A finished spray, and optionally the id of the `booking` that it closes. Returns the `spray`, `booking_closed`, the `unsafe_dispatches` that it causes, and the season's `usage`. Either of the last two is `null` if it couldn't be worked out |
 | `POST /fields/:id/sprays/:id/void` | M | `reason`. For a spray that was logged by mistake |
 | `POST /fields/:id/dispatches` | M | `crew`, `starts_at` (now if left out), `ends_at`. Answers 201, or 409 with `not_cleared` |
 | `POST /fields/:id/dispatches/:id/call-off` | M | Records that the crew won't go in, or has just come out |
-| `GET /fields/:id/clearance?at=` | | Whether a crew would be cleared, and if not, why and from when |
-| `GET /fields/:id/usage?season=` | | Each ingredient's use and what's left. A season is named by the year in which it begins |
+| `GET /fields/:id/clearance?at=&until=` | | Whether a crew would be cleared, and if not, why and from when. Without `until`, the visit is one instant |
+| `GET /fields/:id/usage?season=` | | Each ingredient's use, what's booked and what's left. A season is named by the year in which it begins |
 | `GET /unsafe-dispatches?ends_after=` | | The farm's flagged dispatches, field by field |
+| `GET /open-bookings` | | The farm's open bookings, earliest start first |
 
 `GET` also lists `/people`, `/ingredients`, `/products`, `/label-corrections`, `/fields`, and a
-field's `sprays` and `dispatches`. A list has `items` and `next`, and takes `?limit=` (up to 200) and
-`?from=NEXT`. A page of large items may end short of its limit, so read on until `next` is `null`.
-Send a write with an `Idempotency-Key` header to make retrying it safe for a day.
+field's `sprays`, `bookings` and `dispatches`, newest first. A list has `items` and `next`, and takes
+`?limit=` (up to 200) and `?from=NEXT`. A page of large items may end short of its limit, so read on
+until `next` is `null`. Send a write with an `Idempotency-Key` header to make retrying it safe for a
+day.
+
+A booking's `status` is `open` until a spray names it (`done`, with that `spray`'s id) or it's
+`cancelled`. While it's open it counts toward the limits as a logged spray would. It holds a crew if
+it starts before they leave and its intervals haven't both passed when they go in, so the earliest
+safe time depends on the visit's length, and may lie between two bookings. **Once it's past its end,
+an open booking holds every crew that leaves after its start,** with the cause `not_logged`. So name
+the booking when you log its spray, and cancel it if you forgot to.
 
 A new field's name is taken if it matches another field's once case, every kind of space and the
 invisible characters U+00AD, U+200B to U+200D, U+2060 and U+FEFF are ignored, and the same goes for
@@ -79,58 +93,74 @@ concentrations have up to four decimal places, and limits six.
 ## What's proved
 
 These take the store's word for how it keeps rows, and the library's for dates and for who counts as
-signed in. They're about calls that finish within the limits below. A voided spray holds, flags and
-counts for nothing in them. The numbers are those of the rules in NOTES.md.
+signed in. They're about calls that finish within the limits below. A voided spray or a closed booking
+holds, flags and counts for nothing in them. That the routes give them the present time is only
+tested. The numbers are those of the rules in NOTES.md.
 
-1. A field is cleared exactly when both intervals have passed for every spray in its log. A crew is
-   then sent, and otherwise gets 409. No route can save a new dispatch for a time at which its field
-   isn't cleared. A dispatch that's saved already is confirmed exactly when its field is still
-   cleared. That a repeated request is answered that way is only tested.
+1. A field is cleared exactly when both intervals have passed for every spray in its log, and no open
+   booking holds the visit. A crew is then sent, and otherwise gets 409. No route can save a new
+   dispatch for a time at which its field isn't cleared. A dispatch that's saved already is confirmed
+   exactly when its field is still cleared. That a repeated request is answered that way, and how
+   clearance reads `at` and `until`, are only tested.
 2. A refusal's causes are exactly the intervals still running and the labels missing, for every
-   product of every spray in the log. Once they're all over, the field is safe. Its earliest safe
-   time is safe, and no time between the one asked for and that is. It has none only if a label is
-   missing. Copying those into the reply is only tested.
+   product of every spray in the log and of every open booking that holds the visit. A booking that's
+   past its end has `not_logged` in their place. Once they're all over, every logged spray has worn
+   off, though another booking may hold the field by then. A visit of the same length is cleared at
+   the earliest safe time, and at no start between the one asked for and that. There's none only if
+   no later start would be cleared, because of a missing label or a booking that's past its end.
+   Copying those into the reply is only tested.
 3. A plan is approved exactly when it and the field's season can all be counted, and each ingredient
-   that it adds stays within its limit. The total is taken over the stored log: every entry of every
-   mix that ended on that field in the plan's season, once each, across products and units and with
-   no rounding. Seasons go by the stored first month. The figures that are shown beside the verdict
-   are only tested.
+   that it adds stays within its limit. The total is taken over the stored log and open bookings:
+   every entry of every mix that ends on that field in the plan's season, once each, across products
+   and units and with no rounding. Seasons go by the stored first month. The figures that are shown
+   beside the verdict are only tested.
 4. Recording a well-formed spray fails only if its field is unknown or it ends over an hour in the
    future, and otherwise stores it whole. Once the store has taken it, the answer is 201, whatever
    fails in the receipt. No route removes or rewrites a spray, a dispatch, a field or a label's
    history, but for voiding a spray or calling a crew off, once. None saves a spray or a dispatch on
    an unknown field, or corrects a label without keeping its old figures. That the route records
    the spray that it was sent, refuses it for nothing else, and gets it to the disk is only tested.
-5. A listed dispatch is flagged exactly when a spray in its own field's log starts before the crew
-   leaves and hasn't worn off when it goes in. Its flags are exactly those sprays' causes. Each
+5. A listed dispatch is flagged exactly when a logged spray or an open booking of its own field starts
+   before the crew leaves, and either hasn't worn off when it goes in or is a booking that's past
+   its end. Its flags are exactly those sprays' and bookings' causes. Each
    dispatch that the farm's list looks at is kept exactly if it's flagged and passes `ends_after`.
    Given a spray or a plan, the search for crews that it exposes finds all of the field's and no
    others. Calling a crew off hides no time before the call, and one that never went in isn't
    flagged. That a list's pages reach every dispatch, and that a receipt's search is given the right
    spray, are only tested.
 6. Every route but `/healthz` asks for a token. Every route that saves is for staff only, except
-   those that add a field and log a spray. That staff means managers, and matching a token to its
-   holder, are only tested.
+   those that add a field, log a spray, and make or cancel a booking. That staff means managers, and
+   matching a token to its holder, are only tested.
 7. No route can add a field or an ingredient whose name, once it's stripped of case, spaces and the
    invisible characters, is the same as another's of its kind. The stripping itself is only tested,
    on every character. So are the replies, and that every other name is accepted.
 8. No change that's made for a caller alters the stored first month. That a start keeps the month
    that it's given before it answers, and otherwise leaves it alone, is only tested.
+9. Nothing is proved about opening older data. It's tested.
+10. A booking is saved exactly when its plan would be approved and it would hold none of the field's
+    saved crews. Otherwise it gets 409, and nothing is saved. No route can save any other booking,
+    or a new dispatch that an open booking holds. The reply to a saved booking is only tested.
+11. No route removes or rewrites a booking, but for closing it, once. It becomes `done` only in the
+    change that logs its spray on its field. Closing changes just the booking that's named, and only
+    if it's open. That the route names the one that it was sent, and `booking_closed`, are only
+    tested.
 
 ## What's only tested, or checked at run time
 
 - **Tested against a plain model:** that the routes read requests and write replies faithfully, that
   names are matched, and that pages miss nothing. It compares each hold, flag, verdict and season's
-  usage, through late sprays and labels, voids, call-offs, corrections, new limits, repeated
-  requests, power cuts, and restarts with any first month or none.
+  usage, through late sprays and labels, bookings that are closed or left open, voids, call-offs,
+  corrections, new limits, repeated requests, power cuts, and restarts with any first month or none.
 - **Tested:** that an acknowledged spray survives crashes, power cuts and disk faults, and that one
   is logged on a field with 30,000 of the largest sprays. That a small spray and its new field are
   saved when memory is nearly full, though a very large mix then gets 507. Also who may call each
-  route, a token that's revoked during a request, and a spray that races with dispatches.
-- **Tested under faults:** that a start keeps its month through crashes, power cuts and a bad disk.
-- **Tested on a store that an earlier build wrote:** that it opens, and its twins work as they did.
+  route, a token that's revoked during a request, a spray that races with dispatches, a booking that
+  races with another or with a crew, and sprays that race with a cancel.
+- **Tested under faults:** that a start keeps its month through crashes, power cuts and a bad disk,
+  and that a spray and the closing of its booking are saved together or not at all.
+- **Tested on stores that earlier builds wrote:** that they open, and twins work as they did.
 - **Checked on every change:** only managers change tokens, limits, labels and dispatches, or void a
-  spray.
+  spray. Only a manager or whoever booked it cancels a booking.
 - **Neither:** that a spray may use the store's reserve when the disk is nearly full. A
   disk that takes no writes at all gives 507, and the spray has to be sent again. Nor does any test
   run a receipt into its time limit, though one runs it out of memory.
@@ -140,4 +170,6 @@ largest size, each of 20 products with 20 ingredients, but not 10,000. Past that
 logged, but the field's clearance and dispatches get an error, so no crew is sent. So does the
 farm's unsafe list when it reaches a dispatch to that field, though each other field's own list
 still works. A call-off there is saved, and answered with 500. Voided sprays take no room, so
-voiding the excess puts all of that right.
+voiding the excess puts all of that right. Open bookings share that room, and closed ones take none.
+A booking is judged while other writes wait, which takes about half a second if those 5,000 sprays
+are all in its season.
