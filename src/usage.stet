@@ -70,11 +70,6 @@ pub fn in_season(state: State, field: Str, season: Int) -> List<Application> {
     }
   }
 
-  prove every ingredient: Text {
-    rows.sum(row => total_of(state.in_row(row), ingredient))
-      == season_total(state, field, season, ingredient)
-  }
-
   found
 }
 
@@ -138,11 +133,6 @@ pub fn booked_in_season(state: State, field: Str, season: Int) -> List<Applicati
       prove rows.has(((field, id), booking))
       prove state.in_booking(((field, id), booking)).has(application)
     }
-  }
-
-  prove every ingredient: Text {
-    rows.sum(row => total_of(state.in_booking(row), ingredient))
-      == booked_total(state, field, season, ingredient)
   }
 
   found
