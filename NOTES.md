@@ -18,8 +18,8 @@ None.
 8. A restart never moves the season's boundary unless it's given a different month.
 9. Data from an earlier build still opens, with every field, ingredient and spray intact.
 10. Of a crew and an open booking that clash, whichever is asked for second is refused.
-11. A booking stays open until its spray is in the log, or a manager or whoever booked it cancels it.
-    It's then kept, never reopens, and holds and reserves nothing.
+11. A booking stays open until its spray is in the log, or a manager or whoever booked it cancels
+    it. It's then kept, never reopens, and holds and reserves nothing.
 
 ## Other rules
 - Both intervals run from the end of a spray, and a day is 24 hours. A crew may go in at the very
@@ -32,8 +32,8 @@ None.
   can still have an earliest safe time. If no visit fits before it there's none, even where that
   booking isn't among the `holds`.
 - A repeated booking gets 201 and `approved`, since it was approved once, whatever has happened
-  since. Its `booking`, `dispatches_at_risk` and figures are as things stand by then. As in the first
-  answer, `so_far` leaves out the booking's own share, and so also the spray that closed it.
+  since. Its `booking`, `dispatches_at_risk` and figures are as things stand by then. As in the
+  first answer, `so_far` leaves out the booking's own share, and so also the spray that closed it.
 - A booking that's past its end can still be cancelled. Someone who may not cancel a booking gets
   403 even if it isn't open.
 - A spray on part of a field counts as if the whole field had it, at the rate that the treated acres

@@ -67,10 +67,10 @@ All but `GET /healthz` need `Authorization: Bearer TOKEN`. Those marked M are fo
 | `GET /open-bookings` | | The farm's open bookings, earliest start first |
 
 `GET` also lists `/people`, `/ingredients`, `/products`, `/label-corrections`, `/fields`, and a
-field's `sprays`, `bookings` and `dispatches`, newest first. A list has `items` and `next`, and takes
-`?limit=` (up to 200) and `?from=NEXT`. A page of large items may end short of its limit, so read on
-until `next` is `null`. Send a write with an `Idempotency-Key` header to make retrying it safe for a
-day.
+field's `sprays`, `bookings` and `dispatches`, newest first. A list has `items` and `next`, and
+takes `?limit=` (up to 200) and `?from=NEXT`. A page of large items may end short of its limit, so
+read on until `next` is `null`. Send a write with an `Idempotency-Key` header to make retrying it
+safe for a day.
 
 A booking's `status` is `open` until a spray names it (`done`, with that `spray`'s id) or it's
 `cancelled`. While it's open it counts toward the limits as a logged spray would. It holds a crew if
@@ -81,10 +81,11 @@ the booking when you log its spray, and cancel it if you forgot to.
 
 A new field's name is taken if it matches another field's once case, every kind of space and the
 invisible characters U+00AD, U+200B to U+200D, U+2060 and U+FEFF are ignored, and the same goes for
-ingredients. The answer is 409 `name_taken`, and `existing` has that field's `id` and `name`, or that
-ingredient's `name`. A name with nothing else in it gets 400. Names are kept and shown as typed, and
-twins that were stored before this rule stay apart. **A misspelling or an abbreviation still adds a
-separate field,** whose sprays hold no crew on the real one, so look in `GET /fields` first.
+ingredients. The answer is 409 `name_taken`, and `existing` has that field's `id` and `name`, or
+that ingredient's `name`. A name with nothing else in it gets 400. Names are kept and shown as
+typed, and twins that were stored before this rule stay apart. **A misspelling or an abbreviation
+still adds a separate field,** whose sprays hold no crew on the real one, so look in `GET /fields`
+first.
 
 Times are RFC 3339. A dry product's `concentration_unit` is `percent`, and its rates are in `lb` or
 `oz`. A liquid's is `lb_per_gal`, and its rates are in US `gal`, `qt`, `pt` or `fl_oz`. Rates and
@@ -93,22 +94,22 @@ concentrations have up to four decimal places, and limits six.
 ## What's proved
 
 These take the store's word for how it keeps rows, and the library's for dates and for who counts as
-signed in. They're about calls that finish within the limits below. A voided spray or a closed booking
-holds, flags and counts for nothing in them. That the routes give them the present time is only
-tested. The numbers are those of the rules in NOTES.md.
+signed in. They're about calls that finish within the limits below. A voided spray or a closed
+booking holds, flags and counts for nothing in them. That the routes give them the present time is
+only tested. The numbers are those of the rules in NOTES.md.
 
-1. A field is cleared exactly when both intervals have passed for every spray in its log, and no open
-   booking holds the visit. A crew is then sent, and otherwise gets 409. No route can save a new
-   dispatch for a time at which its field isn't cleared. A dispatch that's saved already is confirmed
-   exactly when its field is still cleared. That a repeated request is answered that way, and how
-   clearance reads `at` and `until`, are only tested.
+1. A field is cleared exactly when both intervals have passed for every spray in its log, and no
+   open booking holds the visit. A crew is then sent, and otherwise gets 409. No route can save a
+   new dispatch for a time at which its field isn't cleared. A dispatch that's saved already is
+   confirmed exactly when its field is still cleared. That a repeated request is answered that way,
+   and how clearance reads `at` and `until`, are only tested.
 2. A refusal's causes are exactly the intervals still running and the labels missing, for every
-   product of every spray in the log and of every open booking that holds the visit. A booking that's
-   past its end has `not_logged` in their place. Once they're all over, every logged spray has worn
-   off, though another booking may hold the field by then. A visit of the same length is cleared at
-   the earliest safe time, and at no start between the one asked for and that. There's none only if
-   no later start would be cleared, because of a missing label or a booking that's past its end.
-   Copying those into the reply is only tested.
+   product of every spray in the log and of every open booking that holds the visit. A booking
+   that's past its end has `not_logged` in their place. Once they're all over, every logged spray
+   has worn off, though another booking may hold the field by then. A visit of the same length is
+   cleared at the earliest safe time, and at no start between the one asked for and that. There's
+   none only if no later start would be cleared, because of a missing label or a booking that's past
+   its end. Copying those into the reply is only tested.
 3. A plan is approved exactly when it and the field's season can all be counted, and each ingredient
    that it adds stays within its limit. The total is taken over the stored log and open bookings:
    every entry of every mix that ends on that field in the plan's season, once each, across products
@@ -120,14 +121,13 @@ tested. The numbers are those of the rules in NOTES.md.
    history, but for voiding a spray or calling a crew off, once. None saves a spray or a dispatch on
    an unknown field, or corrects a label without keeping its old figures. That the route records
    the spray that it was sent, refuses it for nothing else, and gets it to the disk is only tested.
-5. A listed dispatch is flagged exactly when a logged spray or an open booking of its own field starts
-   before the crew leaves, and either hasn't worn off when it goes in or is a booking that's past
-   its end. Its flags are exactly those sprays' and bookings' causes. Each
-   dispatch that the farm's list looks at is kept exactly if it's flagged and passes `ends_after`.
-   Given a spray or a plan, the search for crews that it exposes finds all of the field's and no
-   others. Calling a crew off hides no time before the call, and one that never went in isn't
-   flagged. That a list's pages reach every dispatch, and that a receipt's search is given the right
-   spray, are only tested.
+5. A listed dispatch is flagged exactly when a logged spray or an open booking of its own field
+   starts before the crew leaves, and either hasn't worn off when it goes in or is a booking that's
+   past its end. Its flags are exactly those sprays' and bookings' causes. Each dispatch that the
+   farm's list looks at is kept exactly if it's flagged and passes `ends_after`. Given a spray or a
+   plan, the search for crews that it exposes finds all of the field's and no others. Calling a crew
+   off hides no time before the call, and one that never went in isn't flagged. That a list's pages
+   reach every dispatch, and that a receipt's search is given the right spray, are only tested.
 6. Every route but `/healthz` asks for a token. Every route that saves is for staff only, except
    those that add a field, log a spray, and make or cancel a booking. That staff means managers, and
    matching a token to its holder, are only tested.

@@ -3,8 +3,8 @@ import tasks
 import time
 import server/scenarios { TestClient, move_clock, wait }
 import ./farm {
-  add_field, at, captan_label, log_captan, restart, crew, go_back_to_january_6, hire, owner,
-  portion, read_list, set_up_captan, spray, with_server,
+  add_field, at, captan_label, crew, hire, log_captan, owner, portion, read_list, restart,
+  set_up_captan, spray, with_server,
 }
 
 with scenarios

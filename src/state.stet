@@ -541,13 +541,13 @@ pub State is saved_state.Stored {
       tx.keeps_rule("no crew is sent that an open booking holds", crews_avoid_bookings)
     proved require kept_crews_avoid_bookings
 
+    // A change may add only one, since two could each fit and together go over.
     bookings_are_approved = bookings.all_changes(before.bookings, ((field, _), earlier, new) => {
       match (earlier, new) {
-        (none, some(booking)) => plans.check_booking(
-          before, field, booking.period, booking.mix, tx.now,
-        ).approved
-          // Two could each fit, but not together.
-          and bookings.size() == before.bookings.size() + 1
+        (none, some(booking)) => {
+          answer = plans.check_booking(before, field, booking.period, booking.mix, tx.now)
+          answer.approved and bookings.size() == before.bookings.size() + 1
+        }
         else => true
       }
     })
