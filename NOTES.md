@@ -1,14 +1,20 @@
 # Notes
 
 ## Open questions
-None.
+- The ticket on moving a booking names no refusal for a crew or a limit, but rules 3 and 10 call for
+  them. So a move gets a booking's 409 if its new times would hold a crew, or if it's into another
+  season where it doesn't fit. Is that what you want?
+- Should a move within its season be refused if that season is over a limit already, or can't be
+  counted? It's allowed for now, since it changes no total, and a refusal would only leave the
+  booking open at the wrong time.
 
 ## Rules that must always hold
 1. No crew is cleared for a field until the reentry and preharvest intervals of every spray on it
    have passed.
 2. When a crew is refused, I'm told why, and the earliest time that really is safe.
 3. No plan or booking is approved that, with the field's logged sprays and open bookings, would take
-   an ingredient over its seasonal limit, whichever products the ingredient came in.
+   an ingredient over its seasonal limit, whichever products the ingredient came in. Nor is a
+   booking moved into another season where it would.
 4. A spray that really happened is recorded, however late or far over a limit, and is never lost.
 5. Every dispatch that a spray has made unsafe, or that an open booking would now hold, is flagged,
    whichever was entered first.
@@ -17,9 +23,13 @@ None.
    spacing or the invisible characters U+00AD, U+200B to U+200D, U+2060 and U+FEFF.
 8. A restart never moves the season's boundary unless it's given a different month.
 9. Data from an earlier build still opens, with every field, ingredient and spray intact.
-10. Of a crew and an open booking that clash, whichever is asked for second is refused.
+10. Of a crew and an open booking that clash, whichever is asked for second is refused. A move to
+    other times asks for the booking again.
 11. A booking stays open until its spray is in the log, or a manager or whoever booked it cancels
     it. It's then kept, never reopens, and holds and reserves nothing.
+12. Only a manager or whoever booked it moves a booking.
+13. A move never changes what's to be sprayed or where, and no earlier time is ever lost.
+14. A move that's refused leaves the booking just as it was.
 
 ## Other rules
 - Both intervals run from the end of a spray, and a day is 24 hours. A crew may go in at the very
@@ -34,8 +44,12 @@ None.
 - A repeated booking gets 201 and `approved`, since it was approved once, whatever has happened
   since. Its `booking`, `dispatches_at_risk` and figures are as things stand by then. As in the
   first answer, `so_far` leaves out the booking's own share, and so also the spray that closed it.
-- A booking that's past its end can still be cancelled. Someone who may not cancel a booking gets
-  403 even if it isn't open.
+- A booking that's past its end can still be cancelled or moved. Someone who may not do that gets
+  403 even if it isn't open. A move's times are checked after both of those.
+- A move to other times is refused for any crew that they would hold, even one that the booking
+  flags already. A move to the times that it has is never refused for a crew or a limit.
+- A repeated move gets 200 with the booking as it stands, even if that has since ended or closed.
+- A booking's moves have no cap, and all of them are shown with it.
 - A spray on part of a field counts as if the whole field had it, at the rate that the treated acres
   got. To track blocks apart, make each one a field.
 - A spray is refused only if it's malformed, its field is unknown, or it ends more than an hour in
@@ -59,8 +73,8 @@ None.
 - A logged rate whose unit doesn't suit the label, such as gallons of a powder, still holds crews.
   It can't be counted, so no plan is approved for that field and season until it's put right. The
   same goes for an open booking, once its label is corrected to another unit.
-- A spray, a plan or a booking counts in the season in which it ends. A plan or a booking that ends
-  in the past is refused, but one may have started already.
+- A spray, a plan or a booking counts in the season in which it ends. A plan, a booking or a move
+  that ends in the past is refused, but one may have started already.
 - A new first month regroups the open bookings and the whole log, past seasons too. A start that
   can't save it fails.
 - A plan may reach a limit exactly. An ingredient that's over its limit doesn't stop a plan that
