@@ -10,7 +10,7 @@ import ./dispatches
 import ./paging { Page, Wanted }
 import ./plans { Answer }
 import ./spray_json { PortionJson, SprayJson }
-import ./state { database, Booking, Correction, Reason, Role, State }
+import ./state { database, Booking, Correction, Move, Reason, Role, State }
 
 pub fn add_routes(edit router: http.Router<Text>) {
   router.write("POST /fields/:field/bookings", book)
@@ -20,6 +20,9 @@ pub fn add_routes(edit router: http.Router<Text>) {
 }
 
 type StatusName = open | done | cancelled
+
+data Times { starts_at: Moment, ends_at: Moment }
+data MoveView { by: Text, at: Moment, reason: Text, from: Times }
 
 data BookingView is Json {
   id: Text,
@@ -32,9 +35,15 @@ data BookingView is Json {
   status: StatusName,
   spray: Text? = none,
   cancelled: Correction? = none,
+  moves: List<MoveView>,
 }
 
-fn view(field: Str, id: Str, booking: Booking) -> BookingView {
+fn move_view(moved: Move) -> MoveView {
+  from = Times { starts_at: moved.from.starts_at, ends_at: moved.from.ends_at }
+  MoveView { by: moved.by, at: moved.at, reason: moved.reason, from }
+}
+
+fn view(state: State, field: Str, id: Str, booking: Booking) -> BookingView {
   shown = BookingView {
     id,
     field,
@@ -44,6 +53,7 @@ fn view(field: Str, id: Str, booking: Booking) -> BookingView {
     booked_by: booking.booked_by,
     booked_at: booking.booked_at,
     status: :open,
+    moves: state.moves.all().under((field, id)).values().map(moved => move_view(moved)),
   }
 
   match booking.status {
@@ -118,15 +128,18 @@ fn confirm(state: State, field: Str, id: Str, now: Moment) -> Booked {
     dispatches_at_risk: dispatches.made_unsafe_by(state, field, still_booked, now),
   }
 
-  Booked { answer: format.Flat(answer), booking: view(field, id, booking) }
+  Booked { answer: format.Flat(answer), booking: view(state, field, id, booking) }
 }
 
 fn list(_: Worker, request: Request, field: Str, wanted: Wanted) -> Page<BookingView> {
   database.read(request, state => {
     _ = error.found(state.fields.get(field))
     newest_first = state.bookings.all().under(field).reversed()
-    page =
-      newest_first.page(wanted.from, wanted.limit, ((_, id), booking) => view(field, id, booking))
+    page = newest_first.page(
+      wanted.from,
+      wanted.limit,
+      ((_, id), booking) => view(state, field, id, booking),
+    )
     Page { items: page.items, next: page.next }
   })
 }
@@ -137,7 +150,7 @@ fn list_open(_: Worker, request: Request, wanted: Wanted) -> Page<BookingView> {
     page = earliest_first.page(
       wanted.from,
       wanted.limit,
-      ((field, id), booking) => view(field, id, booking),
+      ((field, id), booking) => view(state, field, id, booking),
     )
     Page { items: page.items, next: page.next }
   })
@@ -146,7 +159,7 @@ fn list_open(_: Worker, request: Request, wanted: Wanted) -> Page<BookingView> {
 data Why is Json { reason: Reason }
 
 fn cancel(caller: Worker, request: Request, field: Str, id: Str, why: Why) -> Response {
-  database.write(request, caller, (state, tx) => {
+  saved = database.write(request, caller, (state, tx) => {
     var booking = error.found(state.bookings.get((field, id)))
     if tx.role < Role.manager.rank and tx.user_id != booking.booked_by { fail error.forbidden() }
     if booking.status is not :open {
@@ -155,8 +168,21 @@ fn cancel(caller: Worker, request: Request, field: Str, id: Str, why: Why) -> Re
 
     booking.status = :cancelled(Correction { by: tx.user_id, at: tx.now, reason: why.reason })
     state.bookings.put((field, id), booking)
-    http.json_of(200, view(field, id, booking))
+    http.empty(204)
   })
+
+  show_after(saved, request, field, id)
+}
+
+// The booking is read after its change, so that a repeat gets it as it stands, and other writes
+// don't wait while its moves are read.
+fn show_after(saved: Response, request: Request, field: Str, id: Str) -> Response {
+  response = database.read(request, state => {
+    booking = state.bookings.get((field, id)) else panic("a booking is never removed")
+    http.json_of(200, view(state, field, id, booking))
+  })
+
+  if saved.is_repeat { response.as_repeat() } else { response }
 }
 
 // Marks the booking as done by this spray, if it's an open one of the field's.

@@ -55,6 +55,7 @@ test "a booking is answered as its plan check is, with the booking added" {
     expect "{shown.starts_at} {shown.ends_at}" == "{at("01-10T06:00")} {at("01-10T08:00")}"
     expect shown.products == [PortionJson { name: "Captan 80 WDG", rate_per_acre: 5, unit: :lb }]
     expect shown.booked_by == farm.al_id and "{shown.booked_at}".starts_with("2027-01-06T12:00")
+    expect booked.json_at("booking.moves") == "[]"
     expect farm.bo.get("{farm.field}/bookings").json_at("items.0") == booked.json_at("booking")
   })
 }

@@ -1,5 +1,6 @@
 // Scenes on stores that earlier builds wrote. The first took names that only look different, and
-// didn't keep the season's first month. Neither had bookings. Don't write the files again.
+// didn't keep the season's first month. The second had no bookings either, and the third couldn't
+// move one. Don't write the files again.
 import json { Json }
 import server/scenarios
 import ./farm {
@@ -11,6 +12,7 @@ with scenarios
 
 const store_files = embed "../test/old_data/"  // The journal's trailing zeros are cut off.
 const files_before_bookings = embed "../test/before_bookings/"
+const files_before_moves = embed "../test/before_moves/"
 
 fn with_old_data(scene: fn()) { with_store(store_files, scene) }
 
@@ -113,5 +115,24 @@ test "a store from before bookings opens with none, and can take one" {
     expect owner().post("{north}/bookings", body).status() == 201
     restart(none)
     expect owner().get("{north}/usage").json_at("ingredients.0.left_lb_per_acre") == "24.000000"
+  })
+}
+
+// In the store from before moves, Al booked January 10 and January 20, and cancelled the second.
+fn al() -> scenarios.TestClient {
+  scenarios.as_user("Al").with_header("authorization", "Bearer [REDACTED]")
+}
+
+test "bookings from before moves have none, even in the reply to a repeated cancel" {
+  with_store(files_before_moves, () => {
+    bookings = "/fields/{read_list<Field>("/fields", 50)[0].id}/bookings"
+    listed = al().get(bookings)
+    expect listed.text_at("items.0.status") == "cancelled"
+    expect listed.text_at("items.1.status") == "open"
+    expect listed.json_at("items.0.moves") == "[]" and listed.json_at("items.1.moves") == "[]"
+
+    phone = al().with_header("idempotency-key", "cancel")
+    again = phone.post("{bookings}/{listed.text_at("items.0.id")}/cancel", `{"reason":"Rain."}`)
+    expect again.status() == 200 and again.body == listed.json_at("items.0")
   })
 }

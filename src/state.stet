@@ -102,6 +102,10 @@ pub BookingIndexes is store.Indexes<(Text, Text), Booking> {
   }
 }
 
+// `from` is the times that the booking had before. Moves are kept apart from their booking's row,
+// which a spray rewrites as it closes it, so that no number of them can keep it out of the log.
+pub data Move { by: Text, at: Moment, reason: Reason, from: Period }
+
 pub data CallOff { by: Text, at: Moment }
 pub CallOff is Json
 
@@ -146,6 +150,9 @@ pub type State {
   pub sprays: store.Table<(Text, Text), Spray, store.InMemory, SprayIndexes> = store.Table(),
   pub dispatches: store.Table<(Text, Text), Dispatch> = store.Table(),
   pub bookings: store.Table<(Text, Text), Booking, store.InMemory, BookingIndexes> = store.Table(),
+
+  // This is keyed by the booking's key and an id.
+  pub moves: store.Table<(Text, Text, Text), Move> = store.Table(),
 
   pub calendar: Calendar = Calendar { first_month: 1 },
 }
@@ -355,6 +362,7 @@ pub State is saved_state.Stored {
       sprays,
       dispatches,
       bookings,
+      moves: _,
       calendar,
     } = after
 

@@ -1,0 +1,2 @@
+
+3000688082 4881 12 2 2886
