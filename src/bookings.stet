@@ -4,6 +4,7 @@ import error
 import format
 import json { Json }
 import server/http { Created, Reply, Request, Response }
+import server/saved_state { Tx }
 import server/verbs { Verbs }
 import ./access { Worker }
 import ./dispatches
@@ -16,6 +17,7 @@ pub fn add_routes(edit router: http.Router<Text>) {
   router.write("POST /fields/:field/bookings", book)
   router.read("GET /fields/:field/bookings", list)
   router.write("POST /fields/:field/bookings/:id/cancel", cancel)
+  router.write("POST /fields/:field/bookings/:id/move", move)
   router.read("GET /open-bookings", list_open)
 }
 
@@ -156,18 +158,41 @@ fn list_open(_: Worker, request: Request, wanted: Wanted) -> Page<BookingView> {
   })
 }
 
+// Fails unless the caller may cancel or move the booking, and it's open.
+fn booking_to_change(state: State, tx: Tx, field: Str, id: Str) -> Booking {
+  booking = error.found(state.bookings.get((field, id)))
+  if tx.role < Role.manager.rank and tx.user_id != booking.booked_by { fail error.forbidden() }
+  if booking.status is not :open {
+    fail error.conflict("that booking isn't open", code: "not_open")
+  }
+
+  booking
+}
+
 data Why is Json { reason: Reason }
 
 fn cancel(caller: Worker, request: Request, field: Str, id: Str, why: Why) -> Response {
   saved = database.write(request, caller, (state, tx) => {
-    var booking = error.found(state.bookings.get((field, id)))
-    if tx.role < Role.manager.rank and tx.user_id != booking.booked_by { fail error.forbidden() }
-    if booking.status is not :open {
-      fail error.conflict("that booking isn't open", code: "not_open")
-    }
-
+    var booking = booking_to_change(state, tx, field, id)
     booking.status = :cancelled(Correction { by: tx.user_id, at: tx.now, reason: why.reason })
     state.bookings.put((field, id), booking)
+    http.empty(204)
+  })
+
+  show_after(saved, request, field, id)
+}
+
+data NewTimes is Json { starts_at: Moment, ends_at: Moment, reason: Reason }
+
+fn move(caller: Worker, request: Request, field: Str, id: Str, new: NewTimes) -> Response {
+  saved = database.write(request, caller, (state, tx) => {
+    booking = booking_to_change(state, tx, field, id)
+    to = spray_json.period_of(new.starts_at, new.ends_at)
+    plans.refuse_if_past(to, tx.now)
+
+    moved = Move { by: tx.user_id, at: tx.now, reason: new.reason, from: booking.period }
+    state.moves.insert((field, id, tx.new_id()), moved)
+    state.bookings.put((field, id), Booking { ..booking, period: to })
     http.empty(204)
   })
 

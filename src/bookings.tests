@@ -3,8 +3,8 @@ import tasks
 import time
 import server/scenarios { TestClient, move_clock, wait }
 import ./farm {
-  add_field, at, captan_label, crew, hire, log_captan, owner, portion, read_list, restart,
-  set_up_captan, spray, with_server,
+  add_field, at, captan_label, crew, hire, log_captan, new_times, owner, portion, read_list,
+  restart, set_up_captan, spray, with_server,
 }
 
 with scenarios
@@ -433,5 +433,140 @@ test "whatever fails, a booking is done exactly if its spray is in the log" {
     booking = read_list<BookingView>("{farm.field}/bookings", limit: 1)[0]
     expect booking.spray == listed("{farm.field}/sprays").first()
     if reply.end is :status(201) { expect booking.status is :done }
+  })
+}
+
+fn Farm.move(self, by: TestClient, id: Str, body: Str) -> scenarios.Reply {
+  by.post("{@field}/bookings/{id}/move", body)
+}
+
+fn to_day(day: Str) -> Text { new_times("{day}T06:00", "{day}T08:00") }
+
+fn Farm.bookings(self) -> Text { @al.get("{@field}/bookings").json_at("items") }
+
+fn earlier_starts(booking: Str) -> List<Text> {
+  json.decode<BookingView>(booking).moves.map(moved => "{moved.from.starts_at}")
+}
+
+test "a moved booking keeps all but its times, and holds crews by the new ones alone" {
+  sim.set_max_delay(0ms)  // so that the move is made at 12:00:30 exactly
+  with_farm(farm => {
+    booked = json.decode<BookingView>(farm.book(captan_on("01-10", "25")).json_at("booking"))
+    set_clock("01-06T12:00")
+    move_clock(30s)
+    moved = farm.move(farm.al, booked.id, new_times("01-12T06:00", "01-12T09:00"))
+    expect moved.status() == 200 and farm.bookings() == "[{moved.body}]"
+
+    shown = json.decode<BookingView>(moved.body)
+    expect "{shown.starts_at} {shown.ends_at}" == "{at("01-12T06:00")} {at("01-12T09:00")}"
+    expect booked
+      == BookingView { ..shown, starts_at: booked.starts_at, ends_at: booked.ends_at, moves: [] }
+
+    from = json.object().put("starts_at", at("01-10T06:00")).put("ends_at", at("01-10T08:00"))
+    first = json.object()
+      .put("by", farm.al_id)
+      .put("at", "2027-01-06T12:00:30.000Z")
+      .put("reason", "rain")
+    expect moved.json_at("moves") == "[{first.object("from", from).finish()}]"
+
+    expect farm.pounds() == (0, 20, 12)
+    expect farm.clearance("01-10T07:00").json_at("cleared") == "true"
+    held = farm.clearance("01-12T07:00")
+    expect held.json_at("cleared") == "false"
+    expect held.text_at("earliest_safe_at") == at("01-15T09:00")
+  })
+}
+
+test "a booking that a manager moves is still its booker's, and keeps its moves once cancelled" {
+  with_farm(farm => {
+    other = farm.book(captan_on("01-10")).text_at("booking.id")
+    id = farm.book(captan_on("01-20")).text_at("booking.id")
+    for day in ["01-15", "01-08"] { expect farm.move(owner(), id, to_day(day)).status() == 200 }
+    if each(false, true) { restart(none) }
+
+    expect listed("/open-bookings") == [id, other]
+    open = farm.bo.get("/open-bookings")
+    expect earlier_starts(open.json_at("items.0")) == [at("01-20T06:00"), at("01-15T06:00")]
+    expect open.text_at("items.0.booked_by") == farm.al_id
+    expect open.text_at("items.0.moves.0.by") == "owner" and open.json_at("items.1.moves") == "[]"
+
+    cancelled = farm.cancel(farm.al, id)
+    expect cancelled.status() == 200 and cancelled.json_at("moves") == open.json_at("items.0.moves")
+  })
+}
+
+test "a move needs the right caller, an open booking, a reason and times that aren't over" {
+  with_farm(farm => {
+    id = farm.book(captan_on("01-10")).text_at("booking.id")
+    (before, body) = (farm.bookings(), to_day("01-12"))
+    expect farm.move(farm.bo, id, body).status() == 403
+    expect farm.move(scenarios.anonymous(), id, body).status() == 401
+    expect farm.move(farm.al, "unknown", body).status() == 404
+    expect Farm { ..farm, field: add_field("Hill") }.move(farm.al, id, body).status() == 404
+    for bad in [
+      body.replace(`,"reason":"rain"`, ""),
+      body.replace("rain", " "),
+      body.replace(`"rain"`, `"rain","products":[]`),
+      to_day("01-05"),
+      new_times("01-12T08:00", "01-12T06:00"),
+    ] {
+      expect farm.move(farm.al, id, bad).status() == 400
+    }
+
+    expect farm.bookings() == before
+
+    _ = farm.cancel(farm.al, id)
+    expect is_refused(farm.move(farm.al, id, body), "not_open")
+    expect farm.move(farm.bo, id, body).status() == 403
+  })
+}
+
+test "a booking that was rained off is moved, and its spray closes it by the same id" {
+  with_farm(farm => {
+    id = farm.book(captan("01-06T13:00", "01-06T14:00")).text_at("booking.id")
+    set_clock("01-06T15:00")
+    expect farm.al.get("{farm.field}/clearance").text_at("holds.0.cause") == "not_logged"
+    expect farm.move(farm.al, id, to_day("01-08")).status() == 200
+    expect farm.al.get("{farm.field}/clearance").json_at("cleared") == "true"
+
+    set_clock("01-08T09:00")
+    receipt = farm.al.post("{farm.field}/sprays", naming(id, captan_on("01-08")))
+    expect receipt.json_at("booking_closed") == "true"
+    done = farm.al.get("{farm.field}/bookings")
+    expect done.text_at("items.0.status") == "done"
+    expect earlier_starts(done.json_at("items.0")) == [at("01-06T13:00")]
+    expect is_refused(farm.move(farm.al, id, to_day("01-20")), "not_open")
+  })
+}
+
+test "a repeated move adds none and gets the booking as it stands, but a new one always counts" {
+  with_farm(farm => {
+    id = farm.book(captan_on("01-10")).text_at("booking.id")
+    phone = farm.al.with_header("idempotency-key", "first")
+    expect not farm.move(phone, id, to_day("01-12")).contains("x-already-done")
+    _ = farm.move(farm.al, id, to_day("01-14"))
+
+    again = farm.move(phone, id, to_day("01-12"))
+    expect again.status() == 200 and again.contains("x-already-done")
+    expect again.text_at("starts_at") == at("01-14T06:00") and again.int_at("moves.size") == 2
+
+    in_place = farm.move(farm.al, id, to_day("01-14"))
+    expect in_place.status() == 200 and in_place.int_at("moves.size") == 3
+  })
+}
+
+test "a move and its booking can be repeated once that has ended and been cancelled" {
+  with_farm(farm => {
+    booker = Farm { ..farm, al: farm.al.with_header("idempotency-key", "book") }
+    id = booker.book(captan_on("01-10")).text_at("booking.id")
+    phone = farm.al.with_header("idempotency-key", "move")
+    body = new_times("01-06T11:00", "01-06T13:00")
+    expect farm.move(phone, id, body).status() == 200
+    wait(3h)
+    cancelled = farm.cancel(farm.al, id)
+
+    again = farm.move(phone, id, body)
+    expect again.status() == 200 and again.body == cancelled.body
+    expect booker.book(captan_on("01-10")).json_at("booking") == cancelled.body
   })
 }

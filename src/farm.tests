@@ -70,6 +70,10 @@ pub fn crew(start: Str, end: Str) -> Text {
   json.object().put("crew", "Blue").put("starts_at", at(start)).put("ends_at", at(end)).finish()
 }
 
+pub fn new_times(start: Str, end: Str) -> Text {
+  json.object().put("starts_at", at(start)).put("ends_at", at(end)).put("reason", "rain").finish()
+}
+
 // Enters captan with a limit of 32 lb, its label and a field, and returns the field's path.
 pub fn set_up_captan(field: Str = "North") -> Text {
   add_ingredient("Captan", "32")

@@ -36,6 +36,7 @@ fn add_routes(edit router: http.Router<Text>) {
         or route.text == "POST /fields/:field/sprays"
         or route.text == "POST /fields/:field/bookings"
         or route.text == "POST /fields/:field/bookings/:id/cancel"
+        or route.text == "POST /fields/:field/bookings/:id/move"
     }
   }
 

@@ -60,6 +60,7 @@ const open_to_applicators: List<Text> = [
   "/fields/:field/plan-checks",
   "/fields/:field/bookings",
   "/fields/:field/bookings/:id/cancel",
+  "/fields/:field/bookings/:id/move",
 ]
 
 // The next two tests find each route by themselves. A server has one farm, whose people share

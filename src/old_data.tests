@@ -4,8 +4,8 @@
 import json { Json }
 import server/scenarios
 import ./farm {
-  at, captan_label, go_back_to_january_6, log_captan, owner, portion, post_field, post_ingredient,
-  read_list, restart, spray, with_files,
+  at, captan_label, go_back_to_january_6, log_captan, new_times, owner, portion, post_field,
+  post_ingredient, read_list, restart, spray, with_files,
 }
 
 with scenarios
@@ -134,5 +134,18 @@ test "bookings from before moves have none, even in the reply to a repeated canc
     phone = al().with_header("idempotency-key", "cancel")
     again = phone.post("{bookings}/{listed.text_at("items.0.id")}/cancel", `{"reason":"Rain."}`)
     expect again.status() == 200 and again.body == listed.json_at("items.0")
+  })
+}
+
+test "an open booking from before moves can be moved" {
+  with_store(files_before_moves, () => {
+    open = al().get("/open-bookings")
+    path = "/fields/{open.text_at("items.0.field")}/bookings/{open.text_at("items.0.id")}/move"
+    moved = al().post(path, new_times("01-12T06:00", "01-12T08:00"))
+    expect moved.status() == 200 and moved.text_at("starts_at") == at("01-12T06:00")
+    expect moved.text_at("moves.0.from.starts_at") == at("01-10T06:00")
+
+    restart(none)
+    expect al().get("/open-bookings").json_at("items") == "[{moved.body}]"
   })
 }

@@ -13,12 +13,14 @@ pub type Mix = List<PortionJson> where 1 <= it.size <= 20, "needs 1 to 20 produc
 pub data SprayJson { starts_at: Moment, ends_at: Moment, products: Mix }
 pub SprayJson is Json
 
-pub fn SprayJson.period(self) -> Period {
-  if @ends_at < @starts_at {
+pub fn SprayJson.period(self) -> Period { period_of(@starts_at, @ends_at) }
+
+pub fn period_of(starts_at: Moment, ends_at: Moment) -> Period {
+  if ends_at < starts_at {
     fail error.with_field(error.bad_request("can't be before starts_at"), "ends_at")
   }
 
-  Period { starts_at: @starts_at, ends_at: @ends_at }
+  Period { starts_at, ends_at }
 }
 
 pub fn SprayJson.mix(self) -> List<Portion> {

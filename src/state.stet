@@ -362,7 +362,7 @@ pub State is saved_state.Stored {
       sprays,
       dispatches,
       bookings,
-      moves: _,
+      moves,
       calendar,
     } = after
 
@@ -398,6 +398,13 @@ pub State is saved_state.Stored {
       "only a manager or whoever booked it cancels a booking",
       by_manager or bookings.all_changes(before.bookings, (_, earlier, new) => {
         new?.status is not some(:cancelled(_)) or earlier?.booked_by == tx.user_id
+      }),
+    )
+
+    tx.guard_rule(
+      "only a manager or whoever booked it moves a booking",
+      by_manager or moves.all_changes(before.moves, ((field, id, _), _, _) => {
+        before.bookings.get((field, id))?.booked_by == tx.user_id
       }),
     )
 
@@ -505,14 +512,40 @@ pub State is saved_state.Stored {
     bookings_are_kept = bookings.all_changes(before.bookings, (_, earlier, new) => {
       match (earlier, new) {
         (none, some(booking)) => booking.status is :open and booking.booked_by == tx.user_id
-        (some(booked), some(booking)) => booked == Booking { ..booking, status: :open }
+        (some(booked), some(booking)) => {
+          is_closed = booked == Booking { ..booking, status: :open }
+          is_moved = booked == Booking { ..booking, period: booked.period }
+          booked.status is :open and (is_closed or is_moved)
+        }
         (_, none) => false
       }
     })
 
     kept_bookings =
-      tx.keeps_rule("a booking is kept as it is, but for being closed", bookings_are_kept)
+      tx.keeps_rule("a booking is kept as it is, but for being moved or closed", bookings_are_kept)
     proved require kept_bookings
+
+    moves_are_recorded = bookings.all_changes(before.bookings, (key, earlier, new) => {
+      earlier is none
+        or earlier?.period == new?.period
+        or moves.count_under(key) > before.moves.count_under(key)
+    })
+
+    moves_are_true = moves.all_changes(before.moves, ((field, id, _), earlier, new) => {
+      match (earlier, new, before.bookings.get((field, id))) {
+        (none, some(moved), some(booked)) => booked.status is :open
+          and moved.from == booked.period
+          and moved.by == tx.user_id
+          and moved.at == tx.now
+        else => false
+      }
+    })
+
+    kept_moves = tx.keeps_rule(
+      "a moved booking's earlier times are kept",
+      moves_are_recorded and moves_are_true,
+    )
+    proved require kept_moves
 
     done_are_logged = bookings.all_changes(before.bookings, ((field, _), _, new) => {
       match new?.status {

@@ -18,6 +18,8 @@ const booking = Booking {
   booked_at: hour(0),
 }
 
+const rained_off = Move { by: "someone", at: hour(0), reason: "rain", from: booking.period }
+
 const correction = Correction { by: "meg", at: hour(2), reason: "a slip" }
 fn old_label() -> OldLabel { OldLabel { label: captan_80(), correction } }
 
@@ -40,6 +42,7 @@ fn sample_farm() -> State {
     status: :cancelled(correction),
   })
 
+  state.moves.insert(("north", "1", "1"), Move { ..rained_off, from: hours(150, 152) })
   state
 }
 
@@ -187,6 +190,49 @@ test "only a manager or whoever booked it cancels a booking" {
 
   als = Booking { ..cancelled, booked_by: "al" }
   expect is_allowed(role, state => state.bookings.put(("north", "al's"), als)) == (role is :manager)
+}
+
+fn State.move_booking(edit self, id: Str, to: Period, moved: Move = rained_off) {
+  expect @bookings.update(("north", id), row => { row.period = to })
+  @moves.insert(("north", id, "2"), moved)
+}
+
+test "only a manager or whoever booked it moves a booking" {
+  (role, to) = (each(Role.all), each(booking.period, hours(300, 302)))
+  expect is_allowed(role, state => state.move_booking("1", to))
+  expect is_allowed(role, state => state.move_booking("al's", to)) == (role is :manager)
+}
+
+test "only an open booking is moved, and nothing but its times changes" {
+  for id in ["done", "cancelled"] {
+    for to in [booking.period, hours(300, 302)] {
+      expect not is_allowed(:manager, state => state.move_booking(id, to))
+    }
+  }
+
+  for changed in [
+    Booking { ..booking, mix: [] },
+    Booking { ..booking, booked_by: "al" },
+    Booking { ..booking, booked_at: hour(1) },
+    Booking { ..booking, status: :cancelled(correction) },
+  ] {
+    expect not is_allowed(:manager, state => {
+      state.bookings.put(("north", "1"), changed)
+      state.move_booking("1", hours(300, 302))
+    })
+  }
+}
+
+test "a moved booking's earlier times are kept" {
+  expect not is_allowed(:manager, state => state.moves.remove(("north", "1", "1")))
+  expect not is_allowed(:manager, state => state.moves.put(("north", "1", "1"), rained_off))
+  for untrue in [
+    Move { ..rained_off, from: hours(300, 302) },
+    Move { ..rained_off, by: "al" },
+    Move { ..rained_off, at: hour(1) },
+  ] {
+    expect not is_allowed(:manager, state => state.move_booking("1", hours(300, 302), untrue))
+  }
 }
 
 test "a booking is done only as its spray is logged" {
