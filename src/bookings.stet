@@ -7,6 +7,7 @@ import server/http { Created, Reply, Request, Response }
 import server/saved_state { Tx }
 import server/verbs { Verbs }
 import ./access { Worker }
+import ./applications { Period }
 import ./dispatches
 import ./paging { Page, Wanted }
 import ./plans { Answer }
@@ -184,6 +185,7 @@ fn cancel(caller: Worker, request: Request, field: Str, id: Str, why: Why) -> Re
 
 data NewTimes is Json { starts_at: Moment, ends_at: Moment, reason: Reason }
 
+// As with a new booking, the check and the clock are in the same change as the save.
 fn move(caller: Worker, request: Request, field: Str, id: Str, new: NewTimes) -> Response {
   saved = database.write(request, caller, (state, tx) => {
     booking = booking_to_change(state, tx, field, id)
@@ -191,12 +193,37 @@ fn move(caller: Worker, request: Request, field: Str, id: Str, new: NewTimes) ->
     plans.refuse_if_past(to, tx.now)
 
     moved = Move { by: tx.user_id, at: tx.now, reason: new.reason, from: booking.period }
-    state.moves.insert((field, id, tx.new_id()), moved)
-    state.bookings.put((field, id), Booking { ..booking, period: to })
-    http.empty(204)
+    move_if_allowed(edit state, field, id, booking, to, tx.new_id(), moved)
   })
 
+  if saved.status != 204 { return saved }
   show_after(saved, request, field, id)
+}
+
+fn move_if_allowed(
+  edit state: State,
+  field: Str,
+  id: Str,
+  booking: Booking,
+  to: Period,
+  move_id: Str,
+  moved: Move,
+) -> Response {
+  claim if plans.refusal_of_move(old state, field, id, booking, to, moved.at) is none {
+    result.status == 204
+      and state.bookings.row((field, id)) == Booking { ..booking, period: to }
+      and state.moves.row((field, id, move_id)) == moved
+  } else {
+    result.status == 409 and identical(state, old state)
+  }
+
+  if plans.refusal_of_move(state, field, id, booking, to, moved.at) is some(refusal) {
+    return refusal.response()
+  }
+
+  state.moves.insert((field, id, move_id), moved)
+  state.bookings.put((field, id), Booking { ..booking, period: to })
+  http.empty(204)
 }
 
 // The booking is read after its change, so that a repeat gets it as it stands, and other writes

@@ -570,3 +570,128 @@ test "a move and its booking can be repeated once that has ended and been cancel
     expect booker.book(captan_on("01-10")).json_at("booking") == cancelled.body
   })
 }
+
+test "a move onto a crew is refused as a booking would be, and changes nothing" {
+  with_farm(farm => {
+    sent = farm.send("01-20T08:00", "01-20T15:00").text_at("id")
+    as_booking = farm.book(captan_on("01-18", "25"))
+    id = farm.book(captan_on("01-10", "25")).text_at("booking.id")
+    before = farm.bookings()
+
+    refused = farm.move(each(farm.al, owner()), id, to_day("01-18"))
+    expect is_refused(refused, "crew_at_risk") and refused.body == as_booking.body
+    for (start, end) in [("01-10T06:00", "01-17T08:01"), ("01-20T14:59", "01-20T16:00")] {
+      expect is_refused(farm.move(farm.al, id, new_times(start, end)), "crew_at_risk")
+    }
+
+    expect farm.bookings() == before and listed("/unsafe-dispatches") == []
+
+    expect farm.move(farm.al, id, to_day("01-17")).status() == 200
+    expect farm.move(farm.al, id, new_times("01-20T15:00", "01-20T15:00")).status() == 200
+    _ = owner().post("{farm.field}/dispatches/{sent}/call-off", "")
+    expect farm.move(farm.al, id, to_day("01-18")).status() == 200
+  })
+}
+
+test "an overdue booking can be moved clear of a crew that it flags, but not onto it" {
+  with_farm(farm => {
+    id = farm.book(captan("01-06T13:00", "01-06T14:00")).text_at("booking.id")
+    sent = farm.send("01-12T07:00", "01-12T15:00").text_at("id")
+    wait(3h)
+    expect listed("/unsafe-dispatches") == [sent]
+    expect is_refused(farm.move(farm.al, id, to_day("01-10")), "crew_at_risk")
+    expect farm.move(farm.al, id, to_day("01-08")).status() == 200
+    expect listed("/unsafe-dispatches") == []
+  })
+}
+
+test "a move to the same times is recorded even if a correction has put a crew at risk" {
+  with_farm(farm => {
+    id = farm.book(captan_on("01-10")).text_at("booking.id")
+    sent = farm.send("01-13T08:00", "01-13T16:00").text_at("id")
+    correct_label(captan_label.replace(`days":3`, `days":5`))
+    expect is_refused(farm.move(farm.al, id, to_day("01-09")), "crew_at_risk")
+    expect farm.move(farm.al, id, to_day("01-10")).int_at("moves.size") == 1
+    expect listed("/unsafe-dispatches") == [sent]
+  })
+}
+
+fn in_2028(body: Str) -> Text { body.replace("2027", "2028") }
+
+test "a move into another season takes its share along, if it fits there" {
+  with_farm(farm => {
+    there = farm.book(in_2028(captan_on("01-20", "20"))).text_at("booking.id")
+    id = farm.book(captan_on("12-31", "25")).text_at("booking.id")
+    before = farm.bookings()
+
+    // Only its end is in the next season.
+    overnight = to_day("12-31").replace("2027-12-31T08", "2028-01-01T00")
+    refused = farm.move(farm.al, id, overnight)
+    expect is_refused(refused, "over_limit") and refused.int_at("season") == 2028
+    expect farm.bookings() == before
+
+    _ = farm.cancel(farm.al, there)
+    _ = farm.book(in_2028(captan_on("01-20", "15")))
+    expect farm.move(farm.al, id, overnight).status() == 200
+    expect farm.usage().int_at("ingredients.size") == 0
+    expect pounds_at(farm.al.get("{farm.field}/usage?season=2028"), "ingredients.0") == (0, 32, 0)
+  })
+}
+
+test "a season that's over its limit or can't be counted takes no move in, but allows one within" {
+  with_farm(farm => {
+    inside = farm.book(captan_on("01-10")).text_at("booking.id")
+    outside = farm.book(in_2028(captan_on("01-10"))).text_at("booking.id")
+    (product, code) = each(("Captan", "over_limit"), ("Mystery", "cannot_count"))
+    _ = farm.al.post("{farm.field}/sprays", captan_on("01-05", "40").replace("Captan", product))
+    expect is_refused(farm.move(farm.al, outside, to_day("01-12")), code)
+    expect farm.move(farm.al, inside, to_day("01-12")).status() == 200
+    expect farm.move(farm.al, inside, in_2028(to_day("01-12"))).status() == 200
+  })
+}
+
+test "of a move and a crew that race for one day, exactly one is saved" {
+  with_farm(farm => {
+    id = farm.book(captan_on("01-10")).text_at("booking.id")
+    is_saved = simulate(only: [], () => tasks.map_index(2, i => {
+      if i == 0 {
+        return farm.move(farm.al, id, to_day("01-20")).status() == 200
+      }
+
+      farm.send("01-20T07:00", "01-20T15:00").status() == 201
+    }))
+
+    expect is_saved.sorted() == [false, true] and listed("/unsafe-dispatches") == []
+  })
+}
+
+test "of two moves that race for one season's limit, exactly one is saved" {
+  with_farm(farm => {
+    ids = ["2028", "2029"].map(year => {
+      farm.book(captan_on("01-10", "25").replace("2027", year)).text_at("booking.id")
+    })
+
+    replies =
+      simulate(only: [], () => tasks.map(ids, id => farm.move(farm.al, id, to_day("01-20"))))
+    expect replies.map(reply => reply.status()).sorted() == [200, 409]
+    expect farm.pounds() == (0, 20, 12)
+  })
+}
+
+test "whatever fails, two moves of one booking lose no time, and their retries add none" {
+  set_time_limit(5m)
+  with_farm(farm => {
+    id = farm.book(captan_on("01-10")).text_at("booking.id")
+    days: List<Text> = ["01-12", "01-14"]
+    phones = days.map(day => farm.al.with_header("idempotency-key", day))
+    replies = simulate(() => tasks.map_index(2, i => farm.move(phones[i], id, to_day(days[i]))))
+    for i, reply in replies {
+      if reply.end is :status(200) { expect farm.bookings().contains(at("{days[i]}T06:00")) }
+      expect farm.move(phones[i], id, to_day(days[i])).status() == 200
+    }
+
+    open = farm.al.get("/open-bookings")
+    starts = earlier_starts(open.json_at("items.0")) + [open.text_at("items.0.starts_at")]
+    expect starts.sorted() == [at("01-10T06:00"), at("01-12T06:00"), at("01-14T06:00")]
+  })
+}

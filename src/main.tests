@@ -4,7 +4,8 @@ import server/access_test { Customer }
 import server/request_search
 import server/scenarios { Reply, anonymous, kill, start }
 import ./farm {
-  add_field, add_ingredient, captan_label, crew, hire, owner, portion, spray, with_server,
+  add_field, add_ingredient, captan_label, crew, hire, new_times, owner, portion, spray,
+  with_server,
 }
 
 with scenarios
@@ -80,7 +81,9 @@ fn set_up_people(name: Str) -> Customer {
   _ = applicator.post("{field}/sprays", spray("02-01T06:00", "02-01T08:00", mix))
   _ = manager.post("{field}/dispatches", crew("03-02T08:00", "03-02T17:00"))
   _ = applicator.post("{field}/plan-checks", spray("04-01T06:00", "04-01T08:00", mix))
-  _ = applicator.post("{field}/bookings", spray("04-01T06:00", "04-01T08:00", mix))
+  booked = applicator.post("{field}/bookings", spray("04-01T06:00", "04-01T08:00", mix))
+  booking = "{field}/bookings/{booked.text_at("booking.id")}"
+  _ = applicator.post("{booking}/move", new_times("04-02T06:00", "04-02T08:00"))
   liquid = label.replace("WDG", "L").replace("percent", "lb_per_gal")
   _ = manager.post("/products", liquid)
   for unit in ["gal", "qt", "pt", "fl_oz"] {

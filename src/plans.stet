@@ -1,5 +1,5 @@
 // The route that checks a planned spray against the seasonal limits. It saves nothing. A
-// booking is judged here too.
+// booking and a move are judged here too.
 import error
 import json { Json }
 import server/http { Request, Response }
@@ -9,7 +9,7 @@ import ./amounts { Pounds }
 import ./applications { Application, Period, Portion }
 import ./dispatches { DispatchView }
 import ./spray_json { SprayJson }
-import ./state { database, State }
+import ./state { database, Booking, State }
 import ./totals { total_of }
 import ./usage { IngredientUse, Uncounted }
 
@@ -80,7 +80,7 @@ fn judge(
   }
 }
 
-// Only a booking is refused for a crew.
+// Only a booking or a move is refused for a crew.
 pub type Refusal = over_limit | cannot_count | crew_at_risk
 
 pub data Answer {
@@ -187,6 +187,43 @@ pub fn check_booking(
   answer = check_against_field(state, field, period, mix, now)
   if not answer.approved or answer.dispatches_at_risk.is_empty() { return answer }
   Answer { ..answer, approved: false, error: :crew_at_risk }
+}
+
+// Returns the answer that refuses to move this booking to these times, or none if it may go there.
+// Only what the move changes is judged, and within its season it changes no total.
+pub fn refusal_of_move(
+  state: State,
+  field: Str,
+  id: Str,
+  booking: Booking,
+  to: Period,
+  now: Moment,
+) -> Answer? {
+  spec keeps_season =
+    state.calendar.is_in(state.calendar.season_of(booking.period.ends_at), to.ends_at)
+  claim (result is none)
+    == (to == booking.period
+      or (dispatches.spares_crews(state, field, state.in_mix(:plan, to, booking.mix), now)
+        and (keeps_season or check_against_field(state, field, to, booking.mix, now).approved)))
+  claim if result is some(answer) { not answer.approved }
+
+  if to == booking.period { return none }
+
+  if state.calendar.season_of(to.ends_at) != state.calendar.season_of(booking.period.ends_at) {
+    as_new = check_booking(state, field, to, booking.mix, now)
+    return if as_new.approved { none } else { as_new }
+  }
+
+  planned = state.applications_of(:plan, to, booking.mix)
+  if dispatches.made_unsafe_by(state, field, planned, now).is_empty() { return none }
+
+  // The figures count the booking as planned, so it mustn't be in `so_far` too.
+  var without = copy state
+
+  // allow(lost-edit): the copy is only for working out the figures.
+  without.bookings.remove((field, id))
+  figures = check_against_field(without, field, to, booking.mix, now)
+  Answer { ..figures, approved: false, error: :crew_at_risk }
 }
 
 pub fn Answer.response(self) -> Response {

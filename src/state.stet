@@ -596,5 +596,21 @@ pub State is saved_state.Stored {
     kept_bookings_are_approved =
       tx.keeps_rule("a booking is saved only if it's approved", bookings_are_approved)
     proved require kept_bookings_are_approved
+
+    // For the same reason, a change that moves a booking may move or add no other.
+    moves_are_allowed = bookings.all_changes(before.bookings, ((field, id), earlier, new) => {
+      match (earlier, new) {
+        (some(booked), some(booking)) if booking.period != booked.period => plans.refusal_of_move(
+          before, field, id, booked, booking.period, tx.now,
+        ) is none
+          and moves.size() == before.moves.size() + 1
+          and bookings.size() == before.bookings.size()
+        else => true
+      }
+    })
+
+    kept_moves_are_allowed =
+      tx.keeps_rule("no booking is moved onto a crew or over a limit", moves_are_allowed)
+    proved require kept_moves_are_allowed
   }
 }

@@ -18,6 +18,7 @@ const booking = Booking {
   booked_at: hour(0),
 }
 
+const next_season = hours(9_000, 9_002)
 const rained_off = Move { by: "someone", at: hour(0), reason: "rain", from: booking.period }
 
 const correction = Correction { by: "meg", at: hour(2), reason: "a slip" }
@@ -42,6 +43,8 @@ fn sample_farm() -> State {
     status: :cancelled(correction),
   })
 
+  large = Booking { ..booking, period: next_season, mix: List.filled(7, five_pounds) }
+  state.bookings.insert(("north", "large"), large)
   state.moves.insert(("north", "1", "1"), Move { ..rained_off, from: hours(150, 152) })
   state
 }
@@ -279,6 +282,29 @@ test "a booking is saved only if it's approved" {
 
   expect not is_allowed(:manager, state => {
     for id in ["2", "3"] { state.bookings.insert(("north", id), all_left) }
+  })
+}
+
+test "no booking is moved onto a crew or over a limit" {
+  // The sample farm's crew goes in at hour 100, and the preharvest interval is 72 hours.
+  for end in [28, 29] {
+    expect is_allowed(:manager, state => state.move_booking("1", hours(26, end))) == (end == 28)
+  }
+
+  // The next season has room for just one more.
+  expect is_allowed(:manager, state => state.move_booking("1", next_season))
+  expect not is_allowed(:manager, state => {
+    for id in ["1", "al's"] { state.move_booking(id, next_season) }
+  })
+
+  expect not is_allowed(:manager, state => {
+    state.move_booking("1", next_season)
+    state.bookings.insert(("north", "2"), Booking { ..booking, period: next_season })
+  })
+
+  brought_forward = Move { ..rained_off, from: next_season }
+  expect not is_allowed(:manager, state => {
+    state.move_booking("large", booking.period, brought_forward)
   })
 }
 
