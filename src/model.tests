@@ -36,13 +36,15 @@ type Hour = Int where -20 <= it <= 50
 type Limit = Int where 0 <= it <= 24
 data Tank { first: Product, second: Product?, rate: Small }
 
-// `void`, `call_off` and `repeat` count back from the latest spray, crew or write, and `cancel` and
-// `finish` from the latest booking. `finish` logs a spray that names it, on either field.
+// `void`, `call_off` and `repeat` count back from the latest spray, crew or write, and `cancel`,
+// `move` and `finish` from the latest booking. `finish` logs a spray that names it, on either
+// field. A `move` may go a year further, which is in another season.
 type Step =
   | log(Plot, Tank, Hour, Small)
   | plan(Plot, Tank)
   | book(Plot, Tank, Hour, Small)
   | cancel(Small)
+  | move(Small, Hour, Small, Bool)
   | finish(Small, Plot, Tank)
   | send(Plot, Hour, Small)
   | void(Small)
@@ -61,7 +63,9 @@ data Hold is Json { spray: Text?, booking: Text?, product: Text, cause: Text, un
 data Refusal is Json { earliest_safe_at: Moment?, holds: List<Hold> }
 data CrewSeen is Json { id: Text, unsafe: Bool, flags: List<Hold> }
 data SpraySeen is Json { id: Text, voided: json.RawJson? }
-data BookingSeen is Json { id: Text, status: Text, spray: Text? }
+data Times { starts_at: Moment, ends_at: Moment }
+data MoveSeen { from: Times }
+data BookingSeen is Json { id: Text, status: Text, spray: Text?, moves: List<MoveSeen> }
 
 data Use {
   name: Text,
@@ -118,7 +122,7 @@ data Sent {
 }
 
 // A write whose reply tells of safety. `did` has the position of its spray, booking or crew.
-type Deed = logged(Int) | booked(Int) | sent(Int) | called_off(Int)
+type Deed = logged(Int) | booked(Int) | moved(Int) | sent(Int) | called_off(Int)
 data Write { key: Text, path: Text, body: Text, hour: Int, did: Deed }
 
 type Model {
@@ -231,10 +235,14 @@ fn Model.exposed_by(self, sprays: [Sprayed]) -> List<CrewSeen> {
   @crews.map(sent => @seen(sent, sprays)).filter(crew => crew.unsafe)
 }
 
-// Every hour of a run is within a year of the start of season 2027.
+// Every hour of a run is in 2027 or 2028.
 fn Model.season_at(self, hour: Int) -> Int {
-  turn = time.Date.of(2027, @first_month, 1) else panic("that's a date")
-  if moment(hour) >= turn.start_of_day() { 2027 } else { 2026 }
+  for year in [2028, 2027] {
+    turn = time.Date.of(year, @first_month, 1) else panic("that's a date")
+    if moment(hour) >= turn.start_of_day() { return year }
+  }
+
+  2026
 }
 
 fn Model.season_on(self, plot: Plot, season: Int) -> List<Sprayed> {
@@ -363,7 +371,7 @@ fn Model.book(edit self, planned: Sprayed) {
   expect reply.status() == if verdict.approved { 201 } else { 409 }
   expect json.decode<Verdict>(reply.body) == verdict
   if verdict.approved {
-    seen = BookingSeen { id: reply.text_at("booking.id"), status: "open", spray: none }
+    seen = BookingSeen { id: reply.text_at("booking.id"), status: "open", spray: none, moves: [] }
     @bookings.push(Booked { planned: Sprayed { ..planned, booking: seen.id }, seen })
   }
 }
@@ -375,6 +383,42 @@ fn Model.cancel(edit self, back: Int) {
   is_open = one.seen.status == "open"
   expect owner().post(path, `{"reason":"rain"}`).status() == if is_open { 200 } else { 409 }
   if is_open { one.seen.status = "cancelled" }
+}
+
+fn Model.move(edit self, back: Int, from: Int, to: Int) {
+  if @bookings.is_empty() { return }
+  at = (-back).floor_mod(@bookings.size)
+  Booked { planned, seen } = copy @bookings[at]
+  body = json.object().put("starts_at", moment(from)).put("ends_at", moment(to))
+  path = "{@paths[planned.plot]}/bookings/{seen.id}/move"
+  reply = @write(path, body.put("reason", "rain").finish(), :moved(at))
+  if seen.status != "open" {
+    expect reply.status() == 409 and reply.text_at("error") == "not_open"
+    return
+  }
+
+  if to <= @now {
+    expect reply.status() == 400
+    return
+  }
+
+  verdict = @verdict(Sprayed { ..planned, booking: none, start: from, end: to })
+  var error: Text? = if verdict.season == @season_at(planned.end) { none } else { verdict.error }
+  has_new_times = (from, to) != (planned.start, planned.end)
+  if error is none and has_new_times and not verdict.dispatches_at_risk.is_empty() {
+    error = "crew_at_risk"
+  }
+
+  if error is not none {
+    expect reply.status() == 409
+    expect json.decode<Verdict>(reply.body) == Verdict { ..verdict, approved: false, error }
+    return
+  }
+
+  earlier = Times { starts_at: moment(planned.start), ends_at: moment(planned.end) }
+  @bookings[at].planned = Sprayed { ..planned, start: from, end: to }
+  @bookings[at].seen.moves.push(MoveSeen { from: earlier })
+  expect reply.status() == 200 and json.decode<BookingSeen>(reply.body) == @bookings[at].seen
 }
 
 fn Model.send(edit self, plot: Plot, from: Int, to: Int) {
@@ -426,6 +470,9 @@ fn Model.repeat(self, back: Int) {
       expect reply.status() == 201 and json.decode<BookingSeen>(reply.json_at("booking")) == seen
       expect json.decode<Verdict>(reply.body).dispatches_at_risk
         == if seen.status == "open" { @exposed_by([planned]) } else { [] }
+    }
+    :moved(at) => {
+      expect reply.status() == 200 and json.decode<BookingSeen>(reply.body) == @bookings[at].seen
     }
     :sent(at) => {
       sent = @crews[at]
@@ -480,6 +527,10 @@ fn Model.run(edit self, step: Step) {
     :book(plot, tank, ahead, length) =>
       @book(Sprayed { id: none, plot, tank, start: @now + ahead, end: @now + ahead + length })
     :cancel(back) => @cancel(back)
+    :move(back, ahead, length, is_next_year) => {
+      from = @now + ahead + if is_next_year { 366 * 24 } else { 0 }
+      @move(back, from, from + length)
+    }
     :finish(back, plot, tank) => {
       named = @bookings.get(@bookings.size - back)?.seen.id
       @log(Sprayed { id: none, plot, tank, start: @now - 1, end: @now }, named)
@@ -532,7 +583,7 @@ fn Model.compare_field(self, plot: Plot) {
     expect clearance.json_at("cleared") == "{refusal.holds.is_empty()}"
   }
 
-  for season in [2026, 2027] {
+  for season in [2026, 2027, 2028] {
     expect json.decode<Usage>(owner().get("{path}/usage?season={season}").body)
       == @usage(season, @season_on(plot, season))
   }
@@ -564,7 +615,7 @@ test "the server agrees with a plain model through a busy week" (seed: u32, book
     (plot, small, hour) = (rng.below(2), 1 + rng.below(4), rng.below(71) - 20)
     second = Product.all.get(rng.below(6))
     tank = Tank { first: Product.all[rng.below(3)], second, rate: 1 + rng.below(4) }
-    steps.push(match rng.below(if books { 40 } else { 26 }) {
+    steps.push(match rng.below(if books { 48 } else { 26 }) {
       0..=2 => :log(plot, tank, hour, small)
       3..=5 => :plan(plot, tank)
       6..=11 => :send(plot, hour, small)
@@ -577,6 +628,7 @@ test "the server agrees with a plain model through a busy week" (seed: u32, book
       26..=33 => :book(plot, tank, hour, small)
       34..=37 => :cancel(small)
       38 | 39 => :finish(small, plot, tank)
+      40..=47 => :move(small, hour, 1 + rng.below(4), rng.below(3) == 0)
       else => :pass(small)
     })
   }
