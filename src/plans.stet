@@ -189,6 +189,12 @@ pub fn check_booking(
   Answer { ..answer, approved: false, error: :crew_at_risk }
 }
 
+spec fn has_room(state: State, field: Str, season: Int, ingredient: Str, more: Int) -> Bool {
+  logged = usage.season_total(state, field, season, ingredient)
+  booked = usage.booked_total(state, field, season, ingredient)
+  is_within_limit(state, ingredient, logged + booked + more)
+}
+
 // Returns the answer that refuses to move this booking to these times, or none if it may go there.
 // Only what the move changes is judged, and within its season it changes no total.
 pub fn refusal_of_move(
@@ -199,13 +205,26 @@ pub fn refusal_of_move(
   to: Period,
   now: Moment,
 ) -> Answer? {
+  spec share = state.in_mix(:plan, to, booking.mix)
   spec keeps_season =
     state.calendar.is_in(state.calendar.season_of(booking.period.ends_at), to.ends_at)
   claim (result is none)
     == (to == booking.period
-      or (dispatches.spares_crews(state, field, state.in_mix(:plan, to, booking.mix), now)
+      or (dispatches.spares_crews(state, field, share, now)
         and (keeps_season or check_against_field(state, field, to, booking.mix, now).approved)))
   claim if result is some(answer) { not answer.approved }
+
+  // The harm: a move brings its share into a season, and that takes the season over a limit.
+  claim every season: Int {
+    every ingredient: Text {
+      if result is none
+          and state.calendar.is_in(season, to.ends_at)
+          and not state.calendar.is_in(season, booking.period.ends_at)
+          and has_room(state, field, season, ingredient, 0) {
+        has_room(state, field, season, ingredient, total_of(share, ingredient))
+      }
+    }
+  }
 
   if to == booking.period { return none }
 
