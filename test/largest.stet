@@ -21,6 +21,7 @@ data Label is Json {
 
 data Portion { name: Text, rate_per_acre: Int, unit: Text }
 data Spray is Json { starts_at: Moment, ends_at: Moment, products: List<Portion> }
+data NewTimes is Json { starts_at: Moment, ends_at: Moment, reason: Text }
 pub data Crew { crew: Text, starts_at: Moment, ends_at: Moment }
 pub Crew is Json
 
@@ -87,6 +88,10 @@ pub fn spray(at: Moment, rate_per_acre: Int = 100_000) -> Text {
 
 // The mix is as long, but its rates are low enough to be approved.
 pub fn booking(at: Moment) -> Text { spray(at, rate_per_acre: 1) }
+
+pub fn move_to(at: Moment) -> Text {
+  json.encode(NewTimes { starts_at: at, ends_at: at, reason: "x".repeat(2_000) })
+}
 
 // Returns the usage of a season that has had this many of those sprays.
 pub fn usage_after(sprays: Int) -> Usage {

@@ -87,10 +87,10 @@ fn main() {
   if old.unsafe_dispatches != [sent] { panic("the crew wasn't flagged") }
   if old.usage != largest.usage_after(sprays_a_season + 1) { panic("the usage is wrong") }
 
-  _ = api.post_json<largest.Booked>(
-    "/fields/{aged}/bookings",
-    largest.booking(Clock.now() + 20 * year),
-  )
+  plan = largest.booking(Clock.now() + 20 * year)
+  booked = api.post_json<largest.Booked>("/fields/{aged}/bookings", plan).booking
+  next_season = largest.move_to(Clock.now() + 21 * year)
+  _ = api.post_json<Saved>("/fields/{aged}/bookings/{booked.id}/move", next_season)
 
   // The crew's flags can't be worked out, but it's called off all the same.
   call_off: Url = "/fields/{flooded}/dispatches/{due.id}/call-off"

@@ -72,6 +72,12 @@ fn main() {
     field => al.post_json<largest.Booked>("/fields/{field}/bookings", plan).booking.id
   )
 
+  // A megabyte of moves mustn't keep the spray that closes their booking out of the log.
+  later = largest.move_to(Clock.now() + 48h)
+  for _ in 0..500 {
+    _ = al.post_json<Saved>("/fields/{fields[0]}/bookings/{bookings[0]}/move", later)
+  }
+
   // Memory that's freed may make a little room, so one round could pass by luck.
   for round, booking in bookings {
     fill(al, fields, round)
