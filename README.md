@@ -20,7 +20,7 @@ that's booked ahead reserves its share of those limits, and keeps crews out too.
 If the data is from a build that didn't keep the month, give it at the first start. Once a month
 other than 1 is kept, such a build refuses the data. A field's usage, a receipt's `usage` and a
 plan's answer have `first_month` beside `season`, to show which is in force. Data from before
-bookings opens with none, and once one is saved, those builds refuse it.
+bookings opens with none, and once one is saved, those builds refuse it. The same goes for moves.
 
 Enter a label and a field, log a spray, and try to send a crew:
 
@@ -57,6 +57,7 @@ All but `GET /healthz` need `Authorization: Bearer TOKEN`. Those marked M are fo
 | `POST /fields/:id/plan-checks` | | A spray, as above. Answers 200, or 409 with `over_limit` or `cannot_count`, and warns of `dispatches_at_risk` |
 | `POST /fields/:id/bookings` | | A plan. Answers as a plan check does, but with 201 and the `booking`, or with 409 `crew_at_risk` where that would only warn |
 | `POST /fields/:id/bookings/:id/cancel` | | `reason`. For a manager or whoever booked it. Returns the booking, or 409 with `not_open` |
+| `POST /fields/:id/bookings/:id/move` | | `starts_at`, `ends_at`, `reason`. For a manager or whoever booked it. Returns the booking, or 409 with `not_open`, `crew_at_risk`, `over_limit` or `cannot_count` |
 | `POST /fields/:id/sprays` | | A finished spray, and optionally the id of the `booking` that it closes. Returns the `spray`, `booking_closed`, the `unsafe_dispatches` that it causes, and the season's `usage`. Either of the last two is `null` if it couldn't be worked out |
 | `POST /fields/:id/sprays/:id/void` | M | `reason`. For a spray that was logged by mistake |
 | `POST /fields/:id/dispatches` | M | `crew`, `starts_at` (now if left out), `ends_at`. Answers 201, or 409 with `not_cleared` |
@@ -77,7 +78,13 @@ A booking's `status` is `open` until a spray names it (`done`, with that `spray`
 it starts before they leave and its intervals haven't both passed when they go in, so the earliest
 safe time depends on the visit's length, and may lie between two bookings. **Once it's past its end,
 an open booking holds every crew that leaves after its start,** with the cause `not_logged`. So name
-the booking when you log its spray, and cancel it if you forgot to.
+the booking when you log its spray, and cancel it if you forgot to. If it was rained off, move it.
+
+A move changes only a booking's times. Its `moves` lists each one, oldest first, with `by`, `at`,
+`reason` and the times that it was moved `from`. **A move is refused if its new times would hold a
+crew, or if it's into another season where it wouldn't be approved.** The 409 has the same shape as
+a refused booking's, and the booking stays where it was. One that's moved while you read the pages
+of `/open-bookings` may be on two of them or on none.
 
 A new field's name is taken if it matches another field's once case, every kind of space and the
 invisible characters U+00AD, U+200B to U+200D, U+2060 and U+FEFF are ignored, and the same goes for
@@ -129,8 +136,8 @@ only tested. The numbers are those of the rules in NOTES.md.
    off hides no time before the call, and one that never went in isn't flagged. That a list's pages
    reach every dispatch, and that a receipt's search is given the right spray, are only tested.
 6. Every route but `/healthz` asks for a token. Every route that saves is for staff only, except
-   those that add a field, log a spray, and make or cancel a booking. That staff means managers, and
-   matching a token to its holder, are only tested.
+   those that add a field, log a spray, and make, move or cancel a booking. That staff means
+   managers, and matching a token to its holder, are only tested.
 7. No route can add a field or an ingredient whose name, once it's stripped of case, spaces and the
    invisible characters, is the same as another's of its kind. The stripping itself is only tested,
    on every character. So are the replies, and that every other name is accepted.
@@ -140,27 +147,40 @@ only tested. The numbers are those of the rules in NOTES.md.
 10. A booking is saved exactly when its plan would be approved and it would hold none of the field's
     saved crews. Otherwise it gets 409, and nothing is saved. No route can save any other booking,
     or a new dispatch that an open booking holds. The reply to a saved booking is only tested.
-11. No route removes or rewrites a booking, but for closing it, once. It becomes `done` only in the
-    change that logs its spray on its field. Closing changes just the booking that's named, and only
-    if it's open. That the route names the one that it was sent, and `booking_closed`, are only
-    tested.
+    A move to other times is allowed exactly when they would hold none of the field's saved crews,
+    and it either stays in its season or would be approved as a plan in the new one. So what it
+    brings into a season takes no ingredient over its limit. No route can save any other move, but
+    for one to the same times.
+11. No route removes or rewrites a booking, but for moving it while it's open and closing it, once.
+    It becomes `done` only in the change that logs its spray on its field. Closing changes just the
+    booking that's named, and only if it's open. That the route names the one that it was sent, and
+    `booking_closed`, are only tested.
+12. Who may move a booking isn't proved. It's checked on every change.
+13. No route changes a booking's times and anything else of it at once, or without adding a move
+    that has its earlier times, the caller and the time of the change. None removes or rewrites a
+    move. That the route saves the times and the reason that it was sent, and that replies show the
+    moves in order, are only tested.
+14. A move that's refused for a crew or a limit gets 409 and changes nothing. The other refusals are
+    only tested.
 
 ## What's only tested, or checked at run time
 
 - **Tested against a plain model:** that the routes read requests and write replies faithfully, that
   names are matched, and that pages miss nothing. It compares each hold, flag, verdict and season's
-  usage, through late sprays and labels, bookings that are closed or left open, voids, call-offs,
-  corrections, new limits, repeated requests, power cuts, and restarts with any first month or none.
+  usage, through late sprays and labels, bookings that are moved, closed or left open, voids,
+  call-offs, corrections, new limits, repeated requests, power cuts, and restarts with any first
+  month or none.
 - **Tested:** that an acknowledged spray survives crashes, power cuts and disk faults, and that one
   is logged on a field with 30,000 of the largest sprays. That a small spray and its new field are
   saved when memory is nearly full, though a very large mix then gets 507. Also who may call each
-  route, a token that's revoked during a request, a spray that races with dispatches, a booking that
-  races with another or with a crew, and sprays that race with a cancel.
+  route, a token that's revoked during a request, a spray that races with dispatches, a booking or a
+  move that races with another or with a crew, and sprays that race with a cancel.
 - **Tested under faults:** that a start keeps its month through crashes, power cuts and a bad disk,
-  and that a spray and the closing of its booking are saved together or not at all.
+  and that a spray and the closing of its booking are saved together or not at all. Also that two
+  moves of one booking lose no earlier time, and their retries add no move.
 - **Tested on stores that earlier builds wrote:** that they open, and twins work as they did.
 - **Checked on every change:** only managers change tokens, limits, labels and dispatches, or void a
-  spray. Only a manager or whoever booked it cancels a booking.
+  spray. Only a manager or whoever booked it cancels or moves a booking.
 - **Neither:** that a spray may use the store's reserve when the disk is nearly full. A
   disk that takes no writes at all gives 507, and the spray has to be sent again. Nor does any test
   run a receipt into its time limit, though one runs it out of memory.
@@ -172,4 +192,4 @@ farm's unsafe list when it reaches a dispatch to that field, though each other f
 still works. A call-off there is saved, and answered with 500. Voided sprays take no room, so
 voiding the excess puts all of that right. Open bookings share that room, and closed ones take none.
 A booking is judged while other writes wait, which takes about half a second if those 5,000 sprays
-are all in its season.
+are all in its season. The same goes for a move into that season.
