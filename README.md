@@ -147,10 +147,10 @@ only tested. The numbers are those of the rules in NOTES.md.
 10. A booking is saved exactly when its plan would be approved and it would hold none of the field's
     saved crews. Otherwise it gets 409, and nothing is saved. No route can save any other booking,
     or a new dispatch that an open booking holds. The reply to a saved booking is only tested.
-    A move to other times is allowed exactly when they would hold none of the field's saved crews,
-    and it either stays in its season or would be approved as a plan in the new one. So what it
-    brings into a season takes no ingredient over its limit. No route can save any other move, but
-    for one to the same times.
+    An otherwise valid move to other times is allowed exactly when they would hold none of the
+    field's saved crews, and it either stays in its season or would be approved as a plan in the new
+    one. So what it brings into a season takes no ingredient over its limit. No route can save any
+    other move, but for one to the same times.
 11. No route removes or rewrites a booking, but for moving it while it's open and closing it, once.
     It becomes `done` only in the change that logs its spray on its field. Closing changes just the
     booking that's named, and only if it's open. That the route names the one that it was sent, and

@@ -600,11 +600,12 @@ pub State is saved_state.Stored {
     // For the same reason, a change that moves a booking may move or add no other.
     moves_are_allowed = bookings.all_changes(before.bookings, ((field, id), earlier, new) => {
       match (earlier, new) {
-        (some(booked), some(booking)) if booking.period != booked.period => plans.refusal_of_move(
-          before, field, id, booked, booking.period, tx.now,
-        ) is none
-          and moves.size() == before.moves.size() + 1
-          and bookings.size() == before.bookings.size()
+        (some(booked), some(booking)) if booking.period != booked.period => {
+          refusal = plans.refusal_of_move(before, field, id, booked, booking.period, tx.now)
+          refusal is none
+            and moves.size() == before.moves.size() + 1
+            and bookings.size() == before.bookings.size()
+        }
         else => true
       }
     })
