@@ -100,68 +100,66 @@ concentrations have up to four decimal places, and limits six.
 
 ## What's proved
 
-These take the store's word for how it keeps rows, and the library's for dates and for who counts as
-signed in. They're about calls that finish within the limits below. A voided spray or a closed
-booking holds, flags and counts for nothing in them. That the routes give them the present time is
-only tested. The numbers are those of the rules in NOTES.md.
+The numbers are those of the rules in NOTES.md. Three things go for all of them:
 
-1. A field is cleared exactly when both intervals have passed for every spray in its log, and no
-   open booking holds the visit. A crew is then sent, and otherwise gets 409. No route can save a
-   new dispatch for a time at which its field isn't cleared. A dispatch that's saved already is
-   confirmed exactly when its field is still cleared. That a repeated request is answered that way,
-   and how clearance reads `at` and `until`, are only tested.
-2. A refusal's causes are exactly the intervals still running and the labels missing, for every
-   product of every spray in the log and of every open booking that holds the visit. A booking
-   that's past its end has `not_logged` in their place. Once they're all over, every logged spray
-   has worn off, though another booking may hold the field by then. A visit of the same length is
-   cleared at the earliest safe time, and at no start between the one asked for and that. There's
-   none only if no later start would be cleared, because of a missing label or a booking that's past
-   its end. Copying those into the reply is only tested.
-3. A plan is approved exactly when it and the field's season can all be counted, and each ingredient
-   that it adds stays within its limit. The total is taken over the stored log and open bookings:
-   every entry of every mix that ends on that field in the plan's season, once each, across products
-   and units and with no rounding. Seasons go by the stored first month. The figures that are shown
-   beside the verdict are only tested.
-4. Recording a well-formed spray fails only if its field is unknown or it ends over an hour in the
-   future, and otherwise stores it whole. Once the store has taken it, the answer is 201, whatever
-   fails in the receipt. No route removes or rewrites a spray, a dispatch, a field or a label's
-   history, but for voiding a spray or calling a crew off, once. None saves a spray or a dispatch on
-   an unknown field, or corrects a label without keeping its old figures. That the route records
-   the spray that it was sent, refuses it for nothing else, and gets it to the disk is only tested.
-5. A listed dispatch is flagged exactly when a logged spray or an open booking of its own field
-   starts before the crew leaves, and either hasn't worn off when it goes in or is a booking that's
-   past its end. Its flags are exactly those sprays' and bookings' causes. Each dispatch that the
-   farm's list looks at is kept exactly if it's flagged and passes `ends_after`. Given a spray or a
-   plan, the search for crews that it exposes finds all of the field's and no others. Calling a crew
-   off hides no time before the call, and one that never went in isn't flagged. That a list's pages
-   reach every dispatch, and that a receipt's search is given the right spray, are only tested.
-6. Every route but `/healthz` asks for a token. Every route that saves is for staff only, except
-   those that add a field, log a spray, and make, move or cancel a booking. That staff means
-   managers, and matching a token to its holder, are only tested.
-7. No route can add a field or an ingredient whose name, once it's stripped of case, spaces and the
-   invisible characters, is the same as another's of its kind. The stripping itself is only tested,
-   on every character. So are the replies, and that every other name is accepted.
-8. No change that's made for a caller alters the stored first month. That a start keeps the month
-   that it's given before it answers, and otherwise leaves it alone, is only tested.
-9. Nothing is proved about opening older data. It's tested.
-10. A booking is saved exactly when its plan would be approved and it would hold none of the field's
-    saved crews. Otherwise it gets 409, and nothing is saved. No route can save any other booking,
-    or a new dispatch that an open booking holds. The reply to a saved booking is only tested.
-    An otherwise valid move to other times is allowed exactly when they would hold none of the
-    field's saved crews, and it either stays in its season or would be approved as a plan in the new
-    one. So what it brings into a season takes no ingredient over its limit. No route can save any
-    other move, but for one to the same times.
-11. No route removes or rewrites a booking, but for moving it while it's open and closing it, once.
-    It becomes `done` only in the change that logs its spray on its field. Closing changes just the
-    booking that's named, and only if it's open. That the route names the one that it was sent, and
-    `booking_closed`, are only tested.
-12. Who may move a booking isn't proved. It's checked on every change.
-13. No route changes a booking's times and anything else of it at once, or without adding a move
-    that has its earlier times, the caller and the time of the change. None removes or rewrites a
-    move. That the route saves the times and the reason that it was sent, and that replies show the
-    moves in order, are only tested.
-14. A move that's refused for a crew or a limit gets 409 and changes nothing. The other refusals are
-    only tested.
+- **The proofs are about decisions and stored data. Requests and replies are only tested.** That
+  covers reading the times, rates, ids and label figures that were sent, matching a product's name
+  to its label, reading the clock, answering a repeated request, and writing replies and pages.
+- They trust Stet's libraries for storage, dates and signing in. They say nothing of a call that
+  panics, or that runs out of time or memory.
+- Voided sprays and closed bookings don't count. "Logged sprays" leaves the voided ones out.
+
+1. **Clearing a crew.** A field is cleared exactly when both intervals have passed for every logged
+   spray, and no open booking holds the visit. A crew is then sent, and otherwise gets 409. No route
+   can save a new dispatch to a field that isn't cleared for it.
+2. **Refusing a crew.** The causes are exactly the intervals still running and the labels missing,
+   for the logged sprays and the bookings that hold the visit. A booking that's past its end gives
+   `not_logged` instead. Once the causes are over, every logged spray has worn off, though another
+   booking may hold the field by then. The earliest safe time is the first start, from the one asked
+   for, at which a visit that long is cleared. There's none only if a missing label or a booking
+   that's past its end rules out every later start.
+3. **Limits.** A plan is approved exactly when each ingredient that it adds stays within its limit,
+   and nothing in the plan or the field's season lacks a label or has the wrong kind of unit. The
+   total counts each of the field's logged sprays and open bookings that ends in that season once,
+   across products and units, with no rounding. The figures beside the verdict are only tested.
+4. **Logging a spray.** Recording a well-formed spray fails only if its field is unknown or it ends
+   over an hour in the future. Once it's saved, no error in its receipt is passed on as a refusal.
+   It's only tested that the route refuses it for nothing else, that it reaches the disk, and that
+   it still gets 201 if its receipt runs out of memory. No route removes or rewrites a spray, a
+   dispatch or a field, but for voiding a spray or calling a crew off, once. Sprays and dispatches
+   are always on a known field, and a corrected label's old figures are always kept.
+5. **Flags.** A dispatch is flagged exactly when a logged spray or an open booking of its field
+   starts before the crew leaves, and hasn't worn off when they go in. A booking that's past its end
+   never wears off. The flags give exactly those causes. Calling a crew off hides no time before the
+   call, and a crew that never went in isn't flagged. The search for the crews that a spray or a
+   plan puts at risk misses none, and the farm's list judges each dispatch rightly. It's only tested
+   that a receipt searches for the right spray, and that a list's pages reach every dispatch.
+6. **Access.** Every route but `/healthz` asks for a token. Every route that saves is for staff
+   only, except those that add a field, log a spray, and make, move or cancel a booking. That staff
+   means managers, and matching a token to its holder, are only tested.
+7. **Names.** No route can add a field or an ingredient whose name is another's, once both are
+   stripped of case, spaces and the invisible characters. The stripping itself is only tested, on
+   every character. So is accepting every other name.
+8. **Seasons.** No change that's made for a caller alters the stored first month, which seasons go
+   by. That a start keeps the month that it's given, and otherwise leaves it alone, is only tested.
+9. **Older data.** Nothing is proved about opening it. It's tested.
+10. **Bookings and moves.** A booking is saved exactly when its plan would be approved and it would
+    hold none of the field's crews. Otherwise it gets 409, and nothing is saved. A valid move to
+    other times is allowed exactly when they would hold none of the crews, and the booking either
+    stays in its season or would be approved in the new one. So no move takes a season over a limit,
+    but one within a season that's over already is allowed, as is one to the same times. No route
+    can save any other booking or move.
+11. **Closing a booking.** No route removes or rewrites a booking, but for moving it while it's open
+    and closing it, once. A spray closes just the booking that it names, and a booking becomes
+    `done` only as a new spray is logged on its field. **Nothing checks that this is the spray that
+    was booked:** its products, its times and who logs it may all differ. The booking stays `done`
+    even if that spray is voided.
+12. **Who may move a booking** isn't proved. It's checked on every change.
+13. **A booking's history.** A move changes nothing of a booking but its times. They never change
+    without a record of the earlier times, who changed them and when. No route removes or rewrites
+    that record.
+14. **Refusing a move.** One that's refused for a crew or a limit gets 409 and changes nothing. The
+    other refusals are only tested.
 
 ## What's only tested, or checked at run time
 
