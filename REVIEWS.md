@@ -47,3 +47,55 @@ I saw each of these. All but the third follow from README.md or NOTES.md.
 8. **A booking that's moved earlier between two pages of `/open-bookings` is on neither.**
 9. **10,000 of the largest sprays on a field that has a dispatch stop the whole farm's unsafe list**
    (507). Any applicator can send them. That field's crews are refused, and other fields still work.
+
+## 2027-01-07, a second look, where the first didn't go
+
+**I found no bug that a real user would meet.** There are six more gaps for the owner to decide.
+
+### What I tried, on the built server
+- 70 kills and stops while 8 callers booked, moved, logged and voided, retrying under their keys.
+  Each of 13,463 bookings ended with one move and its one spray, and nothing was lost or doubled.
+- A file size limit that was reached and then lifted. Sprays got 507, clearance still answered, and
+  after a kill the log had just the sprays that got 201. With memory full, a move got 507, but a
+  spray, a cancel, a call-off, a correction and a revocation were accepted.
+- Ten copies of the data taken during writes, the three older stores killed after opening, a new
+  owner's token, a repeated request for a token, and odd values of `SEASON_START_MONTH`.
+- 60 fields with 18,000 sprays and 120,000 dispatches, while 40 callers read the unsafe list. Some
+  of those got 429 or 504, but each spray had its whole receipt within about 0.1 s.
+- A spray that flags from 500 to 30,000 crews. Its receipt grew to 64 MB, and from 4,000 crews on
+  had `null` for them. The spray always got 201.
+- A booking that passes its end on the real clock, with a crew that's repeated and called off, and
+  sprays that start just before and just after a call-off.
+- Repeated JSON names, two documents in one body, odd numbers, a 60 KB booking id, odd query
+  strings, and limits set on names such as `2,4-D`, `Copper 50%` and `a/b`.
+
+I didn't try a clock that's set back, a key that's over a day old, or a disk that's really full.
+
+### Oddities that I don't count as bugs
+- A correction sent as `" CAPTAN 80 "` changes how `Captan 80` is spelled in `/products`, though
+  NOTES.md says that nothing is renamed. It's still the same product.
+- An ingredient can be named `.`, `..` or `a/../Captan`, but changing its limit then gets 400.
+
+### More gaps for the owner to decide, worst first
+I saw each of these, and none breaks a rule in README.md or NOTES.md. The numbers go on from above.
+
+10. **A spray with last year's date holds no crew, and nothing warns of it.** This morning's spray,
+    typed as `2026-01-07`, gets 201 and counts in 2026, and a crew for now gets 201. With this
+    morning's booking named, it closes that too, so gap 1 can happen by an honest slip. A late spray
+    has to be recorded, but should its receipt say how late it is, or its booking stay open?
+11. **A plan or a booking that ends in the next season escapes this season's limit.** With all 32 lb
+    used in 2027, booking 32 lb more for December 30 gets 409, but for December 30 to January 2 it
+    gets 201. So does one from today to `2028-01-07`, since nothing limits its length. Only
+    `season` in the reply shows why. Should one that spans two seasons have to fit in both?
+12. **An empty `at` or `until` is read as left out.** With a booking on January 10 from 06:00 to
+    08:00, `clearance?at=` answers for now, and `?at=2027-01-10T05:00:00Z&until=` for one instant.
+    Both say `cleared: true`, so a script whose variable is unset is misled, as in gap 3. A dispatch
+    with an empty `starts_at` gets 400. Should these?
+13. **A start that fails can still move the season.** With July kept, a start with
+    `SEASON_START_MONTH=3` exits with 1 because its port is in use. The next start, without the
+    setting, goes by March. Should a start that never served leave the month alone?
+14. **Seasons turn at midnight UTC, wherever the farm is.** A spray that ends on 2026-12-31 at 17:00
+    in California (`-08:00`) counts in 2027, which frees its share of 2026's limit.
+15. **A label can be impossible, or a near twin of another.** Ingredients that add up to 160 percent
+    get 201. So does `Captan  80`, with two spaces and no waiting periods, beside `Captan 80`. Only a
+    manager can enter either. Should product names follow the rule for fields and ingredients?
