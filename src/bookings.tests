@@ -3,8 +3,8 @@ import tasks
 import time
 import server/scenarios { TestClient, move_clock, wait }
 import ./farm {
-  add_field, at, captan_label, crew, hire, log_captan, new_times, owner, portion, read_list,
-  restart, set_up_captan, spray, with_server,
+  add_field, add_ingredient, at, captan_label, crew, hire, log_captan, new_times, owner, portion,
+  read_list, restart, set_up_captan, spray, with_server,
 }
 
 with scenarios
@@ -693,5 +693,77 @@ test "whatever fails, two moves of one booking lose no time, and their retries a
     open = farm.al.get("/open-bookings")
     starts = earlier_starts(open.json_at("items.0")) + [open.text_at("items.0.starts_at")]
     expect starts.sorted() == [at("01-10T06:00"), at("01-12T06:00"), at("01-14T06:00")]
+  })
+}
+
+const sulfur_label = """
+  \{"name":"Sulfur 90","concentration_unit":"percent","reentry_hours":0,"preharvest_days":0,
+  "ingredients":[\{"name":"Sulfur","concentration":90}]}
+  """
+
+// The same farm a day later, with sulfur too.
+fn on_january_7(scene: fn(Farm)) {
+  with_farm(farm => {
+    set_clock("01-07T12:00")
+    add_ingredient("Sulfur", "100")
+    expect owner().post("/products", sulfur_label).status() == 201
+    scene(farm)
+  })
+}
+
+fn Farm.log(self, by: TestClient, booking: Str, body: Str) -> scenarios.Reply {
+  receipt = by.post("{@field}/sprays", naming(booking, body))
+  expect receipt.status() == 201
+  receipt
+}
+
+fn closed_it(receipt: scenarios.Reply) -> Bool {
+  json.decode<Bool>(receipt.json_at("booking_closed"))
+}
+
+fn Farm.booking(self, id: Str) -> BookingView {
+  all = read_list<BookingView>("{@field}/bookings", limit: 50)
+  all.first_where(one => one.id == id) else panic("it was booked")
+}
+
+test "a spray from last year, or of another product, is logged and leaves its booking open" {
+  on_january_7(farm => {
+    body = captan("01-07T11:00", "01-07T13:00")
+    id = farm.book(body).text_at("booking.id")
+    set_clock("01-07T14:00")
+    expect not closed_it(farm.log(farm.al, id, body.replace("2027", "2026")))
+    expect not closed_it(farm.log(farm.bo, id, body.replace("Captan 80 WDG", "Sulfur 90")))
+    expect listed("{farm.field}/sprays").size == 2 and farm.booking(id).status is :open
+
+    from_now = json.object().put("crew", "Blue").put("ends_at", at("01-07T20:00")).finish()
+    refused = owner().post("{farm.field}/dispatches", from_now)
+    expect refused.status() == 409
+    expect refused.json_at("holds") == "[{hold(id, "not_logged", none)}]"
+
+    set_clock("01-12T09:00")
+    expect closed_it(farm.log(farm.al, id, captan_on("01-12")))
+  })
+}
+
+test "a spray closes a booking from 24 hours before its current start, by any one product" {
+  on_january_7(farm => {
+    id = farm.book(captan_on("01-20")).text_at("booking.id")
+    expect farm.move(farm.al, id, new_times("01-08T08:00", "01-08T10:00")).status() == 200
+    expect not closed_it(farm.log(farm.al, id, captan("01-07T06:00", "01-07T07:59")))
+
+    mix = [portion(" captan 80 wdg ", "6", "lb"), portion("Sulfur 90", "5", "lb")]
+    expect closed_it(farm.log(farm.bo, id, spray("01-07T06:00", "01-07T08:00", mix)))
+  })
+}
+
+test "a booking that's named by a spray days too soon keeps its share, and holds its crews" {
+  on_january_7(farm => {
+    hill = Farm { ..farm, field: add_field("Hill") }
+    id = hill.book(captan_on("01-10", "25")).text_at("booking.id")
+    expect not closed_it(hill.log(farm.al, id, captan_on("01-07")))
+    expect hill.pounds() == (4, 20, 8)
+
+    refused = hill.send("01-10T10:00", "01-10T15:00")
+    expect refused.status() == 409 and refused.text_at("earliest_safe_at") == at("01-13T08:00")
   })
 }
