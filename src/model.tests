@@ -317,7 +317,10 @@ fn Model.log(edit self, take sprayed: Sprayed, named: Text? = none) {
   logged = Sprayed { ..sprayed, id: reply.text_at("spray.id") }
   @sprays.push(logged)
   for edit one in @bookings {
-    if one.seen.id == named and one.planned.plot == logged.plot and one.seen.status == "open" {
+    is_named = one.seen.id == named and one.planned.plot == logged.plot
+    has_product = one.planned.tank.products().any(product => logged.tank.products().has(product))
+    hours_early = one.planned.start - logged.end
+    if is_named and one.seen.status == "open" and has_product and hours_early <= 24 {
       one.seen = BookingSeen { ..one.seen, status: "done", spray: logged.id }
     }
   }
@@ -634,4 +637,27 @@ test "the server agrees with a plain model through a busy week" (seed: u32, book
   }
 
   run_farm([:dust, :duo], steps + [:lose_power])
+}
+
+// Few sprays in a busy week name an open booking of their own field, so here they all do.
+test "the server agrees with a plain model on which bookings are open" (seed: u32) {
+  set_time_limit(5m)
+  var rng = random.new(seed), steps = List<Step>()
+  for _ in 0..40 {
+    (small, hour) = (1 + rng.below(2), rng.below(31))
+    second = Product.all.get(rng.below(6))
+    tank = Tank { first: Product.all[rng.below(3)], second, rate: 1 }
+    steps.push(match rng.below(16) {
+      0..=2 => :book(0, tank, hour, small)
+      3..=7 => :finish(small, 0, tank)
+      8..=10 => :void(small)
+      11 => :move(small, hour, small, false)
+      12 => :cancel(small)
+      13 => :repeat(small)
+      14 => :send(0, hour, small)
+      else => :pass(small)
+    })
+  }
+
+  run_farm([:dust, :instant_duo, :brimstone], steps + [:lose_power])
 }

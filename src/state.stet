@@ -90,6 +90,15 @@ pub data Booking {
   status: Status = :open,
 }
 
+// A booked spray may be over this long before the booking's start, and any time after it.
+const early_allowance = 24h
+
+// Whether this could be the spray that was booked. Its rates and its other products don't matter.
+pub fn Spray.matches(self, booking: Booking) -> Bool {
+  @period.ends_at + early_allowance >= booking.period.starts_at
+    and @mix.any(sprayed => booking.mix.any(booked => booked.product == sprayed.product))
+}
+
 // Only open bookings are in these, so closed ones cost nothing when a field is judged.
 pub data BookingIndexes { field: store.Index<Text>, start: store.Index<(Moment, Text)> }
 
@@ -548,14 +557,15 @@ pub State is saved_state.Stored {
     proved require kept_moves
 
     done_are_logged = bookings.all_changes(before.bookings, ((field, _), _, new) => {
-      match new?.status {
-        some(:done(spray)) => sprays.has((field, spray)) and not before.sprays.has((field, spray))
-        else => true
-      }
+      booking = new else return true
+      :done(id) = booking.status else return true
+      sprays.get((field, id)) is some(spray)
+        and spray.matches(booking)
+        and not before.sprays.has((field, id))
     })
 
     kept_done_are_logged =
-      tx.keeps_rule("a booking is done only as its spray is logged", done_are_logged)
+      tx.keeps_rule("a booking is done only as a spray that matches it is logged", done_are_logged)
     proved require kept_done_are_logged
 
     crews_are_cleared = dispatches.all_changes(before.dispatches, ((field, _), earlier, new) => {

@@ -18,6 +18,7 @@ const booking = Booking {
   booked_at: hour(0),
 }
 
+const as_booked = Spray { ..spray, period: booking.period }
 const next_season = hours(9_000, 9_002)
 const rained_off = Move { by: "someone", at: hour(0), reason: "rain", from: booking.period }
 
@@ -238,13 +239,24 @@ test "a moved booking's earlier times are kept" {
   }
 }
 
-test "a booking is done only as its spray is logged" {
-  for named in ["1", "2", "3"] {
-    expect is_allowed(:applicator, state => {
-      state.sprays.insert(("north", "2"), spray)
-      state.bookings.put(("north", "1"), Booking { ..booking, status: :done(named) })
-    }) == (named == "2")
+fn may_close(new: Spray, by: Str = "2") -> Bool {
+  is_allowed(:applicator, state => {
+    state.sprays.insert(("north", "2"), new)
+    state.bookings.put(("north", "1"), Booking { ..booking, status: :done(by) })
+  })
+}
+
+test "a booking is done only as a spray that matches it is logged" {
+  for id in ["1", "2", "3"] { expect may_close(as_booked, by: id) == (id == "2") }
+
+  // The booking starts at hour 200.
+  for end in [1, 175, 176, 202, 90_000] {
+    expect may_close(Spray { ..spray, period: hours(0, end) }) == (end >= 176)
   }
+
+  sulfur = Portion { ..five_pounds, product: "sulfur 90", name: "Sulfur 90" }
+  expect not may_close(Spray { ..as_booked, mix: [sulfur] })
+  expect may_close(Spray { ..as_booked, mix: [sulfur, Portion { ..five_pounds, rate: 50 }] })
 }
 
 test "a booking never reopens" {
