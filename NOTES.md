@@ -25,8 +25,8 @@
 9. Data from an earlier build still opens, with every field, ingredient and spray intact.
 10. Of a crew and an open booking that clash, whichever is asked for second is refused. A move to
     other times asks for the booking again.
-11. A booking stays open until its spray is in the log, or a manager or whoever booked it cancels
-    it. It's then kept, never reopens, and holds and reserves nothing.
+11. A booking is open until a manager or whoever booked it cancels it, or it's closed by a spray
+    that matches it. It's then kept, never reopens, and holds and reserves nothing.
 12. Only a manager or whoever booked it moves a booking.
 13. A move never changes what's to be sprayed or where, and no earlier time is ever lost.
 14. A move that's refused leaves the booking just as it was.

@@ -73,12 +73,18 @@ takes `?limit=` (up to 200) and `?from=NEXT`. A page of large items may end shor
 read on until `next` is `null`. Send a write with an `Idempotency-Key` header to make retrying it
 safe for a day.
 
-A booking's `status` is `open` until a spray names it (`done`, with that `spray`'s id) or it's
+A booking's `status` is `open` until a spray closes it (`done`, with that `spray`'s id) or it's
 `cancelled`. While it's open it counts toward the limits as a logged spray would. It holds a crew if
 it starts before they leave and its intervals haven't both passed when they go in, so the earliest
 safe time depends on the visit's length, and may lie between two bookings. **Once it's past its end,
 an open booking holds every crew that leaves after its start,** with the cause `not_logged`. So name
 the booking when you log its spray, and cancel it if you forgot to. If it was rained off, move it.
+
+A spray closes the booking that it names only if it has at least one of the booking's products,
+ignoring case and outer spaces, and ends no more than 24 hours before the booking's current start.
+It may be later by any amount, and its rates, its other products and who logs it don't matter. **So
+a wrong spray within those bounds still closes the booking.** Any other is logged all the same, with
+`booking_closed` false, and the booking stays open.
 
 A move changes only a booking's times. Its `moves` lists each one, oldest first, with `by`, `at`,
 `reason` and the times that it was moved `from`. **A move is refused if its new times would hold a
@@ -150,10 +156,10 @@ The numbers are those of the rules in NOTES.md. Three things go for all of them:
     but one within a season that's over already is allowed, as is one to the same times. No route
     can save any other booking or move.
 11. **Closing a booking.** No route removes or rewrites a booking, but for moving it while it's open
-    and closing it, once. A spray closes just the booking that it names, and a booking becomes
-    `done` only as a new spray is logged on its field. **Nothing checks that this is the spray that
-    was booked:** its products, its times and who logs it may all differ. The booking stays `done`
-    even if that spray is voided.
+    and closing it, once. A spray closes just the open booking that it names, and does so exactly
+    when they match. No route can make a booking `done` but by logging a new spray on its field that
+    matches it. What counts as a match is only tested. The booking stays `done` even if that spray
+    is voided.
 12. **Who may move a booking** isn't proved. It's checked on every change.
 13. **A booking's history.** A move changes nothing of a booking but its times. They never change
     without a record of the earlier times, who changed them and when. No route removes or rewrites

@@ -12,7 +12,7 @@ import ./dispatches
 import ./paging { Page, Wanted }
 import ./plans { Answer }
 import ./spray_json { PortionJson, SprayJson }
-import ./state { database, Booking, Correction, Move, Reason, Role, State }
+import ./state { database, Booking, Correction, Move, Reason, Role, Spray, State }
 
 pub fn add_routes(edit router: http.Router<Text>) {
   router.write("POST /fields/:field/bookings", book)
@@ -237,18 +237,20 @@ fn show_after(saved: Response, request: Request, field: Str, id: Str) -> Respons
   if saved.is_repeat { response.as_repeat() } else { response }
 }
 
-// Marks the booking as done by this spray, if it's an open one of the field's.
-pub fn close(edit state: State, field: Str, id: Str, spray: Str) {
-  claim if (old state).bookings.row((field, id)) is some(booked) and booked.status is :open {
-    state.bookings.row((field, id)) == Booking { ..booked, status: :done(spray) }
+// Marks the booking as done by this spray, if it's an open one of the field's and they match.
+pub fn close(edit state: State, field: Str, id: Str, spray_id: Str, spray: Spray) {
+  claim if (old state).bookings.row((field, id)) is some(booked)
+      and booked.status is :open
+      and spray.matches(booked) {
+    state.bookings.row((field, id)) == Booking { ..booked, status: :done(spray_id) }
       and state.bookings.differs_only_at((old state).bookings, (field, id))
   } else {
     identical(state, old state)
   }
 
   var booking = state.bookings.get((field, id)) else return
-  if booking.status is not :open { return }
-  booking.status = :done(spray)
+  if booking.status is not :open or not spray.matches(booking) { return }
+  booking.status = :done(spray_id)
   state.bookings.put((field, id), booking)
 }
 

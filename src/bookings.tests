@@ -375,13 +375,13 @@ test "a booking that's past its end holds every crew until its spray is logged" 
 
 test "a spray that names anything but an open booking of its field is logged, and closes none" {
   with_farm(farm => {
-    cancelled = farm.book(captan_on("01-10")).text_at("booking.id")
+    cancelled = farm.book(captan_on("01-07")).text_at("booking.id")
     _ = farm.cancel(farm.al, cancelled)
     on_hill =
-      Farm { ..farm, field: add_field("Hill") }.book(captan_on("01-10")).text_at("booking.id")
+      Farm { ..farm, field: add_field("Hill") }.book(captan_on("01-07")).text_at("booking.id")
     ids: List<Text> = [cancelled, "nonsense", on_hill, "", "\u{0}", "x".repeat(60_000)]
     for id in ids {
-      receipt = farm.al.post("{farm.field}/sprays", naming(id, captan_on("01-05")))
+      receipt = farm.al.post("{farm.field}/sprays", naming(id, captan_on("01-06")))
       expect receipt.status() == 201 and receipt.json_at("booking_closed") == "false"
     }
 
@@ -406,7 +406,7 @@ test "a repeated booking doesn't count its share twice once it's done" {
 
 test "when two sprays and a cancel race for one booking, exactly one closes it" {
   with_farm(farm => {
-    id = farm.book(captan_on("01-10")).text_at("booking.id")
+    id = farm.book(captan_on("01-07")).text_at("booking.id")
     has_closed = simulate(only: [], () => tasks.map_index(3, i => {
       if i == 1 { return farm.cancel(farm.al, id).status() == 200 }
       receipt = farm.bo.post("{farm.field}/sprays", naming(id, captan_on("01-06")))
@@ -428,7 +428,7 @@ test "only a spray may name a booking, and not under a misspelled name" {
 test "whatever fails, a booking is done exactly if its spray is in the log" {
   set_time_limit(5m)
   with_farm(farm => {
-    id = farm.book(captan_on("01-10")).text_at("booking.id")
+    id = farm.book(captan_on("01-07")).text_at("booking.id")
     reply = simulate(() => farm.al.post("{farm.field}/sprays", naming(id, captan_on("01-06"))))
     booking = read_list<BookingView>("{farm.field}/bookings", limit: 1)[0]
     expect booking.spray == listed("{farm.field}/sprays").first()

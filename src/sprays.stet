@@ -74,7 +74,7 @@ fn log(caller: Worker, request: Request, field: Str, new: NewSpray) -> Response 
     id = tx.new_id()
     spray = Spray { period, mix: given.mix(), logged_by: tx.user_id, logged_at: tx.now }
     record(edit state, field, id, spray)
-    if new.booking is some(booking) { bookings.close(edit state, field, booking, id) }
+    if new.booking is some(booking) { bookings.close(edit state, field, booking, id, spray) }
     tx.allow_when_full()
     Created(Saved { spray: SprayId { id } }).respond()
   })

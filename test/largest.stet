@@ -19,7 +19,7 @@ data Label is Json {
   preharvest_days: Int,
 }
 
-data Portion { name: Text, rate_per_acre: Int, unit: Text }
+pub data Portion { name: Text, rate_per_acre: Int, unit: Text }
 data Spray is Json { starts_at: Moment, ends_at: Moment, products: List<Portion> }
 data NewTimes is Json { starts_at: Moment, ends_at: Moment, reason: Text }
 pub data Crew { crew: Text, starts_at: Moment, ends_at: Moment }

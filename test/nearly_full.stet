@@ -2,7 +2,7 @@
 import exec
 import json { Json }
 import web
-import ./largest { Saved }
+import ./largest { Portion, Saved, most }
 
 const at = Moment.from_seconds(1_590_000_000)  // in May 2020
 
@@ -10,6 +10,14 @@ const at = Moment.from_seconds(1_590_000_000)  // in May 2020
 const field_count = 1_000
 
 data Hired is Json { id: Text, token: Text }
+
+data BookedSpray is Json {
+  starts_at: Moment,
+  ends_at: Moment,
+  products: List<Portion>,
+  booking: Text,
+}
+
 data Receipt is Json { booking_closed: Bool }
 
 fn post(api: web.Client, path: Url, body: Str, headers: [(Str, Str)] = []) -> web.Response {
@@ -51,7 +59,9 @@ fn log_on_new_field(api: web.Client, name: Str) {
 
 // Closing a booking rewrites its large row, which mustn't cost a small spray its place.
 fn log_booked(api: web.Client, field: Str, booking: Str) {
-  body: Text = "{small_spray.trim_suffix("}")},\"booking\":\"{booking}\"}"
+  now = Clock.now()
+  last = Portion { name: largest.long_name("product", most - 1), rate_per_acre: 1, unit: "gal" }
+  body = json.encode(BookedSpray { starts_at: now, ends_at: now, products: [last], booking })
   if not api.post_json<Receipt>("/fields/{field}/sprays", body).booking_closed {
     panic("the booking is still open")
   }
@@ -67,13 +77,13 @@ fn main() {
     al.post_json<Saved>("/fields", json.object().put("name", "Field {i}").finish()).id
   })
 
-  plan = largest.booking(Clock.now() + 24h)
+  plan = largest.booking(Clock.now() + 12h)
   bookings = fields[..10].map(
     field => al.post_json<largest.Booked>("/fields/{field}/bookings", plan).booking.id
   )
 
   // A megabyte of moves mustn't keep the spray that closes their booking out of the log.
-  later = largest.move_to(Clock.now() + 48h)
+  later = largest.move_to(Clock.now() + 18h)
   for _ in 0..500 {
     _ = al.post_json<Saved>("/fields/{fields[0]}/bookings/{bookings[0]}/move", later)
   }
