@@ -3,8 +3,8 @@ import tasks
 import time
 import server/scenarios { TestClient, move_clock, wait }
 import ./farm {
-  add_field, add_ingredient, at, captan_label, crew, hire, log_captan, new_times, owner, portion,
-  read_list, restart, set_up_captan, spray, with_server,
+  add_field, add_ingredient, at, captan_label, crew, hire, log_captan, naming, new_times, owner,
+  portion, read_list, restart, set_up_captan, spray, with_server,
 }
 
 with scenarios
@@ -331,10 +331,6 @@ test "a label's correction reaches a booking, whose flag lasts until a manager c
 
     expect farm.cancel(owner(), id).status() == 200 and listed("/unsafe-dispatches") == []
   })
-}
-
-fn naming(booking: Str, body: Str) -> Text {
-  "{body.trim_suffix("}")},\"booking\":{json.quote(booking)}}"
 }
 
 test "a booking that's past its end holds every crew until its spray is logged" {
@@ -765,5 +761,68 @@ test "a booking that's named by a spray days too soon keeps its share, and holds
 
     refused = hill.send("01-10T10:00", "01-10T15:00")
     expect refused.status() == 409 and refused.text_at("earliest_safe_at") == at("01-13T08:00")
+  })
+}
+
+fn Farm.void(self, receipt: scenarios.Reply) -> scenarios.Reply {
+  owner().post("{@field}/sprays/{receipt.text_at("spray.id")}/void", `{"reason":"a slip"}`)
+}
+
+test "voiding the spray that closed a booking reopens it, until the spray is entered again" {
+  on_january_7(farm => {
+    body = captan("01-07T11:00", "01-07T13:00")
+    id = farm.book(body).text_at("booking.id")
+    as_booked = farm.bookings()
+    set_clock("01-07T14:00")
+    phone = farm.al.with_header("idempotency-key", "first")
+    too_much = captan("01-07T11:00", "01-07T13:00", "50")
+    first = farm.log(phone, id, too_much)
+    expect closed_it(first)
+    sent = farm.send("01-11T07:00", "01-11T15:00").text_at("id")
+
+    expect farm.void(first).status() == 200
+    expect farm.bookings() == as_booked and listed("/open-bookings") == [id]
+    expect farm.pounds() == (0, 4, 28)
+    not_logged = "[{hold(id, "not_logged", none)}]"
+    held = farm.al.get("{farm.field}/clearance")
+    expect held.json_at("cleared") == "false" and held.json_at("holds") == not_logged
+    expect listed("/unsafe-dispatches") == [sent]
+    expect owner().get("/unsafe-dispatches").json_at("items.0.flags") == not_logged
+
+    expect not closed_it(farm.log(phone, id, too_much)) and farm.bookings() == as_booked
+    restart(none)
+    expect not closed_it(farm.log(phone, id, too_much)) and farm.bookings() == as_booked
+
+    second = farm.log(farm.al, id, body)
+    expect closed_it(second) and listed("/unsafe-dispatches") == []
+    expect farm.al.get("{farm.field}/clearance").text_at("earliest_safe_at") == at("01-10T13:00")
+
+    expect is_refused(farm.void(first), "already_void")
+    expect farm.booking(id).status is :done and farm.booking(id).spray == second.text_at("spray.id")
+  })
+}
+
+test "a void reopens a booking that no longer fits its limit, but never one that's cancelled" {
+  on_january_7(farm => {
+    first = farm.book(captan_on("01-08", "25")).text_at("booking.id")
+    receipt = farm.log(farm.al, first, captan_on("01-07"))
+    expect closed_it(receipt)
+    second = farm.book(captan_on("01-20", "30")).text_at("booking.id")
+    expect farm.void(receipt).status() == 200
+    expect listed("/open-bookings") == [first, second] and farm.pounds() == (0, 44, 0)
+
+    expect farm.cancel(farm.al, first).status() == 200
+    expect farm.void(farm.log(farm.al, first, captan_on("01-07"))).status() == 200
+    expect farm.booking(first).status is :cancelled
+  })
+}
+
+test "a booking that's reopened has its moves, and its booker may move it again" {
+  on_january_7(farm => {
+    id = farm.book(captan_on("01-20")).text_at("booking.id")
+    moved = farm.move(farm.al, id, to_day("01-08"))
+    _ = farm.void(farm.log(farm.bo, id, captan_on("01-07")))
+    expect farm.bookings() == "[{moved.body}]"
+    expect farm.move(farm.al, id, to_day("01-10")).int_at("moves.size") == 2
   })
 }

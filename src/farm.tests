@@ -66,6 +66,10 @@ pub fn spray(start: Str, end: Str, portions: [Text]) -> Text {
   "\{\"starts_at\":\"{at(start)}\",\"ends_at\":\"{at(end)}\",\"products\":[{portions.join(",")}]}"
 }
 
+pub fn naming(booking: Str, body: Str) -> Text {
+  "{body.trim_suffix("}")},\"booking\":{json.quote(booking)}}"
+}
+
 pub fn crew(start: Str, end: Str) -> Text {
   json.object().put("crew", "Blue").put("starts_at", at(start)).put("ends_at", at(end)).finish()
 }

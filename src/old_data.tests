@@ -1,10 +1,11 @@
 // Scenes on stores that earlier builds wrote. The first took names that only look different, and
 // didn't keep the season's first month. The second had no bookings either, and the third couldn't
-// move one. Don't write the files again.
+// move one. The fourth let any spray close a booking for good, and took any times for one. Don't
+// write the files again.
 import json { Json }
 import server/scenarios
 import ./farm {
-  at, captan_label, go_back_to_january_6, log_captan, new_times, owner, portion, post_field,
+  at, captan_label, go_back_to_january_6, log_captan, naming, new_times, owner, portion, post_field,
   post_ingredient, read_list, restart, spray, with_files,
 }
 
@@ -13,6 +14,7 @@ with scenarios
 const store_files = embed "../test/old_data/"  // The journal's trailing zeros are cut off.
 const files_before_bookings = embed "../test/before_bookings/"
 const files_before_moves = embed "../test/before_moves/"
+const files_before_reopening = embed "../test/before_reopening/"
 
 fn with_old_data(scene: fn()) { with_store(store_files, scene) }
 
@@ -147,5 +149,46 @@ test "an open booking from before moves can be moved" {
 
     restart(none)
     expect al().get("/open-bookings").json_at("items") == "[{moved.body}]"
+  })
+}
+
+// Returns the path of the field that has this name.
+fn field_named(name: Str) -> Text {
+  field = read_list<Field>("/fields", 50).first_where(one => one.name == name)
+  "/fields/{field?.id else panic("the store has that field")}"
+}
+
+fn booking_status(field: Str) -> Text { owner().get("{field}/bookings").text_at("items.0.status") }
+
+// North's booking was closed by a spray dated 2020, and Hill's by one that was then voided.
+test "a void reopens an older booking, but one whose spray was voided already stays done" {
+  with_store(files_before_reopening, () => {
+    (north, hill) = (field_named("North"), field_named("Hill"))
+    expect booking_status(north) == "done" and booking_status(hill) == "done"
+
+    voids = [north, hill].map(field => {
+      id = owner().get("{field}/bookings").text_at("items.0.spray")
+      owner().post("{field}/sprays/{id}/void", `{"reason":"a slip"}`).status()
+    })
+
+    expect voids == [200, 409]
+    if each(false, true) { restart(none) }
+    expect booking_status(north) == "open" and booking_status(hill) == "done"
+  })
+}
+
+test "repeating an older spray and its void neither closes nor reopens its booking" {
+  with_store(files_before_reopening, () => {
+    hill = field_named("Hill")
+    done = owner().get("{hill}/bookings")
+    void = "{hill}/sprays/{done.text_at("items.0.spray")}/void"
+    expect owner().with_header("idempotency-key", "void").post(void, `{"reason":"a slip"}`).status()
+      == 200
+
+    body = spray("01-07T06:00", "01-07T08:00", [portion("Captan 80 WDG", "5", "lb")])
+    named = naming(done.text_at("items.0.id"), body)
+    again = owner().with_header("idempotency-key", "spray").post("{hill}/sprays", named)
+    expect again.contains("x-already-done") and again.json_at("booking_closed") == "false"
+    expect owner().get("{hill}/bookings").body == done.body
   })
 }

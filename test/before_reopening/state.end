@@ -1,0 +1,2 @@
+
+2628289419 7676 20 2 3007
