@@ -442,6 +442,11 @@ fn Model.void(edit self, back: Int) {
   path = "{@paths[one.plot]}/sprays/{one.id else panic("it was logged")}/void"
   expect owner().post(path, `{"reason":"a slip"}`).status() == if one.is_void { 409 } else { 200 }
   one.is_void = true
+  for edit booked in @bookings {
+    if booked.seen.spray == one.id {
+      booked.seen = BookingSeen { ..booked.seen, status: "open", spray: none }
+    }
+  }
 }
 
 fn Model.call_off(edit self, back: Int) {

@@ -99,8 +99,14 @@ pub fn Spray.matches(self, booking: Booking) -> Bool {
     and @mix.any(sprayed => booking.mix.any(booked => booked.product == sprayed.product))
 }
 
-// Only open bookings are in these, so closed ones cost nothing when a field is judged.
-pub data BookingIndexes { field: store.Index<Text>, start: store.Index<(Moment, Text)> }
+pub data BookingIndexes {
+  // Only open bookings are in these two, so closed ones cost nothing when a field is judged.
+  field: store.Index<Text>,
+  start: store.Index<(Moment, Text)>,
+
+  // This finds a booking that's done by its spray's key.
+  spray: store.Index<(Text, Text)>,
+}
 
 pub BookingIndexes is store.Indexes<(Text, Text), Booking> {
   fn add_keys(edit self, key: (Text, Text), booking: Booking) {
@@ -108,6 +114,8 @@ pub BookingIndexes is store.Indexes<(Text, Text), Booking> {
       @field.add(key.0)
       @start.add((booking.period.starts_at, key.1))
     }
+
+    if booking.status is :done(spray) { @spray.add_unique((key.0, spray)) }
   }
 }
 
@@ -567,6 +575,13 @@ pub State is saved_state.Stored {
     kept_done_are_logged =
       tx.keeps_rule("a booking is done only as a spray that matches it is logged", done_are_logged)
     proved require kept_done_are_logged
+
+    voids_reopen = sprays.all_changes(before.sprays, (key, _, new) => {
+      new?.voided is none or bookings.count_by(it => it.spray, key) == 0
+    })
+
+    kept_voids_reopen = tx.keeps_rule("no booking stays done as its spray is voided", voids_reopen)
+    proved require kept_voids_reopen
 
     crews_are_cleared = dispatches.all_changes(before.dispatches, ((field, _), earlier, new) => {
       match (earlier, new) {

@@ -19,6 +19,7 @@ const booking = Booking {
 }
 
 const as_booked = Spray { ..spray, period: booking.period }
+const last_season = hours(-9_000, -8_998)
 const next_season = hours(9_000, 9_002)
 const rained_off = Move { by: "someone", at: hour(0), reason: "rain", from: booking.period }
 
@@ -34,11 +35,12 @@ fn sample_farm() -> State {
   state.old_labels.insert(("captan 80", "1"), old_label())
   state.sprays.insert(("north", "1"), spray)
   state.sprays.insert(("north", "void"), Spray { ..spray, voided: correction })
+  state.sprays.insert(("north", "booked"), Spray { ..spray, period: last_season })
   state.dispatches.insert(("north", "1"), crew_at(100))
   state.dispatches.insert(("north", "off"), called_off_at(-1))
   state.bookings.insert(("north", "1"), booking)
   state.bookings.insert(("north", "al's"), Booking { ..booking, booked_by: "al" })
-  state.bookings.insert(("north", "done"), Booking { ..booking, status: :done("1") })
+  state.bookings.insert(("north", "done"), Booking { ..booking, status: :done("booked") })
   state.bookings.insert(("north", "cancelled"), Booking {
     ..booking,
     status: :cancelled(correction),
@@ -257,6 +259,14 @@ test "a booking is done only as a spray that matches it is logged" {
   sulfur = Portion { ..five_pounds, product: "sulfur 90", name: "Sulfur 90" }
   expect not may_close(Spray { ..as_booked, mix: [sulfur] })
   expect may_close(Spray { ..as_booked, mix: [sulfur, Portion { ..five_pounds, rate: 50 }] })
+}
+
+fn State.void_spray(edit self, id: Str) {
+  expect @sprays.update(("north", id), row => { row.voided = correction })
+}
+
+test "no booking stays done as its spray is voided" {
+  expect not is_allowed(:manager, state => state.void_spray("booked"))
 }
 
 test "a booking never reopens" {
