@@ -26,7 +26,8 @@
 10. Of a crew and an open booking that clash, whichever is asked for second is refused. A move to
     other times asks for the booking again.
 11. A booking is open until a manager or whoever booked it cancels it, or it's closed by a spray
-    that matches it. It's then kept, never reopens, and holds and reserves nothing.
+    that matches it. It's then kept, and holds and reserves nothing. Voiding that spray reopens it,
+    whatever crew or limit is in the way, and nothing else does.
 12. Only a manager or whoever booked it moves a booking.
 13. A move never changes what's to be sprayed or where, and no earlier time is ever lost.
 14. A move that's refused leaves the booking just as it was.
@@ -49,6 +50,8 @@
 - A move to other times is refused for any crew that they would hold, even one that the booking
   flags already. A move to the times that it has is never refused for a crew or a limit.
 - A repeated move gets 200 with the booking as it stands, even if that has since ended or closed.
+- A booking whose spray was voided by a build that didn't reopen bookings stays `done`. A repeat of
+  a voided spray's request closes nothing, and says `booking_closed` false even then.
 - A booking's moves have no cap, and all of them are shown with it.
 - A spray on part of a field counts as if the whole field had it, at the rate that the treated acres
   got. To track blocks apart, make each one a field.
@@ -60,7 +63,8 @@
 - A spray of a product that has no label is recorded. Until a manager enters the label, no crew is
   cleared for that field, and no plan is approved there for that season.
 - A manager may void a spray that was logged by mistake, with a reason. It stays in the log, and no
-  longer holds a crew, flags a dispatch or counts toward a limit.
+  longer holds a crew, flags a dispatch or counts toward a limit, though a booking that it reopens
+  does all three.
 - A label's correction reaches sprays that are already logged, whether it lengthens a wait or
   shortens it. It needs a manager and a reason, and the old figures are kept. If the maker really
   has changed the label, enter a new product.

@@ -59,7 +59,7 @@ All but `GET /healthz` need `Authorization: Bearer TOKEN`. Those marked M are fo
 | `POST /fields/:id/bookings/:id/cancel` | | `reason`. For a manager or whoever booked it. Returns the booking, or 409 with `not_open` |
 | `POST /fields/:id/bookings/:id/move` | | `starts_at`, `ends_at`, `reason`. For a manager or whoever booked it. Returns the booking, or 409 with `not_open`, `crew_at_risk`, `over_limit` or `cannot_count` |
 | `POST /fields/:id/sprays` | | A finished spray, and optionally the id of the `booking` that it closes. Returns the `spray`, `booking_closed`, the `unsafe_dispatches` that it causes, and the season's `usage`. Either of the last two is `null` if it couldn't be worked out |
-| `POST /fields/:id/sprays/:id/void` | M | `reason`. For a spray that was logged by mistake |
+| `POST /fields/:id/sprays/:id/void` | M | `reason`. For a spray that was logged by mistake. Reopens the booking that it closed |
 | `POST /fields/:id/dispatches` | M | `crew`, `starts_at` (now if left out), `ends_at`. Answers 201, or 409 with `not_cleared` |
 | `POST /fields/:id/dispatches/:id/call-off` | M | Records that the crew won't go in, or has just come out |
 | `GET /fields/:id/clearance?at=&until=` | | Whether a crew would be cleared, and if not, why and from when. Without `until`, the visit is one instant |
@@ -85,6 +85,10 @@ ignoring case and outer spaces, and ends no more than 24 hours before the bookin
 It may be later by any amount, and its rates, its other products and who logs it don't matter. **So
 a wrong spray within those bounds still closes the booking.** Any other is logged all the same, with
 `booking_closed` false, and the booking stays open.
+
+**Voiding the spray that closed a booking reopens it,** with its id, times and moves, and no `spray`.
+So the field stays held until the spray is entered again, naming the booking, or that's cancelled. A
+void is never refused for a crew or a limit, and the crews that the booking would hold are flagged.
 
 A move changes only a booking's times. Its `moves` lists each one, oldest first, with `by`, `at`,
 `reason` and the times that it was moved `from`. **A move is refused if its new times would hold a
@@ -154,12 +158,13 @@ The numbers are those of the rules in NOTES.md. Three things go for all of them:
     other times is allowed exactly when they would hold none of the crews, and the booking either
     stays in its season or would be approved in the new one. So no move takes a season over a limit,
     but one within a season that's over already is allowed, as is one to the same times. No route
-    can save any other booking or move.
-11. **Closing a booking.** No route removes or rewrites a booking, but for moving it while it's open
-    and closing it, once. A spray closes just the open booking that it names, and does so exactly
-    when they match. No route can make a booking `done` but by logging a new spray on its field that
-    matches it. What counts as a match is only tested. The booking stays `done` even if that spray
-    is voided.
+    can save any other new booking or move. A booking that a void reopens isn't judged again.
+11. **Closing a booking.** No route removes or rewrites a booking, but for moving it while it's open,
+    closing it and reopening it. A spray closes just the open booking that it names, and does so
+    exactly when they match. No route can make a booking `done` but by logging a new spray on its
+    field that matches it. What counts as a match is only tested. No route can void that spray
+    without reopening the booking just as it was, or reopen a booking in any other way. That a void
+    is never refused for a crew or a limit is only tested.
 12. **Who may move a booking** isn't proved. It's checked on every change.
 13. **A booking's history.** A move changes nothing of a booking but its times. They never change
     without a record of the earlier times, who changed them and when. No route removes or rewrites
@@ -171,16 +176,18 @@ The numbers are those of the rules in NOTES.md. Three things go for all of them:
 
 - **Tested against a plain model:** that the routes read requests and write replies faithfully, that
   names are matched, and that pages miss nothing. It compares each hold, flag, verdict and season's
-  usage, through late sprays and labels, bookings that are moved, closed or left open, voids,
+  usage, through late sprays and labels, bookings that are moved, closed, reopened or left open, voids,
   call-offs, corrections, new limits, repeated requests, power cuts, and restarts with any first
   month or none.
 - **Tested:** that an acknowledged spray survives crashes, power cuts and disk faults, and that one
   is logged on a field with 30,000 of the largest sprays. That a small spray and its new field are
   saved when memory is nearly full, though a very large mix then gets 507. Also who may call each
   route, a token that's revoked during a request, a spray that races with dispatches, a booking or a
-  move that races with another or with a crew, and sprays that race with a cancel.
+  move that races with another or with a crew, sprays that race with a cancel, and a void that races
+  with a crew and a spray.
 - **Tested under faults:** that a start keeps its month through crashes, power cuts and a bad disk,
-  and that a spray and the closing of its booking are saved together or not at all. Also that two
+  and that a spray and the closing of its booking are saved together or not at all, as are a void
+  and the reopening. Also that two
   moves of one booking lose no earlier time, and their retries add no move.
 - **Tested on stores that earlier builds wrote:** that they open, and twins work as they did.
 - **Checked on every change:** only managers change tokens, limits, labels and dispatches, or void a
@@ -194,6 +201,7 @@ largest size, each of 20 products with 20 ingredients, but not 10,000. Past that
 logged, but the field's clearance and dispatches get an error, so no crew is sent. So does the
 farm's unsafe list when it reaches a dispatch to that field, though each other field's own list
 still works. A call-off there is saved, and answered with 500. Voided sprays take no room, so
-voiding the excess puts all of that right. Open bookings share that room, and closed ones take none.
+voiding the excess puts all of that right. Open bookings share that room, even those that a void
+reopens, and closed ones take none.
 A booking is judged while other writes wait, which takes about half a second if those 5,000 sprays
 are all in its season. The same goes for a move into that season.

@@ -254,6 +254,22 @@ pub fn close(edit state: State, field: Str, id: Str, spray_id: Str, spray: Spray
   state.bookings.put((field, id), booking)
 }
 
+// Reopens the booking that this spray closed, if there is one. Its spray may really have happened,
+// so no crew or limit is asked about.
+pub fn reopen(edit state: State, field: Str, spray: Str) {
+  claim identical(state, State { ..old state, bookings: state.bookings })
+  claim every key: (Text, Text) {
+    state.bookings.row(key) == match (old state).bookings.row(key) {
+      some(booked) if key.0 == field and booked.status == :done(spray) =>
+        some(Booking { ..booked, status: :open })
+      other => other
+    }
+  }
+
+  (key, booking) = state.bookings.find(it => it.spray, (field, spray)) else return
+  state.bookings.put(key, Booking { ..booking, status: :open })
+}
+
 pub fn was_closed_by(state: State, field: Str, id: Str, spray: Str) -> Bool {
   state.bookings.get((field, id))?.status is some(:done(closer)) and closer == spray
 }

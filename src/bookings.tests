@@ -362,10 +362,6 @@ test "a booking that's past its end holds every crew until its spray is logged" 
     expect listed("/unsafe-dispatches") == []
     expect farm.clearance("01-06T16:00").text_at("earliest_safe_at") == at("01-09T16:00")
     expect is_refused(farm.cancel(farm.al, id), "not_open")
-
-    void = "{farm.field}/sprays/{receipt.text_at("spray.id")}/void"
-    expect owner().post(void, `{"reason":"a slip"}`).status() == 200
-    expect farm.al.get("{farm.field}/bookings").body == done.body
   })
 }
 
@@ -824,5 +820,34 @@ test "a booking that's reopened has its moves, and its booker may move it again"
     _ = farm.void(farm.log(farm.bo, id, captan_on("01-07")))
     expect farm.bookings() == "[{moved.body}]"
     expect farm.move(farm.al, id, to_day("01-10")).int_at("moves.size") == 2
+  })
+}
+
+test "no crew gets in while a booking's spray is voided and entered again" {
+  on_january_7(farm => {
+    body = captan("01-07T11:00", "01-07T13:00")
+    id = farm.book(body).text_at("booking.id")
+    first = farm.log(farm.al, id, body)
+    replies = simulate(only: [], () => tasks.map_index(3, i => match i {
+      0 => farm.void(first)
+      1 => farm.send("01-07T14:00", "01-07T20:00")
+      else => farm.log(farm.bo, id, body)
+    }))
+
+    expect replies.map(reply => reply.status()) == [200, 409, 201]
+    second = replies[2].text_at("spray.id")
+    expect farm.booking(id).spray == if closed_it(replies[2]) { some(second) } else { none }
+  })
+}
+
+test "whatever fails, a booking is open again exactly if its spray is voided" {
+  set_time_limit(5m)
+  with_farm(farm => {
+    id = farm.book(captan_on("01-07")).text_at("booking.id")
+    receipt = farm.log(farm.al, id, captan_on("01-06"))
+    reply = simulate(() => farm.void(receipt))
+    is_voided = farm.al.get("{farm.field}/sprays").contains("a slip")
+    expect farm.booking(id).status == if is_voided { :open } else { :done }
+    if reply.end is :status(200) { expect is_voided }
   })
 }

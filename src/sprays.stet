@@ -111,7 +111,10 @@ fn receipt_for(request: Request, field: Str, id: Str, booking: Text?) -> Receipt
   now = Clock.now()
   Receipt {
     spray: view(id, spray),
-    booking_closed: booking is some(named)
+
+    // In older data, a booking may still be done by a spray that's voided.
+    booking_closed: spray.voided is none
+      and booking is some(named)
       and bookings.was_closed_by(database.state(), field, named, id),
     unsafe_dispatches: read_or_null(request, state => {
       applications = state.applications_in([((field, id), spray)])
@@ -154,6 +157,7 @@ fn void(caller: Manager, request: Request, field: Str, id: Str, why: Why) -> Res
 
     spray.voided = Correction { by: tx.user_id, at: tx.now, reason: why.reason }
     state.sprays.put((field, id), spray)
+    bookings.reopen(edit state, field, id)
     http.json_of(200, view(id, spray))
   })
 }

@@ -526,20 +526,28 @@ pub State is saved_state.Stored {
       tx.keeps_rule("a dispatch is kept as it is, but for being called off", dispatches_are_kept)
     proved require kept_dispatches
 
-    bookings_are_kept = bookings.all_changes(before.bookings, (_, earlier, new) => {
+    bookings_are_kept = bookings.all_changes(before.bookings, ((field, _), earlier, new) => {
       match (earlier, new) {
         (none, some(booking)) => booking.status is :open and booking.booked_by == tx.user_id
-        (some(booked), some(booking)) => {
-          is_closed = booked == Booking { ..booking, status: :open }
-          is_moved = booked == Booking { ..booking, period: booked.period }
-          booked.status is :open and (is_closed or is_moved)
+        (some(booked), some(booking)) => match booked.status {
+          :open => {
+            is_closed = booked == Booking { ..booking, status: :open }
+            is_moved = booked == Booking { ..booking, period: booked.period }
+            is_closed or is_moved
+          }
+          :done(spray) => booking == Booking { ..booked, status: :open }
+            and before.sprays.get((field, spray))?.voided is none
+            and sprays.get((field, spray))?.voided is not none
+          :cancelled(_) => false
         }
         (_, none) => false
       }
     })
 
-    kept_bookings =
-      tx.keeps_rule("a booking is kept as it is, but for being moved or closed", bookings_are_kept)
+    kept_bookings = tx.keeps_rule(
+      "a booking is kept as it is, but for being moved, closed or reopened by a void",
+      bookings_are_kept,
+    )
     proved require kept_bookings
 
     moves_are_recorded = bookings.all_changes(before.bookings, (key, earlier, new) => {

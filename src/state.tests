@@ -41,6 +41,7 @@ fn sample_farm() -> State {
   state.bookings.insert(("north", "1"), booking)
   state.bookings.insert(("north", "al's"), Booking { ..booking, booked_by: "al" })
   state.bookings.insert(("north", "done"), Booking { ..booking, status: :done("booked") })
+  state.bookings.insert(("north", "done long ago"), Booking { ..booking, status: :done("void") })
   state.bookings.insert(("north", "cancelled"), Booking {
     ..booking,
     status: :cancelled(correction),
@@ -269,9 +270,14 @@ test "no booking stays done as its spray is voided" {
   expect not is_allowed(:manager, state => state.void_spray("booked"))
 }
 
-test "a booking never reopens" {
-  id = each("done", "cancelled")
-  expect not is_allowed(:manager, state => state.bookings.put(("north", id), booking))
+test "a booking reopens only as the spray that closed it is voided, and just as it was" {
+  (id, voided) = (each("done", "done long ago", "cancelled"), each(none, some("1"), some("booked")))
+  reopened =
+    each(booking, Booking { ..booking, mix: [] }, Booking { ..booking, period: hours(1, 2) })
+  expect is_allowed(:manager, state => {
+    if voided is some(spray_id) { state.void_spray(spray_id) }
+    state.bookings.put(("north", id), reopened)
+  }) == (id == "done" and voided == "booked" and reopened == booking)
 }
 
 test "a spray, a crew or a booking is on a known field" {

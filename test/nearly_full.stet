@@ -18,7 +18,7 @@ data BookedSpray is Json {
   booking: Text,
 }
 
-data Receipt is Json { booking_closed: Bool }
+data Receipt is Json { spray: Saved, booking_closed: Bool }
 
 fn post(api: web.Client, path: Url, body: Str, headers: [(Str, Str)] = []) -> web.Response {
   request = web.Request { method: "POST", headers, body: :bytes("application/json", body) }
@@ -58,13 +58,13 @@ fn log_on_new_field(api: web.Client, name: Str) {
 }
 
 // Closing a booking rewrites its large row, which mustn't cost a small spray its place.
-fn log_booked(api: web.Client, field: Str, booking: Str) {
+fn log_booked(api: web.Client, field: Str, booking: Str) -> Saved {
   now = Clock.now()
   last = Portion { name: largest.long_name("product", most - 1), rate_per_acre: 1, unit: "gal" }
   body = json.encode(BookedSpray { starts_at: now, ends_at: now, products: [last], booking })
-  if not api.post_json<Receipt>("/fields/{field}/sprays", body).booking_closed {
-    panic("the booking is still open")
-  }
+  receipt = api.post_json<Receipt>("/fields/{field}/sprays", body)
+  if not receipt.booking_closed { panic("the booking is still open") }
+  receipt.spray
 }
 
 fn main() {
@@ -92,7 +92,12 @@ fn main() {
   for round, booking in bookings {
     fill(al, fields, round)
     log_on_new_field(al, "New {round}")
-    log_booked(al, fields[round], booking)
+    spray = log_booked(al, fields[round], booking)
+
+    // The void has to reopen the booking, or the spray couldn't close it again.
+    void: Url = "/fields/{fields[round]}/sprays/{spray.id}/void"
+    _ = owner.post_json<Saved>(void, `{"reason":"a slip"}`)
+    _ = log_booked(al, fields[round], booking)
   }
 
   _ = owner.request("/people/{hired.id}/token", web.Request { method: "DELETE" })
