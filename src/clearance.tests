@@ -1,5 +1,8 @@
 import server/scenarios { day, wait }
-import ./farm { add_field, add_ingredient, at, captan_label, owner, portion, spray, with_server }
+import ./farm {
+  add_field, add_ingredient, at, captan_label, go_back_to_january_6, owner, portion, set_up_captan,
+  spray, with_server,
+}
 
 with scenarios
 
@@ -31,5 +34,49 @@ test "a sprayed field is held until its label is entered, and then until its int
 test "a field that doesn't exist isn't called safe" {
   with_server(() => {
     expect owner().get("/fields/nowhere/clearance").status() == 404
+  })
+}
+
+// Books January 10 from 06:00 to 08:00, and passes on the field's clearance route.
+fn with_booking(scene: fn(Text)) {
+  with_server(() => {
+    go_back_to_january_6()
+    north = set_up_captan()
+    body = spray("01-10T06:00", "01-10T08:00", [portion("Captan 80 WDG", "5", "lb")])
+    expect owner().post("{north}/bookings", body).status() == 201
+    scene("{north}/clearance")
+  })
+}
+
+test "a query with another name or an empty time is refused, and not answered for another visit" {
+  with_booking(path => {
+    (five, seven, three) = (at("01-10T05:00"), at("01-10T07:00"), at("01-10T15:00"))
+    mistakes: List<(Text, Text)> = [
+      ("starts_at={seven}", "starts_at"),
+      ("at={five}&ends_at={three}", "ends_at"),
+      ("At={seven}", "At"),
+      ("at=", "at"),
+      ("at", "at"),
+      ("at={five}&until=", "until"),
+    ]
+
+    for (query, name) in mistakes {
+      refused = owner().get("{path}?{query}")
+      expect refused.status() == 400 and refused.text_at("field") == name
+    }
+
+    expect owner().get(path).json_at("cleared") == "true"
+    expect owner().get("{path}?at={five}").json_at("cleared") == "true"
+    held = owner().get("{path}?at={five}&until={three}")
+    expect held.json_at("cleared") == "false"
+    expect held.text_at("earliest_safe_at") == at("01-13T08:00")
+  })
+}
+
+test "other routes still ignore a query's unknown names and empty values" {
+  with_server(() => {
+    north = add_field("North")
+    expect owner().get("{north}/usage?season=&year=2026").int_at("season") == 2027
+    expect owner().get("/unsafe-dispatches?ends_after=&from=&since=1").status() == 200
   })
 }
