@@ -80,3 +80,59 @@ test "other routes still ignore a query's unknown names and empty values" {
     expect owner().get("/unsafe-dispatches?ends_after=&from=&since=1").status() == 200
   })
 }
+
+// What a caller might send for a name, and the name that it decodes to.
+table QueryName | sent: Str | meant: Str {
+  at            | "at"      | "at"
+  until         | "until"   | "until"
+  escaped_at    | "%61t"    | "at"
+  capital       | "Until"   | "Until"
+  longer        | "at_"     | "at_"
+  spaced        | "at+"     | "at "
+  indexed       | "at[]"    | "at[]"
+  paging        | "limit"   | "limit"
+  nameless      | ""        | ""
+}
+
+// 05:00 is before the booking, 07:00 is during it, and 15:00 is after it.
+table QueryValue | sent: Str               | hour: Int? {
+  five           | "=2027-01-10T05:00:00Z" | 5
+  seven          | "=2027-01-10T07:00:00Z" | 7
+  three          | "=2027-01-10T15:00:00Z" | 15
+  empty          | "="                     | none
+  blank          | "=+"                    | none
+  junk           | "=tomorrow"             | none
+}
+
+type Query = List<(QueryName, QueryValue)> where it.size <= 3
+
+test "clearance answers for the visit that was asked about, or says what it couldn't read" (
+  query: Query,
+) {
+  with_booking(path => {
+    reply =
+      owner().get("{path}?{query.map(((name, value)) => "{name.sent}{value.sent}").join("&")}")
+
+    var hours = Map<Text, Int>(), unread = List<Text>()
+    for (name, value) in query {
+      if value.hour is some(hour)
+          and ["at", "until"].has(name.meant)
+          and not hours.has(name.meant) {
+        hours[name.meant] = hour
+      } else {
+        unread.push(name.meant)
+      }
+    }
+
+    // Left out, `at` is now, which is before the day's first hour.
+    start = hours.get("at") else -1
+    end = hours.get("until") else (start + 1)
+    if end <= start { unread.push("until") }
+
+    if unread.is_empty() {
+      expect reply.json_at("cleared") == "{end <= 6}"
+    } else {
+      expect reply.status() == 400 and unread.has(reply.text_at("field"))
+    }
+  })
+}
