@@ -31,6 +31,7 @@
 12. Only a manager or whoever booked it moves a booking.
 13. A move never changes what's to be sprayed or where, and no earlier time is ever lost.
 14. A move that's refused leaves the booking just as it was.
+15. Clearance answers for the visit that I asked about, or gets 400.
 
 ## Other rules
 - Both intervals run from the end of a spray, and a day is 24 hours. A crew may go in at the very

@@ -62,7 +62,7 @@ All but `GET /healthz` need `Authorization: Bearer TOKEN`. Those marked M are fo
 | `POST /fields/:id/sprays/:id/void` | M | `reason`. For a spray that was logged by mistake. Reopens the booking that it closed |
 | `POST /fields/:id/dispatches` | M | `crew`, `starts_at` (now if left out), `ends_at`. Answers 201, or 409 with `not_cleared` |
 | `POST /fields/:id/dispatches/:id/call-off` | M | Records that the crew won't go in, or has just come out |
-| `GET /fields/:id/clearance?at=&until=` | | Whether a crew would be cleared, and if not, why and from when. Without `until`, the visit is one instant |
+| `GET /fields/:id/clearance?at=&until=` | | Whether a crew would be cleared, and if not, why and from when. Without `until`, the visit is one instant. Any other name in the query, or an empty value, gets 400 with that name in `field` |
 | `GET /fields/:id/usage?season=` | | Each ingredient's use, what's booked and what's left. A season is named by the year in which it begins |
 | `GET /unsafe-dispatches?ends_after=` | | The farm's flagged dispatches, field by field |
 | `GET /open-bookings` | | The farm's open bookings, earliest start first |
@@ -171,6 +171,8 @@ The numbers are those of the rules in NOTES.md. Three things go for all of them:
     that record.
 14. **Refusing a move.** One that's refused for a crew or a limit gets 409 and changes nothing. The
     other refusals are only tested.
+15. **Asking for clearance.** That the answer is for the visit in the query is only tested, on drawn
+    queries.
 
 ## What's only tested, or checked at run time
 

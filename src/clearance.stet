@@ -1,6 +1,7 @@
 // The route that says whether a field may be picked.
 import error
 import json { Json }
+import url
 import server/http { Request }
 import server/verbs { Verbs }
 import ./access { Worker }
@@ -77,13 +78,26 @@ pub fn of_field(state: State, field: Str, visit: Period, now: Moment) -> Clearan
   Clearance { cleared: holds.is_empty(), earliest_safe_at, holds }
 }
 
-data When is http.Query { at: Moment?, until: Moment? }
+// A value that's empty, or under another name, would otherwise count as left out. The answer would
+// then be for a visit that nobody asked about.
+data When { at: Moment?, until: Moment? }
+When is http.Query { null_is_none = false }
+
+fn refuse_other_names(request: Request) {
+  (_, query) = request.target().cut('?')
+  for param in url.parse_query(query else "") {
+    if param.name != "at" and param.name != "until" {
+      fail error.with_field(error.bad_request("isn't known: ask with at and until"), param.name)
+    }
+  }
+}
 
 // No time is finer than this, so a visit this long meets just the bookings that have started by
 // then.
 const one_instant = 1us
 
 fn show(_: Worker, request: Request, field: Str, when: When) -> Clearance {
+  refuse_other_names(request)
   now = Clock.now()
   at = when.at else now
   until = when.until else (at + one_instant)

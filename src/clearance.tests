@@ -1,3 +1,4 @@
+import json { Json }
 import server/scenarios { day, wait }
 import ./farm {
   add_field, add_ingredient, at, captan_label, go_back_to_january_6, owner, portion, set_up_captan,
@@ -106,6 +107,9 @@ table QueryValue | sent: Str               | hour: Int? {
 
 type Query = List<(QueryName, QueryValue)> where it.size <= 3
 
+// A value that's sent with no name is refused with no `field`.
+data Refusal is Json { field: Text = "" }
+
 test "clearance answers for the visit that was asked about, or says what it couldn't read" (
   query: Query,
 ) {
@@ -132,7 +136,7 @@ test "clearance answers for the visit that was asked about, or says what it coul
     if unread.is_empty() {
       expect reply.json_at("cleared") == "{end <= 6}"
     } else {
-      expect reply.status() == 400 and unread.has(reply.text_at("field"))
+      expect reply.status() == 400 and unread.has(json.decode<Refusal>(reply.body).field)
     }
   })
 }
