@@ -851,3 +851,38 @@ test "whatever fails, a booking is open again exactly if its spray is voided" {
     if reply.end is :status(200) { expect is_voided }
   })
 }
+
+// Returns a body whose end is in 2028, and whose start is still in 2027.
+fn ending_in_2028(body: Str) -> Text { body.replace(`"ends_at":"2027`, `"ends_at":"2028`) }
+
+fn has_bad_end(reply: scenarios.Reply) -> Bool {
+  reply.status() == 400 and reply.text_at("field") == "ends_at"
+}
+
+test "no plan, booking or move may reach into the next season, though a logged spray may" {
+  on_january_7(farm => {
+    _ = log_captan(farm.field, "01-02T06:00", "01-02T08:00", pounds: "40")
+    expect is_refused(farm.plan(captan_on("12-30")), "over_limit")
+    for body in [captan_on("01-10"), captan("12-31T22:00", "01-01T00:00")] {
+      expect has_bad_end(farm.plan(ending_in_2028(body)))
+      expect has_bad_end(farm.book(ending_in_2028(body)))
+    }
+
+    id = farm.book(in_2028(captan("01-01T00:00", "01-01T02:00"))).text_at("booking.id")
+    earlier = ending_in_2028(new_times("12-31T23:00", "01-01T02:00"))
+    expect has_bad_end(farm.move(farm.al, id, earlier))
+    expect listed("{farm.field}/bookings") == [id] and farm.booking(id).moves == []
+
+    overnight = captan("12-31T23:00", "01-01T01:00").replace("2027-12", "2026-12")
+    receipt = farm.al.post("{farm.field}/sprays", overnight)
+    expect receipt.status() == 201 and receipt.int_at("usage.season") == 2027
+  })
+}
+
+test "it's the farm's own seasons that a plan may not span, and not the years" {
+  on_january_7(farm => {
+    restart(7)
+    expect farm.plan(ending_in_2028(captan("12-31T23:00", "01-01T01:00"))).status() == 200
+    expect has_bad_end(farm.plan(captan("06-30T23:00", "07-01T01:00")))
+  })
+}

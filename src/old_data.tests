@@ -192,3 +192,24 @@ test "repeating an older spray and its void neither closes nor reopens its booki
     expect owner().get("{hill}/bookings").body == done.body
   })
 }
+
+// Ridge's booking was for December 30 to January 2, and was then moved to start a day later.
+test "an older booking that spans two seasons counts where it ends, and its requests repeat" {
+  with_store(files_before_reopening, () => {
+    ridge = field_named("Ridge")
+    booking = owner().get("{ridge}/bookings")
+    expect owner().get("{ridge}/usage?season=2028").json_at("ingredients.0.booked_lb_per_acre")
+      == "4.000000"
+
+    body = spray("12-30T06:00", "01-02T08:00", [portion("Captan 80 WDG", "5", "lb")])
+      .replace("2027-01", "2028-01")
+    again = owner().with_header("idempotency-key", "book").post("{ridge}/bookings", body)
+    expect again.status() == 201 and again.json_at("booking") == booking.json_at("items.0")
+
+    path = "{ridge}/bookings/{booking.text_at("items.0.id")}/move"
+    same_times = new_times("12-31T06:00", "01-02T08:00").replace("2027-01", "2028-01")
+    expect owner().with_header("idempotency-key", "move").post(path, same_times).status() == 200
+    expect owner().post(path, same_times).status() == 400
+    expect owner().post(path, new_times("12-31T06:00", "12-31T08:00")).status() == 200
+  })
+}
