@@ -34,17 +34,26 @@ type Plot = Int where 0 <= it <= 1
 type Small = Int where 1 <= it <= 4
 type Hour = Int where -20 <= it <= 50
 type Limit = Int where 0 <= it <= 24
+
+// A plan, a booking or a move may be put a year further, which is in another season. Or just its
+// end may.
+table Reach      | start: Int | end: Int {
+  this_year      | 0          | 0
+  next_year      | 8_784      | 8_784
+  into_next_year | 0          | 8_784
+}
+
 data Tank { first: Product, second: Product?, rate: Small }
 
 // `void`, `call_off` and `repeat` count back from the latest spray, crew or write, and `cancel`,
 // `move` and `finish` from the latest booking. `finish` logs a spray that names it, on either
-// field. A `move` may go a year further, which is in another season.
+// field.
 type Step =
   | log(Plot, Tank, Hour, Small)
-  | plan(Plot, Tank)
-  | book(Plot, Tank, Hour, Small)
+  | plan(Plot, Tank, Hour, Reach)
+  | book(Plot, Tank, Hour, Small, Reach)
   | cancel(Small)
-  | move(Small, Hour, Small, Bool)
+  | move(Small, Hour, Small, Reach)
   | finish(Small, Plot, Tank)
   | send(Plot, Hour, Small)
   | void(Small)
@@ -352,19 +361,25 @@ fn Model.verdict(self, planned: Sprayed) -> Verdict {
   }
 }
 
+// Whether a plan, a booking or a move has to be refused for its times, which this then checks.
+fn Model.refuses_times(self, reply: Reply, from: Int, to: Int) -> Bool {
+  if to > @now and @season_at(from) == @season_at(to) { return false }
+  expect reply.status() == 400 and reply.text_at("field") == "ends_at"
+  true
+}
+
 fn Model.plan(self, planned: Sprayed) {
-  verdict = @verdict(planned)
   reply = owner().post("{@paths[planned.plot]}/plan-checks", planned.body())
+  if @refuses_times(reply, planned.start, planned.end) { return }
+
+  verdict = @verdict(planned)
   expect reply.status() == if verdict.approved { 200 } else { 409 }
   expect json.decode<Verdict>(reply.body) == verdict
 }
 
 fn Model.book(edit self, planned: Sprayed) {
   reply = @write("{@paths[planned.plot]}/bookings", planned.body(), :booked(@bookings.size))
-  if planned.end <= @now {
-    expect reply.status() == 400
-    return
-  }
+  if @refuses_times(reply, planned.start, planned.end) { return }
 
   var verdict = @verdict(planned)
   if verdict.approved and not verdict.dispatches_at_risk.is_empty() {
@@ -400,10 +415,7 @@ fn Model.move(edit self, back: Int, from: Int, to: Int) {
     return
   }
 
-  if to <= @now {
-    expect reply.status() == 400
-    return
-  }
+  if @refuses_times(reply, from, to) { return }
 
   verdict = @verdict(Sprayed { ..planned, booking: none, start: from, end: to })
   var error: Text? = if verdict.season == @season_at(planned.end) { none } else { verdict.error }
@@ -531,14 +543,17 @@ fn Model.run(edit self, step: Step) {
       end = @now - ago.abs()
       @log(Sprayed { id: none, plot, tank, start: end - length, end })
     }
-    :plan(plot, tank) => @plan(Sprayed { id: none, plot, tank, start: @now + 1, end: @now + 2 })
-    :book(plot, tank, ahead, length) =>
-      @book(Sprayed { id: none, plot, tank, start: @now + ahead, end: @now + ahead + length })
-    :cancel(back) => @cancel(back)
-    :move(back, ahead, length, is_next_year) => {
-      from = @now + ahead + if is_next_year { 366 * 24 } else { 0 }
-      @move(back, from, from + length)
+    :plan(plot, tank, ahead, reach) => {
+      (start, end) = (@now + ahead + reach.start, @now + ahead.abs() + 1 + reach.end)
+      @plan(Sprayed { id: none, plot, tank, start, end })
     }
+    :book(plot, tank, ahead, length, reach) => {
+      (start, end) = (@now + ahead + reach.start, @now + ahead + length + reach.end)
+      @book(Sprayed { id: none, plot, tank, start, end })
+    }
+    :cancel(back) => @cancel(back)
+    :move(back, ahead, length, reach) =>
+      @move(back, @now + ahead + reach.start, @now + ahead + length + reach.end)
     :finish(back, plot, tank) => {
       named = @bookings.get(@bookings.size - back)?.seen.id
       @log(Sprayed { id: none, plot, tank, start: @now - 1, end: @now }, named)
@@ -623,9 +638,10 @@ test "the server agrees with a plain model through a busy week" (seed: u32, book
     (plot, small, hour) = (rng.below(2), 1 + rng.below(4), rng.below(71) - 20)
     second = Product.all.get(rng.below(6))
     tank = Tank { first: Product.all[rng.below(3)], second, rate: 1 + rng.below(4) }
+    reach = Reach.all.get(rng.below(8)) else :this_year
     steps.push(match rng.below(if books { 48 } else { 26 }) {
       0..=2 => :log(plot, tank, hour, small)
-      3..=5 => :plan(plot, tank)
+      3..=5 => :plan(plot, tank, hour, reach)
       6..=11 => :send(plot, hour, small)
       12 => :void(small)
       13 | 14 => :call_off(small)
@@ -633,10 +649,11 @@ test "the server agrees with a plain model through a busy week" (seed: u32, book
       17 => :set_limit(Chemical.all[rng.below(2)], rng.below(25))
       18..=22 => :repeat(small)
       23 => :restart(time.Month.of(rng.below(18)))  // A third of these have no month.
-      26..=33 => :book(plot, tank, hour, small)
+      26..=33 => :book(plot, tank, hour, small, reach)
       34..=37 => :cancel(small)
       38 | 39 => :finish(small, plot, tank)
-      40..=47 => :move(small, hour, 1 + rng.below(4), rng.below(3) == 0)
+      40..=47 =>
+        :move(small, hour, 1 + rng.below(4), if rng.below(4) == 0 { :next_year } else { reach })
       else => :pass(small)
     })
   }
@@ -653,10 +670,10 @@ test "the server agrees with a plain model on which bookings are open" (seed: u3
     second = Product.all.get(rng.below(6))
     tank = Tank { first: Product.all[rng.below(3)], second, rate: 1 }
     steps.push(match rng.below(16) {
-      0..=2 => :book(0, tank, hour, small)
+      0..=2 => :book(0, tank, hour, small, :this_year)
       3..=7 => :finish(small, 0, tank)
       8..=10 => :void(small)
-      11 => :move(small, hour, small, false)
+      11 => :move(small, hour, small, :this_year)
       12 => :cancel(small)
       13 => :repeat(small)
       14 => :send(0, hour, small)

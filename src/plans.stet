@@ -109,10 +109,15 @@ fn check_plan(_: Worker, request: Request, field: Str, given: SprayJson) -> Resp
   period = given.period()
   now = Clock.now()
   refuse_if_past(period, now)
-  database.read(request, state => {
-    _ = error.found(state.fields.get(field))
-    check_against_field(state, field, period, given.mix(), now).response()
-  })
+  database.read(request, state => answer_plan(state, field, period, given.mix(), now).response())
+}
+
+fn answer_plan(state: State, field: Str, period: Period, mix: [Portion], now: Moment) -> Answer {
+  // The harm: spraying starts in a season whose limits weren't asked about.
+  claim if succeeds { state.calendar.is_in(result.season, period.starts_at) }
+
+  _ = error.found(state.fields.get(field))
+  check_against_field(state, field, period, mix, now)
 }
 
 // Whether the plan, and all that the field has had or booked in the season, can be added up.

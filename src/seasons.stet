@@ -1,6 +1,7 @@
 // A season is twelve months from midnight UTC on the first of a month. It's named by the year in
 // which it begins.
 import time
+import ./applications { Period }
 
 pub data Calendar { first_month: time.Month }
 
@@ -15,6 +16,12 @@ pub fn Calendar.season_of(self, at: Moment) -> Int {
 
   date = time.date(at)
   if date.month >= @first_month { Int(date.year) } else { Int(date.year) - 1 }
+}
+
+pub fn Calendar.is_in_one_season(self, period: Period) -> Bool {
+  claim result == @is_in(@season_of(period.ends_at), period.starts_at)
+
+  @season_of(period.starts_at) == @season_of(period.ends_at)
 }
 
 test "a season turns over at the start of its first month" {

@@ -615,6 +615,16 @@ pub State is saved_state.Stored {
       tx.keeps_rule("no crew is sent that an open booking holds", crews_avoid_bookings)
     proved require kept_crews_avoid_bookings
 
+    // Older bookings may span two, and so may any once the first month has changed.
+    stay_in_season = bookings.all_changes(before.bookings, (_, earlier, new) => {
+      booking = new else return true
+      earlier?.period == booking.period or calendar.is_in_one_season(booking.period)
+    })
+
+    kept_stay_in_season =
+      tx.keeps_rule("no booking is saved or moved across two seasons", stay_in_season)
+    proved require kept_stay_in_season
+
     // A change may add only one, since two could each fit and together go over.
     bookings_are_approved = bookings.all_changes(before.bookings, ((field, _), earlier, new) => {
       match (earlier, new) {

@@ -336,6 +336,16 @@ test "no booking is moved onto a crew or over a limit" {
   })
 }
 
+test "no booking is saved or moved across two seasons" {
+  // The season turns at hour 8,760.
+  for (start, end) in [(8_750, 8_759), (8_759, 8_760), (8_760, 8_761), (200, 9_000)] {
+    is_in_one = end < 8_760 or start >= 8_760
+    new = Booking { ..booking, period: hours(start, end) }
+    expect is_allowed(:manager, state => state.bookings.insert(("north", "2"), new)) == is_in_one
+    expect is_allowed(:manager, state => state.move_booking("1", new.period)) == is_in_one
+  }
+}
+
 // This one isn't about `State.rules`. Nothing is ever deleted, so voiding is the only way back from
 // a log that has outgrown a request.
 test "voided sprays and cancelled bookings take none of a reader's memory" {
