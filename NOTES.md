@@ -32,6 +32,7 @@
 13. A move never changes what's to be sprayed or where, and no earlier time is ever lost.
 14. A move that's refused leaves the booking just as it was.
 15. Clearance answers for the visit that I asked about, or gets 400.
+16. No plan, booking or move is approved that spans two seasons.
 
 ## Other rules
 - Both intervals run from the end of a spray, and a day is 24 hours. A crew may go in at the very
@@ -78,8 +79,9 @@
 - A logged rate whose unit doesn't suit the label, such as gallons of a powder, still holds crews.
   It can't be counted, so no plan is approved for that field and season until it's put right. The
   same goes for an open booking, once its label is corrected to another unit.
-- A spray, a plan or a booking counts in the season in which it ends. A plan, a booking or a move
-  that ends in the past is refused, but one may have started already.
+- A spray or a saved booking counts in the season in which it ends, even if it spans two. Such a
+  booking can be moved only to times in one season, and so not to those that it has.
+- A plan, a booking or a move that ends in the past is refused, but one may have started already.
 - A new first month regroups the open bookings and the whole log, past seasons too. A start that
   can't save it fails.
 - A plan may reach a limit exactly. An ingredient that's over its limit doesn't stop a plan that

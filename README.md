@@ -96,6 +96,10 @@ crew, or if it's into another season where it wouldn't be approved.** The 409 ha
 a refused booking's, and the booking stays where it was. One that's moved while you read the pages
 of `/open-bookings` may be on two of them or on none.
 
+A plan check, a booking or a move whose start and end are in different seasons gets 400, with
+`ends_at` in `field`. **Split such a plan in two,** and end the first part before the season turns,
+since that instant is in the new season. A logged spray may span two, and counts where it ends.
+
 A new field's name is taken if it matches another field's once case, every kind of space and the
 invisible characters U+00AD, U+200B to U+200D, U+2060 and U+FEFF are ignored, and the same goes for
 ingredients. The answer is 409 `name_taken`, and `existing` has that field's `id` and `name`, or
@@ -128,7 +132,7 @@ The numbers are those of the rules in NOTES.md. Three things go for all of them:
    booking may hold the field by then. The earliest safe time is the first start, from the one asked
    for, at which a visit that long is cleared. There's none only if a missing label or a booking
    that's past its end rules out every later start.
-3. **Limits.** A plan is approved exactly when each ingredient that it adds stays within its limit,
+3. **Limits.** A plan with valid times is approved exactly when each ingredient that it adds stays within its limit,
    and nothing in the plan or the field's season lacks a label or has the wrong kind of unit. The
    total counts each of the field's logged sprays and open bookings that ends in that season once,
    across products and units, with no rounding. The figures beside the verdict are only tested.
@@ -153,7 +157,7 @@ The numbers are those of the rules in NOTES.md. Three things go for all of them:
 8. **Seasons.** No change that's made for a caller alters the stored first month, which seasons go
    by. That a start keeps the month that it's given, and otherwise leaves it alone, is only tested.
 9. **Older data.** Nothing is proved about opening it. It's tested.
-10. **Bookings and moves.** A booking is saved exactly when its plan would be approved and it would
+10. **Bookings and moves.** A booking with valid times is saved exactly when its plan would be approved and it would
     hold none of the field's crews. Otherwise it gets 409, and nothing is saved. A valid move to
     other times is allowed exactly when they would hold none of the crews, and the booking either
     stays in its season or would be approved in the new one. So no move takes a season over a limit,
@@ -173,6 +177,8 @@ The numbers are those of the rules in NOTES.md. Three things go for all of them:
     other refusals are only tested.
 15. **Asking for clearance.** That the answer is for the visit in the query is only tested, on drawn
     queries.
+16. **Spanning two seasons.** A plan, a booking or a move is refused for its times if they span two
+    seasons. No route can save a new booking that does, or move one to other times that do.
 
 ## What's only tested, or checked at run time
 

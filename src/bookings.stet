@@ -77,7 +77,7 @@ data Booked is Json { answer: format.Flat<Answer>, booking: BookingView }
 fn book(caller: Worker, request: Request, field: Str, given: SprayJson) -> Response {
   period = given.period()
   saved = database.write(request, caller, (state, tx) => {
-    plans.refuse_if_past(period, tx.now)
+    plans.refuse_bad_times(state.calendar, period, tx.now)
     _ = error.found(state.fields.get(field))
     booking = Booking { period, mix: given.mix(), booked_by: tx.user_id, booked_at: tx.now }
     book_if_approved(edit state, field, tx.new_id(), booking, tx.now)
@@ -190,7 +190,7 @@ fn move(caller: Worker, request: Request, field: Str, id: Str, new: NewTimes) ->
   saved = database.write(request, caller, (state, tx) => {
     booking = booking_to_change(state, tx, field, id)
     to = spray_json.period_of(new.starts_at, new.ends_at)
-    plans.refuse_if_past(to, tx.now)
+    plans.refuse_bad_times(state.calendar, to, tx.now)
 
     moved = Move { by: tx.user_id, at: tx.now, reason: new.reason, from: booking.period }
     move_if_allowed(edit state, field, id, booking, to, tx.new_id(), moved)

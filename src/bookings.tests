@@ -616,15 +616,14 @@ test "a move into another season takes its share along, if it fits there" {
     id = farm.book(captan_on("12-31", "25")).text_at("booking.id")
     before = farm.bookings()
 
-    // Only its end is in the next season.
-    overnight = to_day("12-31").replace("2027-12-31T08", "2028-01-01T00")
-    refused = farm.move(farm.al, id, overnight)
+    at_the_turn = in_2028(new_times("01-01T00:00", "01-01T00:00"))
+    refused = farm.move(farm.al, id, at_the_turn)
     expect is_refused(refused, "over_limit") and refused.int_at("season") == 2028
     expect farm.bookings() == before
 
     _ = farm.cancel(farm.al, there)
     _ = farm.book(in_2028(captan_on("01-20", "15")))
-    expect farm.move(farm.al, id, overnight).status() == 200
+    expect farm.move(farm.al, id, at_the_turn).status() == 200
     expect farm.usage().int_at("ingredients.size") == 0
     expect pounds_at(farm.al.get("{farm.field}/usage?season=2028"), "ingredients.0") == (0, 32, 0)
   })

@@ -8,6 +8,7 @@ import ./access { Worker }
 import ./amounts { Pounds }
 import ./applications { Application, Period, Portion }
 import ./dispatches { DispatchView }
+import ./seasons { Calendar }
 import ./spray_json { SprayJson }
 import ./state { database, Booking, State }
 import ./totals { total_of }
@@ -95,11 +96,20 @@ pub data Answer {
 
 pub Answer is Json
 
-// With last year's date by mistake, a plan would be checked against the wrong season.
-pub fn refuse_if_past(period: Period, now: Moment) {
+// With the wrong year by mistake, a plan would be checked against the wrong season.
+pub fn refuse_bad_times(calendar: Calendar, period: Period, now: Moment) {
+  claim succeeds == (now <= period.ends_at and calendar.is_in_one_season(period))
+
   if period.ends_at < now {
     fail error.with_field(
       error.bad_request("is in the past: log a spray that's finished"),
+      "ends_at",
+    )
+  }
+
+  if not calendar.is_in_one_season(period) {
+    fail error.with_field(
+      error.bad_request("is in a later season than starts_at: split the plan in two"),
       "ends_at",
     )
   }
@@ -108,7 +118,6 @@ pub fn refuse_if_past(period: Period, now: Moment) {
 fn check_plan(_: Worker, request: Request, field: Str, given: SprayJson) -> Response {
   period = given.period()
   now = Clock.now()
-  refuse_if_past(period, now)
   database.read(request, state => answer_plan(state, field, period, given.mix(), now).response())
 }
 
@@ -116,6 +125,7 @@ fn answer_plan(state: State, field: Str, period: Period, mix: [Portion], now: Mo
   // The harm: spraying starts in a season whose limits weren't asked about.
   claim if succeeds { state.calendar.is_in(result.season, period.starts_at) }
 
+  refuse_bad_times(state.calendar, period, now)
   _ = error.found(state.fields.get(field))
   check_against_field(state, field, period, mix, now)
 }
