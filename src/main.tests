@@ -4,8 +4,8 @@ import server/access_test { Customer }
 import server/request_search
 import server/scenarios { Reply, anonymous, kill, start }
 import ./farm {
-  add_field, add_ingredient, captan_label, crew, hire, new_times, owner, portion, spray,
-  with_server,
+  add_field, add_ingredient, at, captan_label, crew, hire, new_times, owner, portion, set_up_captan,
+  spray, with_server,
 }
 
 with scenarios
@@ -110,4 +110,72 @@ test "each route refuses those who may not use it" {
 test "no sequence of requests breaks a rule" (seed: request_search.Seed) {
   set_time_limit(5m)
   request_search.run(with_server, seed, set_up_people)
+}
+
+// Each place where a caller sends a time.
+table TimeSlot  | route: Str          | key: Str {
+  spray_start   | "sprays"            | "starts_at"
+  spray_end     | "sprays"            | "ends_at"
+  plan_start    | "plan-checks"       | "starts_at"
+  plan_end      | "plan-checks"       | "ends_at"
+  booking_start | "bookings"          | "starts_at"
+  booking_end   | "bookings"          | "ends_at"
+  move_start    | "move"              | "starts_at"
+  move_end      | "move"              | "ends_at"
+  crew_start    | "dispatches"        | "starts_at"
+  crew_end      | "dispatches"        | "ends_at"
+  visit_start   | "clearance"         | "at"
+  visit_end     | "clearance"         | "until"
+  unsafe_since  | "unsafe-dispatches" | "ends_after"
+}
+
+// Makes a request that would be accepted, but with this time in the slot.
+fn send_time(field: Str, booking: Str, slot: TimeSlot, time: Str) -> Reply {
+  query = "{slot.key}={time.percent_encode()}"
+  day = if slot.route == "sprays" { "02-01" } else { "04-01" }
+  (start, end) = ("{day}T06:00", "{day}T08:00")
+  (path, body) = match slot.route {
+    "clearance" => return owner().get("{field}/clearance?{query}")
+    "unsafe-dispatches" => return owner().get("/unsafe-dispatches?{query}")
+    "move" => ("{field}/bookings/{booking}/move", new_times(start, end))
+    "dispatches" => ("{field}/dispatches", crew(start, end))
+    else => ("{field}/{slot.route}", spray(start, end, [portion("Captan 80 WDG", "5", "lb")]))
+  }
+
+  owner().post(path, body.replace(at(if slot.key == "starts_at" { start } else { end }), time))
+}
+
+// Passes on the path of a field, and the id of its booking for May.
+fn with_booking(scene: fn(Text, Text)) {
+  with_server(() => {
+    north = set_up_captan()
+    body = spray("05-01T06:00", "05-01T08:00", [portion("Captan 80 WDG", "5", "lb")])
+    scene(north, owner().post("{north}/bookings", body).text_at("booking.id"))
+  })
+}
+
+fn saved_on(field: Str) -> List<Text> {
+  ["sprays", "bookings", "dispatches"].map(list => owner().get("{field}/{list}").json_at("items"))
+}
+
+test "a time whose year isn't four plain digits is refused wherever it's sent" {
+  with_booking((north, booking) => {
+    before = saved_on(north)
+    for time in [
+      "+020000-01-03T00:00:00Z",
+      "+010000-01-01T00:00:00Z",
+      "+002027-01-10T08:00:00Z",
+      "-000001-01-01T00:00:00Z",
+    ] {
+      for slot in TimeSlot.all {
+        refused = send_time(north, booking, slot, time)
+        expect refused.status() == 400 and refused.text_at("field") == slot.key
+      }
+    }
+
+    expect saved_on(north) == before
+
+    last = spray("12-30T06:00", "12-30T08:00", [portion("Captan 80 WDG", "5", "lb")])
+    expect owner().post("{north}/plan-checks", last.replace("2027", "9999")).status() == 200
+  })
 }

@@ -213,3 +213,16 @@ test "an older booking that spans two seasons counts where it ends, and its requ
     expect owner().post(path, new_times("12-31T06:00", "12-31T08:00")).status() == 200
   })
 }
+
+test "times whose years could once be sent are still shown, and their booking can be moved" {
+  with_store(files_before_reopening, () => {
+    far = field_named("Far")
+    expect owner().get("{far}/sprays").text_at("items.0.ends_at") == "-000001-01-01T00:00:00.000Z"
+    expect owner().get("{far}/dispatches").text_at("items.0.ends_at")
+      == "+010000-02-02T00:00:00.000Z"
+
+    path = "{far}/bookings/{owner().get("{far}/bookings").text_at("items.0.id")}/move"
+    moved = owner().post(path, new_times("01-12T06:00", "01-12T08:00"))
+    expect moved.text_at("moves.0.from.ends_at") == "+010000-01-01T00:00:00.000Z"
+  })
+}
