@@ -179,3 +179,33 @@ test "a time whose year isn't four plain digits is refused wherever it's sent" {
     expect owner().post("{north}/plan-checks", last.replace("2027", "9999")).status() == 200
   })
 }
+
+table Sign | sent: Str {
+  no_sign  | ""
+  plus     | "+"
+  minus    | "-"
+}
+
+type Year = Int where 0 <= it <= 30_000
+type Width = Int where 3 <= it <= 7
+
+test "no time makes a request fail, and only a year of four digits is read" (
+  slot: TimeSlot,
+  sign: Sign,
+  number: Year,
+  width: Width,
+  is_late: Bool,
+) {
+  set_time_limit(5m)
+  year = "{sign.sent}{number.zero_pad(width)}"
+  time = if is_late { "{year}-12-31T23:59:59-23:59" } else { "{year}-01-01T00:00:00+23:59" }
+  with_booking((north, booking) => {
+    before = saved_on(north)
+    reply = send_time(north, booking, slot, time)
+    expect reply.status() < 500
+    if sign is not :no_sign or year.size != 4 {
+      expect reply.status() == 400 and reply.text_at("field") == slot.key
+      expect saved_on(north) == before
+    }
+  })
+}
