@@ -108,7 +108,7 @@ typed, and twins that were stored before this rule stay apart. **A misspelling o
 still adds a separate field,** whose sprays hold no crew on the real one, so look in `GET /fields`
 first.
 
-Times are RFC 3339. A dry product's `concentration_unit` is `percent`, and its rates are in `lb` or
+Times are RFC 3339, and one whose year isn't four plain digits gets 400, with its name in `field`. A dry product's `concentration_unit` is `percent`, and its rates are in `lb` or
 `oz`. A liquid's is `lb_per_gal`, and its rates are in US `gal`, `qt`, `pt` or `fl_oz`. Rates and
 concentrations have up to four decimal places, and limits six.
 

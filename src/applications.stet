@@ -3,8 +3,8 @@ import ./amounts { Rate, RateUnit }
 import ./labels { Label }
 import ./names { Name }
 
-// This is after the last time that JSON can express, and long before adding an interval to a Moment
-// would be cut short.
+// This is after the last time that a caller can send, which is read as a `time.Timestamp`. It's
+// long before adding an interval to a Moment would be cut short.
 const end_of_time = Moment.from_seconds(300_000_000_000)
 
 pub data Period { starts_at: Moment, ends_at: Moment } where starts_at <= ends_at < end_of_time

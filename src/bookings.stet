@@ -3,6 +3,7 @@
 import error
 import format
 import json { Json }
+import time { Timestamp }
 import server/http { Created, Reply, Request, Response }
 import server/saved_state { Tx }
 import server/verbs { Verbs }
@@ -183,7 +184,7 @@ fn cancel(caller: Worker, request: Request, field: Str, id: Str, why: Why) -> Re
   show_after(saved, request, field, id)
 }
 
-data NewTimes is Json { starts_at: Moment, ends_at: Moment, reason: Reason }
+data NewTimes is Json { starts_at: Timestamp, ends_at: Timestamp, reason: Reason }
 
 // As with a new booking, the check and the clock are in the same change as the save.
 fn move(caller: Worker, request: Request, field: Str, id: Str, new: NewTimes) -> Response {

@@ -1,6 +1,7 @@
 // The route that says whether a field may be picked.
 import error
 import json { Json }
+import time { Timestamp }
 import url
 import server/http { Request }
 import server/verbs { Verbs }
@@ -80,7 +81,7 @@ pub fn of_field(state: State, field: Str, visit: Period, now: Moment) -> Clearan
 
 // A value that's empty, or under another name, would otherwise count as left out. The answer would
 // then be for a visit that nobody asked about.
-data When { at: Moment?, until: Moment? }
+data When { at: Timestamp?, until: Timestamp? }
 When is http.Query { null_is_none = false }
 
 fn refuse_other_names(request: Request) {
@@ -99,8 +100,8 @@ const one_instant = 1us
 fn show(_: Worker, request: Request, field: Str, when: When) -> Clearance {
   refuse_other_names(request)
   now = Clock.now()
-  at = when.at else now
-  until = when.until else (at + one_instant)
+  at = when.at?.moment() else now
+  until = when.until?.moment() else (at + one_instant)
   if until <= at {
     fail error.with_field(error.bad_request("has to be after the crew goes in"), "until")
   }

@@ -1,6 +1,7 @@
 // The routes for sending picking crews to fields.
 import error
 import json { Json }
+import time { Timestamp }
 import server/http { Created, Reply, Request, Response }
 import server/verbs { Verbs }
 import ./access { Manager, Worker }
@@ -182,18 +183,19 @@ fn refuse(found: Clearance, dispatch: DispatchView?? = none) -> Response {
 }
 
 // With no `starts_at`, the crew goes in now.
-data NewDispatch is Json { crew: Name, starts_at: Moment?, ends_at: Moment }
+data NewDispatch is Json { crew: Name, starts_at: Timestamp?, ends_at: Timestamp }
 
 // The check is in the same change as the save, so no spray is logged or booked between them.
 fn send(caller: Manager, request: Request, field: Str, new: NewDispatch) -> Response {
   saved = database.write(request, caller, (state, tx) => {
     _ = error.found(state.fields.get(field))
-    starts_at: Moment = new.starts_at else tx.now
-    if new.ends_at <= starts_at {
+    starts_at: Moment = new.starts_at?.moment() else tx.now
+    ends_at = new.ends_at.moment()
+    if ends_at <= starts_at {
       fail error.with_field(error.bad_request("has to be after the crew goes in"), "ends_at")
     }
 
-    period = Period { starts_at, ends_at: new.ends_at }
+    period = Period { starts_at, ends_at }
     dispatch = Dispatch { crew: new.crew, period, sent_by: tx.user_id, sent_at: tx.now }
     send_if_safe(edit state, field, tx.new_id(), dispatch, tx.now)
   })
@@ -347,7 +349,7 @@ fn list(_: Worker, request: Request, field: Str, wanted: Wanted) -> Page<Dispatc
 }
 
 // `ends_after` leaves out visits that were over by then.
-data Recent is http.Query { ends_after: Moment? }
+data Recent is http.Query { ends_after: Timestamp? }
 
 // Returns the dispatch's view if it belongs on the farm's list.
 fn Viewer.show_if_unsafe(
@@ -359,14 +361,14 @@ fn Viewer.show_if_unsafe(
 ) -> DispatchView? {
   claim (result is not none)
     == (is_unsafe(@state, field, dispatch, @now)
-      and not (recent.ends_after is some(since) and dispatch.period.ends_at <= since))
+      and not (recent.ends_after is some(since) and dispatch.period.ends_at <= since.moment()))
   claim if result is some(shown) {
     shown.field == field and shown.id == id and matches_field(@state, shown, dispatch, @now)
   }
 
   claim identical(@state, old @state) and @now == old @now
 
-  if recent.ends_after is some(since) and dispatch.period.ends_at <= since { return none }
+  if recent.ends_after is some(since) and dispatch.period.ends_at <= since.moment() { return none }
   shown = @show(field, id, dispatch)
   if shown.unsafe { shown } else { none }
 }

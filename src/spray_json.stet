@@ -1,6 +1,7 @@
 // How a spray is written in requests and replies.
 import error
 import json { Json }
+import time { Timestamp }
 import ./amounts { Rate, RateUnit }
 import ./applications { Period, Portion }
 import ./names { Name }
@@ -10,12 +11,15 @@ pub PortionJson is Json
 
 pub type Mix = List<PortionJson> where 1 <= it.size <= 20, "needs 1 to 20 products"
 
-pub data SprayJson { starts_at: Moment, ends_at: Moment, products: Mix }
+pub data SprayJson { starts_at: Timestamp, ends_at: Timestamp, products: Mix }
 pub SprayJson is Json
 
 pub fn SprayJson.period(self) -> Period { period_of(@starts_at, @ends_at) }
 
-pub fn period_of(starts_at: Moment, ends_at: Moment) -> Period {
+pub fn period_of(start: Timestamp, end: Timestamp) -> Period {
+  claim never panics
+
+  (starts_at, ends_at) = (start.moment(), end.moment())
   if ends_at < starts_at {
     fail error.with_field(error.bad_request("can't be before starts_at"), "ends_at")
   }
