@@ -1,12 +1,7 @@
 # Notes
 
 ## Open questions
-- The ticket on moving a booking names no refusal for a crew or a limit, but rules 3 and 10 call for
-  them. So a move gets a booking's 409 if its new times would hold a crew, or if it's into another
-  season where it doesn't fit. Is that what you want?
-- Should a move within its season be refused if that season is over a limit already, or can't be
-  counted? It's allowed for now, since it changes no total, and a refusal would only leave the
-  booking open at the wrong time.
+None.
 
 ## Rules that must always hold
 1. No crew is cleared for a field until the reentry and preharvest intervals of every spray on it
@@ -49,6 +44,9 @@
   first answer, `so_far` leaves out the booking's own share, and so also the spray that closed it.
 - A booking that's past its end can still be cancelled or moved. Someone who may not do that gets
   403 even if it isn't open. A move's times are checked after both of those.
+- A move gets a booking's 409 if its new times would hold a crew, or if it's into another season
+  where it doesn't fit. One within its season is allowed even if that season is over a limit already
+  or can't be counted, since it changes no total.
 - A move to other times is refused for any crew that they would hold, even one that the booking
   flags already. A move to the times that it has is never refused for a crew or a limit.
 - A repeated move gets 200 with the booking as it stands, even if that has since ended or closed.
