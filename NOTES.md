@@ -95,6 +95,6 @@ None.
 - Everyone with a token can read everything.
 - A token outlives that of the manager who issued it, and the list of people doesn't say who issued
   each. So check that list when a manager leaves.
-- A time whose offset or leap second takes it outside the years 0 to 9999 in UTC gets 400 too.
+- A time whose offset or leap second takes it outside the years 0 to 9999 in UTC gets 400.
 - A name has at most 200 bytes, a label 20 ingredients and a mix 20 products. An interval is at most
   3,650 days, a concentration 100, a rate 100,000 and a limit 1,000,000.

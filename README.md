@@ -86,9 +86,10 @@ It may be later by any amount, and its rates, its other products and who logs it
 a wrong spray within those bounds still closes the booking.** Any other is logged all the same, with
 `booking_closed` false, and the booking stays open.
 
-**Voiding the spray that closed a booking reopens it,** with its id, times and moves, and no `spray`.
-So the field stays held until the spray is entered again, naming the booking, or that's cancelled. A
-void is never refused for a crew or a limit, and the crews that the booking would hold are flagged.
+**Voiding the spray that closed a booking reopens it,** with its id, times and moves, and no
+`spray`. It's then like any open booking, so name it when you enter the spray again, or else cancel
+it. A void is never refused for a crew or a limit, and the crews that the booking would hold are
+flagged.
 
 A move changes only a booking's times. Its `moves` lists each one, oldest first, with `by`, `at`,
 `reason` and the times that it was moved `from`. **A move is refused if its new times would hold a
@@ -108,9 +109,10 @@ typed, and twins that were stored before this rule stay apart. **A misspelling o
 still adds a separate field,** whose sprays hold no crew on the real one, so look in `GET /fields`
 first.
 
-Times are RFC 3339, and one whose year isn't four plain digits gets 400, with its name in `field`. A dry product's `concentration_unit` is `percent`, and its rates are in `lb` or
-`oz`. A liquid's is `lb_per_gal`, and its rates are in US `gal`, `qt`, `pt` or `fl_oz`. Rates and
-concentrations have up to four decimal places, and limits six.
+Times are RFC 3339, and one whose year isn't four plain digits gets 400, with its name in `field`. A
+dry product's `concentration_unit` is `percent`, and its rates are in `lb` or `oz`. A liquid's is
+`lb_per_gal`, and its rates are in US `gal`, `qt`, `pt` or `fl_oz`. Rates and concentrations have up
+to four decimal places, and limits six.
 
 ## What's proved
 
@@ -132,10 +134,11 @@ The numbers are those of the rules in NOTES.md. Three things go for all of them:
    booking may hold the field by then. The earliest safe time is the first start, from the one asked
    for, at which a visit that long is cleared. There's none only if a missing label or a booking
    that's past its end rules out every later start.
-3. **Limits.** A plan with valid times is approved exactly when each ingredient that it adds stays within its limit,
-   and nothing in the plan or the field's season lacks a label or has the wrong kind of unit. The
-   total counts each of the field's logged sprays and open bookings that ends in that season once,
-   across products and units, with no rounding. The figures beside the verdict are only tested.
+3. **Limits.** A plan with valid times is approved exactly when each ingredient that it adds stays
+   within its limit, and nothing in the plan or the field's season lacks a label or has the wrong
+   kind of unit. The total counts each of the field's logged sprays and open bookings that ends in
+   that season once, across products and units, with no rounding. The figures beside the verdict are
+   only tested.
 4. **Logging a spray.** Recording a well-formed spray fails only if its field is unknown or it ends
    over an hour in the future. Once it's saved, no error in its receipt is passed on as a refusal.
    It's only tested that the route refuses it for nothing else, that it reaches the disk, and that
@@ -157,15 +160,16 @@ The numbers are those of the rules in NOTES.md. Three things go for all of them:
 8. **Seasons.** No change that's made for a caller alters the stored first month, which seasons go
    by. That a start keeps the month that it's given, and otherwise leaves it alone, is only tested.
 9. **Older data.** Nothing is proved about opening it. It's tested.
-10. **Bookings and moves.** A booking with valid times is saved exactly when its plan would be approved and it would
-    hold none of the field's crews. Otherwise it gets 409, and nothing is saved. A valid move to
-    other times is allowed exactly when they would hold none of the crews, and the booking either
-    stays in its season or would be approved in the new one. So no move takes a season over a limit,
-    but one within a season that's over already is allowed, as is one to the same times. No route
-    can save any other new booking or move. A booking that a void reopens isn't judged again.
-11. **Closing a booking.** No route removes or rewrites a booking, but for moving it while it's open,
-    closing it and reopening it. A spray closes just the open booking that it names, and does so
-    exactly when they match. No route can make a booking `done` but by logging a new spray on its
+10. **Bookings and moves.** A booking with valid times is saved exactly when its plan would be
+    approved and it would hold none of the field's crews. Otherwise it gets 409, and nothing is
+    saved. A valid move to other times is allowed exactly when they would hold none of the crews,
+    and the booking either stays in its season or would be approved in the new one. So no move takes
+    a season over a limit, but one within a season that's over already is allowed, as is one to the
+    same times. No route can save any other new booking or move. A booking that a void reopens isn't
+    judged again.
+11. **Closing a booking.** No route removes or rewrites a booking, but for moving it while it's
+    open, closing it and reopening it. A spray closes just the open booking that it names, and does
+    so exactly when they match. No route can make a booking `done` but by logging a new spray on its
     field that matches it. What counts as a match is only tested. No route can void that spray
     without reopening the booking just as it was, or reopen a booking in any other way. That a void
     is never refused for a crew or a limit is only tested.
@@ -175,29 +179,32 @@ The numbers are those of the rules in NOTES.md. Three things go for all of them:
     that record.
 14. **Refusing a move.** One that's refused for a crew or a limit gets 409 and changes nothing. The
     other refusals are only tested.
-15. **Asking for clearance.** That the answer is for the visit in the query is only tested, on drawn
-    queries.
-16. **Spanning two seasons.** A plan, a booking or a move is refused for its times if they span two
-    seasons. No route can save a new booking that does, or move one to other times that do.
+15. **Asking for clearance.** Nothing is proved about reading the query. It's tested on drawn ones.
+16. **Spanning two seasons.** A plan check gives a verdict only if the plan starts and ends in one
+    season. No route can save a new booking that spans two, or move one to other times that do. The
+    400 is only tested, as is refusing a move to the times that such a booking has already.
 
 ## What's only tested, or checked at run time
 
 - **Tested against a plain model:** that the routes read requests and write replies faithfully, that
   names are matched, and that pages miss nothing. It compares each hold, flag, verdict and season's
-  usage, through late sprays and labels, bookings that are moved, closed, reopened or left open, voids,
-  call-offs, corrections, new limits, repeated requests, power cuts, and restarts with any first
-  month or none.
+  usage, through late sprays and labels, bookings that are moved, closed, reopened or left open,
+  voids, call-offs, corrections, new limits, repeated requests, power cuts, and restarts with any
+  first month or none.
 - **Tested:** that an acknowledged spray survives crashes, power cuts and disk faults, and that one
   is logged on a field with 30,000 of the largest sprays. That a small spray and its new field are
   saved when memory is nearly full, though a very large mix then gets 507. Also who may call each
   route, a token that's revoked during a request, a spray that races with dispatches, a booking or a
   move that races with another or with a crew, sprays that race with a cancel, and a void that races
   with a crew and a spray.
+- **Tested on drawn input:** that no time makes a request fail, and that only years of four digits
+  are read, wherever a time is sent.
 - **Tested under faults:** that a start keeps its month through crashes, power cuts and a bad disk,
   and that a spray and the closing of its booking are saved together or not at all, as are a void
-  and the reopening. Also that two
-  moves of one booking lose no earlier time, and their retries add no move.
-- **Tested on stores that earlier builds wrote:** that they open, and twins work as they did.
+  and the reopening. Also that two moves of one booking lose no earlier time, and their retries add
+  no move.
+- **Tested on stores that earlier builds wrote:** that they open, that twins work as they did, and
+  that a void reopens a booking which they closed.
 - **Checked on every change:** only managers change tokens, limits, labels and dispatches, or void a
   spray. Only a manager or whoever booked it cancels or moves a booking.
 - **Neither:** that a spray may use the store's reserve when the disk is nearly full. A
@@ -210,6 +217,6 @@ logged, but the field's clearance and dispatches get an error, so no crew is sen
 farm's unsafe list when it reaches a dispatch to that field, though each other field's own list
 still works. A call-off there is saved, and answered with 500. Voided sprays take no room, so
 voiding the excess puts all of that right. Open bookings share that room, even those that a void
-reopens, and closed ones take none.
-A booking is judged while other writes wait, which takes about half a second if those 5,000 sprays
-are all in its season. The same goes for a move into that season.
+reopens, and closed ones take none. A booking is judged while other writes wait, which takes about
+half a second if those 5,000 sprays are all in its season. The same goes for a move into that
+season.

@@ -1,5 +1,8 @@
 # Reviews
 
+Since these were written, the panic and gaps 1 to 3, 11 and 12 have been dealt with, as has the part
+of gap 10 about closing a booking. The owner has left the others as they are.
+
 ## 2027-01-07, after bookings could be moved
 
 **I found no bug that a real user would meet.** One far-fetched input panics, and some gaps are for

@@ -90,7 +90,7 @@ pub data Booking {
   status: Status = :open,
 }
 
-// A booked spray may be over this long before the booking's start, and any time after it.
+// A booked spray may end up to this long before its booking starts, or at any later time.
 const early_allowance = 24h
 
 // Whether this could be the spray that was booked. Its rates and its other products don't matter.
