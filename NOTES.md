@@ -52,6 +52,7 @@ None.
 - A repeated move gets 200 with the booking as it stands, even if that has since ended or closed.
 - A booking whose spray was voided by a build that didn't reopen bookings stays `done`. A repeat of
   a voided spray's request closes nothing, and says `booking_closed` false even then.
+- Moving a booking that's under way lifts its hold at once, so log whatever was sprayed first.
 - A booking's moves have no cap, and all of them are shown with it.
 - A spray on part of a field counts as if the whole field had it, at the rate that the treated acres
   got. To track blocks apart, make each one a field.
@@ -81,20 +82,31 @@ None.
   booking can be moved only to times in one season, and so not to those that it has.
 - A plan, a booking or a move that ends in the past is refused, but one may have started already.
 - A new first month regroups the open bookings and the whole log, past seasons too. A start that
-  can't save it fails.
+  can't save it fails. One that saves it and then fails, as on a busy port, still keeps it.
+- `over_limit` goes by what's used alone, even when bookings would take the season over.
+- A spray that's dated too early by mistake, as with last year's date, is logged with no warning, and
+  holds crews only by that date.
 - A plan may reach a limit exactly. An ingredient that's over its limit doesn't stop a plan that
   adds none of it. A crew at risk is only a warning on a plan check, but refuses a booking.
 - Each ingredient has one limit for all fields and seasons, and needs it before a label can list it.
 - Flags follow the log and the labels as they stand, so voiding a spray or correcting a label can
   add or lift one. Nothing else dismisses the flag of a crew that went in.
 - Product names are unique, ignoring case and spaces at either end. A spray finds its product that
-  way, and a label or a route its ingredient. Nothing is renamed or deleted.
+  way, and a label or a route its ingredient. Two products may differ by inner spaces alone.
+- Nothing is deleted or renamed, except that a product takes the case and outer spaces of the name
+  in its latest correction. Sprays and holds keep the name as it was sent with the spray.
+- A label's percentages may add up to over 100.
+- An ingredient named `.` or `..`, or with one of those between slashes, can't have its limit
+  changed.
+- Names that only look alike, as with a Cyrillic "о" or another invisible character, are different.
 - If a new name is taken by several stored twins, `existing` is the one that differs from it only in
   case and outer spaces, or else any of them.
 - A name with a tab, a line break or another control character gets 400, even if it looks taken.
 - Everyone with a token can read everything.
 - A token outlives that of the manager who issued it, and the list of people doesn't say who issued
   each. So check that list when a manager leaves.
+- Clearance is asked by its query alone, and ignores a body. A query value with no name gets 400
+  with no `field`.
 - A time whose offset or leap second takes it outside the years 0 to 9999 in UTC gets 400.
 - A name has at most 200 bytes, a label 20 ingredients and a mix 20 products. An interval is at most
   3,650 days, a concentration 100, a rate 100,000 and a limit 1,000,000.
