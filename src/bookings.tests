@@ -2,9 +2,12 @@ import sim
 import tasks
 import time
 import server/scenarios { TestClient, move_clock, wait }
+import ./bodies {
+  at, captan, captan_label, captan_on, crew, label, naming, new_times, portion, spray, spray_on,
+}
 import ./farm {
-  add_field, add_ingredient, at, captan_label, crew, hire, log_captan, naming, new_times, owner,
-  portion, read_list, restart, set_up_captan, spray, with_server,
+  add_field, add_ingredient, add_label, hire, log_captan, owner, read_list, restart, set_up_captan,
+  with_server,
 }
 
 with scenarios
@@ -23,12 +26,6 @@ fn with_farm(scene: fn(Farm)) {
     scene(Farm { field: set_up_captan(), al, al_id, bo })
   })
 }
-
-fn captan(start: Str, end: Str, pounds: Str = "5") -> Text {
-  spray(start, end, [portion("Captan 80 WDG", pounds, "lb")])
-}
-
-fn captan_on(day: Str, pounds: Str = "5") -> Text { captan("{day}T06:00", "{day}T08:00", pounds) }
 
 fn Farm.book(self, body: Str) -> scenarios.Reply { @al.post("{@field}/bookings", body) }
 fn Farm.plan(self, body: Str) -> scenarios.Reply { @al.post("{@field}/plan-checks", body) }
@@ -86,7 +83,7 @@ test "a crew at risk refuses a booking that would otherwise pass, and a refusal 
     expect warned.json_at("dispatches_at_risk") == refused.json_at("dispatches_at_risk")
 
     expect is_refused(farm.book(captan_on("01-10", "45")), "over_limit")
-    expect is_refused(farm.book(captan_on("01-10").replace("Captan", "Mystery")), "cannot_count")
+    expect is_refused(farm.book(spray_on("01-10", "Mystery")), "cannot_count")
     expect farm.book(captan_on("01-05")).status() == 400
     expect listed("{farm.field}/bookings") == []
 
@@ -119,8 +116,8 @@ fn pounds_at(reply: scenarios.Reply, path: Str) -> (F64, F64, F64) {
 fn Farm.usage(self) -> scenarios.Reply { @al.get("{@field}/usage") }
 fn Farm.pounds(self) -> (F64, F64, F64) { pounds_at(@usage(), "ingredients.0") }
 
-fn correct_label(label: Str) {
-  correction = "\{\"label\":{label},\"reason\":\"misread\"}"
+fn correct_label(body: Str) {
+  correction = "\{\"label\":{body},\"reason\":\"misread\"}"
   expect owner().post("/label-corrections", correction).status() == 200
 }
 
@@ -134,7 +131,7 @@ test "a booking reserves its share of its season's limit, and outlasts a lower l
 
     second = farm.book(captan_on("01-10", "15"))
     expect second.status() == 201 and pounds_at(second, "ingredients.0.so_far") == (0, 20, 12)
-    next_year = farm.book(captan_on("01-10", "25").replace("2027", "2028"))
+    next_year = farm.book(captan_on("2028-01-10", "25"))
     expect next_year.status() == 201 and farm.pounds() == (0, 32, 0)
     in_order = [second, first, next_year].map(reply => reply.text_at("booking.id"))
     expect listed("/open-bookings") == in_order
@@ -147,7 +144,7 @@ test "a booking reserves its share of its season's limit, and outlasts a lower l
 
 test "what's booked is rounded up, and what's left is worked out before any rounding" {
   with_farm(farm => {
-    correct_label(captan_label.replace(":80", ":0.4"))
+    correct_label(captan_label(concentration: "0.4"))
     _ = log_captan(farm.field, "01-05T06:00", "01-05T08:00", pounds: "0.0001")
     _ = farm.book(captan_on("01-10", "0.0001"))
     expect farm.pounds() == (0.000001, 0.000001, 31.999999)
@@ -158,7 +155,7 @@ test "what's booked is rounded up, and what's left is worked out before any roun
 test "a new first month regroups the open bookings" {
   with_farm(farm => {
     _ = farm.book(captan_on("08-10", "25"))
-    _ = farm.book(captan_on("01-10", "25").replace("2027", "2028"))
+    _ = farm.book(captan_on("2028-01-10", "25"))
     restart(7)
     expect pounds_at(farm.al.get("{farm.field}/usage?season=2027"), "ingredients.0") == (0, 40, 0)
     expect farm.book(captan_on("01-10", "40")).status() == 201
@@ -168,7 +165,7 @@ test "a new first month regroups the open bookings" {
 test "a booking that a correction has made uncountable stops its season's plans" {
   with_farm(farm => {
     id = farm.book(captan_on("01-10")).text_at("booking.id")
-    correct_label(captan_label.replace("percent", "lb_per_gal"))
+    correct_label(captan_label(unit: "lb_per_gal"))
     refused = farm.book(captan_on("01-20").replace(`"lb"`, `"fl_oz"`))
     expect is_refused(refused, "cannot_count") and refused.int_at("uncounted.size") == 1
     expect refused.text_at("uncounted.0.booking") == id
@@ -261,7 +258,7 @@ test "a repeated booking warns of a crew that a correction has since put at risk
     phone = Farm { ..farm, al: farm.al.with_header("idempotency-key", "first") }
     _ = phone.book(captan_on("01-10"))
     sent = farm.send("01-13T08:00", "01-13T16:00").text_at("id")
-    correct_label(captan_label.replace(`days":3`, `days":5`))
+    correct_label(captan_label(preharvest_days: 5))
     again = phone.book(captan_on("01-10"))
     expect again.status() == 201 and again.text_at("dispatches_at_risk.0.id") == sent
   })
@@ -269,7 +266,7 @@ test "a repeated booking warns of a crew that a correction has since put at risk
 
 test "a booking on the last day that can be written holds even the longest visit" {
   with_farm(farm => {
-    expect farm.book(captan_on("12-31").replace("2027", "9999")).status() == 201
+    expect farm.book(captan_on("9999-12-31")).status() == 201
     held = farm.al.get("{farm.field}/clearance?at=0001-01-01T00:00:00Z&until=9999-12-31T23:00:00Z")
     expect held.json_at("cleared") == "false"
     expect held.text_at("earliest_safe_at") == "+010000-01-03T08:00:00.000Z"
@@ -322,7 +319,7 @@ test "a label's correction reaches a booking, whose flag lasts until a manager c
   with_farm(farm => {
     id = farm.book(captan_on("01-10")).text_at("booking.id")
     sent = farm.send("01-13T08:00", "01-13T16:00").text_at("id")
-    correct_label(captan_label.replace(`days":3`, `days":5`).replace(":80", ":50"))
+    correct_label(captan_label(concentration: "50", preharvest_days: 5))
     if each(false, true) { restart(none) }
 
     expect listed("/unsafe-dispatches") == [sent] and farm.pounds() == (0, 2.5, 29.5)
@@ -601,28 +598,26 @@ test "a move to the same times is recorded even if a correction has put a crew a
   with_farm(farm => {
     id = farm.book(captan_on("01-10")).text_at("booking.id")
     sent = farm.send("01-13T08:00", "01-13T16:00").text_at("id")
-    correct_label(captan_label.replace(`days":3`, `days":5`))
+    correct_label(captan_label(preharvest_days: 5))
     expect is_refused(farm.move(farm.al, id, to_day("01-09")), "crew_at_risk")
     expect farm.move(farm.al, id, to_day("01-10")).int_at("moves.size") == 1
     expect listed("/unsafe-dispatches") == [sent]
   })
 }
 
-fn in_2028(body: Str) -> Text { body.replace("2027", "2028") }
-
 test "a move into another season takes its share along, if it fits there" {
   with_farm(farm => {
-    there = farm.book(in_2028(captan_on("01-20", "20"))).text_at("booking.id")
+    there = farm.book(captan_on("2028-01-20", "20")).text_at("booking.id")
     id = farm.book(captan_on("12-31", "25")).text_at("booking.id")
     before = farm.bookings()
 
-    at_the_turn = in_2028(new_times("01-01T00:00", "01-01T00:00"))
+    at_the_turn = new_times("2028-01-01T00:00", "2028-01-01T00:00")
     refused = farm.move(farm.al, id, at_the_turn)
     expect is_refused(refused, "over_limit") and refused.int_at("season") == 2028
     expect farm.bookings() == before
 
     _ = farm.cancel(farm.al, there)
-    _ = farm.book(in_2028(captan_on("01-20", "15")))
+    _ = farm.book(captan_on("2028-01-20", "15"))
     expect farm.move(farm.al, id, at_the_turn).status() == 200
     expect farm.usage().int_at("ingredients.size") == 0
     expect pounds_at(farm.al.get("{farm.field}/usage?season=2028"), "ingredients.0") == (0, 32, 0)
@@ -632,12 +627,12 @@ test "a move into another season takes its share along, if it fits there" {
 test "a season that's over its limit or can't be counted takes no move in, but allows one within" {
   with_farm(farm => {
     inside = farm.book(captan_on("01-10")).text_at("booking.id")
-    outside = farm.book(in_2028(captan_on("01-10"))).text_at("booking.id")
-    (product, code) = each(("Captan", "over_limit"), ("Mystery", "cannot_count"))
-    _ = farm.al.post("{farm.field}/sprays", captan_on("01-05", "40").replace("Captan", product))
+    outside = farm.book(captan_on("2028-01-10")).text_at("booking.id")
+    (product, code) = each(("Captan 80 WDG", "over_limit"), ("Mystery", "cannot_count"))
+    _ = farm.al.post("{farm.field}/sprays", spray_on("01-05", product, "40"))
     expect is_refused(farm.move(farm.al, outside, to_day("01-12")), code)
     expect farm.move(farm.al, inside, to_day("01-12")).status() == 200
-    expect farm.move(farm.al, inside, in_2028(to_day("01-12"))).status() == 200
+    expect farm.move(farm.al, inside, to_day("2028-01-12")).status() == 200
   })
 }
 
@@ -659,7 +654,7 @@ test "of a move and a crew that race for one day, exactly one is saved" {
 test "of two moves that race for one season's limit, exactly one is saved" {
   with_farm(farm => {
     ids = ["2028", "2029"].map(year => {
-      farm.book(captan_on("01-10", "25").replace("2027", year)).text_at("booking.id")
+      farm.book(captan_on("{year}-01-10", "25")).text_at("booking.id")
     })
 
     replies =
@@ -687,17 +682,12 @@ test "whatever fails, two moves of one booking lose no time, and their retries a
   })
 }
 
-const sulfur_label = """
-  \{"name":"Sulfur 90","concentration_unit":"percent","reentry_hours":0,"preharvest_days":0,
-  "ingredients":[\{"name":"Sulfur","concentration":90}]}
-  """
-
 // The same farm a day later, with sulfur too.
 fn on_january_7(scene: fn(Farm)) {
   with_farm(farm => {
     set_clock("01-07T12:00")
     add_ingredient("Sulfur", "100")
-    expect owner().post("/products", sulfur_label).status() == 201
+    add_label(label("Sulfur 90", [("Sulfur", "90")], reentry_hours: 0, preharvest_days: 0))
     scene(farm)
   })
 }
@@ -722,7 +712,7 @@ test "a spray from last year, or of another product, is logged and leaves its bo
     body = captan("01-07T11:00", "01-07T13:00")
     id = farm.book(body).text_at("booking.id")
     set_clock("01-07T14:00")
-    expect not closed_it(farm.log(farm.al, id, body.replace("2027", "2026")))
+    expect not closed_it(farm.log(farm.al, id, captan("2026-01-07T11:00", "2026-01-07T13:00")))
     expect not closed_it(farm.log(farm.bo, id, body.replace("Captan 80 WDG", "Sulfur 90")))
     expect listed("{farm.field}/sprays").size == 2 and farm.booking(id).status is :open
 
@@ -851,9 +841,6 @@ test "whatever fails, a booking is open again exactly if its spray is voided" {
   })
 }
 
-// Returns a body whose end is in 2028, and whose start is still in 2027.
-fn ending_in_2028(body: Str) -> Text { body.replace(`"ends_at":"2027`, `"ends_at":"2028`) }
-
 fn has_bad_end(reply: scenarios.Reply) -> Bool {
   reply.status() == 400 and reply.text_at("field") == "ends_at"
 }
@@ -862,17 +849,20 @@ test "no plan, booking or move may reach into the next season, though a logged s
   on_january_7(farm => {
     _ = log_captan(farm.field, "01-02T06:00", "01-02T08:00", pounds: "40")
     expect is_refused(farm.plan(captan_on("12-30")), "over_limit")
-    for body in [captan_on("01-10"), captan("12-31T22:00", "01-01T00:00")] {
-      expect has_bad_end(farm.plan(ending_in_2028(body)))
-      expect has_bad_end(farm.book(ending_in_2028(body)))
+    for body in [
+      captan("01-10T06:00", "2028-01-10T08:00"),
+      captan("12-31T22:00", "2028-01-01T00:00"),
+    ] {
+      expect has_bad_end(farm.plan(body))
+      expect has_bad_end(farm.book(body))
     }
 
-    id = farm.book(in_2028(captan("01-01T00:00", "01-01T02:00"))).text_at("booking.id")
-    earlier = ending_in_2028(new_times("12-31T23:00", "01-01T02:00"))
+    id = farm.book(captan("2028-01-01T00:00", "2028-01-01T02:00")).text_at("booking.id")
+    earlier = new_times("12-31T23:00", "2028-01-01T02:00")
     expect has_bad_end(farm.move(farm.al, id, earlier))
     expect listed("{farm.field}/bookings") == [id] and farm.booking(id).moves == []
 
-    overnight = captan("12-31T23:00", "01-01T01:00").replace("2027-12", "2026-12")
+    overnight = captan("2026-12-31T23:00", "01-01T01:00")
     receipt = farm.al.post("{farm.field}/sprays", overnight)
     expect receipt.status() == 201 and receipt.int_at("usage.season") == 2027
   })
@@ -881,7 +871,7 @@ test "no plan, booking or move may reach into the next season, though a logged s
 test "it's the farm's own seasons that a plan may not span, and not the years" {
   on_january_7(farm => {
     restart(7)
-    expect farm.plan(ending_in_2028(captan("12-31T23:00", "01-01T01:00"))).status() == 200
+    expect farm.plan(captan("12-31T23:00", "2028-01-01T01:00")).status() == 200
     expect has_bad_end(farm.plan(captan("06-30T23:00", "07-01T01:00")))
   })
 }

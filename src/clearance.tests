@@ -1,8 +1,8 @@
 import json { Json }
 import server/scenarios { day, wait }
+import ./bodies { at, captan_label, captan_on, portion, spray }
 import ./farm {
-  add_field, add_ingredient, at, captan_label, go_back_to_january_6, owner, portion, set_up_captan,
-  spray, with_server,
+  add_field, add_ingredient, add_label, go_back_to_january_6, owner, set_up_captan, with_server,
 }
 
 with scenarios
@@ -19,7 +19,7 @@ test "a sprayed field is held until its label is entered, and then until its int
     expect unknown.text_at("holds.0.cause") == "label_missing"
 
     add_ingredient("Captan", "32")
-    _ = owner().post("/products", captan_label)
+    add_label(captan_label())
     held = owner().get("{north}/clearance")
     expect held.text_at("earliest_safe_at") == at("03-04T08:00")
     expect held.text_at("holds.0.spray") == id and held.text_at("holds.0.cause") == "reentry"
@@ -43,8 +43,7 @@ fn with_booking(scene: fn(Text)) {
   with_server(() => {
     go_back_to_january_6()
     north = set_up_captan()
-    body = spray("01-10T06:00", "01-10T08:00", [portion("Captan 80 WDG", "5", "lb")])
-    expect owner().post("{north}/bookings", body).status() == 201
+    expect owner().post("{north}/bookings", captan_on("01-10")).status() == 201
     scene("{north}/clearance")
   })
 }

@@ -1,8 +1,8 @@
 import tasks
 import server/scenarios { day, wait }
+import ./bodies { at, captan_label, captan_on, crew, portion, spray }
 import ./farm {
-  add_field, add_ingredient, at, captan_label, crew, log_captan, owner, portion, read_list,
-  set_up_captan, spray, with_server,
+  add_field, add_ingredient, add_label, log_captan, owner, read_list, set_up_captan, with_server,
 }
 
 with scenarios
@@ -50,7 +50,7 @@ test "a refusal gives every cause, of every product of every spray" {
 test "the earliest safe time isn't rounded down to one that would be refused" {
   with_server(() => {
     north = set_up_captan()
-    body = spray("03-01T06:00", "03-01T08:00", [portion("Captan 80 WDG", "1", "lb")])
+    body = captan_on("03-01", "1")
     _ = owner().post("{north}/sprays", body.replace("08:00:00.000Z", "09:00:00.000001+01:00"))
 
     too_soon = crew("03-04T08:00", "03-04T17:00")
@@ -168,7 +168,7 @@ test "a spray with no label flags every later crew, until its label says which w
 
     expect log_captan(north, "03-01T06:00", "03-01T08:00").int_at("unsafe_dispatches.size") == 2
     add_ingredient("Captan", "32")
-    _ = owner().post("/products", captan_label)
+    add_label(captan_label())
     flagged = owner().get("/unsafe-dispatches")
     expect flagged.int_at("items.size") == 1
     expect flagged.text_at("items.0.starts_at") == at("03-02T08:00")

@@ -2,6 +2,7 @@
 // scene starts on 2027-03-01, just after 09:00 UTC.
 import json { Json }
 import server/scenarios { Reply, TestClient, as_user, day, move_clock }
+import ./bodies { captan, captan_label }
 import ./main
 
 const owner_token = "the-owner's-long-token"
@@ -50,44 +51,17 @@ pub fn post_ingredient(name: Str, limit: Str) -> Reply {
 
 pub fn add_ingredient(name: Str, limit: Str) { expect post_ingredient(name, limit).status() == 201 }
 
-pub const captan_label = """
-  \{"name":"Captan 80 WDG","concentration_unit":"percent","reentry_hours":24,"preharvest_days":3,
-  "ingredients":[\{"name":"captan","concentration":80}]}
-  """
-
-// Writes out a time in 2027, such as "03-01T08:00", as the server does.
-pub fn at(time: Str) -> Text { "2027-{time}:00.000Z" }
-
-pub fn portion(name: Str, rate: Str, unit: Str) -> Text {
-  "\{\"name\":\"{name}\",\"rate_per_acre\":{rate},\"unit\":\"{unit}\"}"
-}
-
-pub fn spray(start: Str, end: Str, portions: [Text]) -> Text {
-  "\{\"starts_at\":\"{at(start)}\",\"ends_at\":\"{at(end)}\",\"products\":[{portions.join(",")}]}"
-}
-
-pub fn naming(booking: Str, body: Str) -> Text {
-  "{body.trim_suffix("}")},\"booking\":{json.quote(booking)}}"
-}
-
-pub fn crew(start: Str, end: Str) -> Text {
-  json.object().put("crew", "Blue").put("starts_at", at(start)).put("ends_at", at(end)).finish()
-}
-
-pub fn new_times(start: Str, end: Str) -> Text {
-  json.object().put("starts_at", at(start)).put("ends_at", at(end)).put("reason", "rain").finish()
-}
+pub fn add_label(body: Str) { expect owner().post("/products", body).status() == 201 }
 
 // Enters captan with a limit of 32 lb, its label and a field, and returns the field's path.
 pub fn set_up_captan(field: Str = "North") -> Text {
   add_ingredient("Captan", "32")
-  expect owner().post("/products", captan_label).status() == 201
+  add_label(captan_label())
   add_field(field)
 }
 
 pub fn log_captan(field: Str, start: Str, end: Str, pounds: Str = "5") -> Reply {
-  reply =
-    owner().post("{field}/sprays", spray(start, end, [portion("Captan 80 WDG", pounds, "lb")]))
+  reply = owner().post("{field}/sprays", captan(start, end, pounds))
   expect reply.status() == 201
   reply
 }

@@ -1,7 +1,7 @@
 import server/scenarios
+import ./bodies { at, captan_on, crew }
 import ./farm {
-  add_field, at, crew, go_back_to_january_6, hire, owner, portion, post_field, set_up_captan, spray,
-  with_server,
+  add_field, go_back_to_january_6, hire, owner, post_field, set_up_captan, with_server,
 }
 
 with scenarios
@@ -39,8 +39,7 @@ test "a name that only looks different leads to the real field, whose spray then
 
     expect owner().get("/fields").int_at("items.size") == 1
 
-    body = spray("01-05T06:00", "01-05T08:00", [portion("Captan 80 WDG", "5", "lb")])
-    expect al.post("{north}/sprays", body).status() == 201
+    expect al.post("{north}/sprays", captan_on("01-05")).status() == 201
     held = owner().post("{north}/dispatches", crew("01-07T07:00", "01-07T15:00"))
     expect held.status() == 409 and held.text_at("earliest_safe_at") == at("01-08T08:00")
   })

@@ -3,10 +3,8 @@ import tasks
 import server/access_test { Customer }
 import server/request_search
 import server/scenarios { Reply, anonymous, kill, start }
-import ./farm {
-  add_field, add_ingredient, at, captan_label, crew, hire, new_times, owner, portion, set_up_captan,
-  spray, with_server,
-}
+import ./bodies { at, captan, captan_on, crew, label, new_times, portion, spray }
+import ./farm { add_field, add_ingredient, hire, owner, set_up_captan, with_server }
 
 with scenarios
 
@@ -34,7 +32,7 @@ test "a field survives a crash" {
 }
 
 fn log_spray(field: Str, number: Int) -> Reply {
-  body = spray("03-01T06:00", "03-01T08:00", [portion("Captan 80 WDG", "2", "lb")])
+  body = captan_on("03-01", "2")
   owner().with_header("idempotency-key", "key-{number}").post("{field}/sprays", body)
 }
 
@@ -74,9 +72,9 @@ fn set_up_people(name: Str) -> Customer {
   field = add_field("{name} field")
   add_ingredient(name, "10")
   _ = manager.put("/ingredients/{name}/limit", `{"limit_lb_per_acre":5}`)
-  label = captan_label.replace("captan", name).replace("Captan", name)
-  _ = manager.post("/products", label)
-  _ = manager.post("/label-corrections", "\{\"label\":{label},\"reason\":\"checked\"}")
+  dry = label("{name} 80 WDG", [(name, "80")])
+  _ = manager.post("/products", dry)
+  _ = manager.post("/label-corrections", "\{\"label\":{dry},\"reason\":\"checked\"}")
   mix = [portion("{name} 80 WDG", "2", "lb")]
   _ = applicator.post("{field}/sprays", spray("02-01T06:00", "02-01T08:00", mix))
   _ = manager.post("{field}/dispatches", crew("03-02T08:00", "03-02T17:00"))
@@ -84,8 +82,7 @@ fn set_up_people(name: Str) -> Customer {
   booked = applicator.post("{field}/bookings", spray("04-01T06:00", "04-01T08:00", mix))
   booking = "{field}/bookings/{booked.text_at("booking.id")}"
   _ = applicator.post("{booking}/move", new_times("04-02T06:00", "04-02T08:00"))
-  liquid = label.replace("WDG", "L").replace("percent", "lb_per_gal")
-  _ = manager.post("/products", liquid)
+  _ = manager.post("/products", label("{name} 80 L", [(name, "80")], "lb_per_gal"))
   for unit in ["gal", "qt", "pt", "fl_oz"] {
     liquid_mix = [portion("{name} 80 L", "0.01", unit)]
     for route in ["plan-checks", "bookings"] {
@@ -139,7 +136,7 @@ fn send_time(field: Str, booking: Str, slot: TimeSlot, time: Str) -> Reply {
     "unsafe-dispatches" => return owner().get("/unsafe-dispatches?{query}")
     "move" => ("{field}/bookings/{booking}/move", new_times(start, end))
     "dispatches" => ("{field}/dispatches", crew(start, end))
-    else => ("{field}/{slot.route}", spray(start, end, [portion("Captan 80 WDG", "5", "lb")]))
+    else => ("{field}/{slot.route}", captan(start, end))
   }
 
   owner().post(path, body.replace(at(if slot.key == "starts_at" { start } else { end }), time))
@@ -149,8 +146,7 @@ fn send_time(field: Str, booking: Str, slot: TimeSlot, time: Str) -> Reply {
 fn with_booking(scene: fn(Text, Text)) {
   with_server(() => {
     north = set_up_captan()
-    body = spray("05-01T06:00", "05-01T08:00", [portion("Captan 80 WDG", "5", "lb")])
-    scene(north, owner().post("{north}/bookings", body).text_at("booking.id"))
+    scene(north, owner().post("{north}/bookings", captan_on("05-01")).text_at("booking.id"))
   })
 }
 
@@ -175,8 +171,7 @@ test "a time whose year isn't four plain digits is refused wherever it's sent" {
 
     expect saved_on(north) == before
 
-    last = spray("12-30T06:00", "12-30T08:00", [portion("Captan 80 WDG", "5", "lb")])
-    expect owner().post("{north}/plan-checks", last.replace("2027", "9999")).status() == 200
+    expect owner().post("{north}/plan-checks", captan_on("9999-12-30")).status() == 200
   })
 }
 

@@ -5,7 +5,8 @@ import json { Json }
 import random
 import time
 import server/scenarios { Reply, power_loss, start, wait }
-import ./farm { add_field, add_ingredient, owner, portion, read_list, restart, with_settings }
+import ./bodies { portion }
+import ./farm { add_field, add_ingredient, owner, read_list, restart, with_settings }
 
 type Chemical = captan | sulfur
 

@@ -4,9 +4,10 @@
 // write the files again.
 import json { Json }
 import server/scenarios
+import ./bodies { at, captan, captan_on, label, naming, new_times }
 import ./farm {
-  at, captan_label, go_back_to_january_6, log_captan, naming, new_times, owner, portion, post_field,
-  post_ingredient, read_list, restart, spray, with_files,
+  go_back_to_january_6, log_captan, owner, post_field, post_ingredient, read_list, restart,
+  with_files,
 }
 
 with scenarios
@@ -62,8 +63,8 @@ test "ingredients that were stored as twins stay apart, with their limits" {
     expect limits()
       == [("Captan", 32), ("Copper  hydroxide", 7), ("Copper hydroxide", 6), ("\u{200b}", 7)]
 
-    label = captan_label.replace("Captan", "Copper").replace("captan", "COPPER  HYDROXIDE")
-    expect owner().post("/products", label).text_at("ingredients.0.name") == "Copper  hydroxide"
+    copper = label("Copper 80 WDG", [("COPPER  HYDROXIDE", "80")])
+    expect owner().post("/products", copper).text_at("ingredients.0.name") == "Copper  hydroxide"
   })
 }
 
@@ -113,8 +114,7 @@ test "a store from before bookings opens with none, and can take one" {
     expect used.json_at("ingredients.0.used_lb_per_acre") == "4.000000"
     expect used.json_at("ingredients.0.booked_lb_per_acre") == "0.000000"
 
-    body = spray("01-10T06:00", "01-10T08:00", [portion("Captan 80 WDG", "5", "lb")])
-    expect owner().post("{north}/bookings", body).status() == 201
+    expect owner().post("{north}/bookings", captan_on("01-10")).status() == 201
     restart(none)
     expect owner().get("{north}/usage").json_at("ingredients.0.left_lb_per_acre") == "24.000000"
   })
@@ -185,8 +185,7 @@ test "repeating an older spray and its void neither closes nor reopens its booki
     expect owner().with_header("idempotency-key", "void").post(void, `{"reason":"a slip"}`).status()
       == 200
 
-    body = spray("01-07T06:00", "01-07T08:00", [portion("Captan 80 WDG", "5", "lb")])
-    named = naming(done.text_at("items.0.id"), body)
+    named = naming(done.text_at("items.0.id"), captan_on("01-07"))
     again = owner().with_header("idempotency-key", "spray").post("{hill}/sprays", named)
     expect again.contains("x-already-done") and again.json_at("booking_closed") == "false"
     expect owner().get("{hill}/bookings").body == done.body
@@ -201,13 +200,12 @@ test "an older booking that spans two seasons counts where it ends, and its requ
     expect owner().get("{ridge}/usage?season=2028").json_at("ingredients.0.booked_lb_per_acre")
       == "4.000000"
 
-    body = spray("12-30T06:00", "01-02T08:00", [portion("Captan 80 WDG", "5", "lb")])
-      .replace("2027-01", "2028-01")
+    body = captan("12-30T06:00", "2028-01-02T08:00")
     again = owner().with_header("idempotency-key", "book").post("{ridge}/bookings", body)
     expect again.status() == 201 and again.json_at("booking") == booking.json_at("items.0")
 
     path = "{ridge}/bookings/{booking.text_at("items.0.id")}/move"
-    same_times = new_times("12-31T06:00", "01-02T08:00").replace("2027-01", "2028-01")
+    same_times = new_times("12-31T06:00", "2028-01-02T08:00")
     expect owner().with_header("idempotency-key", "move").post(path, same_times).status() == 200
     expect owner().post(path, same_times).status() == 400
     expect owner().post(path, new_times("12-31T06:00", "12-31T08:00")).status() == 200

@@ -1,19 +1,16 @@
 import server/scenarios { Reply }
+import ./bodies { crew, label, portion, spray }
 import ./farm {
-  add_field, add_ingredient, crew, log_captan, owner, portion, set_up_captan, spray, with_server,
+  add_field, add_ingredient, add_label, log_captan, owner, set_up_captan, with_server,
 }
 
 with scenarios
 
-const premix_label = """
-  \{"name":"Orchard Duo","concentration_unit":"lb_per_gal","reentry_hours":12,"preharvest_days":7,
-  "ingredients":[\{"name":"CAPTAN","concentration":4},\{"name":"Sulfur","concentration":1}]}
-  """
-
 fn set_up_premix() -> Text {
   north = set_up_captan()
   add_ingredient("Sulfur", "100")
-  expect owner().post("/products", premix_label).status() == 201
+  actives = [("CAPTAN", "4"), ("Sulfur", "1")]
+  add_label(label("Orchard Duo", actives, "lb_per_gal", reentry_hours: 12, preharvest_days: 7))
   north
 }
 
@@ -58,9 +55,10 @@ test "a used-up limit doesn't touch other fields, seasons or ingredients" {
     expect plan(add_field("Hill"), mix).status() == 200
     expect plan(north, [portion("Captan 80 WDG", "5", "lb")]).status() == 200
 
-    body = spray("03-02T06:00", "03-02T08:00", mix)
-    expect owner().post("{north}/plan-checks", body.replace("2027", "2028")).status() == 200
-    expect owner().post("{north}/plan-checks", body.replace("2027", "2026")).status() == 400
+    for (year, status) in [(2028, 200), (2026, 400)] {
+      body = spray("{year}-03-02T06:00", "{year}-03-02T08:00", mix)
+      expect owner().post("{north}/plan-checks", body).status() == status
+    }
   })
 }
 

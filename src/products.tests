@@ -1,15 +1,14 @@
 import server/scenarios
-import ./farm {
-  add_ingredient, at, captan_label, crew, log_captan, owner, set_up_captan, with_server,
-}
+import ./bodies { at, captan_label, crew, label }
+import ./farm { add_ingredient, log_captan, owner, set_up_captan, with_server }
 
 with scenarios
 
 test "a label is listed as it was entered, and its name can't be used again" {
   with_server(() => {
     add_ingredient("Captan", "32")
-    expect owner().post("/products", captan_label).status() == 201
-    expect owner().post("/products", captan_label.replace("WDG", "wdg")).status() == 409
+    expect owner().post("/products", captan_label()).status() == 201
+    expect owner().post("/products", captan_label("Captan 80 wdg")).status() == 409
 
     listed = owner().get("/products")
     expect listed.int_at("items.size") == 1
@@ -21,7 +20,7 @@ test "a label is listed as it was entered, and its name can't be used again" {
 
 test "a label can't name an ingredient that has no limit" {
   with_server(() => {
-    refused = owner().post("/products", captan_label)
+    refused = owner().post("/products", captan_label())
     expect refused.text_at("error") == "unknown_ingredient"
     expect refused.text_at("field") == "ingredients[0].name"
   })
@@ -39,12 +38,12 @@ test "a label with a missing or impossible figure is refused" {
       (active, ""),
       (active, `{"name":"captan","concentration":40},{"name":"Captan","concentration":40}`),
     ] {
-      expect owner().post("/products", captan_label.replace(good, bad)).status() == 400
+      expect owner().post("/products", captan_label().replace(good, bad)).status() == 400
     }
   })
 }
 
-fn correction(label: Str) -> Text { "\{\"label\":{label},\"reason\":\"misread\"}" }
+fn correction(body: Str) -> Text { "\{\"label\":{body},\"reason\":\"misread\"}" }
 
 test "a correction applies to sprays already logged, and flags crews that it makes unsafe" {
   with_server(() => {
@@ -52,7 +51,7 @@ test "a correction applies to sprays already logged, and flags crews that it mak
     _ = log_captan(north, "03-01T06:00", "03-01T08:00")
     expect owner().post("{north}/dispatches", crew("03-05T08:00", "03-05T17:00")).status() == 201
 
-    corrected = captan_label.replace(`days":3`, `days":30`).replace(":80", ":50")
+    corrected = captan_label(concentration: "50", preharvest_days: 30)
     expect owner().post("/label-corrections", correction(corrected)).status() == 200
     expect owner().get("/unsafe-dispatches").text_at("items.0.flags.0.until") == at("03-31T08:00")
     expect owner().get("{north}/usage").json_at("ingredients.0.used_lb_per_acre") == "2.500000"
@@ -66,12 +65,10 @@ test "a correction applies to sprays already logged, and flags crews that it mak
 test "a correction needs a known product, and known ingredients" {
   with_server(() => {
     _ = set_up_captan()
-    expect owner()
-        .post("/label-corrections", correction(captan_label.replace("WDG", "WP")))
-        .status()
+    expect owner().post("/label-corrections", correction(captan_label("Captan 80 WP"))).status()
       == 404
     refused =
-      owner().post("/label-corrections", correction(captan_label.replace("captan", "captn")))
+      owner().post("/label-corrections", correction(label("Captan 80 WDG", [("captn", "80")])))
     expect refused.text_at("field") == "label.ingredients[0].name"
   })
 }

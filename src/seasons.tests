@@ -1,15 +1,11 @@
 // Scenes about keeping the season's first month from one start to the next.
 import server/scenarios { Reply, anonymous, kill, power_loss, run_command, set_disk_fault }
+import ./bodies { captan_on }
 import ./farm {
-  add_field, go_back_to_january_6, owner, portion, restart, set_up_captan, spray, with_server,
-  with_settings,
+  add_field, go_back_to_january_6, owner, restart, set_up_captan, with_server, with_settings,
 }
 
 with scenarios
-
-fn captan_on(day: Str, pounds: Str) -> Text {
-  spray("{day}T06:00", "{day}T08:00", [portion("Captan 80 WDG", pounds, "lb")])
-}
 
 fn plan(field: Str, day: Str, pounds: Str) -> Reply {
   owner().post("{field}/plan-checks", captan_on(day, pounds))
@@ -22,8 +18,7 @@ fn with_december_spray(scene: fn(Text)) {
   with_settings(["SEASON_START_MONTH=7"], () => {
     go_back_to_january_6()
     north = set_up_captan("North Block")
-    body = captan_on("12-01", "37.5").replace("2027", "2026")
-    expect owner().post("{north}/sprays", body).status() == 201
+    expect owner().post("{north}/sprays", captan_on("2026-12-01", "37.5")).status() == 201
     scene(north)
   })
 }

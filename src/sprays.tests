@@ -1,7 +1,6 @@
 import server/scenarios
-import ./farm {
-  add_field, crew, hire, log_captan, owner, portion, set_up_captan, spray, with_server,
-}
+import ./bodies { captan_on, crew, portion, spray }
+import ./farm { add_field, hire, log_captan, owner, set_up_captan, with_server }
 
 with scenarios
 
@@ -25,7 +24,7 @@ test "a spray is logged however late, or from a clock that's a little fast" {
   with_server(() => {
     north = add_field("North")
     mix = [portion("Captan 80 WDG", "2.5", "lb")]
-    long_ago = spray("01-05T06:00", "01-05T08:00", mix).replace("2027", "1999")
+    long_ago = spray("1999-01-05T06:00", "1999-01-05T08:00", mix)
     expect owner().post("{north}/sprays", long_ago).status() == 201
     expect owner().post("{north}/sprays", spray("03-01T08:00", "03-01T10:00", mix)).status() == 201
   })
@@ -35,7 +34,7 @@ test "a repeated request gets the same spray, with its receipt as things now sta
   with_server(() => {
     north = set_up_captan()
     _ = owner().post("{north}/dispatches", crew("03-02T08:00", "03-02T17:00"))
-    body = spray("03-01T06:00", "03-01T08:00", [portion("Captan 80 WDG", "5", "lb")])
+    body = captan_on("03-01")
     phone = owner().with_header("idempotency-key", "first")
     first = phone.post("{north}/sprays", body)
     again = phone.post("{north}/sprays", body)

@@ -1,7 +1,6 @@
 import server/scenarios
-import ./farm {
-  add_field, log_captan, owner, portion, set_up_captan, spray, with_server, with_settings,
-}
+import ./bodies { portion, spray }
+import ./farm { add_field, log_captan, owner, set_up_captan, with_server, with_settings }
 
 with scenarios
 
