@@ -1,23 +1,18 @@
 import sim
 import tasks
-import time
 import server/scenarios { TestClient, move_clock, wait }
 import ./bodies {
   at, captan, captan_label, captan_on, crew, label, naming, new_times, portion, spray, spray_on,
 }
 import ./farm {
-  add_field, add_ingredient, add_label, hire, log_captan, owner, read_list, restart, set_up_captan,
-  with_server,
+  add_field, add_ingredient, add_label, post_plan, correct_label, hire, log_captan, owner,
+  read_list, restart, set_clock, set_up_captan, void_spray, with_server,
 }
 
 with scenarios
 
 // `field` is the path of North, and Al and Bo are applicators.
 data Farm { field: Text, al: TestClient, al_id: Text, bo: TestClient }
-
-fn set_clock(to: Str) {
-  move_clock((time.parse(at(to)) else panic("that's a time")) - Clock.now())
-}
 
 fn with_farm(scene: fn(Farm)) {
   with_server(() => {
@@ -28,7 +23,7 @@ fn with_farm(scene: fn(Farm)) {
 }
 
 fn Farm.book(self, body: Str) -> scenarios.Reply { @al.post("{@field}/bookings", body) }
-fn Farm.plan(self, body: Str) -> scenarios.Reply { @al.post("{@field}/plan-checks", body) }
+fn Farm.plan(self, body: Str) -> scenarios.Reply { post_plan(@field, body, @al) }
 
 fn Farm.send(self, start: Str, end: Str) -> scenarios.Reply {
   owner().post("{@field}/dispatches", crew(start, end))
@@ -115,11 +110,6 @@ fn pounds_at(reply: scenarios.Reply, path: Str) -> (F64, F64, F64) {
 
 fn Farm.usage(self) -> scenarios.Reply { @al.get("{@field}/usage") }
 fn Farm.pounds(self) -> (F64, F64, F64) { pounds_at(@usage(), "ingredients.0") }
-
-fn correct_label(body: Str) {
-  correction = "\{\"label\":{body},\"reason\":\"misread\"}"
-  expect owner().post("/label-corrections", correction).status() == 200
-}
 
 test "a booking reserves its share of its season's limit, and outlasts a lower limit" {
   with_farm(farm => {
@@ -750,7 +740,7 @@ test "a booking that's named by a spray days too soon keeps its share, and holds
 }
 
 fn Farm.void(self, receipt: scenarios.Reply) -> scenarios.Reply {
-  owner().post("{@field}/sprays/{receipt.text_at("spray.id")}/void", `{"reason":"a slip"}`)
+  void_spray(@field, receipt.text_at("spray.id"))
 }
 
 test "voiding the spray that closed a booking reopens it, until the spray is entered again" {

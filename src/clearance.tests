@@ -1,9 +1,7 @@
 import json { Json }
 import server/scenarios { day, wait }
-import ./bodies { at, captan_label, captan_on, portion, spray }
-import ./farm {
-  add_field, add_ingredient, add_label, go_back_to_january_6, owner, set_up_captan, with_server,
-}
+import ./bodies { at, captan_label, portion, spray }
+import ./farm { add_field, add_ingredient, add_label, owner, with_booking, with_server }
 
 with scenarios
 
@@ -38,19 +36,10 @@ test "a field that doesn't exist isn't called safe" {
   })
 }
 
-// Books January 10 from 06:00 to 08:00, and passes on the field's clearance route.
-fn with_booking(scene: fn(Text)) {
-  with_server(() => {
-    go_back_to_january_6()
-    north = set_up_captan()
-    expect owner().post("{north}/bookings", captan_on("01-10")).status() == 201
-    scene("{north}/clearance")
-  })
-}
-
 test "a query with another name or an empty time is refused, and not answered for another visit" {
-  with_booking(path => {
-    (five, seven, three) = (at("01-10T05:00"), at("01-10T07:00"), at("01-10T15:00"))
+  with_booking((north, _) => {
+    path = "{north}/clearance"
+    (five, seven, three) = (at("05-01T05:00"), at("05-01T07:00"), at("05-01T15:00"))
     mistakes: List<(Text, Text)> = [
       ("starts_at={seven}", "starts_at"),
       ("at={five}&ends_at={three}", "ends_at"),
@@ -69,7 +58,7 @@ test "a query with another name or an empty time is refused, and not answered fo
     expect owner().get("{path}?at={five}").json_at("cleared") == "true"
     held = owner().get("{path}?at={five}&until={three}")
     expect held.json_at("cleared") == "false"
-    expect held.text_at("earliest_safe_at") == at("01-13T08:00")
+    expect held.text_at("earliest_safe_at") == at("05-04T08:00")
   })
 }
 
@@ -96,9 +85,9 @@ table QueryName | sent: Str | meant: Str {
 
 // 05:00 is before the booking, 07:00 is during it, and 15:00 is after it.
 table QueryValue | sent: Str               | hour: Int? {
-  five           | "=2027-01-10T05:00:00Z" | 5
-  seven          | "=2027-01-10T07:00:00Z" | 7
-  three          | "=2027-01-10T15:00:00Z" | 15
+  five           | "=2027-05-01T05:00:00Z" | 5
+  seven          | "=2027-05-01T07:00:00Z" | 7
+  three          | "=2027-05-01T15:00:00Z" | 15
   empty          | "="                     | none
   blank          | "=+"                    | none
   junk           | "=tomorrow"             | none
@@ -112,9 +101,9 @@ data Refusal is Json { field: Text = "" }
 test "clearance answers for the visit that was asked about, or says what it couldn't read" (
   query: Query,
 ) {
-  with_booking(path => {
-    reply =
-      owner().get("{path}?{query.map(((name, value)) => "{name.sent}{value.sent}").join("&")}")
+  with_booking((north, _) => {
+    sent = query.map(((name, value)) => "{name.sent}{value.sent}").join("&")
+    reply = owner().get("{north}/clearance?{sent}")
 
     var hours = Map<Text, Int>(), unread = List<Text>()
     for (name, value) in query {

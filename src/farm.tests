@@ -1,8 +1,9 @@
 // Helpers for the scenes, which run the real server on a simulated network, disk and clock. Each
 // scene starts on 2027-03-01, just after 09:00 UTC.
 import json { Json }
-import server/scenarios { Reply, TestClient, as_user, day, move_clock }
-import ./bodies { captan, captan_label }
+import time
+import server/scenarios { Reply, TestClient, as_user, move_clock }
+import ./bodies { at, captan, captan_label, captan_on }
 import ./main
 
 const owner_token = "the-owner's-long-token"
@@ -23,7 +24,9 @@ pub fn restart(first_month: Int?) {
   scenarios.start(["SEASON_START_MONTH={first_month.map(month => "{month}") else ""}"])
 }
 
-pub fn go_back_to_january_6() { move_clock(-54 * day) }
+pub fn set_clock(to: Str) {
+  move_clock((time.parse(at(to)) else panic("that's a time")) - Clock.now())
+}
 
 pub fn owner() -> TestClient {
   as_user("owner").with_header("authorization", "Bearer {owner_token}")
@@ -53,6 +56,12 @@ pub fn add_ingredient(name: Str, limit: Str) { expect post_ingredient(name, limi
 
 pub fn add_label(body: Str) { expect owner().post("/products", body).status() == 201 }
 
+pub fn post_correction(body: Str, by: TestClient = owner()) -> Reply {
+  by.post("/label-corrections", "\{\"label\":{body},\"reason\":\"misread\"}")
+}
+
+pub fn correct_label(body: Str) { expect post_correction(body).status() == 200 }
+
 // Enters captan with a limit of 32 lb, its label and a field, and returns the field's path.
 pub fn set_up_captan(field: Str = "North") -> Text {
   add_ingredient("Captan", "32")
@@ -64,6 +73,24 @@ pub fn log_captan(field: Str, start: Str, end: Str, pounds: Str = "5") -> Reply 
   reply = owner().post("{field}/sprays", captan(start, end, pounds))
   expect reply.status() == 201
   reply
+}
+
+pub fn void_spray(field: Str, id: Str, by: TestClient = owner()) -> Reply {
+  by.post("{field}/sprays/{id}/void", `{"reason":"a slip"}`)
+}
+
+pub fn post_plan(field: Str, body: Str, by: TestClient = owner()) -> Reply {
+  by.post("{field}/plan-checks", body)
+}
+
+// Books captan for May 1 from 06:00 to 08:00, and passes on the field's path and the booking's id.
+pub fn with_booking(scene: fn(Text, Text)) {
+  with_server(() => {
+    north = set_up_captan()
+    booked = owner().post("{north}/bookings", captan_on("05-01"))
+    expect booked.status() == 201
+    scene(north, booked.text_at("booking.id"))
+  })
 }
 
 // Returns the items of all of a list's pages.

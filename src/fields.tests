@@ -1,8 +1,6 @@
 import server/scenarios
 import ./bodies { at, captan_on, crew }
-import ./farm {
-  add_field, go_back_to_january_6, hire, owner, post_field, set_up_captan, with_server,
-}
+import ./farm { add_field, hire, owner, post_field, set_clock, set_up_captan, with_server }
 
 with scenarios
 
@@ -27,7 +25,7 @@ test "two fields can't share a name, however it's typed" {
 
 test "a name that only looks different leads to the real field, whose spray then holds its crew" {
   with_server(() => {
-    go_back_to_january_6()
+    set_clock("01-06T09:00")
     north = set_up_captan("North Block")
     (al, _) = hire("Al", "applicator")
     for name in ["North  Block", "northblock", "North\u{a0}Block", "North\u{200b} Block"] {

@@ -4,7 +4,9 @@ import server/access_test { Customer }
 import server/request_search
 import server/scenarios { Reply, anonymous, kill, start }
 import ./bodies { at, captan, captan_on, crew, label, new_times, portion, spray }
-import ./farm { add_field, add_ingredient, hire, owner, set_up_captan, with_server }
+import ./farm {
+  add_field, add_ingredient, post_plan, hire, owner, post_correction, with_booking, with_server,
+}
 
 with scenarios
 
@@ -74,11 +76,11 @@ fn set_up_people(name: Str) -> Customer {
   _ = manager.put("/ingredients/{name}/limit", `{"limit_lb_per_acre":5}`)
   dry = label("{name} 80 WDG", [(name, "80")])
   _ = manager.post("/products", dry)
-  _ = manager.post("/label-corrections", "\{\"label\":{dry},\"reason\":\"checked\"}")
+  _ = post_correction(dry, manager)
   mix = [portion("{name} 80 WDG", "2", "lb")]
   _ = applicator.post("{field}/sprays", spray("02-01T06:00", "02-01T08:00", mix))
   _ = manager.post("{field}/dispatches", crew("03-02T08:00", "03-02T17:00"))
-  _ = applicator.post("{field}/plan-checks", spray("04-01T06:00", "04-01T08:00", mix))
+  _ = post_plan(field, spray("04-01T06:00", "04-01T08:00", mix), applicator)
   booked = applicator.post("{field}/bookings", spray("04-01T06:00", "04-01T08:00", mix))
   booking = "{field}/bookings/{booked.text_at("booking.id")}"
   _ = applicator.post("{booking}/move", new_times("04-02T06:00", "04-02T08:00"))
@@ -142,14 +144,6 @@ fn send_time(field: Str, booking: Str, slot: TimeSlot, time: Str) -> Reply {
   owner().post(path, body.replace(at(if slot.key == "starts_at" { start } else { end }), time))
 }
 
-// Passes on the path of a field, and the id of its booking for May.
-fn with_booking(scene: fn(Text, Text)) {
-  with_server(() => {
-    north = set_up_captan()
-    scene(north, owner().post("{north}/bookings", captan_on("05-01")).text_at("booking.id"))
-  })
-}
-
 fn saved_on(field: Str) -> List<Text> {
   ["sprays", "bookings", "dispatches"].map(list => owner().get("{field}/{list}").json_at("items"))
 }
@@ -171,7 +165,7 @@ test "a time whose year isn't four plain digits is refused wherever it's sent" {
 
     expect saved_on(north) == before
 
-    expect owner().post("{north}/plan-checks", captan_on("9999-12-30")).status() == 200
+    expect post_plan(north, captan_on("9999-12-30")).status() == 200
   })
 }
 

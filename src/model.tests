@@ -6,7 +6,10 @@ import random
 import time
 import server/scenarios { Reply, power_loss, start, wait }
 import ./bodies { portion }
-import ./farm { add_field, add_ingredient, owner, read_list, restart, with_settings }
+import ./farm {
+  add_field, add_ingredient, add_label, post_plan, correct_label, owner, read_list, restart,
+  void_spray, with_settings,
+}
 
 type Chemical = captan | sulfur
 
@@ -370,7 +373,7 @@ fn Model.refuses_times(self, reply: Reply, from: Int, to: Int) -> Bool {
 }
 
 fn Model.plan(self, planned: Sprayed) {
-  reply = owner().post("{@paths[planned.plot]}/plan-checks", planned.body())
+  reply = post_plan(@paths[planned.plot], planned.body())
   if @refuses_times(reply, planned.start, planned.end) { return }
 
   verdict = @verdict(planned)
@@ -452,8 +455,8 @@ fn Model.send(edit self, plot: Plot, from: Int, to: Int) {
 fn Model.void(edit self, back: Int) {
   if @sprays.is_empty() { return }
   edit one = @sprays[(-back).floor_mod(@sprays.size)]
-  path = "{@paths[one.plot]}/sprays/{one.id else panic("it was logged")}/void"
-  expect owner().post(path, `{"reason":"a slip"}`).status() == if one.is_void { 409 } else { 200 }
+  reply = void_spray(@paths[one.plot], one.id else panic("it was logged"))
+  expect reply.status() == if one.is_void { 409 } else { 200 }
   one.is_void = true
   for edit booked in @bookings {
     if booked.seen.spray == one.id {
@@ -528,13 +531,7 @@ fn Model.enter(edit self, label: Label) {
     "reentry_hours":{label.reentry},"preharvest_days":{label.days},
     "ingredients":[{actives.join(",")}]}
     """
-  if @label(label.product) is none {
-    expect owner().post("/products", body).status() == 201
-  } else {
-    correction = "\{\"label\":{body},\"reason\":\"misread\"}"
-    expect owner().post("/label-corrections", correction).status() == 200
-  }
-
+  if @label(label.product) is none { add_label(body) } else { correct_label(body) }
   @labels.push(label)
 }
 

@@ -6,7 +6,7 @@ import json { Json }
 import server/scenarios
 import ./bodies { at, captan, captan_on, label, naming, new_times }
 import ./farm {
-  go_back_to_january_6, log_captan, owner, post_field, post_ingredient, read_list, restart,
+  log_captan, owner, post_field, post_ingredient, read_list, restart, set_clock, void_spray,
   with_files,
 }
 
@@ -22,7 +22,7 @@ fn with_old_data(scene: fn()) { with_store(store_files, scene) }
 fn with_store(files: [(Str, [u8])], scene: fn()) {
   named = files.map(((name, bytes)) => ("data/{name}", bytes))
   with_files([], named.map(((path, bytes)) => (path[..], bytes)), () => {
-    go_back_to_january_6()
+    set_clock("01-06T09:00")
     scene()
   })
 }
@@ -168,7 +168,7 @@ test "a void reopens an older booking, but one whose spray was voided already st
 
     voids = [north, hill].map(field => {
       id = owner().get("{field}/bookings").text_at("items.0.spray")
-      owner().post("{field}/sprays/{id}/void", `{"reason":"a slip"}`).status()
+      void_spray(field, id).status()
     })
 
     expect voids == [200, 409]
@@ -181,9 +181,8 @@ test "repeating an older spray and its void neither closes nor reopens its booki
   with_store(files_before_reopening, () => {
     hill = field_named("Hill")
     done = owner().get("{hill}/bookings")
-    void = "{hill}/sprays/{done.text_at("items.0.spray")}/void"
-    expect owner().with_header("idempotency-key", "void").post(void, `{"reason":"a slip"}`).status()
-      == 200
+    phone = owner().with_header("idempotency-key", "void")
+    expect void_spray(hill, done.text_at("items.0.spray"), phone).status() == 200
 
     named = naming(done.text_at("items.0.id"), captan_on("01-07"))
     again = owner().with_header("idempotency-key", "spray").post("{hill}/sprays", named)

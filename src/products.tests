@@ -1,6 +1,8 @@
 import server/scenarios
 import ./bodies { at, captan_label, crew, label }
-import ./farm { add_ingredient, log_captan, owner, set_up_captan, with_server }
+import ./farm {
+  add_ingredient, correct_label, log_captan, owner, post_correction, set_up_captan, with_server,
+}
 
 with scenarios
 
@@ -43,16 +45,13 @@ test "a label with a missing or impossible figure is refused" {
   })
 }
 
-fn correction(body: Str) -> Text { "\{\"label\":{body},\"reason\":\"misread\"}" }
-
 test "a correction applies to sprays already logged, and flags crews that it makes unsafe" {
   with_server(() => {
     north = set_up_captan()
     _ = log_captan(north, "03-01T06:00", "03-01T08:00")
     expect owner().post("{north}/dispatches", crew("03-05T08:00", "03-05T17:00")).status() == 201
 
-    corrected = captan_label(concentration: "50", preharvest_days: 30)
-    expect owner().post("/label-corrections", correction(corrected)).status() == 200
+    correct_label(captan_label(concentration: "50", preharvest_days: 30))
     expect owner().get("/unsafe-dispatches").text_at("items.0.flags.0.until") == at("03-31T08:00")
     expect owner().get("{north}/usage").json_at("ingredients.0.used_lb_per_acre") == "2.500000"
 
@@ -65,10 +64,8 @@ test "a correction applies to sprays already logged, and flags crews that it mak
 test "a correction needs a known product, and known ingredients" {
   with_server(() => {
     _ = set_up_captan()
-    expect owner().post("/label-corrections", correction(captan_label("Captan 80 WP"))).status()
-      == 404
-    refused =
-      owner().post("/label-corrections", correction(label("Captan 80 WDG", [("captn", "80")])))
+    expect post_correction(captan_label("Captan 80 WP")).status() == 404
+    refused = post_correction(label("Captan 80 WDG", [("captn", "80")]))
     expect refused.text_at("field") == "label.ingredients[0].name"
   })
 }

@@ -2,21 +2,17 @@
 import server/scenarios { Reply, anonymous, kill, power_loss, run_command, set_disk_fault }
 import ./bodies { captan_on }
 import ./farm {
-  add_field, go_back_to_january_6, owner, restart, set_up_captan, with_server, with_settings,
+  add_field, post_plan, owner, restart, set_clock, set_up_captan, with_server, with_settings,
 }
 
 with scenarios
-
-fn plan(field: Str, day: Str, pounds: Str) -> Reply {
-  owner().post("{field}/plan-checks", captan_on(day, pounds))
-}
 
 fn season_in(reply: Reply) -> (Int, Int) { (reply.int_at("season"), reply.int_at("first_month")) }
 
 // The season starts in July, and the field had 30 of its 32 lb in December.
 fn with_december_spray(scene: fn(Text)) {
   with_settings(["SEASON_START_MONTH=7"], () => {
-    go_back_to_january_6()
+    set_clock("01-06T09:00")
     north = set_up_captan("North Block")
     expect owner().post("{north}/sprays", captan_on("2026-12-01", "37.5")).status() == 201
     scene(north)
@@ -26,19 +22,19 @@ fn with_december_spray(scene: fn(Text)) {
 test "a restart without the setting still refuses a plan that's over the season's limit" {
   with_december_spray(north => {
     restart(none)
-    refused = plan(north, "03-01", "5")
+    refused = post_plan(north, captan_on("03-01"))
     expect refused.status() == 409 and refused.text_at("error") == "over_limit"
     expect season_in(refused) == (2026, 7)
     expect refused.json_at("ingredients.0.so_far.used_lb_per_acre") == "30.000000"
-    expect plan(north, "03-01", "2.5").status() == 200
-    expect plan(north, "07-01", "5").status() == 200
+    expect post_plan(north, captan_on("03-01", "2.5")).status() == 200
+    expect post_plan(north, captan_on("07-01")).status() == 200
   })
 }
 
 test "a start's month is kept before any call is answered, and a bad one changes nothing" {
   with_december_spray(north => {
     restart(1)
-    approved = plan(north, "03-01", "5")
+    approved = post_plan(north, captan_on("03-01"))
     expect approved.status() == 200 and season_in(approved) == (2027, 1)
 
     restart(7)
@@ -49,7 +45,7 @@ test "a start's month is kept before any call is answered, and a bad one changes
     expect ended.exit_code == 2 and ended.stderr.contains("SEASON_START_MONTH")
 
     restart(none)
-    refused = plan(north, "03-01", "5")
+    refused = post_plan(north, captan_on("03-01"))
     expect refused.status() == 409 and season_in(refused) == (2026, 7)
   })
 }
@@ -62,7 +58,7 @@ test "a new farm's season starts in January until a start is given a month" {
     restart(7)
     restart(none)
     expect season_in(owner().get("{north}/usage")) == (2026, 7)
-    expect owner().post("{north}/sprays", captan_on("03-01", "5")).int_at("usage.first_month") == 7
+    expect owner().post("{north}/sprays", captan_on("03-01")).int_at("usage.first_month") == 7
   })
 }
 
@@ -72,7 +68,7 @@ test "whatever fails during a start, a server that answers has kept its month" {
   with_december_spray(north => {
     before = simulate(() => {
       restart(given)
-      plan(north, "03-01", "5")
+      post_plan(north, captan_on("03-01"))
     })
 
     status = if given == 1 { 200 } else { 409 }
@@ -80,7 +76,7 @@ test "whatever fails during a start, a server that answers has kept its month" {
 
     power_loss()
     restart(none)
-    expect plan(north, "03-01", "5").status() == status
+    expect post_plan(north, captan_on("03-01")).status() == status
   })
 }
 
@@ -88,7 +84,7 @@ test "a full disk doesn't stop a start that's given the month that is kept" {
   with_december_spray(north => {
     set_disk_fault(:full, optional: true)
     restart(7)
-    expect season_in(plan(north, "03-01", "5")) == (2026, 7)
+    expect season_in(post_plan(north, captan_on("03-01"))) == (2026, 7)
   })
 }
 
@@ -100,6 +96,6 @@ test "a start with no room to save a new month fails, and changes nothing" {
 
     set_disk_fault(:ok)
     restart(none)
-    expect season_in(plan(north, "03-01", "5")) == (2026, 7)
+    expect season_in(post_plan(north, captan_on("03-01"))) == (2026, 7)
   })
 }

@@ -1,6 +1,6 @@
 import server/scenarios
 import ./bodies { captan_on, crew, portion, spray }
-import ./farm { add_field, hire, log_captan, owner, set_up_captan, with_server }
+import ./farm { add_field, hire, log_captan, owner, set_up_captan, void_spray, with_server }
 
 with scenarios
 
@@ -43,7 +43,7 @@ test "a repeated request gets the same spray, with its receipt as things now sta
     expect again.int_at("unsafe_dispatches.size") == 1
     expect phone.post("{north}/sprays", body.replace(":5,", ":6,")).status() == 409
 
-    _ = owner().post("{north}/sprays/{first.text_at("spray.id")}/void", `{"reason":"a slip"}`)
+    _ = void_spray(north, first.text_at("spray.id"))
     voided = phone.post("{north}/sprays", body)
     expect voided.text_at("spray.voided.reason") == "a slip"
     expect voided.int_at("unsafe_dispatches.size") == 0
@@ -78,13 +78,12 @@ test "a manager can void a mistaken spray, which stays in the log and counts for
     _ = log_captan(north, "02-01T06:00", "02-01T08:00")
     id = log_captan(north, "03-01T06:00", "03-01T08:00", pounds: "50").text_at("spray.id")
 
-    (path, why) = ("{north}/sprays/{id}/void", `{"reason":"That was on Hill."}`)
-    expect al.post(path, why).status() == 403
-    expect owner().post(path, `{"reason":" "}`).status() == 400
+    expect void_spray(north, id, al).status() == 403
+    expect owner().post("{north}/sprays/{id}/void", `{"reason":" "}`).status() == 400
     expect owner().get("/unsafe-dispatches").int_at("items.size") == 1
-    expect owner().post(path, why).status() == 200 and owner().post(path, why).status() == 409
+    expect void_spray(north, id).status() == 200 and void_spray(north, id).status() == 409
 
-    expect al.get("{north}/sprays").text_at("items.0.voided.reason") == "That was on Hill."
+    expect al.get("{north}/sprays").text_at("items.0.voided.reason") == "a slip"
     expect al.get("{north}/clearance").json_at("cleared") == "true"
     expect al.get("{north}/usage").json_at("ingredients.0.used_lb_per_acre") == "4.000000"
     expect al.get("/unsafe-dispatches").int_at("items.size") == 0
