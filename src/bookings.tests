@@ -5,7 +5,7 @@ import ./bodies {
   at, captan, captan_label, captan_on, crew, label, naming, new_times, portion, spray, spray_on,
 }
 import ./farm {
-  add_field, add_ingredient, add_label, post_plan, correct_label, hire, log_captan, owner,
+  add_field, add_ingredient, add_label, correct_label, hire, log_captan, owner, post_plan,
   read_list, restart, set_clock, set_up_captan, void_spray, with_server,
 }
 
@@ -16,7 +16,7 @@ data Farm { field: Text, al: TestClient, al_id: Text, bo: TestClient }
 
 fn with_farm(scene: fn(Farm)) {
   with_server(() => {
-    set_clock("01-06T12:00")
+    set_clock("01-07T12:00")
     ((al, al_id), (bo, _)) = (hire("Al", "applicator"), hire("Bo", "applicator"))
     scene(Farm { field: set_up_captan(), al, al_id, bo })
   })
@@ -46,7 +46,7 @@ test "a booking is answered as its plan check is, with the booking added" {
     expect "/fields/{shown.field}" == farm.field and shown.status is :open
     expect "{shown.starts_at} {shown.ends_at}" == "{at("01-10T06:00")} {at("01-10T08:00")}"
     expect shown.products == [PortionJson { name: "Captan 80 WDG", rate_per_acre: 5, unit: :lb }]
-    expect shown.booked_by == farm.al_id and "{shown.booked_at}".starts_with("2027-01-06T12:00")
+    expect shown.booked_by == farm.al_id and "{shown.booked_at}".starts_with("2027-01-07T12:00")
     expect booked.json_at("booking.moves") == "[]"
     expect farm.bo.get("{farm.field}/bookings").json_at("items.0") == booked.json_at("booking")
   })
@@ -79,7 +79,7 @@ test "a crew at risk refuses a booking that would otherwise pass, and a refusal 
 
     expect is_refused(farm.book(captan_on("01-10", "45")), "over_limit")
     expect is_refused(farm.book(spray_on("01-10", "Mystery")), "cannot_count")
-    expect farm.book(captan_on("01-05")).status() == 400
+    expect farm.book(captan_on("01-06")).status() == 400
     expect listed("{farm.field}/bookings") == []
 
     _ = owner().post("{farm.field}/dispatches/{sent}/call-off", "")
@@ -90,7 +90,7 @@ test "a crew at risk refuses a booking that would otherwise pass, and a refusal 
 test "a repeated request gets the same booking, even once that has ended" {
   with_farm(farm => {
     phone = Farm { ..farm, al: farm.al.with_header("idempotency-key", "first") }
-    body = captan("01-06T13:00", "01-06T14:00", "25")
+    body = captan("01-07T13:00", "01-07T14:00", "25")
     first = phone.book(body)
     wait(each(0h, 3h))
     again = phone.book(body)
@@ -135,7 +135,7 @@ test "a booking reserves its share of its season's limit, and outlasts a lower l
 test "what's booked is rounded up, and what's left is worked out before any rounding" {
   with_farm(farm => {
     correct_label(captan_label(concentration: "0.4"))
-    _ = log_captan(farm.field, "01-05T06:00", "01-05T08:00", pounds: "0.0001")
+    _ = log_captan(farm.field, "01-06T06:00", "01-06T08:00", pounds: "0.0001")
     _ = farm.book(captan_on("01-10", "0.0001"))
     expect farm.pounds() == (0.000001, 0.000001, 31.999999)
     expect farm.usage().int_at("ingredients.size") == 1
@@ -228,7 +228,7 @@ test "the earliest safe time is between two bookings if the visit fits there" {
 
 test "a repeated dispatch isn't cleared once a booking is past its end" {
   with_farm(farm => {
-    id = farm.book(captan("01-06T13:00", "01-06T14:00")).text_at("booking.id")
+    id = farm.book(captan("01-07T13:00", "01-07T14:00")).text_at("booking.id")
     phone = owner().with_header("idempotency-key", "blue")
     body = crew("02-01T07:00", "02-01T15:00")
     expect phone.post("{farm.field}/dispatches", body).status() == 201
@@ -290,7 +290,7 @@ test "whoever booked it may cancel a booking, which is kept and holds and reserv
     cancelled = farm.cancel(farm.al, id)
     expect cancelled.status() == 200 and cancelled.text_at("status") == "cancelled"
     expect cancelled.text_at("cancelled.by") == farm.al_id
-    expect cancelled.text_at("cancelled.at").starts_with("2027-01-06T12:00")
+    expect cancelled.text_at("cancelled.at").starts_with("2027-01-07T12:00")
     expect cancelled.text_at("cancelled.reason") == "Rain."
     expect is_refused(farm.cancel(owner(), id), "not_open")
     expect farm.cancel(farm.bo, id).status() == 403
@@ -323,21 +323,21 @@ test "a label's correction reaches a booking, whose flag lasts until a manager c
 test "a booking that's past its end holds every crew until its spray is logged" {
   sim.set_max_delay(0ms)  // so that a request can arrive at the booking's very end
   with_farm(farm => {
-    id = farm.book(captan("01-06T13:00", "01-06T14:00")).text_at("booking.id")
-    set_clock("01-06T14:00")
+    id = farm.book(captan("01-07T13:00", "01-07T14:00")).text_at("booking.id")
+    set_clock("01-07T14:00")
     sent = farm.send("02-01T07:00", "02-01T15:00")
-    expect sent.status() == 201 and sent.text_at("sent_at") == at("01-06T14:00")
+    expect sent.status() == 201 and sent.text_at("sent_at") == at("01-07T14:00")
 
-    set_clock("01-06T14:01")
+    set_clock("01-07T14:01")
     refused = farm.send("02-01T07:00", "02-01T15:00")
     expect refused.status() == 409 and refused.json_at("earliest_safe_at") == "null"
     expect refused.json_at("holds") == "[{hold(id, "not_logged", none)}]"
     expect owner().get("/unsafe-dispatches").json_at("items.0.flags") == refused.json_at("holds")
     expect farm.pounds() == (0, 4, 28)
 
-    set_clock("01-06T16:00")
+    set_clock("01-07T16:00")
     phone = farm.bo.with_header("idempotency-key", "done")
-    body = naming(id, captan("01-06T14:00", "01-06T16:00", "6"))
+    body = naming(id, captan("01-07T14:00", "01-07T16:00", "6"))
     receipt = phone.post("{farm.field}/sprays", body)
     expect receipt.status() == 201 and receipt.json_at("booking_closed") == "true"
     expect pounds_at(receipt, "usage.ingredients.0") == (4.8, 0, 27.2)
@@ -347,24 +347,23 @@ test "a booking that's past its end holds every crew until its spray is logged" 
     expect done.text_at("items.0.status") == "done"
     expect done.text_at("items.0.spray") == receipt.text_at("spray.id")
     expect listed("/unsafe-dispatches") == []
-    expect farm.clearance("01-06T16:00").text_at("earliest_safe_at") == at("01-09T16:00")
+    expect farm.clearance("01-07T16:00").text_at("earliest_safe_at") == at("01-10T16:00")
     expect is_refused(farm.cancel(farm.al, id), "not_open")
   })
 }
 
 test "a spray that names anything but an open booking of its field is logged, and closes none" {
   with_farm(farm => {
-    cancelled = farm.book(captan_on("01-07")).text_at("booking.id")
+    cancelled = farm.book(captan_on("01-08")).text_at("booking.id")
     _ = farm.cancel(farm.al, cancelled)
     on_hill =
-      Farm { ..farm, field: add_field("Hill") }.book(captan_on("01-07")).text_at("booking.id")
+      Farm { ..farm, field: add_field("Hill") }.book(captan_on("01-08")).text_at("booking.id")
     ids: List<Text> = [cancelled, "nonsense", on_hill, "", "\u{0}", "x".repeat(60_000)]
     for id in ids {
-      receipt = farm.al.post("{farm.field}/sprays", naming(id, captan_on("01-06")))
-      expect receipt.status() == 201 and receipt.json_at("booking_closed") == "false"
+      expect not closed_it(farm.log(farm.al, id, captan_on("01-07")))
     }
 
-    expect log_captan(farm.field, "01-05T06:00", "01-05T08:00").json_at("booking_closed") == "false"
+    expect not closed_it(log_captan(farm.field, "01-06T06:00", "01-06T08:00"))
     expect listed("{farm.field}/sprays").size == ids.size + 1
     expect listed("/open-bookings") == [on_hill]
     expect farm.al.get("{farm.field}/bookings").text_at("items.0.status") == "cancelled"
@@ -374,9 +373,9 @@ test "a spray that names anything but an open booking of its field is logged, an
 test "a repeated booking doesn't count its share twice once it's done" {
   with_farm(farm => {
     phone = Farm { ..farm, al: farm.al.with_header("idempotency-key", "first") }
-    body = captan("01-06T12:00", "01-06T12:30", "25")
+    body = captan("01-07T12:00", "01-07T12:30", "25")
     first = phone.book(body)
-    _ = farm.al.post("{farm.field}/sprays", naming(first.text_at("booking.id"), body))
+    _ = farm.log(farm.al, first.text_at("booking.id"), body)
     again = phone.book(body)
     expect again.status() == 201 and again.text_at("booking.status") == "done"
     expect again.json_at("ingredients") == first.json_at("ingredients")
@@ -385,11 +384,10 @@ test "a repeated booking doesn't count its share twice once it's done" {
 
 test "when two sprays and a cancel race for one booking, exactly one closes it" {
   with_farm(farm => {
-    id = farm.book(captan_on("01-07")).text_at("booking.id")
+    id = farm.book(captan_on("01-08")).text_at("booking.id")
     has_closed = simulate(only: [], () => tasks.map_index(3, i => {
       if i == 1 { return farm.cancel(farm.al, id).status() == 200 }
-      receipt = farm.bo.post("{farm.field}/sprays", naming(id, captan_on("01-06")))
-      receipt.json_at("booking_closed") == "true"
+      closed_it(farm.log(farm.bo, id, captan_on("01-07")))
     }))
 
     expect has_closed.sorted() == [false, false, true] and listed("{farm.field}/sprays").size == 2
@@ -398,7 +396,7 @@ test "when two sprays and a cancel race for one booking, exactly one closes it" 
 
 test "only a spray may name a booking, and not under a misspelled name" {
   with_farm(farm => {
-    body = naming("1", captan("01-06T12:00", "01-06T12:30"))
+    body = naming("1", captan("01-07T12:00", "01-07T12:30"))
     expect farm.plan(body).status() == 400 and farm.book(body).status() == 400
     expect farm.al.post("{farm.field}/sprays", body.replace("booking", "bokking")).status() == 400
   })
@@ -407,8 +405,8 @@ test "only a spray may name a booking, and not under a misspelled name" {
 test "whatever fails, a booking is done exactly if its spray is in the log" {
   set_time_limit(5m)
   with_farm(farm => {
-    id = farm.book(captan_on("01-07")).text_at("booking.id")
-    reply = simulate(() => farm.al.post("{farm.field}/sprays", naming(id, captan_on("01-06"))))
+    id = farm.book(captan_on("01-08")).text_at("booking.id")
+    reply = simulate(() => farm.al.post("{farm.field}/sprays", naming(id, captan_on("01-07"))))
     booking = read_list<BookingView>("{farm.field}/bookings", limit: 1)[0]
     expect booking.spray == listed("{farm.field}/sprays").first()
     if reply.end is :status(201) { expect booking.status is :done }
@@ -431,7 +429,7 @@ test "a moved booking keeps all but its times, and holds crews by the new ones a
   sim.set_max_delay(0ms)  // so that the move is made at 12:00:30 exactly
   with_farm(farm => {
     booked = json.decode<BookingView>(farm.book(captan_on("01-10", "25")).json_at("booking"))
-    set_clock("01-06T12:00")
+    set_clock("01-07T12:00")
     move_clock(30s)
     moved = farm.move(farm.al, booked.id, new_times("01-12T06:00", "01-12T09:00"))
     expect moved.status() == 200 and farm.bookings() == "[{moved.body}]"
@@ -444,7 +442,7 @@ test "a moved booking keeps all but its times, and holds crews by the new ones a
     from = json.object().put("starts_at", at("01-10T06:00")).put("ends_at", at("01-10T08:00"))
     first = json.object()
       .put("by", farm.al_id)
-      .put("at", "2027-01-06T12:00:30.000Z")
+      .put("at", "2027-01-07T12:00:30.000Z")
       .put("reason", "rain")
     expect moved.json_at("moves") == "[{first.object("from", from).finish()}]"
 
@@ -486,7 +484,7 @@ test "a move needs the right caller, an open booking, a reason and times that ar
       body.replace(`,"reason":"rain"`, ""),
       body.replace("rain", " "),
       body.replace(`"rain"`, `"rain","products":[]`),
-      to_day("01-05"),
+      to_day("01-06"),
       new_times("01-12T08:00", "01-12T06:00"),
     ] {
       expect farm.move(farm.al, id, bad).status() == 400
@@ -502,18 +500,17 @@ test "a move needs the right caller, an open booking, a reason and times that ar
 
 test "a booking that was rained off is moved, and its spray closes it by the same id" {
   with_farm(farm => {
-    id = farm.book(captan("01-06T13:00", "01-06T14:00")).text_at("booking.id")
-    set_clock("01-06T15:00")
+    id = farm.book(captan("01-07T13:00", "01-07T14:00")).text_at("booking.id")
+    set_clock("01-07T15:00")
     expect farm.al.get("{farm.field}/clearance").text_at("holds.0.cause") == "not_logged"
     expect farm.move(farm.al, id, to_day("01-08")).status() == 200
     expect farm.al.get("{farm.field}/clearance").json_at("cleared") == "true"
 
     set_clock("01-08T09:00")
-    receipt = farm.al.post("{farm.field}/sprays", naming(id, captan_on("01-08")))
-    expect receipt.json_at("booking_closed") == "true"
+    expect closed_it(farm.log(farm.al, id, captan_on("01-08")))
     done = farm.al.get("{farm.field}/bookings")
     expect done.text_at("items.0.status") == "done"
-    expect earlier_starts(done.json_at("items.0")) == [at("01-06T13:00")]
+    expect earlier_starts(done.json_at("items.0")) == [at("01-07T13:00")]
     expect is_refused(farm.move(farm.al, id, to_day("01-20")), "not_open")
   })
 }
@@ -539,7 +536,7 @@ test "a move and its booking can be repeated once that has ended and been cancel
     booker = Farm { ..farm, al: farm.al.with_header("idempotency-key", "book") }
     id = booker.book(captan_on("01-10")).text_at("booking.id")
     phone = farm.al.with_header("idempotency-key", "move")
-    body = new_times("01-06T11:00", "01-06T13:00")
+    body = new_times("01-07T11:00", "01-07T13:00")
     expect farm.move(phone, id, body).status() == 200
     wait(3h)
     cancelled = farm.cancel(farm.al, id)
@@ -574,7 +571,7 @@ test "a move onto a crew is refused as a booking would be, and changes nothing" 
 
 test "an overdue booking can be moved clear of a crew that it flags, but not onto it" {
   with_farm(farm => {
-    id = farm.book(captan("01-06T13:00", "01-06T14:00")).text_at("booking.id")
+    id = farm.book(captan("01-07T13:00", "01-07T14:00")).text_at("booking.id")
     sent = farm.send("01-12T07:00", "01-12T15:00").text_at("id")
     wait(3h)
     expect listed("/unsafe-dispatches") == [sent]
@@ -619,7 +616,7 @@ test "a season that's over its limit or can't be counted takes no move in, but a
     inside = farm.book(captan_on("01-10")).text_at("booking.id")
     outside = farm.book(captan_on("2028-01-10")).text_at("booking.id")
     (product, code) = each(("Captan 80 WDG", "over_limit"), ("Mystery", "cannot_count"))
-    _ = farm.al.post("{farm.field}/sprays", spray_on("01-05", product, "40"))
+    _ = farm.al.post("{farm.field}/sprays", spray_on("01-06", product, "40"))
     expect is_refused(farm.move(farm.al, outside, to_day("01-12")), code)
     expect farm.move(farm.al, inside, to_day("01-12")).status() == 200
     expect farm.move(farm.al, inside, to_day("2028-01-12")).status() == 200
@@ -672,16 +669,6 @@ test "whatever fails, two moves of one booking lose no time, and their retries a
   })
 }
 
-// The same farm a day later, with sulfur too.
-fn on_january_7(scene: fn(Farm)) {
-  with_farm(farm => {
-    set_clock("01-07T12:00")
-    add_ingredient("Sulfur", "100")
-    add_label(label("Sulfur 90", [("Sulfur", "90")], reentry_hours: 0, preharvest_days: 0))
-    scene(farm)
-  })
-}
-
 fn Farm.log(self, by: TestClient, booking: Str, body: Str) -> scenarios.Reply {
   receipt = by.post("{@field}/sprays", naming(booking, body))
   expect receipt.status() == 201
@@ -697,8 +684,14 @@ fn Farm.booking(self, id: Str) -> BookingView {
   all.first_where(one => one.id == id) else panic("it was booked")
 }
 
+fn add_sulfur() {
+  add_ingredient("Sulfur", "100")
+  add_label(label("Sulfur 90", [("Sulfur", "90")], reentry_hours: 0, preharvest_days: 0))
+}
+
 test "a spray from last year, or of another product, is logged and leaves its booking open" {
-  on_january_7(farm => {
+  with_farm(farm => {
+    add_sulfur()
     body = captan("01-07T11:00", "01-07T13:00")
     id = farm.book(body).text_at("booking.id")
     set_clock("01-07T14:00")
@@ -717,7 +710,8 @@ test "a spray from last year, or of another product, is logged and leaves its bo
 }
 
 test "a spray closes a booking from 24 hours before its current start, by any one product" {
-  on_january_7(farm => {
+  with_farm(farm => {
+    add_sulfur()
     id = farm.book(captan_on("01-20")).text_at("booking.id")
     expect farm.move(farm.al, id, new_times("01-08T08:00", "01-08T10:00")).status() == 200
     expect not closed_it(farm.log(farm.al, id, captan("01-07T06:00", "01-07T07:59")))
@@ -728,7 +722,7 @@ test "a spray closes a booking from 24 hours before its current start, by any on
 }
 
 test "a booking that's named by a spray days too soon keeps its share, and holds its crews" {
-  on_january_7(farm => {
+  with_farm(farm => {
     hill = Farm { ..farm, field: add_field("Hill") }
     id = hill.book(captan_on("01-10", "25")).text_at("booking.id")
     expect not closed_it(hill.log(farm.al, id, captan_on("01-07")))
@@ -744,7 +738,7 @@ fn Farm.void(self, receipt: scenarios.Reply) -> scenarios.Reply {
 }
 
 test "voiding the spray that closed a booking reopens it, until the spray is entered again" {
-  on_january_7(farm => {
+  with_farm(farm => {
     body = captan("01-07T11:00", "01-07T13:00")
     id = farm.book(body).text_at("booking.id")
     as_booked = farm.bookings()
@@ -778,7 +772,7 @@ test "voiding the spray that closed a booking reopens it, until the spray is ent
 }
 
 test "a void reopens a booking that no longer fits its limit, but never one that's cancelled" {
-  on_january_7(farm => {
+  with_farm(farm => {
     first = farm.book(captan_on("01-08", "25")).text_at("booking.id")
     receipt = farm.log(farm.al, first, captan_on("01-07"))
     expect closed_it(receipt)
@@ -793,7 +787,7 @@ test "a void reopens a booking that no longer fits its limit, but never one that
 }
 
 test "a booking that's reopened has its moves, and its booker may move it again" {
-  on_january_7(farm => {
+  with_farm(farm => {
     id = farm.book(captan_on("01-20")).text_at("booking.id")
     moved = farm.move(farm.al, id, to_day("01-08"))
     _ = farm.void(farm.log(farm.bo, id, captan_on("01-07")))
@@ -803,7 +797,7 @@ test "a booking that's reopened has its moves, and its booker may move it again"
 }
 
 test "no crew gets in while a booking's spray is voided and entered again" {
-  on_january_7(farm => {
+  with_farm(farm => {
     body = captan("01-07T11:00", "01-07T13:00")
     id = farm.book(body).text_at("booking.id")
     first = farm.log(farm.al, id, body)
@@ -822,8 +816,8 @@ test "no crew gets in while a booking's spray is voided and entered again" {
 test "whatever fails, a booking is open again exactly if its spray is voided" {
   set_time_limit(5m)
   with_farm(farm => {
-    id = farm.book(captan_on("01-07")).text_at("booking.id")
-    receipt = farm.log(farm.al, id, captan_on("01-06"))
+    id = farm.book(captan_on("01-08")).text_at("booking.id")
+    receipt = farm.log(farm.al, id, captan_on("01-07"))
     reply = simulate(() => farm.void(receipt))
     is_voided = farm.al.get("{farm.field}/sprays").contains("a slip")
     expect farm.booking(id).status == if is_voided { :open } else { :done }
@@ -836,7 +830,7 @@ fn has_bad_end(reply: scenarios.Reply) -> Bool {
 }
 
 test "no plan, booking or move may reach into the next season, though a logged spray may" {
-  on_january_7(farm => {
+  with_farm(farm => {
     _ = log_captan(farm.field, "01-02T06:00", "01-02T08:00", pounds: "40")
     expect is_refused(farm.plan(captan_on("12-30")), "over_limit")
     for body in [
@@ -859,7 +853,7 @@ test "no plan, booking or move may reach into the next season, though a logged s
 }
 
 test "it's the farm's own seasons that a plan may not span, and not the years" {
-  on_january_7(farm => {
+  with_farm(farm => {
     restart(7)
     expect farm.plan(captan("12-31T23:00", "2028-01-01T01:00")).status() == 200
     expect has_bad_end(farm.plan(captan("06-30T23:00", "07-01T01:00")))

@@ -5,7 +5,7 @@ import server/request_search
 import server/scenarios { Reply, anonymous, kill, start }
 import ./bodies { at, captan, captan_on, crew, label, new_times, portion, spray }
 import ./farm {
-  add_field, add_ingredient, post_plan, hire, owner, post_correction, with_booking, with_server,
+  add_field, add_ingredient, hire, owner, post_correction, post_plan, with_booking, with_server,
 }
 
 with scenarios

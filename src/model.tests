@@ -7,7 +7,7 @@ import time
 import server/scenarios { Reply, power_loss, start, wait }
 import ./bodies { portion }
 import ./farm {
-  add_field, add_ingredient, add_label, post_plan, correct_label, owner, read_list, restart,
+  add_field, add_ingredient, add_label, correct_label, owner, post_plan, read_list, restart,
   void_spray, with_settings,
 }
 

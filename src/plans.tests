@@ -1,7 +1,7 @@
 import server/scenarios { Reply }
 import ./bodies { crew, label, portion, spray }
 import ./farm {
-  add_field, add_ingredient, add_label, post_plan, log_captan, owner, set_up_captan, with_server,
+  add_field, add_ingredient, add_label, log_captan, owner, post_plan, set_up_captan, with_server,
 }
 
 with scenarios

@@ -2,7 +2,7 @@
 import server/scenarios { Reply, anonymous, kill, power_loss, run_command, set_disk_fault }
 import ./bodies { captan_on }
 import ./farm {
-  add_field, post_plan, owner, restart, set_clock, set_up_captan, with_server, with_settings,
+  add_field, owner, post_plan, restart, set_clock, set_up_captan, with_server, with_settings,
 }
 
 with scenarios
