@@ -43,6 +43,8 @@ pub fn new_times(start: Str, end: Str) -> Text {
   json.object().put("starts_at", at(start)).put("ends_at", at(end)).put("reason", "rain").finish()
 }
 
+pub fn to_day(day: Str) -> Text { new_times("{day}T06:00", "{day}T08:00") }
+
 // `actives` has each ingredient's name and concentration.
 pub fn label(
   name: Str,

@@ -1,39 +1,17 @@
 import sim
 import tasks
-import server/scenarios { TestClient, move_clock, wait }
+import server/scenarios { move_clock, wait }
 import ./bodies {
   at, captan, captan_label, captan_on, crew, label, naming, new_times, portion, spray, spray_on,
+  to_day,
 }
+import ./booking_farm { BookingSeen, Farm, closed_it, hold, pounds_at, with_farm }
 import ./farm {
-  add_field, add_ingredient, add_label, correct_label, hire, log_captan, owner, post_plan,
-  read_list, restart, set_clock, set_up_captan, void_spray, with_server,
+  add_field, add_ingredient, add_label, correct_label, ids_in, is_refused, log_captan, owner,
+  read_list, restart, set_clock,
 }
 
 with scenarios
-
-// `field` is the path of North, and Al and Bo are applicators.
-data Farm { field: Text, al: TestClient, al_id: Text, bo: TestClient }
-
-fn with_farm(scene: fn(Farm)) {
-  with_server(() => {
-    set_clock("01-07T12:00")
-    ((al, al_id), (bo, _)) = (hire("Al", "applicator"), hire("Bo", "applicator"))
-    scene(Farm { field: set_up_captan(), al, al_id, bo })
-  })
-}
-
-fn Farm.book(self, body: Str) -> scenarios.Reply { @al.post("{@field}/bookings", body) }
-fn Farm.plan(self, body: Str) -> scenarios.Reply { post_plan(@field, body, @al) }
-
-fn Farm.send(self, start: Str, end: Str) -> scenarios.Reply {
-  owner().post("{@field}/dispatches", crew(start, end))
-}
-
-fn is_refused(reply: scenarios.Reply, code: Str) -> Bool {
-  reply.status() == 409 and reply.text_at("error") == code
-}
-
-fn listed(path: Str) -> List<Text> { read_list<Saved>(path, limit: 2).map(one => one.id) }
 
 test "a booking is answered as its plan check is, with the booking added" {
   with_farm(farm => {
@@ -42,7 +20,7 @@ test "a booking is answered as its plan check is, with the booking added" {
     expect booked.status() == 201
     expect booked.body == "{planned.body.trim_suffix("}")},\"booking\":{booked.json_at("booking")}}"
 
-    shown = json.decode<BookingView>(booked.json_at("booking"))
+    shown = json.decode<BookingSeen>(booked.json_at("booking"))
     expect "/fields/{shown.field}" == farm.field and shown.status is :open
     expect "{shown.starts_at} {shown.ends_at}" == "{at("01-10T06:00")} {at("01-10T08:00")}"
     expect shown.products == [PortionJson { name: "Captan 80 WDG", rate_per_acre: 5, unit: :lb }]
@@ -59,8 +37,8 @@ test "a field lists its bookings newest first, and the farm its open ones by the
     between = hill.book(captan_on("01-15")).text_at("booking.id")
     early = farm.book(captan("01-10T06:00", "01-30T08:00")).text_at("booking.id")
     tied = farm.book(captan_on("01-15")).text_at("booking.id")
-    expect listed("{farm.field}/bookings") == [tied, early, late]
-    expect listed("/open-bookings") == [early, between, tied, late]
+    expect ids_in("{farm.field}/bookings") == [tied, early, late]
+    expect ids_in("/open-bookings") == [early, between, tied, late]
     expect farm.al.get("/fields/nowhere/bookings").status() == 404
     expect farm.al.post("/fields/nowhere/bookings", captan_on("01-10")).status() == 404
   })
@@ -80,7 +58,7 @@ test "a crew at risk refuses a booking that would otherwise pass, and a refusal 
     expect is_refused(farm.book(captan_on("01-10", "45")), "over_limit")
     expect is_refused(farm.book(spray_on("01-10", "Mystery")), "cannot_count")
     expect farm.book(captan_on("01-06")).status() == 400
-    expect listed("{farm.field}/bookings") == []
+    expect ids_in("{farm.field}/bookings") == []
 
     _ = owner().post("{farm.field}/dispatches/{sent}/call-off", "")
     expect farm.book(captan_on("01-10")).status() == 201
@@ -96,20 +74,9 @@ test "a repeated request gets the same booking, even once that has ended" {
     again = phone.book(body)
     expect again.status() == 201 and again.body == first.body
     expect again.contains("x-already-done") and not first.contains("x-already-done")
-    expect listed("{farm.field}/bookings").size == 1
+    expect ids_in("{farm.field}/bookings").size == 1
   })
 }
-
-data Pounds is Json { used_lb_per_acre: F64, booked_lb_per_acre: F64, left_lb_per_acre: F64 }
-
-// Returns what's used, booked and left.
-fn pounds_at(reply: scenarios.Reply, path: Str) -> (F64, F64, F64) {
-  shown = json.decode<Pounds>(reply.json_at(path))
-  (shown.used_lb_per_acre, shown.booked_lb_per_acre, shown.left_lb_per_acre)
-}
-
-fn Farm.usage(self) -> scenarios.Reply { @al.get("{@field}/usage") }
-fn Farm.pounds(self) -> (F64, F64, F64) { pounds_at(@usage(), "ingredients.0") }
 
 test "a booking reserves its share of its season's limit, and outlasts a lower limit" {
   with_farm(farm => {
@@ -124,10 +91,10 @@ test "a booking reserves its share of its season's limit, and outlasts a lower l
     next_year = farm.book(captan_on("2028-01-10", "25"))
     expect next_year.status() == 201 and farm.pounds() == (0, 32, 0)
     in_order = [second, first, next_year].map(reply => reply.text_at("booking.id"))
-    expect listed("/open-bookings") == in_order
+    expect ids_in("/open-bookings") == in_order
 
     _ = owner().put("/ingredients/captan/limit", `{"limit_lb_per_acre":30}`)
-    expect listed("/open-bookings") == in_order and farm.pounds() == (0, 32, 0)
+    expect ids_in("/open-bookings") == in_order and farm.pounds() == (0, 32, 0)
     expect farm.usage().json_at("ingredients.0.over_limit") == "false"
   })
 }
@@ -173,19 +140,8 @@ test "of two bookings that race for one limit, exactly one is saved" {
   })
 }
 
-fn hold(booking: Str, cause: Str, until: Str?) -> Text {
-  shown = until.map(end => json.quote(at(end))) else "null"
-  source = "\"spray\":null,\"booking\":\"{booking}\""
-  "\{{source},\"product\":\"Captan 80 WDG\",\"cause\":\"{cause}\",\"until\":{shown}}"
-}
-
 fn holds_of_january_10(booking: Str) -> Text {
   "[{hold(booking, "reentry", "01-11T08:00")},{hold(booking, "preharvest", "01-13T08:00")}]"
-}
-
-fn Farm.clearance(self, start: Str, end: Str? = none) -> scenarios.Reply {
-  until = end.map(given => "&until={at(given)}") else ""
-  @al.get("{@field}/clearance?at={at(start)}{until}")
 }
 
 test "a crew may finish ahead of a booking, which holds the field from its very start" {
@@ -271,12 +227,8 @@ test "of a booking and a crew that race for one field, exactly one is saved" {
     }))
 
     expect replies.map(reply => reply.status()).sorted() == [201, 409]
-    expect listed("/open-bookings").size + listed("{farm.field}/dispatches").size == 1
+    expect ids_in("/open-bookings").size + ids_in("{farm.field}/dispatches").size == 1
   })
-}
-
-fn Farm.cancel(self, by: TestClient, id: Str) -> scenarios.Reply {
-  by.post("{@field}/bookings/{id}/cancel", `{"reason":"Rain."}`)
 }
 
 test "whoever booked it may cancel a booking, which is kept and holds and reserves nothing" {
@@ -295,13 +247,13 @@ test "whoever booked it may cancel a booking, which is kept and holds and reserv
     expect is_refused(farm.cancel(owner(), id), "not_open")
     expect farm.cancel(farm.bo, id).status() == 403
 
-    expect farm.usage().int_at("ingredients.size") == 0 and listed("/open-bookings") == []
+    expect farm.usage().int_at("ingredients.size") == 0 and ids_in("/open-bookings") == []
     expect farm.send("01-10T07:00", "01-10T15:00").status() == 201
 
     again = phone.book(captan_on("01-10"))
     expect again.status() == 201 and again.json_at("booking") == cancelled.body
     expect again.int_at("dispatches_at_risk.size") == 0
-    expect listed("{farm.field}/bookings") == [id]
+    expect ids_in("{farm.field}/bookings") == [id]
   })
 }
 
@@ -312,11 +264,11 @@ test "a label's correction reaches a booking, whose flag lasts until a manager c
     correct_label(captan_label(concentration: "50", preharvest_days: 5))
     if each(false, true) { restart(none) }
 
-    expect listed("/unsafe-dispatches") == [sent] and farm.pounds() == (0, 2.5, 29.5)
+    expect ids_in("/unsafe-dispatches") == [sent] and farm.pounds() == (0, 2.5, 29.5)
     expect owner().get("/unsafe-dispatches").json_at("items.0.flags")
       == "[{hold(id, "preharvest", "01-15T08:00")}]"
 
-    expect farm.cancel(owner(), id).status() == 200 and listed("/unsafe-dispatches") == []
+    expect farm.cancel(owner(), id).status() == 200 and ids_in("/unsafe-dispatches") == []
   })
 }
 
@@ -346,7 +298,7 @@ test "a booking that's past its end holds every crew until its spray is logged" 
     done = farm.al.get("{farm.field}/bookings")
     expect done.text_at("items.0.status") == "done"
     expect done.text_at("items.0.spray") == receipt.text_at("spray.id")
-    expect listed("/unsafe-dispatches") == []
+    expect ids_in("/unsafe-dispatches") == []
     expect farm.clearance("01-07T16:00").text_at("earliest_safe_at") == at("01-10T16:00")
     expect is_refused(farm.cancel(farm.al, id), "not_open")
   })
@@ -364,8 +316,8 @@ test "a spray that names anything but an open booking of its field is logged, an
     }
 
     expect not closed_it(log_captan(farm.field, "01-06T06:00", "01-06T08:00"))
-    expect listed("{farm.field}/sprays").size == ids.size + 1
-    expect listed("/open-bookings") == [on_hill]
+    expect ids_in("{farm.field}/sprays").size == ids.size + 1
+    expect ids_in("/open-bookings") == [on_hill]
     expect farm.al.get("{farm.field}/bookings").text_at("items.0.status") == "cancelled"
   })
 }
@@ -390,7 +342,7 @@ test "when two sprays and a cancel race for one booking, exactly one closes it" 
       closed_it(farm.log(farm.bo, id, captan_on("01-07")))
     }))
 
-    expect has_closed.sorted() == [false, false, true] and listed("{farm.field}/sprays").size == 2
+    expect has_closed.sorted() == [false, false, true] and ids_in("{farm.field}/sprays").size == 2
   })
 }
 
@@ -407,37 +359,29 @@ test "whatever fails, a booking is done exactly if its spray is in the log" {
   with_farm(farm => {
     id = farm.book(captan_on("01-08")).text_at("booking.id")
     reply = simulate(() => farm.al.post("{farm.field}/sprays", naming(id, captan_on("01-07"))))
-    booking = read_list<BookingView>("{farm.field}/bookings", limit: 1)[0]
-    expect booking.spray == listed("{farm.field}/sprays").first()
+    booking = read_list<BookingSeen>("{farm.field}/bookings", limit: 1)[0]
+    expect booking.spray == ids_in("{farm.field}/sprays").first()
     if reply.end is :status(201) { expect booking.status is :done }
   })
 }
 
-fn Farm.move(self, by: TestClient, id: Str, body: Str) -> scenarios.Reply {
-  by.post("{@field}/bookings/{id}/move", body)
-}
-
-fn to_day(day: Str) -> Text { new_times("{day}T06:00", "{day}T08:00") }
-
-fn Farm.bookings(self) -> Text { @al.get("{@field}/bookings").json_at("items") }
-
 fn earlier_starts(booking: Str) -> List<Text> {
-  json.decode<BookingView>(booking).moves.map(moved => "{moved.from.starts_at}")
+  json.decode<BookingSeen>(booking).moves.map(moved => "{moved.from.starts_at}")
 }
 
 test "a moved booking keeps all but its times, and holds crews by the new ones alone" {
   sim.set_max_delay(0ms)  // so that the move is made at 12:00:30 exactly
   with_farm(farm => {
-    booked = json.decode<BookingView>(farm.book(captan_on("01-10", "25")).json_at("booking"))
+    booked = json.decode<BookingSeen>(farm.book(captan_on("01-10", "25")).json_at("booking"))
     set_clock("01-07T12:00")
     move_clock(30s)
     moved = farm.move(farm.al, booked.id, new_times("01-12T06:00", "01-12T09:00"))
     expect moved.status() == 200 and farm.bookings() == "[{moved.body}]"
 
-    shown = json.decode<BookingView>(moved.body)
+    shown = json.decode<BookingSeen>(moved.body)
     expect "{shown.starts_at} {shown.ends_at}" == "{at("01-12T06:00")} {at("01-12T09:00")}"
     expect booked
-      == BookingView { ..shown, starts_at: booked.starts_at, ends_at: booked.ends_at, moves: [] }
+      == BookingSeen { ..shown, starts_at: booked.starts_at, ends_at: booked.ends_at, moves: [] }
 
     from = json.object().put("starts_at", at("01-10T06:00")).put("ends_at", at("01-10T08:00"))
     first = json.object()
@@ -461,7 +405,7 @@ test "a booking that a manager moves is still its booker's, and keeps its moves 
     for day in ["01-15", "01-08"] { expect farm.move(owner(), id, to_day(day)).status() == 200 }
     if each(false, true) { restart(none) }
 
-    expect listed("/open-bookings") == [id, other]
+    expect ids_in("/open-bookings") == [id, other]
     open = farm.bo.get("/open-bookings")
     expect earlier_starts(open.json_at("items.0")) == [at("01-20T06:00"), at("01-15T06:00")]
     expect open.text_at("items.0.booked_by") == farm.al_id
@@ -560,7 +504,7 @@ test "a move onto a crew is refused as a booking would be, and changes nothing" 
       expect is_refused(farm.move(farm.al, id, new_times(start, end)), "crew_at_risk")
     }
 
-    expect farm.bookings() == before and listed("/unsafe-dispatches") == []
+    expect farm.bookings() == before and ids_in("/unsafe-dispatches") == []
 
     expect farm.move(farm.al, id, to_day("01-17")).status() == 200
     expect farm.move(farm.al, id, new_times("01-20T15:00", "01-20T15:00")).status() == 200
@@ -574,10 +518,10 @@ test "an overdue booking can be moved clear of a crew that it flags, but not ont
     id = farm.book(captan("01-07T13:00", "01-07T14:00")).text_at("booking.id")
     sent = farm.send("01-12T07:00", "01-12T15:00").text_at("id")
     wait(3h)
-    expect listed("/unsafe-dispatches") == [sent]
+    expect ids_in("/unsafe-dispatches") == [sent]
     expect is_refused(farm.move(farm.al, id, to_day("01-10")), "crew_at_risk")
     expect farm.move(farm.al, id, to_day("01-08")).status() == 200
-    expect listed("/unsafe-dispatches") == []
+    expect ids_in("/unsafe-dispatches") == []
   })
 }
 
@@ -588,7 +532,7 @@ test "a move to the same times is recorded even if a correction has put a crew a
     correct_label(captan_label(preharvest_days: 5))
     expect is_refused(farm.move(farm.al, id, to_day("01-09")), "crew_at_risk")
     expect farm.move(farm.al, id, to_day("01-10")).int_at("moves.size") == 1
-    expect listed("/unsafe-dispatches") == [sent]
+    expect ids_in("/unsafe-dispatches") == [sent]
   })
 }
 
@@ -634,7 +578,7 @@ test "of a move and a crew that race for one day, exactly one is saved" {
       farm.send("01-20T07:00", "01-20T15:00").status() == 201
     }))
 
-    expect is_saved.sorted() == [false, true] and listed("/unsafe-dispatches") == []
+    expect is_saved.sorted() == [false, true] and ids_in("/unsafe-dispatches") == []
   })
 }
 
@@ -669,21 +613,6 @@ test "whatever fails, two moves of one booking lose no time, and their retries a
   })
 }
 
-fn Farm.log(self, by: TestClient, booking: Str, body: Str) -> scenarios.Reply {
-  receipt = by.post("{@field}/sprays", naming(booking, body))
-  expect receipt.status() == 201
-  receipt
-}
-
-fn closed_it(receipt: scenarios.Reply) -> Bool {
-  json.decode<Bool>(receipt.json_at("booking_closed"))
-}
-
-fn Farm.booking(self, id: Str) -> BookingView {
-  all = read_list<BookingView>("{@field}/bookings", limit: 50)
-  all.first_where(one => one.id == id) else panic("it was booked")
-}
-
 fn add_sulfur() {
   add_ingredient("Sulfur", "100")
   add_label(label("Sulfur 90", [("Sulfur", "90")], reentry_hours: 0, preharvest_days: 0))
@@ -697,7 +626,7 @@ test "a spray from last year, or of another product, is logged and leaves its bo
     set_clock("01-07T14:00")
     expect not closed_it(farm.log(farm.al, id, captan("2026-01-07T11:00", "2026-01-07T13:00")))
     expect not closed_it(farm.log(farm.bo, id, body.replace("Captan 80 WDG", "Sulfur 90")))
-    expect listed("{farm.field}/sprays").size == 2 and farm.booking(id).status is :open
+    expect ids_in("{farm.field}/sprays").size == 2 and farm.booking(id).status is :open
 
     from_now = json.object().put("crew", "Blue").put("ends_at", at("01-07T20:00")).finish()
     refused = owner().post("{farm.field}/dispatches", from_now)
@@ -733,10 +662,6 @@ test "a booking that's named by a spray days too soon keeps its share, and holds
   })
 }
 
-fn Farm.void(self, receipt: scenarios.Reply) -> scenarios.Reply {
-  void_spray(@field, receipt.text_at("spray.id"))
-}
-
 test "voiding the spray that closed a booking reopens it, until the spray is entered again" {
   with_farm(farm => {
     body = captan("01-07T11:00", "01-07T13:00")
@@ -750,12 +675,12 @@ test "voiding the spray that closed a booking reopens it, until the spray is ent
     sent = farm.send("01-11T07:00", "01-11T15:00").text_at("id")
 
     expect farm.void(first).status() == 200
-    expect farm.bookings() == as_booked and listed("/open-bookings") == [id]
+    expect farm.bookings() == as_booked and ids_in("/open-bookings") == [id]
     expect farm.pounds() == (0, 4, 28)
     not_logged = "[{hold(id, "not_logged", none)}]"
     held = farm.al.get("{farm.field}/clearance")
     expect held.json_at("cleared") == "false" and held.json_at("holds") == not_logged
-    expect listed("/unsafe-dispatches") == [sent]
+    expect ids_in("/unsafe-dispatches") == [sent]
     expect owner().get("/unsafe-dispatches").json_at("items.0.flags") == not_logged
 
     expect not closed_it(farm.log(phone, id, too_much)) and farm.bookings() == as_booked
@@ -763,7 +688,7 @@ test "voiding the spray that closed a booking reopens it, until the spray is ent
     expect not closed_it(farm.log(phone, id, too_much)) and farm.bookings() == as_booked
 
     second = farm.log(farm.al, id, body)
-    expect closed_it(second) and listed("/unsafe-dispatches") == []
+    expect closed_it(second) and ids_in("/unsafe-dispatches") == []
     expect farm.al.get("{farm.field}/clearance").text_at("earliest_safe_at") == at("01-10T13:00")
 
     expect is_refused(farm.void(first), "already_void")
@@ -778,7 +703,7 @@ test "a void reopens a booking that no longer fits its limit, but never one that
     expect closed_it(receipt)
     second = farm.book(captan_on("01-20", "30")).text_at("booking.id")
     expect farm.void(receipt).status() == 200
-    expect listed("/open-bookings") == [first, second] and farm.pounds() == (0, 44, 0)
+    expect ids_in("/open-bookings") == [first, second] and farm.pounds() == (0, 44, 0)
 
     expect farm.cancel(farm.al, first).status() == 200
     expect farm.void(farm.log(farm.al, first, captan_on("01-07"))).status() == 200
@@ -844,7 +769,7 @@ test "no plan, booking or move may reach into the next season, though a logged s
     id = farm.book(captan("2028-01-01T00:00", "2028-01-01T02:00")).text_at("booking.id")
     earlier = new_times("12-31T23:00", "2028-01-01T02:00")
     expect has_bad_end(farm.move(farm.al, id, earlier))
-    expect listed("{farm.field}/bookings") == [id] and farm.booking(id).moves == []
+    expect ids_in("{farm.field}/bookings") == [id] and farm.booking(id).moves == []
 
     overnight = captan("2026-12-31T23:00", "01-01T01:00")
     receipt = farm.al.post("{farm.field}/sprays", overnight)

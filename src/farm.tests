@@ -93,6 +93,10 @@ pub fn with_booking(scene: fn(Text, Text)) {
   })
 }
 
+pub fn is_refused(reply: Reply, code: Str) -> Bool {
+  reply.status() == 409 and reply.text_at("error") == code
+}
+
 // Returns the items of all of a list's pages.
 pub fn read_list<T: Json + Copy + Owned>(path: Str, limit: Int) -> List<T> {
   var items = List<T>(), from = ""
@@ -103,3 +107,8 @@ pub fn read_list<T: Json + Copy + Owned>(path: Str, limit: Int) -> List<T> {
     from = page.text_at("next")
   }
 }
+
+data Item is Json { id: Text }
+
+// Returns the ids in a list. Its pages are short, so that most lists have several.
+pub fn ids_in(path: Str) -> List<Text> { read_list<Item>(path, limit: 2).map(one => one.id) }
