@@ -1,13 +1,19 @@
-// Scenes about keeping the season's first month from one start to the next.
+// Scenes about where a season turns, and keeping its first month from one start to the next.
 import server/scenarios { Reply, anonymous, kill, power_loss, run_command, set_disk_fault }
-import ./bodies { captan_on }
+import ./bodies { captan, captan_on, new_times }
+import ./booking_farm { pounds_at, with_farm }
 import ./farm {
-  add_field, owner, post_plan, restart, set_clock, set_up_captan, with_server, with_settings,
+  add_field, ids_in, is_refused, log_captan, owner, post_plan, restart, set_clock, set_up_captan,
+  with_server, with_settings,
 }
 
 with scenarios
 
 fn season_in(reply: Reply) -> (Int, Int) { (reply.int_at("season"), reply.int_at("first_month")) }
+
+fn has_bad_end(reply: Reply) -> Bool {
+  reply.status() == 400 and reply.text_at("field") == "ends_at"
+}
 
 // The season starts in July, and the field had 30 of its 32 lb in December.
 fn with_december_spray(scene: fn(Text)) {
@@ -97,5 +103,46 @@ test "a start with no room to save a new month fails, and changes nothing" {
     set_disk_fault(:ok)
     restart(none)
     expect season_in(post_plan(north, captan_on("03-01"))) == (2026, 7)
+  })
+}
+
+test "a new first month regroups the open bookings" {
+  with_farm(farm => {
+    _ = farm.book(captan_on("08-10", "25"))
+    _ = farm.book(captan_on("2028-01-10", "25"))
+    restart(7)
+    expect pounds_at(farm.al.get("{farm.field}/usage?season=2027"), "ingredients.0") == (0, 40, 0)
+    expect farm.book(captan_on("01-10", "40")).status() == 201
+  })
+}
+
+test "no plan, booking or move may reach into the next season, though a logged spray may" {
+  with_farm(farm => {
+    _ = log_captan(farm.field, "01-02T06:00", "01-02T08:00", pounds: "40")
+    expect is_refused(farm.plan(captan_on("12-30")), "over_limit")
+    for body in [
+      captan("01-10T06:00", "2028-01-10T08:00"),
+      captan("12-31T22:00", "2028-01-01T00:00"),
+    ] {
+      expect has_bad_end(farm.plan(body))
+      expect has_bad_end(farm.book(body))
+    }
+
+    id = farm.book(captan("2028-01-01T00:00", "2028-01-01T02:00")).text_at("booking.id")
+    earlier = new_times("12-31T23:00", "2028-01-01T02:00")
+    expect has_bad_end(farm.move(farm.al, id, earlier))
+    expect ids_in("{farm.field}/bookings") == [id] and farm.booking(id).moves == []
+
+    overnight = captan("2026-12-31T23:00", "01-01T01:00")
+    receipt = farm.al.post("{farm.field}/sprays", overnight)
+    expect receipt.status() == 201 and receipt.int_at("usage.season") == 2027
+  })
+}
+
+test "it's the farm's own seasons that a plan may not span, and not the years" {
+  with_farm(farm => {
+    restart(7)
+    expect farm.plan(captan("12-31T23:00", "2028-01-01T01:00")).status() == 200
+    expect has_bad_end(farm.plan(captan("06-30T23:00", "07-01T01:00")))
   })
 }
