@@ -1,7 +1,4 @@
-// Scenes on stores that earlier builds wrote. The first took names that only look different, and
-// didn't keep the season's first month. The second had no bookings either, and the third couldn't
-// move one. The fourth let any spray close a booking for good, and took any times for one. Don't
-// write the files again.
+// Scenes on stores that earlier builds wrote. Don't write their files again.
 import json { Json }
 import server/scenarios
 import ./bodies { at, captan, captan_on, label, naming, new_times }
@@ -12,13 +9,16 @@ import ./farm {
 
 with scenarios
 
-const store_files = embed "../test/old_data/"  // The journal's trailing zeros are cut off.
-const files_before_bookings = embed "../test/before_bookings/"
-const files_before_moves = embed "../test/before_moves/"
-const files_before_reopening = embed "../test/before_reopening/"
+// This build took names that only look different, and didn't keep the season's first month.
+const before_name_rule = embed "../test/before_name_rule/"
 
-fn with_old_data(scene: fn()) { with_store(store_files, scene) }
+const before_bookings = embed "../test/before_bookings/"
+const before_moves = embed "../test/before_moves/"
 
+// This build let any spray close a booking for good, and took any times for one.
+const before_reopening = embed "../test/before_reopening/"
+
+// Each store's journal has had its trailing zeros cut off.
 fn with_store(files: [(Str, [u8])], scene: fn()) {
   named = files.map(((name, bytes)) => ("data/{name}", bytes))
   with_files([], named.map(((path, bytes)) => (path[..], bytes)), () => {
@@ -34,8 +34,21 @@ fn limits() -> List<(Text, F64)> {
   read_list<Ingredient>("/ingredients", 50).map(one => (one.name, one.limit_lb_per_acre))
 }
 
+// Returns the path of the field that has this name.
+fn field_named(name: Str) -> Text {
+  field = read_list<Field>("/fields", 50).first_where(one => one.name == name)
+  "/fields/{field?.id else panic("the store has that field")}"
+}
+
+fn booking_status(field: Str) -> Text { owner().get("{field}/bookings").text_at("items.0.status") }
+
+// In the store from before moves, Al booked January 10 and January 20, and cancelled the second.
+fn al() -> scenarios.TestClient {
+  scenarios.as_user("Al").with_header("authorization", "Bearer [REDACTED]")
+}
+
 test "fields that were stored as twins stay apart, with their sprays" {
-  with_old_data(() => {
+  with_store(before_name_rule, () => {
     fields = read_list<Field>("/fields", 50)
     expect fields.map(field => field.name) == ["North Block", "North  Block", "\u{200b}"]
 
@@ -52,7 +65,7 @@ test "fields that were stored as twins stay apart, with their sprays" {
 }
 
 test "ingredients that were stored as twins stay apart, with their limits" {
-  with_old_data(() => {
+  with_store(before_name_rule, () => {
     expect limits()
       == [("Captan", 32), ("Copper  hydroxide", 9), ("Copper hydroxide", 6), ("\u{200b}", 1)]
 
@@ -69,7 +82,7 @@ test "ingredients that were stored as twins stay apart, with their limits" {
 }
 
 test "a name that's like two stored twins leads to the one that's spaced as it is" {
-  with_old_data(() => {
+  with_store(before_name_rule, () => {
     for (typed, stored) in [("NORTH  BLOCK", "North  Block"), (" north block", "North Block")] {
       refused = post_field(owner(), typed)
       expect refused.status() == 409 and refused.text_at("existing.name") == stored
@@ -90,7 +103,7 @@ test "a name that's like two stored twins leads to the one that's spaced as it i
 }
 
 test "the season starts in January until a start is given a month, which is then kept" {
-  with_old_data(() => {
+  with_store(before_name_rule, () => {
     usage = "/fields/{read_list<Field>("/fields", 50)[1].id}/usage"
     expect owner().get(usage).int_at("first_month") == 1
 
@@ -103,7 +116,7 @@ test "the season starts in January until a start is given a month, which is then
 }
 
 test "a store from before bookings opens with none, and can take one" {
-  with_store(files_before_bookings, () => {
+  with_store(before_bookings, () => {
     north = "/fields/{read_list<Field>("/fields", 50)[0].id}"
     expect owner().get("{north}/bookings").int_at("items.size") == 0
     expect owner().get("/open-bookings").int_at("items.size") == 0
@@ -120,13 +133,8 @@ test "a store from before bookings opens with none, and can take one" {
   })
 }
 
-// In the store from before moves, Al booked January 10 and January 20, and cancelled the second.
-fn al() -> scenarios.TestClient {
-  scenarios.as_user("Al").with_header("authorization", "Bearer [REDACTED]")
-}
-
 test "bookings from before moves have none, even in the reply to a repeated cancel" {
-  with_store(files_before_moves, () => {
+  with_store(before_moves, () => {
     bookings = "/fields/{read_list<Field>("/fields", 50)[0].id}/bookings"
     listed = al().get(bookings)
     expect listed.text_at("items.0.status") == "cancelled"
@@ -140,7 +148,7 @@ test "bookings from before moves have none, even in the reply to a repeated canc
 }
 
 test "an open booking from before moves can be moved" {
-  with_store(files_before_moves, () => {
+  with_store(before_moves, () => {
     open = al().get("/open-bookings")
     path = "/fields/{open.text_at("items.0.field")}/bookings/{open.text_at("items.0.id")}/move"
     moved = al().post(path, new_times("01-12T06:00", "01-12T08:00"))
@@ -152,17 +160,9 @@ test "an open booking from before moves can be moved" {
   })
 }
 
-// Returns the path of the field that has this name.
-fn field_named(name: Str) -> Text {
-  field = read_list<Field>("/fields", 50).first_where(one => one.name == name)
-  "/fields/{field?.id else panic("the store has that field")}"
-}
-
-fn booking_status(field: Str) -> Text { owner().get("{field}/bookings").text_at("items.0.status") }
-
 // North's booking was closed by a spray dated 2020, and Hill's by one that was then voided.
 test "a void reopens an older booking, but one whose spray was voided already stays done" {
-  with_store(files_before_reopening, () => {
+  with_store(before_reopening, () => {
     (north, hill) = (field_named("North"), field_named("Hill"))
     expect booking_status(north) == "done" and booking_status(hill) == "done"
 
@@ -178,7 +178,7 @@ test "a void reopens an older booking, but one whose spray was voided already st
 }
 
 test "repeating an older spray and its void neither closes nor reopens its booking" {
-  with_store(files_before_reopening, () => {
+  with_store(before_reopening, () => {
     hill = field_named("Hill")
     done = owner().get("{hill}/bookings")
     phone = owner().with_header("idempotency-key", "void")
@@ -193,7 +193,7 @@ test "repeating an older spray and its void neither closes nor reopens its booki
 
 // Ridge's booking was for December 30 to January 2, and was then moved to start a day later.
 test "an older booking that spans two seasons counts where it ends, and its requests repeat" {
-  with_store(files_before_reopening, () => {
+  with_store(before_reopening, () => {
     ridge = field_named("Ridge")
     booking = owner().get("{ridge}/bookings")
     expect owner().get("{ridge}/usage?season=2028").json_at("ingredients.0.booked_lb_per_acre")
@@ -212,7 +212,7 @@ test "an older booking that spans two seasons counts where it ends, and its requ
 }
 
 test "times whose years could once be sent are still shown, and their booking can be moved" {
-  with_store(files_before_reopening, () => {
+  with_store(before_reopening, () => {
     far = field_named("Far")
     expect owner().get("{far}/sprays").text_at("items.0.ends_at") == "-000001-01-01T00:00:00.000Z"
     expect owner().get("{far}/dispatches").text_at("items.0.ends_at")
