@@ -3,7 +3,7 @@ import tasks
 import server/scenarios { wait }
 import ./bodies { at, captan, captan_label, captan_on, crew, spray_on }
 import ./booking_farm { BookingSeen, Farm, hold, pounds_at, with_farm }
-import ./farm { add_field, correct_label, ids_in, is_refused, log_captan, owner, restart }
+import ./farm { add_field, correct_label, ids_in, is_refused, log_captan, owner, restart, with_key }
 
 with scenarios
 
@@ -65,7 +65,7 @@ test "a crew at risk refuses a booking that would otherwise pass, and a refusal 
 
 test "a repeated request gets the same booking, even once that has ended" {
   with_farm(farm => {
-    phone = Farm { ..farm, al: farm.al.with_header("idempotency-key", "first") }
+    phone = Farm { ..farm, al: with_key("first", farm.al) }
     body = captan("01-07T13:00", "01-07T14:00", "25")
     first = phone.book(body)
     wait(each(0h, 3h))
@@ -169,7 +169,7 @@ test "the earliest safe time is between two bookings if the visit fits there" {
 test "a repeated dispatch isn't cleared once a booking is past its end" {
   with_farm(farm => {
     id = farm.book(captan("01-07T13:00", "01-07T14:00")).text_at("booking.id")
-    phone = owner().with_header("idempotency-key", "blue")
+    phone = with_key("blue")
     body = crew("02-01T07:00", "02-01T15:00")
     expect phone.post("{farm.field}/dispatches", body).status() == 201
 
@@ -185,7 +185,7 @@ test "a repeated dispatch isn't cleared once a booking is past its end" {
 
 test "a repeated booking warns of a crew that a correction has since put at risk" {
   with_farm(farm => {
-    phone = Farm { ..farm, al: farm.al.with_header("idempotency-key", "first") }
+    phone = Farm { ..farm, al: with_key("first", farm.al) }
     _ = phone.book(captan_on("01-10"))
     sent = farm.send("01-13T08:00", "01-13T16:00").text_at("id")
     correct_label(captan_label(preharvest_days: 5))
@@ -217,7 +217,7 @@ test "of a booking and a crew that race for one field, exactly one is saved" {
 
 test "whoever booked it may cancel a booking, which is kept and holds and reserves nothing" {
   with_farm(farm => {
-    phone = Farm { ..farm, al: farm.al.with_header("idempotency-key", "first") }
+    phone = Farm { ..farm, al: with_key("first", farm.al) }
     id = phone.book(captan_on("01-10")).text_at("booking.id")
     expect farm.cancel(farm.bo, id).status() == 403
     expect Farm { ..farm, field: add_field("Hill") }.cancel(farm.al, id).status() == 404

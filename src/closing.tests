@@ -7,7 +7,7 @@ import ./bodies { at, captan, captan_on, label, naming, new_times, portion, spra
 import ./booking_farm { BookingSeen, Farm, closed_it, hold, pounds_at, with_farm }
 import ./farm {
   add_field, add_ingredient, add_label, ids_in, is_refused, log_captan, owner, read_list, restart,
-  set_clock,
+  set_clock, with_key,
 }
 
 with scenarios
@@ -33,7 +33,7 @@ test "a booking that's past its end holds every crew until its spray is logged" 
     expect farm.pounds() == (0, 4, 28)
 
     set_clock("01-07T16:00")
-    phone = farm.bo.with_header("idempotency-key", "done")
+    phone = with_key("done", farm.bo)
     body = naming(id, captan("01-07T14:00", "01-07T16:00", "6"))
     receipt = phone.post("{farm.field}/sprays", body)
     expect receipt.status() == 201 and receipt.json_at("booking_closed") == "true"
@@ -69,7 +69,7 @@ test "a spray that names anything but an open booking of its field is logged, an
 
 test "a repeated booking doesn't count its share twice once it's done" {
   with_farm(farm => {
-    phone = Farm { ..farm, al: farm.al.with_header("idempotency-key", "first") }
+    phone = Farm { ..farm, al: with_key("first", farm.al) }
     body = captan("01-07T12:00", "01-07T12:30", "25")
     first = phone.book(body)
     _ = farm.log(farm.al, first.text_at("booking.id"), body)
@@ -160,7 +160,7 @@ test "voiding the spray that closed a booking reopens it, until the spray is ent
     id = farm.book(body).text_at("booking.id")
     as_booked = farm.bookings()
     set_clock("01-07T14:00")
-    phone = farm.al.with_header("idempotency-key", "first")
+    phone = with_key("first", farm.al)
     too_much = captan("01-07T11:00", "01-07T13:00", "50")
     first = farm.log(phone, id, too_much)
     expect closed_it(first)

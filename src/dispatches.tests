@@ -2,7 +2,8 @@ import tasks
 import server/scenarios { day, wait }
 import ./bodies { at, captan_label, captan_on, crew, portion, spray }
 import ./farm {
-  add_field, add_ingredient, add_label, log_captan, owner, read_list, set_up_captan, with_server,
+  add_field, add_ingredient, add_label, log_captan, owner, read_list, set_up_captan, with_key,
+  with_server,
 }
 
 with scenarios
@@ -223,7 +224,7 @@ test "a crew that came out early isn't flagged by a later spray" {
 test "a repeated dispatch isn't cleared once a spray holds its field" {
   with_server(() => {
     north = set_up_captan()
-    phone = owner().with_header("idempotency-key", "blue")
+    phone = with_key("blue")
     body = crew("03-02T08:00", "03-02T17:00")
     first = phone.post("{north}/dispatches", body)
     again = phone.post("{north}/dispatches", body)
@@ -243,7 +244,7 @@ test "a repeated call-off shows the flags of a spray that was logged since" {
   with_server(() => {
     north = set_up_captan()
     path = "{send_crew(north, "03-01T08:00", "03-01T17:00")}/call-off"
-    phone = owner().with_header("idempotency-key", "blue")
+    phone = with_key("blue")
     expect phone.post(path, "").json_at("unsafe") == "false"
 
     _ = log_captan(north, "03-01T05:00", "03-01T06:00")

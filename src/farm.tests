@@ -32,9 +32,14 @@ pub fn owner() -> TestClient {
   as_user("owner").with_header("authorization", "Bearer {owner_token}")
 }
 
-// Has the owner issue a token, and returns its holder with their id.
-pub fn hire(name: Str, role: Str) -> (TestClient, Text) {
-  reply = owner().post("/people", json.object().put("name", name).put("role", role).finish())
+// Returns a client who sends this idempotency key with every request.
+pub fn with_key(key: Str, client: TestClient = owner()) -> TestClient {
+  client.with_header("idempotency-key", key)
+}
+
+// Issues a token, and returns its holder with their id.
+pub fn hire(name: Str, role: Str, by: TestClient = owner()) -> (TestClient, Text) {
+  reply = by.post("/people", json.object().put("name", name).put("role", role).finish())
   (
     as_user(name).with_header("authorization", "Bearer {reply.text_at("token")}"),
     reply.text_at("id"),

@@ -5,7 +5,8 @@ import server/request_search
 import server/scenarios { Reply, anonymous, kill, start }
 import ./bodies { at, captan, captan_on, crew, label, new_times, portion, spray }
 import ./farm {
-  add_field, add_ingredient, hire, owner, post_correction, post_plan, with_booking, with_server,
+  add_field, add_ingredient, hire, owner, post_correction, post_plan, with_booking, with_key,
+  with_server,
 }
 
 with scenarios
@@ -35,7 +36,7 @@ test "a field survives a crash" {
 
 fn log_spray(field: Str, number: Int) -> Reply {
   body = captan_on("03-01", "2")
-  owner().with_header("idempotency-key", "key-{number}").post("{field}/sprays", body)
+  with_key("key-{number}").post("{field}/sprays", body)
 }
 
 // This runs many times, each with a different fault inside `simulate`: a crash, a power loss, a

@@ -8,7 +8,7 @@ import server/scenarios { Reply, power_loss, start, wait }
 import ./bodies { portion }
 import ./farm {
   add_field, add_ingredient, add_label, correct_label, owner, post_plan, read_list, restart,
-  void_spray, with_settings,
+  void_spray, with_key, with_settings,
 }
 
 type Chemical = captan | sulfur
@@ -304,9 +304,7 @@ fn Sprayed.body(self, named: Text? = none) -> Text {
   "\{{times}{booking},\"products\":[{mix.join(",")}]}"
 }
 
-fn Write.post(self) -> Reply {
-  owner().with_header("idempotency-key", @key).post(@path, @body)
-}
+fn Write.post(self) -> Reply { with_key(@key).post(@path, @body) }
 
 fn Model.write(edit self, path: Str, body: Str, did: Deed) -> Reply {
   write = Write { key: "write-{@writes.size}", path, body, hour: @now, did }

@@ -5,7 +5,7 @@ import tasks
 import server/scenarios { move_clock, wait }
 import ./bodies { at, captan, captan_label, captan_on, new_times, spray_on, to_day }
 import ./booking_farm { BookingSeen, Farm, closed_it, pounds_at, with_farm }
-import ./farm { add_field, correct_label, ids_in, is_refused, owner, restart, set_clock }
+import ./farm { add_field, correct_label, ids_in, is_refused, owner, restart, set_clock, with_key }
 
 with scenarios
 
@@ -106,7 +106,7 @@ test "a booking that was rained off is moved, and its spray closes it by the sam
 test "a repeated move adds none and gets the booking as it stands, but a new one always counts" {
   with_farm(farm => {
     id = farm.book(captan_on("01-10")).text_at("booking.id")
-    phone = farm.al.with_header("idempotency-key", "first")
+    phone = with_key("first", farm.al)
     expect not farm.move(phone, id, to_day("01-12")).contains("x-already-done")
     _ = farm.move(farm.al, id, to_day("01-14"))
 
@@ -121,9 +121,9 @@ test "a repeated move adds none and gets the booking as it stands, but a new one
 
 test "a move and its booking can be repeated once that has ended and been cancelled" {
   with_farm(farm => {
-    booker = Farm { ..farm, al: farm.al.with_header("idempotency-key", "book") }
+    booker = Farm { ..farm, al: with_key("book", farm.al) }
     id = booker.book(captan_on("01-10")).text_at("booking.id")
-    phone = farm.al.with_header("idempotency-key", "move")
+    phone = with_key("move", farm.al)
     body = new_times("01-07T11:00", "01-07T13:00")
     expect farm.move(phone, id, body).status() == 200
     wait(3h)
@@ -244,7 +244,7 @@ test "whatever fails, two moves of one booking lose no time, and their retries a
   with_farm(farm => {
     id = farm.book(captan_on("01-10")).text_at("booking.id")
     days: List<Text> = ["01-12", "01-14"]
-    phones = days.map(day => farm.al.with_header("idempotency-key", day))
+    phones = days.map(day => with_key(day, farm.al))
     replies = simulate(() => tasks.map_index(2, i => farm.move(phones[i], id, to_day(days[i]))))
     for i, reply in replies {
       if reply.end is :status(200) { expect farm.bookings().contains(at("{days[i]}T06:00")) }

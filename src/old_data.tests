@@ -1,10 +1,10 @@
 // Scenes on stores that earlier builds wrote. Don't write their files again.
 import json { Json }
 import server/scenarios
-import ./bodies { at, captan, captan_on, label, naming, new_times }
+import ./bodies { at, captan, captan_on, crew, label, naming, new_times }
 import ./farm {
-  log_captan, owner, post_field, post_ingredient, read_list, restart, set_clock, void_spray,
-  with_files,
+  ids_in, log_captan, owner, post_field, post_ingredient, read_list, restart, set_clock, void_spray,
+  with_files, with_key,
 }
 
 with scenarios
@@ -17,6 +17,9 @@ const before_moves = embed "../test/before_moves/"
 
 // This build let any spray close a booking for good, and took any times for one.
 const before_reopening = embed "../test/before_reopening/"
+
+// This build stored a spray's response in another shape than a booking's.
+const before_tidying = embed "../test/before_tidying/"
 
 // Each store's journal has had its trailing zeros cut off.
 fn with_store(files: [(Str, [u8])], scene: fn()) {
@@ -141,7 +144,7 @@ test "bookings from before moves have none, even in the reply to a repeated canc
     expect listed.text_at("items.1.status") == "open"
     expect listed.json_at("items.0.moves") == "[]" and listed.json_at("items.1.moves") == "[]"
 
-    phone = al().with_header("idempotency-key", "cancel")
+    phone = with_key("cancel", al())
     again = phone.post("{bookings}/{listed.text_at("items.0.id")}/cancel", `{"reason":"Rain."}`)
     expect again.status() == 200 and again.body == listed.json_at("items.0")
   })
@@ -181,11 +184,11 @@ test "repeating an older spray and its void neither closes nor reopens its booki
   with_store(before_reopening, () => {
     hill = field_named("Hill")
     done = owner().get("{hill}/bookings")
-    phone = owner().with_header("idempotency-key", "void")
+    phone = with_key("void")
     expect void_spray(hill, done.text_at("items.0.spray"), phone).status() == 200
 
     named = naming(done.text_at("items.0.id"), captan_on("01-07"))
-    again = owner().with_header("idempotency-key", "spray").post("{hill}/sprays", named)
+    again = with_key("spray").post("{hill}/sprays", named)
     expect again.contains("x-already-done") and again.json_at("booking_closed") == "false"
     expect owner().get("{hill}/bookings").body == done.body
   })
@@ -200,12 +203,12 @@ test "an older booking that spans two seasons counts where it ends, and its requ
       == "4.000000"
 
     body = captan("12-30T06:00", "2028-01-02T08:00")
-    again = owner().with_header("idempotency-key", "book").post("{ridge}/bookings", body)
+    again = with_key("book").post("{ridge}/bookings", body)
     expect again.status() == 201 and again.json_at("booking") == booking.json_at("items.0")
 
     path = "{ridge}/bookings/{booking.text_at("items.0.id")}/move"
     same_times = new_times("12-31T06:00", "2028-01-02T08:00")
-    expect owner().with_header("idempotency-key", "move").post(path, same_times).status() == 200
+    expect with_key("move").post(path, same_times).status() == 200
     expect owner().post(path, same_times).status() == 400
     expect owner().post(path, new_times("12-31T06:00", "12-31T08:00")).status() == 200
   })
@@ -221,5 +224,54 @@ test "times whose years could once be sent are still shown, and their booking ca
     path = "{far}/bookings/{owner().get("{far}/bookings").text_at("items.0.id")}/move"
     moved = owner().post(path, new_times("01-12T06:00", "01-12T08:00"))
     expect moved.text_at("moves.0.from.ends_at") == "+010000-01-01T00:00:00.000Z"
+  })
+}
+
+// On January 7, crews were sent to North for January 9 and 20, and the second was called off.
+test "an older dispatch and call-off repeat as they were answered, until a spray holds the crew" {
+  with_store(before_tidying, () => {
+    set_clock("01-07T12:00")
+    north = field_named("North")
+    (phone, body) = (with_key("first"), crew("01-09T07:00", "01-09T15:00"))
+    sent = phone.post("{north}/dispatches", body)
+    expect sent.status() == 201 and sent.header("x-already-done") == "1"
+    expect sent.body
+      == `{"id":"066476dc7f1f08c8410f9d947cd82a91","field":"066476dc7f173897a307ba76bd941cc7",`
+        + `"crew":"Blue","starts_at":"2027-01-09T07:00:00.000Z",`
+        + `"ends_at":"2027-01-09T15:00:00.000Z","sent_by":"owner",`
+        + `"sent_at":"2027-01-07T08:45:28.501Z","unsafe":false,"flags":[]}`
+
+    second = ids_in("{north}/dispatches")[0]
+    off = with_key("call-off").post("{north}/dispatches/{second}/call-off", "")
+    expect off.status() == 200 and off.header("x-already-done") == "1"
+    expect off.body
+      == `{"id":"066476dc7f22f02f8d70d618cc228b5a","field":"066476dc7f173897a307ba76bd941cc7",`
+        + `"crew":"Blue","starts_at":"2027-01-20T07:00:00.000Z",`
+        + `"ends_at":"2027-01-20T15:00:00.000Z","sent_by":"owner",`
+        + `"sent_at":"2027-01-07T08:45:28.502Z","called_off":{"by":"owner",`
+        + `"at":"2027-01-07T08:45:28.503Z"},"unsafe":false,"flags":[]}`
+
+    _ = log_captan(north, "01-07T06:00", "01-07T08:00")
+    held = phone.post("{north}/dispatches", body)
+    expect held.status() == 409 and held.header("x-already-done") == "1"
+    expect held.text_at("earliest_safe_at") == at("01-10T08:00")
+    expect held.text_at("dispatch.id") == sent.text_at("id")
+    expect ids_in("{north}/dispatches").size == 2
+  })
+}
+
+// Hill was booked for January 8, and a spray on January 7 closed that booking.
+test "an older booking and its spray repeat with the ids that they were saved under" {
+  with_store(before_tidying, () => {
+    set_clock("01-07T12:00")
+    hill = field_named("Hill")
+    booked = with_key("book").post("{hill}/bookings", captan_on("01-08"))
+    id = booked.text_at("booking.id")
+    expect booked.status() == 201 and ids_in("{hill}/bookings") == [id]
+
+    receipt = with_key("spray").post("{hill}/sprays", naming(id, captan_on("01-07")))
+    expect receipt.status() == 201 and receipt.json_at("booking_closed") == "true"
+    expect ids_in("{hill}/sprays") == [receipt.text_at("spray.id")]
+    expect booked.contains("x-already-done") and receipt.contains("x-already-done")
   })
 }

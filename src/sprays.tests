@@ -1,6 +1,8 @@
 import server/scenarios
 import ./bodies { captan_on, crew, portion, spray }
-import ./farm { add_field, hire, log_captan, owner, set_up_captan, void_spray, with_server }
+import ./farm {
+  add_field, hire, log_captan, owner, set_up_captan, void_spray, with_key, with_server,
+}
 
 with scenarios
 
@@ -35,7 +37,7 @@ test "a repeated request gets the same spray, with its receipt as things now sta
     north = set_up_captan()
     _ = owner().post("{north}/dispatches", crew("03-02T08:00", "03-02T17:00"))
     body = captan_on("03-01")
-    phone = owner().with_header("idempotency-key", "first")
+    phone = with_key("first")
     first = phone.post("{north}/sprays", body)
     again = phone.post("{north}/sprays", body)
     expect again.status() == 201 and again.body == first.body

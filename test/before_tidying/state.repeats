@@ -1,0 +1,1 @@
+å©¶ˆoOºÝÍ°WSÃµýò‰ojf†êfn*.+fÇÏ
