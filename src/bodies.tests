@@ -15,7 +15,12 @@ pub fn portion(name: Str, rate: Str, unit: Str) -> Text {
 
 // This is also the body of a plan check, and of a booking.
 pub fn spray(start: Str, end: Str, portions: [Text]) -> Text {
-  "\{\"starts_at\":\"{at(start)}\",\"ends_at\":\"{at(end)}\",\"products\":[{portions.join(",")}]}"
+  spray_between(at(start), at(end), portions)
+}
+
+// This takes its times just as they're to be sent.
+pub fn spray_between(starts_at: Str, ends_at: Str, portions: [Text]) -> Text {
+  "\{\"starts_at\":\"{starts_at}\",\"ends_at\":\"{ends_at}\",\"products\":[{portions.join(",")}]}"
 }
 
 // A spray of one dry product, from 06:00 to 08:00 on a day such as "03-01".

@@ -97,6 +97,22 @@ test "a booking reserves its share of its season's limit, and outlasts a lower l
   })
 }
 
+test "a booking that no longer fits puts no season over its limit, and repeats as approved" {
+  with_farm(farm => {
+    phone = Farm { ..farm, al: with_key("first", farm.al) }
+    expect phone.book(captan_on("01-20", "25")).status() == 201
+    receipt = log_captan(farm.field, "01-07T06:00", "01-07T08:00", pounds: "25")
+    expect receipt.text_at("usage.ingredients.0.name") == "Captan"
+    expect pounds_at(receipt, "usage.ingredients.0") == (20, 20, 0)
+    expect receipt.json_at("usage.ingredients.0.over_limit") == "false"
+
+    again = phone.book(captan_on("01-20", "25"))
+    expect again.status() == 201 and again.json_at("approved") == "true"
+    expect again.json_at("ingredients.0.fits") == "false"
+    expect pounds_at(again, "ingredients.0.so_far") == (20, 0, 12)
+  })
+}
+
 test "what's booked is rounded up, and what's left is worked out before any rounding" {
   with_farm(farm => {
     correct_label(captan_label(concentration: "0.4"))

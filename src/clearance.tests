@@ -62,6 +62,16 @@ test "a query with another name or an empty time is refused, and not answered fo
   })
 }
 
+test "clearance ignores a body, and names no field for a query value that has no name" {
+  with_booking((north, _) => {
+    body = json.object().put("at", at("05-01T07:00")).finish()
+    expect owner().call("GET", "{north}/clearance", body).json_at("cleared") == "true"
+
+    refused = owner().get("{north}/clearance?={at("05-01T07:00")}")
+    expect refused.status() == 400 and not refused.body.contains(`"field"`)
+  })
+}
+
 test "other routes still ignore a query's unknown names and empty values" {
   with_server(() => {
     north = add_field("North")

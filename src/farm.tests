@@ -102,6 +102,10 @@ pub fn is_refused(reply: Reply, code: Str) -> Bool {
   reply.status() == 409 and reply.text_at("error") == code
 }
 
+pub fn has_bad_field(reply: Reply, name: Str) -> Bool {
+  reply.status() == 400 and reply.text_at("field") == name
+}
+
 // Returns the items of all of a list's pages.
 pub fn read_list<T: Json + Copy + Owned>(path: Str, limit: Int) -> List<T> {
   var items = List<T>(), from = ""
@@ -117,3 +121,7 @@ data Item is Json { id: Text }
 
 // Returns the ids in a list. Its pages are short, so that most lists have several.
 pub fn ids_in(path: Str) -> List<Text> { read_list<Item>(path, limit: 2).map(one => one.id) }
+
+data Named is Json { name: Text }
+
+pub fn names_in(path: Str) -> List<Text> { read_list<Named>(path, limit: 2).map(one => one.name) }

@@ -36,3 +36,14 @@ test "a name that only looks different doesn't give an ingredient a second limit
       == `[{"name":"Copper hydroxide","limit_lb_per_acre":6.000000}]`
   })
 }
+
+test "a limit can be changed for a name that has a slash or a comma" {
+  with_server(() => {
+    for (name, in_path) in [("Copper/zinc", "copper%2Fzinc"), ("2,4-D", "2,4-d")] {
+      add_ingredient(name, "32")
+      changed = owner().put("/ingredients/{in_path}/limit", `{"limit_lb_per_acre":2}`)
+      expect changed.status() == 200 and changed.text_at("name") == name
+      expect changed.json_at("limit_lb_per_acre") == "2.000000"
+    }
+  })
+}

@@ -103,6 +103,21 @@ test "a booking that was rained off is moved, and its spray closes it by the sam
   })
 }
 
+test "moving a booking that's under way lifts its hold, until what was sprayed is logged" {
+  with_farm(farm => {
+    clearance = "{farm.field}/clearance"
+    id = farm.book(captan("01-07T11:00", "01-07T13:00")).text_at("booking.id")
+    expect farm.al.get(clearance).json_at("cleared") == "false"
+    expect farm.move(farm.al, id, to_day("01-10")).status() == 200
+    expect farm.al.get(clearance).json_at("cleared") == "true"
+
+    expect not closed_it(farm.log(farm.al, id, captan("01-07T11:00", "01-07T12:00", "2")))
+    held = farm.al.get(clearance)
+    expect held.json_at("cleared") == "false"
+    expect held.text_at("earliest_safe_at") == at("01-13T08:00")
+  })
+}
+
 test "a repeated move adds none and gets the booking as it stands, but a new one always counts" {
   with_farm(farm => {
     id = farm.book(captan_on("01-10")).text_at("booking.id")

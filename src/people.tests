@@ -1,6 +1,7 @@
 import tasks
 import server/scenarios
-import ./farm { hire, owner, with_server }
+import ./bodies { crew }
+import ./farm { hire, owner, set_clock, set_up_captan, with_server }
 
 with scenarios
 
@@ -22,6 +23,20 @@ test "a revoked token stops working, and its holder stays on the list" {
     expect al.get("/fields").status() == 401
     expect owner().get("/people").json_at("items.0.has_token") == "false"
     expect owner().delete("/people/nobody/token").status() == 404
+  })
+}
+
+test "a token outlives that of the manager who issued it" {
+  with_server(() => {
+    set_clock("01-07T12:00")
+    north = set_up_captan()
+    (first, first_id) = hire("Meg", "manager")
+    (second, _) = hire("Sam", "manager", by: first)
+    expect owner().delete("/people/{first_id}/token").status() == 204
+
+    body = crew("01-10T07:00", "01-10T15:00")
+    expect first.post("{north}/dispatches", body).status() == 401
+    expect second.post("{north}/dispatches", body).status() == 201
   })
 }
 

@@ -1,7 +1,8 @@
 import server/scenarios
-import ./bodies { at, captan_label, crew, label }
+import ./bodies { at, captan_label, crew, label, spray_on }
 import ./farm {
-  add_ingredient, correct_label, log_captan, owner, post_correction, set_up_captan, with_server,
+  add_field, add_ingredient, add_label, correct_label, log_captan, names_in, owner, post_correction,
+  set_clock, set_up_captan, with_server,
 }
 
 with scenarios
@@ -67,5 +68,24 @@ test "a correction needs a known product, and known ingredients" {
     expect post_correction(captan_label("Captan 80 WP")).status() == 404
     refused = post_correction(label("Captan 80 WDG", [("captn", "80")]))
     expect refused.text_at("field") == "label.ingredients[0].name"
+  })
+}
+
+test "a correction respells its product, but a hold keeps the name that its spray gave" {
+  with_server(() => {
+    set_clock("01-07T12:00")
+    add_ingredient("Captan", "32")
+    add_label(captan_label("Captan 80"))
+    north = add_field("North")
+    expect owner().post("{north}/sprays", spray_on("01-07", "Captan 80")).status() == 201
+
+    correct_label(captan_label(" CAPTAN 80 ", preharvest_days: 5))
+    expect names_in("/products") == [" CAPTAN 80 "]
+    expect owner().get("/label-corrections").text_at("items.0.replaced.name") == "Captan 80"
+
+    held = owner().get("{north}/clearance?at={at("01-09T07:00")}")
+    expect held.int_at("holds.size") == 1 and held.text_at("holds.0.cause") == "preharvest"
+    expect held.text_at("holds.0.until") == at("01-12T08:00")
+    expect held.text_at("holds.0.product") == "Captan 80"
   })
 }

@@ -1,19 +1,15 @@
 // Scenes about where a season turns, and keeping its first month from one start to the next.
 import server/scenarios { Reply, anonymous, kill, power_loss, run_command, set_disk_fault }
-import ./bodies { captan, captan_on, new_times }
+import ./bodies { captan, captan_on, new_times, portion, spray_between }
 import ./booking_farm { pounds_at, with_farm }
 import ./farm {
-  add_field, ids_in, is_refused, log_captan, owner, post_plan, restart, set_clock, set_up_captan,
-  with_server, with_settings,
+  add_field, has_bad_field, ids_in, is_refused, log_captan, owner, post_plan, restart, set_clock,
+  set_up_captan, with_server, with_settings,
 }
 
 with scenarios
 
 fn season_in(reply: Reply) -> (Int, Int) { (reply.int_at("season"), reply.int_at("first_month")) }
-
-fn has_bad_end(reply: Reply) -> Bool {
-  reply.status() == 400 and reply.text_at("field") == "ends_at"
-}
 
 // The season starts in July, and the field had 30 of its 32 lb in December.
 fn with_december_spray(scene: fn(Text)) {
@@ -124,13 +120,13 @@ test "no plan, booking or move may reach into the next season, though a logged s
       captan("01-10T06:00", "2028-01-10T08:00"),
       captan("12-31T22:00", "2028-01-01T00:00"),
     ] {
-      expect has_bad_end(farm.plan(body))
-      expect has_bad_end(farm.book(body))
+      expect has_bad_field(farm.plan(body), "ends_at")
+      expect has_bad_field(farm.book(body), "ends_at")
     }
 
     id = farm.book(captan("2028-01-01T00:00", "2028-01-01T02:00")).text_at("booking.id")
     earlier = new_times("12-31T23:00", "2028-01-01T02:00")
-    expect has_bad_end(farm.move(farm.al, id, earlier))
+    expect has_bad_field(farm.move(farm.al, id, earlier), "ends_at")
     expect ids_in("{farm.field}/bookings") == [id] and farm.booking(id).moves == []
 
     overnight = captan("2026-12-31T23:00", "01-01T01:00")
@@ -143,6 +139,21 @@ test "it's the farm's own seasons that a plan may not span, and not the years" {
   with_farm(farm => {
     restart(7)
     expect farm.plan(captan("12-31T23:00", "2028-01-01T01:00")).status() == 200
-    expect has_bad_end(farm.plan(captan("06-30T23:00", "07-01T01:00")))
+    expect has_bad_field(farm.plan(captan("06-30T23:00", "07-01T01:00")), "ends_at")
+  })
+}
+
+test "a season turns at midnight UTC, whatever offset a time is sent with" {
+  with_farm(farm => {
+    mix = [portion("Captan 80 WDG", "5", "lb")]
+    seasons = ["15:59", "17:00"].map(end => {
+      body = spray_between("2026-12-31T15:00:00-08:00", "2026-12-31T{end}:00-08:00", mix)
+      farm.al.post("{farm.field}/sprays", body).int_at("usage.season")
+    })
+
+    expect seasons == [2026, 2027]
+
+    past_9999 = spray_between("9999-12-31T06:00:00Z", "9999-12-31T23:00:00-05:00", mix)
+    expect has_bad_field(farm.plan(past_9999), "ends_at")
   })
 }
