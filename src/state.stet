@@ -12,6 +12,7 @@ import ./seasons { Calendar }
 import ./totals { total_of }
 import ./waiting
 
+part state/fields, state/labels, state/sprays, state/dispatches, state/bookings, state/moves
 part state/history
 
 // A manager may do all that an applicator may. `rank` is the role's number in the server library.
@@ -201,22 +202,50 @@ pub State is saved_state.Stored {
       fields,
       ingredients,
       labels,
-      old_labels,
+      old_labels: _,
       sprays,
       dispatches,
-      bookings,
-      moves,
+      bookings: _,
+      moves: _,
       calendar,
     } = after
 
-    // A proof doesn't know the caller's role, so these rules are only checked.
+    // A proof doesn't know the caller's role, so the rules that ask for it are only checked.
     by_manager = tx.role >= Role.manager.rank
 
+    // People.
     tx.guard_rule(
       "only a manager issues or revokes a token",
       by_manager or people.all_changes(before.people, (_, _, _) => false),
     )
 
+    // The calendar. The change that `main` makes as it starts is the only one with no caller.
+    kept_calendar = tx.keeps_rule(
+      "no caller moves the season's boundary",
+      calendar == before.calendar or tx.user_id == "",
+    )
+    proved require kept_calendar
+
+    // Fields, and the two rules that they share with other tables.
+    kept_fields = tx.keeps_rule(
+      "a field is kept as it was added",
+      fields.all_old_rows(before.fields, _ => false),
+    )
+    proved require kept_fields
+
+    kept_fields_are_known = tx.keeps_rule(
+      "a spray, a crew or a booking is on a known field",
+      fields_are_known(before, after),
+    )
+    proved require kept_fields_are_known
+
+    kept_names_differ = tx.keeps_rule(
+      "no field or ingredient is given a name that looks like another's",
+      names_differ(before, after),
+    )
+    proved require kept_names_differ
+
+    // Ingredients, labels and their old figures.
     tx.guard_rule(
       "only a manager sets a limit",
       by_manager or ingredients.all_changes(before.ingredients, (_, _, _) => false),
@@ -227,260 +256,103 @@ pub State is saved_state.Stored {
       by_manager or labels.all_changes(before.labels, (_, _, _) => false),
     )
 
+    kept_figures = tx.keeps_rule("nobody removes a limit or a label", figures_stay(before, after))
+    proved require kept_figures
+
+    kept_actives_are_known =
+      tx.keeps_rule("a label lists only known ingredients", actives_are_known(before, after))
+    proved require kept_actives_are_known
+
+    kept_history =
+      tx.keeps_rule("a corrected label's old figures are kept", old_figures_are_kept(before, after))
+    proved require kept_history
+
+    // Sprays.
     tx.guard_rule(
       "only a manager voids a spray",
       by_manager or sprays.all_old_rows(before.sprays, _ => false),
     )
 
+    kept_sprays = tx.keeps_rule(
+      "a logged spray is kept as it is, but for being voided",
+      sprays_are_kept(before, after),
+    )
+    proved require kept_sprays
+
+    // Dispatches.
     tx.guard_rule(
       "only a manager sends a crew or calls it off",
       by_manager or dispatches.all_changes(before.dispatches, (_, _, _) => false),
     )
 
-    tx.guard_rule(
-      "only a manager or whoever booked it cancels a booking",
-      by_manager or bookings.all_changes(before.bookings, (_, earlier, new) => {
-        new?.status is not some(:cancelled(_)) or earlier?.booked_by == tx.user_id
-      }),
+    kept_dispatches = tx.keeps_rule(
+      "a dispatch is kept as it is, but for being called off",
+      dispatches_are_kept(before, after, tx.now),
     )
-
-    tx.guard_rule(
-      "only a manager or whoever booked it moves a booking",
-      by_manager or moves.all_changes(before.moves, ((field, id, _), _, _) => {
-        before.bookings.get((field, id))?.booked_by == tx.user_id
-      }),
-    )
-
-    // The change that `main` makes as it starts is the only one with no caller.
-    kept_calendar = tx.keeps_rule(
-      "no caller moves the season's boundary",
-      calendar == before.calendar or tx.user_id == "",
-    )
-    proved require kept_calendar
-
-    kept_fields = tx.keeps_rule(
-      "a field is kept as it was added",
-      fields.all_old_rows(before.fields, _ => false),
-    )
-    proved require kept_fields
-
-    names_differ = fields.all_new_values(
-      before.fields,
-      field => field.name,
-      name => {
-        fields.count_by(it => it.bare_name, names.bare_key_of(name)) <= 1
-      },
-    )
-      and ingredients.all_new_values(
-        before.ingredients,
-        ingredient => ingredient.name,
-        name => {
-          ingredients.count_by(it => it.bare_name, names.bare_key_of(name)) <= 1
-        },
-      )
-
-    kept_names_differ = tx.keeps_rule(
-      "no field or ingredient is given a name that looks like another's",
-      names_differ,
-    )
-    proved require kept_names_differ
-
-    // A spray that's filed under any other key would hold no crew.
-    fields_are_known = sprays.all_changes(before.sprays, ((field, _), earlier, _) => {
-      earlier is not none or fields.has(field)
-    })
-      and dispatches.all_changes(before.dispatches, ((field, _), earlier, _) => {
-        earlier is not none or fields.has(field)
-      })
-      and bookings.all_changes(before.bookings, ((field, _), earlier, _) => {
-        earlier is not none or fields.has(field)
-      })
-
-    kept_fields_are_known =
-      tx.keeps_rule("a spray, a crew or a booking is on a known field", fields_are_known)
-    proved require kept_fields_are_known
-
-    figures_stay = ingredients.all_changes(before.ingredients, (_, _, new) => new is not none)
-      and labels.all_changes(before.labels, (_, _, new) => new is not none)
-    kept_figures = tx.keeps_rule("nobody removes a limit or a label", figures_stay)
-    proved require kept_figures
-
-    actives_are_known = labels.all_new_values(
-      before.labels,
-      label => label.actives,
-      actives => { actives.all(active => ingredients.has(active.ingredient)) },
-    )
-
-    kept_actives_are_known =
-      tx.keeps_rule("a label lists only known ingredients", actives_are_known)
-    proved require kept_actives_are_known
-
-    has_history = labels.all_changes(before.labels, (key, earlier, _) => {
-      earlier is none or old_labels.count_under(key) > before.old_labels.count_under(key)
-    })
-
-    history_is_true = old_labels.all_changes(before.old_labels, ((key, _), _, new) => {
-      new?.label == before.labels.get(key)
-    })
-
-    kept_history = tx.keeps_rule(
-      "a corrected label's old figures are kept",
-      has_history and history_is_true and old_labels.all_old_rows(before.old_labels, _ => false),
-    )
-    proved require kept_history
-
-    sprays_are_kept = sprays.all_changes(before.sprays, (_, earlier, new) => match (earlier, new) {
-      (none, some(spray)) => spray.voided is none
-      (some(logged), some(spray)) => logged == Spray { ..spray, voided: none }
-      (_, none) => false
-    })
-
-    kept_sprays =
-      tx.keeps_rule("a logged spray is kept as it is, but for being voided", sprays_are_kept)
-    proved require kept_sprays
-
-    dispatches_are_kept = dispatches.all_changes(before.dispatches, (_, earlier, new) => {
-      match (earlier, new) {
-        (none, some(dispatch)) => dispatch.called_off is none
-        (some(sent), some(dispatch)) =>
-          sent == Dispatch { ..dispatch, called_off: none } and dispatch.called_off?.at == tx.now
-        (_, none) => false
-      }
-    })
-
-    kept_dispatches =
-      tx.keeps_rule("a dispatch is kept as it is, but for being called off", dispatches_are_kept)
     proved require kept_dispatches
 
-    bookings_are_kept = bookings.all_changes(before.bookings, ((field, _), earlier, new) => {
-      match (earlier, new) {
-        (none, some(booking)) => booking.status is :open and booking.booked_by == tx.user_id
-        (some(booked), some(booking)) => match booked.status {
-          :open => {
-            is_closed = booked == Booking { ..booking, status: :open }
-            is_moved = booked == Booking { ..booking, period: booked.period }
-            is_closed or is_moved
-          }
-          :done(spray) => booking == Booking { ..booked, status: :open }
-            and before.sprays.get((field, spray))?.voided is none
-            and sprays.get((field, spray))?.voided is not none
-          :cancelled(_) => false
-        }
-        (_, none) => false
-      }
-    })
+    kept_crews_are_cleared = tx.keeps_rule(
+      "a crew is sent only once every spray has worn off",
+      crews_are_cleared(before, after),
+    )
+    proved require kept_crews_are_cleared
+
+    kept_crews_avoid_bookings = tx.keeps_rule(
+      "no crew is sent that an open booking holds",
+      crews_avoid_bookings(before, after, tx.now),
+    )
+    proved require kept_crews_avoid_bookings
+
+    // Bookings.
+    tx.guard_rule(
+      "only a manager or whoever booked it cancels a booking",
+      by_manager or cancels_only_own(before, after, tx.user_id),
+    )
 
     kept_bookings = tx.keeps_rule(
       "a booking is kept as it is, but for being moved, closed or reopened by a void",
-      bookings_are_kept,
+      bookings_are_kept(before, after, tx.user_id),
     )
     proved require kept_bookings
 
-    moves_are_recorded = bookings.all_changes(before.bookings, (key, earlier, new) => {
-      earlier is none
-        or earlier?.period == new?.period
-        or moves.count_under(key) > before.moves.count_under(key)
-    })
+    kept_bookings_are_approved = tx.keeps_rule(
+      "a booking is saved only if it's approved",
+      bookings_are_approved(before, after, tx.now),
+    )
+    proved require kept_bookings_are_approved
 
-    moves_are_true = moves.all_changes(before.moves, ((field, id, _), earlier, new) => {
-      match (earlier, new, before.bookings.get((field, id))) {
-        (none, some(moved), some(booked)) => booked.status is :open
-          and moved.from == booked.period
-          and moved.by == tx.user_id
-          and moved.at == tx.now
-        else => false
-      }
-    })
+    kept_stay_in_season = tx.keeps_rule(
+      "no booking is saved or moved across two seasons",
+      bookings_stay_in_season(before, after),
+    )
+    proved require kept_stay_in_season
+
+    kept_done_are_logged = tx.keeps_rule(
+      "a booking is done only as a spray that matches it is logged",
+      done_are_logged(before, after),
+    )
+    proved require kept_done_are_logged
+
+    kept_voids_reopen =
+      tx.keeps_rule("no booking stays done as its spray is voided", voids_reopen(before, after))
+    proved require kept_voids_reopen
+
+    // Bookings' moves.
+    tx.guard_rule(
+      "only a manager or whoever booked it moves a booking",
+      by_manager or moves_only_own(before, after, tx.user_id),
+    )
 
     kept_moves = tx.keeps_rule(
       "a moved booking's earlier times are kept",
-      moves_are_recorded and moves_are_true,
+      earlier_times_are_kept(before, after, tx.user_id, tx.now),
     )
     proved require kept_moves
 
-    done_are_logged = bookings.all_changes(before.bookings, ((field, _), _, new) => {
-      booking = new else return true
-      :done(id) = booking.status else return true
-      sprays.get((field, id)) is some(spray)
-        and spray.matches(booking)
-        and not before.sprays.has((field, id))
-    })
-
-    kept_done_are_logged =
-      tx.keeps_rule("a booking is done only as a spray that matches it is logged", done_are_logged)
-    proved require kept_done_are_logged
-
-    voids_reopen = sprays.all_changes(before.sprays, (key, _, new) => {
-      new?.voided is none or bookings.count_by(it => it.spray, key) == 0
-    })
-
-    kept_voids_reopen = tx.keeps_rule("no booking stays done as its spray is voided", voids_reopen)
-    proved require kept_voids_reopen
-
-    crews_are_cleared = dispatches.all_changes(before.dispatches, ((field, _), earlier, new) => {
-      match (earlier, new) {
-        (none, some(dispatch)) =>
-          waiting.holds(after.applications_on(field), dispatch.period.starts_at).is_empty()
-        else => true
-      }
-    })
-
-    kept_crews_are_cleared =
-      tx.keeps_rule("a crew is sent only once every spray has worn off", crews_are_cleared)
-    proved require kept_crews_are_cleared
-
-    crews_avoid_bookings = dispatches.all_changes(before.dispatches, ((field, _), earlier, new) => {
-      match (earlier, new) {
-        (none, some(dispatch)) =>
-          waiting.flags(after.booked_on(field), dispatch.period, tx.now).is_empty()
-        else => true
-      }
-    })
-
-    kept_crews_avoid_bookings =
-      tx.keeps_rule("no crew is sent that an open booking holds", crews_avoid_bookings)
-    proved require kept_crews_avoid_bookings
-
-    // Older bookings may span two, and so may any once the first month has changed.
-    stay_in_season = bookings.all_changes(before.bookings, (_, earlier, new) => {
-      booking = new else return true
-      earlier?.period == booking.period or calendar.is_in_one_season(booking.period)
-    })
-
-    kept_stay_in_season =
-      tx.keeps_rule("no booking is saved or moved across two seasons", stay_in_season)
-    proved require kept_stay_in_season
-
-    // A change may add only one, since two could each fit and together go over.
-    bookings_are_approved = bookings.all_changes(before.bookings, ((field, _), earlier, new) => {
-      match (earlier, new) {
-        (none, some(booking)) => {
-          answer = plans.check_booking(before, field, booking.period, booking.mix, tx.now)
-          answer.approved and bookings.size() == before.bookings.size() + 1
-        }
-        else => true
-      }
-    })
-
-    kept_bookings_are_approved =
-      tx.keeps_rule("a booking is saved only if it's approved", bookings_are_approved)
-    proved require kept_bookings_are_approved
-
-    // For the same reason, a change that moves a booking may move or add no other.
-    moves_are_allowed = bookings.all_changes(before.bookings, ((field, id), earlier, new) => {
-      match (earlier, new) {
-        (some(booked), some(booking)) if booking.period != booked.period => {
-          refusal = plans.refusal_of_move(before, field, id, booked, booking.period, tx.now)
-          refusal is none
-            and moves.size() == before.moves.size() + 1
-            and bookings.size() == before.bookings.size()
-        }
-        else => true
-      }
-    })
-
-    kept_moves_are_allowed =
-      tx.keeps_rule("no booking is moved onto a crew or over a limit", moves_are_allowed)
+    kept_moves_are_allowed = tx.keeps_rule(
+      "no booking is moved onto a crew or over a limit",
+      moves_are_allowed(before, after, tx.now),
+    )
     proved require kept_moves_are_allowed
   }
 }

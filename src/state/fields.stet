@@ -1,0 +1,28 @@
+// The farm's fields, and what a change may do to them.
+part of state
+
+// A spray that's filed under any other key would hold no crew.
+fn fields_are_known(before: State, after: State) -> Bool {
+  after.sprays.all_changes(before.sprays, ((field, _), earlier, _) => {
+    earlier is not none or after.fields.has(field)
+  })
+    and after.dispatches.all_changes(before.dispatches, ((field, _), earlier, _) => {
+      earlier is not none or after.fields.has(field)
+    })
+    and after.bookings.all_changes(before.bookings, ((field, _), earlier, _) => {
+      earlier is not none or after.fields.has(field)
+    })
+}
+
+fn names_differ(before: State, after: State) -> Bool {
+  after.fields.all_new_values(
+    before.fields,
+    field => field.name,
+    name => after.fields.count_by(it => it.bare_name, names.bare_key_of(name)) <= 1,
+  )
+    and after.ingredients.all_new_values(
+      before.ingredients,
+      ingredient => ingredient.name,
+      name => after.ingredients.count_by(it => it.bare_name, names.bare_key_of(name)) <= 1,
+    )
+}
