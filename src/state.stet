@@ -1,4 +1,5 @@
-// The stored data, and the rules that every change to it has to pass.
+// The stored data, and the rules that every change to it has to pass. Each table's rows, and the
+// functions behind its rules, are in a part under state/.
 import error
 import json { Json }
 import server/saved_state { Tx }
@@ -12,147 +13,14 @@ import ./seasons { Calendar }
 import ./totals { total_of }
 import ./waiting
 
-part state/fields, state/labels, state/sprays, state/dispatches, state/bookings, state/moves
-part state/history
-
-// A manager may do all that an applicator may. `rank` is the role's number in the server library.
-pub table Role | rank: Int {
-  applicator   | 1
-  manager      | 2
-}
-
-pub Role is Json
-
-// Someone whose token is revoked keeps their row, since the records name them by its id.
-pub data Person { name: Name, role: Role, token_hash: Text? }
-pub data PersonIndexes { token_hash: store.Index<Text> }
-
-pub PersonIndexes is store.Indexes<Text, Person> {
-  fn add_keys(edit self, _id: Text, person: Person) {
-    if person.token_hash is some(hash) { @token_hash.add_unique(hash) }
-  }
-}
-
-pub data Field { name: Name }
-pub data FieldIndexes { name: store.Index<Text>, bare_name: store.Index<Text> }
-
-pub FieldIndexes is store.Indexes<Text, Field> {
-  // With two fields of one name, a spray could be logged on one and a crew sent to the other.
-  // Older rows may share a bare name, so a unique index of those would keep the store from opening.
-  fn add_keys(edit self, _id: Text, field: Field) {
-    @name.add_unique(names.key_of(field.name))
-    @bare_name.add(names.bare_key_of(field.name))
-  }
-}
-
-pub data Ingredient { name: Name, limit: SeasonLimit }
-pub data IngredientIndexes { bare_name: store.Index<Text> }
-
-pub IngredientIndexes is store.Indexes<Text, Ingredient> {
-  fn add_keys(edit self, _key: Text, ingredient: Ingredient) {
-    @bare_name.add(names.bare_key_of(ingredient.name))
-  }
-}
+part state/people, state/fields, state/labels, state/sprays, state/dispatches
+part state/bookings, state/moves, state/history
 
 pub type Reason = Text where not it.is_blank() and it.size <= 2_000, "needs 1 to 2,000 bytes"
 
 // Who put a mistake right, when and why.
 pub data Correction { by: Text, at: Moment, reason: Reason }
 pub Correction is Json
-
-// The figures that a label had before it was corrected.
-pub data OldLabel { label: Label, correction: Correction }
-
-// A spray that's voided didn't happen as it was logged. It stays in the log, and counts for
-// nothing.
-pub data Spray {
-  period: Period,
-  mix: List<Portion>,
-  logged_by: Text,
-  logged_at: Moment,
-  voided: Correction? = none,
-}
-
-// Voided sprays aren't in this, so they cost nothing when a field's log is read.
-pub data SprayIndexes { field: store.Index<Text> }
-
-pub SprayIndexes is store.Indexes<(Text, Text), Spray> {
-  fn add_keys(edit self, key: (Text, Text), spray: Spray) {
-    if spray.voided is none { @field.add(key.0) }
-  }
-}
-
-// A booking that's done has the id of the spray that closed it.
-pub type Status = open | done(Text) | cancelled(Correction)
-
-pub data Booking {
-  period: Period,
-  mix: List<Portion>,
-  booked_by: Text,
-  booked_at: Moment,
-  status: Status = :open,
-}
-
-// A booked spray may end up to this long before its booking starts, or at any later time.
-const early_allowance = 24h
-
-// Whether this could be the spray that was booked. Its rates and its other products don't matter.
-pub fn Spray.matches(self, booking: Booking) -> Bool {
-  @period.ends_at + early_allowance >= booking.period.starts_at
-    and @mix.any(sprayed => booking.mix.any(booked => booked.product == sprayed.product))
-}
-
-pub data BookingIndexes {
-  // Only open bookings are in these two, so closed ones cost nothing when a field is judged.
-  field: store.Index<Text>,
-  start: store.Index<(Moment, Text)>,
-
-  // This finds a booking that's done by its spray's key.
-  spray: store.Index<(Text, Text)>,
-}
-
-pub BookingIndexes is store.Indexes<(Text, Text), Booking> {
-  fn add_keys(edit self, key: (Text, Text), booking: Booking) {
-    if booking.status is :open {
-      @field.add(key.0)
-      @start.add((booking.period.starts_at, key.1))
-    }
-
-    if booking.status is :done(spray) { @spray.add_unique((key.0, spray)) }
-  }
-}
-
-// `from` is the times that the booking had before. Moves are kept apart from their booking's row,
-// which a spray rewrites as it closes it, so that no number of them can keep it out of the log.
-pub data Move { by: Text, at: Moment, reason: Reason, from: Period }
-
-pub data CallOff { by: Text, at: Moment }
-pub CallOff is Json
-
-pub data Dispatch {
-  crew: Name,
-  period: Period,
-  sent_by: Text,
-  sent_at: Moment,
-  called_off: CallOff? = none,
-}
-
-// Returns the time that the crew is in the field, or none if it was called off before it went in.
-pub fn Dispatch.visit(self) -> Period? {
-  // Calling a crew off never hides time that it has already spent there.
-  claim every instant: Moment {
-    (result is some(visit) and visit.starts_at <= instant < visit.ends_at)
-      == (@period.starts_at <= instant < @period.ends_at
-        and not (@called_off is some(off) and off.at <= instant))
-  }
-
-  // A crew that never went in has no visit, not even an empty one, which a spray could flag.
-  claim (result is none) == (@called_off is some(early) and early.at <= @period.starts_at)
-
-  off = @called_off else return @period
-  if off.at <= @period.starts_at { return none }
-  Period { ..@period, ends_at: min(@period.ends_at, off.at) }
-}
 
 pub type State {
   pub people: store.Table<Text, Person, store.InMemory, PersonIndexes> = store.Table(),

@@ -1,6 +1,46 @@
 // Booked sprays, and what a change may do to them.
 part of state
 
+// A booking that's done has the id of the spray that closed it.
+pub type Status = open | done(Text) | cancelled(Correction)
+
+pub data Booking {
+  period: Period,
+  mix: List<Portion>,
+  booked_by: Text,
+  booked_at: Moment,
+  status: Status = :open,
+}
+
+// A booked spray may end up to this long before its booking starts, or at any later time.
+const early_allowance = 24h
+
+// Whether this could be the spray that was booked. Its rates and its other products don't matter.
+pub fn Spray.matches(self, booking: Booking) -> Bool {
+  @period.ends_at + early_allowance >= booking.period.starts_at
+    and @mix.any(sprayed => booking.mix.any(booked => booked.product == sprayed.product))
+}
+
+pub data BookingIndexes {
+  // Only open bookings are in these two, so closed ones cost nothing when a field is judged.
+  field: store.Index<Text>,
+  start: store.Index<(Moment, Text)>,
+
+  // This finds a booking that's done by its spray's key.
+  spray: store.Index<(Text, Text)>,
+}
+
+pub BookingIndexes is store.Indexes<(Text, Text), Booking> {
+  fn add_keys(edit self, key: (Text, Text), booking: Booking) {
+    if booking.status is :open {
+      @field.add(key.0)
+      @start.add((booking.period.starts_at, key.1))
+    }
+
+    if booking.status is :done(spray) { @spray.add_unique((key.0, spray)) }
+  }
+}
+
 fn cancels_only_own(before: State, after: State, caller: Str) -> Bool {
   after.bookings.all_changes(before.bookings, (_, earlier, new) => {
     new?.status is not some(:cancelled(_)) or earlier?.booked_by == caller

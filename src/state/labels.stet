@@ -1,6 +1,18 @@
 // Ingredients and labels, and what a change may do to them.
 part of state
 
+pub data Ingredient { name: Name, limit: SeasonLimit }
+pub data IngredientIndexes { bare_name: store.Index<Text> }
+
+pub IngredientIndexes is store.Indexes<Text, Ingredient> {
+  fn add_keys(edit self, _key: Text, ingredient: Ingredient) {
+    @bare_name.add(names.bare_key_of(ingredient.name))
+  }
+}
+
+// The figures that a label had before it was corrected.
+pub data OldLabel { label: Label, correction: Correction }
+
 fn figures_stay(before: State, after: State) -> Bool {
   after.ingredients.all_changes(before.ingredients, (_, _, new) => new is not none)
     and after.labels.all_changes(before.labels, (_, _, new) => new is not none)

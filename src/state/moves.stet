@@ -1,6 +1,10 @@
 // Each booking's earlier times, and what a change that moves one has to do.
 part of state
 
+// `from` is the times that the booking had before. Moves are kept apart from their booking's row,
+// which a spray rewrites as it closes it, so that no number of them can keep it out of the log.
+pub data Move { by: Text, at: Moment, reason: Reason, from: Period }
+
 fn moves_only_own(before: State, after: State, caller: Str) -> Bool {
   after.moves.all_changes(before.moves, ((field, id, _), _, _) => {
     before.bookings.get((field, id))?.booked_by == caller
