@@ -69,7 +69,7 @@ pub fn of_field(state: State, field: Str, visit: Period, now: Moment) -> Clearan
     if later >= at and waiting.are_over(result.holds, later) { is_safe(state, field, later) }
   }
 
-  (logged, booked) = (state.applications_on(field), state.booked_on(field))
+  (logged, booked) = (state.logged_on(field), state.booked_on(field))
   holds = waiting.holds(logged, visit.starts_at) + waiting.flags(booked, visit, now)
   earliest_safe_at = match waiting.earliest_safe_time(logged, visit.starts_at) {
     some(worn_off) => waiting.first_gap(booked, worn_off, visit.length(), now)

@@ -74,12 +74,12 @@ pub spec fn shows(
 }
 
 // Returns all that can flag a crew on the field.
-fn logged_and_booked(state: State, field: Str) -> List<Application> {
+fn logged_and_booked_on(state: State, field: Str) -> List<Application> {
   claim every application: Application {
     result.has(application) == state.has_logged_or_booked(field, application)
   }
 
-  state.applications_on(field) + state.booked_on(field)
+  state.logged_on(field) + state.booked_on(field)
 }
 
 // Flags are worked out each time and never stored, so they can't fall behind the log, the bookings,
@@ -236,7 +236,7 @@ fn send_if_safe(
   if not found.cleared { return refuse(found) }
 
   state.dispatches.insert((field, id), dispatch)
-  http.json_of(201, view(field, id, dispatch, logged_and_booked(state, field), now))
+  http.json_of(201, view(field, id, dispatch, logged_and_booked_on(state, field), now))
 }
 
 // Answers a repeated request, whose dispatch is saved already.
@@ -254,7 +254,7 @@ fn confirm_if_safe(state: State, field: Str, id: Str, dispatch: Dispatch, now: M
       409
     }
 
-  shown = view(field, id, dispatch, logged_and_booked(state, field), now)
+  shown = view(field, id, dispatch, logged_and_booked_on(state, field), now)
   found = clearance.of_field(state, field, dispatch.period, now)
   if not found.cleared {
     return refuse(found, some(shown)).header("x-already-done", "1")
@@ -280,7 +280,7 @@ fn call_off(caller: Manager, request: Request, field: Str, id: Str) -> Response 
   now = Clock.now()
   response = database.read(request, state => {
     dispatch = state.dispatches.get((field, id)) else panic("a dispatch is never removed")
-    http.json_of(200, view(field, id, dispatch, logged_and_booked(state, field), now))
+    http.json_of(200, view(field, id, dispatch, logged_and_booked_on(state, field), now))
   })
 
   if saved.is_repeat { response.as_repeat() } else { response }
@@ -325,7 +325,7 @@ fn Viewer.show(edit self, field: Str, id: Str, dispatch: Dispatch) -> DispatchVi
   claim identical(@state, old @state) and @now == old @now
 
   if @field != field {
-    @applications = logged_and_booked(@state, field)
+    @applications = logged_and_booked_on(@state, field)
     @field = field
   }
 

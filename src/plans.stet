@@ -155,7 +155,7 @@ pub fn check_against_field(
         is_within_limit(
           state,
           ingredient,
-          usage.season_total(state, field, result.season, ingredient)
+          usage.logged_total(state, field, result.season, ingredient)
             + usage.booked_total(state, field, result.season, ingredient)
             + total_of(plan, ingredient),
         )
@@ -167,7 +167,7 @@ pub fn check_against_field(
 
   season = state.calendar.season_of(period.ends_at)
   planned = state.applications_of(:plan, period, mix)
-  logged = usage.in_season(state, field, season)
+  logged = usage.logged_in_season(state, field, season)
   booked = usage.booked_in_season(state, field, season)
   Verdict { approved, ingredients, uncounted } = judge(state, logged, booked, planned)
   Answer {
@@ -205,7 +205,7 @@ pub fn check_booking(
 }
 
 spec fn has_room(state: State, field: Str, season: Int, ingredient: Str, more: Int) -> Bool {
-  logged = usage.season_total(state, field, season, ingredient)
+  logged = usage.logged_total(state, field, season, ingredient)
   booked = usage.booked_total(state, field, season, ingredient)
   is_within_limit(state, ingredient, logged + booked + more)
 }

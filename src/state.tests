@@ -365,7 +365,7 @@ test "voided sprays and cancelled bookings take none of a reader's memory" {
 
 fn answers(state: State) -> (List<Application>, clearance.Clearance, usage.Usage) {
   (
-    state.applications_on("north"),
+    state.logged_on("north"),
     clearance.of_field(state, "north", hours(2, 3), hour(2)),
     usage.of_field(state, "north", 1970),
   )

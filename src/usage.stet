@@ -7,25 +7,34 @@ import server/verbs { Verbs }
 import ./access { Worker }
 import ./amounts { Pounds, Specks }
 import ./applications { Application }
-import ./state { database, Booking, Ingredient, Spray, State, is_open_on, stands_on }
+import ./state { database, Booking, Ingredient, Spray, State, is_booked_on, is_logged_on }
 import ./totals { total_of }
 
 pub fn add_routes(edit router: http.Router<Text>) { router.read("GET /fields/:field/usage", show) }
 
 // A spray counts in the season in which it ended, whenever it was logged.
-pub spec fn counts(state: State, row: ((Text, Text), Spray), field: Str, season: Int) -> Bool {
-  stands_on(row, field) and state.calendar.is_in(season, row.1.period.ends_at)
+pub spec fn is_logged_in_season(
+  state: State,
+  row: ((Text, Text), Spray),
+  field: Str,
+  season: Int,
+) -> Bool {
+  is_logged_on(row, field) and state.calendar.is_in(season, row.1.period.ends_at)
 }
 
 // How much of an ingredient the field has had in a season, as a sum over the whole stored log.
-pub spec fn season_total(state: State, field: Str, season: Int, ingredient: Str) -> Int {
+pub spec fn logged_total(state: State, field: Str, season: Int, ingredient: Str) -> Int {
   state.sprays.entries().sum(row => {
-    if counts(state, row, field, season) { total_of(state.in_row(row), ingredient) } else { 0 }
+    if is_logged_in_season(state, row, field, season) {
+      total_of(state.in_logged_row(row), ingredient)
+    } else {
+      0
+    }
   })
 }
 
 // Returns what the field has had in a season.
-pub fn in_season(state: State, field: Str, season: Int) -> List<Application> {
+pub fn logged_in_season(state: State, field: Str, season: Int) -> List<Application> {
   claim every application in result {
     state.has_logged(field, application)
       and state.calendar.is_in(season, application.period.ends_at)
@@ -39,17 +48,17 @@ pub fn in_season(state: State, field: Str, season: Int) -> List<Application> {
   }
 
   claim every ingredient: Text {
-    total_of(result, ingredient) == season_total(state, field, season, ingredient)
+    total_of(result, ingredient) == logged_total(state, field, season, ingredient)
   }
 
-  rows = state.sprays_on(field)
+  rows = state.logged_rows(field)
     .filter(((_, spray)) => state.calendar.season_of(spray.period.ends_at) == season)
-  found = state.applications_in(rows)
+  found = state.logged_in(rows)
   spec all = state.sprays.entries()
   prove identical(
     rows,
     all
-      .filter(row => stands_on(row, field))
+      .filter(row => is_logged_on(row, field))
       .filter(row => state.calendar.is_in(season, row.1.period.ends_at)),
   )
   prove every row in rows {
@@ -66,7 +75,7 @@ pub fn in_season(state: State, field: Str, season: Int) -> List<Application> {
   } by {
     if application.source is :spray(id) and state.sprays.row((field, id)) is some(spray) {
       prove rows.has(((field, id), spray))
-      prove state.in_row(((field, id), spray)).has(application)
+      prove state.in_logged_row(((field, id), spray)).has(application)
     }
   }
 
@@ -74,15 +83,20 @@ pub fn in_season(state: State, field: Str, season: Int) -> List<Application> {
 }
 
 // An open booking counts in the season in which it's to end, even once that time has passed.
-pub spec fn reserves(state: State, row: ((Text, Text), Booking), field: Str, season: Int) -> Bool {
-  is_open_on(row, field) and state.calendar.is_in(season, row.1.period.ends_at)
+pub spec fn is_booked_in_season(
+  state: State,
+  row: ((Text, Text), Booking),
+  field: Str,
+  season: Int,
+) -> Bool {
+  is_booked_on(row, field) and state.calendar.is_in(season, row.1.period.ends_at)
 }
 
 // How much of an ingredient the field has booked in a season, as a sum over all stored bookings.
 pub spec fn booked_total(state: State, field: Str, season: Int, ingredient: Str) -> Int {
   state.bookings.entries().sum(row => {
-    if reserves(state, row, field, season) {
-      total_of(state.in_booking(row), ingredient)
+    if is_booked_in_season(state, row, field, season) {
+      total_of(state.in_booked_row(row), ingredient)
     } else {
       0
     }
@@ -107,14 +121,14 @@ pub fn booked_in_season(state: State, field: Str, season: Int) -> List<Applicati
     total_of(result, ingredient) == booked_total(state, field, season, ingredient)
   }
 
-  rows = state.bookings_on(field)
+  rows = state.booked_rows(field)
     .filter(((_, booking)) => state.calendar.season_of(booking.period.ends_at) == season)
   found = state.booked_in(rows)
   spec all = state.bookings.entries()
   prove identical(
     rows,
     all
-      .filter(row => is_open_on(row, field))
+      .filter(row => is_booked_on(row, field))
       .filter(row => state.calendar.is_in(season, row.1.period.ends_at)),
   )
   prove every row in rows {
@@ -131,7 +145,7 @@ pub fn booked_in_season(state: State, field: Str, season: Int) -> List<Applicati
   } by {
     if application.source is :booking(id) and state.bookings.row((field, id)) is some(booking) {
       prove rows.has(((field, id), booking))
-      prove state.in_booking(((field, id), booking)).has(application)
+      prove state.in_booked_row(((field, id), booking)).has(application)
     }
   }
 
@@ -190,7 +204,8 @@ pub data Usage {
 pub Usage is Json
 
 pub fn of_field(state: State, field: Str, season: Int) -> Usage {
-  (logged, booked) = (in_season(state, field, season), booked_in_season(state, field, season))
+  (logged, booked) =
+    (logged_in_season(state, field, season), booked_in_season(state, field, season))
   (used, reserved) = (totals.add_up(logged), totals.add_up(booked))
   keys = Set.of(used.ingredients() + reserved.ingredients()).keys().sorted()
   Usage {

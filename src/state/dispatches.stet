@@ -42,7 +42,7 @@ fn crews_are_cleared(before: State, after: State) -> Bool {
   after.dispatches.all_changes(before.dispatches, ((field, _), earlier, new) => {
     match (earlier, new) {
       (none, some(dispatch)) =>
-        waiting.holds(after.applications_on(field), dispatch.period.starts_at).is_empty()
+        waiting.holds(after.logged_on(field), dispatch.period.starts_at).is_empty()
       else => true
     }
   })

@@ -12,17 +12,17 @@ pub spec fn State.has_logged(self, field: Str, application: Application) -> Bool
     and application.label == @labels.row(application.portion.product)
 }
 
-pub spec fn stands_on(row: ((Text, Text), Spray), field: Str) -> Bool {
+pub spec fn is_logged_on(row: ((Text, Text), Spray), field: Str) -> Bool {
   row.0.0 == field and row.1.voided is none
 }
 
 // Returns the field's log: each of its unvoided sprays once, under its key.
-pub fn State.sprays_on(self, field: Str) -> List<((Text, Text), Spray)> {
-  claim identical(result, @sprays.entries().filter(row => stands_on(row, field)))
+pub fn State.logged_rows(self, field: Str) -> List<((Text, Text), Spray)> {
+  claim identical(result, @sprays.entries().filter(row => is_logged_on(row, field)))
 
   rows = @sprays.all_with_key(it => it.field, field).to_list()
   spec all = @sprays.entries()
-  spec own = all.filter(row => stands_on(row, field))
+  spec own = all.filter(row => is_logged_on(row, field))
   prove every row in rows { own.has(row) }
   prove every row in own { rows.has(row) }
   prove all.strictly_sorted((a, b) => a.0 < b.0)
@@ -40,14 +40,14 @@ pub spec fn State.in_mix(
   mix.map(portion => Application { source, period, portion, label: @labels.row(portion.product) })
 }
 
-pub spec fn State.in_row(self, row: ((Text, Text), Spray)) -> List<Application> {
+pub spec fn State.in_logged_row(self, row: ((Text, Text), Spray)) -> List<Application> {
   ((_, id), spray) = row
   if spray.voided is none { @in_mix(:spray(id), spray.period, spray.mix) } else { [] }
 }
 
 // Returns each product of each unvoided spray on the field. Labels are looked up now and not when a
 // spray is logged, so one that's entered later covers the sprays before it.
-pub fn State.applications_on(self, field: Str) -> List<Application> {
+pub fn State.logged_on(self, field: Str) -> List<Application> {
   claim every application in result { @has_logged(field, application) }
   claim every application: Application {
     if @has_logged(field, application) { result.has(application) }
@@ -56,27 +56,27 @@ pub fn State.applications_on(self, field: Str) -> List<Application> {
   // Totals also need each to be there the right number of times.
   claim identical(
     result,
-    @sprays.entries().filter(row => stands_on(row, field)).flat_map(row => @in_row(row)),
+    @sprays.entries().filter(row => is_logged_on(row, field)).flat_map(row => @in_logged_row(row)),
   )
 
-  rows = @sprays_on(field)
-  found = @applications_in(rows)
+  rows = @logged_rows(field)
+  found = @logged_in(rows)
   prove every application: Application {
     if @has_logged(field, application) { found.has(application) }
   } by {
     if application.source is :spray(id) and @sprays.row((field, id)) is some(spray) {
       prove rows.has(((field, id), spray))
-      prove @in_row(((field, id), spray)).has(application)
+      prove @in_logged_row(((field, id), spray)).has(application)
     }
   }
 
   found
 }
 
-pub fn State.applications_in(self, rows: [((Text, Text), Spray)]) -> List<Application> {
-  claim identical(result, rows.flat_map(row => @in_row(row)))
+pub fn State.logged_in(self, rows: [((Text, Text), Spray)]) -> List<Application> {
+  claim identical(result, rows.flat_map(row => @in_logged_row(row)))
   claim every ingredient: Text {
-    total_of(result, ingredient) == rows.sum(row => total_of(@in_row(row), ingredient))
+    total_of(result, ingredient) == rows.sum(row => total_of(@in_logged_row(row), ingredient))
   }
 
   rows.flat_map((((_, id), spray)) => {
@@ -99,17 +99,17 @@ pub spec fn State.has_logged_or_booked(self, field: Str, application: Applicatio
   @has_logged(field, application) or @has_booked(field, application)
 }
 
-pub spec fn is_open_on(row: ((Text, Text), Booking), field: Str) -> Bool {
+pub spec fn is_booked_on(row: ((Text, Text), Booking), field: Str) -> Bool {
   row.0.0 == field and row.1.status is :open
 }
 
 // Returns each of the field's open bookings once, under its key.
-pub fn State.bookings_on(self, field: Str) -> List<((Text, Text), Booking)> {
-  claim identical(result, @bookings.entries().filter(row => is_open_on(row, field)))
+pub fn State.booked_rows(self, field: Str) -> List<((Text, Text), Booking)> {
+  claim identical(result, @bookings.entries().filter(row => is_booked_on(row, field)))
 
   rows = @bookings.all_with_key(it => it.field, field).to_list()
   spec all = @bookings.entries()
-  spec own = all.filter(row => is_open_on(row, field))
+  spec own = all.filter(row => is_booked_on(row, field))
   prove every row in rows { own.has(row) }
   prove every row in own { rows.has(row) }
   prove all.strictly_sorted((a, b) => a.0 < b.0)
@@ -117,7 +117,7 @@ pub fn State.bookings_on(self, field: Str) -> List<((Text, Text), Booking)> {
   rows
 }
 
-pub spec fn State.in_booking(self, row: ((Text, Text), Booking)) -> List<Application> {
+pub spec fn State.in_booked_row(self, row: ((Text, Text), Booking)) -> List<Application> {
   ((_, id), booking) = row
   if booking.status is :open { @in_mix(:booking(id), booking.period, booking.mix) } else { [] }
 }
@@ -129,14 +129,14 @@ pub fn State.booked_on(self, field: Str) -> List<Application> {
     if @has_booked(field, application) { result.has(application) }
   }
 
-  rows = @bookings_on(field)
+  rows = @booked_rows(field)
   found = @booked_in(rows)
   prove every application: Application {
     if @has_booked(field, application) { found.has(application) }
   } by {
     if application.source is :booking(id) and @bookings.row((field, id)) is some(booking) {
       prove rows.has(((field, id), booking))
-      prove @in_booking(((field, id), booking)).has(application)
+      prove @in_booked_row(((field, id), booking)).has(application)
     }
   }
 
@@ -144,9 +144,9 @@ pub fn State.booked_on(self, field: Str) -> List<Application> {
 }
 
 pub fn State.booked_in(self, rows: [((Text, Text), Booking)]) -> List<Application> {
-  claim identical(result, rows.flat_map(row => @in_booking(row)))
+  claim identical(result, rows.flat_map(row => @in_booked_row(row)))
   claim every ingredient: Text {
-    total_of(result, ingredient) == rows.sum(row => total_of(@in_booking(row), ingredient))
+    total_of(result, ingredient) == rows.sum(row => total_of(@in_booked_row(row), ingredient))
   }
 
   rows.flat_map((((_, id), booking)) => {
