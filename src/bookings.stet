@@ -124,7 +124,7 @@ fn confirm(state: State, field: Str, id: Str, now: Moment) -> Booked {
   without.bookings.remove((field, id))
   if booking.status is :done(spray) { without.sprays.remove((field, spray)) }
 
-  still_booked = state.booked_in([((field, id), booking)])
+  still_booked = state.applications_in([((field, id), booking)])
   answer = Answer {
     ..plans.check_against_field(without, field, booking.period, booking.mix, now),
     approved: true,

@@ -117,7 +117,7 @@ fn receipt_for(request: Request, field: Str, id: Str, booking: Text?) -> Receipt
       and booking is some(named)
       and bookings.was_closed_by(database.state(), field, named, id),
     unsafe_dispatches: read_or_null(request, state => {
-      applications = state.logged_in([((field, id), spray)])
+      applications = state.applications_in([((field, id), spray)])
       json.encode_raw(dispatches.made_unsafe_by(state, field, applications, now))
     }),
     usage: read_or_null(request, state => {

@@ -7,10 +7,37 @@ import server/verbs { Verbs }
 import ./access { Worker }
 import ./amounts { Pounds, Specks }
 import ./applications { Application }
-import ./state { database, Booking, Ingredient, Spray, State, is_booked_on, is_logged_on }
+import ./state { database, Booking, Entry, Ingredient, Spray, State, is_booked_on, is_logged_on }
 import ./totals { total_of }
 
 pub fn add_routes(edit router: http.Router<Text>) { router.read("GET /fields/:field/usage", show) }
+
+// Returns the products of the sprays or bookings that end in a season. The others are left out
+// before their labels are looked up, since a field may have many years of them.
+fn in_season<T: Entry>(
+  state: State,
+  take rows: List<((Text, Text), T)>,
+  season: Int,
+) -> List<Application> {
+  claim every application: Application {
+    result.has(application)
+      == (state.calendar.is_in(season, application.period.ends_at)
+        and any row in (old rows) { state.in_row(row).has(application) })
+  }
+
+  claim every ingredient: Text {
+    total_of(result, ingredient) == (old rows).sum(row => {
+      if state.calendar.is_in(season, row.1.ends_at()) {
+        total_of(state.in_row(row), ingredient)
+      } else {
+        0
+      }
+    })
+  }
+
+  rows.retain(((_, entry)) => state.calendar.season_of(entry.ends_at()) == season)
+  state.applications_in(rows)
+}
 
 // A spray counts in the season in which it ended, whenever it was logged.
 pub spec fn is_logged_in_season(
@@ -26,7 +53,7 @@ pub spec fn is_logged_in_season(
 pub spec fn logged_total(state: State, field: Str, season: Int, ingredient: Str) -> Int {
   state.sprays.entries().sum(row => {
     if is_logged_in_season(state, row, field, season) {
-      total_of(state.in_logged_row(row), ingredient)
+      total_of(state.in_row(row), ingredient)
     } else {
       0
     }
@@ -51,35 +78,7 @@ pub fn logged_in_season(state: State, field: Str, season: Int) -> List<Applicati
     total_of(result, ingredient) == logged_total(state, field, season, ingredient)
   }
 
-  rows = state.logged_rows(field)
-    .filter(((_, spray)) => state.calendar.season_of(spray.period.ends_at) == season)
-  found = state.logged_in(rows)
-  spec all = state.sprays.entries()
-  prove identical(
-    rows,
-    all
-      .filter(row => is_logged_on(row, field))
-      .filter(row => state.calendar.is_in(season, row.1.period.ends_at)),
-  )
-  prove every row in rows {
-    row.0.0 == field
-      and state.sprays.row(row.0) == row.1
-      and state.calendar.is_in(season, row.1.period.ends_at)
-  }
-
-  prove every application: Application {
-    if state.has_logged(field, application)
-        and state.calendar.is_in(season, application.period.ends_at) {
-      found.has(application)
-    }
-  } by {
-    if application.source is :spray(id) and state.sprays.row((field, id)) is some(spray) {
-      prove rows.has(((field, id), spray))
-      prove state.in_logged_row(((field, id), spray)).has(application)
-    }
-  }
-
-  found
+  in_season(state, state.logged_rows(field), season)
 }
 
 // An open booking counts in the season in which it's to end, even once that time has passed.
@@ -96,7 +95,7 @@ pub spec fn is_booked_in_season(
 pub spec fn booked_total(state: State, field: Str, season: Int, ingredient: Str) -> Int {
   state.bookings.entries().sum(row => {
     if is_booked_in_season(state, row, field, season) {
-      total_of(state.in_booked_row(row), ingredient)
+      total_of(state.in_row(row), ingredient)
     } else {
       0
     }
@@ -121,35 +120,7 @@ pub fn booked_in_season(state: State, field: Str, season: Int) -> List<Applicati
     total_of(result, ingredient) == booked_total(state, field, season, ingredient)
   }
 
-  rows = state.booked_rows(field)
-    .filter(((_, booking)) => state.calendar.season_of(booking.period.ends_at) == season)
-  found = state.booked_in(rows)
-  spec all = state.bookings.entries()
-  prove identical(
-    rows,
-    all
-      .filter(row => is_booked_on(row, field))
-      .filter(row => state.calendar.is_in(season, row.1.period.ends_at)),
-  )
-  prove every row in rows {
-    row.0.0 == field
-      and state.bookings.row(row.0) == row.1
-      and state.calendar.is_in(season, row.1.period.ends_at)
-  }
-
-  prove every application: Application {
-    if state.has_booked(field, application)
-        and state.calendar.is_in(season, application.period.ends_at) {
-      found.has(application)
-    }
-  } by {
-    if application.source is :booking(id) and state.bookings.row((field, id)) is some(booking) {
-      prove rows.has(((field, id), booking))
-      prove state.in_booked_row(((field, id), booking)).has(application)
-    }
-  }
-
-  found
+  in_season(state, state.booked_rows(field), season)
 }
 
 pub data IngredientUse {
