@@ -12,6 +12,7 @@ import ./applications { Period }
 import ./dispatches
 import ./paging { Page, Wanted }
 import ./plans { Answer }
+import ./repeats
 import ./spray_json { PortionJson, SprayJson }
 import ./state { database, Booking, Correction, Move, Reason, Role, Spray, State }
 
@@ -67,10 +68,6 @@ fn view(state: State, field: Str, id: Str, booking: Booking) -> BookingView {
   }
 }
 
-// This tells a repeated request which booking it was. It has nothing more, since the store keeps
-// only short responses when memory is short.
-data Saved is Json { id: Text }
-
 data Booked is Json { answer: format.Flat<Answer>, booking: BookingView }
 
 // The check is in the same change as the save, so no spray, crew or other booking can come between
@@ -86,10 +83,10 @@ fn book(caller: Worker, request: Request, field: Str, given: SprayJson) -> Respo
 
   if saved.status != 201 { return saved }
 
-  id = json.decode<Saved>(saved.bytes() else panic("a booking has no secret")).id
+  id = repeats.id_in(saved)
   now = Clock.now()
-  response = database.read(request, state => Created(confirm(state, field, id, now)).respond())
-  if saved.is_repeat { response.as_repeat() } else { response }
+  reply = database.read(request, state => Created(confirm(state, field, id, now)).respond())
+  repeats.mark(saved, reply)
 }
 
 fn book_if_approved(
@@ -109,7 +106,7 @@ fn book_if_approved(
   if not answer.approved { return answer.response() }
 
   state.bookings.insert((field, id), booking)
-  http.json_of(201, Saved { id })
+  repeats.created(id)
 }
 
 // Answers for a booking that's saved. It was approved then, whatever its figures have come to
@@ -230,12 +227,12 @@ fn move_if_allowed(
 // The booking is read after its change, so that a repeat gets it as it stands, and other writes
 // don't wait while its moves are read.
 fn show_after(saved: Response, request: Request, field: Str, id: Str) -> Response {
-  response = database.read(request, state => {
+  reply = database.read(request, state => {
     booking = state.bookings.get((field, id)) else panic("a booking is never removed")
     http.json_of(200, view(state, field, id, booking))
   })
 
-  if saved.is_repeat { response.as_repeat() } else { response }
+  repeats.mark(saved, reply)
 }
 
 // Marks the booking as done by this spray, if it's an open one of the field's and they match.

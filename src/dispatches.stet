@@ -9,6 +9,7 @@ import ./applications { Application, Period }
 import ./clearance { Clearance }
 import ./names { Name }
 import ./paging { Page, Wanted }
+import ./repeats
 import ./state { database, CallOff, Dispatch, State }
 import ./waiting { Hold }
 
@@ -204,12 +205,14 @@ fn send(caller: Manager, request: Request, field: Str, new: NewDispatch) -> Resp
 
   // The stored response says that the crew is cleared, but something may have come to hold it
   // since.
-  id = json.parse(saved.bytes() else panic("a dispatch has no secret")).at("id").text()
+  id = repeats.id_in(saved)
   now = Clock.now()
-  database.read(request, state => {
+  reply = database.read(request, state => {
     dispatch = state.dispatches.get((field, id)) else panic("a dispatch is never removed")
     confirm_if_safe(state, field, id, dispatch, now)
   })
+
+  repeats.mark(saved, reply)
 }
 
 fn send_if_safe(
@@ -256,11 +259,7 @@ fn confirm_if_safe(state: State, field: Str, id: Str, dispatch: Dispatch, now: M
 
   shown = view(field, id, dispatch, logged_and_booked_on(state, field), now)
   found = clearance.of_field(state, field, dispatch.period, now)
-  if not found.cleared {
-    return refuse(found, some(shown)).header("x-already-done", "1")
-  }
-
-  http.json_of(201, shown).as_repeat()
+  if found.cleared { http.json_of(201, shown) } else { refuse(found, some(shown)) }
 }
 
 // This records that the crew won't go in, or has just come out. Its flags are read after the
@@ -278,12 +277,12 @@ fn call_off(caller: Manager, request: Request, field: Str, id: Str) -> Response 
   })
 
   now = Clock.now()
-  response = database.read(request, state => {
+  reply = database.read(request, state => {
     dispatch = state.dispatches.get((field, id)) else panic("a dispatch is never removed")
     http.json_of(200, view(field, id, dispatch, logged_and_booked_on(state, field), now))
   })
 
-  if saved.is_repeat { response.as_repeat() } else { response }
+  repeats.mark(saved, reply)
 }
 
 // Whether a logged spray or an open booking has made the dispatch unsafe. Nothing here depends on

@@ -10,6 +10,7 @@ import ./access { Manager, Worker }
 import ./bookings
 import ./dispatches { DispatchView }
 import ./paging { Page, Wanted }
+import ./repeats
 import ./spray_json { PortionJson, SprayJson }
 import ./state { database, Correction, Reason, Spray, State }
 import ./usage { Usage }
@@ -53,11 +54,6 @@ data Receipt is Json {
   usage: RawJson,
 }
 
-// A repeated request doesn't run the change again, so only this response says which spray it was.
-// It has nothing more, since the store keeps only short responses when memory is short.
-data Saved is Json { spray: SprayId }
-data SprayId { id: Text }
-
 // `booking` may be any text, since a wrong one mustn't keep a spray out of the log.
 data NewSpray is Json { spray: format.Flat<SprayJson>, booking: Text? }
 
@@ -76,11 +72,11 @@ fn log(caller: Worker, request: Request, field: Str, new: NewSpray) -> Response 
     record(edit state, field, id, spray)
     if new.booking is some(booking) { bookings.close(edit state, field, booking, id, spray) }
     tx.allow_when_full()
-    Created(Saved { spray: SprayId { id } }).respond()
+    repeats.created(id)
   })
 
-  response = Created(receipt_for(request, field, spray_id_in(saved), new.booking)).respond()
-  if saved.is_repeat { response.as_repeat() } else { response }
+  receipt = receipt_for(request, field, repeats.id_in(saved), new.booking)
+  repeats.mark(saved, Created(receipt).respond())
 }
 
 // Only what can't have happened is refused. Nothing about a label, a limit or a crew may keep a
@@ -98,12 +94,6 @@ fn record(edit state: State, field: Str, id: Str, spray: Spray) {
   }
 
   state.sprays.insert((field, id), spray)
-}
-
-fn spray_id_in(response: Response) -> Text {
-  body = response.bytes() else panic("a spray's response has no secret")
-  saved = json.decode<Saved>(body) catch _ { panic("the change responds with a Saved") }
-  saved.spray.id
 }
 
 fn receipt_for(request: Request, field: Str, id: Str, booking: Text?) -> Receipt {
