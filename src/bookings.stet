@@ -113,17 +113,9 @@ fn book_if_approved(
 // since.
 fn confirm(state: State, field: Str, id: Str, now: Moment) -> Booked {
   booking = state.bookings.get((field, id)) else panic("a booking is never removed")
-
-  // The figures count the booking as planned, so it mustn't be in `so_far` too.
-  var without = copy state
-
-  // allow(lost-edit): the copy is only for working out the figures.
-  without.bookings.remove((field, id))
-  if booking.status is :done(spray) { without.sprays.remove((field, spray)) }
-
   still_booked = state.applications_in([((field, id), booking)])
   answer = Answer {
-    ..plans.check_against_field(without, field, booking.period, booking.mix, now),
+    ..plans.check_saved_booking(state, field, id, booking, booking.period, now),
     approved: true,
     error: none,
     dispatches_at_risk: dispatches.made_unsafe_by(state, field, still_booked, now),

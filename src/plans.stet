@@ -204,6 +204,24 @@ pub fn check_booking(
   Answer { ..answer, approved: false, error: :crew_at_risk }
 }
 
+// Checks a booking that's saved already as a plan for these times. The figures count it as planned,
+// so neither it nor a spray that closed it is in `so_far` too.
+pub fn check_saved_booking(
+  state: State,
+  field: Str,
+  id: Str,
+  booking: Booking,
+  period: Period,
+  now: Moment,
+) -> Answer {
+  var without = copy state
+
+  // allow(lost-edit): the copy is only for working out the figures.
+  without.bookings.remove((field, id))
+  if booking.status is :done(spray) { without.sprays.remove((field, spray)) }
+  check_against_field(without, field, period, booking.mix, now)
+}
+
 spec fn has_room(state: State, field: Str, season: Int, ingredient: Str, more: Int) -> Bool {
   logged = usage.logged_total(state, field, season, ingredient)
   booked = usage.booked_total(state, field, season, ingredient)
@@ -251,12 +269,7 @@ pub fn refusal_of_move(
   planned = state.applications_of(:plan, to, booking.mix)
   if dispatches.made_unsafe_by(state, field, planned, now).is_empty() { return none }
 
-  // The figures count the booking as planned, so it mustn't be in `so_far` too.
-  var without = copy state
-
-  // allow(lost-edit): the copy is only for working out the figures.
-  without.bookings.remove((field, id))
-  figures = check_against_field(without, field, to, booking.mix, now)
+  figures = check_saved_booking(state, field, id, booking, to, now)
   Answer { ..figures, approved: false, error: :crew_at_risk }
 }
 
