@@ -9,7 +9,7 @@ import server/saved_state { Tx }
 import server/verbs { Verbs }
 import ./access { Worker }
 import ./applications { Period }
-import ./dispatches
+import ./flags
 import ./paging { Page, Wanted }
 import ./plans { Answer }
 import ./repeats
@@ -118,7 +118,7 @@ fn confirm(state: State, field: Str, id: Str, now: Moment) -> Booked {
     ..plans.check_saved_booking(state, field, id, booking, booking.period, now),
     approved: true,
     error: none,
-    dispatches_at_risk: dispatches.made_unsafe_by(state, field, still_booked, now),
+    dispatches_at_risk: flags.made_unsafe_by(state, field, still_booked, now),
   }
 
   Booked { answer: format.Flat(answer), booking: view(state, field, id, booking) }

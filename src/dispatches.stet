@@ -5,8 +5,9 @@ import time { Timestamp }
 import server/http { Created, Reply, Request, Response }
 import server/verbs { Verbs }
 import ./access { Manager, Worker }
-import ./applications { Application, Period }
+import ./applications { Period }
 import ./clearance { Clearance }
+import ./flags { DispatchView, Viewer }
 import ./names { Name }
 import ./paging { Page, Wanted }
 import ./repeats
@@ -18,138 +19,6 @@ pub fn add_routes(edit router: http.Router<Text>) {
   router.read("GET /fields/:field/dispatches", list)
   router.write("POST /fields/:field/dispatches/:id/call-off", call_off)
   router.read("GET /unsafe-dispatches", list_unsafe)
-}
-
-pub data DispatchView {
-  id: Text,
-  field: Text,
-  crew: Text,
-  starts_at: Moment,
-  ends_at: Moment,
-  sent_by: Text,
-  sent_at: Moment,
-  called_off: CallOff?,
-  unsafe: Bool,
-  flags: List<Hold>,
-}
-
-pub DispatchView is Json
-
-pub spec fn is_exposed(dispatch: Dispatch, applications: [Application], now: Moment) -> Bool {
-  visit = dispatch.visit() else return false
-  any application in applications { waiting.exposes(application, visit, now) }
-}
-
-// Whether these applications make none of the field's dispatches unsafe.
-pub spec fn spares_crews(
-  state: State,
-  field: Str,
-  applications: [Application],
-  now: Moment,
-) -> Bool {
-  every id: Text {
-    if state.dispatches.row((field, id)) is some(dispatch) {
-      not is_exposed(dispatch, applications, now)
-    }
-  }
-}
-
-// Whether the view has the dispatch's crew and times, and exactly the flags that these applications
-// give it.
-pub spec fn shows(
-  shown: DispatchView,
-  dispatch: Dispatch,
-  applications: [Application],
-  now: Moment,
-) -> Bool {
-  shown.crew == dispatch.crew
-    and shown.starts_at == dispatch.period.starts_at
-    and shown.ends_at == dispatch.period.ends_at
-    and shown.unsafe == is_exposed(dispatch, applications, now)
-    and every flag: Hold {
-      shown.flags.has(flag)
-        == (dispatch.visit() is some(visit) and any application in applications {
-          waiting.is_flag_for(flag, application, visit, now)
-        })
-    }
-}
-
-// Returns all that can flag a crew on the field.
-fn logged_and_booked_on(state: State, field: Str) -> List<Application> {
-  claim every application: Application {
-    result.has(application) == state.has_logged_or_booked(field, application)
-  }
-
-  state.logged_on(field) + state.booked_on(field)
-}
-
-// Flags are worked out each time and never stored, so they can't fall behind the log, the bookings,
-// the labels or the clock.
-fn view(
-  field: Str,
-  id: Str,
-  dispatch: Dispatch,
-  applications: [Application],
-  now: Moment,
-) -> DispatchView {
-  claim result.field == field and result.id == id and shows(result, dispatch, applications, now)
-
-  flags: List<Hold> = if dispatch.visit() is some(visit) {
-    waiting.flags(applications, visit, now)
-  } else {
-    []
-  }
-
-  DispatchView {
-    id,
-    field,
-    crew: dispatch.crew,
-    starts_at: dispatch.period.starts_at,
-    ends_at: dispatch.period.ends_at,
-    sent_by: dispatch.sent_by,
-    sent_at: dispatch.sent_at,
-    called_off: dispatch.called_off,
-    unsafe: not flags.is_empty(),
-    flags,
-  }
-}
-
-// Returns the field's dispatches that these applications make unsafe, with just their flags.
-pub fn made_unsafe_by(
-  state: State,
-  field: Str,
-  applications: [Application],
-  now: Moment,
-) -> List<DispatchView> {
-  claim every shown in result {
-    shown.field == field
-      and shown.unsafe
-      and state.dispatches.row((field, shown.id)) is some(dispatch)
-      and shows(shown, dispatch, applications, now)
-  }
-
-  claim every id: Text {
-    if state.dispatches.row((field, id)) is some(dispatch)
-        and is_exposed(dispatch, applications, now) {
-      any shown in result { shown.id == id }
-    }
-  }
-
-  var found = List<DispatchView>()
-  for row in state.dispatches.all().under(field) {
-    invariant every id: Text {
-      if state.dispatches.row((field, id)) is some(dispatch)
-          and is_exposed(dispatch, applications, now) {
-        _rest.rows_left().has((field, id)) or any shown in found { shown.id == id }
-      }
-    }
-
-    (_, id) = row.key()
-    dispatch = view(field, id, row.value(), applications, now)
-    if dispatch.unsafe { found.push(dispatch) }
-  }
-
-  found
 }
 
 // Only the refusal of a repeated request has `dispatch`, which is what its first try saved.
@@ -239,7 +108,7 @@ fn send_if_safe(
   if not found.cleared { return refuse(found) }
 
   state.dispatches.insert((field, id), dispatch)
-  http.json_of(201, view(field, id, dispatch, logged_and_booked_on(state, field), now))
+  http.json_of(201, flags.show(state, field, id, dispatch, now))
 }
 
 // Answers a repeated request, whose dispatch is saved already.
@@ -257,7 +126,7 @@ fn confirm_if_safe(state: State, field: Str, id: Str, dispatch: Dispatch, now: M
       409
     }
 
-  shown = view(field, id, dispatch, logged_and_booked_on(state, field), now)
+  shown = flags.show(state, field, id, dispatch, now)
   found = clearance.of_field(state, field, dispatch.period, now)
   if found.cleared { http.json_of(201, shown) } else { refuse(found, some(shown)) }
 }
@@ -279,63 +148,17 @@ fn call_off(caller: Manager, request: Request, field: Str, id: Str) -> Response 
   now = Clock.now()
   reply = database.read(request, state => {
     dispatch = state.dispatches.get((field, id)) else panic("a dispatch is never removed")
-    http.json_of(200, view(field, id, dispatch, logged_and_booked_on(state, field), now))
+    http.json_of(200, flags.show(state, field, id, dispatch, now))
   })
 
   repeats.mark(saved, reply)
-}
-
-// Whether a logged spray or an open booking has made the dispatch unsafe. Nothing here depends on
-// which of them was entered first.
-spec fn is_unsafe(state: State, field: Str, dispatch: Dispatch, now: Moment) -> Bool {
-  visit = dispatch.visit() else return false
-  any application: Application {
-    state.has_logged_or_booked(field, application) and waiting.exposes(application, visit, now)
-  }
-}
-
-// Whether the view has exactly the flags that its own field's log and bookings give the dispatch.
-spec fn matches_field(state: State, shown: DispatchView, dispatch: Dispatch, now: Moment) -> Bool {
-  shown.unsafe == is_unsafe(state, shown.field, dispatch, now) and every flag: Hold {
-    shown.flags.has(flag)
-      == (dispatch.visit() is some(visit) and any application: Application {
-        state.has_logged_or_booked(shown.field, application)
-          and waiting.is_flag_for(flag, application, visit, now)
-      })
-  }
-}
-
-// Shows stored dispatches, and holds the log of just the field that it has reached. The
-// applications of all fields together may not fit in one request's memory.
-type Viewer {
-  state: read State,
-  now: Moment,
-  field: Text? = none,
-  applications: List<Application> = [],
-}
-  claim if @field is some(field) {
-    every application: Application {
-      @applications.has(application) == @state.has_logged_or_booked(field, application)
-    }
-  }
-
-fn Viewer.show(edit self, field: Str, id: Str, dispatch: Dispatch) -> DispatchView {
-  claim result.field == field and result.id == id and matches_field(@state, result, dispatch, @now)
-  claim identical(@state, old @state) and @now == old @now
-
-  if @field != field {
-    @applications = logged_and_booked_on(@state, field)
-    @field = field
-  }
-
-  view(field, id, dispatch, @applications, @now)
 }
 
 fn list(_: Worker, request: Request, field: Str, wanted: Wanted) -> Page<DispatchView> {
   now = Clock.now()
   database.read(request, state => {
     _ = error.found(state.fields.get(field))
-    var viewer = Viewer { state, now }
+    var viewer = Viewer(state, now)
     newest_first = state.dispatches.all().under(field).reversed()
     page = newest_first.page(
       wanted.from,
@@ -350,36 +173,14 @@ fn list(_: Worker, request: Request, field: Str, wanted: Wanted) -> Page<Dispatc
 // `ends_after` leaves out visits that were over by then.
 data Recent is http.Query { ends_after: Timestamp? }
 
-// Returns the dispatch's view if it belongs on the farm's list.
-fn Viewer.show_if_unsafe(
-  edit self,
-  field: Str,
-  id: Str,
-  dispatch: Dispatch,
-  recent: Recent,
-) -> DispatchView? {
-  claim (result is not none)
-    == (is_unsafe(@state, field, dispatch, @now)
-      and not (recent.ends_after is some(since) and dispatch.period.ends_at <= since.moment()))
-  claim if result is some(shown) {
-    shown.field == field and shown.id == id and matches_field(@state, shown, dispatch, @now)
-  }
-
-  claim identical(@state, old @state) and @now == old @now
-
-  if recent.ends_after is some(since) and dispatch.period.ends_at <= since.moment() { return none }
-  shown = @show(field, id, dispatch)
-  if shown.unsafe { shown } else { none }
-}
-
 // This covers the whole farm, field by field.
 fn list_unsafe(_: Worker, request: Request, recent: Recent, wanted: Wanted) -> Page<DispatchView> {
   now = Clock.now()
   database.read(request, state => {
-    var viewer = Viewer { state, now }
+    var viewer = Viewer(state, now)
     rows = state.dispatches.all().reversed()
     page = rows.page<DispatchView>(wanted.from, wanted.limit, ((field, id), dispatch) => {
-      viewer.show_if_unsafe(field, id, dispatch, recent)
+      viewer.show_if_unsafe(field, id, dispatch, recent.ends_after)
     })
 
     Page { items: page.items, next: page.next }

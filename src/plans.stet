@@ -7,7 +7,7 @@ import server/verbs { Verbs }
 import ./access { Worker }
 import ./amounts { Pounds }
 import ./applications { Application, Period, Portion }
-import ./dispatches { DispatchView }
+import ./flags { DispatchView }
 import ./seasons { Calendar }
 import ./spray_json { SprayJson }
 import ./state { database, Booking, State }
@@ -177,7 +177,7 @@ pub fn check_against_field(
     first_month: state.calendar.first_month,
     ingredients,
     uncounted,
-    dispatches_at_risk: dispatches.made_unsafe_by(state, field, planned, now),
+    dispatches_at_risk: flags.made_unsafe_by(state, field, planned, now),
   }
 }
 
@@ -192,7 +192,7 @@ pub fn check_booking(
   spec as_plan = check_against_field(state, field, period, mix, now)
   claim result.approved
     == (as_plan.approved
-      and dispatches.spares_crews(state, field, state.in_mix(:plan, period, mix), now))
+      and flags.spares_crews(state, field, state.in_mix(:plan, period, mix), now))
   claim if as_plan.approved and not result.approved {
     result.error == :crew_at_risk
   } else {
@@ -243,7 +243,7 @@ pub fn refusal_of_move(
     state.calendar.is_in(state.calendar.season_of(booking.period.ends_at), to.ends_at)
   claim (result is none)
     == (to == booking.period
-      or (dispatches.spares_crews(state, field, share, now)
+      or (flags.spares_crews(state, field, share, now)
         and (keeps_season or check_against_field(state, field, to, booking.mix, now).approved)))
   claim if result is some(answer) { not answer.approved }
 
@@ -267,7 +267,7 @@ pub fn refusal_of_move(
   }
 
   planned = state.applications_of(:plan, to, booking.mix)
-  if dispatches.made_unsafe_by(state, field, planned, now).is_empty() { return none }
+  if flags.made_unsafe_by(state, field, planned, now).is_empty() { return none }
 
   figures = check_saved_booking(state, field, id, booking, to, now)
   Answer { ..figures, approved: false, error: :crew_at_risk }

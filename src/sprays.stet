@@ -8,7 +8,7 @@ import server/saved_state
 import server/verbs { Verbs }
 import ./access { Manager, Worker }
 import ./bookings
-import ./dispatches { DispatchView }
+import ./flags { DispatchView }
 import ./paging { Page, Wanted }
 import ./repeats
 import ./spray_json { PortionJson, SprayJson }
@@ -108,7 +108,7 @@ fn receipt_for(request: Request, field: Str, id: Str, booking: Text?) -> Receipt
       and bookings.was_closed_by(database.state(), field, named, id),
     unsafe_dispatches: read_or_null(request, state => {
       applications = state.applications_in([((field, id), spray)])
-      json.encode_raw(dispatches.made_unsafe_by(state, field, applications, now))
+      json.encode_raw(flags.made_unsafe_by(state, field, applications, now))
     }),
     usage: read_or_null(request, state => {
       season = state.calendar.season_of(spray.period.ends_at)
