@@ -128,24 +128,14 @@ fn list(_: Worker, request: Request, field: Str, wanted: Wanted) -> Page<Booking
   database.read(request, state => {
     _ = error.found(state.fields.get(field))
     newest_first = state.bookings.all().under(field).reversed()
-    page = newest_first.page(
-      wanted.from,
-      wanted.limit,
-      ((_, id), booking) => view(state, field, id, booking),
-    )
-    Page { items: page.items, next: page.next }
+    wanted.page_of(newest_first, ((_, id), booking) => view(state, field, id, booking))
   })
 }
 
 fn list_open(_: Worker, request: Request, wanted: Wanted) -> Page<BookingView> {
   database.read(request, state => {
     earliest_first = state.bookings.all_by(it => it.start)
-    page = earliest_first.page(
-      wanted.from,
-      wanted.limit,
-      ((field, id), booking) => view(state, field, id, booking),
-    )
-    Page { items: page.items, next: page.next }
+    wanted.page_of(earliest_first, ((field, id), booking) => view(state, field, id, booking))
   })
 }
 

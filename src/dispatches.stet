@@ -160,13 +160,7 @@ fn list(_: Worker, request: Request, field: Str, wanted: Wanted) -> Page<Dispatc
     _ = error.found(state.fields.get(field))
     var viewer = Viewer(state, now)
     newest_first = state.dispatches.all().under(field).reversed()
-    page = newest_first.page(
-      wanted.from,
-      wanted.limit,
-      ((_, id), dispatch) => viewer.show(field, id, dispatch),
-    )
-
-    Page { items: page.items, next: page.next }
+    wanted.page_of(newest_first, ((_, id), dispatch) => viewer.show(field, id, dispatch))
   })
 }
 
@@ -179,10 +173,8 @@ fn list_unsafe(_: Worker, request: Request, recent: Recent, wanted: Wanted) -> P
   database.read(request, state => {
     var viewer = Viewer(state, now)
     rows = state.dispatches.all().reversed()
-    page = rows.page<DispatchView>(wanted.from, wanted.limit, ((field, id), dispatch) => {
+    wanted.page_of(rows, ((field, id), dispatch) => {
       viewer.show_if_unsafe(field, id, dispatch, recent.ends_after)
     })
-
-    Page { items: page.items, next: page.next }
   })
 }

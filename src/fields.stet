@@ -54,9 +54,6 @@ fn add(caller: Worker, request: Request, new: NewField) -> Response {
 
 fn list(_: Worker, request: Request, wanted: Wanted) -> Page<FieldView> {
   database.read(request, state => {
-    page = state.fields.all()
-      .page(wanted.from, wanted.limit, (id, field) => { FieldView { id, name: field.name } })
-
-    Page { items: page.items, next: page.next }
+    wanted.page_of(state.fields.all(), (id, field) => FieldView { id, name: field.name })
   })
 }

@@ -58,8 +58,7 @@ fn add(caller: Manager, request: Request, new: NewIngredient) -> Response {
 
 fn list(_: Worker, request: Request, wanted: Wanted) -> Page<IngredientJson> {
   database.read(request, state => {
-    page = state.ingredients.all().page(wanted.from, wanted.limit, (_, row) => view(row))
-    Page { items: page.items, next: page.next }
+    wanted.page_of(state.ingredients.all(), (_, row) => view(row))
   })
 }
 

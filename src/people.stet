@@ -38,8 +38,7 @@ fn add(caller: Manager, request: Request, new: NewPerson) -> Response {
 
 fn list(_: Worker, request: Request, wanted: Wanted) -> Page<PersonView> {
   database.read(request, state => {
-    page = state.people.all().page(wanted.from, wanted.limit, (id, person) => view(id, person))
-    Page { items: page.items, next: page.next }
+    wanted.page_of(state.people.all(), (id, person) => view(id, person))
   })
 }
 

@@ -87,8 +87,7 @@ fn add(caller: Manager, request: Request, new: LabelJson) -> Response {
 
 fn list(_: Worker, request: Request, wanted: Wanted) -> Page<LabelJson> {
   database.read(request, state => {
-    page = state.labels.all().page(wanted.from, wanted.limit, (_, label) => view(state, label))
-    Page { items: page.items, next: page.next }
+    wanted.page_of(state.labels.all(), (_, label) => view(state, label))
   })
 }
 
@@ -114,10 +113,8 @@ data CorrectionView is Json { replaced: LabelJson, correction: Correction }
 
 fn list_corrections(_: Worker, request: Request, wanted: Wanted) -> Page<CorrectionView> {
   database.read(request, state => {
-    page = state.old_labels.all().page(wanted.from, wanted.limit, (_, row) => {
+    wanted.page_of(state.old_labels.all(), (_, row) => {
       CorrectionView { replaced: view(state, row.label), correction: row.correction }
     })
-
-    Page { items: page.items, next: page.next }
   })
 }

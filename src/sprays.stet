@@ -131,8 +131,7 @@ fn list(_: Worker, request: Request, field: Str, wanted: Wanted) -> Page<SprayVi
   database.read(request, state => {
     _ = error.found(state.fields.get(field))
     newest_first = state.sprays.all().under(field).reversed()
-    page = newest_first.page(wanted.from, wanted.limit, ((_, id), spray) => view(id, spray))
-    Page { items: page.items, next: page.next }
+    wanted.page_of(newest_first, ((_, id), spray) => view(id, spray))
   })
 }
 
