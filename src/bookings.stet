@@ -13,7 +13,7 @@ import ./flags
 import ./paging { Page, Wanted }
 import ./plans { Answer }
 import ./repeats
-import ./spray_json { PortionJson, SprayJson }
+import ./spray_json { PortionJson, SprayJson, Why }
 import ./state { database, Booking, Correction, Move, Reason, Role, Spray, State }
 
 pub fn add_routes(edit router: http.Router<Text>) {
@@ -149,8 +149,6 @@ fn booking_to_change(state: State, tx: Tx, field: Str, id: Str) -> Booking {
 
   booking
 }
-
-data Why is Json { reason: Reason }
 
 fn cancel(caller: Worker, request: Request, field: Str, id: Str, why: Why) -> Response {
   saved = database.write(request, caller, (state, tx) => {

@@ -79,6 +79,15 @@ pub fn of_field(state: State, field: Str, visit: Period, now: Moment) -> Clearan
   Clearance { cleared: holds.is_empty(), earliest_safe_at, holds }
 }
 
+// Returns the visit that a caller asked for. `end_name` is what their request calls its end.
+pub fn visit_of(starts_at: Moment, ends_at: Moment, end_name: Literal) -> Period {
+  if ends_at <= starts_at {
+    fail error.with_field(error.bad_request("has to be after the crew goes in"), end_name)
+  }
+
+  Period { starts_at, ends_at }
+}
+
 // A value that's empty, or under another name, would otherwise count as left out. The answer would
 // then be for a visit that nobody asked about.
 data When { at: Timestamp?, until: Timestamp? }
@@ -101,13 +110,9 @@ fn show(_: Worker, request: Request, field: Str, when: When) -> Clearance {
   refuse_other_names(request)
   now = Clock.now()
   at = when.at?.moment() else now
-  until = when.until?.moment() else (at + one_instant)
-  if until <= at {
-    fail error.with_field(error.bad_request("has to be after the crew goes in"), "until")
-  }
-
+  visit = visit_of(at, when.until?.moment() else (at + one_instant), "until")
   database.read(request, state => {
     _ = error.found(state.fields.get(field))
-    of_field(state, field, Period { starts_at: at, ends_at: until }, now)
+    of_field(state, field, visit, now)
   })
 }

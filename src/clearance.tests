@@ -106,7 +106,7 @@ table QueryValue | sent: Str               | hour: Int? {
 type Query = List<(QueryName, QueryValue)> where it.size <= 3
 
 // A value that's sent with no name is refused with no `field`.
-data Refusal is Json { field: Text = "" }
+data BadQuery is Json { field: Text = "" }
 
 test "clearance answers for the visit that was asked about, or says what it couldn't read" (
   query: Query,
@@ -134,7 +134,7 @@ test "clearance answers for the visit that was asked about, or says what it coul
     if unread.is_empty() {
       expect reply.json_at("cleared") == "{end <= 6}"
     } else {
-      expect reply.status() == 400 and unread.has(json.decode<Refusal>(reply.body).field)
+      expect reply.status() == 400 and unread.has(json.decode<BadQuery>(reply.body).field)
     }
   })
 }

@@ -5,7 +5,6 @@ import time { Timestamp }
 import server/http { Created, Reply, Request, Response }
 import server/verbs { Verbs }
 import ./access { Manager, Worker }
-import ./applications { Period }
 import ./clearance { Clearance }
 import ./flags { DispatchView, Viewer }
 import ./names { Name }
@@ -22,7 +21,7 @@ pub fn add_routes(edit router: http.Router<Text>) {
 }
 
 // Only the refusal of a repeated request has `dispatch`, which is what its first try saved.
-data Refusal {
+data NotCleared {
   error: Text,
   message: Text,
   earliest_safe_at: Moment?,
@@ -30,7 +29,7 @@ data Refusal {
   dispatch: DispatchView??,
 }
 
-Refusal is Json { writes_null = true }
+NotCleared is Json { writes_null = true }
 
 fn refuse(found: Clearance, dispatch: DispatchView?? = none) -> Response {
   message = if found.earliest_safe_at is some(safe) {
@@ -41,7 +40,7 @@ fn refuse(found: Clearance, dispatch: DispatchView?? = none) -> Response {
     "a spray that was booked here hasn't been logged, so no time is known to be safe"
   }
 
-  refusal = Refusal {
+  refusal = NotCleared {
     error: "not_cleared",
     message,
     earliest_safe_at: found.earliest_safe_at,
@@ -60,12 +59,7 @@ fn send(caller: Manager, request: Request, field: Str, new: NewDispatch) -> Resp
   saved = database.write(request, caller, (state, tx) => {
     _ = error.found(state.fields.get(field))
     starts_at: Moment = new.starts_at?.moment() else tx.now
-    ends_at = new.ends_at.moment()
-    if ends_at <= starts_at {
-      fail error.with_field(error.bad_request("has to be after the crew goes in"), "ends_at")
-    }
-
-    period = Period { starts_at, ends_at }
+    period = clearance.visit_of(starts_at, new.ends_at.moment(), "ends_at")
     dispatch = Dispatch { crew: new.crew, period, sent_by: tx.user_id, sent_at: tx.now }
     send_if_safe(edit state, field, tx.new_id(), dispatch, tx.now)
   })

@@ -82,11 +82,11 @@ fn judge(
 }
 
 // Only a booking or a move is refused for a crew.
-pub type Refusal = over_limit | cannot_count | crew_at_risk
+pub type ErrorCode = over_limit | cannot_count | crew_at_risk
 
 pub data Answer {
   approved: Bool,
-  error: Refusal?,
+  error: ErrorCode?,
   season: Int,
   first_month: Int,
   ingredients: List<PlannedUse>,

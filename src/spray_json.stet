@@ -5,6 +5,7 @@ import time { Timestamp }
 import ./amounts { Rate, RateUnit }
 import ./applications { Period, Portion }
 import ./names { Name }
+import ./state { Reason }
 
 pub data PortionJson { name: Name, rate_per_acre: Rate, unit: RateUnit }
 pub PortionJson is Json
@@ -41,3 +42,6 @@ pub fn SprayJson.mix(self) -> List<Portion> {
 pub fn portion_view(portion: Portion) -> PortionJson {
   PortionJson { name: portion.name, rate_per_acre: portion.rate, unit: portion.unit }
 }
+
+// The body of a request to void a spray, or to cancel a booked one.
+pub data Why is Json { reason: Reason }

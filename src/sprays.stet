@@ -11,7 +11,7 @@ import ./bookings
 import ./flags { DispatchView }
 import ./paging { Page, Wanted }
 import ./repeats
-import ./spray_json { PortionJson, SprayJson }
+import ./spray_json { PortionJson, SprayJson, Why }
 import ./state { database, Correction, Reason, Spray, State }
 import ./usage { Usage }
 
@@ -134,8 +134,6 @@ fn list(_: Worker, request: Request, field: Str, wanted: Wanted) -> Page<SprayVi
     wanted.page_of(newest_first, ((_, id), spray) => view(id, spray))
   })
 }
-
-data Why is Json { reason: Reason }
 
 fn void(caller: Manager, request: Request, field: Str, id: Str, why: Why) -> Response {
   database.write(request, caller, (state, tx) => {
