@@ -2,7 +2,7 @@
 import error
 import json { Json }
 import time { Timestamp }
-import server/http { Created, Reply, Request, Response }
+import server/http { Request, Response }
 import server/verbs { Verbs }
 import ./access { Manager, Worker }
 import ./clearance { Clearance }

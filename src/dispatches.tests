@@ -2,8 +2,8 @@ import tasks
 import server/scenarios { day, wait }
 import ./bodies { at, captan_label, captan_on, crew, portion, spray }
 import ./farm {
-  add_field, add_ingredient, add_label, log_captan, owner, read_list, set_up_captan, with_key,
-  with_server,
+  add_field, add_ingredient, add_label, has_bad_field, log_captan, owner, read_list, set_up_captan,
+  with_key, with_server,
 }
 
 with scenarios
@@ -97,7 +97,8 @@ test "one product with no label in a mix keeps every crew out" {
 test "a dispatch needs a known field, and an end after its start" {
   with_server(() => {
     north = add_field("North")
-    expect owner().post("{north}/dispatches", crew("03-02T08:00", "03-02T08:00")).status() == 400
+    too_soon = owner().post("{north}/dispatches", crew("03-02T08:00", "03-02T08:00"))
+    expect has_bad_field(too_soon, "ends_at")
     expect owner().post("/fields/nowhere/dispatches", crew("03-02T08:00", "03-02T09:00")).status()
       == 404
   })

@@ -8,12 +8,12 @@ import server/saved_state
 import server/verbs { Verbs }
 import ./access { Manager, Worker }
 import ./bookings
-import ./flags { DispatchView }
+import ./flags
 import ./paging { Page, Wanted }
 import ./repeats
 import ./spray_json { PortionJson, SprayJson, Why }
-import ./state { database, Correction, Reason, Spray, State }
-import ./usage { Usage }
+import ./state { database, Correction, Spray, State }
+import ./usage
 
 pub fn add_routes(edit router: http.Router<Text>) {
   router.write("POST /fields/:field/sprays", log)
